@@ -1,0 +1,32 @@
+// These tests run the real main on a simulated machine.
+import server/scenarios { CommandResult, run_command }
+
+const tetrahedron = "v 0 0 0\nv 4 0 0\nv 0 5 0\nv 0 0 6\nf 1 3 2\nf 1 2 4\nf 2 3 4\nf 3 1 4\n"
+
+fn with_tool(scene: fn()) {
+  files = [("a.obj", tetrahedron), ("bad.obj", "v 0 0 0\nv 0 0.5 0\n")]
+  scenarios.run(main, autostart: false, files: files.map(x => (x.0, x.1.bytes)), scene)
+}
+
+test "sum reads files and standard input" with scenarios {
+  with_tool(() => {
+    expect run_command("sum a.obj -", input: tetrahedron)
+      == CommandResult { stdout: "4 faces  a.obj\n4 faces  -\n" }
+  })
+}
+
+test "sum reports each file that it can't read, and goes on" with scenarios {
+  with_tool(() => {
+    expect run_command("sum bad.obj missing.obj a.obj") == CommandResult {
+      exit_code: 2,
+      stdout: run_command("sum a.obj").stdout,
+      stderr: "meshsum: bad.obj: line 2: a coordinate isn't a whole number\n"
+        + "meshsum: missing.obj: no such file or folder\n",
+    }
+  })
+}
+
+test "a wrong command line exits with 2" with scenarios {
+  arguments = each("", "sum", "add a.obj")
+  with_tool(() => { expect run_command(arguments).exit_code == 2 })
+}

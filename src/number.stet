@@ -1,0 +1,30 @@
+// Reads whole numbers exactly, however a mesh program chose to print them.
+
+// With 18 digits, several coordinates can be added or subtracted in 64 bits.
+const max_digits = 18
+const digits = ascii_set("0123456789")
+
+pub type NumberError = not_a_number | not_whole | too_large
+
+// Accepts 12, -12.000 and 1.2e+01. It never goes through a float, which would round.
+pub fn parse_whole(word: [u8]) -> Int {
+  is_negative = word.starts_with("-")
+  unsigned = if is_negative or word.starts_with("+") { word[1..] } else { word }
+  (mantissa, exponent) = unsigned.cut_in(ascii_set("eE"))
+  power = if exponent is some(text) { text.to_int() else fail NumberError.not_a_number } else { 0 }
+  (whole, after_point) = mantissa.cut('.')
+  fraction = after_point else "".bytes
+  written = concat([whole, fraction])
+  if written.is_empty() or written.skip(0, digits) < written.size { fail NumberError.not_a_number }
+
+  without_trailing_zeros = written.trim_end_chars("0")
+  significant = without_trailing_zeros.trim_start_chars("0")
+  if significant.is_empty() { return 0 }
+
+  zeros = i128(power) + whole.size - without_trailing_zeros.size
+  if zeros < 0 { fail NumberError.not_whole }
+  if significant.size + zeros > max_digits { fail NumberError.too_large }
+  value = significant.parse_digits(10) else panic("18 digits fit in an Int")
+  magnitude = value * Int(10).pow(Int(zeros))
+  if is_negative { -magnitude } else { magnitude }
+}

@@ -1,0 +1,30 @@
+test parse_whole {
+  "0"                      => 0
+  "-0.000"                 => 0
+  "+7"                     => 7
+  "0012."                  => 12
+  "-1200.000000"           => -1200
+  "1e+06"                  => 1_000_000
+  "1.25E2"                 => 125
+  ".5e1"                   => 5
+  "500e-2"                 => 5
+  "0e999"                  => 0
+  "9007199254740993.0"     => 9_007_199_254_740_993
+  "-999999999999999999"    => -999_999_999_999_999_999
+  "0000000000000000000001" => 1
+}
+
+test "a fraction is refused, however small it is" {
+  word = each("0.5", "1.00000000000000000000001", "15e-1", "1e-9223372036854775808")
+  expect parse_whole(word) fails :not_whole
+}
+
+test "a 19th digit is refused" {
+  word = each("1000000000000000000", "-1e18", "99999999999999999999", "1e9223372036854775807")
+  expect parse_whole(word) fails :too_large
+}
+
+test "other words are refused" {
+  word = each("", "-", ".", "e3", "1e", "1.2.3", "--1", "1,0", "nan", "inf", "0x10")
+  expect parse_whole(word) fails :not_a_number
+}
