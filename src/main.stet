@@ -4,6 +4,7 @@ import io
 import system
 import ./mesh { Mesh }
 import ./obj
+import ./pieces { Pieces }
 
 // Fingerprints triangle meshes in OBJ files, however their points and faces are numbered.
 data Options { command: Command }
@@ -41,7 +42,7 @@ fn sum(files: [cli.FileOrDash]) -> u8 {
       continue
     }
 
-    Console.print("{mesh.faces.size.with_noun("face")}  {file.text()}")
+    Console.print("{Pieces.new(mesh).count().with_noun("piece")}  {file.text()}")
   }
 
   exit_code

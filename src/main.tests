@@ -11,7 +11,7 @@ fn with_tool(scene: fn()) {
 test "sum reads files and standard input" with scenarios {
   with_tool(() => {
     expect run_command("sum a.obj -", input: tetrahedron)
-      == CommandResult { stdout: "4 faces  a.obj\n4 faces  -\n" }
+      == CommandResult { stdout: "1 piece  a.obj\n1 piece  -\n" }
   })
 }
 

@@ -7,3 +7,45 @@ pub data Point { x: Int, y: Int, z: Int }
 pub data Face { a: u32, b: u32, c: u32 }
 
 pub data Mesh { points: List<Point>, faces: List<Face> }
+
+// The smallest box along the axes that holds some points.
+pub data Bounds { low: Point, high: Point }
+
+pub const origin = Point { x: 0, y: 0, z: 0 }
+
+pub fn Point.plus(self, other: Point) -> Point {
+  Point { x: @x + other.x, y: @y + other.y, z: @z + other.z }
+}
+
+pub fn Point.minus(self, other: Point) -> Point {
+  Point { x: @x - other.x, y: @y - other.y, z: @z - other.z }
+}
+
+pub Point is Ordered
+
+pub fn Face.corners(self) -> [u32; 3] { [@a, @b, @c] }
+
+// The same triangle, started at its next corner.
+pub fn Face.rotated(self) -> Face { Face { a: @b, b: @c, c: @a } }
+
+// The same triangle, facing the other way.
+pub fn Face.flipped(self) -> Face { Face { a: @a, b: @c, c: @b } }
+
+pub fn Face.renumbered(self, new_index: [u32]) -> Face {
+  Face { a: new_index[@a], b: new_index[@b], c: new_index[@c] }
+}
+
+pub fn Bounds.around(points: [Point]) -> Bounds {
+  require points.size > 0
+
+  var bounds = Bounds { low: points[0], high: points[0] }
+  for point in points { bounds = bounds.including(point) }
+  bounds
+}
+
+pub fn Bounds.including(self, point: Point) -> Bounds {
+  Bounds {
+    low: Point { x: min(@low.x, point.x), y: min(@low.y, point.y), z: min(@low.z, point.z) },
+    high: Point { x: max(@high.x, point.x), y: max(@high.y, point.y), z: max(@high.z, point.z) },
+  }
+}

@@ -1,0 +1,61 @@
+// Meshes for the tests, and ways to copy and damage them.
+import random
+import ./mesh { Face, Mesh, Point }
+
+pub fn point(x: Int, y: Int, z: Int) -> Point { Point { x, y, z } }
+
+pub fn face(a: Int, b: Int, c: Int) -> Face { Face { a: u32(a), b: u32(b), c: u32(c) } }
+
+// A small mesh with everything that a real one shouldn't have: points at the same place, unused
+// points, repeated faces, and faces that use a point twice.
+pub fn tangle(seed: u64) -> Mesh {
+  var rng = random.new(seed)
+  (count, width) = (1 + rng.below(9), 1 + rng.below(3))
+  Mesh {
+    points: List.filled_by(count, _ => point(rng.below(width), rng.below(width), 0)),
+    faces: List.filled_by(
+      1 + rng.below(7),
+      _ => face(rng.below(count), rng.below(count), rng.below(count)),
+    ),
+  }
+}
+
+pub fn tetrahedron() -> Mesh {
+  Mesh {
+    points: [point(0, 0, 0), point(4, 0, 0), point(0, 5, 0), point(0, 0, 6)],
+    faces: [face(0, 2, 1), face(0, 1, 3), face(1, 2, 3), face(2, 0, 3)],
+  }
+}
+
+// One mesh with the points and faces of all the parts, in order.
+pub fn together(parts: [Mesh]) -> Mesh {
+  var all = Mesh { points: [], faces: [] }
+  for part in parts {
+    new_index = List.filled_by(part.points.size, i => u32(all.points.size + i))
+    all.faces.append(part.faces.map(each_face => each_face.renumbered(new_index)))
+    all.points.extend(part.points)
+  }
+
+  all
+}
+
+// What another program might save: the points renumbered, the faces reordered, and each started at
+// any corner.
+pub fn shuffled(original: Mesh, seed: u64) -> Mesh {
+  var rng = random.new(seed), new_index = List.filled_by(original.points.size, i => u32(i))
+  rng.shuffle(edit new_index)
+  var points = copy original.points
+  for index, position in original.points { points[new_index[index]] = position }
+
+  var faces = original.faces.map(each_face => each_face.renumbered(new_index))
+  for edit each_face in faces {
+    for _ in 0..rng.below(3) { each_face = each_face.rotated() }
+  }
+
+  rng.shuffle(edit faces)
+  Mesh { points, faces }
+}
+
+pub fn moved(original: Mesh, shift: Point) -> Mesh {
+  Mesh { points: original.points.map(position => position.plus(shift)), faces: original.faces }
+}
