@@ -1,20 +1,27 @@
-// meshsum sum FILE...
+// meshsum sum [--pieces] FILE...
 import cli
 import io
+import printf
 import system
 import ./mesh { Mesh }
 import ./obj
-import ./pieces { Pieces }
+import ./report
+import ./scan { Scan }
 
 // Fingerprints triangle meshes in OBJ files, however their points and faces are numbered.
 data Options { command: Command }
 
 type Command =
-  | sum(files: Files)  // print each mesh's size
+  | sum(files: Files, SumOptions)  // print each mesh's connections, shape and facing sums
 
 type Files = List<cli.FileOrDash> where it.size > 0
 
+data SumOptions {
+  pieces: Bool,  // also print the sums of each connected piece
+}
+
 Options is cli.Cli { command as "COMMAND" }
+SumOptions is cli.Cli {}
 
 const exit_trouble: u8 = 2
 
@@ -34,15 +41,16 @@ fn report_trouble(trouble: Trouble) -> u8 {
 }
 
 // A file that can't be read doesn't stop the others from being summed.
-fn sum(files: [cli.FileOrDash]) -> u8 {
+fn sum(files: [cli.FileOrDash], options: SumOptions) -> u8 {
   var exit_code: u8 = 0
   for file in files {
-    mesh = read_mesh(file) catch e {
+    scanned = Scan.new(read_mesh(file)) catch e {
       exit_code = report_trouble(e)
       continue
     }
 
-    Console.print("{Pieces.new(mesh).count().with_noun("piece")}  {file.text()}")
+    Console.print("{scanned.whole.sums}  {printf.replace_control_chars(file.text())}")
+    if options.pieces { report.list_pieces(scanned, line => Console.print(line)) }
   }
 
   exit_code
@@ -51,6 +59,6 @@ fn sum(files: [cli.FileOrDash]) -> u8 {
 fn main() -> u8 {
   options = cli.read<Options>("meshsum") catch e { return cli.report(e) }
   match options.command {
-    :sum(files) => sum(files)
+    :sum(files, sum_options) => sum(files, sum_options)
   }
 }

@@ -3,6 +3,9 @@ import server/scenarios { CommandResult, run_command }
 
 const tetrahedron = "v 0 0 0\nv 4 0 0\nv 0 5 0\nv 0 0 6\nf 1 3 2\nf 1 2 4\nf 2 3 4\nf 3 1 4\n"
 
+// People keep their sums, so these must never change.
+const tetrahedron_sums = "2b58929f57805457 688da8062cd84f23 89a1173320112ac1"
+
 fn with_tool(scene: fn()) {
   files = [("a.obj", tetrahedron), ("bad.obj", "v 0 0 0\nv 0 0.5 0\n")]
   scenarios.run(main, autostart: false, files: files.map(x => (x.0, x.1.bytes)), scene)
@@ -11,7 +14,19 @@ fn with_tool(scene: fn()) {
 test "sum reads files and standard input" with scenarios {
   with_tool(() => {
     expect run_command("sum a.obj -", input: tetrahedron)
-      == CommandResult { stdout: "1 piece  a.obj\n1 piece  -\n" }
+      == CommandResult { stdout: "{tetrahedron_sums}  a.obj\n{tetrahedron_sums}  -\n" }
+  })
+}
+
+test "sum --pieces lists the largest piece first" with scenarios {
+  chip = "v 9 9 9\nv 9 8 9\nv 8 9 9\nf -1 -2 -3\n"
+  with_tool(() => {
+    printed = run_command("sum --pieces -", input: tetrahedron + chip).stdout
+    expect printed.lines().map(line => line[52..]) == [
+      "-",
+      "  piece 1, 4 faces in (0, 0, 0) to (4, 5, 6)",
+      "  piece 2, 1 face in (8, 8, 9) to (9, 9, 9)",
+    ]
   })
 }
 

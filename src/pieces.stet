@@ -50,9 +50,16 @@ pub fn Pieces.count(self) -> Int { @face_starts.size - 1 }
 
 pub fn Pieces.piece(self, index: Int) -> Piece {
   Piece {
-    points: @points[@point_starts[index]..@point_starts[index + 1]],
+    points: @part(@points, index),
     faces: @faces[@face_starts[index]..@face_starts[index + 1]],
   }
+}
+
+// Returns one piece's part of a list that has an item for each point.
+pub fn Pieces.part<T>(self, per_point: [T], index: Int) -> [T] {
+  from per_point
+
+  per_point[@point_starts[index]..@point_starts[index + 1]]
 }
 
 // Returns each point's piece, or `no_piece` if no face uses it, and the number of pieces.

@@ -27,6 +27,21 @@ pub fn tetrahedron() -> Mesh {
   }
 }
 
+// A rough sheet of `side` by `side` squares, with two faces for each, like a scan of a slab.
+pub fn terrain(side: Size, seed: u64) -> Mesh {
+  var rng = random.new(seed), faces = List<Face>()
+  row = side + 1
+  for y in 0..side {
+    for x in 0..side {
+      at = y * row + x
+      faces.extend([face(at, at + 1, at + row + 1), face(at, at + row + 1, at + row)])
+    }
+  }
+
+  points = List.filled_by(row * row, i => point(10 * (i % row), 10 * (i / row), rng.below(1000)))
+  Mesh { points, faces }
+}
+
 // One mesh with the points and faces of all the parts, in order.
 pub fn together(parts: [Mesh]) -> Mesh {
   var all = Mesh { points: [], faces: [] }

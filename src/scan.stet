@@ -1,0 +1,99 @@
+// A mesh with its fingerprint, and one for each of its pieces.
+import parallel
+import ./hash
+import ./mesh { Bounds, Mesh, Point }
+import ./pieces { Piece, Pieces }
+import ./refine
+
+// Refining until the colors settle can take a thousand rounds on a regular grid, so the number is
+// fixed. It's part of what a sum means, and must never change.
+const rounds = 8
+
+// Each sum covers the one before it, so the first that differs says what kind of change was made.
+pub data Sums {
+  connections: u64,  // Which points each face joins.
+  shape: u64,        // Also where the points are, measured from the low corner of their bounds.
+  facing: u64,       // Also which way each face is turned.
+}
+
+pub Sums is Ordered
+
+pub Sums is Shown {
+  fn text(self) -> Text { "{@connections.hex(16)} {@shape.hex(16)} {@facing.hex(16)}" }
+}
+
+pub data Summary { sums: Sums, bounds: Bounds, face_count: Int }
+
+pub type Scan {
+  pub readonly whole: Summary,
+  pub readonly split: Pieces,
+  pub readonly summaries: List<Summary>,  // One for each piece.
+  shape_colors: List<u64>,                // One for each point.
+}
+
+pub fn Scan.new(original: Mesh) -> Scan {
+  require original.faces.size > 0
+
+  split = Pieces.new(original)
+  bounds = List.filled_by(split.count(), index => Bounds.around(split.piece(index).points))
+  (plain_colors, shape_colors) = parallel.both_complete(
+    () => refine.colors(split, List.filled(split.points.size, u64(0)), rounds),
+    () => refine.colors(split, position_seeds(split, bounds), rounds),
+  )
+
+  summaries = parallel.filled_by(split.count(), index => {
+    piece = split.piece(index)
+    sums = piece_sums(piece, split.part(plain_colors, index), split.part(shape_colors, index))
+    Summary { sums, bounds: bounds[index], face_count: piece.faces.size }
+  })
+
+  Scan { whole: add_up(summaries), split, summaries, shape_colors }
+}
+
+// Returns the pieces' indexes, largest first, in an order that doesn't depend on the file's.
+pub fn Scan.ranked(self) -> List<Int> {
+  var indexes = List.filled_by(@summaries.size, index => index)
+  parallel.sort_by(edit indexes, index => {
+    summary = @summaries[index]
+    (-summary.face_count, summary.bounds.low, summary.sums)
+  })
+
+  indexes
+}
+
+fn position_seeds(split: Pieces, bounds: [Bounds]) -> List<u64> {
+  var seeds = List<u64>()
+  for index, own in bounds {
+    for point in split.piece(index).points { seeds.push(place_hash(point, own.low)) }
+  }
+
+  seeds
+}
+
+fn place_hash(point: Point, corner: Point) -> u64 { hash.of_point(point.minus(corner)) }
+
+fn piece_sums(piece: Piece, plain_colors: [u64], shape_colors: [u64]) -> Sums {
+  var sums = Sums { connections: 0, shape: 0, facing: 0 }
+  for color in plain_colors { sums.connections +%= color }
+  for color in shape_colors { sums.shape +%= color }
+  for face in piece.faces { sums.facing +%= hash.of_directed_face(face, shape_colors) }
+  sums
+}
+
+// The whole mesh's shape and facing also cover where each piece lies among the others.
+fn add_up(summaries: [Summary]) -> Summary {
+  var bounds = summaries[0].bounds
+  for piece in summaries {
+    bounds = bounds.including(piece.bounds.low).including(piece.bounds.high)
+  }
+
+  var sums = Sums { connections: 0, shape: 0, facing: 0 }
+  for piece in summaries {
+    place = place_hash(piece.bounds.low, bounds.low)
+    sums.connections +%= hash.pair(0, piece.sums.connections)
+    sums.shape +%= hash.pair(place, piece.sums.shape)
+    sums.facing +%= hash.pair(place, piece.sums.facing)
+  }
+
+  Summary { sums, bounds, face_count: summaries.sum(piece => piece.face_count) }
+}
