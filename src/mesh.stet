@@ -31,6 +31,10 @@ pub fn Face.rotated(self) -> Face { Face { a: @b, b: @c, c: @a } }
 // The same triangle, facing the other way.
 pub fn Face.flipped(self) -> Face { Face { a: @a, b: @c, c: @b } }
 
+pub fn Face.is_rotation_of(self, other: Face) -> Bool {
+  self == other or @rotated() == other or self == other.rotated()
+}
+
 pub fn Face.renumbered(self, new_index: [u32]) -> Face {
   Face { a: new_index[@a], b: new_index[@b], c: new_index[@c] }
 }

@@ -50,6 +50,9 @@ pub fn Scan.new(original: Mesh) -> Scan {
   Scan { whole: add_up(summaries), split, summaries, shape_colors }
 }
 
+// Returns the colors of a piece's points, which stand for their places and their surroundings.
+pub fn Scan.colors(self, index: Int) -> [u64] { @split.part(@shape_colors, index) }
+
 // Returns the pieces' indexes, largest first, in an order that doesn't depend on the file's.
 pub fn Scan.ranked(self) -> List<Int> {
   var indexes = List.filled_by(@summaries.size, index => index)
