@@ -6,6 +6,7 @@ import ./mesh { Face, Point }
 import ./pieces { Piece }
 import ./pool
 import ./scan { Scan }
+import ./ties
 
 // A piece of each scan, and how far the second is from the first. Only `confirm` makes one.
 pub type Identical { pub readonly first: Int, pub readonly second: Int, pub readonly shift: Point }
@@ -14,7 +15,7 @@ pub type Identical { pub readonly first: Int, pub readonly second: Int, pub read
 pub data Mapping { points: List<u32>, faces: List<u32> }
 
 pub fn confirm(first: Scan, first_index: Int, second: Scan, second_index: Int) -> Identical? {
-  claim if result is some(found) {
+  claim if succeeds and result is some(found) {
     found.first == first_index and found.second == second_index and any mapping: Mapping {
       is_copy(
         first.split.piece(first_index),
@@ -27,8 +28,13 @@ pub fn confirm(first: Scan, first_index: Int, second: Scan, second_index: Int) -
 
   (one, other) = (first.split.piece(first_index), second.split.piece(second_index))
   shift = second.summaries[second_index].bounds.low.minus(first.summaries[first_index].bounds.low)
-  mapping = propose(one, first.colors(first_index), other, second.colors(second_index))
-  if not check_copy(one, other, shift, mapping) { return none }
+  (one_colors, other_colors) = (first.colors(first_index), second.colors(second_index))
+  if not check_copy(one, other, shift, propose(one, one_colors, other, other_colors)) {
+    // Where several points have one color, the first proposal paired them blindly.
+    labels = try ties.untie(one, one_colors, other, other_colors, ties.step_limit(one))
+    if not check_copy(one, other, shift, propose(one, labels.0, other, labels.1)) { return none }
+  }
+
   Identical { first: first_index, second: second_index, shift }
 }
 

@@ -1,5 +1,5 @@
 import ./mesh { Mesh }
-import ./samples { face, moved, point, shuffled, terrain, tetrahedron }
+import ./samples { collapsed_torus, face, moved, point, shuffled, tangle, terrain, tetrahedron }
 
 // Compares the first piece of each mesh, whatever their sums are.
 fn shift_between(one: Mesh, other: Mesh) -> Point? {
@@ -35,4 +35,98 @@ test "the check refuses a wrong mapping" {
   doubled = [face(0, 2, 1), face(0, 2, 1), face(1, 2, 3), face(2, 0, 3)]
   twice = Mapping { ..right, faces: [0, 0, 2, 3] }
   expect not check_copy(Piece { ..piece, faces: doubled }, piece, mesh.origin, twice)
+}
+
+test "two pieces with equal sums and different triangles aren't identical" {
+  (wide, square) = (collapsed_torus(12, 3), collapsed_torus(6, 6))
+  expect Scan.new(wide).whole.sums == Scan.new(square).whole.sums
+  expect shift_between(wide, square) is none
+}
+
+// A slab with a second surface at the same place, facing the other way and joined at the rim.
+fn two_sided_sheet(side: Size) -> Mesh {
+  front = terrain(side, 1)
+  count = front.points.size
+  back_index = List.filled_by(count, i => {
+    is_inside = 0 < i % (side + 1) < side and 0 < i / (side + 1) < side
+    u32(if is_inside { count + i } else { i })
+  })
+
+  Mesh {
+    points: front.points + front.points,
+    faces: front.faces + front.faces.map(each_face => each_face.flipped().renumbered(back_index)),
+  }
+}
+
+// A slab in which the scanner missed all but the first two rows.
+fn mostly_missed(side: Size) -> Mesh {
+  var slab = terrain(side, 1)
+  slab.points[2 * (side + 1)..].fill(mesh.origin)
+  slab
+}
+
+test "a shuffled copy is identical even if many of its points are tied" {
+  original = each(collapsed_torus(9, 7), two_sided_sheet(12), mostly_missed(30))
+  expect shift_between(original, shuffled(original, each(1, 2, 3))) == mesh.origin
+}
+
+test "a search that runs out of steps says so" {
+  (wide, square) = (Scan.new(collapsed_torus(12, 3)), Scan.new(collapsed_torus(6, 6)))
+  expect ties.untie(
+    wide.split.piece(0),
+    wide.colors(0),
+    square.split.piece(0),
+    square.colors(0),
+    99,
+  ) fails ties.TooManyTies {}
+}
+
+// The plain version tries every numbering that extends `chosen`.
+fn has_numbering(one: Piece, other: Piece, chosen: List<u32>) -> Bool {
+  if chosen.size == one.points.size {
+    return spellings(one.faces.map(each_face => each_face.renumbered(chosen)))
+      == spellings(other.faces)
+  }
+
+  List.filled_by(other.points.size, j => u32(j)).any(j => {
+    not chosen.has(j)
+      and one.points[chosen.size] == other.points[j]
+      and has_numbering(one, other, chosen + [j])
+  })
+}
+
+fn spellings(faces: [Face]) -> List<(u32, u32, u32)> {
+  faces.map(f => min((f.a, f.b, f.c), min((f.b, f.c, f.a), (f.c, f.a, f.b)))).sorted()
+}
+
+// Flipping a face keeps every color, so only the search can tell whether it made a difference.
+test "it agrees with trying every numbering" (seed: u64, flips: u8) {
+  var small = tangle(seed)
+  small.faces.retain(each_face => each_face.corners().all(corner => corner < 6))
+  small.faces.push(face(0, 0, 0))
+  var changed = copy small
+  for i, edit each_face in changed.faces {
+    if (flips >> i) & 1 == 1 { each_face = each_face.flipped() }
+  }
+
+  (first, second) = (Scan.new(small), Scan.new(shuffled(changed, seed)))
+  for i in 0..first.split.count() {
+    for j in 0..second.split.count() {
+      (one, other) = (first.split.piece(i), second.split.piece(j))
+      expected = one.points.size == other.points.size and has_numbering(one, other, [])
+      expect (confirm(first, i, second, j)?.shift == mesh.origin) == expected
+    }
+  }
+}
+
+// With one color for all points, the search gets no help, and has to back up.
+test "the search alone matches any shuffled copy" (seed: u64) {
+  original = Mesh { ..tangle(seed), points: tangle(seed).points.map(_ => mesh.origin) }
+  first = Scan.new(original)
+  one = first.split.piece(0)
+  resaved = shuffled(Mesh { points: one.points, faces: one.faces }, seed)
+  other = Piece { points: resaved.points, faces: resaved.faces }
+  colors = one.points.map(_ => u64(7))
+  labels = ties.untie(one, colors, other, colors, ties.step_limit(one)) else panic("no match")
+  expect check_copy(one, other, mesh.origin, propose(one, labels.0, other, labels.1))
 }

@@ -42,6 +42,21 @@ pub fn terrain(side: Size, seed: u64) -> Mesh {
   Mesh { points, faces }
 }
 
+// A grid that wraps around both ways, with every point at the origin. Each point looks like all the
+// others, so color refinement can't tell two of these apart if they have as many points.
+pub fn collapsed_torus(width: Size, height: Size) -> Mesh {
+  var faces = List<Face>()
+  for y in 0..height {
+    for x in 0..width {
+      (row, next_row, next_x) = (y * width, (y + 1) % height * width, (x + 1) % width)
+      faces.push(face(row + x, row + next_x, next_row + next_x))
+      faces.push(face(row + x, next_row + next_x, next_row + x))
+    }
+  }
+
+  Mesh { points: List.filled(width * height, mesh.origin), faces }
+}
+
 // One mesh with the points and faces of all the parts, in order.
 pub fn together(parts: [Mesh]) -> Mesh {
   var all = Mesh { points: [], faces: [] }
