@@ -28,6 +28,9 @@ pub fn Face.corners(self) -> [u32; 3] { [@a, @b, @c] }
 // The same triangle, started at its next corner.
 pub fn Face.rotated(self) -> Face { Face { a: @b, b: @c, c: @a } }
 
+// The three ways to write the same triangle.
+pub fn Face.rotations(self) -> [Face; 3] { [self, @rotated(), @rotated().rotated()] }
+
 // The same triangle, facing the other way.
 pub fn Face.flipped(self) -> Face { Face { a: @a, b: @c, c: @b } }
 

@@ -25,6 +25,12 @@ pub fn Pool.new(keys: [u64]) -> Pool {
   pool
 }
 
+pub fn Pool.has(self, key: u64) -> Bool {
+  var at = @heads[@slot(key)]
+  while at != end_of_chain and @entries[at].key != key { at = @entries[at].next }
+  at != end_of_chain
+}
+
 // Removes and returns the lowest index that has this key and is accepted.
 pub fn Pool.draw<E>(edit self, key: u64, accept: fn(u32) -> Bool fails E) -> u32? {
   slot = @slot(key)

@@ -4,7 +4,7 @@ import ./scan { Scan, Summary }
 
 // Adds a line for each piece of a scan.
 pub fn list_pieces<E>(scanned: Scan, add: fn(Str) fails E) {
-  for rank, index in scanned.ranked() {
+  for rank, index in scanned.ranked {
     summary = scanned.summaries[index]
     add("{summary.sums}    piece {rank + 1}, {size_and_place(summary)}")
   }

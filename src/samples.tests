@@ -89,3 +89,11 @@ pub fn shuffled(original: Mesh, seed: u64) -> Mesh {
 pub fn moved(original: Mesh, shift: Point) -> Mesh {
   Mesh { points: original.points.map(position => position.plus(shift)), faces: original.faces }
 }
+
+// The same triangles, each with three points of its own, as a copy that went through STL has.
+pub fn unwelded(original: Mesh) -> Mesh {
+  together(original.faces.map(each_face => Mesh {
+    points: each_face.corners().map(corner => original.points[corner]),
+    faces: [face(0, 1, 2)],
+  }))
+}

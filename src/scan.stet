@@ -29,6 +29,9 @@ pub type Scan {
   pub readonly split: Pieces,
   pub readonly summaries: List<Summary>,  // One for each piece.
   shape_colors: List<u64>,                // One for each point.
+
+  // The pieces' indexes, largest first, in an order that doesn't depend on the file's.
+  pub readonly ranked: List<Int>,
 }
 
 pub fn Scan.new(original: Mesh) -> Scan {
@@ -47,17 +50,16 @@ pub fn Scan.new(original: Mesh) -> Scan {
     Summary { sums, bounds: bounds[index], face_count: piece.faces.size }
   })
 
-  Scan { whole: add_up(summaries), split, summaries, shape_colors }
+  Scan { whole: add_up(summaries), ranked: rank(summaries), split, summaries, shape_colors }
 }
 
 // Returns the colors of a piece's points, which stand for their places and their surroundings.
 pub fn Scan.colors(self, index: Int) -> [u64] { @split.part(@shape_colors, index) }
 
-// Returns the pieces' indexes, largest first, in an order that doesn't depend on the file's.
-pub fn Scan.ranked(self) -> List<Int> {
-  var indexes = List.filled_by(@summaries.size, index => index)
+fn rank(summaries: [Summary]) -> List<Int> {
+  var indexes = List.filled_by(summaries.size, index => index)
   parallel.sort_by(edit indexes, index => {
-    summary = @summaries[index]
+    summary = summaries[index]
     (-summary.face_count, summary.bounds.low, summary.sums)
   })
 

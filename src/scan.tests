@@ -5,7 +5,7 @@ fn sums_of(original: Mesh) -> Sums { Scan.new(original).whole.sums }
 
 fn sums_by_piece(original: Mesh) -> List<Sums> {
   scanned = Scan.new(original)
-  scanned.ranked().map(index => scanned.summaries[index].sums)
+  scanned.ranked.map(index => scanned.summaries[index].sums)
 }
 
 // Which of the connections, shape and facing sums differ.

@@ -139,7 +139,7 @@ fn Side.new(piece: Piece, colors: [u64], tie_sizes: Map<u64, Int>) -> Side {
   for point in 0..piece.points.size { starts[point + 1] += starts[point] }
   var far = List.filled(3 * piece.faces.size, Far { next: 0, previous: 0 }), next_free = copy starts
   for face in piece.faces {
-    for turned in [face, face.rotated(), face.rotated().rotated()] {
+    for turned in face.rotations() {
       far[next_free[turned.a]] = Far { next: turned.b, previous: turned.c }
       next_free[turned.a] += 1
     }
