@@ -1,8 +1,11 @@
 // meshsum sum [--pieces] FILE...
+// meshsum compare FIRST SECOND
 import cli
 import io
+import parallel
 import printf
 import system
+import ./compare
 import ./mesh { Mesh }
 import ./obj
 import ./report
@@ -13,6 +16,7 @@ data Options { command: Command }
 
 type Command =
   | sum(files: Files, SumOptions)  // print each mesh's connections, shape and facing sums
+  | compare(first: cli.FileOrDash, second: cli.FileOrDash)  // list what matches and what differs
 
 type Files = List<cli.FileOrDash> where it.size > 0
 
@@ -23,17 +27,18 @@ data SumOptions {
 Options is cli.Cli { command as "COMMAND" }
 SumOptions is cli.Cli {}
 
+const exit_different: u8 = 1
 const exit_trouble: u8 = 2
 
 // Something that stopped the work, with the message for the user.
 type Trouble { message: Text }
 
-fn read_mesh(file: cli.FileOrDash) -> Mesh {
-  contents = io.reader_or_stdin(file.path()).read_all() catch e {
-    fail Trouble { message: e.unquoted() }
-  }
+fn read_file(file: cli.FileOrDash) -> List<u8> {
+  io.reader_or_stdin(file.path()).read_all() catch e { fail Trouble { message: e.unquoted() } }
+}
 
-  obj.parse(contents) catch e { fail Trouble { message: "{file.text()}: {e}" } }
+fn parse_file(name: Str, take contents: List<u8>) -> Mesh {
+  obj.parse(contents) catch e { fail Trouble { message: "{name}: {e}" } }
 }
 
 fn report_trouble(trouble: Trouble) -> u8 {
@@ -44,7 +49,7 @@ fn report_trouble(trouble: Trouble) -> u8 {
 fn sum(files: [cli.FileOrDash], options: SumOptions) -> u8 {
   var exit_code: u8 = 0
   for file in files {
-    scanned = Scan.new(read_mesh(file)) catch e {
+    scanned = Scan.new(parse_file(file.text(), read_file(file))) catch e {
       exit_code = report_trouble(e)
       continue
     }
@@ -56,9 +61,28 @@ fn sum(files: [cli.FileOrDash], options: SumOptions) -> u8 {
   exit_code
 }
 
+fn compare_files(first_file: cli.FileOrDash, second_file: cli.FileOrDash) -> u8 {
+  if first_file.file() is none and second_file.file() is none {
+    fail Trouble { message: "only one of the scans can come from standard input" }
+  }
+
+  first_mesh = parse_file(first_file.text(), read_file(first_file))
+  second_mesh = parse_file(second_file.text(), read_file(second_file))
+  (first, second) = parallel.both_complete(() => Scan.new(first_mesh), () => Scan.new(second_mesh))
+  found = compare.compare(first, second) catch _ {
+    fail Trouble {
+      message: "can't tell whether two pieces are identical: too many of their points coincide",
+    }
+  }
+
+  report.list_comparison(first, second, found, line => Console.print(line))
+  if found.is_same() { 0 } else { exit_different }
+}
+
 fn main() -> u8 {
   options = cli.read<Options>("meshsum") catch e { return cli.report(e) }
   match options.command {
     :sum(files, sum_options) => sum(files, sum_options)
+    :compare(first, second) => compare_files(first, second) catch e { report_trouble(e) }
   }
 }

@@ -1,5 +1,7 @@
 // These tests run the real main on a simulated machine.
 import server/scenarios { CommandResult, run_command }
+import ./mesh { Mesh }
+import ./samples { moved, obj_text, point, shuffled, terrain, together }
 
 const tetrahedron = "v 0 0 0\nv 4 0 0\nv 0 5 0\nv 0 0 6\nf 1 3 2\nf 1 2 4\nf 2 3 4\nf 3 1 4\n"
 
@@ -42,6 +44,54 @@ test "sum reports each file that it can't read, and goes on" with scenarios {
 }
 
 test "a wrong command line exits with 2" with scenarios {
-  arguments = each("", "sum", "add a.obj")
+  arguments = each("", "sum", "add a.obj", "compare a.obj", "compare - -")
   with_tool(() => { expect run_command(arguments).exit_code == 2 })
+}
+
+// Runs compare on two meshes, and expects its exit code and all that it prints.
+fn expect_report(first: Mesh, second: Mesh, exit_code: u8, lines: [Str]) {
+  with_tool(() => {
+    scenarios.write_file("first.obj", obj_text(first))
+    expect run_command("compare first.obj -", input: obj_text(second))
+      == CommandResult { exit_code, stdout: lines.join("\n") + "\n" }
+  })
+}
+
+test "compare finds that a resaved and moved scan is the same" with scenarios {
+  original = together([samples.tetrahedron(), terrain(2, 1)])
+  expect_report(original, moved(shuffled(original, 1), point(5, 0, -3)), 0, [
+    "same mesh",
+    "sums: connections equal, shape equal, facing equal",
+    "moved: the second scan, by (5, 0, -3)",
+    "identical: first piece 1 and second piece 1, 8 faces",
+    "identical: first piece 2 and second piece 2, 4 faces",
+  ])
+}
+
+test "compare lists pieces that were moved, removed and added" with scenarios {
+  chip = Mesh {
+    points: [point(9, 9, 9), point(9, 8, 9), point(8, 9, 9)],
+    faces: [samples.face(0, 1, 2)],
+  }
+
+  other_chip = Mesh { ..chip, points: [point(1, 1, 1), point(1, 4, 1), point(1, 1, 3)] }
+  first = together([samples.tetrahedron(), terrain(2, 1), chip])
+  second = together([other_chip, terrain(2, 1), moved(samples.tetrahedron(), point(0, 7, 0))])
+  expect_report(first, second, 1, [
+    "different meshes",
+    "sums: connections equal, shape different, facing different",
+    "identical: first piece 1 and second piece 1, 8 faces",
+    "identical: first piece 2 and second piece 2, 4 faces, moved apart by (0, 7, 0)",
+    "removed: first piece 3, 1 face in (8, 8, 9) to (9, 9, 9)",
+    "added: second piece 3, 1 face in (1, 1, 1) to (1, 4, 3)",
+  ])
+}
+
+test "compare gives no verdict if a file is bad" with scenarios {
+  with_tool(() => {
+    expect run_command("compare a.obj bad.obj") == CommandResult {
+      exit_code: 2,
+      stderr: "meshsum: bad.obj: line 2: a coordinate isn't a whole number\n",
+    }
+  })
 }

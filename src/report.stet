@@ -1,6 +1,7 @@
 // The text that the commands print.
+import ./compare { Comparison }
 import ./mesh { Bounds, Point }
-import ./scan { Scan, Summary }
+import ./scan { Scan, Summary, Sums }
 
 // Adds a line for each piece of a scan.
 pub fn list_pieces<E>(scanned: Scan, add: fn(Str) fails E) {
@@ -8,6 +9,51 @@ pub fn list_pieces<E>(scanned: Scan, add: fn(Str) fails E) {
     summary = scanned.summaries[index]
     add("{summary.sums}    piece {rank + 1}, {size_and_place(summary)}")
   }
+}
+
+// Adds the lines of a comparison. Pieces have the numbers that `list_pieces` gives them.
+pub fn list_comparison<E>(first: Scan, second: Scan, found: Comparison, add: fn(Str) fails E) {
+  add(if found.is_same() { "same mesh" } else { "different meshes" })
+  add(sums_line(first.whole.sums, second.whole.sums))
+  if found.shift != mesh.origin { add("moved: the second scan, by {point_text(found.shift)}") }
+
+  (first_numbers, second_numbers) = (piece_numbers(first), piece_numbers(second))
+  for pair in found.identical {
+    pieces =
+      "first piece {first_numbers[pair.first]} and second piece {second_numbers[pair.second]}"
+    size = first.summaries[pair.first].face_count.with_noun("face")
+    add("identical: {pieces}, {size}{own_move(pair.shift, found.shift)}")
+  }
+
+  for index in found.removed {
+    add("removed: first piece {first_numbers[index]}, {size_and_place(first.summaries[index])}")
+  }
+
+  for index in found.added {
+    add("added: second piece {second_numbers[index]}, {size_and_place(second.summaries[index])}")
+  }
+}
+
+fn sums_line(first: Sums, second: Sums) -> Text {
+  "sums: connections {agreement(first.connections, second.connections)}, "
+    + "shape {agreement(first.shape, second.shape)}, "
+    + "facing {agreement(first.facing, second.facing)}"
+}
+
+fn agreement(first: u64, second: u64) -> Str {
+  if first == second { "equal" } else { "different" }
+}
+
+// Says how far a piece has moved among the others, if it has.
+fn own_move(piece_shift: Point, whole_shift: Point) -> Text {
+  if piece_shift == whole_shift { return "" }
+  ", moved apart by {point_text(piece_shift.minus(whole_shift))}"
+}
+
+fn piece_numbers(scanned: Scan) -> List<Int> {
+  var numbers = List.filled(scanned.ranked.size, 0)
+  for rank, index in scanned.ranked { numbers[index] = rank + 1 }
+  numbers
 }
 
 fn size_and_place(summary: Summary) -> Text {

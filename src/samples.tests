@@ -69,6 +69,13 @@ pub fn together(parts: [Mesh]) -> Mesh {
   all
 }
 
+pub fn obj_text(original: Mesh) -> Text {
+  var text = ""
+  for p in original.points { text.add("v {p.x} {p.y} {p.z}\n") }
+  for f in original.faces { text.add("f {f.a + 1} {f.b + 1} {f.c + 1}\n") }
+  text
+}
+
 // What another program might save: the points renumbered, the faces reordered, and each started at
 // any corner.
 pub fn shuffled(original: Mesh, seed: u64) -> Mesh {

@@ -1,0 +1,76 @@
+// Compares two scans.
+import ./align
+import ./hash
+import ./identity { Identical }
+import ./mesh { Point }
+import ./pool
+import ./scan { Scan, Summary }
+
+// Pieces are given by their indexes, and listed largest first.
+pub data Comparison {
+  shift: Point,  // How far most of the second scan is from the first.
+  identical: List<Identical>,
+  removed: List<Int>,  // Pieces that only the first scan has.
+  added: List<Int>,    // Pieces that only the second scan has.
+}
+
+// The pairs that have been found so far, and the pieces of each scan that are left.
+type Pairing { identical: List<Identical>, first_rest: List<Int>, second_rest: List<Int> }
+
+pub fn compare(first: Scan, second: Scan) -> Comparison {
+  shift = align.whole_shift(first, second)
+
+  // Of several equal pieces, those that stayed in place are paired before any that moved.
+  var pairing = Pairing { identical: [], first_rest: first.ranked, second_rest: second.ranked }
+  pairing.add_pairs(first, second, shift)
+  pairing.add_pairs(first, second, none)
+
+  Comparison {
+    shift,
+    identical: pairing.identical,
+    removed: pairing.first_rest,
+    added: pairing.second_rest,
+  }
+}
+
+// Whether the second scan is the first, apart from its numbering and one shift of all of it.
+pub fn Comparison.is_same(self) -> Bool {
+  @removed.is_empty() and @added.is_empty() and @identical.all(pair => pair.shift == @shift)
+}
+
+// Pairs the identical pieces that are `shift` apart, or any distance if that's none.
+fn Pairing.add_pairs(edit self, first: Scan, second: Scan, shift: Point?) {
+  first_keys = @first_rest.map(index => piece_key(first.summaries[index], shift))
+  second_keys = @second_rest.map(index => {
+    piece_key(second.summaries[index], shift.map(_ => mesh.origin))
+  })
+
+  var is_paired = List.filled(@second_rest.size, false)
+  partners = pool.pair_up(first_keys, second_keys, (i, j) => {
+    pair = identity.confirm(first, @first_rest[i], second, @second_rest[j]) else return false
+    @identical.push(pair)
+    is_paired[j] = true
+    true
+  })
+
+  @first_rest = without(@first_rest, i => partners[i] != pool.unpaired)
+  @second_rest = without(@second_rest, j => is_paired[j])
+}
+
+// Hashes a piece's sums, and if there's a shift, also the place that it takes the piece to.
+fn piece_key(piece: Summary, shift: Point?) -> u64 {
+  place = if shift is some(by) { hash.of_point(piece.bounds.low.plus(by)) } else { 0 }
+  hash.pair(
+    hash.pair(hash.pair(place, piece.sums.connections), piece.sums.shape),
+    piece.sums.facing,
+  )
+}
+
+fn without(items: [Int], is_left_out: fn(Int) -> Bool) -> List<Int> {
+  var kept = List<Int>()
+  for position, item in items {
+    if not is_left_out(position) { kept.push(item) }
+  }
+
+  kept
+}
