@@ -42,6 +42,33 @@ pub fn whole_shift(first: Scan, second: Scan) -> Point {
   guesses[misses.find_min_by(count => count) else panic("there's a guess")]
 }
 
+// Returns a shift for each of the second scan's listed pieces, to line it up with the first's. A
+// piece keeps the usual shift unless another lines up more of its faces.
+pub fn piece_shifts(
+  first: Scan,
+  first_pieces: [Int],
+  second: Scan,
+  second_pieces: [Int],
+  usual: Point,
+) -> List<Point> {
+  var votes = Map<Int, List<Point>>()
+  for mark in landmarks(first, first_pieces, second, second_pieces) {
+    votes.get_or_insert(second.split.owner(mark.second), []).push(vote(first, second, mark))
+  }
+
+  var shifts = second_pieces.map(index => favorite(votes.get(index) else return usual) else usual)
+  if shifts.all(shift => shift == usual) { return shifts }
+
+  targets = face_places(first, first_pieces)
+  shifts.parallel_each((position, edit shift) => {
+    if shift == usual { return }
+    piece = second.split.piece(second_pieces[position])
+    if count_misses(piece, shift, targets) >= count_misses(piece, usual, targets) { shift = usual }
+  })
+
+  shifts
+}
+
 fn vote(first: Scan, second: Scan, mark: Landmark) -> Point {
   second.split.points[mark.second].minus(first.split.points[mark.first])
 }

@@ -1,17 +1,16 @@
 // Compares two scans.
 import ./align
+import ./changes { Changes }
 import ./hash
 import ./identity { Identical }
 import ./mesh { Point }
 import ./pool
 import ./scan { Scan, Summary }
 
-// Pieces are given by their indexes, and listed largest first.
 pub data Comparison {
   shift: Point,  // How far most of the second scan is from the first.
   identical: List<Identical>,
-  removed: List<Int>,  // Pieces that only the first scan has.
-  added: List<Int>,    // Pieces that only the second scan has.
+  changes: Changes,
 }
 
 // The pairs that have been found so far, and the pieces of each scan that are left.
@@ -28,14 +27,16 @@ pub fn compare(first: Scan, second: Scan) -> Comparison {
   Comparison {
     shift,
     identical: pairing.identical,
-    removed: pairing.first_rest,
-    added: pairing.second_rest,
+    changes: changes.find(first, pairing.first_rest, second, pairing.second_rest, shift),
   }
 }
 
 // Whether the second scan is the first, apart from its numbering and one shift of all of it.
 pub fn Comparison.is_same(self) -> Bool {
-  @removed.is_empty() and @added.is_empty() and @identical.all(pair => pair.shift == @shift)
+  @changes.similar.is_empty()
+    and @changes.removed.is_empty()
+    and @changes.added.is_empty()
+    and @identical.all(pair => pair.shift == @shift)
 }
 
 // Pairs the identical pieces that are `shift` apart, or any distance if that's none.
@@ -53,8 +54,8 @@ fn Pairing.add_pairs(edit self, first: Scan, second: Scan, shift: Point?) {
     true
   })
 
-  @first_rest = without(@first_rest, i => partners[i] != pool.unpaired)
-  @second_rest = without(@second_rest, j => is_paired[j])
+  @first_rest = changes.unmarked(@first_rest, partners.map(partner => partner != pool.unpaired))
+  @second_rest = changes.unmarked(@second_rest, is_paired)
 }
 
 // Hashes a piece's sums, and if there's a shift, also the place that it takes the piece to.
@@ -64,13 +65,4 @@ fn piece_key(piece: Summary, shift: Point?) -> u64 {
     hash.pair(hash.pair(place, piece.sums.connections), piece.sums.shape),
     piece.sums.facing,
   )
-}
-
-fn without(items: [Int], is_left_out: fn(Int) -> Bool) -> List<Int> {
-  var kept = List<Int>()
-  for position, item in items {
-    if not is_left_out(position) { kept.push(item) }
-  }
-
-  kept
 }

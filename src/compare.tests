@@ -25,8 +25,8 @@ test "of several equal pieces, only the one that moved is said to have moved" {
 
 test "a piece is paired just once" {
   (once, twice) = (tetrahedron(), together([tetrahedron(), tetrahedron()]))
-  expect compared(twice, once).removed == [1] and not compared(twice, once).is_same()
-  expect compared(once, twice).added == [1] and not compared(once, twice).is_same()
+  expect compared(twice, once).changes.removed == [1] and not compared(twice, once).is_same()
+  expect compared(once, twice).changes.added == [1] and not compared(once, twice).is_same()
 }
 
 test "pieces with equal sums are paired by their triangles" {

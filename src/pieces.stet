@@ -9,12 +9,12 @@ pub data Piece { points: [Point], faces: [Face] }
 // All of a mesh's pieces, one after another in the same flat arrays.
 pub type Pieces {
   pub readonly points: List<Point>,
-  pub readonly faces: List<Face>,
-  pub readonly face_numbers: List<u32>,  // Where each face was in the file, counting from 1.
+  faces: List<Face>,
+  face_numbers: List<u32>,  // Where each face was in the file, counting from 1.
 
   // Where each piece starts in the arrays, and then where the last one ends.
   pub readonly point_starts: List<u32>,
-  pub readonly face_starts: List<u32>,
+  face_starts: List<u32>,
 }
 
 const no_piece = u32.max_value()
@@ -53,6 +53,16 @@ pub fn Pieces.piece(self, index: Int) -> Piece {
     points: @part(@points, index),
     faces: @faces[@face_starts[index]..@face_starts[index + 1]],
   }
+}
+
+// Returns where each of a piece's faces was in the file.
+pub fn Pieces.numbers_of(self, index: Int) -> [u32] {
+  @face_numbers[@face_starts[index]..@face_starts[index + 1]]
+}
+
+// Returns the index of the piece that a point is in.
+pub fn Pieces.owner(self, point: u32) -> Int {
+  @point_starts.partition_point(at => at <= point) - 1
 }
 
 // Returns one piece's part of a list that has an item for each point.

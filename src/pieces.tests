@@ -19,7 +19,7 @@ test "each piece has just the faces that are joined, with their own points" (see
 
   for index in 0..split.count() {
     piece = split.piece(index)
-    numbers = split.face_numbers[split.face_starts[index]..split.face_starts[index + 1]]
+    numbers = split.numbers_of(index)
     originals = numbers.map(number => whole.faces[number - 1])
     expect numbers == plain_piece(whole, originals[0])
     expect piece.points.size

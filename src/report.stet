@@ -19,20 +19,27 @@ pub fn list_comparison<E>(first: Scan, second: Scan, found: Comparison, add: fn(
 
   (first_numbers, second_numbers) = (piece_numbers(first), piece_numbers(second))
   for pair in found.identical {
-    pieces =
-      "first piece {first_numbers[pair.first]} and second piece {second_numbers[pair.second]}"
+    pieces = pair_text(first_numbers[pair.first], second_numbers[pair.second])
     size = first.summaries[pair.first].face_count.with_noun("face")
     add("identical: {pieces}, {size}{own_move(pair.shift, found.shift)}")
   }
 
-  for index in found.removed {
+  for pair in found.changes.similar {
+    pieces = pair_text(first_numbers[pair.first], second_numbers[pair.second])
+    size = pair.common_faces.with_noun("face")
+    add("similar: {pieces}, {size} in common{own_move(pair.shift, found.shift)}")
+  }
+
+  for index in found.changes.removed {
     add("removed: first piece {first_numbers[index]}, {size_and_place(first.summaries[index])}")
   }
 
-  for index in found.added {
+  for index in found.changes.added {
     add("added: second piece {second_numbers[index]}, {size_and_place(second.summaries[index])}")
   }
 }
+
+fn pair_text(first: Int, second: Int) -> Text { "first piece {first} and second piece {second}" }
 
 fn sums_line(first: Sums, second: Sums) -> Text {
   "sums: connections {agreement(first.connections, second.connections)}, "

@@ -1,0 +1,75 @@
+// Lays the changed pieces of two scans over each other, and finds each face's twin: a face of the
+// other scan with its corners at the same places.
+import ./hash
+import ./mesh { Face, Point }
+import ./pool { Pool }
+import ./scan { Scan }
+
+// Some of a scan's pieces as one mesh, in the first scan's coordinates.
+pub type Layer {
+  pub readonly points: List<Point> = [],
+  pub readonly places: List<u64> = [],  // The hash of each point.
+  pub readonly faces: List<Face> = [],
+  pub readonly face_numbers: List<u32> = [],
+  pub readonly piece_of_face: List<u32> = [],  // A position in the list that made the layer.
+}
+
+// Moves each of the listed pieces back by its own shift.
+pub fn Layer.new(scanned: Scan, indexes: [Int], shifts: [Point]) -> Layer {
+  require shifts.size == indexes.size
+
+  var layer = Layer {}
+  for position, index in indexes {
+    (piece, start) = (scanned.split.piece(index), u32(layer.points.size))
+    for point in piece.points { layer.points.push(point.minus(shifts[position])) }
+    for face in piece.faces {
+      layer.faces.push(Face { a: start + face.a, b: start + face.b, c: start + face.c })
+    }
+
+    layer.face_numbers.extend(scanned.split.numbers_of(index))
+    layer.piece_of_face.grow_by(piece.faces.size, u32(position))
+  }
+
+  layer.places = layer.points.map(point => hash.of_point(point))
+  layer
+}
+
+// What became of a face. A twin is given by its index in the other layer.
+pub type Fate = kept(u32) | flipped(u32) | alone
+
+pub fn Fate.twin(self) -> u32? {
+  match self {
+    :kept(twin) | :flipped(twin) => twin
+    :alone => none
+  }
+}
+
+// Returns the fates of each layer's faces. No face is the twin of two others.
+pub fn find_twins(first: Layer, second: Layer) -> (List<Fate>, List<Fate>) {
+  var free = Pool.new(second.faces.map(face => hash.of_directed_face(face, second.places)))
+  var first_fates = List<Fate>.filled(first.faces.size, :alone)
+  var second_fates = List<Fate>.filled(second.faces.size, :alone)
+  for index, face in first.faces {
+    twin = draw_twin(first, face, second, edit free) else continue
+    (first_fates[index], second_fates[twin]) = (:kept(twin), :kept(u32(index)))
+  }
+
+  // This comes second, so that the two sides of a sheet aren't taken for each other.
+  for index, face in first.faces {
+    if first_fates[index] is not :alone { continue }
+    twin = draw_twin(first, face.flipped(), second, edit free) else continue
+    (first_fates[index], second_fates[twin]) = (:flipped(twin), :flipped(u32(index)))
+  }
+
+  (first_fates, second_fates)
+}
+
+fn draw_twin(first: Layer, face: Face, second: Layer, edit free: Pool) -> u32? {
+  free.draw(hash.of_directed_face(face, first.places), twin => {
+    second.faces[twin].rotations().any(turned => {
+      first.points[face.a] == second.points[turned.a]
+        and first.points[face.b] == second.points[turned.b]
+        and first.points[face.c] == second.points[turned.c]
+    })
+  })
+}
