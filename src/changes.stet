@@ -3,6 +3,7 @@ import parallel
 import ./align
 import ./mesh { Point }
 import ./overlay { Fate, Layer }
+import ./patches { Kind, Patch }
 import ./scan { Scan }
 
 // Two pieces that aren't identical, but have faces at the same places once they're lined up.
@@ -11,9 +12,13 @@ pub data Similar { first: Int, second: Int, shift: Point, common_faces: Int }
 // Pieces are given by their indexes. One that was broken or glued is similar to several.
 pub data Changes {
   similar: List<Similar>,
-  removed: List<Int>,  // Pieces of the first scan that share no face with the second.
-  added: List<Int>,    // Pieces of the second scan that share no face with the first.
+  removed: List<Int>,    // Pieces of the first scan that share no face with the second.
+  added: List<Int>,      // Pieces of the second scan that share no face with the first.
+  patches: List<Patch>,  // Where the similar pieces differ.
 }
+
+// One scan's changed pieces, with the fate of each face, and whether each piece has any twins.
+type Side { layer: Layer, fates: List<Fate>, shares_a_face: List<Bool> }
 
 pub fn find(
   first: Scan,
@@ -23,24 +28,29 @@ pub fn find(
   shift: Point,
 ) -> Changes {
   if first_rest.is_empty() or second_rest.is_empty() {
-    return Changes { similar: [], removed: first_rest, added: second_rest }
+    return Changes { similar: [], removed: first_rest, added: second_rest, patches: [] }
   }
 
   shifts = align.piece_shifts(first, first_rest, second, second_rest, shift)
-  (before, after) = parallel.both_complete(
+  (first_layer, second_layer) = parallel.both_complete(
     () => Layer.new(first, first_rest, List.filled(first_rest.size, mesh.origin)),
     () => Layer.new(second, second_rest, shifts),
   )
 
-  (before_fates, after_fates) = overlay.find_twins(before, after)
-  before_shares = shares_a_face(before, before_fates, first_rest.size)
-  after_shares = shares_a_face(after, after_fates, second_rest.size)
+  (first_fates, second_fates) = overlay.find_twins(first_layer, second_layer)
+  before = Side.new(first_layer, first_fates, first_rest.size)
+  after = Side.new(second_layer, second_fates, second_rest.size)
   Changes {
-    similar: count_common(before, before_fates, after).map((((i, j), common_faces)) => {
+    similar: count_common(before, after).map((((i, j), common_faces)) => {
       Similar { first: first_rest[i], second: second_rest[j], shift: shifts[j], common_faces }
     }),
-    removed: unmarked(first_rest, before_shares),
-    added: unmarked(second_rest, after_shares),
+    removed: unmarked(first_rest, before.shares_a_face),
+    added: unmarked(second_rest, after.shares_a_face),
+    patches: parallel
+      .map(Kind.all, kind => {
+        patches.gather(kind, before.layer, before.faces_of(kind), after.layer, after.faces_of(kind))
+      })
+      .flatten(),
   }
 }
 
@@ -54,21 +64,37 @@ pub fn unmarked(items: [Int], is_marked: [Bool]) -> List<Int> {
   kept
 }
 
-fn shares_a_face(layer: Layer, fates: [Fate], piece_count: Size) -> List<Bool> {
-  var shares = List.filled(piece_count, false)
+fn Side.new(take layer: Layer, take fates: List<Fate>, piece_count: Size) -> Side {
+  var shares_a_face = List.filled(piece_count, false)
   for face, fate in fates {
-    if fate is not :alone { shares[layer.piece_of_face[face]] = true }
+    if fate is not :alone { shares_a_face[layer.piece_of_face[face]] = true }
   }
 
-  shares
+  Side { layer, fates, shares_a_face }
+}
+
+// Returns the faces that belong in patches of this kind. A piece that was removed or added is
+// reported whole, so its faces are in none.
+fn Side.faces_of(self, kind: Kind) -> List<u32> {
+  var faces = List<u32>()
+  for face, fate in @fates {
+    belongs = match kind {
+      :changed => fate is :alone and @shares_a_face[@layer.piece_of_face[face]]
+      :flipped => fate is :flipped(_)
+    }
+
+    if belongs { faces.push(u32(face)) }
+  }
+
+  faces
 }
 
 // Counts the twins of each pair of pieces that has any, in the pieces' order.
-fn count_common(before: Layer, fates: [Fate], after: Layer) -> List<((u32, u32), Int)> {
+fn count_common(before: Side, after: Side) -> List<((u32, u32), Int)> {
   var counts = Map<(u32, u32), Int>()
-  for face, fate in fates {
+  for face, fate in before.fates {
     twin = fate.twin() else continue
-    counts.increment((before.piece_of_face[face], after.piece_of_face[twin]))
+    counts.increment((before.layer.piece_of_face[face], after.layer.piece_of_face[twin]))
   }
 
   counts.map((pieces, count) => (pieces, count)).sorted()

@@ -37,3 +37,32 @@ test "pieces that share no face were removed and added" {
   found = changes_between(tetrahedron(), terrain(2, 1))
   expect found.similar.is_empty() and found.removed == [0] and found.added == [0]
 }
+
+fn patch_sizes(found: Changes) -> List<(Kind, Int, Int)> {
+  found.patches.map(patch => (patch.kind, patch.first_faces.size, patch.second_faces.size))
+}
+
+test "each separate damage is a patch of its own" (seed: u64) {
+  slab = terrain(8, seed)
+  var damaged = copy slab
+  damaged.points[2 * 9 + 2].z += 1
+  for at in [100, 101] { damaged.faces[at] = slab.faces[at].flipped() }
+  _ = damaged.faces.pop()
+
+  found = changes_between(slab, moved(shuffled(damaged, seed), point(3, 4, 5)))
+  expect patch_sizes(found) == [(:changed, 6, 6), (:changed, 1, 0), (:flipped, 2, 2)]
+  dent = found.patches[0].bounds
+  expect (dent.low.x, dent.low.y, dent.high.x, dent.high.y) == (10, 10, 30, 30)
+  expect found.patches[1].first_faces == [128] and found.patches[2].first_faces == [101, 102]
+}
+
+test "a repeated face is a change" {
+  repeated = Mesh { ..tetrahedron(), faces: tetrahedron().faces + [tetrahedron().faces[0]] }
+  expect patch_sizes(changes_between(tetrahedron(), repeated)) == [(:changed, 0, 1)]
+}
+
+test "the back of a two-sided face isn't taken for its front" {
+  solid = tetrahedron()
+  found = changes_between(Mesh { ..solid, faces: [solid.faces[0].flipped()] + solid.faces }, solid)
+  expect patch_sizes(found) == [(:changed, 1, 0)] and found.patches[0].first_faces == [1]
+}

@@ -1,5 +1,5 @@
 // meshsum sum [--pieces] FILE...
-// meshsum compare FIRST SECOND
+// meshsum compare [--all-faces] FIRST SECOND
 import cli
 import io
 import parallel
@@ -16,7 +16,8 @@ data Options { command: Command }
 
 type Command =
   | sum(files: Files, SumOptions)  // print each mesh's connections, shape and facing sums
-  | compare(first: cli.FileOrDash, second: cli.FileOrDash)  // list what matches and what differs
+  // list what matches and what differs
+  | compare(first: cli.FileOrDash, second: cli.FileOrDash, CompareOptions)
 
 type Files = List<cli.FileOrDash> where it.size > 0
 
@@ -24,8 +25,13 @@ data SumOptions {
   pieces: Bool,  // also print the sums of each connected piece
 }
 
+data CompareOptions {
+  all_faces: Bool,  // list every face of a patch, and not just the first ten
+}
+
 Options is cli.Cli { command as "COMMAND" }
 SumOptions is cli.Cli {}
+CompareOptions is cli.Cli {}
 
 const exit_different: u8 = 1
 const exit_trouble: u8 = 2
@@ -61,7 +67,11 @@ fn sum(files: [cli.FileOrDash], options: SumOptions) -> u8 {
   exit_code
 }
 
-fn compare_files(first_file: cli.FileOrDash, second_file: cli.FileOrDash) -> u8 {
+fn compare_files(
+  first_file: cli.FileOrDash,
+  second_file: cli.FileOrDash,
+  options: CompareOptions,
+) -> u8 {
   if first_file.file() is none and second_file.file() is none {
     fail Trouble { message: "only one of the scans can come from standard input" }
   }
@@ -76,6 +86,10 @@ fn compare_files(first_file: cli.FileOrDash, second_file: cli.FileOrDash) -> u8 
   }
 
   report.list_comparison(first, second, found, line => Console.print(line))
+  for patch in found.changes.patches {
+    report.list_patch(patch, options.all_faces, line => Console.print(line))
+  }
+
   if found.is_same() { 0 } else { exit_different }
 }
 
@@ -83,6 +97,8 @@ fn main() -> u8 {
   options = cli.read<Options>("meshsum") catch e { return cli.report(e) }
   match options.command {
     :sum(files, sum_options) => sum(files, sum_options)
-    :compare(first, second) => compare_files(first, second) catch e { report_trouble(e) }
+    :compare(first, second, compare_options) => {
+      compare_files(first, second, compare_options) catch e { report_trouble(e) }
+    }
   }
 }

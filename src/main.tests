@@ -95,3 +95,32 @@ test "compare gives no verdict if a file is bad" with scenarios {
     }
   })
 }
+
+test "compare lists changed and flipped patches" with scenarios {
+  solid = samples.tetrahedron()
+  damaged = Mesh { ..solid, faces: [solid.faces[3].flipped(), solid.faces[1], solid.faces[2]] }
+  expect_report(solid, moved(damaged, point(1, 1, 1)), 1, [
+    "different meshes",
+    "sums: connections different, shape different, facing different",
+    "moved: the second scan, by (1, 1, 1)",
+    "similar: first piece 1 and second piece 1, 3 faces in common",
+    "changed patch: (0, 0, 0) to (4, 5, 0)",
+    "  first: 1 face: 1",
+    "  second: no faces",
+    "flipped patch: (0, 0, 0) to (0, 5, 6)",
+    "  first: 1 face: 4",
+    "  second: 1 face: 1",
+  ])
+}
+
+test "a large patch is listed in full only with --all-faces" with scenarios {
+  slab = terrain(3, 1)
+  inside_out = obj_text(Mesh { ..slab, faces: slab.faces.map(face => face.flipped()) })
+  with_tool(() => {
+    scenarios.write_file("slab.obj", obj_text(slab))
+    start = "second: 18 faces: 1 2 3 4 5 6 7 8 9 10"
+    expect run_command("compare slab.obj -", input: inside_out).stdout.ends_with("{start} ...\n")
+    expect run_command("compare --all-faces slab.obj -", input: inside_out).stdout
+      .ends_with("{start} 11 12 13 14 15 16 17 18\n")
+  })
+}

@@ -76,8 +76,7 @@ pub fn Pieces.part<T>(self, per_point: [T], index: Int) -> [T] {
 fn label_points(whole: Mesh) -> (List<u32>, Size) {
   var joined = Groups.new(whole.points.size), is_used = List.filled(whole.points.size, false)
   for face in whole.faces {
-    joined.join(face.a, face.b)
-    joined.join(face.a, face.c)
+    joined.join_corners(face)
     for corner in face.corners() { is_used[corner] = true }
   }
 

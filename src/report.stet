@@ -1,10 +1,13 @@
 // The text that the commands print.
 import ./compare { Comparison }
 import ./mesh { Bounds, Point }
+import ./patches { Patch }
 import ./scan { Scan, Summary, Sums }
 
+const faces_in_a_sample = 10
+
 // Adds a line for each piece of a scan.
-pub fn list_pieces<E>(scanned: Scan, add: fn(Str) fails E) {
+pub fn list_pieces(scanned: Scan, add: fn(Str)) {
   for rank, index in scanned.ranked {
     summary = scanned.summaries[index]
     add("{summary.sums}    piece {rank + 1}, {size_and_place(summary)}")
@@ -12,7 +15,7 @@ pub fn list_pieces<E>(scanned: Scan, add: fn(Str) fails E) {
 }
 
 // Adds the lines of a comparison. Pieces have the numbers that `list_pieces` gives them.
-pub fn list_comparison<E>(first: Scan, second: Scan, found: Comparison, add: fn(Str) fails E) {
+pub fn list_comparison(first: Scan, second: Scan, found: Comparison, add: fn(Str)) {
   add(if found.is_same() { "same mesh" } else { "different meshes" })
   add(sums_line(first.whole.sums, second.whole.sums))
   if found.shift != mesh.origin { add("moved: the second scan, by {point_text(found.shift)}") }
@@ -37,6 +40,22 @@ pub fn list_comparison<E>(first: Scan, second: Scan, found: Comparison, add: fn(
   for index in found.changes.added {
     add("added: second piece {second_numbers[index]}, {size_and_place(second.summaries[index])}")
   }
+}
+
+// Adds the lines of a patch, with the numbers of all of its faces or of the first few.
+pub fn list_patch(patch: Patch, lists_all: Bool, add: fn(Str)) {
+  add("{patch.kind.name} patch: {bounds_text(patch.bounds)}")
+  add("  first: {faces_text(patch.first_faces, lists_all)}")
+  add("  second: {faces_text(patch.second_faces, lists_all)}")
+}
+
+fn faces_text(numbers: [u32], lists_all: Bool) -> Text {
+  if numbers.is_empty() { return "no faces" }
+  shown = if lists_all { numbers } else { numbers.first_items(faces_in_a_sample) }
+  var text = "{numbers.size.with_noun("face")}:"
+  for number in shown { text.add(" {number}") }
+  if shown.size < numbers.size { text.add(" ...") }
+  text
 }
 
 fn pair_text(first: Int, second: Int) -> Text { "first piece {first} and second piece {second}" }
