@@ -17,8 +17,13 @@ pub data Changes {
   patches: List<Patch>,  // Where the similar pieces differ.
 }
 
-// One scan's changed pieces, with the fate of each face, and whether each piece has any twins.
-type Side { layer: Layer, fates: List<Fate>, shares_a_face: List<Bool> }
+// One scan's changed pieces.
+type Side {
+  layer: Layer,
+  fates: List<Fate>,          // For each face.
+  is_seam: List<Bool>,        // For each point.
+  shares_a_face: List<Bool>,  // For each piece.
+}
 
 pub fn find(
   first: Scan,
@@ -38,8 +43,10 @@ pub fn find(
   )
 
   (first_fates, second_fates) = overlay.find_twins(first_layer, second_layer)
-  before = Side.new(first_layer, first_fates, first_rest.size)
-  after = Side.new(second_layer, second_fates, second_rest.size)
+  (first_seams, second_seams) =
+    overlay.find_seams(first_layer, first_fates, second_layer, second_fates)
+  before = Side.new(first_layer, first_fates, first_seams, first_rest.size)
+  after = Side.new(second_layer, second_fates, second_seams, second_rest.size)
   Changes {
     similar: count_common(before, after).map((((i, j), common_faces)) => {
       Similar { first: first_rest[i], second: second_rest[j], shift: shifts[j], common_faces }
@@ -64,13 +71,18 @@ pub fn unmarked(items: [Int], is_marked: [Bool]) -> List<Int> {
   kept
 }
 
-fn Side.new(take layer: Layer, take fates: List<Fate>, piece_count: Size) -> Side {
+fn Side.new(
+  take layer: Layer,
+  take fates: List<Fate>,
+  take is_seam: List<Bool>,
+  piece_count: Size,
+) -> Side {
   var shares_a_face = List.filled(piece_count, false)
   for face, fate in fates {
     if fate is not :alone { shares_a_face[layer.piece_of_face[face]] = true }
   }
 
-  Side { layer, fates, shares_a_face }
+  Side { layer, fates, is_seam, shares_a_face }
 }
 
 // Returns the faces that belong in patches of this kind. A piece that was removed or added is
@@ -81,6 +93,7 @@ fn Side.faces_of(self, kind: Kind) -> List<u32> {
     belongs = match kind {
       :changed => fate is :alone and @shares_a_face[@layer.piece_of_face[face]]
       :flipped => fate is :flipped(_)
+      :seam => fate is not :alone and @layer.faces[face].corners().any(corner => @is_seam[corner])
     }
 
     if belongs { faces.push(u32(face)) }

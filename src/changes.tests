@@ -66,3 +66,19 @@ test "the back of a two-sided face isn't taken for its front" {
   found = changes_between(Mesh { ..solid, faces: [solid.faces[0].flipped()] + solid.faces }, solid)
   expect patch_sizes(found) == [(:changed, 1, 0)] and found.patches[0].first_faces == [1]
 }
+
+test "a point that was split in two is a seam" (seed: u64) {
+  slab = terrain(4, seed)
+  var torn = copy slab
+  torn.points.push(slab.points[12])
+  torn.faces[20].a = 25
+  expect slab.faces[20].a == 12
+
+  expect patch_sizes(changes_between(slab, shuffled(torn, seed))) == [(:seam, 6, 6)]
+  expect patch_sizes(changes_between(torn, shuffled(slab, seed))) == [(:seam, 6, 6)]
+}
+
+test "a copy whose triangles share no points differs only by seams" {
+  found = changes_between(terrain(3, 1), samples.unwelded(terrain(3, 1)))
+  expect found.similar.size == 18 and patch_sizes(found) == [(:seam, 18, 18)]
+}

@@ -86,10 +86,7 @@ fn compare_files(
   }
 
   report.list_comparison(first, second, found, line => Console.print(line))
-  for patch in found.changes.patches {
-    report.list_patch(patch, options.all_faces, line => Console.print(line))
-  }
-
+  report.list_patches(found.changes, options.all_faces, line => Console.print(line))
   if found.is_same() { 0 } else { exit_different }
 }
 

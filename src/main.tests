@@ -124,3 +124,12 @@ test "a large patch is listed in full only with --all-faces" with scenarios {
       .ends_with("{start} 11 12 13 14 15 16 17 18\n")
   })
 }
+
+test "equal sums don't make two scans the same" with scenarios {
+  expect_report(samples.collapsed_torus(12, 3), samples.collapsed_torus(6, 6), 1, [
+    "different meshes",
+    "sums: connections equal, shape equal, facing equal",
+    "similar: first piece 1 and second piece 1, 72 faces in common",
+    "no patch: the similar pieces differ only in how their coinciding points are joined",
+  ])
+}

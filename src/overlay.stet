@@ -1,5 +1,6 @@
 // Lays the changed pieces of two scans over each other, and finds each face's twin: a face of the
 // other scan with its corners at the same places.
+import parallel
 import ./hash
 import ./mesh { Face, Point }
 import ./pool { Pool }
@@ -62,6 +63,38 @@ pub fn find_twins(first: Layer, second: Layer) -> (List<Fate>, List<Fate>) {
   }
 
   (first_fates, second_fates)
+}
+
+// Marks each layer's points that were welded or split: no point of the other layer is at the same
+// place, with the same faces around it. Faces without a twin are left out, since they're reported
+// anyway.
+pub fn find_seams(
+  first: Layer,
+  first_fates: [Fate],
+  second: Layer,
+  second_fates: [Fate],
+) -> (List<Bool>, List<Bool>) {
+  (first_fans, second_fans) =
+    parallel.both_complete(() => first.fans(first_fates), () => second.fans(second_fates))
+  partners = pool.pair_up(first_fans, second_fans, (_, _) => true)
+  var second_seams = List.filled(second.points.size, true)
+  for partner in partners {
+    if partner != pool.unpaired { second_seams[partner] = false }
+  }
+
+  (partners.map(partner => partner == pool.unpaired), second_seams)
+}
+
+// Hashes each point's place with the faces around it that have twins.
+fn Layer.fans(self, fates: [Fate]) -> List<u64> {
+  var fans = copy @places
+  for index, face in @faces {
+    if fates[index] is :alone { continue }
+    mixed = hash.of_face(face, @places)
+    for corner in face.corners() { fans[corner] +%= mixed }
+  }
+
+  fans
 }
 
 fn draw_twin(first: Layer, face: Face, second: Layer, edit free: Pool) -> u32? {

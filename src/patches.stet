@@ -7,6 +7,7 @@ import ./overlay { Layer }
 pub type Kind =
   | changed  // Faces that only one of the scans has.
   | flipped  // Faces that both have, facing opposite ways.
+  | seam     // Faces that both have, around points that were welded or split.
 
 // The bounds are in the first scan's coordinates, and the faces are their numbers in each file.
 pub data Patch { kind: Kind, bounds: Bounds, first_faces: List<u32>, second_faces: List<u32> }

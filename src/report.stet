@@ -1,7 +1,7 @@
 // The text that the commands print.
+import ./changes { Changes }
 import ./compare { Comparison }
 import ./mesh { Bounds, Point }
-import ./patches { Patch }
 import ./scan { Scan, Summary, Sums }
 
 const faces_in_a_sample = 10
@@ -42,11 +42,17 @@ pub fn list_comparison(first: Scan, second: Scan, found: Comparison, add: fn(Str
   }
 }
 
-// Adds the lines of a patch, with the numbers of all of its faces or of the first few.
-pub fn list_patch(patch: Patch, lists_all: Bool, add: fn(Str)) {
-  add("{patch.kind.name} patch: {bounds_text(patch.bounds)}")
-  add("  first: {faces_text(patch.first_faces, lists_all)}")
-  add("  second: {faces_text(patch.second_faces, lists_all)}")
+// Adds the lines of each patch, with the numbers of all of its faces or of the first few.
+pub fn list_patches(found: Changes, lists_all: Bool, add: fn(Str)) {
+  if found.patches.is_empty() and not found.similar.is_empty() {
+    add("no patch: the similar pieces differ only in how their coinciding points are joined")
+  }
+
+  for patch in found.patches {
+    add("{patch.kind.name} patch: {bounds_text(patch.bounds)}")
+    add("  first: {faces_text(patch.first_faces, lists_all)}")
+    add("  second: {faces_text(patch.second_faces, lists_all)}")
+  }
 }
 
 fn faces_text(numbers: [u32], lists_all: Bool) -> Text {
