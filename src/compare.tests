@@ -1,4 +1,7 @@
-import ./mesh { Mesh }
+import arrays
+import random
+import ./mesh { Face, Mesh }
+import ./patches { Kind }
 import ./samples { collapsed_torus, moved, point, shuffled, tangle, terrain, tetrahedron, together }
 
 fn compared(one: Mesh, other: Mesh) -> Comparison { compare(Scan.new(one), Scan.new(other)) }
@@ -36,4 +39,96 @@ test "pieces with equal sums are paired by their triangles" {
   found = compared(together([wide, square]), together([square, wide]))
   expect found.is_same()
     and found.identical.map(pair => (pair.first, pair.second)) == [(0, 1), (1, 0)]
+}
+
+// A triangle by its corners' positions, started at the lowest.
+type Triangle = (Point, Point, Point)
+
+fn triangle(whole: Mesh, face: Face, shift: Point) -> Triangle {
+  [a, b, c] = arrays.map(face.corners(), corner => whole.points[corner].minus(shift))
+  min((a, b, c), min((b, c, a), (c, a, b)))
+}
+
+// The faces of a patch of this kind, from the first scan and from the second.
+fn reported(found: Comparison, kind: Kind) -> (List<u32>, List<u32>) {
+  of_kind = found.changes.patches.filter(patch => patch.kind == kind)
+  (of_kind.flat_map(patch => patch.first_faces), of_kind.flat_map(patch => patch.second_faces))
+}
+
+// Returns a piece's triangles once the listed faces are left out or flipped.
+fn mended(
+  whole: Mesh,
+  numbers: [u32],
+  shift: Point,
+  left_out: [u32],
+  flipped: [u32],
+) -> List<Triangle> {
+  numbers.filter(number => not left_out.has(number)).map(number => {
+    face = whole.faces[number - 1]
+    triangle(whole, if flipped.has(number) { face.flipped() } else { face }, shift)
+  })
+}
+
+// Does some of everything that can happen to a scan.
+fn damaged(original: Mesh, seed: u64) -> Mesh {
+  var rng = random.new(seed), result = copy original
+  for _ in 0..rng.below(4) {
+    (at, corner) = (rng.below(result.faces.size), rng.below(result.points.size))
+    match rng.below(6) {
+      0 => result.faces[at] = result.faces[at].flipped()
+      1 => _ = result.faces.remove(at)
+      2 => result.faces.push(result.faces[at])
+      3 => result.faces[at].b = u32(corner)
+      4 => result.points[corner].x += 1
+      else => result.points[..9].copy_from(moved(result, point(40, 0, 0)).points[..9])
+    }
+  }
+
+  moved(shuffled(result, seed), point(rng.below(3), 0, 0))
+}
+
+test "undoing what's reported leaves the same triangles in both scans" (seed: u64, damage: u64) {
+  before = together([terrain(2, seed), tangle(seed), tangle(seed +% 1), chip_at(9), chip_at(50)])
+  after = damaged(before, damage)
+  (first, second) = (Scan.new(before), Scan.new(after))
+  found = compare(first, second)
+
+  for pair in found.identical {
+    expect mended(before, first.split.numbers_of(pair.first), mesh.origin, [], []).sorted()
+      == mended(after, second.split.numbers_of(pair.second), pair.shift, [], []).sorted()
+  }
+
+  first_similar = Set.of(found.changes.similar.map(pair => pair.first)).keys()
+  second_similar = Set.of(found.changes.similar.map(pair => (pair.second, pair.shift))).keys()
+  (changed, flipped) = (reported(found, :changed), reported(found, :flipped))
+  first_left = first_similar.flat_map(index => {
+    mended(before, first.split.numbers_of(index), mesh.origin, changed.0, flipped.0)
+  })
+
+  second_left = second_similar.flat_map(((index, shift)) => {
+    mended(after, second.split.numbers_of(index), shift, changed.1, [])
+  })
+
+  expect first_left.sorted() == second_left.sorted()
+  expect first_left.size == found.changes.similar.sum(pair => pair.common_faces)
+  expect flipped.0.size == flipped.1.size
+
+  // Nothing that both scans have is reported as changed.
+  for (index, shift) in second_similar {
+    for number in second.split.numbers_of(index).filter(each_number => changed.1.has(each_number)) {
+      gained = triangle(after, after.faces[number - 1], shift)
+      expect not mended(before, changed.0, mesh.origin, [], []).has(gained)
+      expect not mended(before, changed.0, mesh.origin, [], changed.0).has(gained)
+    }
+  }
+
+  // Every piece is reported in exactly one way.
+  expect (found.identical.map(pair => pair.first) + first_similar + found.changes.removed).sorted()
+    == first.ranked.sorted()
+  expect (
+    found.identical.map(pair => pair.second)
+      + second_similar.map(pair => pair.0)
+      + found.changes.added
+  ).sorted() == second.ranked.sorted()
+  if found.is_same() { expect first.whole.sums == second.whole.sums }
 }
