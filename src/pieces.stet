@@ -1,6 +1,7 @@
 // Splits a mesh into pieces. Two faces are in the same piece if a chain of shared points joins
 // them.
 import ./groups { Groups }
+import ./layout
 import ./mesh { Face, Mesh, Point }
 
 // One piece, as a mesh of its own. Its faces count from its own first point, and use every point.
@@ -18,6 +19,9 @@ pub type Pieces {
 }
 
 const no_piece = u32.max_value()
+
+// A piece with fewer points fits in the cache however it's numbered.
+const large_piece = 10_000
 
 // Leaves out the points that no face uses.
 pub fn Pieces.new(whole: Mesh) -> Pieces {
@@ -41,6 +45,17 @@ pub fn Pieces.new(whole: Mesh) -> Pieces {
     faces[next_face[piece]] = whole.faces[index].renumbered(index_in_piece)
     face_numbers[next_face[piece]] = u32(index + 1)
     next_face[piece] += 1
+  }
+
+  for piece in 0..count {
+    (start, end) = (point_starts[piece], point_starts[piece + 1])
+    if end - start < large_piece { continue }
+    (face_start, face_end) = (face_starts[piece], face_starts[piece + 1])
+    layout.arrange(
+      edit points[start..end],
+      edit faces[face_start..face_end],
+      edit face_numbers[face_start..face_end],
+    )
   }
 
   Pieces { points, faces, face_numbers, point_starts, face_starts }
