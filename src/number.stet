@@ -28,3 +28,18 @@ pub fn parse_whole(word: [u8]) -> Int {
   magnitude = value * Int(10).pow(Int(zeros))
   if is_negative { -magnitude } else { magnitude }
 }
+
+// Reads an optional minus sign and 1 to 18 digits, and returns their value and where they end.
+pub inline fn leading_integer(text: [u8], start: Int) -> (Int, Int)? {
+  is_negative = text.get(start) == '-'
+  first_digit = start + Int(is_negative)
+  var value = 0, at = first_digit
+  while text.get(at) is some(byte) and byte.is_digit() {
+    if at - first_digit == max_digits { return none }
+    value = 10 * value + (byte - '0')
+    at += 1
+  }
+
+  if at == first_digit { return none }
+  (if is_negative { -value } else { value }, at)
+}

@@ -1,4 +1,5 @@
 // Reads a mesh from a Wavefront OBJ file.
+import parallel
 import ./mesh { Face, Mesh, Point }
 import ./number
 
@@ -7,6 +8,7 @@ import ./number
 const max_items = 1 << 30
 
 const byte_order_mark: [u8; 3] = [0xef, 0xbb, 0xbf]
+const corner_extras = ascii_set("/0123456789")
 
 pub table Problem   | message: Str {
   not_a_number      | "expected a number"
@@ -30,38 +32,111 @@ pub ObjError is Shown {
   }
 }
 
-pub fn parse(file: [u8]) -> Mesh {
-  text = file.strip_prefix(byte_order_mark) else file
+// Some whole lines of a file, and how much comes before them.
+type Chunk { text: [u8], lines_before: Int, points_before: Int }
+
+// How many points come before a line, and how many the whole file has.
+type Numbering { points_before: Int, point_count: Int }
+
+// Chunks of the file are read on all cores. If several lines are bad, it reports the first.
+pub fn parse(file: [u8], chunk_size: Size = 1 << 20) -> Mesh {
+  texts = split_at_lines(file.strip_prefix(byte_order_mark) else file, chunk_size)
 
   // A face may name a point that comes after it, so the points are counted first.
-  var point_count = 0
-  for line in text.split('\n') { point_count += Int(is_point(line)) }
-  if point_count > max_items { fail ObjError.too_many_items }
-
-  var mesh = Mesh { points: [], faces: [] }, line_number = 0
-  for line in text.split('\n') {
-    line_number += 1
-    read_line(line, point_count, edit mesh) catch e { fail ObjError.bad_line(line_number, e) }
+  var chunks = List<Chunk>(), line_count = 0, point_count = 0
+  for i, (lines, points) in parallel.map(texts, text => count_lines_and_points(text)) {
+    chunks.push(Chunk { text: texts[i], lines_before: line_count, points_before: point_count })
+    line_count += lines
+    point_count += points
   }
 
-  if mesh.faces.is_empty() { fail ObjError.no_faces }
-  if mesh.faces.size > max_items { fail ObjError.too_many_items }
-  mesh
+  if point_count > max_items { fail ObjError.too_many_items }
+  var whole = Mesh { points: [], faces: [] }
+  for part in take parallel.map(chunks, chunk => read_chunk(chunk, point_count)) {
+    whole.points.extend(part.points)
+    whole.faces.extend(part.faces)
+  }
+
+  if whole.faces.is_empty() { fail ObjError.no_faces }
+  if whole.faces.size > max_items { fail ObjError.too_many_items }
+  whole
 }
 
-fn is_point(line: [u8]) -> Bool { line.words().first() is some(word) and word == "v".bytes }
+// The line break between two chunks is in neither.
+fn split_at_lines(text: [u8], chunk_size: Size) -> List<[u8]> {
+  var texts = List<[u8]>(), start = 0
+  while start < text.size {
+    least = min(start + chunk_size, text.size)
+    end = least + text[least..].find_or_end('\n')
+    texts.push(text[start..end])
+    start = end + 1
+  }
 
-fn read_line(line: [u8], point_count: Int, edit mesh: Mesh) {
+  texts
+}
+
+fn count_lines_and_points(text: [u8]) -> (Int, Int) {
+  var lines = 0, points = 0
+  for line in text.split('\n') {
+    lines += 1
+    if line.starts_with("f") { continue }
+    points += Int(
+      line.starts_with("v ") or (line.words().first() is some(word) and word == "v".bytes)
+    )
+  }
+
+  (lines, points)
+}
+
+fn read_chunk(chunk: Chunk, point_count: Int) -> Mesh {
+  var part = Mesh { points: [], faces: [] }, line_number = chunk.lines_before
+  for line in chunk.text.split('\n') {
+    line_number += 1
+    known = Numbering { points_before: chunk.points_before + part.points.size, point_count }
+    if read_usual_line(line, known, edit part) { continue }
+    read_line(line, known, edit part) catch e { fail ObjError.bad_line(line_number, e) }
+  }
+
+  part
+}
+
+// A fast path for lines such as "v 1 -2 3.000" and "f 1/1 2/2 3/3". For any other line, good or
+// bad, it returns false and leaves the line to `read_line`.
+fn read_usual_line(line: [u8], known: Numbering, edit part: Mesh) -> Bool {
+  is_point = line.starts_with("v")
+  if not is_point and not line.starts_with("f") { return false }
+
+  var numbers = [0; 3], at = 1
+  for edit value in numbers {
+    if line.get(at) != ' ' { return false }
+    (value, at) = number.leading_integer(line, at + 1) else return false
+    if is_point and line.get(at) == '.' { at = line.skip(at + 1, "0") }
+    if not is_point and line.get(at) == '/' { at = line.skip(at, corner_extras) }
+  }
+
+  if at + Int(line.get(at) == '\r') != line.size { return false }
+  [a, b, c] = numbers
+  if is_point {
+    part.points.push(Point { x: a, y: b, z: c })
+  } else {
+    if min(a, min(b, c)) < 1 or max(a, max(b, c)) > known.point_count { return false }
+    part.faces.push(Face { a: u32(a - 1), b: u32(b - 1), c: u32(c - 1) })
+  }
+
+  true
+}
+
+fn read_line(line: [u8], known: Numbering, edit part: Mesh) {
   words = line.cut('#').0.words().list()
   keyword = words.first() else return
   match keyword {
-    "v" => mesh.points.push(read_point(words[1..]))
+    "v" => part.points.push(read_point(words[1..]))
     "f" => {
       [_, a, b, c] = words else fail Problem.not_a_triangle
-      mesh.faces.push(Face {
-        a: read_corner(a, mesh.points.size, point_count),
-        b: read_corner(b, mesh.points.size, point_count),
-        c: read_corner(c, mesh.points.size, point_count),
+      part.faces.push(Face {
+        a: read_corner(a, known),
+        b: read_corner(b, known),
+        c: read_corner(c, known),
       })
     }
     // Textures, normals, groups and materials aren't part of the geometry.
@@ -90,9 +165,9 @@ fn read_coordinate(word: [u8]) -> Int {
 
 // Points are numbered from 1, or backward from -1 for the latest one. A texture's or a normal's
 // number may follow a slash.
-fn read_corner(word: [u8], points_before: Int, point_count: Int) -> u32 {
+fn read_corner(word: [u8], known: Numbering) -> u32 {
   written = word.cut('/').0.to_int() else fail Problem.bad_corner
-  index = if written < 0 { points_before + written } else { written - 1 }
-  if not 0 <= index < point_count { fail Problem.bad_corner }
+  index = if written < 0 { known.points_before + written } else { written - 1 }
+  if not 0 <= index < known.point_count { fail Problem.bad_corner }
   u32(index)
 }

@@ -1,3 +1,6 @@
+import random
+import ./samples
+
 const three_points = "v 0 0 0\nv 1 0 0\nv 0 -2 3\n"
 
 fn one_triangle() -> Mesh {
@@ -48,3 +51,48 @@ test "a bad line is refused, with its number" {
 }
 
 test "a file with no triangles is refused" { expect parse(each("", three_points)) fails :no_faces }
+
+test "the size of the chunks makes no difference" (seed: u64, chunk_size: u8) {
+  original = samples.tangle(seed)
+  text = "\n" + samples.obj_text(original) + "\n\nf -1 -1 -1\nv 7 7 7\n"
+  whole = parse(text)
+  expect whole.points == original.points + [Point { x: 7, y: 7, z: 7 }]
+  expect whole.faces[..original.faces.size] == original.faces
+  expect parse(text, chunk_size) == whole
+  expect parse(text + "f 1\nf 0 0 0", chunk_size) fails ObjError.bad_line(
+    text.count("\n") + 1,
+    :not_a_triangle,
+  )
+}
+
+// Lines are made of these, so that many take the fast path and many nearly do.
+const starts: List<Text> = ["v ", "v ", "f ", "f ", "vt ", "f", " v "]
+
+const numbers: List<Text> = [
+  "1", "2", "3", "03", "0", "4", "-1", "-", "999999999999999999", "1000000000000000000",
+]
+
+const endings: List<Text> = [
+  "", "", "", "", "", "", ".", ".00", ".01", "e1", "/2", "//2", "/x", "\r", " ", "#",
+]
+
+test "the fast path reads a line as the plain one does" (seed: u64) {
+  var rng = random.new(seed)
+  known = Numbering { points_before: 2, point_count: 3 }
+  for _ in 0..200 {
+    words = List.filled_by(
+      rng.between(2, 4),
+      _ => numbers[rng.below(numbers.size)] + endings[rng.below(endings.size)],
+    )
+    line = starts[rng.below(starts.size)] + words.join(" ")
+    var fast = Mesh { points: [], faces: [] }, plain = Mesh { points: [], faces: [] }
+    if read_usual_line(line, known, edit fast) { read_line(line, known, edit plain) }
+    expect fast == plain
+  }
+}
+
+test "the usual lines take the fast path" {
+  var part = Mesh { points: [], faces: [] }
+  line = each("v 1 -2 3", "v 1.000 -2.0 3.000\r", "f 1 2 3", "f 1/1/1 2//2 3/3\r")
+  expect read_usual_line(line, Numbering { points_before: 3, point_count: 3 }, edit part)
+}
