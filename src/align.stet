@@ -154,5 +154,5 @@ fn face_places(scanned: Scan, indexes: [Int]) -> Pool {
 // Counts the faces that land on no target when they're moved back by the shift.
 fn count_misses(piece: Piece, shift: Point, targets: Pool) -> Int {
   places = piece.points.map(point => hash.of_point(point.minus(shift)))
-  piece.faces.count(face => not targets.has(hash.of_face(face, places)))
+  targets.count_missing(piece.faces.map(face => hash.of_face(face, places)))
 }

@@ -12,6 +12,11 @@ pub fn Groups.join_corners(edit self, face: Face) {
   @join(face.a, face.c)
 }
 
+// Call this with a face that will be joined soon.
+pub fn Groups.prefetch(self, face: Face) {
+  for corner in face.corners() { @parents.prefetch(corner) }
+}
+
 fn Groups.join(edit self, one: u32, other: u32) {
   (one_root, other_root) = (@root(one), @root(other))
   @parents[max(one_root, other_root)] = min(one_root, other_root)

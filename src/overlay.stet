@@ -50,7 +50,9 @@ pub fn find_twins(first: Layer, second: Layer) -> (List<Fate>, List<Fate>) {
   var free = Pool.new(second.faces.map(face => hash.of_directed_face(face, second.places)))
   var first_fates = List<Fate>.filled(first.faces.size, :alone)
   var second_fates = List<Fate>.filled(second.faces.size, :alone)
+  keys = first.faces.map(face => hash.of_directed_face(face, first.places))
   for index, face in first.faces {
+    free.prefetch(keys, index)
     twin = draw_twin(first, face, second, edit free) else continue
     (first_fates[index], second_fates[twin]) = (:kept(twin), :kept(u32(index)))
   }

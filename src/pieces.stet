@@ -90,7 +90,8 @@ pub fn Pieces.part<T>(self, per_point: [T], index: Int) -> [T] {
 // Returns each point's piece, or `no_piece` if no face uses it, and the number of pieces.
 fn label_points(whole: Mesh) -> (List<u32>, Size) {
   var joined = Groups.new(whole.points.size), is_used = List.filled(whole.points.size, false)
-  for face in whole.faces {
+  for i, face in whole.faces {
+    if whole.faces.get(i + 16) is some(later) { joined.prefetch(later) }
     joined.join_corners(face)
     for corner in face.corners() { is_used[corner] = true }
   }

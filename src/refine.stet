@@ -4,7 +4,9 @@ import ./hash
 import ./mesh { Face }
 import ./pieces { Pieces }
 
-// A shuffled mesh reads its points at random, so what a round needs of one shares a cache line.
+const prefetch_lead = 48
+
+// All that a round needs of a point is in one cache line.
 type Cell { color: u64, gathered: u64 }
 
 // After n rounds, a point's color depends on all that's within n edges of it.
@@ -22,7 +24,11 @@ pub fn colors(split: Pieces, seeds: [u64], rounds: Size) -> List<u64> {
 }
 
 fn run_round(faces: [Face], edit cells: [Cell]) {
-  for face in faces {
+  for i, face in faces {
+    if faces.get(i + prefetch_lead) is some(later) {
+      for corner in later.corners() { cells.prefetch(corner) }
+    }
+
     mixed = hash.unordered(cells[face.a].color, cells[face.b].color, cells[face.c].color)
     for corner in face.corners() { cells[corner].gathered +%= mixed }
   }
