@@ -51,22 +51,25 @@ pub fn piece_shifts(
   second_pieces: [Int],
   usual: Point,
 ) -> List<Point> {
+  targets = face_places(first, first_pieces)
+  misses =
+    parallel.map(second_pieces, index => count_misses(second.split.piece(index), usual, targets))
+
+  // A vote is slow, so it's held only if some piece has more than one face in a hundred to gain.
   var votes = Map<Int, List<Point>>()
-  for mark in landmarks(first, first_pieces, second, second_pieces) {
-    votes.get_or_insert(second.split.owner(mark.second), []).push(vote(first, second, mark))
+  if any i in 0..misses.size {
+    100 * misses[i] > second.summaries[second_pieces[i]].face_count
+  } {
+    for mark in landmarks(first, first_pieces, second, second_pieces) {
+      votes.get_or_insert(second.split.owner(mark.second), []).push(vote(first, second, mark))
+    }
   }
 
-  var shifts = second_pieces.map(index => favorite(votes.get(index) else return usual) else usual)
-  if shifts.all(shift => shift == usual) { return shifts }
-
-  targets = face_places(first, first_pieces)
-  shifts.parallel_each((position, edit shift) => {
-    if shift == usual { return }
-    piece = second.split.piece(second_pieces[position])
-    if count_misses(piece, shift, targets) >= count_misses(piece, usual, targets) { shift = usual }
+  parallel.filled_by(second_pieces.size, i => {
+    shift = favorite(votes.get(second_pieces[i]) else return usual) else return usual
+    piece = second.split.piece(second_pieces[i])
+    if shift != usual and count_misses(piece, shift, targets) < misses[i] { shift } else { usual }
   })
-
-  shifts
 }
 
 fn vote(first: Scan, second: Scan, mark: Landmark) -> Point {
@@ -124,12 +127,12 @@ fn surroundings(split: Pieces) -> [List<u64>; 2] {
   var near = List.filled(split.points.size, u64(0))
   for index in 0..split.count() {
     piece = split.piece(index)
+    folded = piece.points.map(point => fold(point))
     edit own = near[split.point_starts[index]..split.point_starts[index + 1]]
     for face in piece.faces {
       for turned in face.rotations() {
-        corner = piece.points[turned.a]
-        one_edge = hash.of_point(piece.points[turned.b].minus(corner))
-        other_edge = hash.of_point(piece.points[turned.c].minus(corner))
+        one_edge = hash.pair(0, folded[turned.b] -% folded[turned.a])
+        other_edge = hash.pair(0, folded[turned.c] -% folded[turned.a])
         own[turned.a] +%= hash.unordered(one_edge, other_edge, 0)
       }
     }
@@ -137,6 +140,13 @@ fn surroundings(split: Pieces) -> [List<u64>; 2] {
 
   wide = refine.colors(split, near, wide_rounds)
   [near, wide]
+}
+
+// Packs a point into one number, in such a way that subtracting two of them packs their edge.
+fn fold(point: Point) -> u64 {
+  u64.wrap(point.x) *% 0x9e37_79b9_7f4a_7c15
+    +% u64.wrap(point.y) *% 0xbf58_476d_1ce4_e5b9
+    +% u64.wrap(point.z)
 }
 
 // Hashes each face of the listed pieces by where its corners are.
