@@ -56,7 +56,7 @@ spec fn is_copy(one: Piece, other: Piece, shift: Point, mapping: Mapping) -> Boo
   pairs_off(mapping.points, one.points.size, other.points.size)
     and pairs_off(mapping.faces, one.faces.size, other.faces.size)
     and every i in 0..one.points.size {
-      is_shifted(one.points[i], other.points[mapping.points[i]], shift)
+      mesh.is_shifted(one.points[i], other.points[mapping.points[i]], shift)
     }
     and every i in 0..one.faces.size {
       is_same_triangle(one.faces[i], other.faces[mapping.faces[i]], mapping.points)
@@ -67,10 +67,6 @@ spec fn pairs_off(partners: [u32], one_size: Int, other_size: Int) -> Bool {
   partners.size == one_size and one_size == other_size and every i in 0..partners.size {
     partners[i] < other_size and every j in 0..i { partners[j] != partners[i] }
   }
-}
-
-spec fn is_shifted(one: Point, other: Point, shift: Point) -> Bool {
-  other.x - one.x == shift.x and other.y - one.y == shift.y and other.z - one.z == shift.z
 }
 
 spec fn is_same_triangle(one: Face, other: Face, partners: [u32]) -> Bool {

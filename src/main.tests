@@ -133,3 +133,21 @@ test "equal sums don't make two scans the same" with scenarios {
     "no patch: the similar pieces differ only in how their coinciding points are joined",
   ])
 }
+
+test "compare works at the ends of the coordinates' range" with scenarios {
+  far = 999_999_999_999_999_000
+  (slab, solid) = (terrain(2, 1), samples.tetrahedron())
+  chipped = Mesh { ..solid, faces: solid.faces[1..] }
+  first = together([moved(slab, point(far, 0, 0)), moved(solid, point(-far, 0, 0))])
+  second = together([moved(slab, point(-far, 0, 0)), moved(chipped, point(far, 0, 0))])
+  expect_report(first, second, 1, [
+    "different meshes",
+    "sums: connections different, shape different, facing different",
+    "moved: the second scan, by ({-2 * far}, 0, 0)",
+    "identical: first piece 1 and second piece 1, 8 faces",
+    "similar: first piece 2 and second piece 2, 3 faces in common, moved apart by ({4 * far}, 0, 0)",
+    "changed patch: ({-far}, 0, 0) to ({4 - far}, 5, 0)",
+    "  first: 1 face: 9",
+    "  second: no faces",
+  ])
+}

@@ -21,6 +21,10 @@ pub fn Point.minus(self, other: Point) -> Point {
   Point { x: @x - other.x, y: @y - other.y, z: @z - other.z }
 }
 
+pub spec fn is_shifted(one: Point, other: Point, shift: Point) -> Bool {
+  other.x - one.x == shift.x and other.y - one.y == shift.y and other.z - one.z == shift.z
+}
+
 pub Point is Ordered
 
 pub fn Face.corners(self) -> [u32; 3] { [@a, @b, @c] }
@@ -44,6 +48,13 @@ pub fn Face.renumbered(self, new_index: [u32]) -> Face {
 
 pub fn Bounds.around(points: [Point]) -> Bounds {
   require points.size > 0
+  claim every point in points {
+    result.low.x <= point.x and result.low.y <= point.y and result.low.z <= point.z
+  }
+
+  claim any point in points { point.x == result.low.x }
+  claim any point in points { point.y == result.low.y }
+  claim any point in points { point.z == result.low.z }
 
   var bounds = Bounds { low: points[0], high: points[0] }
   for point in points { bounds = bounds.including(point) }

@@ -77,6 +77,17 @@ fn position_seeds(split: Pieces, bounds: [Bounds]) -> List<u64> {
 
 fn place_hash(point: Point, corner: Point) -> u64 { hash.of_point(point.minus(corner)) }
 
+// Moving all of a piece's points by one shift changes none of the colors that they start with.
+pub proof fn moving_keeps_seeds(before: [Point], after: [Point], shift: Point) {
+  require before.size > 0, after.size == before.size
+  require every i in 0..before.size { mesh.is_shifted(before[i], after[i], shift) }
+
+  claim every i in 0..before.size {
+    place_hash(after[i], Bounds.around(after).low)
+      == place_hash(before[i], Bounds.around(before).low)
+  }
+}
+
 fn piece_sums(piece: Piece, plain_colors: [u64], shape_colors: [u64]) -> Sums {
   var sums = Sums { connections: 0, shape: 0, facing: 0 }
   for color in plain_colors { sums.connections +%= color }
