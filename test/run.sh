@@ -27,3 +27,23 @@ expect_text err 'no such file or folder'
 
 expect_exit 0 "$PROGRAM" --help
 expect_text out usage
+
+# Prints a grid that wraps around both ways, with every point at the origin. Usage: torus WIDTH HEIGHT
+torus() {
+  awk -v w="$1" -v h="$2" 'BEGIN {
+    for (i = 0; i < w * h; i++) print "v 0 0 0"
+    for (y = 0; y < h; y++) for (x = 0; x < w; x++) {
+      row = y * w + 1; next_row = (y + 1) % h * w + 1; next_x = (x + 1) % w
+      print "f", row + x, row + next_x, next_row + next_x
+      print "f", row + x, next_row + next_x, next_row + x
+    }
+  }'
+}
+
+# These have equal sums and are too alike to search through, so there must be no verdict.
+torus 100 400 > wide.obj
+torus 200 200 > square.obj
+expect_exit 2 "$PROGRAM" compare wide.obj square.obj
+expect_text err "can't tell whether two pieces are identical"
+[ ! -s out ]
+expect_exit 0 "$PROGRAM" compare wide.obj wide.obj
