@@ -57,9 +57,9 @@ pub fn piece_shifts(
 
   // A vote is slow, so it's held only if some piece has more than one face in a hundred to gain.
   var votes = Map<Int, List<Point>>()
-  if any i in 0..misses.size {
-    100 * misses[i] > second.summaries[second_pieces[i]].face_count
-  } {
+  sizes = second_pieces.map(index => second.summaries[index].face_count)
+  needs_vote = any i in 0..sizes.size { 100 * misses[i] > sizes[i] }
+  if needs_vote {
     for mark in landmarks(first, first_pieces, second, second_pieces) {
       votes.get_or_insert(second.split.owner(mark.second), []).push(vote(first, second, mark))
     }

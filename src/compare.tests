@@ -1,4 +1,3 @@
-import arrays
 import random
 import ./mesh { Face, Mesh }
 import ./patches { Kind }
@@ -45,7 +44,8 @@ test "pieces with equal sums are paired by their triangles" {
 type Triangle = (Point, Point, Point)
 
 fn triangle(whole: Mesh, face: Face, shift: Point) -> Triangle {
-  [a, b, c] = arrays.map(face.corners(), corner => whole.points[corner].minus(shift))
+  corners = face.corners().map(corner => whole.points[corner].minus(shift))
+  (a, b, c) = (corners[0], corners[1], corners[2])
   min((a, b, c), min((b, c, a), (c, a, b)))
 }
 

@@ -10,12 +10,14 @@ import ./mesh { Mesh }
 import ./obj
 import ./report
 import ./scan { Scan }
+import ./ties
 
 // Fingerprints triangle meshes in OBJ files, however their points and faces are numbered.
 data Options { command: Command }
 
 type Command =
-  | sum(files: Files, SumOptions)  // print each mesh's connections, shape and facing sums
+  // print each mesh's connections, shape and facing sums
+  | sum(files: Files, SumOptions)
   // list what matches and what differs
   | compare(first: cli.FileOrDash, second: cli.FileOrDash, CompareOptions)
 
@@ -79,7 +81,7 @@ fn compare_files(
   first_mesh = parse_file(first_file.text(), read_file(first_file))
   second_mesh = parse_file(second_file.text(), read_file(second_file))
   (first, second) = parallel.both_complete(() => Scan.new(first_mesh), () => Scan.new(second_mesh))
-  found = compare.compare(first, second) catch _ {
+  found = compare.compare(first, second) catch ties.TooManyTies(_) {
     fail Trouble {
       message: "can't tell whether two pieces are identical: too many of their points coincide",
     }

@@ -55,15 +55,13 @@ pub fn gather(
   }
 
   for face in first_faces {
-    patches[patch_of_site[first_sites[first.faces[face].a]]].first_faces.push(
-      first.face_numbers[face]
-    )
+    site = first_sites[first.faces[face].a]
+    patches[patch_of_site[site]].first_faces.push(first.face_numbers[face])
   }
 
   for face in second_faces {
-    patches[patch_of_site[second_sites[second.faces[face].a]]].second_faces.push(
-      second.face_numbers[face]
-    )
+    site = second_sites[second.faces[face].a]
+    patches[patch_of_site[site]].second_faces.push(second.face_numbers[face])
   }
 
   for edit patch in patches {
