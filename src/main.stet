@@ -6,6 +6,8 @@ import parallel
 import printf
 import system
 import ./compare
+import ./fast/batches { Settings }
+import ./fast/source { Source }
 import ./mesh { Mesh }
 import ./obj
 import ./report
@@ -41,12 +43,19 @@ const exit_trouble: u8 = 2
 // Something that stopped the work, with the message for the user.
 type Trouble { message: Text }
 
-fn read_file(file: cli.FileOrDash) -> List<u8> {
-  io.reader_or_stdin(file.path()).read_all() catch e { fail Trouble { message: e.unquoted() } }
+fn open_file(file: cli.FileOrDash) -> Source {
+  Source.open(file.path()) catch e { fail Trouble { message: e.unquoted() } }
 }
 
-fn parse_file(name: Str, take contents: List<u8>) -> Mesh {
-  obj.parse(contents) catch e { fail Trouble { message: "{name}: {e}" } }
+fn read_mesh(name: Str, input: Source) -> Mesh {
+  batches.with_retry(Settings {}, settings => batches.read_mesh(input, settings)) catch _ {
+    input.with_contents(contents => obj.parse(contents)) catch e {
+      fail match e {
+        obj.ObjError(error) => Trouble { message: "{name}: {error}" }
+        io.Error(error) => Trouble { message: error.unquoted() }
+      }
+    }
+  }
 }
 
 fn report_trouble(trouble: Trouble) -> u8 {
@@ -57,7 +66,7 @@ fn report_trouble(trouble: Trouble) -> u8 {
 fn sum(files: [cli.FileOrDash], options: SumOptions) -> u8 {
   var exit_code: u8 = 0
   for file in files {
-    scanned = Scan.new(parse_file(file.text(), read_file(file))) catch e {
+    scanned = Scan.new(read_mesh(file.text(), open_file(file))) catch e {
       exit_code = report_trouble(e)
       continue
     }
@@ -78,8 +87,8 @@ fn compare_files(
     fail Trouble { message: "only one of the scans can come from standard input" }
   }
 
-  first_mesh = parse_file(first_file.text(), read_file(first_file))
-  second_mesh = parse_file(second_file.text(), read_file(second_file))
+  first_mesh = read_mesh(first_file.text(), open_file(first_file))
+  second_mesh = read_mesh(second_file.text(), open_file(second_file))
   (first, second) = parallel.both_complete(() => Scan.new(first_mesh), () => Scan.new(second_mesh))
   found = compare.compare(first, second) catch ties.TooManyTies(_) {
     fail Trouble {

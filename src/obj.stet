@@ -5,9 +5,9 @@ import ./number
 
 // Faces hold 32-bit indexes, and so do the lists of a point's faces, which have three for each
 // face.
-const max_items = 1 << 30
+pub const max_items = 1 << 30
 
-const byte_order_mark: [u8; 3] = [0xef, 0xbb, 0xbf]
+pub const byte_order_mark: [u8; 3] = [0xef, 0xbb, 0xbf]
 const corner_extras = ascii_set("/0123456789")
 
 pub table Problem   | message: Str {
@@ -36,7 +36,7 @@ pub ObjError is Shown {
 type Chunk { text: [u8], lines_before: Int, points_before: Int }
 
 // How many points come before a line, and how many the whole file has.
-type Numbering { points_before: Int, point_count: Int }
+pub data Numbering { points_before: Int, point_count: Int }
 
 // Chunks of the file are read on all cores. If several lines are bad, it reports the first.
 pub fn parse(file: [u8], chunk_size: Size = 1 << 20) -> Mesh {
@@ -100,30 +100,67 @@ fn read_chunk(chunk: Chunk, point_count: Int) -> Mesh {
   part
 }
 
+// Whether a line is meant as a face. It may still be a bad one.
+pub fn is_face(line: [u8]) -> Bool {
+  if line.starts_with("v") { return false }
+  line.starts_with("f ") or (line.cut('#').0.words().first() is some(word) and word == "f".bytes)
+}
+
+// Reads a line that `is_face`.
+pub fn face_in(line: [u8], known: Numbering) -> Face {
+  if usual_face(line, known) is some(face) { return face }
+
+  var part = Mesh { points: [], faces: [] }
+  read_line(line, known, edit part)
+  part.faces[0]
+}
+
+// Reads any line but a face, and returns its point if it has one.
+pub fn point_in(line: [u8]) -> Point? {
+  if usual_point(line) is some(point) { return point }
+  if line.starts_with("vn ") or line.starts_with("vt ") { return none }
+
+  var part = Mesh { points: [], faces: [] }
+  read_line(line, Numbering { points_before: 0, point_count: 0 }, edit part)
+  part.points.first()
+}
+
 // A fast path for lines such as "v 1 -2 3.000" and "f 1/1 2/2 3/3". For any other line, good or
 // bad, it returns false and leaves the line to `read_line`.
 fn read_usual_line(line: [u8], known: Numbering, edit part: Mesh) -> Bool {
-  is_point = line.starts_with("v")
-  if not is_point and not line.starts_with("f") { return false }
+  if usual_point(line) is some(point) {
+    part.points.push(point)
+  } else {
+    part.faces.push(usual_face(line, known) else return false)
+  }
 
+  true
+}
+
+inline fn usual_point(line: [u8]) -> Point? {
+  if not line.starts_with("v") { return none }
+  [x, y, z] = try usual_numbers(line, true)
+  Point { x, y, z }
+}
+
+inline fn usual_face(line: [u8], known: Numbering) -> Face? {
+  if not line.starts_with("f") { return none }
+  [a, b, c] = try usual_numbers(line, false)
+  if min(a, min(b, c)) < 1 or max(a, max(b, c)) > known.point_count { return none }
+  Face { a: u32(a - 1), b: u32(b - 1), c: u32(c - 1) }
+}
+
+inline fn usual_numbers(line: [u8], is_point: Bool) -> [Int; 3]? {
   var numbers = [0; 3], at = 1
   for edit value in numbers {
-    if line.get(at) != ' ' { return false }
-    (value, at) = number.leading_integer(line, at + 1) else return false
+    if line.get(at) != ' ' { return none }
+    (value, at) = try number.leading_integer(line, at + 1)
     if is_point and line.get(at) == '.' { at = line.skip(at + 1, "0") }
     if not is_point and line.get(at) == '/' { at = line.skip(at, corner_extras) }
   }
 
-  if at + Int(line.get(at) == '\r') != line.size { return false }
-  [a, b, c] = numbers
-  if is_point {
-    part.points.push(Point { x: a, y: b, z: c })
-  } else {
-    if min(a, min(b, c)) < 1 or max(a, max(b, c)) > known.point_count { return false }
-    part.faces.push(Face { a: u32(a - 1), b: u32(b - 1), c: u32(c - 1) })
-  }
-
-  true
+  if at + Int(line.get(at) == '\r') != line.size { return none }
+  numbers
 }
 
 fn read_line(line: [u8], known: Numbering, edit part: Mesh) {

@@ -1,0 +1,247 @@
+// Reads an OBJ file in batches on all cores, without holding its text: first the points, and then
+// the faces. It gives up on a file that isn't a good mesh, and obj.stet then says what's wrong.
+import cores
+import io
+import ../mesh { Face, Mesh, Point }
+import ../obj { Numbering }
+import ./lines { Group, Window }
+import ./source { Source }
+
+// The input is one that the fast code doesn't handle, so the general code has to.
+pub type Unusual {}
+
+// A batch that was taken to hold only faces may have had points.
+pub type TooHasty {}
+
+pub data Settings {
+  batch_size: Size where it > 0 = 1 << 20,  // In bytes.
+
+  // Nearly every file has all of its points first, so a batch that starts with a face isn't
+  // searched for points. That's checked when its faces are read.
+  is_hasty: Bool = true,
+}
+
+// Some points' coordinates, or some faces' corners counted from 0.
+pub data Triples { first: List<i32> = [], second: List<i32> = [], third: List<i32> = [] }
+
+// The lines that start in one range of a file.
+pub type Batch { start: Size, end: Size, points_before: Size, point_count: Size, has_faces: Bool }
+
+// What it takes to read a file's faces, once its points have been read.
+pub type Plan { pub readonly batches: List<Batch>, pub readonly point_count: Size, is_hasty: Bool }
+
+// Enough to find the start of a line in most files.
+const probe_size = 256
+
+pub fn Triples.size(self) -> Size { @first.size }
+
+pub fn Triples.point(self, index: Int) -> Point {
+  Point { x: @first[index], y: @second[index], z: @third[index] }
+}
+
+// Runs `attempt` hastily, and again with care if that was a mistake.
+pub fn with_retry<T: Owned, E>(
+  settings: Settings,
+  attempt: fn(Settings) -> T fails E | TooHasty,
+) -> T {
+  attempt(settings) catch TooHasty(_) {
+    attempt(Settings { ..settings, is_hasty: false }) catch TooHasty(_) { fail Unusual {} }
+  }
+}
+
+// Returns the points of each batch that has any.
+pub fn read_points(input: Source, settings: Settings) -> (List<Triples>, Plan) {
+  size = settings.batch_size
+  starts = List.filled_by(input.size().ceil_div(size), k => k * size)
+  found = cores.map(starts, start => {
+    points_in(input, start, min(start + size, input.size()), settings.is_hasty)
+  })
+
+  var points = List<Triples>(), batches = List<Batch>(), point_count: Size = 0
+  for (own, batch) in take found {
+    if batch.has_faces { batches.push(Batch { ..batch, points_before: point_count }) }
+    point_count += own.size()
+    if own.size() > 0 { points.push(own) }
+  }
+
+  if point_count == 0 and settings.is_hasty { fail TooHasty {} }
+  if not 0 < point_count <= obj.max_items or batches.is_empty() { fail Unusual {} }
+  (points, Plan { batches, point_count, is_hasty: settings.is_hasty })
+}
+
+fn points_in(input: Source, start: Size, end: Size, is_hasty: Bool) -> (Triples, Batch) {
+  var points = Triples {}, has_faces = is_hasty and starts_with_face(input, start, end)
+  if not has_faces {
+    points.reserve((end - start) / 16)
+    each_group(input, start, end, (group, window, first_line) => {
+      if is_all(group.keywords[..group.size], 'v') { return points.extend(group) }
+      for i in 0..group.size {
+        line = window.line(first_line + i)
+        if group.keywords[i] == 'v' {
+          points.push(group.first[i], group.second[i], group.third[i])
+        } else if obj.is_face(line) {
+          has_faces = true
+        } else if (obj.point_in(line) catch _ { fail Unusual {} }) is some(point) {
+          points.push(narrow(point.x), narrow(point.y), narrow(point.z))
+        }
+      }
+    })
+
+    points.shrink()
+  }
+
+  point_count = points.size()
+  (points, Batch { start, end, points_before: 0, point_count, has_faces })
+}
+
+fn narrow(coordinate: Int) -> i32 { i32.of(coordinate) else fail Unusual {} }
+
+pub fn Plan.read_faces(self, input: Source, batch: Batch) -> Triples {
+  var faces = Triples {}, points_before = batch.points_before
+  faces.reserve((batch.end - batch.start) / 16)
+  each_group(input, batch.start, batch.end, (group, window, first_line) => {
+    if is_all(group.keywords[..group.size], 'f') and faces.extend_corners(group, @point_count) {
+      return
+    }
+
+    for i in 0..group.size {
+      line = window.line(first_line + i)
+      if group.keywords[i] == 'v' {
+        points_before += 1
+      } else if obj.is_face(line) {
+        known = Numbering { points_before, point_count: @point_count }
+        face = obj.face_in(line, known) catch problem {
+          if @is_hasty and problem is :bad_corner { fail TooHasty {} }
+          fail Unusual {}
+        }
+
+        faces.push(i32(face.a), i32(face.b), i32(face.c))
+      } else if (obj.point_in(line) catch _ { fail Unusual {} }) is not none {
+        points_before += 1
+      }
+    }
+  })
+
+  if points_before != batch.points_before + batch.point_count { fail TooHasty {} }
+  faces
+}
+
+// Gives the mesh that `obj.parse` would.
+pub fn read_mesh(input: Source, settings: Settings) -> Mesh {
+  (points, plan) = read_points(input, settings)
+  var whole = Mesh { points: [], faces: [] }
+  whole.points.reserve_exact(plan.point_count)
+  for part in take points {
+    for i in 0..part.size() { whole.points.push(part.point(i)) }
+  }
+
+  whole.faces = cores.fold(
+    plan.batches,
+    :in_order,
+    List<Face>(),
+    batch => plan.read_faces(input, batch),
+    (edit faces, take part) => {
+      for i in 0..part.size() {
+        faces.push(Face { a: u32(part.first[i]), b: u32(part.second[i]), c: u32(part.third[i]) })
+      }
+    },
+  )
+
+  if not 0 < whole.faces.size <= obj.max_items { fail Unusual {} }
+  whole
+}
+
+fn starts_with_face(input: Source, start: Size, end: Size) -> Bool {
+  var probe = [u8(0); probe_size]
+  input.read(start, edit probe[..min(probe_size, end - start)])
+  probe.cut('\n').1?.starts_with("f ") else false
+}
+
+// Visits the lines that start in a range of the file, with the index of each group's first line in
+// its window.
+fn each_group<E>(
+  input: Source,
+  start: Size,
+  end: Size,
+  visit: fn(Group, Window, Size) fails E | Unusual | io.Error,
+) {
+  var window = Window.new(), group = Group.new()
+
+  // The line that has the byte before the range belongs to an earlier batch.
+  var at: Size = if start == 0 { mark_size(input) } else { start - 1 }, skipped = Int(start > 0)
+  while at < end {
+    size = min(lines.window_size, input.size() - at)
+    window.load(size, at + size == input.size(), (edit text) => input.read(at, edit text))
+    if window.line_count == 0 { fail Unusual {} }
+
+    count = window.lines_before(end - at)
+    for first_line in skipped..count by lines.group_size {
+      group.read(window, first_line, min(lines.group_size, count - first_line))
+      visit(group, window, first_line)
+    }
+
+    (at, skipped) = (at + window.start_of(count), 0)
+  }
+}
+
+fn mark_size(input: Source) -> Size {
+  var opening = [u8(0); 3]
+  input.read(0, edit opening[..min(3, input.size())])
+  if opening == obj.byte_order_mark { 3 } else { 0 }
+}
+
+simd fn is_all(keywords: [u8], wanted: u8) -> Bool {
+  var differences: u8 = 0
+  for keyword in keywords { differences |= keyword ^ wanted }
+  differences == 0
+}
+
+fn Triples.push(edit self, first: i32, second: i32, third: i32) {
+  @first.push(first)
+  @second.push(second)
+  @third.push(third)
+}
+
+fn Triples.extend(edit self, group: Group) {
+  @first.extend(group.first[..group.size])
+  @second.extend(group.second[..group.size])
+  @third.extend(group.third[..group.size])
+}
+
+// Adds nothing, and returns false, unless every corner is from 1 to the number of points.
+fn Triples.extend_corners(edit self, group: Group, point_count: Size) -> Bool {
+  start = @size()
+  @extend(group)
+  highest = max(
+    count_from_zero(edit @first[start..]),
+    max(count_from_zero(edit @second[start..]), count_from_zero(edit @third[start..])),
+  )
+  if highest < point_count { return true }
+
+  @first.truncate(start)
+  @second.truncate(start)
+  @third.truncate(start)
+  false
+}
+
+// Returns the highest index, which is huge if any is negative.
+simd fn count_from_zero(edit corners: [i32]) -> u32 {
+  var highest: u32 = 0
+  for edit corner in corners {
+    corner -%= 1
+    highest = max(highest, u32.wrap(corner))
+  }
+
+  highest
+}
+
+fn Triples.reserve(edit self, count: Size) {
+  @first.reserve_exact(count)
+  @second.reserve_exact(count)
+  @third.reserve_exact(count)
+}
+
+// Copying leaves the roomy lists, which are in the cache, for the next batch.
+fn Triples.shrink(edit self) {
+  self = Triples { first: copy @first[..], second: copy @second[..], third: copy @third[..] }
+}

@@ -1,0 +1,41 @@
+// The bytes of a scan, which any core can read a part of.
+import io
+
+// A pipe can only be read once and in order, so its bytes are kept in memory.
+pub type Source = file(io.File, Size) | bytes(List<u8>)
+
+// Reads standard input if there's no path.
+pub fn Source.open(path: Path?) -> Source {
+  if path is none and io.open_stdin() is some(redirected) { return Source.of(redirected) }
+
+  input = io.reader_or_stdin(path)
+  if path is some(name) and (input.size() else 0) > 0 { return Source.of(io.open(name)) }
+  :bytes(input.read_all())
+}
+
+fn Source.of(take file: io.File) -> Source {
+  size = file.size()
+  :file(file, size)
+}
+
+pub fn Source.size(self) -> Size {
+  match self {
+    :file(_, size) => size
+    :bytes(all) => all.size
+  }
+}
+
+// Fills all of `into`.
+pub fn Source.read(self, at: Size, edit into: [u8]) {
+  match self {
+    :file(file, _) => if file.read_at(at, edit into) < into.size { fail file.error(:busy) }
+    :bytes(all) => into.copy_from(all[at..at + into.size])
+  }
+}
+
+pub fn Source.with_contents<T: Owned, E>(self, use: fn([u8]) -> T fails E | io.Error) -> T {
+  match self {
+    :file(file, _) => use(file.read_all())
+    :bytes(all) => use(all)
+  }
+}
