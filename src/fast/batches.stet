@@ -8,10 +8,10 @@ import ./lines { Group, Window }
 import ./source { Source }
 
 // The input is one that the fast code doesn't handle, so the general code has to.
-pub type Unusual {}
+pub data Unusual {}
 
 // A batch that was taken to hold only faces may have had points.
-pub type TooHasty {}
+pub data TooHasty {}
 
 pub data Settings {
   batch_size: Size where it > 0 = 1 << 20,  // In bytes.

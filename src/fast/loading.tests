@@ -1,0 +1,21 @@
+// Puts the tests' meshes into the fast code's forms.
+import ../mesh { Mesh }
+import ../samples
+import ./batches { Settings }
+import ./cloud { Cloud, TileBits }
+import ./source { Source }
+import ./tiles { Tile }
+
+// From one point to a tile, up to more than most tests' meshes have.
+pub type FewBits = Int where 0 <= it <= 6
+
+pub const small_batches = Settings { batch_size: 400, is_hasty: false }
+
+pub fn source_of(original: Mesh) -> Source { Source.bytes(samples.obj_text(original).into_bytes()) }
+
+pub fn tiled(original: Mesh, bits: TileBits) -> (Cloud, List<Tile>) {
+  input = source_of(original)
+  (parts, plan) = batches.read_points(input, small_batches)
+  (points, ids, _) = Cloud.new(parts, bits)
+  (points, tiles.read(input, plan, ids, points, true))
+}
