@@ -1,17 +1,20 @@
 // meshsum sum [--pieces] FILE...
 // meshsum compare [--all-faces] FIRST SECOND
 import cli
+import cores
 import io
 import parallel
 import printf
 import system
 import ./compare
 import ./fast/batches { Settings }
+import ./fast/cloud
 import ./fast/source { Source }
+import ./fast/sums
 import ./mesh { Mesh }
 import ./obj
 import ./report
-import ./scan { Scan }
+import ./scan { Outline, Scan }
 import ./ties
 
 // Fingerprints triangle meshes in OBJ files, however their points and faces are numbered.
@@ -58,6 +61,16 @@ fn read_mesh(name: Str, input: Source) -> Mesh {
   }
 }
 
+fn sum_file(file: cli.FileOrDash) -> Outline {
+  input = open_file(file)
+  batches.with_retry(
+    Settings {},
+    settings => sums.of_file(input, settings, cloud.max_tile_bits),
+  ) catch _ {
+    Scan.new(read_mesh(file.text(), input)).outline()
+  }
+}
+
 fn report_trouble(trouble: Trouble) -> u8 {
   io.report(exit_trouble, "meshsum: {system.unquoted_line(trouble.message)}")
 }
@@ -66,7 +79,7 @@ fn report_trouble(trouble: Trouble) -> u8 {
 fn sum(files: [cli.FileOrDash], options: SumOptions) -> u8 {
   var exit_code: u8 = 0
   for file in files {
-    scanned = Scan.new(read_mesh(file.text(), open_file(file))) catch e {
+    scanned = sum_file(file) catch e {
       exit_code = report_trouble(e)
       continue
     }
@@ -96,13 +109,14 @@ fn compare_files(
     }
   }
 
-  report.list_comparison(first, second, found, line => Console.print(line))
+  report.list_comparison(first.outline(), second.outline(), found, line => Console.print(line))
   report.list_patches(found.changes, options.all_faces, line => Console.print(line))
   if found.is_same() { 0 } else { exit_different }
 }
 
 fn main() -> u8 {
   options = cli.read<Options>("meshsum") catch e { return cli.report(e) }
+  cores.use_huge_pages()
   match options.command {
     :sum(files, sum_options) => sum(files, sum_options)
     :compare(first, second, compare_options) => {

@@ -2,12 +2,12 @@
 import ./changes { Changes }
 import ./compare { Comparison }
 import ./mesh { Bounds, Point }
-import ./scan { Scan, Summary, Sums }
+import ./scan { Outline, Summary, Sums }
 
 const faces_in_a_sample = 10
 
 // Adds a line for each piece of a scan.
-pub fn list_pieces(scanned: Scan, add: fn(Str)) {
+pub fn list_pieces(scanned: Outline, add: fn(Str)) {
   for rank, index in scanned.ranked {
     summary = scanned.summaries[index]
     add("{summary.sums}    piece {rank + 1}, {size_and_place(summary)}")
@@ -15,7 +15,7 @@ pub fn list_pieces(scanned: Scan, add: fn(Str)) {
 }
 
 // Adds the lines of a comparison. Pieces have the numbers that `list_pieces` gives them.
-pub fn list_comparison(first: Scan, second: Scan, found: Comparison, add: fn(Str)) {
+pub fn list_comparison(first: Outline, second: Outline, found: Comparison, add: fn(Str)) {
   add(if found.is_same() { "same mesh" } else { "different meshes" })
   add(sums_line(first.whole.sums, second.whole.sums))
   if found.shift != mesh.origin { add("moved: the second scan, by {point_text(found.shift)}") }
@@ -82,7 +82,7 @@ fn own_move(piece_shift: Point, whole_shift: Point) -> Text {
   ", moved apart by {point_text(piece_shift.minus(whole_shift))}"
 }
 
-fn piece_numbers(scanned: Scan) -> List<Int> {
+fn piece_numbers(scanned: Outline) -> List<Int> {
   var numbers = List.filled(scanned.ranked.size, 0)
   for rank, index in scanned.ranked { numbers[index] = rank + 1 }
   numbers

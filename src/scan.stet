@@ -7,7 +7,7 @@ import ./refine
 
 // Refining until the colors settle can take a thousand rounds on a regular grid, so the number is
 // fixed. It's part of what a sum means, and must never change.
-const rounds = 8
+pub const rounds = 8
 
 // Each sum covers the one before it, so the first that differs says what kind of change was made.
 pub data Sums {
@@ -22,7 +22,32 @@ pub Sums is Shown {
   fn text(self) -> Text { "{@connections.hex(16)} {@shape.hex(16)} {@facing.hex(16)}" }
 }
 
+pub const no_sums = Sums { connections: 0, shape: 0, facing: 0 }
+
+pub fn Sums.add(edit self, other: Sums) {
+  @connections +%= other.connections
+  @shape +%= other.shape
+  @facing +%= other.facing
+}
+
 pub data Summary { sums: Sums, bounds: Bounds, face_count: Int }
+
+// All that a report needs of a scan. The fields are those of a Scan.
+pub data Outline { whole: Summary, summaries: List<Summary>, ranked: List<Int> }
+
+pub fn Outline.new(take summaries: List<Summary>) -> Outline {
+  Outline { whole: add_up(summaries), ranked: rank(summaries), summaries }
+}
+
+// Whether two pieces rank the same, and it matters which comes first.
+pub fn Outline.has_tie(self, matters: fn(Summary, Summary) -> Bool) -> Bool {
+  for i in 1..@ranked.size {
+    (one, other) = (@summaries[@ranked[i - 1]], @summaries[@ranked[i]])
+    if rank_key(one) == rank_key(other) and matters(one, other) { return true }
+  }
+
+  false
+}
 
 pub type Scan {
   pub readonly whole: Summary,
@@ -53,17 +78,21 @@ pub fn Scan.new(original: Mesh) -> Scan {
   Scan { whole: add_up(summaries), ranked: rank(summaries), split, summaries, shape_colors }
 }
 
+pub fn Scan.outline(take self) -> Outline {
+  Outline { whole: @whole, summaries: @summaries, ranked: @ranked }
+}
+
 // Returns the colors of a piece's points, which stand for their places and their surroundings.
 pub fn Scan.colors(self, index: Int) -> [u64] { @split.part(@shape_colors, index) }
 
 fn rank(summaries: [Summary]) -> List<Int> {
   var indexes = List.filled_by(summaries.size, index => index)
-  parallel.sort_by(edit indexes, index => {
-    summary = summaries[index]
-    (-summary.face_count, summary.bounds.low, summary.sums)
-  })
-
+  parallel.sort_by(edit indexes, index => rank_key(summaries[index]))
   indexes
+}
+
+inline fn rank_key(piece: Summary) -> (Int, Point, Sums) {
+  (-piece.face_count, piece.bounds.low, piece.sums)
 }
 
 fn position_seeds(split: Pieces, bounds: [Bounds]) -> List<u64> {
@@ -75,7 +104,7 @@ fn position_seeds(split: Pieces, bounds: [Bounds]) -> List<u64> {
   seeds
 }
 
-fn place_hash(point: Point, corner: Point) -> u64 { hash.of_point(point.minus(corner)) }
+pub inline fn place_hash(point: Point, corner: Point) -> u64 { hash.of_point(point.minus(corner)) }
 
 // Moving all of a piece's points by one shift changes none of the colors that they start with.
 pub proof fn moving_keeps_seeds(before: [Point], after: [Point], shift: Point) {
@@ -89,7 +118,7 @@ pub proof fn moving_keeps_seeds(before: [Point], after: [Point], shift: Point) {
 }
 
 fn piece_sums(piece: Piece, plain_colors: [u64], shape_colors: [u64]) -> Sums {
-  var sums = Sums { connections: 0, shape: 0, facing: 0 }
+  var sums = no_sums
   for color in plain_colors { sums.connections +%= color }
   for color in shape_colors { sums.shape +%= color }
   for face in piece.faces { sums.facing +%= hash.of_directed_face(face, shape_colors) }
@@ -103,7 +132,7 @@ fn add_up(summaries: [Summary]) -> Summary {
     bounds = bounds.including(piece.bounds.low).including(piece.bounds.high)
   }
 
-  var sums = Sums { connections: 0, shape: 0, facing: 0 }
+  var sums = no_sums
   for piece in summaries {
     place = place_hash(piece.bounds.low, bounds.low)
     sums.connections +%= hash.pair(0, piece.sums.connections)

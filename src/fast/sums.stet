@@ -1,0 +1,153 @@
+// The sums of a tiled scan's pieces, which are those that scan.stet gives.
+import parallel
+import cpu/simd512
+import ../hash
+import ../mesh { Point }
+import ../scan { Outline, Summary, Sums }
+import ./batches { Settings, Unusual }
+import ./cloud { Cloud, Spot, TileBits }
+import ./parts { Labels, Parts, Pieces }
+import ./rounds { Colors, words }
+import ./source { Source }
+import ./tiles { Inner, Numbered, Tile }
+
+const face_lead = 16
+const block_size = 256
+
+// Sums a file.
+pub fn of_file(input: Source, settings: Settings, bits: TileBits) -> Outline {
+  (batches_of_points, plan) = batches.read_points(input, settings)
+  (points, ids, _) = Cloud.new(batches_of_points, bits)
+  filed = tiles.read(input, plan, ids, points, false)
+  discard(ids)
+  split = Parts.new(points, filed)
+  summaries = of_pieces(points, filed, [], split, split.pieces([]))
+  outline = Outline.new(summaries)
+
+  // Pieces that tie are listed in the file's order, which isn't kept here.
+  if outline.has_tie((one, other) => one.bounds != other.bounds) { fail Unusual {} }
+  outline
+}
+
+// Frees a large value now, and not at the end of its function.
+pub fn discard<T>(take _value: T) {}
+
+// Sums the pieces that the tiles' faces make together with some more.
+pub fn of_pieces(
+  take points: Cloud,
+  filed: [Tile],
+  more: [Numbered],
+  split: Parts,
+  pieces: Pieces,
+) -> List<Summary> {
+  var colors = seeds(points, split, pieces)
+  colors.refine(filed, more, scan.rounds)
+
+  var summaries = pieces.extents.map(extent => {
+    Summary { sums: scan.no_sums, bounds: extent.bounds, face_count: extent.face_count }
+  })
+
+  by_tile = parallel.filled_by(filed.size, tile => {
+    part_sums(tile, filed[tile], split.tiles[tile], colors)
+  })
+
+  for tile, of_parts in by_tile {
+    for offset, own in of_parts {
+      piece = pieces.of_part[split.tiles[tile].first_part + offset]
+      if piece != parts.no_piece { summaries[piece].sums.add(own) }
+    }
+  }
+
+  for item in more {
+    summaries[pieces.of_part[split.of(item.face.a)]].sums.facing +%= facing(item, colors)
+  }
+
+  summaries
+}
+
+// Each tile's colors take the place of its points in memory.
+fn seeds(take points: Cloud, split: Parts, pieces: Pieces) -> Colors {
+  var colors = List<List<u64>>.filled(points.tiles.size, [])
+  edit spots = points.tiles[..]
+  parallel.each_index(colors.size, tile => {
+    colors[tile] = tile_seeds(spots[tile].take(), split.tiles[tile], pieces)
+  })
+
+  Colors { bits: points.bits, tiles: colors }
+}
+
+fn tile_seeds(take spots: List<Spot>, labels: Labels, pieces: Pieces) -> List<u64> {
+  var colors = List.filled(words, u64(0))
+  for run in labels.runs {
+    piece = pieces.of_part[labels.first_part + run.part]
+    if piece == parts.no_piece { continue }
+    low = pieces.extents[piece].bounds.low
+    seed_run(spots[run.start..run.end], low, edit colors[2 * run.start..2 * run.end])
+  }
+
+  colors
+}
+
+simd fn seed_run(spots: [Spot], low: Point, edit colors: [u64]) {
+  require colors.size == 2 * spots.size
+
+  simd512.enable()
+
+  corner = Spot.of(low) else panic("a corner's coordinates are those of some points")
+  for i, spot in spots {
+    colors[2 * i] = 0
+    colors[2 * i + 1] = scan.place_hash(spot.point(), corner.point())
+  }
+}
+
+fn part_sums(index: Int, tile: Tile, labels: Labels, colors: Colors) -> List<Sums> {
+  own = colors.tiles[index][..]
+  var sums = List.filled(labels.extents.size, scan.no_sums)
+  rings = ring_hashes(tile.faces, own)
+  for run in labels.runs {
+    sums[run.part].add(add_up(own[2 * run.start..2 * run.end], rings[run.face_start..run.face_end]))
+  }
+
+  for i, item in tile.crossing {
+    if tile.crossing.get(i + face_lead) is some(later) { colors.prefetch(later.face) }
+    part = labels.of_point[tiles.slot_of(item.face.a, colors.bits) / 2]
+    sums[part].facing +%= facing(item, colors)
+  }
+
+  sums
+}
+
+simd fn ring_hashes(faces: [Inner], colors: [u64]) -> List<u64> {
+  require colors.size == words
+
+  simd512.enable()
+
+  var rings = List.filled(faces.size, u64(0))
+  var a = [u64(0); block_size], b = [u64(0); block_size], c = [u64(0); block_size]
+  for start in 0..faces.size by block_size {
+    size = min(block_size, faces.size - start)
+    for i, face in faces[start..start + size] {
+      (a[i], b[i], c[i]) = (colors[face.a + 1], colors[face.b + 1], colors[face.c + 1])
+    }
+
+    edit block = rings[start..start + size]
+    for i in 0..size { block[i] = hash.ring(a[i], b[i], c[i]) }
+  }
+
+  rings
+}
+
+simd fn add_up(colors: [u64], rings: [u64]) -> Sums {
+  var connections: u64 = 0, shape: u64 = 0, facing_sum: u64 = 0
+  for i in 0..colors.size / 2 {
+    connections +%= colors[2 * i]
+    shape +%= colors[2 * i + 1]
+  }
+
+  for ring in rings { facing_sum +%= ring }
+  Sums { connections, shape, facing: facing_sum }
+}
+
+inline fn facing(item: Numbered, colors: Colors) -> u64 {
+  hash.ring(colors.at(item.face.a)[1], colors.at(item.face.b)[1], colors.at(item.face.c)[1])
+}
