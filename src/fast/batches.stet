@@ -2,6 +2,8 @@
 // the faces. It gives up on a file that isn't a good mesh, and obj.stet then says what's wrong.
 import cores
 import io
+import cpu/simd
+import cpu/simd512
 import ../mesh { Face, Mesh, Point }
 import ../obj { Numbering }
 import ./lines { Group, Window }
@@ -21,7 +23,7 @@ pub data Settings {
   is_hasty: Bool = true,
 }
 
-// Some points' coordinates, or some faces' corners counted from 0.
+// Some points' coordinates, or the ids of some faces' corners.
 pub data Triples { first: List<i32> = [], second: List<i32> = [], third: List<i32> = [] }
 
 // The lines that start in one range of a file.
@@ -73,7 +75,7 @@ fn points_in(input: Source, start: Size, end: Size, is_hasty: Bool) -> (Triples,
   var points = Triples {}, has_faces = is_hasty and starts_with_face(input, start, end)
   if not has_faces {
     points.reserve((end - start) / 16)
-    each_group(input, start, end, (group, window, first_line) => {
+    each_group(input, start, end, [], (group, window, first_line) => {
       if is_all(group.keywords[..group.size], 'v') { return points.extend(group) }
       for i in 0..group.size {
         line = window.line(first_line + i)
@@ -96,10 +98,15 @@ fn points_in(input: Source, start: Size, end: Size, is_hasty: Bool) -> (Triples,
 
 fn narrow(coordinate: Int) -> i32 { i32.of(coordinate) else fail Unusual {} }
 
-pub fn Plan.read_faces(self, input: Source, batch: Batch) -> Triples {
-  var faces = Triples {}, points_before = batch.points_before
+// Returns the ids of the faces' corners. `ids` has one for each point, in the file's order.
+pub fn Plan.read_faces(self, input: Source, batch: Batch, ids: [u32]) -> Triples {
+  require ids.size == @point_count
+
+  var faces = Triples {}, points_before = batch.points_before, looked_up: Size = 0
   faces.reserve((batch.end - batch.start) / 16)
-  each_group(input, batch.start, batch.end, (group, window, first_line) => {
+  each_group(input, batch.start, batch.end, ids, (group, window, first_line) => {
+    faces.look_up(looked_up, ids)
+    looked_up = faces.size()
     if is_all(group.keywords[..group.size], 'f') and faces.extend_corners(group, @point_count) {
       return
     }
@@ -123,6 +130,7 @@ pub fn Plan.read_faces(self, input: Source, batch: Batch) -> Triples {
   })
 
   if points_before != batch.points_before + batch.point_count { fail TooHasty {} }
+  faces.look_up(looked_up, ids)
   faces
 }
 
@@ -135,11 +143,12 @@ pub fn read_mesh(input: Source, settings: Settings) -> Mesh {
     for i in 0..part.size() { whole.points.push(part.point(i)) }
   }
 
+  in_order = List.filled_by(plan.point_count, i => u32(i))
   whole.faces = cores.fold(
     plan.batches,
     :in_order,
     List<Face>(),
-    batch => plan.read_faces(input, batch),
+    batch => plan.read_faces(input, batch, in_order),
     (edit faces, take part) => {
       for i in 0..part.size() {
         faces.push(Face { a: u32(part.first[i]), b: u32(part.second[i]), c: u32(part.third[i]) })
@@ -163,6 +172,7 @@ fn each_group<E>(
   input: Source,
   start: Size,
   end: Size,
+  table: [u32],
   visit: fn(Group, Window, Size) fails E | Unusual | io.Error,
 ) {
   var window = Window.new(), group = Group.new()
@@ -176,7 +186,7 @@ fn each_group<E>(
 
     count = window.lines_before(end - at)
     for first_line in skipped..count by lines.group_size {
-      group.read(window, first_line, min(lines.group_size, count - first_line))
+      group.read(window, first_line, min(lines.group_size, count - first_line), table)
       visit(group, window, first_line)
     }
 
@@ -190,8 +200,8 @@ fn mark_size(input: Source) -> Size {
   if opening == obj.byte_order_mark { 3 } else { 0 }
 }
 
-simd fn is_all(keywords: [u8], wanted: u8) -> Bool {
-  var differences: u8 = 0
+simd fn is_all(keywords: [u32], wanted: u32) -> Bool {
+  var differences: u32 = 0
   for keyword in keywords { differences |= keyword ^ wanted }
   differences == 0
 }
@@ -233,6 +243,19 @@ simd fn count_from_zero(edit corners: [i32]) -> u32 {
   }
 
   highest
+}
+
+fn Triples.look_up(edit self, start: Size, ids: [u32]) {
+  look_up(edit @first[start..], ids)
+  look_up(edit @second[start..], ids)
+  look_up(edit @third[start..], ids)
+}
+
+simd fn look_up(edit corners: [i32], ids: [u32]) {
+  simd512.enable()
+  simd.enable_gathers()
+
+  for edit corner in corners { corner = i32.wrap(ids[corner]) }
 }
 
 fn Triples.reserve(edit self, count: Size) {

@@ -11,6 +11,7 @@ const margin = 16
 const buffer_size = 65_536 + margin
 
 pub const group_size = 256
+const lanes = 16
 
 // Some text that begins at the start of a line. Positions are counted from the end of the margin.
 pub type Window { buffer: List<u8>, ends: List<u16>, pub readonly line_count: Size = 0 }
@@ -25,7 +26,7 @@ pub type Group {
 
   // A line's one-letter keyword. It's 0 unless the rest of the line is just three numbers of up to
   // eight digits, each after one space.
-  pub readonly keywords: [u8; group_size] = [0; group_size],
+  pub readonly keywords: [u32; group_size] = [0; group_size],
 
   // Where each line's unread part ends, and the bytes before that.
   cursors: [u16; group_size] = [0; group_size],
@@ -65,7 +66,9 @@ pub fn Window.lines_before(self, position: Int) -> Size {
 
 pub fn Window.line(self, line: Size) -> [u8] { @buffer[margin..][@start_of(line)..@ends[line]] }
 
-pub fn Group.read(edit self, window: Window, first_line: Size, size: Size) {
+// If the numbers will be looked up in a table, counting from 1, pass that. What they name will be
+// in the cache once the next group has been read.
+pub fn Group.read(edit self, window: Window, first_line: Size, size: Size, table: [u32]) {
   require 0 < size <= group_size
 
   @size = size
@@ -75,15 +78,13 @@ pub fn Group.read(edit self, window: Window, first_line: Size, size: Size) {
     for edit end in cursors { end -= u16(window.buffer[Int(end) + margin - 1] == '\r') }
   }
 
-  edit keywords = @keywords[..size]
-  edit tails = @tails[..margin * size]
-  keywords.fill(0xff)
-  load_tails(window.buffer, cursors, edit tails)
-  read_numbers(tails, edit cursors, edit @third[..size], edit keywords)
-  load_tails(window.buffer, cursors, edit tails)
-  read_numbers(tails, edit cursors, edit @second[..size], edit keywords)
-  load_tails(window.buffer, cursors, edit tails)
-  read_first_numbers(tails, edit @first[..size], edit keywords)
+  @keywords.fill(0xff)
+  load_tails(window.buffer, @cursors[..size], edit @tails[..margin * size])
+  read_numbers(@tails, size, false, edit @cursors, edit @third, edit @keywords, table, @first)
+  load_tails(window.buffer, @cursors[..size], edit @tails[..margin * size])
+  read_numbers(@tails, size, false, edit @cursors, edit @second, edit @keywords, table, @third)
+  load_tails(window.buffer, @cursors[..size], edit @tails[..margin * size])
+  read_numbers(@tails, size, true, edit @cursors, edit @first, edit @keywords, table, @second)
 }
 
 // Writes where each line break is, and returns how many there are.
@@ -139,58 +140,84 @@ simd fn load_tails(buffer: [u8], cursors: [u16], edit tails: [u8]) {
   }
 }
 
-// The number that some text ends with. The bytes before it are in `before`, with the nearest at the
-// top. If there's no number, `before` is 0.
-type Ending { value: i32, length: u64, before: u64 }
+// Reads the number before each cursor, and moves the cursor back over it and its space. In a line
+// that has no such thing, the cursor may go anywhere, and the keyword becomes 0.
+//
+// Meanwhile it fetches the items of `table` that some earlier numbers name. Spreading that through
+// the arithmetic hides most of the wait for memory.
+simd fn read_numbers(
+  tails: [u8; margin * group_size],
+  size: Size,
+  is_first: Bool,
+  edit cursors: [u16; group_size],
+  edit values: [i32; group_size],
+  edit keywords: [u32; group_size],
+  table: [u32],
+  earlier: [i32; group_size],
+) {
+  require size <= group_size
 
-inline fn ending(earlier: u64, last: u64) -> Ending {
-  values = last ^ 0x3030_3030_3030_3030
-  non_digits = ((values +% 0x7676_7676_7676_7676) | values) & 0x8080_8080_8080_8080
-  digit_bits = u64(non_digits.leading_zeros())
-  spare_bits = Int((0 -% digit_bits) & 63)
-  magnitude = eight_digits((values >> spare_bits) <<% spare_bits)
-  before = (earlier >> spare_bits) | ((last <<% 1) <<% (63 - spare_bits))
-  is_negative = before >> 56 == '-'
-  Ending {
-    value: i32.wrap(if is_negative { 0 -% magnitude } else { magnitude }),
-    length: (digit_bits >> 3) + if is_negative { 1 } else { 0 },
-    before: if digit_bits == 0 { 0 } else if is_negative { before <<% 8 } else { before },
+  simd512.enable()
+
+  for row in 0..size.ceil_div(lanes) {
+    at = lanes * row
+    if not table.is_empty() {
+      for k in 0..lanes { table.prefetch(Int(earlier[at + k]) - 1) }
+    }
+
+    found = endings(tails[margin * at..margin * (at + lanes)])
+    for k in 0..lanes { values[at + k] = found.values[k] }
+    if is_first {
+      // This comes after a line break, a keyword and a space.
+      for k in 0..lanes {
+        is_whole_line = found.before[k] & 0xff00_ff00 == 0x2000_0a00
+        keywords[at + k] &= if is_whole_line { found.before[k] >> 16 } else { 0 }
+      }
+    } else {
+      for k in 0..lanes {
+        keywords[at + k] = if found.before[k] >> 24 == ' ' { keywords[at + k] } else { 0 }
+      }
+
+      for k in 0..lanes { cursors[at + k] -%= u16.wrap(found.lengths[k] +% 1) }
+    }
   }
+}
+
+// The numbers that some tails end with. The three bytes before each are at the top of `before`,
+// with the nearest highest. If there's no number, that's 0.
+type Endings { values: [i32; lanes], lengths: [u32; lanes], before: [u32; lanes] }
+
+inline fn endings(tails: [u8]) -> Endings {
+  require tails.size == margin * lanes
+
+  var high = [u32(0); lanes], low = [u32(0); lanes]
+  var digit_bits = [u32(0); lanes], before = [u32(0); lanes]
+  for k in 0..lanes {
+    (earlier, last) = (tails.load_le64(margin * k), tails.load_le64(margin * k + 8))
+    values = last ^ 0x3030_3030_3030_3030
+    non_digits = ((values +% 0x7676_7676_7676_7676) | values) & 0x8080_8080_8080_8080
+    bits = u64(non_digits.leading_zeros())
+    spare_bits = Int((0 -% bits) & 63)
+    digits = (values >> spare_bits) <<% spare_bits
+    (high[k], low[k], digit_bits[k]) = (u32.wrap(digits), u32(digits >> 32), u32(bits))
+    before[k] = u32(((earlier >> spare_bits) | ((last <<% 1) <<% (63 - spare_bits))) >> 32)
+  }
+
+  var found = Endings { values: [0; lanes], lengths: [0; lanes], before }
+  for k in 0..lanes {
+    magnitude = four_digits(high[k]) *% 10_000 +% four_digits(low[k])
+    is_negative = before[k] >> 24 == '-'
+    found.values[k] = i32.wrap(if is_negative { 0 -% magnitude } else { magnitude })
+    found.lengths[k] = (digit_bits[k] >> 3) + if is_negative { 1 } else { 0 }
+    unsigned = if is_negative { before[k] <<% 8 } else { before[k] }
+    found.before[k] = if digit_bits[k] == 0 { 0 } else { unsigned }
+  }
+
+  found
 }
 
 // Takes a digit's value in each byte, with the first digit in the lowest.
-inline fn eight_digits(digits: u64) -> u64 {
-  pairs = ((digits *% (10 * 256 + 1)) >> 8) & 0x00ff_00ff_00ff_00ff
-  fours = ((pairs *% (100 * 65_536 + 1)) >> 16) & 0x0000_ffff_0000_ffff
-  (fours & 0xffff_ffff) * 10_000 + (fours >> 32)
-}
-
-// Moves each cursor back over a number and its space. In a line that has no such thing, the cursor
-// may go anywhere, and the keyword becomes 0.
-simd fn read_numbers(tails: [u8], edit cursors: [u16], edit values: [i32], edit keywords: [u8]) {
-  require tails.size == margin * values.size, cursors.size == values.size
-  require keywords.size == values.size
-
-  simd512.enable()
-
-  for i in 0..values.size {
-    found = ending(tails.load_le64(margin * i), tails.load_le64(margin * i + 8))
-    values[i] = found.value
-    cursors[i] -%= u16.wrap(found.length +% 1)
-    keywords[i] = if found.before >> 56 == ' ' { keywords[i] } else { 0 }
-  }
-}
-
-// A line's first number comes after a line break, a keyword and a space.
-simd fn read_first_numbers(tails: [u8], edit values: [i32], edit keywords: [u8]) {
-  require tails.size == margin * values.size, keywords.size == values.size
-
-  simd512.enable()
-
-  for i in 0..values.size {
-    found = ending(tails.load_le64(margin * i), tails.load_le64(margin * i + 8))
-    values[i] = found.value
-    is_whole_line = (found.before >> 40) & 0xff_00_ff == 0x20_00_0a
-    keywords[i] &= u8.wrap(if is_whole_line { found.before >> 48 } else { 0 })
-  }
+inline fn four_digits(digits: u32) -> u32 {
+  pairs = ((digits *% (10 * 256 + 1)) >> 8) & 0x00ff_00ff
+  (pairs *% (100 * 65_536 + 1)) >> 16
 }

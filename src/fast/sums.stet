@@ -1,5 +1,6 @@
 // The sums of a tiled scan's pieces, which are those that scan.stet gives.
 import parallel
+import cpu/simd
 import cpu/simd512
 import ../hash
 import ../mesh { Point }
@@ -12,7 +13,6 @@ import ./source { Source }
 import ./tiles { Inner, Numbered, Tile }
 
 const face_lead = 16
-const block_size = 256
 
 // Sums a file.
 pub fn of_file(input: Source, settings: Settings, bits: TileBits) -> Outline {
@@ -121,17 +121,11 @@ simd fn ring_hashes(faces: [Inner], colors: [u64]) -> List<u64> {
   require colors.size == words
 
   simd512.enable()
+  simd.enable_gathers()
 
   var rings = List.filled(faces.size, u64(0))
-  var a = [u64(0); block_size], b = [u64(0); block_size], c = [u64(0); block_size]
-  for start in 0..faces.size by block_size {
-    size = min(block_size, faces.size - start)
-    for i, face in faces[start..start + size] {
-      (a[i], b[i], c[i]) = (colors[face.a + 1], colors[face.b + 1], colors[face.c + 1])
-    }
-
-    edit block = rings[start..start + size]
-    for i in 0..size { block[i] = hash.ring(a[i], b[i], c[i]) }
+  for i, face in faces {
+    rings[i] = hash.ring(colors[Int(face.a) + 1], colors[Int(face.b) + 1], colors[Int(face.c) + 1])
   }
 
   rings

@@ -83,7 +83,7 @@ pub fn each_wave<E>(
   var face_count = 0
   for ranges in plan.batches.chunks(wave_size) {
     var wave = cores.map(ranges, range => {
-      Batch.new(plan.read_faces(input, range), ids, points.bits, points.tiles.size)
+      Batch.new(plan.read_faces(input, range, ids), points.bits, points.tiles.size)
     })
 
     for edit batch in wave {
@@ -108,10 +108,9 @@ pub fn Batch.add_crossing(self, tile: Int, edit to: List<Numbered>) {
   }
 }
 
-fn Batch.new(take corners: Triples, ids: [u32], bits: TileBits, tile_count: Size) -> Batch {
+fn Batch.new(corners: Triples, bits: TileBits, tile_count: Size) -> Batch {
   size = corners.size()
-  (a, b, c) =
-    (look_up(corners.first, ids), look_up(corners.second, ids), look_up(corners.third, ids))
+  (a, b, c) = (corners.first[..size], corners.second[..size], corners.third[..size])
   var keys = List.filled(size, u32(0)), unsorted = List.filled(size, no_inner)
   classify(a, b, c, bits, u32(tile_count), edit keys, edit unsorted)
 
@@ -128,7 +127,7 @@ fn Batch.new(take corners: Triples, ids: [u32], bits: TileBits, tile_count: Size
 
   faces.truncate(starts[tile_count])
   others = indexes[starts[tile_count]..].map(i => {
-    Numbered { face: lowest_first(a[i], b[i], c[i]), number: i }
+    Numbered { face: lowest_first(u32(a[i]), u32(b[i]), u32(c[i])), number: i }
   })
 
   var crossing = List.filled(others.size, no_face)
@@ -142,8 +141,6 @@ fn Batch.new(take corners: Triples, ids: [u32], bits: TileBits, tile_count: Size
   Batch { faces, indexes, starts, crossing, crossing_starts }
 }
 
-simd fn look_up(corners: [i32], ids: [u32]) -> List<u32> { corners.map(corner => ids[corner]) }
-
 // A triangle has just one such spelling, even if it repeats a point.
 pub inline fn lowest_first(a: u32, b: u32, c: u32) -> Face {
   (starts_at_b, starts_at_c) = ((b < a) & (b <= c), (c < b) & (c <= a))
@@ -156,9 +153,9 @@ pub inline fn lowest_first(a: u32, b: u32, c: u32) -> Face {
 
 // Finds each face's tile, or `crosses` if it isn't all in one, and its corners' slots.
 simd fn classify(
-  a: [u32],
-  b: [u32],
-  c: [u32],
+  a: [i32],
+  b: [i32],
+  c: [i32],
   bits: TileBits,
   crosses: u32,
   edit keys: [u32],
@@ -169,9 +166,9 @@ simd fn classify(
   simd512.enable()
 
   for i in 0..keys.size {
-    face = lowest_first(a[i], b[i], c[i])
-    is_inner = ((a[i] ^ b[i]) | (a[i] ^ c[i])) >> bits == 0
-    keys[i] = if is_inner { a[i] >> bits } else { crosses }
+    face = lowest_first(u32.wrap(a[i]), u32.wrap(b[i]), u32.wrap(c[i]))
+    is_inner = ((face.a ^ face.b) | (face.a ^ face.c)) >> bits == 0
+    keys[i] = if is_inner { face.a >> bits } else { crosses }
     faces[i] = Inner {
       a: slot_of(face.a, bits),
       b: slot_of(face.b, bits),
