@@ -41,6 +41,13 @@ pub fn Triples.point(self, index: Int) -> Point {
   Point { x: @first[index], y: @second[index], z: @third[index] }
 }
 
+// Returns how many items come before each part, and then their total.
+pub fn first_indexes(parts: [Triples]) -> List<Int> {
+  var firsts: List<Int> = [0]
+  for part in parts { firsts.push(firsts[firsts.size - 1] + part.size()) }
+  firsts
+}
+
 // Runs `attempt` hastily, and again with care if that was a mistake.
 pub fn with_retry<T: Owned, E>(
   settings: Settings,

@@ -43,11 +43,21 @@ pub inline fn Cloud.index_of(self, id: u32) -> Int { Int(id) & ((1 << @bits) - 1
 
 pub inline fn Cloud.spot(self, id: u32) -> Spot { @tiles[@tile_of(id)][@index_of(id)] }
 
+pub inline fn Cloud.prefetch(self, id: u32) { @tiles[@tile_of(id)].prefetch(@index_of(id)) }
+
+pub fn Cloud.size(self) -> Size { ((@tiles.size - 1) << @bits) + @tiles[@tiles.size - 1].size }
+
+// Adds a point that's in no cell, and returns its id.
+pub fn Cloud.push(edit self, spot: Spot) -> u32 {
+  id = u32(@size())
+  if @index_of(id) == 0 { @tiles.push([]) }
+  @tiles[@tile_of(id)].push(spot)
+  id
+}
+
 // Also returns each point's id, in the file's order.
 pub fn Cloud.new(take parts: List<Triples>, bits: TileBits) -> (Cloud, List<u32>, Cells) {
-  var firsts: List<Int> = [0]
-  for part in parts { firsts.push(firsts[firsts.size - 1] + part.size()) }
-
+  firsts = batches.first_indexes(parts)
   count = firsts[parts.size]
   grid = Grid.new(parts, count, 1 << bits)
   (ids, starts) = number_points(parts, firsts, grid)

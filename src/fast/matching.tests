@@ -1,0 +1,40 @@
+import ../mesh { Mesh }
+import ../samples { moved, point, shuffled, tangle, terrain, together }
+import ./loading { FewBits }
+
+fn points_of(original: Mesh) -> List<Triples> {
+  batches.read_points(loading.source_of(original), loading.small_batches).0
+}
+
+test "points share an id just if they alone are at a place" (seed: u64, bits: FewBits, x: i16) {
+  first = shuffled(together([terrain(7, seed), tangle(seed)]), seed)
+  second = shuffled(together([terrain(6, seed), tangle(seed +% 1)]), seed +% 1)
+  var (points, first_ids, cells) = Cloud.new(points_of(first), bits)
+  (index, shift) = (Finder.new(points, cells), point(x, 3, -4))
+  found = match_points(edit points, cells, index, points_of(moved(second, shift)), shift)
+
+  expect Set.of(found.ids).size == second.points.size
+  for i, position in second.points {
+    expect points.spot(found.ids[i]).point() == position
+    places = [first.points[..], second.points[..]].map(all => all.count(p => p == position))
+    expect (found.ids[i] < found.first_new_id) == (places == [1, 1])
+    if first.points.find(position) is some(partner) {
+      expect found.ambiguous.has(first_ids[partner]) == (places != [1, 1])
+    }
+  }
+}
+
+fn guess_between(first: Mesh, second: Mesh) -> Point {
+  guess_shift(extremes(points_of(first)), points_of(second), spot => first.points.has(spot.point()))
+}
+
+test "the shift is guessed even if most of the extremes have changed" (seed: u64, x: i16) {
+  slab = terrain(8, seed)
+  chip = moved(samples.tetrahedron(), point(-50, -50, -50))
+  expect guess_between(together([slab, chip]), moved(shuffled(slab, seed), point(x, 1, 2)))
+    == point(x, 1, 2)
+}
+
+test "unrelated scans are left to the general code" {
+  expect guess_between(terrain(4, 1), terrain(4, 2)) fails Unusual {}
+}
