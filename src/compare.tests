@@ -1,7 +1,9 @@
-import random
-import ./mesh { Face, Mesh }
+import ./mesh { Mesh }
 import ./patches { Kind }
-import ./samples { collapsed_torus, moved, point, shuffled, tangle, terrain, tetrahedron, together }
+import ./samples {
+  Triangle, collapsed_torus, moved, point, shuffled, tangle, terrain, tetrahedron, together,
+  triangle,
+}
 
 fn compared(one: Mesh, other: Mesh) -> Comparison { compare(Scan.new(one), Scan.new(other)) }
 
@@ -40,15 +42,6 @@ test "pieces with equal sums are paired by their triangles" {
     and found.identical.map(pair => (pair.first, pair.second)) == [(0, 1), (1, 0)]
 }
 
-// A triangle by its corners' positions, started at the lowest.
-type Triangle = (Point, Point, Point)
-
-fn triangle(whole: Mesh, face: Face, shift: Point) -> Triangle {
-  corners = face.corners().map(corner => whole.points[corner].minus(shift))
-  (a, b, c) = (corners[0], corners[1], corners[2])
-  min((a, b, c), min((b, c, a), (c, a, b)))
-}
-
 // The faces of a patch of this kind, from the first scan and from the second.
 fn reported(found: Comparison, kind: Kind) -> (List<u32>, List<u32>) {
   of_kind = found.changes.patches.filter(patch => patch.kind == kind)
@@ -69,27 +62,9 @@ fn mended(
   })
 }
 
-// Does some of everything that can happen to a scan.
-fn damaged(original: Mesh, seed: u64) -> Mesh {
-  var rng = random.new(seed), result = copy original
-  for _ in 0..rng.below(4) {
-    (at, corner) = (rng.below(result.faces.size), rng.below(result.points.size))
-    match rng.below(6) {
-      0 => result.faces[at] = result.faces[at].flipped()
-      1 => _ = result.faces.remove(at)
-      2 => result.faces.push(result.faces[at])
-      3 => result.faces[at].b = u32(corner)
-      4 => result.points[corner].x += 1
-      else => result.points[..9].copy_from(moved(result, point(40, 0, 0)).points[..9])
-    }
-  }
-
-  moved(shuffled(result, seed), point(rng.below(3), 0, 0))
-}
-
 test "undoing what's reported leaves the same triangles in both scans" (seed: u64, damage: u64) {
   before = together([terrain(2, seed), tangle(seed), tangle(seed +% 1), chip_at(9), chip_at(50)])
-  after = damaged(before, damage)
+  (after, _) = samples.damaged(before, damage)
   (first, second) = (Scan.new(before), Scan.new(after))
   found = compare(first, second)
 

@@ -104,3 +104,37 @@ pub fn unwelded(original: Mesh) -> Mesh {
     faces: [face(0, 1, 2)],
   }))
 }
+
+// Does some of everything that can happen to a scan, and also returns how far it was moved.
+pub fn damaged(original: Mesh, seed: u64) -> (Mesh, Point) {
+  var rng = random.new(seed), result = copy original
+  for _ in 0..rng.below(4) {
+    (at, corner) = (rng.below(result.faces.size), rng.below(result.points.size))
+    match rng.below(6) {
+      0 => result.faces[at] = result.faces[at].flipped()
+      1 => _ = result.faces.remove(at)
+      2 => result.faces.push(result.faces[at])
+      3 => result.faces[at].b = u32(corner)
+      4 => result.points[corner].x += 1
+      else => result.points[..9].copy_from(moved(result, point(40, 0, 0)).points[..9])
+    }
+  }
+
+  shift = point(rng.below(3), 0, 0)
+  (moved(shuffled(result, seed), shift), shift)
+}
+
+// A triangle by its corners' positions, started at the lowest.
+pub type Triangle = (Point, Point, Point)
+
+pub fn triangle(whole: Mesh, face: Face, shift: Point) -> Triangle {
+  corners = face.corners().map(corner => whole.points[corner].minus(shift))
+  (a, b, c) = (corners[0], corners[1], corners[2])
+  min((a, b, c), min((b, c, a), (c, a, b)))
+}
+
+// Whether two faces have their corners at the same places, whichever way they face.
+pub fn repeats_a_triangle(whole: Mesh) -> Bool {
+  places = whole.faces.map(each_face => each_face.corners().map(i => whole.points[i]).sorted())
+  Set.of(places).size < places.size
+}

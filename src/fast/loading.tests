@@ -1,8 +1,9 @@
 // Puts the tests' meshes into the fast code's forms.
-import ../mesh { Mesh }
+import ../mesh { Mesh, Point }
 import ../samples
 import ./batches { Settings }
 import ./cloud { Cloud, TileBits }
+import ./overlap { Overlap }
 import ./source { Source }
 import ./tiles { Tile }
 
@@ -18,4 +19,8 @@ pub fn tiled(original: Mesh, bits: TileBits) -> (Cloud, List<Tile>) {
   (parts, plan) = batches.read_points(input, small_batches)
   (points, ids, _) = Cloud.new(parts, bits)
   (points, tiles.read(input, plan, ids, points, true))
+}
+
+pub fn overlap_of(first: Mesh, second: Mesh, bits: TileBits, shift: Point?) -> Overlap {
+  Overlap.new(source_of(first), source_of(second), small_batches, bits, shift)
 }

@@ -19,7 +19,6 @@ pub fn of_file(input: Source, settings: Settings, bits: TileBits) -> Outline {
   (batches_of_points, plan) = batches.read_points(input, settings)
   (points, ids, _) = Cloud.new(batches_of_points, bits)
   filed = tiles.read(input, plan, ids, points, false)
-  discard(ids)
   split = Parts.new(points, filed)
   summaries = of_pieces(points, filed, [], split, split.pieces([]))
   outline = Outline.new(summaries)
@@ -28,9 +27,6 @@ pub fn of_file(input: Source, settings: Settings, bits: TileBits) -> Outline {
   if outline.has_tie((one, other) => one.bounds != other.bounds) { fail Unusual {} }
   outline
 }
-
-// Frees a large value now, and not at the end of its function.
-pub fn discard<T>(take _value: T) {}
 
 // Sums the pieces that the tiles' faces make together with some more.
 pub fn of_pieces(

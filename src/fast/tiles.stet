@@ -21,8 +21,12 @@ pub data Numbered { face: Face, number: u32 }
 
 pub data Tile {
   faces: List<Inner> = [],        // In order of their first corners.
-  numbers: List<u32> = [],        // One for each of those, if they were asked for.
-  crossing: List<Numbered> = [],  // The faces that reach into later tiles.
+  crossing: List<Numbered> = [],  // The others, which reach into later tiles.
+
+  // These are kept only for a comparison: each inner face's number, and where each point's inner
+  // faces start. That's only a hint, and stops at 65,535.
+  numbers: List<u32> = [],
+  starts: List<u16> = [],
 }
 
 // One batch of faces, sorted by tile.
@@ -50,7 +54,7 @@ pub inline fn Inner.in_tile(self, tile: Int, bits: TileBits) -> Face {
 pub fn read(
   input: Source,
   plan: Plan,
-  ids: [u32],
+  take ids: List<u32>,
   points: Cloud,
   keeps_numbers: Bool,
 ) -> List<Tile> {
@@ -181,6 +185,12 @@ pub inline fn slot_of(id: u32, bits: TileBits) -> Slot {
   u16(2 * (id & (u32(cloud.max_tile_size - 1) >> (cloud.max_tile_bits - bits))))
 }
 
+// Fetches the inner faces and their starts, in order, before they're read in any order.
+pub fn Tile.prefetch(self) {
+  for at in 0..@faces.size by 10 { @faces.prefetch(at) }
+  for at in 0..@starts.size by 32 { @starts.prefetch(at) }
+}
+
 fn Tile.add(edit self, batch: Batch, index: Int, keeps_numbers: Bool) {
   @faces.extend(batch.faces_in(index))
   if keeps_numbers {
@@ -195,7 +205,7 @@ fn Tile.sort(edit self, point_count: Size) {
   (faces, numbers) = (copy @faces[..], copy @numbers[..])
   edit sorted = @faces[..]
   edit sorted_numbers = @numbers[..]
-  _ = buckets.sort(
+  starts = buckets.sort(
     faces.size,
     point_count,
     i => Int(faces[i].a / 2),
@@ -204,4 +214,6 @@ fn Tile.sort(edit self, point_count: Size) {
       if i < numbers.size { sorted_numbers[to] = numbers[i] }
     },
   )
+
+  if not numbers.is_empty() { @starts = starts.map(start => u16(min(start, 65_535))) }
 }
