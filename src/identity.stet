@@ -8,8 +8,14 @@ import ./pool
 import ./scan { Scan }
 import ./ties
 
-// A piece of each scan, and how far the second is from the first. Only `confirm` makes one.
+// A piece of each scan, and how far the second is from the first.
 pub type Identical { pub readonly first: Int, pub readonly second: Int, pub readonly shift: Point }
+
+// For two pieces whose triangles fast/differences.stet has already checked off, one for one. Any
+// other pair has to go through `confirm`.
+pub fn checked_off(first: Int, second: Int, shift: Point) -> Identical {
+  Identical { first, second, shift }
+}
 
 // For each point and face of one piece, the index of its partner in another.
 pub data Mapping { points: List<u32>, faces: List<u32> }

@@ -9,6 +9,8 @@ import system
 import ./compare
 import ./fast/batches { Settings }
 import ./fast/cloud
+import ./fast/comparing { Verdict }
+import ./fast/overlap { Overlap }
 import ./fast/source { Source }
 import ./fast/sums
 import ./mesh { Mesh }
@@ -100,8 +102,25 @@ fn compare_files(
     fail Trouble { message: "only one of the scans can come from standard input" }
   }
 
-  first_mesh = read_mesh(first_file.text(), open_file(first_file))
-  second_mesh = read_mesh(second_file.text(), open_file(second_file))
+  first = open_file(first_file)
+  second = open_file(second_file) catch e {
+    _ = read_mesh(first_file.text(), first)  // What's wrong with the first is reported first.
+    fail e
+  }
+
+  verdict = batches.with_retry(
+    Settings {},
+    settings => comparing.compare(Overlap.new(first, second, settings, cloud.max_tile_bits)),
+  ) catch _ {
+    compare_meshes(read_mesh(first_file.text(), first), read_mesh(second_file.text(), second))
+  }
+
+  report.list_comparison(verdict.first, verdict.second, verdict.found, line => Console.print(line))
+  report.list_patches(verdict.found.changes, options.all_faces, line => Console.print(line))
+  if verdict.found.is_same() { 0 } else { exit_different }
+}
+
+fn compare_meshes(take first_mesh: Mesh, take second_mesh: Mesh) -> Verdict {
   (first, second) = parallel.both_complete(() => Scan.new(first_mesh), () => Scan.new(second_mesh))
   found = compare.compare(first, second) catch ties.TooManyTies(_) {
     fail Trouble {
@@ -109,9 +128,7 @@ fn compare_files(
     }
   }
 
-  report.list_comparison(first.outline(), second.outline(), found, line => Console.print(line))
-  report.list_patches(found.changes, options.all_faces, line => Console.print(line))
-  if found.is_same() { 0 } else { exit_different }
+  Verdict { first: first.outline(), second: second.outline(), found }
 }
 
 fn main() -> u8 {

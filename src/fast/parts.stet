@@ -3,6 +3,7 @@
 import parallel
 import ../groups { Groups }
 import ../mesh { Bounds, Face }
+import ../scan { Summary }
 import ./cloud { Cloud, Spot, TileBits }
 import ./tiles { Inner, Numbered, Tile }
 
@@ -28,6 +29,13 @@ pub type Parts { bits: TileBits, pub readonly tiles: List<Labels>, joined: Group
 pub data Pieces { of_part: List<u32>, extents: List<Extent> }
 
 pub const no_piece = u32.max_value()
+
+// The sums are left as 0.
+pub fn Pieces.summaries(self) -> List<Summary> {
+  @extents.map(extent => {
+    Summary { sums: scan.no_sums, bounds: extent.bounds, face_count: extent.face_count }
+  })
+}
 
 pub fn Parts.new(points: Cloud, filed: [Tile]) -> Parts {
   var labels = parallel.filled_by(filed.size, tile => label(points, tile, filed[tile]))

@@ -39,10 +39,7 @@ pub fn of_pieces(
   var colors = seeds(points, split, pieces)
   colors.refine(filed, more, scan.rounds)
 
-  var summaries = pieces.extents.map(extent => {
-    Summary { sums: scan.no_sums, bounds: extent.bounds, face_count: extent.face_count }
-  })
-
+  var summaries = pieces.summaries()
   by_tile = parallel.filled_by(filed.size, tile => {
     part_sums(tile, filed[tile], split.tiles[tile], colors)
   })
