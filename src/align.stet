@@ -13,7 +13,7 @@ import ./scan { Scan }
 
 // Near surroundings survive in a small or badly damaged piece. Wider ones are needed where the same
 // few triangles repeat, as in a surface of voxels.
-const wide_rounds = 3
+pub const wide_rounds = 3
 
 // Where a scan's surroundings were seen, if that was just once.
 type Sighting = nowhere | at(u32) | several
@@ -143,7 +143,7 @@ fn surroundings(split: Pieces) -> [List<u64>; 2] {
 }
 
 // Packs a point into one number, in such a way that subtracting two of them packs their edge.
-fn fold(point: Point) -> u64 {
+pub inline fn fold(point: Point) -> u64 {
   u64.wrap(point.x) *% 0x9e37_79b9_7f4a_7c15
     +% u64.wrap(point.y) *% 0xbf58_476d_1ce4_e5b9
     +% u64.wrap(point.z)

@@ -1,30 +1,16 @@
 // Color refinement on tiles. It gives the colors that refine.stet does, and works on a point's
 // plain and shape colors together, as two lanes of a vector.
-import parallel
 import splitmix
 import cpu/simd512
 import ../hash
 import ../mesh { Face }
-import ./buckets
+import ./border { Border, Both, add_at, words }
 import ./cloud { TileBits }
-import ./tiles { Inner, Numbered, Slot, Tile }
-
-// Each tile has this many words, whatever its size, so that any slot is in range.
-pub const words = 2 * cloud.max_tile_size
+import ./tiles { Inner, Tile }
 
 // A point's plain color is at its slot in its tile's list, and its shape color follows.
 pub data Colors { bits: TileBits, tiles: List<List<u64>> }
 
-type Both = [u64; 2]
-
-// A corner of a face that isn't an inner one.
-type Spoke { face: u32, slot: Slot }
-
-// Some of the faces that aren't inner ones. A round hashes these first, while no color is changing,
-// and each tile then takes in the hashes at its own corners.
-type Share { faces: List<Face>, hashes: List<Both>, spokes: List<Spoke>, starts: List<u32> }
-
-const share_count = 16
 const tiles_at_a_time = 2
 
 // How far ahead memory is fetched, in slots and in faces.
@@ -40,52 +26,19 @@ pub inline fn Colors.prefetch(self, face: Face) {
   for id in face.corners() { @tiles[Int(id) >> @bits].prefetch(tiles.slot_of(id, @bits)) }
 }
 
-// Refines by the tiles' faces, and some more.
-pub fn Colors.refine(edit self, filed: [Tile], more: [Numbered], rounds: Size) {
-  var shares = parallel.filled_by(share_count, k => {
-    var faces = List<Face>()
-    for tile in nth_share(filed, k) { faces.append(tile.crossing.map(item => item.face)) }
-    faces.append(nth_share(more, k).map(item => item.face))
-    Share.new(faces, @bits, filed.size)
-  })
-
+pub fn Colors.refine(edit self, filed: [Tile], others: Border, rounds: Size) {
+  var hashed = others.blank_hashes()
   for _ in 0..rounds {
-    shares.parallel_each((_, edit share) => hash_faces(share.faces, self, edit share.hashes))
+    others.hash_into(edit hashed, (faces, edit hashes) => hash_faces(faces, self, edit hashes))
     @tiles.parallel_chunks(tiles_at_a_time, (first, edit some_tiles) => {
       var gathered = List.filled(words, u64(0))
       for offset, edit colors in some_tiles {
         gather(filed[first + offset].faces, colors, edit gathered)
-        for share in shares {
-          spokes = buckets.of(share.spokes, share.starts, first + offset)
-          gather_spokes(spokes, share.hashes, edit gathered)
-        }
-
+        others.gather(first + offset, hashed, edit gathered)
         mix_in(edit colors, edit gathered)
       }
     })
   }
-}
-
-fn nth_share<T>(items: [T], k: Int) -> [T] {
-  items[items.size * k / share_count..items.size * (k + 1) / share_count]
-}
-
-fn Share.new(take faces: List<Face>, bits: TileBits, tile_count: Size) -> Share {
-  var corners = List<u32>()
-  corners.reserve_exact(3 * faces.size)
-  for face in faces { corners.extend(face.corners()) }
-
-  var spokes = List.filled(corners.size, Spoke { face: 0, slot: 0 })
-  starts = buckets.sort(
-    corners.size,
-    tile_count,
-    i => Int(corners[i]) >> bits,
-    (i, to) => {
-      spokes[to] = Spoke { face: u32(i / 3), slot: tiles.slot_of(corners[i], bits) }
-    },
-  )
-
-  Share { hashes: List.filled(faces.size, [u64(0); 2]), faces, spokes, starts }
 }
 
 simd fn hash_faces(faces: [Face], colors: Colors, edit hashes: [Both]) {
@@ -148,20 +101,6 @@ inline fn add_to_corners(face: Inner, mixed: Both, edit gathered: [u64]) {
   add_at(face.a, mixed, edit gathered)
   add_at(face.b, mixed, edit gathered)
   add_at(face.c, mixed, edit gathered)
-}
-
-inline fn add_at(slot: Slot, mixed: Both, edit gathered: [u64]) {
-  require gathered.size == words
-
-  var total = [u64(0); 2]
-  for lane in 0..2 { total[lane] = gathered[Int(slot) + lane] +% mixed[lane] }
-  for lane in 0..2 { gathered[Int(slot) + lane] = total[lane] }
-}
-
-simd fn gather_spokes(spokes: [Spoke], hashes: [Both], edit gathered: [u64]) {
-  require gathered.size == words
-
-  for spoke in spokes { add_at(spoke.slot, hashes[spoke.face], edit gathered) }
 }
 
 // Leaves `gathered` clear for the next tile.

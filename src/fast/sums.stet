@@ -6,9 +6,10 @@ import ../hash
 import ../mesh { Point }
 import ../scan { Outline, Summary, Sums }
 import ./batches { Settings, Unusual }
+import ./border { Border, words }
 import ./cloud { Cloud, Spot, TileBits }
 import ./parts { Labels, Parts, Pieces }
-import ./rounds { Colors, words }
+import ./rounds { Colors }
 import ./source { Source }
 import ./tiles { Inner, Numbered, Tile }
 
@@ -37,7 +38,7 @@ pub fn of_pieces(
   pieces: Pieces,
 ) -> List<Summary> {
   var colors = seeds(points, split, pieces)
-  colors.refine(filed, more, scan.rounds)
+  colors.refine(filed, Border.new(filed, more, colors.bits), scan.rounds)
 
   var summaries = pieces.summaries()
   by_tile = parallel.filled_by(filed.size, tile => {

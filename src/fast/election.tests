@@ -1,0 +1,43 @@
+import ../mesh { Mesh }
+import ../samples { moved, point, shuffled, terrain }
+import ../scan { Scan }
+import ./loading { FewBits }
+
+// Whether the shift is certain, which is expected to mean that the general code chooses it.
+fn is_certain_of(one: Mesh, other: Mesh, shift: Point, bits: Int) -> Bool {
+  (first, second) = (Scan.new(one), Scan.new(other))
+  both = loading.overlap_of(one, other, bits, shift)
+  near = Nearby.new(both, align.wide_rounds)
+  certain = is_certain(both, near, first.whole.bounds, second.whole.bounds)
+  if certain { expect align.whole_shift(first, second) == shift }
+  certain
+}
+
+fn spiked(original: Mesh) -> Mesh {
+  var changed = copy original
+  changed.points[0].z = -5000
+  changed.points[1].z = 5000
+  changed
+}
+
+test "a little damage to a rough scan leaves its shift certain" (seed: u64, bits: FewBits) {
+  (slab, shift) = (terrain(12, seed), point(7, 8, 9))
+  expect is_certain_of(slab, moved(shuffled(spiked(slab), seed), shift), shift, max(bits, 4))
+}
+
+test "the shift of the smaller part of a scan isn't certain" (seed: u64) {
+  (slab, shard) = (terrain(8, seed), moved(terrain(7, seed +% 1), point(200, 0, 0)))
+  shift = point(0, 3, 0)
+  expect not is_certain_of(
+    samples.together([slab, shard]),
+    samples.together([slab, moved(shard, shift)]),
+    shift,
+    6,
+  )
+}
+
+test "a flat grid has too few landmarks" {
+  var flat = terrain(12, 1)
+  for edit position in flat.points { position.z = 0 }
+  expect not is_certain_of(flat, moved(spiked(flat), point(7, 8, 9)), point(7, 8, 9), 6)
+}
