@@ -55,10 +55,9 @@ pub fn piece_shifts(
   misses =
     parallel.map(second_pieces, index => count_misses(second.split.piece(index), usual, targets))
 
-  // A vote is slow, so it's held only if some piece has more than one face in a hundred to gain.
   var votes = Map<Int, List<Point>>()
   sizes = second_pieces.map(index => second.summaries[index].face_count)
-  needs_vote = any i in 0..sizes.size { 100 * misses[i] > sizes[i] }
+  needs_vote = any i in 0..sizes.size { is_badly_lined_up(misses[i], sizes[i]) }
   if needs_vote {
     for mark in landmarks(first, first_pieces, second, second_pieces) {
       votes.get_or_insert(second.split.owner(mark.second), []).push(vote(first, second, mark))
@@ -71,6 +70,9 @@ pub fn piece_shifts(
     if shift != usual and count_misses(piece, shift, targets) < misses[i] { shift } else { usual }
   })
 }
+
+// A vote is slow, so it's held only if some piece has more than one face in a hundred to gain.
+pub fn is_badly_lined_up(misses: Int, face_count: Int) -> Bool { 100 * misses > face_count }
 
 fn vote(first: Scan, second: Scan, mark: Landmark) -> Point {
   second.split.points[mark.second].minus(first.split.points[mark.first])

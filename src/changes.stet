@@ -32,9 +32,7 @@ pub fn find(
   second_rest: [Int],
   shift: Point,
 ) -> Changes {
-  if first_rest.is_empty() or second_rest.is_empty() {
-    return Changes { similar: [], removed: first_rest, added: second_rest, patches: [] }
-  }
+  if first_rest.is_empty() or second_rest.is_empty() { return unrelated(first_rest, second_rest) }
 
   shifts = align.piece_shifts(first, first_rest, second, second_rest, shift)
   (first_layer, second_layer) = parallel.both_complete(
@@ -42,13 +40,47 @@ pub fn find(
     () => Layer.new(second, second_rest, shifts),
   )
 
+  between(first_layer, first_rest, second_layer, second_rest, shifts, Map())
+}
+
+pub fn unrelated(first_rest: [Int], second_rest: [Int]) -> Changes {
+  Changes { similar: [], removed: first_rest, added: second_rest, patches: [] }
+}
+
+// The layers may leave out faces that are known to be in both. `left_out` counts those, for each
+// pair of positions in the two lists of pieces.
+pub fn between(
+  take first_layer: Layer,
+  first_rest: [Int],
+  take second_layer: Layer,
+  second_rest: [Int],
+  shifts: [Point],
+  take left_out: Map<(u32, u32), Int>,
+) -> Changes {
   (first_fates, second_fates) = overlay.find_twins(first_layer, second_layer)
   (first_seams, second_seams) =
     overlay.find_seams(first_layer, first_fates, second_layer, second_fates)
-  before = Side.new(first_layer, first_fates, first_seams, first_rest.size)
-  after = Side.new(second_layer, second_fates, second_seams, second_rest.size)
+  common = count_common(first_layer, first_fates, second_layer, left_out)
+  var first_shares = List.filled(first_rest.size, false)
+  var second_shares = List.filled(second_rest.size, false)
+  for ((i, j), _) in common { (first_shares[i], second_shares[j]) = (true, true) }
+
+  before = Side {
+    layer: first_layer,
+    fates: first_fates,
+    is_seam: first_seams,
+    shares_a_face: first_shares,
+  }
+
+  after = Side {
+    layer: second_layer,
+    fates: second_fates,
+    is_seam: second_seams,
+    shares_a_face: second_shares,
+  }
+
   Changes {
-    similar: count_common(before, after).map((((i, j), common_faces)) => {
+    similar: common.map((((i, j), common_faces)) => {
       Similar { first: first_rest[i], second: second_rest[j], shift: shifts[j], common_faces }
     }),
     removed: unmarked(first_rest, before.shares_a_face),
@@ -71,20 +103,6 @@ pub fn unmarked(items: [Int], is_marked: [Bool]) -> List<Int> {
   kept
 }
 
-fn Side.new(
-  take layer: Layer,
-  take fates: List<Fate>,
-  take is_seam: List<Bool>,
-  piece_count: Size,
-) -> Side {
-  var shares_a_face = List.filled(piece_count, false)
-  for face, fate in fates {
-    if fate is not :alone { shares_a_face[layer.piece_of_face[face]] = true }
-  }
-
-  Side { layer, fates, is_seam, shares_a_face }
-}
-
 // Returns the faces that belong in patches of this kind. A piece that was removed or added is
 // reported whole, so its faces are in none.
 fn Side.faces_of(self, kind: Kind) -> List<u32> {
@@ -102,12 +120,16 @@ fn Side.faces_of(self, kind: Kind) -> List<u32> {
   faces
 }
 
-// Counts the twins of each pair of pieces that has any, in the pieces' order.
-fn count_common(before: Side, after: Side) -> List<((u32, u32), Int)> {
-  var counts = Map<(u32, u32), Int>()
-  for face, fate in before.fates {
+// Adds the twins to the counts of each pair of pieces, and lists those in the pieces' order.
+fn count_common(
+  first: Layer,
+  fates: [Fate],
+  second: Layer,
+  take counts: Map<(u32, u32), Int>,
+) -> List<((u32, u32), Int)> {
+  for face, fate in fates {
     twin = fate.twin() else continue
-    counts.increment((before.layer.piece_of_face[face], after.layer.piece_of_face[twin]))
+    counts.increment((first.piece_of_face[face], second.piece_of_face[twin]))
   }
 
   counts.map((pieces, count) => (pieces, count)).sorted()

@@ -14,15 +14,19 @@ pub data Comparison {
 }
 
 // The pairs that have been found so far, and the pieces of each scan that are left.
-type Pairing { identical: List<Identical>, first_rest: List<Int>, second_rest: List<Int> }
+pub data Pairing { identical: List<Identical>, first_rest: List<Int>, second_rest: List<Int> }
 
 pub fn compare(first: Scan, second: Scan) -> Comparison {
   shift = align.whole_shift(first, second)
 
-  // Of several equal pieces, those that stayed in place are paired before any that moved.
-  var pairing = Pairing { identical: [], first_rest: first.ranked, second_rest: second.ranked }
-  pairing.add_pairs(first, second, shift)
-  pairing.add_pairs(first, second, none)
+  pairing = Pairing.new(
+    first.summaries,
+    first.ranked,
+    second.summaries,
+    second.ranked,
+    shift,
+    (i, j) => identity.confirm(first, i, second, j),
+  )
 
   Comparison {
     shift,
@@ -39,16 +43,36 @@ pub fn Comparison.is_same(self) -> Bool {
     and @identical.all(pair => pair.shift == @shift)
 }
 
+// Pieces with equal sums are proposed to `confirm`, by their indexes.
+pub fn Pairing.new<E>(
+  first: [Summary],
+  first_ranked: [Int],
+  second: [Summary],
+  second_ranked: [Int],
+  shift: Point,
+  confirm: fn(Int, Int) -> Identical? fails E,
+) -> Pairing {
+  // Of several equal pieces, those that stayed in place are paired before any that moved.
+  var pairing = Pairing { identical: [], first_rest: first_ranked, second_rest: second_ranked }
+  pairing.add_pairs(first, second, shift, confirm)
+  pairing.add_pairs(first, second, none, confirm)
+  pairing
+}
+
 // Pairs the identical pieces that are `shift` apart, or any distance if that's none.
-fn Pairing.add_pairs(edit self, first: Scan, second: Scan, shift: Point?) {
-  first_keys = @first_rest.map(index => piece_key(first.summaries[index], shift))
-  second_keys = @second_rest.map(index => {
-    piece_key(second.summaries[index], shift.map(_ => mesh.origin))
-  })
+fn Pairing.add_pairs<E>(
+  edit self,
+  first: [Summary],
+  second: [Summary],
+  shift: Point?,
+  confirm: fn(Int, Int) -> Identical? fails E,
+) {
+  first_keys = @first_rest.map(index => piece_key(first[index], shift))
+  second_keys = @second_rest.map(index => piece_key(second[index], shift.map(_ => mesh.origin)))
 
   var is_paired = List.filled(@second_rest.size, false)
   partners = pool.pair_up(first_keys, second_keys, (i, j) => {
-    pair = identity.confirm(first, @first_rest[i], second, @second_rest[j]) else return false
+    pair = confirm(@first_rest[i], @second_rest[j]) else return false
     @identical.push(pair)
     is_paired[j] = true
     true

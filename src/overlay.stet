@@ -2,7 +2,7 @@
 // other scan with its corners at the same places.
 import parallel
 import ./hash
-import ./mesh { Face, Point }
+import ./mesh { Face, Mesh, Point }
 import ./pool { Pool }
 import ./scan { Scan }
 
@@ -33,6 +33,24 @@ pub fn Layer.new(scanned: Scan, indexes: [Int], shifts: [Point]) -> Layer {
 
   layer.places = layer.points.map(point => hash.of_point(point))
   layer
+}
+
+// Takes some faces that have been picked out already, with a number and a piece for each.
+pub fn Layer.of(
+  take picked: Mesh,
+  take face_numbers: List<u32>,
+  take piece_of_face: List<u32>,
+) -> Layer {
+  require face_numbers.size == picked.faces.size, piece_of_face.size == picked.faces.size
+
+  Mesh { points, faces } = take picked
+  Layer {
+    places: points.map(point => hash.of_point(point)),
+    points,
+    faces,
+    face_numbers,
+    piece_of_face,
+  }
 }
 
 // What became of a face. A twin is given by its index in the other layer.

@@ -1,12 +1,17 @@
 // Compares two scans that are mostly the same, and gives the answer that compare.stet would.
+import ../align
 import ../changes { Changes }
 import ../compare as general { Comparison }
 import ../identity
 import ../mesh { Bounds, Point }
 import ../scan { Outline, Summary }
 import ./batches { Unusual }
+import ./election
+import ./leftovers { Side }
+import ./nearby { Nearby }
 import ./overlap { Overlap }
 import ./parts { Parts, Pieces }
+import ./sums
 
 // Two scans, and how they compare.
 pub data Verdict { first: Outline, second: Outline, found: Comparison }
@@ -19,7 +24,43 @@ pub fn compare(take both: Overlap) -> Verdict {
     if same_mesh(first_pieces, both.shift) is some(verdict) { return verdict }
   }
 
-  fail Unusual {}
+  before = Side.new(both.points, split, first_pieces, both.lost, both.really_lost)
+  after = Side.new(both.points, split, split.pieces(both.gained), both.gained, both.really_gained)
+  is_shift_certain = election.is_certain(
+    both,
+    Nearby.new(both, align.wide_rounds),
+    Outline.new(before.pieces.summaries()).whole.bounds,
+    Outline.new(moved(after.pieces.summaries(), both.shift)).whole.bounds,
+  )
+
+  Overlap { shift, points, common, lost, gained, .. } = take both
+  second = Outline.new(moved(sums.of_pieces(points, common, gained, split, after.pieces), shift))
+  first = Outline.new(sums.of_pieces(points, common, lost, split, before.pieces))
+  is_shift_right = if first.whole.sums.shape == second.whole.sums.shape {
+    second.whole.bounds.low.minus(first.whole.bounds.low) == shift
+  } else {
+    is_shift_certain
+  }
+
+  // Pieces that tie are numbered in the file's order, which isn't kept here.
+  if not is_shift_right or first.has_tie((_, _) => true) or second.has_tie((_, _) => true) {
+    fail Unusual {}
+  }
+
+  found = leftovers.compare(first, before, second, after, shared_faces(split, before, after), shift)
+  Verdict { first, second, found }
+}
+
+// Has an entry for each pair of pieces that have a point in common, and counts their common faces.
+fn shared_faces(split: Parts, before: Side, after: Side) -> Map<(Int, Int), Int> {
+  var counts = Map<(Int, Int), Int>()
+  for part, face_count in split.face_counts() {
+    (one, other) = (before.pieces.of_part[part], after.pieces.of_part[part])
+    if one == parts.no_piece or other == parts.no_piece { continue }
+    counts.get_or_insert((Int(one), Int(other)), 0) += face_count
+  }
+
+  counts
 }
 
 // A report only says whether sums are equal, and those of identical pieces are, so they're left as

@@ -1,3 +1,4 @@
+import random
 import ../mesh { Mesh }
 import ../report
 import ../samples { point, shuffled, tangle, terrain, tetrahedron, together }
@@ -37,4 +38,60 @@ test "any report on a resaved tangle is the general code's" (seed: u64, bits: Fe
   if fast_report(original, shuffled(original, seed), bits) is some(lines) {
     expect lines == plain_report(original, shuffled(original, seed))
   }
+}
+
+// A slab that's large enough for one dent to be less than a hundredth of it, with some chips.
+fn fossil(seed: u64) -> Mesh {
+  together([terrain(20, seed), chip_at(9), chip_at(50), chip_at(90)])
+}
+
+test "a worn scan gets the general code's report" (seed: u64, x: i16) {
+  var rng = random.new(seed), worn = fossil(seed)
+  worn.points[rng.below(441)].z += 1
+  for at in [rng.below(800), rng.below(800)] { worn.faces[at] = worn.faces[at].flipped() }
+  for edit position in worn.points[441..445] { position.y -= 7 }
+  worn.faces.truncate(808)
+  _ = worn.faces.remove(rng.below(800))
+
+  resaved = samples.moved(shuffled(worn, seed), point(x, 0, 5))
+  expect fast_report(fossil(seed), resaved, 7) == plain_report(fossil(seed), resaved)
+}
+
+// Harms a slab whose first points and faces are those of a terrain of 20 by 20 squares.
+fn harm(edit slab: Mesh, edit rng: random.Rng) {
+  (at, corner) = (rng.below(700), rng.below(441))
+  match rng.below(8) {
+    0 => slab.faces[at] = slab.faces[at].flipped()
+    1 => slab.faces.remove_range(at, at + 1 + rng.below(3))
+    2 => slab.faces.push(slab.faces[at].flipped())
+    3 => slab.faces[at].b = u32(rng.below(slab.points.size))
+    4 => slab.points[corner] = slab.points[rng.below(441)]
+    5 => {
+      slab.points.push(slab.points[slab.faces[at].a])
+      slab.faces[at].a = u32(slab.points.size - 1)
+    }
+    6 => slab.faces.remove_range(40, 80)
+    else => slab.faces.push(slab.faces[at])
+  }
+}
+
+test "any report on two harmed scans is the general code's" (seed: u64, harms: u8) {
+  var rng = random.new(seed), before = together([fossil(seed), tangle(seed)])
+  if harms % 2 == 1 { harm(edit before, edit rng) }
+  var after = copy before
+  for _ in 0..=harms % 3 { harm(edit after, edit rng) }
+  if rng.below(2) == 0 { swap(edit before, edit after) }
+
+  resaved = samples.moved(shuffled(after, seed), point(3, 0, 5))
+  if fast_report(before, resaved, 7) is some(lines) {
+    expect lines == plain_report(before, resaved)
+  }
+}
+
+test "a split point gets the general code's report" (seed: u64) {
+  var torn = fossil(seed)
+  torn.points.push(torn.points[torn.faces[300].a])
+  torn.faces[300].a = u32(torn.points.size - 1)
+  resaved = shuffled(torn, seed)
+  expect fast_report(fossil(seed), resaved, 7) == plain_report(fossil(seed), resaved)
 }

@@ -59,6 +59,14 @@ pub inline fn Parts.of(self, id: u32) -> u32 {
   tile.first_part + tile.of_point[Int(id) & ((1 << @bits) - 1)]
 }
 
+// Returns the piece that a face is in.
+pub fn Parts.piece_of(self, pieces: Pieces, face: Face) -> u32 { pieces.of_part[@of(face.a)] }
+
+// Returns how many of the tiles' faces each part has.
+pub fn Parts.face_counts(self) -> List<u32> {
+  @tiles.flat_map(tile => tile.extents.map(extent => extent.face_count))
+}
+
 // Returns the pieces that the tiles' faces make together with some more faces.
 pub fn Parts.pieces(self, more: [Numbered]) -> Pieces {
   var joined = copy @joined

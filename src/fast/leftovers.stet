@@ -1,0 +1,188 @@
+// Compares two overlaid scans by just the faces that they don't have in common. Those are few, so
+// they go through the general code.
+import arrays
+import ../align
+import ../changes { Changes }
+import ../compare as general { Comparison, Pairing }
+import ../hash
+import ../identity { Identical }
+import ../mesh { Face, Mesh, Point }
+import ../overlay { Layer }
+import ../scan { Outline, Scan }
+import ../ties
+import ./batches { Unusual }
+import ./cloud { Cloud }
+import ./parts { Parts, Pieces }
+import ./tiles { Numbered }
+
+// A face that isn't a common one, with its corners' positions.
+type Leftover { item: Numbered, corners: [Point; 3] }
+
+// One scan's pieces, with the leftovers of each that has any.
+pub type Side {
+  pub readonly pieces: Pieces,
+  leftovers: Map<Int, List<Leftover>>,
+  changed: Set<Int>,  // The pieces that have a face which the other scan really lacks.
+}
+
+pub fn Side.new(
+  points: Cloud,
+  split: Parts,
+  take pieces: Pieces,
+  own: [Numbered],
+  really_own: [Numbered],
+) -> Side {
+  leftovers = own
+    .map(item => Leftover {
+      item,
+      corners: arrays.map(item.face.corners(), id => points.spot(id).point()),
+    })
+    .group_by(leftover => Int(split.piece_of(pieces, leftover.item.face)))
+  changed = Set.of(really_own.map(item => Int(split.piece_of(pieces, item.face))))
+  Side { pieces, leftovers, changed }
+}
+
+// `shared` has an entry for each pair of pieces that have a point in common, and counts their
+// common faces.
+pub fn compare(
+  first: Outline,
+  before: Side,
+  second: Outline,
+  after: Side,
+  shared: Map<(Int, Int), Int>,
+  shift: Point,
+) -> Comparison {
+  pairing = Pairing.new(
+    first.summaries,
+    first.ranked,
+    second.summaries,
+    second.ranked,
+    shift,
+    (i, j) => {
+      if shared.has((i, j)) and not before.changed.has(i) and not after.changed.has(j) {
+        return identity.checked_off(i, j, shift)
+      }
+
+      confirm_alone(before.whole_piece(i), i, after.whole_piece(j), j, shift)
+    },
+  )
+
+  (first_rest, second_rest) = (pairing.first_rest[..], pairing.second_rest[..])
+  found = if first_rest.is_empty() or second_rest.is_empty() {
+    changes.unrelated(first_rest, second_rest)
+  } else {
+    changes.between(
+      before.layer(first_rest),
+      first_rest,
+      after.layer(second_rest),
+      second_rest,
+      List.filled(second_rest.size, shift),
+      by_position(shared, first_rest, second_rest),
+    )
+  }
+
+  if has_tied_patches(found)
+      or (not first_rest.is_empty() and may_need_vote(found, second, second_rest)) {
+    fail Unusual {}
+  }
+
+  Comparison { shift, identical: pairing.identical, changes: found }
+}
+
+// For pieces that have no common face, such as a chip that moved on its own.
+fn confirm_alone(one: Mesh, i: Int, other: Mesh, j: Int, shift: Point) -> Identical? {
+  found = identity.confirm(Scan.new(one), 0, Scan.new(other), 0) catch ties.TooManyTies(_) {
+    fail Unusual {}
+  }
+
+  identity.checked_off(i, j, (try found).shift.plus(shift))
+}
+
+fn Side.whole_piece(self, index: Int) -> Mesh {
+  own = @leftovers.get(index) else fail Unusual {}
+  if own.size < @pieces.extents[index].face_count { fail Unusual {} }
+  mesh_of(own)
+}
+
+// Fails if two faces are at the same place, since which of them is reported depends on their order.
+fn Side.layer(self, indexes: [Int]) -> Layer {
+  var listed = List<Leftover>(), piece_of_face = List<u32>()
+  for position, index in indexes {
+    own = @leftovers.get(index) else continue
+    listed.extend(own)
+    piece_of_face.grow_by(own.size, u32(position))
+  }
+
+  layer = Layer.of(mesh_of(listed), listed.map(leftover => leftover.item.number), piece_of_face)
+  if Set.of(layer.faces.map(face => hash.of_face(face, layer.places))).size < listed.size {
+    fail Unusual {}
+  }
+
+  layer
+}
+
+fn mesh_of(leftovers: [Leftover]) -> Mesh {
+  var picked = Mesh { points: [], faces: [] }, index_of = Map<u32, u32>()
+  for leftover in leftovers {
+    var corners = leftover.item.face.corners()
+    for k, edit corner in corners {
+      corner = index_of.get_or_insert(corner, u32(picked.points.size))
+      if corner == picked.points.size { picked.points.push(leftover.corners[k]) }
+    }
+
+    picked.faces.push(Face { a: corners[0], b: corners[1], c: corners[2] })
+  }
+
+  picked
+}
+
+// Names each pair of listed pieces that have common faces by their positions in the lists.
+fn by_position(
+  shared: Map<(Int, Int), Int>,
+  first_rest: [Int],
+  second_rest: [Int],
+) -> Map<(u32, u32), Int> {
+  (first, second) = (positions(first_rest), positions(second_rest))
+  var counts = Map<(u32, u32), Int>()
+  for (i, j), count in shared {
+    if count == 0 { continue }
+    match (first.get(i), second.get(j)) {
+      (some(one), some(other)) => counts[(one, other)] = count
+      (none, none) => {}
+
+      // One of them was paired with a copy of itself somewhere else.
+      else => fail Unusual {}
+    }
+  }
+
+  counts
+}
+
+fn positions(indexes: [Int]) -> Map<Int, u32> {
+  Map.of_pairs(List.filled_by(indexes.size, i => (indexes[i], u32(i))))
+}
+
+// The order of such patches depends on the order of their faces.
+fn has_tied_patches(found: Changes) -> Bool {
+  keys = found.patches.map(patch => {
+    (
+      patch.kind,
+      patch.bounds.low,
+      patch.bounds.high,
+      patch.first_faces.size,
+      patch.second_faces.size,
+    )
+  })
+
+  Set.of(keys).size < keys.size
+}
+
+// Whether align.piece_shifts might look for a better way to line some piece up.
+fn may_need_vote(found: Changes, second: Outline, second_rest: [Int]) -> Bool {
+  var common = Map<Int, Int>()
+  for pair in found.similar { common.get_or_insert(pair.second, 0) += pair.common_faces }
+  second_rest.any(index => {
+    size = second.summaries[index].face_count
+    align.is_badly_lined_up(size - (common.get(index) else 0), size)
+  })
+}
