@@ -23,6 +23,13 @@ pub fn colors(split: Pieces, seeds: [u64], rounds: Size) -> List<u64> {
   cells.map(cell => cell.color)
 }
 
+// The same, for any faces.
+pub fn of_faces(faces: [Face], seeds: [u64], rounds: Size) -> List<u64> {
+  var cells = seeds.map(color => Cell { color, gathered: 0 })
+  for _ in 0..rounds { run_round(faces, edit cells) }
+  cells.map(cell => cell.color)
+}
+
 fn run_round(faces: [Face], edit cells: [Cell]) {
   for i, face in faces {
     if faces.get(i + prefetch_lead) is some(later) {

@@ -30,6 +30,12 @@ pub fn Sums.add(edit self, other: Sums) {
   @facing +%= other.facing
 }
 
+pub fn Sums.subtract(edit self, other: Sums) {
+  @connections -%= other.connections
+  @shape -%= other.shape
+  @facing -%= other.facing
+}
+
 pub data Summary { sums: Sums, bounds: Bounds, face_count: Int }
 
 // All that a report needs of a scan. The fields are those of a Scan.

@@ -1,5 +1,4 @@
 // Compares two scans that are mostly the same, and gives the answer that compare.stet would.
-import ../align
 import ../changes { Changes }
 import ../compare as general { Comparison }
 import ../identity
@@ -11,6 +10,7 @@ import ./leftovers { Side }
 import ./nearby { Nearby }
 import ./overlap { Overlap }
 import ./parts { Parts, Pieces }
+import ./revision { Revision }
 import ./sums
 
 // Two scans, and how they compare.
@@ -26,16 +26,17 @@ pub fn compare(take both: Overlap) -> Verdict {
 
   before = Side.new(both.points, split, first_pieces, both.lost, both.really_lost)
   after = Side.new(both.points, split, split.pieces(both.gained), both.gained, both.really_gained)
+  near = Nearby.new(both, revision.depth)
   is_shift_certain = election.is_certain(
     both,
-    Nearby.new(both, align.wide_rounds),
+    near,
     Outline.new(before.pieces.summaries()).whole.bounds,
     Outline.new(moved(after.pieces.summaries(), both.shift)).whole.bounds,
   )
 
-  Overlap { shift, points, common, lost, gained, .. } = take both
-  second = Outline.new(moved(sums.of_pieces(points, common, gained, split, after.pieces), shift))
-  first = Outline.new(sums.of_pieces(points, common, lost, split, before.pieces))
+  shift = both.shift
+  (first_summaries, second_summaries) = sum_both(both, near, split, before.pieces, after.pieces)
+  (first, second) = (Outline.new(first_summaries), Outline.new(moved(second_summaries, shift)))
   is_shift_right = if first.whole.sums.shape == second.whole.sums.shape {
     second.whole.bounds.low.minus(first.whole.bounds.low) == shift
   } else {
@@ -49,6 +50,29 @@ pub fn compare(take both: Overlap) -> Verdict {
 
   found = leftovers.compare(first, before, second, after, shared_faces(split, before, after), shift)
   Verdict { first, second, found }
+}
+
+fn sum_both(
+  take both: Overlap,
+  take near: Nearby,
+  split: Parts,
+  first: Pieces,
+  second: Pieces,
+) -> (List<Summary>, List<Summary>) {
+  // Refining by tiles is several times as fast for each point.
+  is_region_small = 8 * near.count_within(revision.depth) < both.points.size()
+  revised = if is_region_small { Revision.new(both, near, split, first, second) } else { none }
+  drop(near)
+
+  Overlap { points, common, lost, gained, .. } = take both
+  if revised is some(found) {
+    summaries = sums.of_pieces(points, common, lost, split, first)
+    second_summaries = found.apply(summaries, second)
+    return (summaries, second_summaries)
+  }
+
+  summaries = sums.of_pieces(points, common, lost, split, first)
+  (summaries, sums.of_pieces(points, common, gained, split, second))
 }
 
 // Has an entry for each pair of pieces that have a point in common, and counts their common faces.

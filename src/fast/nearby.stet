@@ -91,7 +91,7 @@ simd fn widest_span(faces: [Inner]) -> Int {
   widest
 }
 
-simd fn count_above(levels: [u8], floor: u8) -> Int {
+pub simd fn count_above(levels: [u8], floor: u8) -> Int {
   var count: u32 = 0
   for level in levels { count += u32(level > floor) }
   count
