@@ -16,7 +16,7 @@ pub data Unusual {}
 pub data TooHasty {}
 
 pub data Settings {
-  batch_size: Size where it > 0 = 1 << 20,  // In bytes.
+  batch_size: Size where it > 0 = 1 << 19,  // In bytes.
 
   // Nearly every file has all of its points first, so a batch that starts with a face isn't
   // searched for points. That's checked when its faces are read.
@@ -227,29 +227,32 @@ fn Triples.extend(edit self, group: Group) {
 
 // Adds nothing, and returns false, unless every corner is from 1 to the number of points.
 fn Triples.extend_corners(edit self, group: Group, point_count: Size) -> Bool {
-  start = @size()
-  @extend(group)
-  highest = max(
-    count_from_zero(edit @first[start..]),
-    max(count_from_zero(edit @second[start..]), count_from_zero(edit @third[start..])),
-  )
-  if highest < point_count { return true }
-
-  @first.truncate(start)
-  @second.truncate(start)
-  @third.truncate(start)
-  false
+  (a, b, c) = (group.first[..group.size], group.second[..group.size], group.third[..group.size])
+  if highest_index(a, b, c) >= point_count { return false }
+  add_indexes(a, edit @first)
+  add_indexes(b, edit @second)
+  add_indexes(c, edit @third)
+  true
 }
 
-// Returns the highest index, which is huge if any is negative.
-simd fn count_from_zero(edit corners: [i32]) -> u32 {
+// It's huge if any corner is less than 1.
+simd fn highest_index(a: [i32], b: [i32], c: [i32]) -> u32 {
+  require b.size == a.size, c.size == a.size
+
+  simd512.enable()
+
   var highest: u32 = 0
-  for edit corner in corners {
-    corner -%= 1
-    highest = max(highest, u32.wrap(corner))
+  for i in 0..a.size {
+    highest = max(highest, max(u32.wrap(a[i] -% 1), max(u32.wrap(b[i] -% 1), u32.wrap(c[i] -% 1))))
   }
 
   highest
+}
+
+simd fn add_indexes(corners: [i32], edit indexes: List<i32>) {
+  simd512.enable()
+
+  for corner in corners { indexes.push(corner -% 1) }
 }
 
 fn Triples.look_up(edit self, start: Size, ids: [u32]) {
@@ -262,7 +265,17 @@ simd fn look_up(edit corners: [i32], ids: [u32]) {
   simd512.enable()
   simd.enable_gathers()
 
-  for edit corner in corners { corner = i32.wrap(ids[corner]) }
+  var at: Size = 0
+  while at + 16 <= corners.size {
+    edit row = corners[at..at + 16]
+    var indexes = [u32(0); 16], found = [u32(0); 16]
+    for k in 0..16 { indexes[k] = u32.wrap(row[k]) }
+    for k in 0..16 { found[k] = ids[Int(indexes[k])] }
+    for k in 0..16 { row[k] = i32.wrap(found[k]) }
+    at += 16
+  }
+
+  for edit corner in corners[at..] { corner = i32.wrap(ids[corner]) }
 }
 
 fn Triples.reserve(edit self, count: Size) {

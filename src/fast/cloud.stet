@@ -25,7 +25,7 @@ pub data Cells { grid: Grid, starts: List<u32> }
 const shares = 4
 
 // How many batches are sorted before their points are put in the tiles.
-const wave_size = 32
+const wave_size = 64
 
 type Placed { spot: Spot, index: u32 }
 
@@ -72,6 +72,7 @@ pub fn Cloud.new(take parts: List<Triples>, bits: TileBits) -> (Cloud, List<u32>
 
     tiles.parallel_each((tile, edit spots) => {
       spots.grow_to(min(1 << bits, count - (tile << bits)), blank)
+      for at in 0..spots.size by 5 { spots.prefetch(at) }
       for (placed, tile_starts) in sorted {
         for item in buckets.of(placed, tile_starts, tile) { spots[item.index] = item.spot }
       }

@@ -11,7 +11,7 @@ import ./tiles { Inner, Tile }
 // A point's plain color is at its slot in its tile's list, and its shape color follows.
 pub data Colors { bits: TileBits, tiles: List<List<u64>> }
 
-const tiles_at_a_time = 2
+const tiles_at_a_time = 4
 
 // How far ahead memory is fetched, in slots and in faces.
 const slot_lead = 1024

@@ -97,9 +97,9 @@ simd fn seed_run(spots: [Spot], low: Point, edit colors: [u64]) {
 fn part_sums(index: Int, tile: Tile, labels: Labels, colors: Colors) -> List<Sums> {
   own = colors.tiles[index][..]
   var sums = List.filled(labels.extents.size, scan.no_sums)
-  rings = ring_hashes(tile.faces, own)
+  for run in labels.runs { sums[run.part].add(add_up(own[2 * run.start..2 * run.end])) }
   for run in labels.runs {
-    sums[run.part].add(add_up(own[2 * run.start..2 * run.end], rings[run.face_start..run.face_end]))
+    sums[run.part].facing +%= add_rings(tile.faces[run.face_start..run.face_end], own)
   }
 
   for i, item in tile.crossing {
@@ -111,29 +111,30 @@ fn part_sums(index: Int, tile: Tile, labels: Labels, colors: Colors) -> List<Sum
   sums
 }
 
-simd fn ring_hashes(faces: [Inner], colors: [u64]) -> List<u64> {
+simd fn add_rings(faces: [Inner], colors: [u64]) -> u64 {
   require colors.size == words
 
   simd512.enable()
   simd.enable_gathers()
 
-  var rings = List.filled(faces.size, u64(0))
-  for i, face in faces {
-    rings[i] = hash.ring(colors[Int(face.a) + 1], colors[Int(face.b) + 1], colors[Int(face.c) + 1])
+  var sum: u64 = 0
+  for face in faces {
+    sum +%= hash.ring(colors[Int(face.a) + 1], colors[Int(face.b) + 1], colors[Int(face.c) + 1])
   }
 
-  rings
+  sum
 }
 
-simd fn add_up(colors: [u64], rings: [u64]) -> Sums {
-  var connections: u64 = 0, shape: u64 = 0, facing_sum: u64 = 0
+simd fn add_up(colors: [u64]) -> Sums {
+  simd512.enable()
+
+  var connections: u64 = 0, shape: u64 = 0
   for i in 0..colors.size / 2 {
     connections +%= colors[2 * i]
     shape +%= colors[2 * i + 1]
   }
 
-  for ring in rings { facing_sum +%= ring }
-  Sums { connections, shape, facing: facing_sum }
+  Sums { connections, shape, facing: 0 }
 }
 
 inline fn facing(item: Numbered, colors: Colors) -> u64 {

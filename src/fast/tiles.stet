@@ -40,7 +40,7 @@ pub type Batch {
 }
 
 // How many batches are read before the tiles take their faces.
-const wave_size = 64
+const wave_size = 96
 
 const no_inner = Inner { a: 0, b: 0, c: 0 }
 const no_face = Numbered { face: Face { a: 0, b: 0, c: 0 }, number: 0 }
