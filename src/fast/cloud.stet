@@ -27,7 +27,13 @@ const shares = 4
 // How many batches are sorted before their points are put in the tiles.
 const wave_size = 64
 
-type Placed { spot: Spot, index: u32 }
+pub data Placed { spot: Spot, index: u32 }
+
+// Some points, sorted by a key.
+pub data Sorted { items: List<Placed>, starts: List<u32> }
+
+// A cell with more points than this isn't searched.
+const crowded_cell = 2048
 
 pub const blank = Spot { x: 0, y: 0, z: 0 }
 
@@ -43,7 +49,31 @@ pub inline fn Cloud.index_of(self, id: u32) -> Int { Int(id) & ((1 << @bits) - 1
 
 pub inline fn Cloud.spot(self, id: u32) -> Spot { @tiles[@tile_of(id)][@index_of(id)] }
 
-pub inline fn Cloud.prefetch(self, id: u32) { @tiles[@tile_of(id)].prefetch(@index_of(id)) }
+// Copies the points that have a range of ids.
+pub fn Cloud.range(self, start: u32, end: u32) -> List<Spot> {
+  var spots = List<Spot>(), id = start
+  spots.reserve_exact(end - start)
+  while id < end {
+    rest = @tiles[@tile_of(id)][@index_of(id)..].first_items(end - id)
+    spots.extend(rest)
+    id += u32(rest.size)
+  }
+
+  spots
+}
+
+// The first id of the first cell that starts at this id or later, or else the number of ids.
+pub fn Cells.first_from(self, id: Int) -> u32 {
+  @starts[@starts[..@starts.size - 1].partition_point(start => start < id)]
+}
+
+// Whether it's sure that no cell has a point at this place.
+pub fn Cells.is_vacant(self, points: Cloud, place: Point) -> Bool {
+  spot = Spot.of(place) else return true
+  cell = @grid.cell(spot.x, spot.y, spot.z)
+  (start, end) = (@starts[cell], @starts[cell + 1])
+  end - start <= crowded_cell and every id in start..end { points.spot(id) != spot }
+}
 
 pub fn Cloud.size(self) -> Size { ((@tiles.size - 1) << @bits) + @tiles[@tiles.size - 1].size }
 
@@ -67,14 +97,16 @@ pub fn Cloud.new(take parts: List<Triples>, bits: TileBits) -> (Cloud, List<u32>
     first_part = max(parts.size - wave_size, 0)
     wave = parts.split_off(first_part)
     sorted = parallel.filled_by(wave.size, k => {
-      sort_by_tile(wave[k], ids[firsts[first_part + k]..], bits, tiles.size)
+      own = ids[firsts[first_part + k]..]
+      Sorted.new(wave[k], tiles.size, i => Int(own[i]) >> bits, i => own[i] & u32((1 << bits) - 1))
     })
 
     tiles.parallel_each((tile, edit spots) => {
       spots.grow_to(min(1 << bits, count - (tile << bits)), blank)
       for at in 0..spots.size by 5 { spots.prefetch(at) }
-      for (placed, tile_starts) in sorted {
-        for item in buckets.of(placed, tile_starts, tile) { spots[item.index] = item.spot }
+      for k, part in sorted {
+        if sorted.get(k + 2) is some(later) { later.prefetch(tile) }
+        for item in part.under(tile) { spots[item.index] = item.spot }
       }
     })
   }
@@ -128,26 +160,24 @@ simd fn add_to(edit totals: [u32], counts: [u32]) {
   for i, count in counts { totals[i] += count }
 }
 
-fn sort_by_tile(
+pub inline fn Sorted.new(
   part: Triples,
-  ids: [u32],
-  bits: TileBits,
-  tile_count: Size,
-) -> (List<Placed>, List<u32>) {
+  key_count: Size,
+  key: fn(Size) -> Int,
+  index: fn(Size) -> u32,
+) -> Sorted {
   size = part.size()
-  (xs, ys, zs, own_ids) = (part.first[..size], part.second[..size], part.third[..size], ids[..size])
-  var placed = List.filled(size, Placed { spot: blank, index: 0 })
-  starts = buckets.sort(
-    size,
-    tile_count,
-    i => Int(own_ids[i]) >> bits,
-    (i, to) => {
-      placed[to] = Placed {
-        spot: Spot { x: xs[i], y: ys[i], z: zs[i] },
-        index: own_ids[i] & u32((1 << bits) - 1),
-      }
-    },
-  )
+  (xs, ys, zs) = (part.first[..size], part.second[..size], part.third[..size])
+  var items = List.filled(size, Placed { spot: blank, index: 0 })
+  starts = buckets.sort(size, key_count, key, (i, to) => {
+    items[to] = Placed { spot: Spot { x: xs[i], y: ys[i], z: zs[i] }, index: index(i) }
+  })
 
-  (placed, starts)
+  Sorted { items, starts }
+}
+
+pub inline fn Sorted.under(self, key: Int) -> [Placed] { buckets.of(@items, @starts, key) }
+
+pub inline fn Sorted.prefetch(self, key: Int) {
+  for at in @starts[key]..@starts[key + 1] by 4 { @items.prefetch(at) }
 }

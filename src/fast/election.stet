@@ -8,13 +8,10 @@ import parallel
 import ../align
 import ../mesh { Bounds, Face, Point }
 import ./border { Border, words }
-import ./cloud { Cells, Cloud, Spot }
+import ./cloud { Cloud }
 import ./nearby { Nearby }
 import ./overlap { Overlap }
 import ./tiles { Inner }
-
-// A point whose cell has more than this isn't looked for.
-const crowded_cell = 2048
 
 // Takes each scan's bounds.
 pub fn is_certain(both: Overlap, near: Nearby, first: Bounds, second: Bounds) -> Bool {
@@ -33,7 +30,7 @@ fn misses_more(both: Overlap, guess: Point) -> Bool {
     for id in corners + tile.crossing.map(item => item.face.a) {
       if id != last_id {
         place = both.points.spot(id).point().plus(both.shift).minus(guess)
-        (last_id, is_missed) = (id, is_vacant(both.points, both.cells, place))
+        (last_id, is_missed) = (id, both.cells.is_vacant(both.points, place))
       }
 
       misses += Int(is_missed)
@@ -44,13 +41,6 @@ fn misses_more(both: Overlap, guess: Point) -> Bool {
   }
 
   false
-}
-
-fn is_vacant(points: Cloud, cells: Cells, place: Point) -> Bool {
-  spot = Spot.of(place) else return true
-  cell = cells.grid.cell(spot.x, spot.y, spot.z)
-  (start, end) = (cells.starts[cell], cells.starts[cell + 1])
-  end - start <= crowded_cell and every id in start..end { points.spot(id) != spot }
 }
 
 fn wins_vote(both: Overlap, near: Nearby) -> Bool {

@@ -1,14 +1,15 @@
 // Gives a second scan's points the ids of the first scan's points at the same places, so that a
 // face which both scans have is the same three numbers in both.
 import parallel
+import splitmix
 import cpu/simd512
+import ../align
 import ../mesh { Point }
 import ./batches { Triples, Unusual }
-import ./cloud { Cells, Cloud, Spot }
-import ./finder { Finder, missing }
+import ./cloud { Cells, Cloud, Sorted, Spot, TileBits }
 
 const sample_size = 200
-const share_count = 4
+const missing = u32.max_value()
 
 pub data Matching {
   ids: List<u32>,  // One for each of the second scan's points, in its file's order.
@@ -18,6 +19,14 @@ pub data Matching {
 
   // The first scan's points that were given no partner because, in one scan or the other, several
   // points are at their place.
+  ambiguous: List<u32>,
+}
+
+// The second scan's points that are in one block, in the order of the parts of its file.
+type Block {
+  ids: List<u32>,
+  starts: List<u32>,             // Where each part's ids start.
+  unmatched: List<(u32, Spot)>,  // The positions in `ids` that still need a new id.
   ambiguous: List<u32>,
 }
 
@@ -48,7 +57,7 @@ pub fn extremes(parts: [Triples]) -> List<Point> {
 pub fn guess_shift(
   first_extremes: [Point],
   second: [Triples],
-  is_in_first: fn(Spot) -> Bool,
+  is_in_first: fn(Point) -> Bool,
 ) -> Point {
   var sample = List<Point>(), guesses: List<Point> = [mesh.origin]
   step = second.sum(part => part.size()).ceil_div(sample_size)
@@ -57,9 +66,7 @@ pub fn guess_shift(
   }
 
   for k, extreme in extremes(second) { guesses.push_unique(extreme.minus(first_extremes[k])) }
-  misses = guesses.map(shift => {
-    sample.count(point => not (Spot.of(point.minus(shift)) is some(spot) and is_in_first(spot)))
-  })
+  misses = guesses.map(shift => { sample.count(point => not is_in_first(point.minus(shift))) })
 
   best = misses.find_min_by(count => count) else panic("there's a guess")
   if 4 * misses[best] > sample.size { fail Unusual {} }
@@ -67,86 +74,103 @@ pub fn guess_shift(
 }
 
 // Moves the second scan's points back by the shift, and adds those that have no partner to the
-// cloud.
+// cloud. Looking each one up in a table of all the points would wait for memory twice. So they're
+// sorted into blocks of cells, and each block is matched in the cache.
 pub fn match_points(
   edit points: Cloud,
   cells: Cells,
-  take index: Finder,
   take second: List<Triples>,
   shift: Point,
 ) -> Matching {
-  second.parallel_each((_, edit part) => {
+  firsts = batches.first_indexes(second)
+  first_new_id = u32(points.size())
+
+  // A block has the cells that start in one tile.
+  block_count = (points.size() >> points.bits) + 1
+  var sorted = List.filled(second.size, Sorted { items: [], starts: [] })
+  parallel.each_index(second.size, k => {
+    var part = replace(edit second[k], Triples {})
     move_back(edit part.first, shift.x)
     move_back(edit part.second, shift.y)
     move_back(edit part.third, shift.z)
+    sorted[k] = sort_by_block(part, cells, points.bits, block_count)
   })
 
-  firsts = batches.first_indexes(second)
-  var ids = List.filled(firsts[second.size], u32(0))
+  var blocks = parallel.filled_by(block_count, block => match_block(points, cells, sorted, block))
+  var ambiguous = List<u32>()
+  for edit block in blocks {
+    ambiguous.extend(block.ambiguous)
+    for (at, spot) in block.unmatched { block.ids[at] = points.push(spot) }
+  }
+
+  var ids = List.filled(firsts[sorted.size], u32(0))
   parallel.parts(edit ids, firsts, (k, edit own) => {
-    index.find_all(points, cells, second[k], edit own)
-  })
-
-  first_new_id = u32(points.size())
-  var ambiguous = repeated(ids, points.size()) + index.coinciding
-  ambiguous.sort()
-  ambiguous.dedup()
-  if not ambiguous.is_empty() {
-    var is_ambiguous = List.filled(points.size(), false)
-    for id in ambiguous { is_ambiguous[id] = true }
-    ids.parallel_each((_, edit id) => {
-      if id != missing and is_ambiguous[id] { id = missing }
-    })
-  }
-
-  for k, part in second {
-    edit own = ids[firsts[k]..firsts[k + 1]]
-    var at = 0
-    while next_missing(own[at..]) is some(offset) {
-      at += offset
-      own[at] = points.push(Spot { x: part.first[at], y: part.second[at], z: part.third[at] })
+    for number, block in blocks {
+      found = block.ids[block.starts[k]..]
+      for i, item in sorted[k].under(number) { own[item.index] = found[i] }
     }
-  }
+  })
 
   Matching { ids, first_new_id, ambiguous }
 }
 
-// Returns the ids that are in the list more than once, some of them several times.
-fn repeated(ids: [u32], id_count: Size) -> List<u32> {
-  shares = parallel.map(ids.chunks(ids.size.ceil_div(share_count)).list(), share => {
-    var seen = List.filled(id_count.ceil_div(64), u64(0)), repeats = List<u32>()
-    for id in share {
-      if id == missing { continue }
-      bit = u64(1) << (id % 64)
-      if seen[id / 64] & bit != 0 { repeats.push(id) }
-      seen[id / 64] |= bit
-    }
-
-    (seen, repeats)
-  })
-
-  var repeats = shares.flat_map(share => share.1)
-  for word in 0..id_count.ceil_div(64) {
-    var once: u64 = 0, twice: u64 = 0
-    for (seen, _) in shares {
-      (once, twice) = (once | seen[word], twice | (once & seen[word]))
-    }
-
-    while twice != 0 {
-      repeats.push(u32(64 * word + twice.trailing_zeros()))
-      twice &= twice - 1
-    }
-  }
-
-  repeats
+// Each item's index is where it was in the part.
+fn sort_by_block(part: Triples, cells: Cells, bits: TileBits, block_count: Size) -> Sorted {
+  var blocks = List.filled(part.size(), u32(0))
+  cells.grid.find_cells(part, edit blocks)
+  for edit block in blocks { block = cells.starts[block] >> bits }
+  Sorted.new(part, block_count, i => Int(blocks[i]), i => u32(i))
 }
 
-simd fn next_missing(ids: [u32]) -> Int? {
-  for i, id in ids {
-    if id == missing { return i }
+fn match_block(points: Cloud, cells: Cells, second: [Sorted], number: Int) -> Block {
+  (start, end) =
+    (cells.first_from(number << points.bits), cells.first_from((number + 1) << points.bits))
+  spots = points.range(start, end)
+
+  // An entry is an index into `spots`. Only the first of several at one place is entered.
+  var table = List.filled(2 << u64(spots.size + spots.size / 2).bit_width(), missing)
+  var is_used = List.filled(spots.size, false), coinciding = List<u32>()
+  for index, spot in spots {
+    edit entry = table[probe(table, spots, spot)]
+    if entry == missing { entry = u32(index) } else { coinciding.extend([entry, u32(index)]) }
   }
 
-  none
+  var block = Block { ids: [], starts: [], unmatched: [], ambiguous: [] }
+  block.ids.reserve_exact(second.sum(part => part.under(number).size))
+  for k, part in second {
+    if second.get(k + 2) is some(later) { later.prefetch(number) }
+    block.starts.push(u32(block.ids.size))
+    for item in part.under(number) {
+      index = table[probe(table, spots, item.spot)]
+      if index == missing {
+        block.unmatched.push((u32(block.ids.size), item.spot))
+      } else {
+        if is_used[index] { coinciding.push(index) }
+        is_used[index] = true
+      }
+
+      block.ids.push(if index == missing { missing } else { start + index })
+    }
+  }
+
+  if coinciding.is_empty() { return block }
+
+  ambiguous = Set.of(coinciding.map(index => start + index))
+  for at, id in block.ids {
+    if ambiguous.has(id) { block.unmatched.push((u32(at), spots[id - start])) }
+  }
+
+  block.ambiguous = ambiguous.keys()
+  block
+}
+
+// Returns the index of the entry for this position, or else of the free one where it would go.
+inline fn probe(table: [u32], spots: [Spot], spot: Spot) -> Int {
+  folded = align.fold(spot.point())
+  hashed = (folded ^ (folded >> 32)) *% splitmix.increment
+  var at = Int(hashed.mul_high(u64(table.size)))
+  while table[at] != missing and spots[table[at]] != spot { at = (at + 1) & (table.size - 1) }
+  at
 }
 
 simd fn range_of(values: [i32]) -> (i32, i32) {

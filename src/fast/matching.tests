@@ -10,8 +10,8 @@ test "points share an id just if they alone are at a place" (seed: u64, bits: Fe
   first = shuffled(together([terrain(7, seed), tangle(seed)]), seed)
   second = shuffled(together([terrain(6, seed), tangle(seed +% 1)]), seed +% 1)
   var (points, first_ids, cells) = Cloud.new(points_of(first), bits)
-  (index, shift) = (Finder.new(points, cells), point(x, 3, -4))
-  found = match_points(edit points, cells, index, points_of(moved(second, shift)), shift)
+  shift = point(x, 3, -4)
+  found = match_points(edit points, cells, points_of(moved(second, shift)), shift)
 
   expect Set.of(found.ids).size == second.points.size
   for i, position in second.points {
@@ -25,7 +25,7 @@ test "points share an id just if they alone are at a place" (seed: u64, bits: Fe
 }
 
 fn guess_between(first: Mesh, second: Mesh) -> Point {
-  guess_shift(extremes(points_of(first)), points_of(second), spot => first.points.has(spot.point()))
+  guess_shift(extremes(points_of(first)), points_of(second), place => first.points.has(place))
 }
 
 test "the shift is guessed even if most of the extremes have changed" (seed: u64, x: i16) {

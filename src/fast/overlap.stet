@@ -6,7 +6,6 @@ import ../pool
 import ./batches { Settings }
 import ./cloud { Cells, Cloud, TileBits }
 import ./differences { Differences }
-import ./finder { Finder }
 import ./matching { Matching }
 import ./source { Source }
 import ./tiles { Numbered, Tile }
@@ -38,13 +37,11 @@ pub fn Overlap.new(
   var (points, first_ids, cells) = Cloud.new(first_parts, bits)
 
   (second_parts, second_plan) = batches.read_points(second, settings)
-  index = Finder.new(points, cells)
-  shift = known_shift else matching.guess_shift(extremes, second_parts, spot => {
-    index.find(points, cells, spot) != finder.missing
-  })
+  shift = known_shift
+    else matching.guess_shift(extremes, second_parts, place => not cells.is_vacant(points, place))
 
   Matching { ids, first_new_id, ambiguous } =
-    take matching.match_points(edit points, cells, index, second_parts, shift)
+    take matching.match_points(edit points, cells, second_parts, shift)
   var common = tiles.read(first, first_plan, first_ids, points, true)
   Differences { lost, gained } =
     take differences.subtract(edit common, points, second, second_plan, ids)
