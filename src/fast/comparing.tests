@@ -95,3 +95,15 @@ test "a split point gets the general code's report" (seed: u64) {
   resaved = shuffled(torn, seed)
   expect fast_report(fossil(seed), resaved, 7) == plain_report(fossil(seed), resaved)
 }
+
+test "triangles that repeat in both scans don't stop the fast code" (seed: u64) {
+  var pinched = fossil(seed)
+  pinched.points[100] = pinched.points[120]
+
+  expect samples.repeats_a_triangle(pinched)
+
+  var holed = copy pinched
+  _ = holed.faces.remove(700)
+  resaved = shuffled(holed, seed)
+  expect fast_report(pinched, resaved, 7) == plain_report(pinched, resaved)
+}

@@ -1,6 +1,7 @@
 // Compares two overlaid scans by just the faces that they don't have in common. Those are few, so
 // they go through the general code.
 import arrays
+import parallel
 import ../align
 import ../changes { Changes }
 import ../compare as general { Comparison, Pairing }
@@ -16,7 +17,7 @@ import ./parts { Parts, Pieces }
 import ./tiles { Numbered }
 
 // A face that isn't a common one, with its corners' positions.
-type Leftover { item: Numbered, corners: [Point; 3] }
+type Leftover { item: Numbered, corners: [Point; 3], is_in_both: Bool }
 
 // One scan's pieces, with the leftovers of each that has any.
 pub type Side {
@@ -32,10 +33,12 @@ pub fn Side.new(
   own: [Numbered],
   really_own: [Numbered],
 ) -> Side {
+  own_numbers = Set.of(really_own.map(item => item.number))
   leftovers = own
     .map(item => Leftover {
       item,
       corners: arrays.map(item.face.corners(), id => points.spot(id).point()),
+      is_in_both: not own_numbers.has(item.number),
     })
     .group_by(leftover => Int(split.piece_of(pieces, leftover.item.face)))
   changed = Set.of(really_own.map(item => Int(split.piece_of(pieces, item.face))))
@@ -68,24 +71,26 @@ pub fn compare(
   )
 
   (first_rest, second_rest) = (pairing.first_rest[..], pairing.second_rest[..])
-  found = if first_rest.is_empty() or second_rest.is_empty() {
-    changes.unrelated(first_rest, second_rest)
-  } else {
-    changes.between(
-      before.layer(first_rest),
-      first_rest,
-      after.layer(second_rest),
-      second_rest,
-      List.filled(second_rest.size, shift),
-      by_position(shared, first_rest, second_rest),
-    )
+  if first_rest.is_empty() or second_rest.is_empty() {
+    found = changes.unrelated(first_rest, second_rest)
+    return Comparison { shift, identical: pairing.identical, changes: found }
   }
 
-  if has_tied_patches(found)
-      or (not first_rest.is_empty() and may_need_vote(found, second, second_rest)) {
-    fail Unusual {}
-  }
+  ((first_layer, first_repeats), (second_layer, second_repeats)) =
+    parallel.both_complete(() => before.layer(first_rest), () => after.layer(second_rest))
+  found = changes.between(
+    first_layer,
+    first_rest,
+    second_layer,
+    second_rest,
+    List.filled(second_rest.size, shift),
+    by_position(shared, first_rest, second_rest),
+  )
 
+  // Where triangles repeat, two points can look the same, and either may be the one at a seam.
+  has_seam = found.patches.any(patch => patch.kind is :seam)
+  if has_tied_patches(found) or (has_seam and (first_repeats or second_repeats)) { fail Unusual {} }
+  if may_need_vote(found, second, second_rest) { fail Unusual {} }
   Comparison { shift, identical: pairing.identical, changes: found }
 }
 
@@ -104,8 +109,9 @@ fn Side.whole_piece(self, index: Int) -> Mesh {
   mesh_of(own)
 }
 
-// Fails if two faces are at the same place, since which of them is reported depends on their order.
-fn Side.layer(self, indexes: [Int]) -> Layer {
+// Also says whether any two of its faces are at the same place. Fails unless those are in one piece
+// and in both scans, since what's reported would depend on their order.
+fn Side.layer(self, indexes: [Int]) -> (Layer, Bool) {
   var listed = List<Leftover>(), piece_of_face = List<u32>()
   for position, index in indexes {
     own = @leftovers.get(index) else continue
@@ -114,11 +120,16 @@ fn Side.layer(self, indexes: [Int]) -> Layer {
   }
 
   layer = Layer.of(mesh_of(listed), listed.map(leftover => leftover.item.number), piece_of_face)
-  if Set.of(layer.faces.map(face => hash.of_face(face, layer.places))).size < listed.size {
-    fail Unusual {}
+  var first_at = Map<u64, Int>()
+  for i, face in layer.faces {
+    earlier = first_at.get_or_insert(hash.of_face(face, layer.places), i)
+    are_alike = listed[earlier].is_in_both
+      and listed[i].is_in_both
+      and layer.piece_of_face[earlier] == layer.piece_of_face[i]
+    if earlier != i and not are_alike { fail Unusual {} }
   }
 
-  layer
+  (layer, first_at.size < listed.size)
 }
 
 fn mesh_of(leftovers: [Leftover]) -> Mesh {
