@@ -1,4 +1,5 @@
 // Compares two scans that are mostly the same, and gives the answer that compare.stet would.
+import ../align
 import ../changes { Changes }
 import ../compare as general { Comparison }
 import ../identity
@@ -27,12 +28,17 @@ pub fn compare(take both: Overlap) -> Verdict {
   before = Side.new(both.points, split, first_pieces, both.lost, both.really_lost)
   after = Side.new(both.points, split, split.pieces(both.gained), both.gained, both.really_gained)
   near = Nearby.new(both, revision.depth)
-  is_shift_certain = election.is_certain(
+  forecast = election.forecast(
     both,
     near,
     Outline.new(before.pieces.summaries()).whole.bounds,
     Outline.new(moved(after.pieces.summaries(), both.shift)).whole.bounds,
+    split,
+    after.pieces,
   )
+
+  // The sums would help only if the shapes turned out equal, and they won't.
+  if not forecast.is_certain and both.lost.size != both.gained.size { fail Unusual {} }
 
   shift = both.shift
   (first_summaries, second_summaries) = sum_both(both, near, split, before.pieces, after.pieces)
@@ -40,7 +46,7 @@ pub fn compare(take both: Overlap) -> Verdict {
   is_shift_right = if first.whole.sums.shape == second.whole.sums.shape {
     second.whole.bounds.low.minus(first.whole.bounds.low) == shift
   } else {
-    is_shift_certain
+    forecast.is_certain
   }
 
   // Pieces that tie are numbered in the file's order, which isn't kept here.
@@ -49,7 +55,21 @@ pub fn compare(take both: Overlap) -> Verdict {
   }
 
   found = leftovers.compare(first, before, second, after, shared_faces(split, before, after), shift)
+  if may_be_realigned(found, second, forecast.in_doubt) { fail Unusual {} }
   Verdict { first, second, found }
+}
+
+// Whether align.piece_shifts might hold a vote, and line some piece up another way by it.
+fn may_be_realigned(found: Comparison, second: Outline, in_doubt: Set<Int>) -> Bool {
+  if found.changes.similar.is_empty() and found.changes.removed.is_empty() { return false }
+
+  var misses = Map.of(found.changes.added, index => (index, second.summaries[index].face_count))
+  for pair in found.changes.similar {
+    misses.get_or_insert(pair.second, second.summaries[pair.second].face_count) -= pair.common_faces
+  }
+
+  misses.any((index, count) => align.is_badly_lined_up(count, second.summaries[index].face_count))
+    and misses.any((index, count) => count > 0 and in_doubt.has(index))
 }
 
 fn sum_both(

@@ -107,3 +107,21 @@ test "triangles that repeat in both scans don't stop the fast code" (seed: u64) 
   resaved = shuffled(holed, seed)
   expect fast_report(pinched, resaved, 7) == plain_report(pinched, resaved)
 }
+
+fn with_shard(shard: Mesh, seed: u64) -> Mesh {
+  together([terrain(24, seed), samples.moved(shard, point(0, 400, 0))])
+}
+
+test "a dented or a new shard gets the general code's report" (seed: u64) {
+  var dented = terrain(3, seed +% 1)
+  dented.points[5].z += 1
+  before = with_shard(terrain(3, seed +% 1), seed)
+  after = shuffled(with_shard(each(dented, terrain(2, seed +% 2)), seed), seed)
+  expect fast_report(before, after, 7) == plain_report(before, after)
+}
+
+test "a chipped shard that moved on its own is left to the general code" (seed: u64) {
+  shard = terrain(3, seed +% 1)
+  chipped = samples.moved(Mesh { ..shard, faces: shard.faces[2..] }, point(5, 5, 5))
+  expect fast_report(with_shard(shard, seed), with_shard(chipped, seed), 7) is none
+}

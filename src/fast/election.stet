@@ -1,5 +1,5 @@
-// Shows that align.whole_shift would choose the shift that two scans were overlaid by, without
-// holding its vote. If that can't be shown, the general code holds the vote.
+// Shows that align.stet would choose the shift that two scans were overlaid by, without holding its
+// votes. If that can't be shown, the general code holds them.
 //
 // A landmark that votes for another shift has to be near a difference, because any other point has
 // the same surroundings as its partner. So it's enough to find more landmarks than there are points
@@ -11,13 +11,62 @@ import ./border { Border, words }
 import ./cloud { Cloud }
 import ./nearby { Nearby }
 import ./overlap { Overlap }
+import ./parts { Parts, Pieces, no_piece }
 import ./tiles { Inner }
 
-// Takes each scan's bounds.
-pub fn is_certain(both: Overlap, near: Nearby, first: Bounds, second: Bounds) -> Bool {
+pub data Forecast {
+  is_certain: Bool,  // Whether the overlaid shift would be chosen for the whole scan.
+
+  // The second scan's pieces whose own votes might go to another shift.
+  in_doubt: Set<Int>,
+}
+
+// A hash of the edges around a point. Points that are landmarks for each other have the same one.
+type Signed { id: u32, signature: u64 }
+
+// Some of the first scan's points: a fair sample that keeps equal signatures together, and all that
+// are near enough to a difference to vote for another shift.
+type Census { sample: List<Signed>, suspects: List<Signed> }
+
+// Takes each scan's bounds, and the second's pieces.
+pub fn forecast(
+  both: Overlap,
+  near: Nearby,
+  first: Bounds,
+  second: Bounds,
+  split: Parts,
+  pieces: Pieces,
+) -> Forecast {
+  // A point that's unique in the first scan is a landmark, unless it's touched by a difference, or
+  // one of the second scan's touched points looks like it.
+  touched = near.count_within(0)
+  most_for_others = touched + near.count_within(align.wide_rounds)
+  needed = most_for_others + 2 * touched + 1
+
+  var census = Census.new(both, near, 3 * needed / 2)
+  var unique_ids = unique_in(census.sample)
+  if unique_ids.size < needed and census.sample.size < both.points.size() / 2 {
+    census = Census.new(both, near, 16 * needed)
+    unique_ids = unique_in(census.sample)
+  }
+
+  var landmarks = List.filled(pieces.extents.size, 0), in_doubt = Set<Int>()
+  for id in unique_ids {
+    piece = pieces.of_part[split.of(id)]
+    if piece != no_piece { landmarks[piece] += 1 }
+  }
+
+  for id in lookalikes(both, census.suspects) {
+    piece = pieces.of_part[split.of(id)]
+    if piece != no_piece and landmarks[piece] < needed { in_doubt.add(piece) }
+  }
+
+  // Staying in place is the first guess, so it wins if it misses nothing.
+  is_unbeatable = both.shift == mesh.origin and both.really_gained.is_empty()
   guesses: List<Point> = [mesh.origin, second.low.minus(first.low), second.high.minus(first.high)]
   are_beaten = parallel.map(guesses, guess => guess == both.shift or misses_more(both, guess))
-  are_beaten.all(is_beaten => is_beaten) and wins_vote(both, near)
+  is_certain = is_unbeatable or (unique_ids.size >= needed and not are_beaten.has(false))
+  Forecast { is_certain, in_doubt }
 }
 
 // The overlaid shift misses at most the gained faces. A face that has a corner where the first scan
@@ -43,51 +92,70 @@ fn misses_more(both: Overlap, guess: Point) -> Bool {
   false
 }
 
-fn wins_vote(both: Overlap, near: Nearby) -> Bool {
-  touched = near.count_within(0)
-  most_for_others = touched + near.count_within(align.wide_rounds)
-
-  // A point that's unique in the first scan is a landmark, unless it's touched by a difference, or
-  // one of the second scan's touched points looks like it.
-  needed = most_for_others + 2 * touched + 1
-  [2, 16].any(margin => {
-    fraction = u64(max(both.points.size() / (margin * needed), 1))
-    count_unique(signatures(both, u64.max_value() / fraction)) >= needed
-  })
-}
-
-// Returns the first scan's signatures that are at most `highest`, which is a fair sample that keeps
-// equal ones together. Points that have the same edges around them have the same signature.
-fn signatures(both: Overlap, highest: u64) -> List<u64> {
+// The sample has about `wanted` points.
+fn Census.new(both: Overlap, near: Nearby, wanted: Int) -> Census {
   others = Border.new(both.common, both.lost, both.points.bits)
   var hashed = others.blank_hashes()
   others.hash_into(edit hashed, (faces, edit hashes) => {
-    for i, face in faces {
-      (a, b, c) = (fold(both.points, face.a), fold(both.points, face.b), fold(both.points, face.c))
-      hashes[i][0] = of_face(a, b, c)
-    }
+    for i, face in faces { hashes[i][0] = signature_of(both.points, face) }
   })
 
-  parallel
-    .filled_by(both.common.size, index => {
-      spots = both.points.tiles[index]
-      var folded = List.filled(words, u64(0)), gathered = List.filled(words, u64(0))
-      for i, spot in spots { folded[2 * i] = align.fold(spot.point()) }
-      gather(both.common[index].faces, folded, edit gathered)
-      others.gather(index, hashed, edit gathered)
+  highest = u64.max_value() / u64(max(both.points.size() / wanted, 1))
+  by_tile = parallel.filled_by(both.common.size, index => {
+    spots = both.points.tiles[index]
+    var folded = List.filled(words, u64(0)), gathered = List.filled(words, u64(0))
+    for i, spot in spots { folded[2 * i] = align.fold(spot.point()) }
+    gather(both.common[index].faces, folded, edit gathered)
+    others.gather(index, hashed, edit gathered)
 
-      var sample = List<u64>()
-      for i in 0..spots.size {
-        // An unused point's is 0.
-        if gathered[2 * i] -% 1 < highest { sample.push(gathered[2 * i]) }
-      }
+    var own = Census { sample: [], suspects: [] }
+    first_id = index << both.points.bits
+    for i, level in near.levels[first_id..first_id + spots.size] {
+      signed = Signed { id: u32(first_id + i), signature: gathered[2 * i] }
+      if level > near.depth - align.wide_rounds { own.suspects.push(signed) }
 
-      sample
-    })
-    .flatten()
+      // An unused point's is 0.
+      if signed.signature -% 1 < highest { own.sample.push(signed) }
+    }
+
+    own
+  })
+
+  Census {
+    sample: by_tile.flat_map(own => own.sample),
+    suspects: by_tile.flat_map(own => own.suspects),
+  }
 }
 
-inline fn fold(points: Cloud, id: u32) -> u64 { align.fold(points.spot(id).point()) }
+// Returns the suspects that look, in the second scan, as another suspect does in the first.
+fn lookalikes(both: Overlap, suspects: [Signed]) -> List<u32> {
+  var in_second = Map.of(suspects, point => (point.id, point.signature))
+  for item in both.lost {
+    signature = signature_of(both.points, item.face)
+    for id in item.face.corners() { in_second[id] -%= signature }
+  }
+
+  for item in both.gained {
+    signature = signature_of(both.points, item.face)
+    for id in item.face.corners() { in_second[id] +%= signature }
+  }
+
+  var in_first = Map<u64, Int>()
+  for point in suspects { in_first.increment(point.signature) }
+  suspects.filter_map(point => {
+    signature = in_second[point.id]
+    if (in_first.get(signature) else 0) > Int(signature == point.signature) {
+      point.id
+    } else {
+      none
+    }
+  })
+}
+
+inline fn signature_of(points: Cloud, face: Face) -> u64 {
+  (a, b, c) = (points.spot(face.a), points.spot(face.b), points.spot(face.c))
+  of_face(align.fold(a.point()), align.fold(b.point()), align.fold(c.point()))
+}
 
 fn gather(faces: [Inner], folded: [u64], edit gathered: [u64]) {
   require folded.size == words, gathered.size == words
@@ -106,12 +174,14 @@ inline fn of_face(a: u64, b: u64, c: u64) -> u64 {
   one *% (one -% other) +% other *% other
 }
 
-fn count_unique(take values: List<u64>) -> Int {
-  parallel.sort_by_int(edit values, value => Int.wrap(value))
-  var count = 0
-  for i, value in values {
-    count += Int(values.get(i - 1) != value and values.get(i + 1) != value)
+// Returns the ids of the points whose signatures are their own.
+fn unique_in(take sample: List<Signed>) -> List<u32> {
+  parallel.sort_by_int(edit sample, point => Int.wrap(point.signature))
+  var ids = List<u32>()
+  for i, point in sample {
+    (before, after) = (sample.get(i - 1)?.signature, sample.get(i + 1)?.signature)
+    if before != point.signature and after != point.signature { ids.push(point.id) }
   }
 
-  count
+  ids
 }

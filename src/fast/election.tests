@@ -8,7 +8,9 @@ fn is_certain_of(one: Mesh, other: Mesh, shift: Point, bits: Int) -> Bool {
   (first, second) = (Scan.new(one), Scan.new(other))
   both = loading.overlap_of(one, other, bits, shift)
   near = Nearby.new(both, align.wide_rounds)
-  certain = is_certain(both, near, first.whole.bounds, second.whole.bounds)
+  split = Parts.new(both.points, both.common)
+  pieces = split.pieces(both.gained)
+  certain = forecast(both, near, first.whole.bounds, second.whole.bounds, split, pieces).is_certain
   if certain { expect align.whole_shift(first, second) == shift }
   certain
 }

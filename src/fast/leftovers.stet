@@ -90,7 +90,6 @@ pub fn compare(
   // Where triangles repeat, two points can look the same, and either may be the one at a seam.
   has_seam = found.patches.any(patch => patch.kind is :seam)
   if has_tied_patches(found) or (has_seam and (first_repeats or second_repeats)) { fail Unusual {} }
-  if may_need_vote(found, second, second_rest) { fail Unusual {} }
   Comparison { shift, identical: pairing.identical, changes: found }
 }
 
@@ -186,14 +185,4 @@ fn has_tied_patches(found: Changes) -> Bool {
   })
 
   Set.of(keys).size < keys.size
-}
-
-// Whether align.piece_shifts might look for a better way to line some piece up.
-fn may_need_vote(found: Changes, second: Outline, second_rest: [Int]) -> Bool {
-  var common = Map<Int, Int>()
-  for pair in found.similar { common.get_or_insert(pair.second, 0) += pair.common_faces }
-  second_rest.any(index => {
-    size = second.summaries[index].face_count
-    align.is_badly_lined_up(size - (common.get(index) else 0), size)
-  })
 }
