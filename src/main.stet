@@ -45,6 +45,10 @@ CompareOptions is cli.Cli {}
 const exit_different: u8 = 1
 const exit_trouble: u8 = 2
 
+// With fewer bytes than this, the general code is done before the fast code has started its
+// threads.
+const small_file = 100_000
+
 // Something that stopped the work, with the message for the user.
 type Trouble { message: Text }
 
@@ -52,25 +56,34 @@ fn open_file(file: cli.FileOrDash) -> Source {
   Source.open(file.path()) catch e { fail Trouble { message: e.unquoted() } }
 }
 
+// Runs the fast code, and returns none if the general code has to take over. That's also what says
+// why a file is bad.
+fn try_fast<T: Owned, E>(
+  input: Source,
+  attempt: fn(Settings) -> T fails E | batches.TooHasty,
+) -> T? {
+  if input.size() < small_file { return none }
+  cores.use_huge_pages()
+  batches.with_retry(Settings {}, attempt) catch _ { none }
+}
+
 fn read_mesh(name: Str, input: Source) -> Mesh {
-  batches.with_retry(Settings {}, settings => batches.read_mesh(input, settings)) catch _ {
-    input.with_contents(contents => obj.parse(contents)) catch e {
-      fail match e {
-        obj.ObjError(error) => Trouble { message: "{name}: {error}" }
-        io.Error(error) => Trouble { message: error.unquoted() }
-      }
+  try_fast(input, settings => batches.read_mesh(input, settings)) else parse(name, input)
+}
+
+fn parse(name: Str, input: Source) -> Mesh {
+  input.with_contents(contents => obj.parse(contents)) catch e {
+    fail match e {
+      obj.ObjError(error) => Trouble { message: "{name}: {error}" }
+      io.Error(error) => Trouble { message: error.unquoted() }
     }
   }
 }
 
 fn sum_file(file: cli.FileOrDash) -> Outline {
   input = open_file(file)
-  batches.with_retry(
-    Settings {},
-    settings => sums.of_file(input, settings, cloud.max_tile_bits),
-  ) catch _ {
-    Scan.new(read_mesh(file.text(), input)).outline()
-  }
+  try_fast(input, settings => sums.of_file(input, settings, cloud.max_tile_bits))
+    else Scan.new(parse(file.text(), input)).outline()
 }
 
 fn report_trouble(trouble: Trouble) -> u8 {
@@ -108,20 +121,20 @@ fn compare_files(
     fail e
   }
 
-  verdict = batches.with_retry(
-    Settings {},
-    settings => comparing.compare(Overlap.new(first, second, settings, cloud.max_tile_bits)),
-  ) catch _ {
-    compare_meshes(read_mesh(first_file.text(), first), read_mesh(second_file.text(), second))
-  }
+  fast_verdict = try_fast(first, settings => {
+    comparing.compare(Overlap.new(first, second, settings, cloud.max_tile_bits))
+  })
 
+  verdict = fast_verdict
+    else compare_meshes(read_mesh(first_file.text(), first), read_mesh(second_file.text(), second))
   report.list_comparison(verdict.first, verdict.second, verdict.found, line => Console.print(line))
   report.list_patches(verdict.found.changes, options.all_faces, line => Console.print(line))
   if verdict.found.is_same() { 0 } else { exit_different }
 }
 
 fn compare_meshes(take first_mesh: Mesh, take second_mesh: Mesh) -> Verdict {
-  (first, second) = parallel.both_complete(() => Scan.new(first_mesh), () => Scan.new(second_mesh))
+  (first, second) =
+    parallel.both_complete(() => Scan.new(first_mesh.take()), () => Scan.new(second_mesh.take()))
   found = compare.compare(first, second) catch ties.TooManyTies(_) {
     fail Trouble {
       message: "can't tell whether two pieces are identical: too many of their points coincide",
@@ -133,7 +146,6 @@ fn compare_meshes(take first_mesh: Mesh, take second_mesh: Mesh) -> Verdict {
 
 fn main() -> u8 {
   options = cli.read<Options>("meshsum") catch e { return cli.report(e) }
-  cores.use_huge_pages()
   match options.command {
     :sum(files, sum_options) => sum(files, sum_options)
     :compare(first, second, compare_options) => {

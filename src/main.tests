@@ -151,3 +151,43 @@ test "compare works at the ends of the coordinates' range" with scenarios {
     "  second: no faces",
   ])
 }
+
+// Large enough for the fast code. `far` takes it beyond 32 bits, and so to the general code.
+fn large_slab(far: Int) -> Mesh { moved(terrain(50, 1), point(far, 0, 0)) }
+
+test "a large scan has the same sums in a file, in a pipe and far away" with scenarios {
+  text = obj_text(large_slab(0))
+  expect text.size > small_file
+  with_tool(() => {
+    scenarios.write_file("near.obj", text)
+    scenarios.write_file("far.obj", obj_text(large_slab(1 << 40)))
+    printed = run_command("sum near.obj - far.obj", input: text).stdout
+    expected = Scan.new(large_slab(0)).whole.sums
+    expect printed == "{expected}  near.obj\n{expected}  -\n{expected}  far.obj\n"
+  })
+}
+
+test "compare reports on a large scan" with scenarios {
+  var holed = large_slab(7)
+  _ = holed.faces.remove(0)
+  corners = large_slab(0).faces[0].corners().map(corner => holed.points[corner].z)
+  expect_report(large_slab(0), holed, 1, [
+    "different meshes",
+    "sums: connections different, shape different, facing different",
+    "moved: the second scan, by (7, 0, 0)",
+    "similar: first piece 1 and second piece 1, 4,999 faces in common",
+    "changed patch: (0, 0, {corners.min() else 0}) to (10, 10, {corners.max() else 0})",
+    "  first: 1 face: 1",
+    "  second: no faces",
+  ])
+}
+
+test "a bad line in a large file is refused, with its number" with scenarios {
+  with_tool(() => {
+    scenarios.write_file("large.obj", obj_text(large_slab(0)) + "f 1 2 9999\n")
+    expect run_command(each("sum large.obj", "compare large.obj missing.obj")) == CommandResult {
+      exit_code: 2,
+      stderr: "meshsum: large.obj: line 7602: a corner isn't the number of a point\n",
+    }
+  })
+}

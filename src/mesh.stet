@@ -46,6 +46,9 @@ pub fn Face.renumbered(self, new_index: [u32]) -> Face {
   Face { a: new_index[@a], b: new_index[@b], c: new_index[@c] }
 }
 
+// Leaves this mesh empty.
+pub fn Mesh.take(edit self) -> Mesh { Mesh { points: @points.take(), faces: @faces.take() } }
+
 pub fn Bounds.around(points: [Point]) -> Bounds {
   require points.size > 0
   claim every point in points {

@@ -65,10 +65,11 @@ pub type Scan {
   pub readonly ranked: List<Int>,
 }
 
-pub fn Scan.new(original: Mesh) -> Scan {
+pub fn Scan.new(take original: Mesh) -> Scan {
   require original.faces.size > 0
 
   split = Pieces.new(original)
+  drop(original)
   bounds = List.filled_by(split.count(), index => Bounds.around(split.piece(index).points))
   (plain_colors, shape_colors) = parallel.both_complete(
     () => refine.colors(split, List.filled(split.points.size, u64(0)), rounds),

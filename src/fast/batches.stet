@@ -30,7 +30,7 @@ pub data Triples { first: List<i32> = [], second: List<i32> = [], third: List<i3
 pub type Batch { start: Size, end: Size, points_before: Size, point_count: Size, has_faces: Bool }
 
 // What it takes to read a file's faces, once its points have been read.
-pub type Plan { pub readonly batches: List<Batch>, pub readonly point_count: Size, is_hasty: Bool }
+pub type Plan { pub readonly batches: List<Batch>, pub readonly point_count: Size }
 
 // Enough to find the start of a line in most files.
 const probe_size = 256
@@ -75,7 +75,7 @@ pub fn read_points(input: Source, settings: Settings) -> (List<Triples>, Plan) {
 
   if point_count == 0 and settings.is_hasty { fail TooHasty {} }
   if not 0 < point_count <= obj.max_items or batches.is_empty() { fail Unusual {} }
-  (points, Plan { batches, point_count, is_hasty: settings.is_hasty })
+  (points, Plan { batches, point_count })
 }
 
 fn points_in(input: Source, start: Size, end: Size, is_hasty: Bool) -> (Triples, Batch) {
@@ -110,6 +110,7 @@ pub fn Plan.read_faces(self, input: Source, batch: Batch, ids: [u32]) -> Triples
   require ids.size == @point_count
 
   var faces = Triples {}, points_before = batch.points_before, looked_up: Size = 0
+  var has_bad_face = false
   faces.reserve((batch.end - batch.start) / 16)
   each_group(input, batch.start, batch.end, ids, (group, window, first_line) => {
     faces.look_up(looked_up, ids)
@@ -124,9 +125,10 @@ pub fn Plan.read_faces(self, input: Source, batch: Batch, ids: [u32]) -> Triples
         points_before += 1
       } else if obj.is_face(line) {
         known = Numbering { points_before, point_count: @point_count }
-        face = obj.face_in(line, known) catch problem {
-          if @is_hasty and problem is :bad_corner { fail TooHasty {} }
-          fail Unusual {}
+        face = obj.face_in(line, known) catch _ {
+          // It may name a point that was skipped, so the rest of the batch's points are counted.
+          has_bad_face = true
+          continue
         }
 
         faces.push(i32(face.a), i32(face.b), i32(face.c))
@@ -137,6 +139,7 @@ pub fn Plan.read_faces(self, input: Source, batch: Batch, ids: [u32]) -> Triples
   })
 
   if points_before != batch.points_before + batch.point_count { fail TooHasty {} }
+  if has_bad_face { fail Unusual {} }
   faces.look_up(looked_up, ids)
   faces
 }
@@ -151,10 +154,11 @@ pub fn read_mesh(input: Source, settings: Settings) -> Mesh {
   }
 
   in_order = List.filled_by(plan.point_count, i => u32(i))
+  whole.faces.reserve(2 * plan.point_count + plan.point_count / 64)  // A surface has about twice.
   whole.faces = cores.fold(
     plan.batches,
     :in_order,
-    List<Face>(),
+    whole.faces.take(),
     batch => plan.read_faces(input, batch, in_order),
     (edit faces, take part) => {
       for i in 0..part.size() {
