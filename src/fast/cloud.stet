@@ -1,7 +1,7 @@
 // A scan's points, renumbered by the grid and cut into tiles that fit in a core's cache. A point's
 // new number is its id, whose high bits are its tile.
 import parallel
-import ../mesh { Point }
+import ../mesh { Face, Point }
 import ./batches { Triples }
 import ./buckets
 import ./grid { Grid }
@@ -48,6 +48,10 @@ pub inline fn Cloud.tile_of(self, id: u32) -> Int { Int(id) >> @bits }
 pub inline fn Cloud.index_of(self, id: u32) -> Int { Int(id) & ((1 << @bits) - 1) }
 
 pub inline fn Cloud.spot(self, id: u32) -> Spot { @tiles[@tile_of(id)][@index_of(id)] }
+
+pub fn Cloud.corners(self, face: Face) -> [Point; 3] {
+  [@spot(face.a).point(), @spot(face.b).point(), @spot(face.c).point()]
+}
 
 // Copies the points that have a range of ids.
 pub fn Cloud.range(self, start: u32, end: u32) -> List<Spot> {

@@ -1,6 +1,5 @@
 // Compares two overlaid scans by just the faces that they don't have in common. Those are few, so
 // they go through the general code.
-import arrays
 import parallel
 import ../align
 import ../changes { Changes }
@@ -37,7 +36,7 @@ pub fn Side.new(
   leftovers = own
     .map(item => Leftover {
       item,
-      corners: arrays.map(item.face.corners(), id => points.spot(id).point()),
+      corners: points.corners(item.face),
       is_in_both: not own_numbers.has(item.number),
     })
     .group_by(leftover => Int(split.piece_of(pieces, leftover.item.face)))

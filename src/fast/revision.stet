@@ -4,7 +4,6 @@
 // corners are up to eight edges away. The colors of those corners depend on the faces up to fifteen
 // edges away. That region is refined once for each scan. Its rim gets wrong colors, but they're the
 // same both times, and so they cancel.
-import arrays
 import parallel
 import ../hash
 import ../mesh { Face, Point }
@@ -126,9 +125,11 @@ fn Region.new(both: Overlap, near: Nearby) -> Region {
 }
 
 fn Region.renumbered(self, face: Face, both: Overlap) -> Face {
-  corners =
-    arrays.map(face.corners(), id => @index_of[both.points.tile_of(id)][both.points.index_of(id)])
-  Face { a: corners[0], b: corners[1], c: corners[2] }
+  Face { a: @index(face.a, both), b: @index(face.b, both), c: @index(face.c, both) }
+}
+
+fn Region.index(self, id: u32, both: Overlap) -> u32 {
+  @index_of[both.points.tile_of(id)][both.points.index_of(id)]
 }
 
 // Refines the region as it is in one scan, and adds it up by that scan's pieces.
