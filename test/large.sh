@@ -33,6 +33,13 @@ slab 350377 40 1 > damaged.obj
 [ "$(cut -d ' ' -f 1 sums | uniq | wc -l)" -eq 1 ]
 [ "$(cut -d ' ' -f 1-3 sums | uniq -c | awk '{ printf $1 }')" = 21 ]
 
+# People keep their sums, so these must never change.
+diff - sums <<END
+57eff1851e114e33 ea67ff9391e12ed9 064c188192fe344e  original.obj
+57eff1851e114e33 ea67ff9391e12ed9 064c188192fe344e  resaved.obj
+57eff1851e114e33 fe899573b42902ae e8c599c750ad5c6e  damaged.obj
+END
+
 "$PROGRAM" compare original.obj resaved.obj > report
 diff - report <<END
 same mesh
