@@ -15,10 +15,14 @@ pub data Differences { lost: List<Numbered>, gained: List<Numbered> }
 // A face is looked for among this many, starting at the first that has its first corner.
 const reach = 8
 
+// Beyond this, the general code is the quicker way to compare two scans.
+pub fn is_too_many(differing: Int, total: Int) -> Bool { differing > total / 8 + 10_000 }
+
 // What has been found in one tile so far.
 type Checklist {
   is_matched: List<u64>,  // A bit for each inner face.
   rest: List<Numbered>,   // The second scan's faces that cross, or weren't found at once.
+  not_found: Int = 0,     // How many of those are inner ones.
 }
 
 // Leaves just the faces that both scans have in the tiles, without their numbers. `ids` has the id
@@ -34,6 +38,7 @@ pub fn subtract(
     Checklist { is_matched: List.filled(tile.faces.size.ceil_div(64), u64(0)), rest: [] }
   })
 
+  var inner_count = 0
   tiles.each_wave(second, plan, ids, points, wave => {
     lists.parallel_each((index, edit list) => {
       tile = filed[index]
@@ -43,6 +48,9 @@ pub fn subtract(
         batch.add_crossing(index, edit list.rest)
       }
     })
+
+    inner_count += wave.sum(batch => batch.inner_count())
+    if is_too_many(lists.sum(list => list.not_found), inner_count) { fail Unusual {} }
   })
 
   var by_tile = List<Differences?>.filled(filed.size, none)
@@ -57,6 +65,8 @@ pub fn subtract(
     all.gained.extend(own.gained)
   }
 
+  common_count = filed.sum(tile => tile.faces.size + tile.crossing.size)
+  if is_too_many(max(all.lost.size, all.gained.size), common_count) { fail Unusual {} }
   all
 }
 
@@ -86,6 +96,7 @@ simd fn Checklist.check_off(edit self, tile: Tile, batch: Batch, index: Int, bit
       }
     }
 
+    @not_found += 1
     number = batch.first_number + batch.indexes_in(index)[i]
     @rest.push(Numbered { face: face.in_tile(index, bits), number })
   }

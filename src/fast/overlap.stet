@@ -3,7 +3,7 @@
 import ../hash
 import ../mesh { Face, Point }
 import ../pool
-import ./batches { Settings }
+import ./batches { Settings, Unusual }
 import ./cloud { Cells, Cloud, TileBits }
 import ./differences { Differences }
 import ./matching { Matching }
@@ -42,6 +42,8 @@ pub fn Overlap.new(
 
   Matching { ids, first_new_id, ambiguous } =
     take matching.match_points(edit points, cells, second_parts, shift)
+  if differences.is_too_many(points.size() - first_new_id, first_new_id) { fail Unusual {} }
+
   var common = tiles.read(first, first_plan, first_ids, points, true)
   Differences { lost, gained } =
     take differences.subtract(edit common, points, second, second_plan, ids)

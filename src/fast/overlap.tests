@@ -25,7 +25,7 @@ fn expect_whole(found: Overlap, own: [Numbered], whole: Mesh, shift: Point) {
 test "every face of each scan is common, lost or gained" (seed: u64, damage: u64, bits: FewBits) {
   before = together([terrain(5, seed), tangle(seed), samples.tetrahedron()])
   (after, shift) = samples.damaged(before, damage)
-  found = overlap_of(before, after, bits, shift) catch batches.Unusual(_) {
+  found = overlap_of(before, after, bits, shift) catch Unusual(_) {
     expect samples.repeats_a_triangle(before) or samples.repeats_a_triangle(after)
     return
   }
@@ -55,4 +55,10 @@ test "coinciding points are told apart by their faces" (seed: u64, bits: FewBits
   found = overlap_of(slab, shuffled(slab, seed), bits, none)
   expect found.lost.size == 12 and found.gained.size == 12
   expect found.really_lost.is_empty() and found.really_gained.is_empty()
+}
+
+test "a large scan that was turned inside out is left to the general code" {
+  slab = terrain(80, 1)
+  inside_out = Mesh { ..slab, faces: slab.faces.map(each_face => each_face.flipped()) }
+  expect overlap_of(slab, inside_out, 10, none) fails Unusual {}
 }

@@ -102,6 +102,8 @@ pub fn each_wave<E>(
   if face_count == 0 { fail Unusual {} }
 }
 
+pub fn Batch.inner_count(self) -> Size { @faces.size }
+
 pub fn Batch.faces_in(self, tile: Int) -> [Inner] { buckets.of(@faces, @starts, tile) }
 
 pub fn Batch.indexes_in(self, tile: Int) -> [u32] { buckets.of(@indexes, @starts, tile) }
