@@ -2,7 +2,7 @@
 // no tile is changing, and each tile then takes in the hashes at its own corners.
 import parallel
 import ../mesh { Face }
-import ./buckets
+import ./buckets { Order }
 import ./cloud { TileBits }
 import ./tiles { Numbered, Slot, Tile }
 
@@ -74,15 +74,7 @@ fn Share.new(take faces: List<Face>, bits: TileBits, tile_count: Size) -> Share 
   corners.reserve_exact(3 * faces.size)
   for face in faces { corners.extend(face.corners()) }
 
-  var spokes = List.filled(corners.size, Spoke { face: 0, slot: 0 })
-  starts = buckets.sort(
-    corners.size,
-    tile_count,
-    i => Int(corners[i]) >> bits,
-    (i, to) => {
-      spokes[to] = Spoke { face: u32(i / 3), slot: tiles.slot_of(corners[i], bits) }
-    },
-  )
-
+  Order { indexes, starts } = take buckets.sort(corners.map(id => id >> bits), tile_count)
+  spokes = indexes.map(i => Spoke { face: i / 3, slot: tiles.slot_of(corners[i], bits) })
   Share { faces, spokes, starts }
 }

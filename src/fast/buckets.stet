@@ -1,32 +1,95 @@
 // A counting sort that leaves moving the items to its caller.
 
-// Calls `put(from, to)` for each item, keeping the order of those that have one key. Returns where
-// each key's items start, and then their total.
-pub inline fn sort(
-  size: Size,
-  key_count: Size,
-  key: fn(Size) -> Int,
-  put: fn(Size, u32),
-) -> List<u32> {
-  // Each key's counter is one further on than its start, so that it ends as the next key's start.
-  var starts = List.filled(key_count + 2, u32(0))
-  edit counts = starts[2..]
-  for from in 0..size { counts[key(from)] += 1 }
+// The indexes of some keys, in order of those keys, and where each key's indexes start.
+pub data Order { indexes: List<u32>, starts: List<u32> }
 
+// The indexes below `end` that have this key, in order.
+pub spec fn having(keys: [u32], key: Int, end: Int) -> [Int] {
+  require 0 <= end <= keys.size
+  decreases end
+  claim result.size == keys[..end].count(other => other == key)
+  claim every index in result { 0 <= index < end and keys[index] == key }
+
+  if end == 0 { return [] }
+  having(keys, key, end - 1) + if keys[end - 1] == key { [end - 1] } else { [] }
+}
+
+// What `of` returns, or nothing if it would panic.
+pub spec fn bucket<T: Exact>(items: [T], starts: [u32], key: Int) -> [T] {
+  if 0 <= key < starts.size - 1 and starts[key] <= starts[key + 1] <= items.size {
+    items[starts[key]..starts[key + 1]]
+  } else {
+    []
+  }
+}
+
+spec fn count_below(keys: [u32], key: Int) -> Int { keys.count(other => other < key) }
+
+pub fn sort(keys: [u32], key_count: Size) -> Order {
+  claim result.indexes.size == keys.size and result.starts.size == key_count + 1
+  claim every key in keys { key < key_count }
+  claim every key in 0..key_count + 1 { result.starts[key] == count_below(keys, key) }
+  claim every key in 0..key_count {
+    bucket(result.indexes, result.starts, key) == having(keys, key, keys.size)
+  }
+
+  starts = starts_of(keys, key_count)
+  var indexes = List.filled(keys.size, u32(0)), next = copy starts[..key_count]
+  proof counts_grow(keys)
+  for index, key in keys {
+    invariant indexes.size == keys.size and next.size == key_count
+    invariant every k in 0..key_count { next[k] == starts[k] + having(keys, k, index).size }
+    invariant every k in 0..key_count { next[k] <= starts[k + 1] }
+    invariant every k in 0..key_count {
+      every at in starts[k]..next[k] { indexes[at] == having(keys, k, index)[at - starts[k]] }
+    }
+
+    prove keys[..index + 1].count(other => other == key) <= keys.count(other => other == key)
+    prove next[key] < starts[key + 1]
+    indexes[next[key]] = u32(index)
+    next[key] += 1
+  }
+
+  Order { indexes, starts }
+}
+
+proof fn counts_grow(keys: [u32]) {
+  claim every key: Size {
+    count_below(keys, key + 1) == count_below(keys, key) + keys.count(other => other == key)
+  }
+
+  claim every low: Size {
+    every high: Size {
+      if low <= high { count_below(keys, low) <= count_below(keys, high) }
+    }
+  }
+}
+
+fn starts_of(keys: [u32], key_count: Size) -> List<u32> {
+  claim result.size == key_count + 1
+  claim every key in keys { key < key_count }
+  claim every key in 0..key_count + 1 { result[key] == count_below(keys, key) }
+
+  var starts = List.filled(key_count + 1, u32(0))
+  for index, key in keys {
+    invariant starts.size == key_count + 1 and starts[0] == 0
+    invariant every i in 0..index { keys[i] < key_count }
+    invariant every k in 0..key_count { starts[k + 1] == keys[..index].count(other => other == k) }
+
+    starts[Int(key) + 1] += 1
+  }
+
+  proof counts_grow(keys)
   var total: u32 = 0
-  for edit count in counts {
-    total += count
-    count = total
+  for key in 0..key_count {
+    invariant starts.size == key_count + 1 and total == count_below(keys, key)
+    invariant every k in 0..key + 1 { starts[k] == count_below(keys, k) }
+    invariant every k in key..key_count { starts[k + 1] == keys.count(other => other == k) }
+
+    total += starts[key + 1]
+    starts[key + 1] = total
   }
 
-  edit next = starts[1..key_count + 1]
-  for from in 0..size {
-    edit to = next[key(from)]
-    put(from, to)
-    to += 1
-  }
-
-  starts.truncate(key_count + 1)
   starts
 }
 

@@ -3,7 +3,7 @@
 import parallel
 import ../mesh { Face, Point }
 import ./batches { Triples }
-import ./buckets
+import ./buckets { Order }
 import ./grid { Grid }
 
 pub const max_tile_bits = 14
@@ -101,8 +101,8 @@ pub fn Cloud.new(take parts: List<Triples>, bits: TileBits) -> (Cloud, List<u32>
     first_part = max(parts.size - wave_size, 0)
     wave = parts.split_off(first_part)
     sorted = parallel.filled_by(wave.size, k => {
-      own = ids[firsts[first_part + k]..]
-      Sorted.new(wave[k], tiles.size, i => Int(own[i]) >> bits, i => own[i] & u32((1 << bits) - 1))
+      own = ids[firsts[first_part + k]..firsts[first_part + k + 1]]
+      Sorted.new(wave[k], own.map(id => id >> bits), tiles.size, i => own[i] & u32((1 << bits) - 1))
     })
 
     tiles.parallel_each((tile, edit spots) => {
@@ -166,17 +166,13 @@ simd fn add_to(edit totals: [u32], counts: [u32]) {
 
 pub inline fn Sorted.new(
   part: Triples,
+  keys: [u32],
   key_count: Size,
-  key: fn(Size) -> Int,
-  index: fn(Size) -> u32,
+  index: fn(u32) -> u32,
 ) -> Sorted {
-  size = part.size()
-  (xs, ys, zs) = (part.first[..size], part.second[..size], part.third[..size])
-  var items = List.filled(size, Placed { spot: blank, index: 0 })
-  starts = buckets.sort(size, key_count, key, (i, to) => {
-    items[to] = Placed { spot: Spot { x: xs[i], y: ys[i], z: zs[i] }, index: index(i) }
-  })
-
+  (xs, ys, zs) = (part.first[..keys.size], part.second[..keys.size], part.third[..keys.size])
+  Order { indexes, starts } = take buckets.sort(keys, key_count)
+  items = indexes.map(i => Placed { spot: Spot { x: xs[i], y: ys[i], z: zs[i] }, index: index(i) })
   Sorted { items, starts }
 }
 

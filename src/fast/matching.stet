@@ -119,7 +119,7 @@ fn sort_by_block(part: Triples, cells: Cells, bits: TileBits, block_count: Size)
   var blocks = List.filled(part.size(), u32(0))
   cells.grid.find_cells(part, edit blocks)
   for edit block in blocks { block = cells.starts[block] >> bits }
-  Sorted.new(part, block_count, i => Int(blocks[i]), i => u32(i))
+  Sorted.new(part, blocks, block_count, i => i)
 }
 
 fn match_block(points: Cloud, cells: Cells, second: [Sorted], number: Int) -> Block {

@@ -5,7 +5,7 @@ import cpu/simd512
 import ../mesh { Face }
 import ../obj
 import ./batches { Plan, TooHasty, Triples, Unusual }
-import ./buckets
+import ./buckets { Order }
 import ./cloud { Cloud, TileBits }
 import ./source { Source }
 
@@ -43,7 +43,6 @@ pub type Batch {
 const wave_size = 96
 
 const no_inner = Inner { a: 0, b: 0, c: 0 }
-const no_face = Numbered { face: Face { a: 0, b: 0, c: 0 }, number: 0 }
 
 pub inline fn Inner.in_tile(self, tile: Int, bits: TileBits) -> Face {
   first = u32(tile << bits)
@@ -120,31 +119,15 @@ fn Batch.new(corners: Triples, bits: TileBits, tile_count: Size) -> Batch {
   var keys = List.filled(size, u32(0)), unsorted = List.filled(size, no_inner)
   classify(a, b, c, bits, u32(tile_count), edit keys, edit unsorted)
 
-  var faces = List.filled(size, no_inner), indexes = List.filled(size, u32(0))
-  starts = buckets.sort(
-    size,
-    tile_count + 1,
-    i => Int(keys[i]),
-    (i, to) => {
-      faces[to] = unsorted[i]
-      indexes[to] = u32(i)
-    },
-  )
-
-  faces.truncate(starts[tile_count])
+  Order { indexes, starts } = take buckets.sort(keys, tile_count + 1)
+  faces = indexes[..starts[tile_count]].map(i => unsorted[i])
   others = indexes[starts[tile_count]..].map(i => {
     Numbered { face: lowest_first(u32(a[i]), u32(b[i]), u32(c[i])), number: i }
   })
 
-  var crossing = List.filled(others.size, no_face)
-  crossing_starts = buckets.sort(
-    others.size,
-    tile_count,
-    i => Int(others[i].face.a) >> bits,
-    (i, to) => { crossing[to] = others[i] },
-  )
-
-  Batch { faces, indexes, starts, crossing, crossing_starts }
+  order = buckets.sort(others.map(item => item.face.a >> bits), tile_count)
+  crossing = order.indexes.map(i => others[i])
+  Batch { faces, indexes, starts, crossing, crossing_starts: order.starts }
 }
 
 // A triangle has just one such spelling, even if it repeats a point.
@@ -204,18 +187,9 @@ fn Tile.add(edit self, batch: Batch, index: Int, keeps_numbers: Bool) {
 
 // Sorting keeps the points that a loop over the faces is using in the nearest cache.
 fn Tile.sort(edit self, point_count: Size) {
-  (faces, numbers) = (copy @faces[..], copy @numbers[..])
-  edit sorted = @faces[..]
-  edit sorted_numbers = @numbers[..]
-  starts = buckets.sort(
-    faces.size,
-    point_count,
-    i => Int(faces[i].a / 2),
-    (i, to) => {
-      sorted[to] = faces[i]
-      if i < numbers.size { sorted_numbers[to] = numbers[i] }
-    },
-  )
-
-  if not numbers.is_empty() { @starts = starts.map(start => u16(min(start, 65_535))) }
+  order = buckets.sort(@faces.map(face => u32(face.a / 2)), point_count)
+  @faces.copy_from(order.indexes.map(i => @faces[i]))
+  if @numbers.is_empty() { return }
+  @numbers.copy_from(order.indexes.map(i => @numbers[i]))
+  @starts = order.starts.map(start => u16(min(start, 65_535)))
 }
