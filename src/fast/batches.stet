@@ -7,6 +7,7 @@ import cpu/simd512
 import ../mesh { Face, Mesh, Point }
 import ../obj { Numbering }
 import ./lines { Group, Window }
+import ./model { is_within, with_ids }
 import ./source { Source }
 
 // The input is one that the fast code doesn't handle, so the general code has to.
@@ -26,6 +27,9 @@ pub data Settings {
 // Some points' coordinates, or the ids of some faces' corners.
 pub data Triples { first: List<i32> = [], second: List<i32> = [], third: List<i32> = [] }
 
+// Some faces by the ids of their corners, and the same faces as the file has them.
+pub data Faces { corners: Triples, written: ProofOnly<List<Face>> }
+
 // The lines that start in one range of a file.
 pub type Batch { start: Size, end: Size, points_before: Size, point_count: Size, has_faces: Bool }
 
@@ -39,6 +43,23 @@ pub fn Triples.size(self) -> Size { @first.size }
 
 pub fn Triples.point(self, index: Int) -> Point {
   Point { x: @first[index], y: @second[index], z: @third[index] }
+}
+
+pub spec fn Triples.face(self, index: Int) -> Face {
+  Face {
+    a: u32.wrap(@first.get(index) else 0),
+    b: u32.wrap(@second.get(index) else 0),
+    c: u32.wrap(@third.get(index) else 0),
+  }
+}
+
+// Whether the first items are these faces, by their corners' ids.
+pub spec fn Triples.starts_with(self, written: [Face], ids: [u32]) -> Bool {
+  @first.size == @second.size == @third.size
+    and written.size <= @size()
+    and every i, face in written {
+      is_within(face, ids.size) and @face(i) == with_ids(face, ids)
+    }
 }
 
 // Returns how many items come before each part, and then their total.
@@ -106,16 +127,22 @@ fn points_in(input: Source, start: Size, end: Size, is_hasty: Bool) -> (Triples,
 fn narrow(coordinate: Int) -> i32 { i32.of(coordinate) else fail Unusual {} }
 
 // Returns the ids of the faces' corners. `ids` has one for each point, in the file's order.
-pub fn Plan.read_faces(self, input: Source, batch: Batch, ids: [u32]) -> Triples {
+pub fn Plan.read_faces(self, input: Source, batch: Batch, ids: [u32]) -> Faces {
   require ids.size == @point_count
+  claim if succeeds {
+    result.corners.size() == result.written.size and result.corners.starts_with(result.written, ids)
+  }
 
-  var faces = Triples {}, points_before = batch.points_before, looked_up: Size = 0
-  var has_bad_face = false
-  faces.reserve((batch.end - batch.start) / 16)
+  var faces = Faces { corners: Triples {}, written: proof_only([]) }
+  var points_before = batch.points_before, looked_up: Size = 0, has_bad_face = false
+  faces.corners.reserve((batch.end - batch.start) / 16)
   each_group(input, batch.start, batch.end, ids, (group, window, first_line) => {
+    invariant looked_up == faces.written.size and faces.corners.starts_with(faces.written, ids)
+
     faces.look_up(looked_up, ids)
-    looked_up = faces.size()
-    if is_all(group.keywords[..group.size], 'f') and faces.extend_corners(group, @point_count) {
+    looked_up = faces.corners.size()
+    if is_all(group.keywords[..group.size], 'f')
+        and faces.corners.extend_corners(group, @point_count) {
       return
     }
 
@@ -131,7 +158,7 @@ pub fn Plan.read_faces(self, input: Source, batch: Batch, ids: [u32]) -> Triples
           continue
         }
 
-        faces.push(i32(face.a), i32(face.b), i32(face.c))
+        faces.corners.push(i32(face.a), i32(face.b), i32(face.c))
       } else if (obj.point_in(line) catch _ { fail Unusual {} }) is not none {
         points_before += 1
       }
@@ -159,7 +186,7 @@ pub fn read_mesh(input: Source, settings: Settings) -> Mesh {
     plan.batches,
     :in_order,
     whole.faces.take(),
-    batch => plan.read_faces(input, batch, in_order),
+    batch => plan.read_faces(input, batch, in_order).corners,
     (edit faces, take part) => {
       for i in 0..part.size() {
         faces.push(Face { a: u32(part.first[i]), b: u32(part.second[i]), c: u32(part.third[i]) })
@@ -254,23 +281,34 @@ simd fn highest_index(a: [i32], b: [i32], c: [i32]) -> u32 {
 }
 
 simd fn add_indexes(corners: [i32], edit indexes: List<i32>) {
+  claim indexes.size == old indexes.size + corners.size and (old indexes).is_prefix_of(indexes)
+
   simd512.enable()
 
   for corner in corners { indexes.push(corner -% 1) }
 }
 
-fn Triples.look_up(edit self, start: Size, ids: [u32]) {
-  look_up(edit @first[start..], ids)
-  look_up(edit @second[start..], ids)
-  look_up(edit @third[start..], ids)
+// Replaces the indexes that were read from the file, from `start` on, with their points' ids.
+fn Faces.look_up(edit self, start: Size, ids: [u32]) {
+  proved require start == @written.size and @corners.starts_with(@written, ids)
+  claim @corners.size() == @written.size and @corners.starts_with(@written, ids)
+
+  @written = proof_only(@written + range_list(start, @corners.size()).map(i => @corners.face(i)))
+  look_up(edit @corners.first[start..], ids)
+  look_up(edit @corners.second[start..], ids)
+  look_up(edit @corners.third[start..], ids)
 }
 
 simd fn look_up(edit corners: [i32], ids: [u32]) {
+  claim is_looked_up(corners, old corners, ids, corners.size)
+
   simd512.enable()
   simd.enable_gathers()
 
   var at: Size = 0
   while at + 16 <= corners.size {
+    invariant is_looked_up(corners, old corners, ids, at)
+
     edit row = corners[at..at + 16]
     var indexes = [u32(0); 16], found = [u32(0); 16]
     for k in 0..16 { indexes[k] = u32.wrap(row[k]) }
@@ -279,7 +317,18 @@ simd fn look_up(edit corners: [i32], ids: [u32]) {
     at += 16
   }
 
-  for edit corner in corners[at..] { corner = i32.wrap(ids[corner]) }
+  for i in at..corners.size {
+    invariant is_looked_up(corners, old corners, ids, i)
+
+    corners[i] = i32.wrap(ids[corners[i]])
+  }
+}
+
+// Whether just the indexes before `end` have been replaced.
+spec fn is_looked_up(now: [i32], indexes: [i32], ids: [u32], end: Int) -> Bool {
+  now.size == indexes.size and every i, index in indexes {
+    if i < end { ids.get(u32.wrap(index)) == u32.wrap(now[i]) } else { now[i] == index }
+  }
 }
 
 fn Triples.reserve(edit self, count: Size) {

@@ -29,6 +29,7 @@ pub fn sort(keys: [u32], key_count: Size) -> Order {
   claim result.indexes.size == keys.size and result.starts.size == key_count + 1
   claim every key in keys { key < key_count }
   claim every key in 0..key_count + 1 { result.starts[key] == count_below(keys, key) }
+  claim is_permutation(result.indexes.map(i => Int(i)), range_list(0, keys.size))
   claim every key in 0..key_count {
     bucket(result.indexes, result.starts, key) == having(keys, key, keys.size)
   }
@@ -50,7 +51,59 @@ pub fn sort(keys: [u32], key_count: Size) -> Order {
     next[key] += 1
   }
 
+  prove every key in 0..key_count { bucket(indexes, starts, key) == having(keys, key, keys.size) }
+  prove every index: Int {
+    indexes.map(i => Int(i)).count_of(index) == Int(0 <= index < keys.size)
+  } by {
+    listed_once(keys, indexes, starts, key_count, index)
+  }
+
+  prove every index: Int {
+    range_list(0, keys.size).count_of(index) == Int(0 <= index < keys.size)
+  }
+
   Order { indexes, starts }
+}
+
+// The first buckets together have an index just if its key is one of theirs.
+proof fn listed_once(keys: [u32], indexes: [u32], starts: [u32], end: Int, index: Int) {
+  require 0 <= end < starts.size, starts[0] == 0
+  require every key in 0..end {
+    starts[key] <= starts[key + 1] <= indexes.size
+      and bucket(indexes, starts, key) == having(keys, key, keys.size)
+  }
+
+  decreases end
+  claim indexes[..starts[end]].count(i => i == index)
+    == Int(0 <= index < keys.size and keys[index] < end)
+
+  if end > 0 {
+    listed_once(keys, indexes, starts, end - 1, index)
+    having_once(keys, end - 1, keys.size, index)
+    prove indexes[..starts[end]] == indexes[..starts[end - 1]] + bucket(indexes, starts, end - 1)
+  }
+}
+
+proof fn having_once(keys: [u32], key: Int, end: Int, index: Int) {
+  require 0 <= end <= keys.size
+  decreases end
+  claim having(keys, key, end).count(i => i == index)
+    == Int(0 <= index < end and keys[index] == key)
+
+  if end > 0 { having_once(keys, key, end - 1, index) }
+}
+
+// Taking items in such an order loses none, and repeats none.
+pub proof fn keeps_all<T: Exact>(items: [T], indexes: [Int]) {
+  require is_permutation(indexes, range_list(0, items.size))
+  require every i in indexes { 0 <= i < items.size }
+  claim is_permutation(indexes.map(i => items[i]), items)
+
+  if items.size > 0 {
+    permutation_map(indexes, range_list(0, items.size), i => items.get(i) else items[0])
+    prove range_list(0, items.size).map(i => items.get(i) else items[0]) == items
+    prove indexes.map(i => items.get(i) else items[0]) == indexes.map(i => items[i])
+  }
 }
 
 proof fn counts_grow(keys: [u32]) {

@@ -18,7 +18,7 @@ pub fn tiled(original: Mesh, bits: TileBits) -> (Cloud, List<Tile>) {
   input = source_of(original)
   (parts, plan) = batches.read_points(input, small_batches)
   (points, ids, _) = Cloud.new(parts, bits)
-  (points, tiles.read(input, plan, ids, points, true))
+  (points, tiles.read(input, plan, ids, points, true).0)
 }
 
 pub fn overlap_of(first: Mesh, second: Mesh, bits: TileBits, shift: Point?) -> Overlap {

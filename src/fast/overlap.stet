@@ -44,7 +44,7 @@ pub fn Overlap.new(
     take matching.match_points(edit points, cells, second_parts, shift)
   if differences.is_too_many(points.size() - first_new_id, first_new_id) { fail Unusual {} }
 
-  var common = tiles.read(first, first_plan, first_ids, points, true)
+  var (common, _) = tiles.read(first, first_plan, first_ids, points, true)
   Differences { lost, gained } =
     take differences.subtract(edit common, points, second, second_plan, ids)
 

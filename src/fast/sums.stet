@@ -19,7 +19,7 @@ const face_lead = 16
 pub fn of_file(input: Source, settings: Settings, bits: TileBits) -> Outline {
   (batches_of_points, plan) = batches.read_points(input, settings)
   (points, ids, _) = Cloud.new(batches_of_points, bits)
-  filed = tiles.read(input, plan, ids, points, false)
+  (filed, _) = tiles.read(input, plan, ids, points, false)
   split = Parts.new(points, filed)
   summaries = of_pieces(points, filed, [], split, split.pieces([]))
   outline = Outline.new(summaries)
