@@ -45,6 +45,15 @@ pub fn Triples.point(self, index: Int) -> Point {
   Point { x: @first[index], y: @second[index], z: @third[index] }
 }
 
+pub spec fn Triples.points(self) -> [Point] {
+  range_list(0, @size()).map(i => {
+    Point { x: @first[i], y: @second.get(i) else 0, z: @third.get(i) else 0 }
+  })
+}
+
+// A file's points, in order.
+pub spec fn points_of(parts: [Triples]) -> [Point] { parts.flat_map(part => part.points()) }
+
 pub spec fn Triples.face(self, index: Int) -> Face {
   Face {
     a: u32.wrap(@first.get(index) else 0),
@@ -64,8 +73,17 @@ pub spec fn Triples.starts_with(self, written: [Face], ids: [u32]) -> Bool {
 
 // Returns how many items come before each part, and then their total.
 pub fn first_indexes(parts: [Triples]) -> List<Int> {
+  claim result.size == parts.size + 1
+  claim every k in 0..result.size { result[k] == points_of(parts[..k]).size }
+
   var firsts: List<Int> = [0]
-  for part in parts { firsts.push(firsts[firsts.size - 1] + part.size()) }
+  for k, part in parts {
+    invariant firsts.size == k + 1
+      and every i in 0..k + 1 { firsts[i] == points_of(parts[..i]).size }
+
+    firsts.push(firsts[k] + part.size())
+  }
+
   firsts
 }
 

@@ -2,7 +2,7 @@
 // new number is its id, whose high bits are its tile.
 import parallel
 import ../mesh { Face, Point }
-import ./batches { Triples }
+import ./batches { Triples, points_of }
 import ./buckets { Order }
 import ./grid { Grid }
 
@@ -24,13 +24,33 @@ pub data Cells { grid: Grid, starts: List<u32> }
 // Each share of the points takes a table of the cells, so there's no more than one for each core.
 const shares = 4
 
-// How many batches are sorted before their points are put in the tiles.
-const wave_size = 64
+// A point, and a number that goes with it.
+pub data Placed { spot: Spot, tag: u32 }
 
-pub data Placed { spot: Spot, index: u32 }
-
-// Some points, sorted by a key.
+// One part of a file's points, sorted by a key.
 pub data Sorted { items: List<Placed>, starts: List<u32> }
+
+// Whether it has each of these points, with its tag.
+pub spec fn Sorted.has_all(self, read: [Point], tags: [u32]) -> Bool {
+  tags.size == read.size and every i, point in read {
+    any item in @items { item.tag == tags[i] and item.spot.point() == point }
+  }
+}
+
+// Whether each part has its points, tagged with their ids.
+pub spec fn are_tagged(sorted: [Sorted], parts: [Triples], ids: [u32]) -> Bool {
+  sorted.size == parts.size
+    and ids.size == points_of(parts).size
+    and every k, part in parts { sorted[k].has_all(part.points(), ids_of(parts, k, ids)) }
+}
+
+// One part's share of a file's ids.
+pub spec fn ids_of(parts: [Triples], k: Int, ids: [u32]) -> [u32] {
+  require 0 <= k < parts.size
+
+  (start, end) = (points_of(parts[..k]).size, points_of(parts[..k + 1]).size)
+  if start <= end <= ids.size { ids[start..end] } else { [] }
+}
 
 // A cell with more points than this isn't searched.
 const crowded_cell = 2048
@@ -48,6 +68,18 @@ pub inline fn Cloud.tile_of(self, id: u32) -> Int { Int(id) >> @bits }
 pub inline fn Cloud.index_of(self, id: u32) -> Int { Int(id) & ((1 << @bits) - 1) }
 
 pub inline fn Cloud.spot(self, id: u32) -> Spot { @tiles[@tile_of(id)][@index_of(id)] }
+
+// Where the point that has an id is, if there is one.
+pub spec fn Cloud.place(self, id: u32) -> Point? {
+  (try (try @tiles.get(@tile_of(id))).get(@index_of(id))).point()
+}
+
+// Whether it has all of an earlier cloud's points, with the same ids.
+pub spec fn Cloud.extends(self, earlier: Cloud) -> Bool {
+  @bits == earlier.bits
+    and @tiles.size >= earlier.tiles.size
+    and every index, spots in earlier.tiles { spots.is_prefix_of(@tiles[index]) }
+}
 
 pub fn Cloud.corners(self, face: Face) -> [Point; 3] {
   [@spot(face.a).point(), @spot(face.b).point(), @spot(face.c).point()]
@@ -83,44 +115,60 @@ pub fn Cloud.size(self) -> Size { ((@tiles.size - 1) << @bits) + @tiles[@tiles.s
 
 // Adds a point that's in no cell, and returns its id.
 pub fn Cloud.push(edit self, spot: Spot) -> u32 {
+  claim @extends(old self)
+
   id = u32(@size())
   if @index_of(id) == 0 { @tiles.push([]) }
   @tiles[@tile_of(id)].push(spot)
   id
 }
 
-// Also returns each point's id, in the file's order.
-pub fn Cloud.new(take parts: List<Triples>, bits: TileBits) -> (Cloud, List<u32>, Cells) {
+// Also returns each point's id, in the file's order, and the points tagged with those.
+pub fn Cloud.new(
+  take parts: List<Triples>,
+  bits: TileBits,
+) -> (Cloud, List<u32>, Cells, List<Sorted>) {
+  claim are_tagged(result.3, old parts, result.1)
+
   firsts = batches.first_indexes(parts)
   count = firsts[parts.size]
   grid = Grid.new(parts, count, 1 << bits)
   (ids, starts) = number_points(parts, firsts, grid)
 
-  var tiles = List<List<Spot>>.filled(count.ceil_div(1 << bits), [])
-  while not parts.is_empty() {
-    first_part = max(parts.size - wave_size, 0)
-    wave = parts.split_off(first_part)
-    sorted = parallel.filled_by(wave.size, k => {
-      own = ids[firsts[first_part + k]..firsts[first_part + k + 1]]
-      Sorted.new(wave[k], own.map(id => id >> bits), tiles.size, i => own[i] & u32((1 << bits) - 1))
-    })
-
-    tiles.parallel_each((tile, edit spots) => {
-      spots.grow_to(min(1 << bits, count - (tile << bits)), blank)
-      for at in 0..spots.size by 5 { spots.prefetch(at) }
-      for k, part in sorted {
-        if sorted.get(k + 2) is some(later) { later.prefetch(tile) }
-        for item in part.under(tile) { spots[item.index] = item.spot }
+  tile_count = count.ceil_div(1 << bits)
+  var sorted = List.filled(parts.size, Sorted { items: [], starts: [] })
+  parallel.each_index(parts.size, k => {
+    invariant sorted.size == parts.size and every i, read in old parts {
+      if i < k {
+        sorted[i].has_all(read.points(), ids_of(old parts, i, ids))
+      } else {
+        parts[i] == read
       }
-    })
-  }
+    }
 
-  (Cloud { bits, tiles }, ids, Cells { grid, starts })
+    own = ids[firsts[k]..firsts[k + 1]]
+    sorted[k] =
+      Sorted.new(replace(edit parts[k], Triples {}), own, own.map(id => id >> bits), tile_count)
+  })
+
+  tiles = parallel.filled_by(tile_count, tile => {
+    var spots = List.filled(min(1 << bits, count - (tile << bits)), blank)
+    for k, part in sorted {
+      if sorted.get(k + 2) is some(later) { later.prefetch(tile) }
+      for item in part.under(tile) { spots[item.tag & u32((1 << bits) - 1)] = item.spot }
+    }
+
+    spots
+  })
+
+  (Cloud { bits, tiles }, ids, Cells { grid, starts }, sorted)
 }
 
 // Returns each point's id, and each cell's first id. `firsts` has the index of each part's first
 // point.
 fn number_points(parts: [Triples], firsts: [Int], grid: Grid) -> (List<u32>, List<u32>) {
+  claim result.0.size == firsts[parts.size]
+
   first_parts = List.filled_by(shares + 1, share => parts.size * share / shares)
   bounds = first_parts.map(part => firsts[part])
 
@@ -164,16 +212,25 @@ simd fn add_to(edit totals: [u32], counts: [u32]) {
   for i, count in counts { totals[i] += count }
 }
 
-pub inline fn Sorted.new(
-  part: Triples,
-  keys: [u32],
-  key_count: Size,
-  index: fn(u32) -> u32,
-) -> Sorted {
+pub fn Sorted.new(part: Triples, tags: [u32], keys: [u32], key_count: Size) -> Sorted {
+  require tags.size == part.size(), keys.size == part.size()
+  claim result.has_all(part.points(), tags) and result.items.size == part.size()
+
   (xs, ys, zs) = (part.first[..keys.size], part.second[..keys.size], part.third[..keys.size])
   Order { indexes, starts } = take buckets.sort(keys, key_count)
-  items = indexes.map(i => Placed { spot: Spot { x: xs[i], y: ys[i], z: zs[i] }, index: index(i) })
+  items = indexes.map(i => Placed { spot: Spot { x: xs[i], y: ys[i], z: zs[i] }, tag: tags[i] })
+  prove every i in 0..keys.size { indexes.map(index => Int(index)).has(i) }
   Sorted { items, starts }
+}
+
+// Replaces each tag, which was an index in the file's order, with the id at that index.
+pub fn Sorted.look_up(edit self, ids: [u32]) {
+  claim @items.size == old @items.size and every at, item in old @items {
+    @items[at].spot == item.spot and ids.get(item.tag) == @items[at].tag
+  }
+
+  for at in 0..ids.size by 16 { ids.prefetch(at) }
+  for edit item in @items { item.tag = ids[item.tag] }
 }
 
 pub inline fn Sorted.under(self, key: Int) -> [Placed] { buckets.of(@items, @starts, key) }

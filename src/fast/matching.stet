@@ -20,6 +20,8 @@ pub data Matching {
   // The first scan's points that were given no partner because, in one scan or the other, several
   // points are at their place.
   ambiguous: List<u32>,
+
+  sorted: List<Sorted>,  // The second scan's points as they were read, tagged with their ids.
 }
 
 // The second scan's points that are in one block, in the order of the parts of its file.
@@ -82,47 +84,127 @@ pub fn match_points(
   take second: List<Triples>,
   shift: Point,
 ) -> Matching {
+  claim points.extends(old points)
+  claim if succeeds { cloud.are_tagged(result.sorted, old second, result.ids) }
+
+  spec old_second = second
   firsts = batches.first_indexes(second)
   first_new_id = u32(points.size())
 
   // A block has the cells that start in one tile.
   block_count = (points.size() >> points.bits) + 1
-  var sorted = List.filled(second.size, Sorted { items: [], starts: [] })
-  parallel.each_index(second.size, k => {
-    var part = replace(edit second[k], Triples {})
-    move_back(edit part.first, shift.x)
-    move_back(edit part.second, shift.y)
-    move_back(edit part.third, shift.z)
-    sorted[k] = sort_by_block(part, cells, points.bits, block_count)
-  })
-
-  var blocks = parallel.filled_by(block_count, block => match_block(points, cells, sorted, block))
+  var sorted = sort_by_block(second, shift, cells, points.bits, block_count)
+  var blocks =
+    parallel.filled_by(block_count, block => match_block(points, cells, sorted, shift, block))
   var ambiguous = List<u32>()
   for edit block in blocks {
+    invariant points.extends(old points)
+
     ambiguous.extend(block.ambiguous)
-    for (at, spot) in block.unmatched { block.ids[at] = points.push(spot) }
+    for (at, spot) in block.unmatched {
+      invariant points.extends(old points)
+
+      block.ids[at] = points.push(spot)
+    }
   }
 
-  var ids = List.filled(firsts[sorted.size], u32(0))
+  var ids = List.filled(u32(firsts[sorted.size]), u32(0))
   parallel.parts(edit ids, firsts, (k, edit own) => {
     for number, block in blocks {
       found = block.ids[block.starts[k]..]
-      for i, item in sorted[k].under(number) { own[item.index] = found[i] }
+      for i, item in sorted[k].under(number) { own[item.tag] = found[i] }
     }
   })
 
-  Matching { ids, first_new_id, ambiguous }
+  tag_with_ids(edit sorted, proof_only(old_second), firsts, ids)
+  Matching { ids, first_new_id, ambiguous, sorted }
 }
 
-// Each item's index is where it was in the part.
-fn sort_by_block(part: Triples, cells: Cells, bits: TileBits, block_count: Size) -> Sorted {
-  var blocks = List.filled(part.size(), u32(0))
-  cells.grid.find_cells(part, edit blocks)
-  for edit block in blocks { block = cells.starts[block] >> bits }
-  Sorted.new(part, blocks, block_count, i => i)
+// Whether each part has its points, tagged with where they were in it.
+spec fn are_indexed(sorted: [Sorted], parts: [Triples]) -> Bool {
+  sorted.size == parts.size and every k, part in parts { is_indexed(sorted[k], part) }
 }
 
-fn match_block(points: Cloud, cells: Cells, second: [Sorted], number: Int) -> Block {
+spec fn is_indexed(sorted: Sorted, part: Triples) -> Bool {
+  sorted.has_all(part.points(), range_list(0, part.size()).map(i => u32.wrap(i)))
+}
+
+fn sort_by_block(
+  take parts: List<Triples>,
+  shift: Point,
+  cells: Cells,
+  bits: TileBits,
+  block_count: Size,
+) -> List<Sorted> {
+  claim if succeeds { are_indexed(result, old parts) }
+
+  var sorted = List.filled(parts.size, Sorted { items: [], starts: [] })
+  var fits = List.filled(parts.size, false)
+  parallel.each_index(parts.size, k => {
+    invariant sorted.size == parts.size and every i, read in old parts {
+      if i < k { is_indexed(sorted[i], read) } else { parts[i] == read }
+    }
+
+    part = replace(edit parts[k], Triples {})
+    var moved = copy part, blocks = List.filled(part.size(), u32(0))
+    fits[k] = move_back(edit moved.first, shift.x)
+      & move_back(edit moved.second, shift.y)
+      & move_back(edit moved.third, shift.z)
+    cells.grid.find_cells(moved, edit blocks)
+    for edit block in blocks { block = cells.starts[block] >> bits }
+    sorted[k] = index_and_sort(part, blocks, block_count)
+  })
+
+  if fits.has(false) { fail Unusual {} }
+  sorted
+}
+
+fn index_and_sort(part: Triples, blocks: [u32], block_count: Size) -> Sorted {
+  claim is_indexed(result, part)
+
+  Sorted.new(part, List.filled_by(part.size(), i => u32.wrap(i)), blocks, block_count)
+}
+
+fn tag_with_ids(
+  edit sorted: [Sorted],
+  _parts: ProofOnly<List<Triples>>,
+  firsts: [Int],
+  ids: [u32],
+) {
+  proved require are_indexed(sorted, _parts) and ids.size == batches.points_of(_parts).size
+  proved require ids.size <= 1 << 32 and firsts.size == _parts.size + 1
+  proved require every k, first in firsts { first == batches.points_of(_parts[..k]).size }
+  claim cloud.are_tagged(sorted, _parts, ids)
+
+  sorted.parallel_each((k, edit part) => {
+    invariant every i, read in _parts {
+      if i < k {
+        sorted[i].has_all(read.points(), cloud.ids_of(_parts, i, ids))
+      } else {
+        is_indexed(sorted[i], read)
+      }
+    }
+
+    own = ids[firsts[k]..firsts[k + 1]]
+    prove own == cloud.ids_of(_parts, k, ids) and own.size == _parts[k].size()
+    prove is_indexed(part, _parts[k])
+    spec before = part
+    part.look_up(own)
+    proof looked_up(before, part, _parts[k], own)
+  })
+}
+
+proof fn looked_up(before: Sorted, after: Sorted, part: Triples, ids: [u32]) {
+  require is_indexed(before, part), ids.size == part.size(), ids.size <= 1 << 32
+  require after.items.size == before.items.size
+  require every at, item in before.items {
+    after.items[at].spot == item.spot and ids.get(item.tag) == after.items[at].tag
+  }
+
+  claim after.has_all(part.points(), ids)
+}
+
+fn match_block(points: Cloud, cells: Cells, second: [Sorted], shift: Point, number: Int) -> Block {
   (start, end) =
     (cells.first_from(number << points.bits), cells.first_from((number + 1) << points.bits))
   spots = points.range(start, end)
@@ -141,9 +223,10 @@ fn match_block(points: Cloud, cells: Cells, second: [Sorted], number: Int) -> Bl
     if second.get(k + 2) is some(later) { later.prefetch(number) }
     block.starts.push(u32(block.ids.size))
     for item in part.under(number) {
-      index = table[probe(table, spots, item.spot)]
+      spot = moved_back(item.spot, shift)
+      index = table[probe(table, spots, spot)]
       if index == missing {
-        block.unmatched.push((u32(block.ids.size), item.spot))
+        block.unmatched.push((u32(block.ids.size), spot))
       } else {
         if is_used[index] { coinciding.push(index) }
         is_used[index] = true
@@ -200,11 +283,17 @@ simd fn first_at(values: [i32], wanted: i32) -> Int? {
   none
 }
 
-simd fn move_back(edit coordinates: [i32], by: Int) {
-  (low, high) = range_of(coordinates)
-  if i32.of(low - by) is none or i32.of(high - by) is none { fail Unusual {} }
+// `move_back` has found that the result fits.
+inline fn moved_back(spot: Spot, by: Point) -> Spot {
+  Spot { x: spot.x -% i32.wrap(by.x), y: spot.y -% i32.wrap(by.y), z: spot.z -% i32.wrap(by.z) }
+}
 
-  // The shift itself may not fit in 32 bits, but each result does.
+// Returns whether each result fits in 32 bits.
+simd fn move_back(edit coordinates: [i32], by: Int) -> Bool {
+  (low, high) = range_of(coordinates)
+
+  // The shift itself may not fit in 32 bits, even if each result does.
   step = i32.wrap(by)
   for edit coordinate in coordinates { coordinate -%= step }
+  i32.of(low - by) is not none and i32.of(high - by) is not none
 }

@@ -9,7 +9,7 @@ fn points_of(original: Mesh) -> List<Triples> {
 test "points share an id just if they alone are at a place" (seed: u64, bits: FewBits, x: i16) {
   first = shuffled(together([terrain(7, seed), tangle(seed)]), seed)
   second = shuffled(together([terrain(6, seed), tangle(seed +% 1)]), seed +% 1)
-  var (points, first_ids, cells) = Cloud.new(points_of(first), bits)
+  var (points, first_ids, cells, _) = Cloud.new(points_of(first), bits)
   shift = point(x, 3, -4)
   found = match_points(edit points, cells, points_of(moved(second, shift)), shift)
 
@@ -37,4 +37,10 @@ test "the shift is guessed even if most of the extremes have changed" (seed: u64
 
 test "unrelated scans are left to the general code" {
   expect guess_between(terrain(4, 1), terrain(4, 2)) fails Unusual {}
+}
+
+test "a point that's moved back beyond 32 bits is left to the general code" {
+  var (points, _, cells, _) = Cloud.new(points_of(terrain(2, 1)), 3)
+  shift = each(point(-2_147_483_647, 0, 0), point(0, 1 << 32, 0), point(0, 0, -(1 << 32)))
+  expect match_points(edit points, cells, points_of(terrain(2, 1)), shift) fails Unusual {}
 }

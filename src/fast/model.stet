@@ -1,7 +1,7 @@
 // The terms in which the fast code's claims are stated. None of this is built.
-import ../mesh { Face }
+import ../mesh { Face, Point }
 import ./cloud { TileBits }
-import ./tiles { Inner, Numbered }
+import ./tiles { Inner, Numbered, Tile }
 
 // A file's face, by the ids of its corners. `ids` has one for each of the file's points.
 pub spec fn with_ids(face: Face, ids: [u32]) -> Face {
@@ -39,3 +39,31 @@ pub spec fn copies(items: [Numbered], face: Face) -> Int { items.count(item => i
 pub spec fn are_within(faces: [Face], point_count: Int) -> Bool {
   every face in faces { is_within(face, point_count) }
 }
+
+// How often a tiled scan has a face.
+pub spec fn filed_copies(filed: [Tile], bits: TileBits, face: Face) -> Int {
+  if filed.get(face.a >> bits) is some(tile) { tile.copies(face.a >> bits, bits, face) } else { 0 }
+}
+
+// Whether a scan's faces are those of some tiles and some more, each as often as the scan has it.
+pub spec fn is_made_of(faces: [Face], filed: [Tile], more: [Numbered], bits: TileBits) -> Bool {
+  every face: Face {
+    faces.count_of(face) == filed_copies(filed, bits, face) + copies(more, face)
+  }
+}
+
+// Whether each of some faces belongs under one of the tiles.
+pub spec fn have_tiles(faces: [Face], tile_count: Int, bits: TileBits) -> Bool {
+  every face in faces { face.a >> bits < tile_count }
+}
+
+pub spec fn are_distinct(ids: [u32]) -> Bool {
+  every j in 0..ids.size {
+    every i in 0..j { ids[i] != ids[j] }
+  }
+}
+
+// A scan's points and faces as its file has them, and an id for each point.
+pub spec data Reading { points: List<Point>, faces: List<Face>, ids: List<u32> }
+
+pub spec fn Reading.faces_by_id(self) -> [Face] { by_ids(@faces, @ids) }

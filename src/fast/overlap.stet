@@ -1,12 +1,13 @@
 // Two scans as one mesh, in the first's coordinates: the faces that they have in common, and those
 // that only one has.
-import ../hash
 import ../mesh { Face, Point }
-import ../pool
-import ./batches { Settings, Unusual }
+import ./audit { are_faithful }
+import ./batches { Settings, Unusual, points_of }
 import ./cloud { Cells, Cloud, TileBits }
 import ./differences { Differences }
 import ./matching { Matching }
+import ./model { Reading, are_within, by_ids, copies, is_made_of }
+import ./renaming
 import ./source { Source }
 import ./tiles { Numbered, Tile }
 
@@ -22,6 +23,32 @@ pub data Overlap {
   // out the ones that turned out to be in both scans.
   really_lost: List<Numbered>,
   really_gained: List<Numbered>,
+
+  first: ProofOnly<Reading>,
+  second: ProofOnly<Reading>,
+}
+
+// Whether it's the two scans that were read: each point is at its place, and each face is there as
+// often as its file has it.
+pub spec fn Overlap.is_faithful(self) -> Bool {
+  is_laid_out(@first, @points, mesh.origin, @common, @lost)
+    and is_laid_out(@second, @points, @shift, @common, @gained)
+    and every face: Face {
+      copies(@lost, face) - copies(@really_lost, face)
+        == copies(@gained, face) - copies(@really_gained, face)
+    }
+}
+
+pub spec fn is_laid_out(
+  read: Reading,
+  points: Cloud,
+  shift: Point,
+  common: [Tile],
+  own: [Numbered],
+) -> Bool {
+  are_faithful(read.ids, read.points, points, shift)
+    and are_within(read.faces, read.ids.size)
+    and is_made_of(read.faces_by_id(), common, own, points.bits)
 }
 
 // Guesses the shift unless it's given one.
@@ -32,22 +59,43 @@ pub fn Overlap.new(
   bits: TileBits,
   known_shift: Point? = none,
 ) -> Overlap {
+  claim if succeeds { result.is_faithful() }
+
   (first_parts, first_plan) = batches.read_points(first, settings)
   extremes = matching.extremes(first_parts)
-  var (points, first_ids, cells) = Cloud.new(first_parts, bits)
+  spec first_read = first_parts
+  spec first_points = points_of(first_parts)
+  var (points, first_ids, cells, first_sorted) = Cloud.new(first_parts, bits)
+  _ = audit.check_ids(first_ids, first_sorted, proof_only(first_read), points, mesh.origin)
+  first_new_id = points.size()
+  drop(first_sorted)
 
   (second_parts, second_plan) = batches.read_points(second, settings)
   shift = known_shift
     else matching.guess_shift(extremes, second_parts, place => not cells.is_vacant(points, place))
 
-  Matching { ids, first_new_id, ambiguous } =
+  spec second_read = second_parts
+  spec second_points = points_of(second_parts)
+  Matching { ids, ambiguous, sorted, .. } =
     take matching.match_points(edit points, cells, second_parts, shift)
   if differences.is_too_many(points.size() - first_new_id, first_new_id) { fail Unusual {} }
+  taken = audit.check_ids(ids, sorted, proof_only(second_read), points, shift)
+  drop(sorted)
 
-  var (common, _) = tiles.read(first, first_plan, first_ids, points, true)
-  Differences { lost, gained } =
-    take differences.subtract(edit common, points, second, second_plan, ids)
+  spec ids_of_first = first_ids
+  spec ids_of_second = ids
+  prove are_faithful(first_ids, first_points, points, mesh.origin)
+  var (common, first_faces) = tiles.read(first, first_plan, first_ids, points, true)
+  (found, second_faces) = differences.subtract(
+    edit common,
+    proof_only(by_ids(first_faces, ids_of_first)),
+    points,
+    second,
+    second_plan,
+    ids,
+  )
 
+  Differences { lost, gained } = take found
   var overlap = Overlap {
     shift,
     points,
@@ -57,53 +105,29 @@ pub fn Overlap.new(
     really_gained: gained,
     lost,
     gained,
+    first: proof_only(Reading { points: first_points, faces: first_faces, ids: ids_of_first }),
+    second: proof_only(Reading { points: second_points, faces: second_faces, ids: ids_of_second }),
   }
 
-  if not ambiguous.is_empty() { overlap.resolve(Set.of(ambiguous), first_new_id) }
+  if not ambiguous.is_empty() { overlap.resolve(Set.of(ambiguous), first_new_id, taken) }
   overlap
 }
 
-// Pairs the coinciding points that have the same faces around them. That only renumbers the second
-// scan, so a poor pairing can't make different faces match.
-fn Overlap.resolve(edit self, ambiguous: Set<u32>, first_new_id: u32) {
-  before = fans(@lost, @points, id => ambiguous.has(id))
-  after = fans(@gained, @points, id => id >= first_new_id)
-  (old_ids, new_ids) = (before.keys(), after.keys())
-  var renamed = Map<u32, u32>()
-  _ = pool.pair_up(before.values(), after.values(), (i, j) => {
-    if @points.spot(old_ids[i]) != @points.spot(new_ids[j]) { return false }
-    renamed[new_ids[j]] = old_ids[i]
-    true
-  })
+// Pairs the coinciding points. `taken` marks the ids that the second scan's points have.
+fn Overlap.resolve(edit self, ambiguous: Set<u32>, first_new_id: Size, taken: [u64]) {
+  proved require @is_faithful() and audit.are_taken(@second.ids, taken)
+  proved require every id in @first.ids { id < first_new_id }
+  claim @is_faithful()
 
-  for edit item in @gained {
-    corners = item.face.corners().map(id => renamed.get(id) else id)
-    item.face = tiles.lowest_first(corners[0], corners[1], corners[2])
-  }
+  pairs = renaming.propose(@lost, @gained, @points, ambiguous, first_new_id)
+  renamed = renaming.check(pairs, @points, first_new_id, taken)
+  prove every face in @first.faces_by_id() { not renaming.has_new_id(face, first_new_id) }
+  proof renaming.keeps_the_scan(
+    renamed, @second, @points, @shift, first_new_id, taken, @common, @gained,
+  )
+  @second = proof_only(renaming.applied(renamed, @second))
+  @gained = renaming.apply(renamed, @gained)
 
-  @really_lost = unpaired(@lost, @gained)
-  @really_gained = unpaired(@gained, @lost)
-}
-
-// Hashes the positions of the faces around each of the chosen points.
-fn fans(faces: [Numbered], points: Cloud, is_chosen: fn(u32) -> Bool) -> Map<u32, u64> {
-  var found = Map<u32, u64>()
-  for item in faces {
-    for turned in item.face.rotations() {
-      if not is_chosen(turned.a) { continue }
-      places = turned.corners().map(id => hash.of_point(points.spot(id).point()))
-      found.get_or_insert(turned.a, 0) +%= hash.pair(hash.pair(places[0], places[1]), places[2])
-    }
-  }
-
-  found
-}
-
-fn unpaired(faces: [Numbered], others: [Numbered]) -> List<Numbered> {
-  var left = List<Numbered>()
-  for i, partner in differences.pair_up(faces, others) {
-    if partner == pool.unpaired { left.push(faces[i]) }
-  }
-
-  left
+  (_, really) = differences.cancel(@lost, @gained)
+  (@really_lost, @really_gained) = (really.lost, really.gained)
 }

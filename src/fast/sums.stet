@@ -18,7 +18,8 @@ const face_lead = 16
 // Sums a file.
 pub fn of_file(input: Source, settings: Settings, bits: TileBits) -> Outline {
   (batches_of_points, plan) = batches.read_points(input, settings)
-  (points, ids, _) = Cloud.new(batches_of_points, bits)
+  (points, ids, _, sorted) = Cloud.new(batches_of_points, bits)
+  drop(sorted)
   (filed, _) = tiles.read(input, plan, ids, points, false)
   split = Parts.new(points, filed)
   summaries = of_pieces(points, filed, [], split, split.pieces([]))

@@ -47,6 +47,8 @@ const wave_size = 96
 const no_inner = Inner { a: 0, b: 0, c: 0 }
 
 pub inline fn Inner.in_tile(self, tile: Int, bits: TileBits) -> Face {
+  claim is_face(self, tile, bits, result)
+
   first = u32(tile << bits)
   Face { a: first + @a / 2, b: first + @b / 2, c: first + @c / 2 }
 }

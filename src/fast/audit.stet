@@ -1,0 +1,160 @@
+// Checks the ids that a scan's points were given, against the points as they were read. Faces are
+// compared by ids alone, so a wrong one could make different triangles match. With this check,
+// nothing has to be proved of the grid, or of how two scans' points are matched.
+import parallel
+import ../mesh { Point, is_shifted }
+import ./batches { Triples, points_of }
+import ./cloud { Cloud, Placed, Sorted, are_tagged, ids_of }
+import ./marks { is_marked, mark, no_marks }
+import ./model { are_distinct }
+
+// Whether each point has an id of its own, at which the cloud has it, moved back by the shift.
+pub spec fn are_faithful(ids: [u32], read: [Point], points: Cloud, shift: Point) -> Bool {
+  are_distinct(ids) and are_placed(ids, read, points, shift)
+}
+
+spec fn are_placed(ids: [u32], read: [Point], points: Cloud, shift: Point) -> Bool {
+  ids.size == read.size and every i, id in ids {
+    points.place(id) is some(place) and is_shifted(place, read[i], shift)
+  }
+}
+
+// `sorted` has the points of a file's parts, tagged with their ids. Returns a mark for each id.
+pub fn check_ids(
+  ids: [u32],
+  sorted: [Sorted],
+  _parts: ProofOnly<List<Triples>>,
+  points: Cloud,
+  shift: Point,
+) -> List<u64> {
+  proved require are_tagged(sorted, _parts, ids)
+  claim are_faithful(ids, points_of(_parts), points, shift) and are_taken(ids, result)
+  claim every id in ids { id < points.size() }
+
+  (taken, are_right) = parallel.both_complete(
+    () => taken_once(ids, points.size()),
+    () => check_places(sorted, points, shift),
+  )
+
+  if not are_right { panic("a point's id is that of another place") }
+  proof parts_add_up(ids, sorted, _parts, points, shift, sorted.size)
+  taken else panic("two points have one id")
+}
+
+proof fn parts_add_up(
+  ids: [u32],
+  sorted: [Sorted],
+  parts: [Triples],
+  points: Cloud,
+  shift: Point,
+  end: Int,
+) {
+  require are_tagged(sorted, parts, ids), 0 <= end <= parts.size
+  require every part in sorted {
+    every item in part.items { is_placed(item, points, shift) }
+  }
+
+  decreases end
+  claim points_of(parts[..end]).size <= ids.size
+    and are_placed(ids[..points_of(parts[..end]).size], points_of(parts[..end]), points, shift)
+
+  prove points_of(parts) == points_of(parts[..end]) + points_of(parts[end..])
+
+  if end > 0 {
+    parts_add_up(ids, sorted, parts, points, shift, end - 1)
+    prove points_of(parts[..end]) == points_of(parts[..end - 1]) + parts[end - 1].points()
+    prove are_placed(ids_of(parts, end - 1, ids), parts[end - 1].points(), points, shift)
+  }
+}
+
+pub spec fn are_taken(ids: [u32], taken: [u64]) -> Bool {
+  every id in ids { is_marked(taken, id) }
+}
+
+fn taken_once(ids: [u32], id_count: Size) -> List<u64>? {
+  claim if result is some(taken) {
+    are_distinct(ids) and are_taken(ids, taken) and every id in ids { id < id_count }
+  }
+
+  var taken = no_marks(id_count)
+  for i, id in ids {
+    invariant are_distinct(ids[..i])
+      and are_taken(ids[..i], taken)
+      and every k in 0..i { ids[k] < id_count }
+
+    if id >= id_count or not mark(edit taken, id) { return none }
+  }
+
+  taken
+}
+
+spec fn is_placed(item: Placed, points: Cloud, shift: Point) -> Bool {
+  points.place(item.tag) is some(place) and is_shifted(place, item.spot.point(), shift)
+}
+
+// The items under one key have ids that are close, so going key by key keeps those in the cache.
+fn check_places(sorted: [Sorted], points: Cloud, shift: Point) -> Bool {
+  claim if result {
+    every part in sorted {
+      every item in part.items { is_placed(item, points, shift) }
+    }
+  }
+
+  key_count = sorted[0].starts.size - 1
+  if not sorted.all(part => part.starts[0] == 0 and part.starts[key_count] == part.items.size) {
+    return false
+  }
+
+  are_right = parallel.filled_by(key_count, key => check_key(sorted, key, points, shift))
+  if are_right.has(false) { return false }
+  prove every key in 0..key_count { are_right[key] }
+  prove every part in sorted {
+    every item in part.items { is_placed(item, points, shift) }
+  } by {
+    prove every key in 0..key_count { is_key_placed(part, key, points, shift) }
+    keys_add_up(part, key_count, points, shift)
+  }
+
+  true
+}
+
+spec fn is_key_placed(part: Sorted, key: Int, points: Cloud, shift: Point) -> Bool {
+  0 <= key < part.starts.size - 1
+    and part.starts[key] <= part.starts[key + 1] <= part.items.size
+    and every at in part.starts[key]..part.starts[key + 1] {
+      is_placed(part.items[at], points, shift)
+    }
+}
+
+proof fn keys_add_up(part: Sorted, end: Int, points: Cloud, shift: Point) {
+  require 0 <= end < part.starts.size, part.starts[0] == 0
+  require every key in 0..end { is_key_placed(part, key, points, shift) }
+  decreases end
+  claim every at in 0..min(part.starts[end], part.items.size) {
+    is_placed(part.items[at], points, shift)
+  }
+
+  if end > 0 {
+    keys_add_up(part, end - 1, points, shift)
+    prove is_key_placed(part, end - 1, points, shift)
+  }
+}
+
+fn check_key(sorted: [Sorted], key: Int, points: Cloud, shift: Point) -> Bool {
+  claim if result {
+    every part in sorted { is_key_placed(part, key, points, shift) }
+  }
+
+  if points.tiles.get(key) is some(spots) {
+    for at in 0..spots.size by 5 { spots.prefetch(at) }
+  }
+
+  for k, part in sorted {
+    if sorted.get(k + 2) is some(later) { later.prefetch(key) }
+    for item in part.under(key) {
+      if points.spot(item.tag).point().plus(shift) != item.spot.point() { return false }
+    }
+  }
+
+  true
+}

@@ -1,0 +1,19 @@
+import ../samples { point, shuffled, terrain }
+import ./loading { FewBits }
+
+test "it accepts the right ids, and no others" (seed: u64, bits: FewBits, one: u8, other: u8) {
+  slab = shuffled(terrain(7, seed), seed)
+  (parts, _) = batches.read_points(loading.source_of(slab), loading.small_batches)
+  var (points, ids, _, sorted) = Cloud.new(parts, bits)
+  expect check_places(sorted, points, mesh.origin) and taken_once(ids, 64) is not none
+  expect not check_places(sorted, points, point(0, 0, 1)) and taken_once(ids, 63) is none
+
+  step = 1 + other % 63
+  ids[one % 64] = ids[(one % 64 + step) % 64]
+  expect taken_once(ids, 64) is none
+
+  edit items = sorted[one % sorted.size].items
+  edit tag = items[other % items.size].tag
+  tag = (tag + step) % 64
+  expect not check_places(sorted, points, mesh.origin)
+}
