@@ -17,6 +17,10 @@ pub data Comparison {
 pub data Pairing { identical: List<Identical>, first_rest: List<Int>, second_rest: List<Int> }
 
 pub fn compare(first: Scan, second: Scan) -> Comparison {
+  claim if succeeds {
+    every pair in result.identical { pair.holds_of(first, second) }
+  }
+
   shift = align.whole_shift(first, second)
 
   pairing = Pairing.new(
@@ -52,6 +56,12 @@ pub fn Pairing.new<E>(
   shift: Point,
   confirm: fn(Int, Int) -> Identical? fails E,
 ) -> Pairing {
+  claim if succeeds {
+    every pair in result.identical {
+      confirm(pair.first, pair.second) returns some(found) and found == pair
+    }
+  }
+
   // Of several equal pieces, those that stayed in place are paired before any that moved.
   var pairing = Pairing { identical: [], first_rest: first_ranked, second_rest: second_ranked }
   pairing.add_pairs(first, second, shift, confirm)
@@ -67,11 +77,21 @@ fn Pairing.add_pairs<E>(
   shift: Point?,
   confirm: fn(Int, Int) -> Identical? fails E,
 ) {
+  claim every pair in @identical {
+    (old @identical).has(pair)
+      or (confirm(pair.first, pair.second) returns some(found) and found == pair)
+  }
+
   first_keys = @first_rest.map(index => piece_key(first[index], shift))
   second_keys = @second_rest.map(index => piece_key(second[index], shift.map(_ => mesh.origin)))
 
   var is_paired = List.filled(@second_rest.size, false)
   partners = pool.pair_up(first_keys, second_keys, (i, j) => {
+    invariant every pair in @identical {
+      (old @identical).has(pair)
+        or (confirm(pair.first, pair.second) returns some(found) and found == pair)
+    }
+
     pair = confirm(@first_rest[i], @second_rest[j]) else return false
     @identical.push(pair)
     is_paired[j] = true

@@ -7,6 +7,8 @@ import ./mesh { Face, Mesh, Point }
 // One piece, as a mesh of its own. Its faces count from its own first point, and use every point.
 pub data Piece { points: [Point], faces: [Face] }
 
+pub fn Piece.of(whole: Mesh) -> Piece { Piece { points: whole.points, faces: whole.faces } }
+
 // All of a mesh's pieces, one after another in the same flat arrays.
 pub type Pieces {
   pub readonly points: List<Point>,
@@ -62,6 +64,12 @@ pub fn Pieces.new(whole: Mesh) -> Pieces {
 }
 
 pub fn Pieces.count(self) -> Int { @face_starts.size - 1 }
+
+pub spec fn Pieces.has_piece(self, index: Int) -> Bool {
+  0 <= index < min(@point_starts.size, @face_starts.size) - 1
+    and @point_starts[index] <= @point_starts[index + 1] <= @points.size
+    and @face_starts[index] <= @face_starts[index + 1] <= @faces.size
+}
 
 pub fn Pieces.piece(self, index: Int) -> Piece {
   Piece {

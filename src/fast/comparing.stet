@@ -8,25 +8,72 @@ import ../scan { Outline, Summary }
 import ./batches { Unusual }
 import ./election
 import ./leftovers { Side }
+import ./model { Reading }
 import ./nearby { Nearby }
 import ./overlap { Overlap }
 import ./parts { Parts, Pieces }
 import ./revision { Revision }
 import ./sums
+import ./twins { Divided, Twins, are_aligned }
 
 // Two scans, and how they compare.
 pub data Verdict { first: Outline, second: Outline, found: Comparison }
 
 // Fails with Unusual if the answer takes the general code.
 pub fn compare(take both: Overlap) -> Verdict {
-  split = Parts.new(both.points, both.common)
-  first_pieces = split.pieces(both.lost)
-  if both.really_lost.is_empty() and both.really_gained.is_empty() {
-    if same_mesh(first_pieces, both.shift) is some(verdict) { return verdict }
+  proved require both.is_faithful()
+  claim if succeeds and result.found.is_same() {
+    is_same_mesh((old both).first, (old both).second, result.found.shift)
   }
 
+  split = Parts.new(both.points, both.common)
+  (first_pieces, second_pieces) = (split.pieces(both.lost), split.pieces(both.gained))
+  compare_pieces(both, split, first_pieces, second_pieces)
+}
+
+// Whether two scans have the same triangles, each as often, by ids that pair off their points.
+pub spec fn is_same_mesh(one: Reading, other: Reading, shift: Point) -> Bool {
+  are_aligned(one, other, shift) and is_permutation(one.faces_by_id(), other.faces_by_id())
+}
+
+fn compare_pieces(
+  take both: Overlap,
+  split: Parts,
+  take first: Pieces,
+  take second: Pieces,
+) -> Verdict {
+  proved require both.is_faithful()
+  spec one = Divided { read: (old both).first, split, pieces: old first }
+  spec other = Divided { read: (old both).second, split, pieces: old second }
+  claim if succeeds {
+    every pair in result.found.identical { pair.holds_of_overlaid(one, other) }
+  }
+
+  claim if succeeds and result.found.is_same() {
+    is_same_mesh(one.read, other.read, result.found.shift)
+  }
+
+  evidence = Twins.new(both, split, first, second)
+  if evidence.are_all_common and same_mesh(first, evidence) is some(verdict) { return verdict }
+
+  verdict = compare_changed(both, split, first, second, evidence)
+
+  // Coinciding points can make pieces seem changed that then turn out identical.
+  if verdict.found.is_same() and not evidence.are_all_common { fail Unusual {} }
+  verdict
+}
+
+fn compare_changed(
+  take both: Overlap,
+  split: Parts,
+  take first_pieces: Pieces,
+  take second_pieces: Pieces,
+  evidence: Twins,
+) -> Verdict {
+  claim if succeeds { is_backed_by(result.found, evidence) }
+
   before = Side.new(both.points, split, first_pieces, both.lost, both.really_lost)
-  after = Side.new(both.points, split, split.pieces(both.gained), both.gained, both.really_gained)
+  after = Side.new(both.points, split, second_pieces, both.gained, both.really_gained)
   near = Nearby.new(both, revision.depth)
   forecast = election.forecast(
     both,
@@ -54,9 +101,15 @@ pub fn compare(take both: Overlap) -> Verdict {
     fail Unusual {}
   }
 
-  found = leftovers.compare(first, before, second, after, shared_faces(split, before, after), shift)
+  found =
+    leftovers.compare(first, before, second, after, shared_faces(split, before, after), evidence)
   if may_be_realigned(found, second, forecast.in_doubt) { fail Unusual {} }
   Verdict { first, second, found }
+}
+
+spec fn is_backed_by(found: Comparison, evidence: Twins) -> Bool {
+  found.shift == evidence.shift
+    and every pair in found.identical { pair.holds_of_overlaid(evidence.first, evidence.second) }
 }
 
 // Whether align.piece_shifts might hold a vote, and line some piece up another way by it.
@@ -109,13 +162,18 @@ fn shared_faces(split: Parts, before: Side, after: Side) -> Map<(Int, Int), Int>
 
 // A report only says whether sums are equal, and those of identical pieces are, so they're left as
 // 0. Returns none if it would take the sums to rank the pieces.
-fn same_mesh(pieces: Pieces, shift: Point) -> Verdict? {
+fn same_mesh(pieces: Pieces, evidence: Twins) -> Verdict? {
+  claim if succeeds and result is some(verdict) { is_backed_by(verdict.found, evidence) }
+
+  shift = evidence.shift
   first = Outline.new(pieces.summaries())
   if first.has_tie((_, _) => true) { return none }
 
   found = Comparison {
     shift,
-    identical: first.ranked.map(index => identity.checked_off(index, index, shift)),
+    identical: first.ranked.map(index => {
+      identity.confirm_overlaid(evidence, index, index) else panic("the pieces are numbered alike")
+    }),
     changes: Changes { similar: [], removed: [], added: [], patches: [] },
   }
 

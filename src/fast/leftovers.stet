@@ -5,25 +5,21 @@ import ../align
 import ../changes { Changes }
 import ../compare as general { Comparison, Pairing }
 import ../hash
-import ../identity { Identical }
+import ../identity
 import ../mesh { Face, Mesh, Point }
 import ../overlay { Layer }
-import ../scan { Outline, Scan }
-import ../ties
+import ../scan { Outline }
 import ./batches { Unusual }
 import ./cloud { Cloud }
 import ./parts { Parts, Pieces }
 import ./tiles { Numbered }
+import ./twins { Twins }
 
 // A face that isn't a common one, with its corners' positions.
 type Leftover { item: Numbered, corners: [Point; 3], is_in_both: Bool }
 
 // One scan's pieces, with the leftovers of each that has any.
-pub type Side {
-  pub readonly pieces: Pieces,
-  leftovers: Map<Int, List<Leftover>>,
-  changed: Set<Int>,  // The pieces that have a face which the other scan really lacks.
-}
+pub type Side { pub readonly pieces: Pieces, leftovers: Map<Int, List<Leftover>> }
 
 pub fn Side.new(
   points: Cloud,
@@ -40,8 +36,7 @@ pub fn Side.new(
       is_in_both: not own_numbers.has(item.number),
     })
     .group_by(leftover => Int(split.piece_of(pieces, leftover.item.face)))
-  changed = Set.of(really_own.map(item => Int(split.piece_of(pieces, item.face))))
-  Side { pieces, leftovers, changed }
+  Side { pieces, leftovers }
 }
 
 // `shared` has an entry for each pair of pieces that have a point in common, and counts their
@@ -52,21 +47,21 @@ pub fn compare(
   second: Outline,
   after: Side,
   shared: Map<(Int, Int), Int>,
-  shift: Point,
+  both: Twins,
 ) -> Comparison {
+  claim if succeeds {
+    result.shift == both.shift
+      and every pair in result.identical { pair.holds_of_overlaid(both.first, both.second) }
+  }
+
+  shift = both.shift
   pairing = Pairing.new(
     first.summaries,
     first.ranked,
     second.summaries,
     second.ranked,
     shift,
-    (i, j) => {
-      if shared.has((i, j)) and not before.changed.has(i) and not after.changed.has(j) {
-        return identity.checked_off(i, j, shift)
-      }
-
-      confirm_alone(before.whole_piece(i), i, after.whole_piece(j), j, shift)
-    },
+    (i, j) => identity.confirm_overlaid(both, i, j),
   )
 
   (first_rest, second_rest) = (pairing.first_rest[..], pairing.second_rest[..])
@@ -90,21 +85,6 @@ pub fn compare(
   has_seam = found.patches.any(patch => patch.kind is :seam)
   if has_tied_patches(found) or (has_seam and (first_repeats or second_repeats)) { fail Unusual {} }
   Comparison { shift, identical: pairing.identical, changes: found }
-}
-
-// For pieces that have no common face, such as a chip that moved on its own.
-fn confirm_alone(one: Mesh, i: Int, other: Mesh, j: Int, shift: Point) -> Identical? {
-  found = identity.confirm(Scan.new(one), 0, Scan.new(other), 0) catch ties.TooManyTies(_) {
-    fail Unusual {}
-  }
-
-  identity.checked_off(i, j, (try found).shift.plus(shift))
-}
-
-fn Side.whole_piece(self, index: Int) -> Mesh {
-  own = @leftovers.get(index) else fail Unusual {}
-  if own.size < @pieces.extents[index].face_count { fail Unusual {} }
-  mesh_of(own)
 }
 
 // Also says whether any two of its faces are at the same place. Fails unless those are in one piece

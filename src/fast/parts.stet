@@ -60,7 +60,18 @@ pub inline fn Parts.of(self, id: u32) -> u32 {
 }
 
 // Returns the piece that a face is in.
-pub fn Parts.piece_of(self, pieces: Pieces, face: Face) -> u32 { pieces.of_part[@of(face.a)] }
+pub inline fn Parts.piece_of(self, pieces: Pieces, face: Face) -> u32 {
+  claim result == @piece_at(pieces, face.a)
+
+  pieces.of_part[@of(face.a)]
+}
+
+// The piece that a point is in.
+pub spec fn Parts.piece_at(self, pieces: Pieces, id: u32) -> u32 {
+  tile = @tiles.get(Int(id) >> @bits) else return no_piece
+  offset = tile.of_point.get(Int(id) & ((1 << @bits) - 1)) else return no_piece
+  pieces.of_part.get(tile.first_part + offset) else no_piece
+}
 
 // Returns how many of the tiles' faces each part has.
 pub fn Parts.face_counts(self) -> List<u32> {
