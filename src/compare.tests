@@ -107,3 +107,9 @@ test "undoing what's reported leaves the same triangles in both scans" (seed: u6
   ).sorted() == second.ranked.sorted()
   if found.is_same() { expect first.whole.sums == second.whole.sums }
 }
+
+test "the check refuses a piece that's left out, or is reported twice" {
+  expect check_reported(4, [3], [0, 2, 0], [1])
+  expect not check_reported(4, [3], [0, 2], []) and not check_reported(1, [], [], [])
+  expect not check_reported(2, [0, 0], [], [1]) and not check_reported(2, [0], [0], [1])
+}

@@ -49,6 +49,12 @@ const exit_trouble: u8 = 2
 // threads.
 const small_file = 100_000
 
+// No report is printed unless one of the two comparisons returned it.
+claim before report.list_comparison(_, _, found, _) {
+  (any comparing.compare(_) returned verdict { verdict.found == found })
+    or any compare.compare(_, _) returned general { general == found }
+}
+
 // Something that stopped the work, with the message for the user.
 type Trouble { message: Text }
 

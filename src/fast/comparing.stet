@@ -1,6 +1,6 @@
 // Compares two scans that are mostly the same, and gives the answer that compare.stet would.
 import ../align
-import ../changes { Changes }
+import ../changes
 import ../compare as general { Comparison }
 import ../identity
 import ../mesh { Bounds, Point }
@@ -18,6 +18,7 @@ import ./twins { Divided, Twins, are_aligned }
 
 // Two scans, and how they compare.
 pub data Verdict { first: Outline, second: Outline, found: Comparison }
+  where found.first_count == first.summaries.size, found.second_count == second.summaries.size
 
 // Fails with Unusual if the answer takes the general code.
 pub fn compare(take both: Overlap) -> Verdict {
@@ -169,14 +170,12 @@ fn same_mesh(pieces: Pieces, evidence: Twins) -> Verdict? {
   first = Outline.new(pieces.summaries())
   if first.has_tie((_, _) => true) { return none }
 
-  found = Comparison {
-    shift,
-    identical: first.ranked.map(index => {
-      identity.confirm_overlaid(evidence, index, index) else panic("the pieces are numbered alike")
-    }),
-    changes: Changes { similar: [], removed: [], added: [], patches: [] },
-  }
+  identical = first.ranked.map(index => {
+    identity.confirm_overlaid(evidence, index, index) else panic("the pieces are numbered alike")
+  })
 
+  found =
+    Comparison.new(first.summaries, first.summaries, shift, identical, changes.unrelated([], []))
   Verdict { second: Outline.new(moved(first.summaries, shift)), first, found }
 }
 

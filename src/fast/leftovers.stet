@@ -50,7 +50,9 @@ pub fn compare(
   both: Twins,
 ) -> Comparison {
   claim if succeeds {
-    result.shift == both.shift
+    result.first_count == first.summaries.size
+      and result.second_count == second.summaries.size
+      and result.shift == both.shift
       and every pair in result.identical { pair.holds_of_overlaid(both.first, both.second) }
   }
 
@@ -67,7 +69,7 @@ pub fn compare(
   (first_rest, second_rest) = (pairing.first_rest[..], pairing.second_rest[..])
   if first_rest.is_empty() or second_rest.is_empty() {
     found = changes.unrelated(first_rest, second_rest)
-    return Comparison { shift, identical: pairing.identical, changes: found }
+    return Comparison.new(first.summaries, second.summaries, shift, pairing.identical, found)
   }
 
   ((first_layer, first_repeats), (second_layer, second_repeats)) =
@@ -84,7 +86,7 @@ pub fn compare(
   // Where triangles repeat, two points can look the same, and either may be the one at a seam.
   has_seam = found.patches.any(patch => patch.kind is :seam)
   if has_tied_patches(found) or (has_seam and (first_repeats or second_repeats)) { fail Unusual {} }
-  Comparison { shift, identical: pairing.identical, changes: found }
+  Comparison.new(first.summaries, second.summaries, shift, pairing.identical, found)
 }
 
 // Also says whether any two of its faces are at the same place. Fails unless those are in one piece
