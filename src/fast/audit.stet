@@ -3,10 +3,10 @@
 // nothing has to be proved of the grid, or of how two scans' points are matched.
 import parallel
 import ../mesh { Point, is_shifted }
+import ../terms { are_distinct }
 import ./batches { Triples, points_of }
 import ./cloud { Cloud, Placed, Sorted, are_tagged, ids_of }
 import ./marks { is_marked, mark, no_marks }
-import ./model { are_distinct }
 
 // Whether each point has an id of its own, at which the cloud has it, moved back by the shift.
 pub spec fn are_faithful(ids: [u32], read: [Point], points: Cloud, shift: Point) -> Bool {

@@ -6,8 +6,8 @@ import cpu/simd
 import cpu/simd512
 import ../mesh { Face, Mesh, Point }
 import ../obj { Numbering }
+import ../terms { is_within, with_ids }
 import ./lines { Group, Window }
-import ./model { is_within, with_ids }
 import ./source { Source }
 
 // The input is one that the fast code doesn't handle, so the general code has to.

@@ -1,8 +1,8 @@
 // The faces of a tiled scan that aren't inner ones. A pass over the scan hashes these first, while
 // no tile is changing, and each tile then takes in the hashes at its own corners.
 import parallel
+import ../buckets { Order }
 import ../mesh { Face }
-import ./buckets { Order }
 import ./cloud { TileBits }
 import ./tiles { Numbered, Slot, Tile }
 

@@ -1,9 +1,9 @@
 // A scan's points, renumbered by the grid and cut into tiles that fit in a core's cache. A point's
 // new number is its id, whose high bits are its tile.
 import parallel
+import ../buckets { Order }
 import ../mesh { Face, Point }
 import ./batches { Triples, points_of }
-import ./buckets { Order }
 import ./grid { Grid }
 
 pub const max_tile_bits = 14

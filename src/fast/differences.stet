@@ -4,12 +4,11 @@ import parallel
 import ../hash
 import ../mesh { Face }
 import ../pool
+import ../terms { are_within, by_ids }
 import ./batches { Plan, Unusual }
 import ./cloud { Cloud, TileBits }
 import ./marks { is_marked, is_one_more, mark, no_marks }
-import ./model {
-  are_within, by_ids, copies, copies_under, have_tiles, inner_copies, is_face, is_made_of,
-}
+import ./model { copies, copies_under, have_tiles, inner_copies, is_face, is_made_of }
 import ./source { Source }
 import ./tiles { Batch, Inner, Numbered, Tile, copies_in, written_in }
 

@@ -1,12 +1,13 @@
 // Two scans as one mesh, in the first's coordinates: the faces that they have in common, and those
 // that only one has.
 import ../mesh { Face, Point }
+import ../terms { are_within, by_ids }
 import ./audit { are_faithful }
 import ./batches { Settings, Unusual, points_of }
 import ./cloud { Cells, Cloud, TileBits }
 import ./differences { Differences }
 import ./matching { Matching }
-import ./model { Reading, are_within, by_ids, copies, is_made_of }
+import ./model { Reading, copies, is_made_of }
 import ./renaming
 import ./source { Source }
 import ./tiles { Numbered, Tile }

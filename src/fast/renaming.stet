@@ -4,10 +4,11 @@
 import ../hash
 import ../mesh { Face, Point }
 import ../pool
+import ../terms { by_ids, spelled, with_ids }
 import ./audit { are_faithful, are_taken }
 import ./cloud { Cloud }
 import ./marks { is_marked }
-import ./model { Reading, by_ids, copies, filed_copies, is_made_of, spelled, with_ids }
+import ./model { Reading, copies, filed_copies, is_made_of }
 import ./overlap { is_laid_out }
 import ./tiles { Numbered, Tile }
 

@@ -2,12 +2,13 @@
 import cores
 import io
 import cpu/simd512
+import ../buckets { Order, bucket, having }
 import ../mesh { Face }
 import ../obj
+import ../terms { are_within, by_ids, spelled }
 import ./batches { Faces, Plan, TooHasty, Unusual }
-import ./buckets { Order, bucket, having }
 import ./cloud { Cloud, TileBits }
-import ./model { are_within, by_ids, copies, copies_under, inner_copies, is_face, spelled }
+import ./model { copies, copies_under, inner_copies, is_face }
 import ./source { Source }
 
 // Twice a point's index in its tile. Refinement keeps two words for each point, and this is the
@@ -342,7 +343,7 @@ proof fn in_bucket(
 
 // A triangle has just one such spelling, even if it repeats a point.
 pub inline fn lowest_first(a: u32, b: u32, c: u32) -> Face {
-  claim result.is_rotation_of(Face { a, b, c })
+  claim result == spelled(Face { a, b, c })
 
   (starts_at_b, starts_at_c) = ((b < a) & (b <= c), (c < b) & (c <= a))
   Face {

@@ -2,9 +2,10 @@
 // small, so that the overlap can be freed.
 import parallel
 import ../mesh { Face, Mesh, Point, is_shifted }
+import ../terms { are_distinct, are_within, with_ids }
 import ./audit { are_faithful }
 import ./cloud { Cloud }
-import ./model { Reading, are_distinct, are_within, copies, filed_copies, is_made_of, with_ids }
+import ./model { Reading, copies, filed_copies, is_made_of }
 import ./overlap { Overlap, is_laid_out }
 import ./parts { Parts, Pieces, no_piece }
 import ./tiles { Numbered, Tile }
