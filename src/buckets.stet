@@ -23,7 +23,7 @@ pub spec fn bucket<T: Exact>(items: [T], starts: [u32], key: Int) -> [T] {
   }
 }
 
-spec fn count_below(keys: [u32], key: Int) -> Int { keys.count(other => other < key) }
+pub spec fn count_below(keys: [u32], key: Int) -> Int { keys.count(other => other < key) }
 
 pub fn sort(keys: [u32], key_count: Size) -> Order {
   claim result.indexes.size == keys.size and result.starts.size == key_count + 1
@@ -84,7 +84,7 @@ proof fn listed_once(keys: [u32], indexes: [u32], starts: [u32], end: Int, index
   }
 }
 
-proof fn having_once(keys: [u32], key: Int, end: Int, index: Int) {
+pub proof fn having_once(keys: [u32], key: Int, end: Int, index: Int) {
   require 0 <= end <= keys.size
   decreases end
   claim having(keys, key, end).count(i => i == index)
@@ -106,7 +106,7 @@ pub proof fn keeps_all<T: Exact>(items: [T], indexes: [Int]) {
   }
 }
 
-proof fn counts_grow(keys: [u32]) {
+pub proof fn counts_grow(keys: [u32]) {
   claim every key: Size {
     count_below(keys, key + 1) == count_below(keys, key) + keys.count(other => other == key)
   }

@@ -1,41 +1,44 @@
-// Renumbers a mesh so that points and faces that are near in space are near in memory. In a
+// Orders a piece's points and faces so that those that are near in space are near in memory. In a
 // shuffled file nearly every corner is a cache miss, and each round of refinement would pay for
 // them again. No sum depends on the numbering, so this affects only the speed.
 import parallel
+import ./buckets
 import ./mesh { Bounds, Face, Point }
 
 const bits_per_axis = 16
 
-// Faces are sorted only by which block of this many points they start in, which takes fewer passes.
+// Faces are sorted only by which block of this many points they start in, which takes one pass.
 const block_size = 1024
 
-// Each face takes its number along with it.
-pub fn arrange(edit points: [Point], edit faces: [Face], edit face_numbers: [u32]) {
-  require points.size > 0, face_numbers.size == faces.size
+// Sorts the indexes of some points along a Z-order curve.
+pub fn sort_points(edit indexes: [u32], points: [Point]) {
+  require indexes.size > 0
+  claim is_permutation(indexes, old indexes)
 
-  new_index = sort_points(edit points)
-  var numbered =
-    parallel.filled_by(faces.size, i => (faces[i].renumbered(new_index), face_numbers[i]))
-  parallel.sort_by_int(edit numbered, ((face, _)) => Int(face.a) / block_size)
-  for i, (face, number) in numbered { (faces[i], face_numbers[i]) = (face, number) }
-}
-
-// Sorts the points along a Z-order curve, and returns where each one went.
-fn sort_points(edit points: [Point]) -> List<u32> {
-  bounds = Bounds.around(points)
+  var bounds = Bounds.around([points[indexes[0]]])
+  for index in indexes { bounds = bounds.including(points[index]) }
   extent = bounds.high.minus(bounds.low)
   spare_bits = max(u64(extent.x | extent.y | extent.z).bit_width() - bits_per_axis, 0)
-  var order = parallel.filled_by(points.size, i => {
-    at = points[i].minus(bounds.low)
-    (z_order(at.x >> spare_bits, at.y >> spare_bits, at.z >> spare_bits), u32(i))
+  var order = parallel.map(indexes, index => {
+    at = points[index].minus(bounds.low)
+    (z_order(at.x >> spare_bits, at.y >> spare_bits, at.z >> spare_bits), index)
   })
 
+  spec unsorted = order
+  prove order.map(item => item.1) == indexes
   parallel.sort_by_int(edit order, ((key, _)) => key)
-  points.copy_from(parallel.map(order, ((_, index)) => points[index]))
+  proof permutation_map(order, unsorted, item => item.1)
+  indexes.copy_from(order.map(item => item.1))
+}
 
-  var new_index = List.filled(points.size, u32(0))
-  for position, (_, index) in order { new_index[index] = u32(position) }
-  new_index
+// Sorts the indexes of a piece's faces by where their first corners now are in that piece.
+pub fn sort_faces(edit indexes: [u32], faces: [Face], new_index: [u32], point_count: Size) {
+  claim is_permutation(indexes, old indexes)
+
+  blocks = parallel.map(indexes, index => new_index[faces[index].a] / block_size)
+  order = buckets.sort(blocks, point_count.ceil_div(block_size))
+  proof buckets.keeps_all(indexes, order.indexes)
+  indexes.copy_from(parallel.map(order.indexes, at => indexes[at]))
 }
 
 fn z_order(x: Int, y: Int, z: Int) -> Int {

@@ -36,3 +36,16 @@ test "one shared point joins two faces, and a shared position doesn't" {
   expect Pieces.new(Mesh { points, faces: [face(0, 1, 2), face(2, 3, 4)] }).count() == 1
   expect Pieces.new(together([tetrahedron(), tetrahedron()])).count() == 2
 }
+
+test "each face of a piece that's large enough to be laid out keeps its corners and its number" {
+  whole = samples.shuffled(together([tangle(1), samples.terrain(100, 1), tangle(2)]), 1)
+  split = Pieces.new(whole)
+  expect split.face_numbers.sorted() == List.filled_by(whole.faces.size, i => u32(i + 1))
+  for index in 0..split.count() {
+    piece = split.piece(index)
+    for i, number in split.numbers_of(index) {
+      expect piece.faces[i].corners().map(corner => piece.points[corner])
+        == whole.faces[number - 1].corners().map(corner => whole.points[corner])
+    }
+  }
+}

@@ -1,5 +1,5 @@
 // The terms in which claims speak of renumbered meshes. None of this is built.
-import ./mesh { Face }
+import ./mesh { Face, Point, is_shifted }
 
 pub spec fn are_distinct(ids: [u32]) -> Bool {
   every j in 0..ids.size {
@@ -35,4 +35,39 @@ spec fn lower(one: Face, other: Face) -> Face {
 // Two meshes have the same triangles if these lists are permutations of each other.
 pub spec fn by_ids(faces: [Face], ids: [u32]) -> [Face] {
   faces.map(face => spelled(with_ids(face, ids)))
+}
+
+pub spec fn has_corner(face: Face, point: Int) -> Bool {
+  face.a == point or face.b == point or face.c == point
+}
+
+pub spec fn is_used(faces: [Face], point: Int) -> Bool {
+  any face in faces { has_corner(face, point) }
+}
+
+// Whether the second mesh is the first with its points renumbered and moved by the shift, and its
+// faces in any order, each started at any corner. It may also have more points that no face uses.
+pub spec fn is_resaved(
+  points: [Point],
+  faces: [Face],
+  new_points: [Point],
+  new_faces: [Face],
+  shift: Point,
+  new_index: [u32],
+) -> Bool {
+  new_index.size == points.size
+    and are_distinct(new_index)
+    and are_within(faces, points.size)
+    and (every i, at in new_index {
+      at < new_points.size and is_shifted(points[i], new_points[at], shift)
+    })
+    and is_permutation(by_ids(faces, new_index), new_faces.map(face => spelled(face)))
+}
+
+pub proof fn counted_once_is_distinct(ids: [u32]) {
+  require every id: u32 { ids.count_of(id) <= 1 }
+  decreases ids.size
+  claim are_distinct(ids)
+
+  if ids.size > 0 { counted_once_is_distinct(ids[..ids.size - 1]) }
 }
