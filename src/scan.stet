@@ -1,9 +1,12 @@
 // A mesh with its fingerprint, and one for each of its pieces.
 import parallel
+import ./buckets { bucket }
 import ./hash
+import ./meaning { describes, is_total, place, wrapped }
 import ./mesh { Bounds, Mesh, Point }
 import ./pieces { Piece, Pieces }
 import ./refine
+import ./terms
 
 // Refining until the colors settle can take a thousand rounds on a regular grid, so the number is
 // fixed. It's part of what a sum means, and must never change.
@@ -42,6 +45,8 @@ pub data Summary { sums: Sums, bounds: Bounds, face_count: Int }
 pub data Outline { whole: Summary, summaries: List<Summary>, ranked: List<Int> }
 
 pub fn Outline.new(take summaries: List<Summary>) -> Outline {
+  claim result.summaries == old summaries and is_total(result.whole, result.summaries)
+
   Outline { whole: add_up(summaries), ranked: rank(summaries), summaries }
 }
 
@@ -64,9 +69,12 @@ pub type Scan {
   // The pieces' indexes, largest first, in an order that doesn't depend on the file's.
   pub readonly ranked: List<Int>,
 }
+  claim meaning.describe_all(@summaries, @split.source.points, @split.source.faces, @split.labels)
+  claim @summaries.size == @split.count() and is_total(@whole, @summaries)
 
 pub fn Scan.new(take original: Mesh) -> Scan {
   require original.faces.size > 0
+  claim result.split.source == old original
 
   split = Pieces.new(original)
   drop(original)
@@ -77,10 +85,32 @@ pub fn Scan.new(take original: Mesh) -> Scan {
   )
 
   summaries = parallel.filled_by(split.count(), index => {
-    piece = split.piece(index)
-    sums = piece_sums(piece, split.part(plain_colors, index), split.part(shape_colors, index))
-    Summary { sums, bounds: bounds[index], face_count: piece.faces.size }
+    summarize(
+      split.piece(index),
+      bounds[index],
+      split.part(plain_colors, index),
+      split.part(shape_colors, index),
+    )
   })
+
+  prove every index, summary in summaries {
+    describes(summary, split.source.points, pieces.labeled(split.source.faces, split.labels, index))
+  } by {
+    spec piece = split.piece(index)
+    prove bucket(List.filled(split.points.size, u64(0)), split.point_starts, index)
+      == piece.points.map(_ => u64(0))
+    prove describes(summary, piece.points, piece.faces)
+    meaning.piece_survives(
+      summary,
+      summary,
+      piece.points,
+      piece.faces,
+      split.source.points,
+      pieces.labeled(split.source.faces, split.labels, index),
+      mesh.origin,
+      bucket(split.origins, split.point_starts, index),
+    )
+  }
 
   Scan { whole: add_up(summaries), ranked: rank(summaries), split, summaries, shape_colors }
 }
@@ -103,15 +133,32 @@ inline fn rank_key(piece: Summary) -> (Int, Point, Sums) {
 }
 
 fn position_seeds(split: Pieces, bounds: [Bounds]) -> List<u64> {
+  require bounds.size == split.count()
+  claim every index, own in bounds {
+    bucket(result, split.point_starts, index)
+      == split.piece(index).points.map(point => place(point, own.low))
+  }
+
   var seeds = List<u64>()
+  seeds.reserve_exact(split.points.size)
   for index, own in bounds {
-    for point in split.piece(index).points { seeds.push(place_hash(point, own.low)) }
+    invariant seeds.size == split.point_starts[index] and every done in 0..index {
+      split.point_starts[done + 1] <= seeds.size
+        and bucket(seeds, split.point_starts, done)
+          == split.piece(done).points.map(point => place(point, bounds[done].low))
+    }
+
+    seeds.append(split.piece(index).points.map(point => place_hash(point, own.low)))
   }
 
   seeds
 }
 
-pub inline fn place_hash(point: Point, corner: Point) -> u64 { hash.of_point(point.minus(corner)) }
+pub inline fn place_hash(point: Point, corner: Point) -> u64 {
+  claim result == place(point, corner)
+
+  hash.of_point(point.minus(corner))
+}
 
 // Moving all of a piece's points by one shift changes none of the colors that they start with.
 pub proof fn moving_keeps_seeds(before: [Point], after: [Point], shift: Point) {
@@ -124,28 +171,57 @@ pub proof fn moving_keeps_seeds(before: [Point], after: [Point], shift: Point) {
   }
 }
 
-fn piece_sums(piece: Piece, plain_colors: [u64], shape_colors: [u64]) -> Sums {
-  var sums = no_sums
-  for color in plain_colors { sums.connections +%= color }
-  for color in shape_colors { sums.shape +%= color }
-  for face in piece.faces { sums.facing +%= hash.of_directed_face(face, shape_colors) }
-  sums
+fn summarize(piece: Piece, bounds: Bounds, plain_colors: [u64], shape_colors: [u64]) -> Summary {
+  claim result.bounds == bounds
+  claim if meaning.is_low_corner(bounds.low, piece.points)
+      and (every point in 0..piece.points.size { terms.is_used(piece.faces, point) })
+      and plain_colors == meaning.plain_colors(piece.points, piece.faces)
+      and shape_colors == meaning.shape_colors(piece.points, piece.faces, bounds.low) {
+    describes(result, piece.points, piece.faces)
+  }
+
+  var facing: u64 = 0
+  for i, face in piece.faces {
+    invariant facing == meaning.ring_sum(piece.faces[..i], shape_colors)
+
+    facing +%= hash.of_directed_face(face, shape_colors)
+  }
+
+  proof meaning.all_used(piece.faces, piece.points, plain_colors)
+  proof meaning.all_used(piece.faces, piece.points, shape_colors)
+  sums = Sums { connections: total_of(plain_colors), shape: total_of(shape_colors), facing }
+  Summary { sums, bounds, face_count: piece.faces.size }
+}
+
+fn total_of(colors: [u64]) -> u64 {
+  claim result == wrapped(colors.sum())
+
+  var total: u64 = 0
+  for i, color in colors {
+    invariant total == wrapped(colors[..i].sum())
+
+    total +%= color
+  }
+
+  total
 }
 
 // The whole mesh's shape and facing also cover where each piece lies among the others.
 fn add_up(summaries: [Summary]) -> Summary {
-  var bounds = summaries[0].bounds
-  for piece in summaries {
-    bounds = bounds.including(piece.bounds.low).including(piece.bounds.high)
-  }
+  claim is_total(result, summaries)
 
+  low = Bounds.around(summaries.map(piece => piece.bounds.low)).low
+  high = Bounds.around(summaries.map(piece => piece.bounds.high)).high
   var sums = no_sums
-  for piece in summaries {
-    place = place_hash(piece.bounds.low, bounds.low)
+  for i, piece in summaries {
+    invariant meaning.adds_up(sums, summaries[..i].map(done => meaning.share_of(done, low)))
+
+    at = place_hash(piece.bounds.low, low)
     sums.connections +%= hash.pair(0, piece.sums.connections)
-    sums.shape +%= hash.pair(place, piece.sums.shape)
-    sums.facing +%= hash.pair(place, piece.sums.facing)
+    sums.shape +%= hash.pair(at, piece.sums.shape)
+    sums.facing +%= hash.pair(at, piece.sums.facing)
   }
 
+  bounds = Bounds { low, high }
   Summary { sums, bounds, face_count: summaries.sum(piece => piece.face_count) }
 }
