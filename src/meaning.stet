@@ -1,5 +1,6 @@
 // What the sums mean, whatever works them out, and the proof that resaving or moving a mesh doesn't
 // change them. None of this is built.
+import ./buckets
 import ./hash
 import ./mesh { Face, Point, is_shifted }
 import ./pieces { are_pieces, divides_none, keeps_together, labeled }
@@ -114,4 +115,32 @@ pub spec fn describe_all(pieces: [Summary], points: [Point], faces: [Face], labe
   labels.size == points.size
     and are_pieces(faces, labels, pieces.size)
     and every index, piece in pieces { describes(piece, points, labeled(faces, labels, index)) }
+}
+
+// A mesh, the piece that each of its points is in, and the summaries that it was given.
+pub spec data Summed {
+  points: List<Point>,
+  faces: List<Face>,
+  labels: List<u32>,
+  pieces: List<Summary>,
+  whole: Summary,
+}
+
+pub spec fn Summed.is_right(self) -> Bool {
+  describe_all(@pieces, @points, @faces, @labels) and is_total(@whole, @pieces)
+}
+
+// Renumbering a mesh's points, reordering its faces, starting them at other corners and moving it
+// changes none of its sums, and none of its pieces'.
+pub proof fn sums_survive_resaving(one: Summed, other: Summed, shift: Point, new_index: [u32]) {
+  require one.is_right(), other.is_right(), max(one.points.size, other.points.size) <= 1 << 32
+  require is_resaved(one.points, one.faces, other.points, other.faces, shift, new_index)
+  claim other.whole.sums == one.whole.sums
+  claim is_permutation(one.pieces.map(piece => piece.sums), other.pieces.map(piece => piece.sums))
+
+  spec partners = partners_of(one, other, new_index)
+  pieces_pair_off(one, other, shift, new_index)
+  buckets.keeps_all(other.pieces, partners)
+  spec paired = partners.map(index => other.pieces[index])
+  totals_survive(one.whole, one.pieces, other.whole, paired, other.pieces, shift)
 }

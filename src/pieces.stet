@@ -32,7 +32,7 @@ pub type Pieces {
   claim @face_starts.size > 0
     and @point_starts[0] == 0
     and @point_starts[@point_starts.size - 1] == @points.size
-  claim @labels.size == @source.points.size
+  claim @labels.size == @source.points.size <= 1 << 32
     and are_pieces(@source.faces, @labels, @face_starts.size - 1)
   claim every index in 0..@face_starts.size - 1 {
     @has_piece(index)

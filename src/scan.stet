@@ -115,6 +115,26 @@ pub fn Scan.new(take original: Mesh) -> Scan {
   Scan { whole: add_up(summaries), ranked: rank(summaries), split, summaries, shape_colors }
 }
 
+// Resaving or moving a mesh changes none of the sums that the general code gives it.
+pub proof fn resaving_keeps_sums(first: Scan, second: Scan, shift: Point, new_index: [u32]) {
+  spec (one, other) = (first.split.source, second.split.source)
+
+  require terms.is_resaved(one.points, one.faces, other.points, other.faces, shift, new_index)
+
+  claim second.whole.sums == first.whole.sums
+  claim is_permutation(
+    first.summaries.map(piece => piece.sums),
+    second.summaries.map(piece => piece.sums),
+  )
+
+  meaning.sums_survive_resaving(first.summed(), second.summed(), shift, new_index)
+}
+
+spec fn Scan.summed(self) -> meaning.Summed {
+  Mesh { points, faces } = @split.source
+  meaning.Summed { points, faces, labels: @split.labels, pieces: @summaries, whole: @whole }
+}
+
 pub fn Scan.outline(take self) -> Outline {
   Outline { whole: @whole, summaries: @summaries, ranked: @ranked }
 }

@@ -318,3 +318,254 @@ pub proof fn all_used(faces: [Face], points: [Point], colors: [u64]) {
     prove range_list(0, points.size).map(point => color(colors, point)) == colors
   }
 }
+
+// The piece of the resaved mesh that a face went to.
+spec fn new_label(face: Face, other: Summed, new_index: [u32]) -> Int {
+  other.labels.get(moved_to(new_index, face.a)) else 0
+}
+
+// For each piece, the one that its first face went to.
+spec fn partners_of(one: Summed, other: Summed, new_index: [u32]) -> [Int] {
+  range_list(0, one.pieces.size).map(index => {
+    if labeled(one.faces, one.labels, index).first() is some(face) {
+      new_label(face, other, new_index)
+    } else {
+      0
+    }
+  })
+}
+
+// Two faces are in one piece after resaving just if they were before.
+proof fn labels_agree(one: Summed, other: Summed, new_index: [u32]) {
+  require are_alike(one.faces, other.faces, new_index),
+    every at in new_index { at < other.labels.size }
+  require one.labels.size == new_index.size, max(one.labels.size, other.labels.size) <= 1 << 32
+  require are_pieces(one.faces, one.labels, one.pieces.size),
+    are_pieces(other.faces, other.labels, other.pieces.size)
+  claim every face in one.faces { keeps_together([with_ids(face, new_index)], other.labels) }
+  claim every face in one.faces {
+    every next in one.faces {
+      (one.labels[face.a] == one.labels[next.a])
+        == (new_label(face, other, new_index) == new_label(next, other, new_index))
+    }
+  }
+
+  faces_pair_off(one.faces, other.faces, new_index)
+  spec forward = new_index.map(at => other.labels[at])
+  prove keeps_together(one.faces, forward)
+  prove divides_none(one.faces, one.labels, forward)
+
+  spec back = range_list(0, other.labels.size).map(at => label_before(one.labels, new_index, at))
+  prove every i, at in new_index { back[at] == one.labels[i] }
+  prove keeps_together(other.faces, back)
+  prove divides_none(other.faces, other.labels, back)
+  prove every face in one.faces {
+    any copied in other.faces {
+      other.labels[copied.a] == new_label(face, other, new_index)
+        and back[copied.a] == one.labels[face.a]
+    }
+  }
+}
+
+spec fn label_before(labels: [u32], new_index: [u32], at: Int) -> u32 {
+  if new_index.find_where(each_at => each_at == at) is some(i) { labels.get(i) else 0 } else { 0 }
+}
+
+proof fn has_a_face(summed: Summed, index: Int) {
+  require summed.is_right(), 0 <= index < summed.pieces.size
+  claim labeled(summed.faces, summed.labels, index).first() is some(face)
+    and summed.faces.has(face)
+    and summed.labels.get(face.a) is some(label)
+    and label == index
+
+  spec own = labeled(summed.faces, summed.labels, index)
+  prove describes(summed.pieces[index], summed.points, own)
+  prove used_points(own, summed.points.size).size > 0
+  prove is_used(own, used_points(own, summed.points.size)[0])
+}
+
+// Each piece becomes one of the resaved mesh's, with the same sums.
+proof fn pieces_pair_off(one: Summed, other: Summed, shift: Point, new_index: [u32]) {
+  require one.is_right(), other.is_right(), max(one.points.size, other.points.size) <= 1 << 32
+  require is_resaved(one.points, one.faces, other.points, other.faces, shift, new_index)
+
+  spec partners = partners_of(one, other, new_index)
+  claim is_permutation(partners, range_list(0, other.pieces.size))
+  claim every index, partner in partners {
+    0 <= partner < other.pieces.size and is_moved(one.pieces[index], other.pieces[partner], shift)
+  }
+
+  labels_agree(one, other, new_index)
+  faces_pair_off(one.faces, other.faces, new_index)
+  prove every index, partner in partners {
+    any face in one.faces {
+      one.labels[face.a] == index and new_label(face, other, new_index) == partner
+    }
+  } by {
+    has_a_face(one, index)
+  }
+
+  prove every face in one.faces {
+    partners[one.labels[face.a]] == new_label(face, other, new_index)
+  }
+
+  prove every partner in partners { 0 <= partner < other.pieces.size }
+  prove every j in 0..partners.size {
+    every i in 0..j { partners[i] != partners[j] }
+  }
+
+  prove every piece in 0..other.pieces.size { partners.has(piece) } by { has_a_face(other, piece) }
+  is_reordering(partners, other.pieces.size)
+
+  prove every index, partner in partners {
+    is_moved(one.pieces[index], other.pieces[partner], shift)
+  } by {
+    spec own = labeled(one.faces, one.labels, index)
+    spec new_own = labeled(other.faces, other.labels, partner)
+    prove every face in one.faces {
+      (one.labels[face.a] == index) == (new_label(face, other, new_index) == partner)
+    }
+
+    piece_is_alike(one.faces, one.labels, index, other.faces, other.labels, partner, new_index)
+    piece_survives(
+      one.pieces[index],
+      other.pieces[partner],
+      one.points,
+      own,
+      other.points,
+      new_own,
+      shift,
+      new_index,
+    )
+  }
+}
+
+spec fn is_moved(one: Summary, other: Summary, shift: Point) -> Bool {
+  other.sums == one.sums and is_shifted(one.bounds.low, other.bounds.low, shift)
+}
+
+proof fn is_reordering(indexes: [Int], count: Int) {
+  require every index in indexes { 0 <= index < count },
+    every index in 0..count { indexes.has(index) }
+  require every j in 0..indexes.size {
+    every i in 0..j { indexes[i] != indexes[j] }
+  }
+
+  claim is_permutation(indexes, range_list(0, count))
+
+  prove every index: Int { indexes.count_of(index) <= 1 }
+  prove every index: Int {
+    range_list(0, count).count_of(index) == Int(0 <= index < count)
+  }
+}
+
+proof fn piece_is_alike(
+  faces: [Face],
+  labels: [u32],
+  piece: Int,
+  new_faces: [Face],
+  new_labels: [u32],
+  new_piece: Int,
+  new_index: [u32],
+) {
+  require are_alike(faces, new_faces, new_index),
+    keeps_together(faces, labels),
+    keeps_together(new_faces, new_labels)
+  require every face in faces {
+    keeps_together([with_ids(face, new_index)], new_labels)
+      and (labels[face.a] == piece) == (new_labels[with_ids(face, new_index).a] == new_piece)
+  }
+
+  claim are_alike(
+    labeled(faces, labels, piece),
+    labeled(new_faces, new_labels, new_piece),
+    new_index,
+  )
+
+  permutation_filter(
+    by_ids(faces, new_index),
+    new_faces.map(face => spelled(face)),
+    face => new_labels.get(face.a) is some(label) and label == new_piece,
+  )
+  labeled_by_ids(faces, labels, piece, new_labels, new_piece, new_index)
+  labeled_spelled(new_faces, new_labels, new_piece)
+}
+
+proof fn labeled_by_ids(
+  faces: [Face],
+  labels: [u32],
+  piece: Int,
+  new_labels: [u32],
+  new_piece: Int,
+  new_index: [u32],
+) {
+  require are_within(faces, labels.size)
+  require every face in faces {
+    keeps_together([with_ids(face, new_index)], new_labels)
+      and (labels[face.a] == piece) == (new_labels[with_ids(face, new_index).a] == new_piece)
+  }
+
+  decreases faces.size
+  claim by_ids(labeled(faces, labels, piece), new_index)
+    == labeled(by_ids(faces, new_index), new_labels, new_piece)
+
+  if faces.size > 0 {
+    labeled_by_ids(faces[..faces.size - 1], labels, piece, new_labels, new_piece, new_index)
+  }
+}
+
+proof fn labeled_spelled(faces: [Face], labels: [u32], piece: Int) {
+  require keeps_together(faces, labels)
+  decreases faces.size
+  claim labeled(faces, labels, piece).map(face => spelled(face))
+    == labeled(faces.map(face => spelled(face)), labels, piece)
+
+  if faces.size > 0 { labeled_spelled(faces[..faces.size - 1], labels, piece) }
+}
+
+// `paired` has the resaved mesh's pieces in the order of the first's.
+proof fn totals_survive(
+  whole: Summary,
+  pieces: [Summary],
+  new_whole: Summary,
+  paired: [Summary],
+  new_pieces: [Summary],
+  shift: Point,
+) {
+  require is_total(whole, pieces),
+    is_total(new_whole, new_pieces),
+    is_permutation(paired, new_pieces)
+  require paired.size == pieces.size, every i, piece in pieces { is_moved(piece, paired[i], shift) }
+  claim new_whole.sums == whole.sums
+  claim is_permutation(pieces.map(piece => piece.sums), new_pieces.map(piece => piece.sums))
+
+  prove pieces.map(piece => piece.sums) == paired.map(piece => piece.sums)
+
+  permutation_map(paired, new_pieces, piece => piece.sums)
+
+  spec (low, new_low) = (whole.bounds.low, new_whole.bounds.low)
+  spec lows = pieces.map(piece => piece.bounds.low)
+  spec new_lows = new_pieces.map(piece => piece.bounds.low)
+  permutation_has_same_items(paired, new_pieces)
+  prove every point in lows {
+    any moved in new_lows { is_shifted(point, moved, shift) }
+  }
+
+  prove every moved in new_lows {
+    any point in lows { is_shifted(point, moved, shift) }
+  }
+
+  low_corner_moves(low, lows, new_low, new_lows, shift)
+
+  prove every i, piece in pieces { share_of(paired[i], new_low) == share_of(piece, low) } by {
+    place_survives(piece.bounds.low, low, paired[i].bounds.low, new_low, shift)
+  }
+
+  spec shares = pieces.map(piece => share_of(piece, low))
+  spec new_shares = new_pieces.map(piece => share_of(piece, new_low))
+  prove shares == paired.map(piece => share_of(piece, new_low))
+  permutation_map(paired, new_pieces, piece => share_of(piece, new_low))
+  permutation_sum(shares, new_shares, share => share.connections)
+  permutation_sum(shares, new_shares, share => share.shape)
+  permutation_sum(shares, new_shares, share => share.facing)
+}
