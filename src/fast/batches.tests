@@ -73,6 +73,6 @@ test "a face may come before all the points" {
 }
 
 test "wide coordinates and long lines are left to the plain reader" {
-  line = each("v 2147483648 0 0", "#".repeat(70_000))
+  line = each("v 2147483648 0 0", "v 0 -2147483649 0", "v 0 0 4294967297", "#".repeat(70_000))
   expect fast_mesh("v 0 0 0\n{line}\nf 1 1 1\n", 1 << 20) is none
 }

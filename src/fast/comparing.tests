@@ -125,3 +125,74 @@ test "a chipped shard that moved on its own is left to the general code" (seed: 
   chipped = samples.moved(Mesh { ..shard, faces: shard.faces[2..] }, point(5, 5, 5))
   expect fast_report(with_shard(shard, seed), with_shard(chipped, seed), 7) is none
 }
+
+// The guessed shift is only a proposal, so a wrong one mustn't reach a report.
+test "any report is the general code's, whichever shift the scans are overlaid by" (seed: u64) {
+  (slab, shard) = (terrain(7, seed), samples.moved(terrain(4, seed +% 1), point(0, 400, 0)))
+  shifts = [mesh.origin, point(10, 0, 0), point(0, 3, 0)]
+  before = together([slab, shard])
+  for (slab_shift, shard_shift) in [(0, 1), (1, 0), (1, 2), (1, 1)] {
+    after =
+      together([samples.moved(slab, shifts[slab_shift]), samples.moved(shard, shifts[shard_shift])])
+    for overlay in shifts {
+      verdict = compare(loading.overlap_of(before, after, 5, overlay)) catch Unusual(_) { continue }
+      expect lines_of(verdict) == plain_report(before, after)
+    }
+  }
+}
+
+test "a shard that mostly moved, but is still held by one end, is left to the general code" {
+  shard = terrain(6, 2)
+  var bent = copy shard
+  for edit position in bent.points[21..] { position.z += 500 }
+  (before, after) = (with_shard(shard, 1), with_shard(bent, 1))
+  expect plain_report(before, after).any(line => line.ends_with("moved apart by (0, 0, 500)"))
+  expect fast_report(before, after, 7) is none
+}
+
+fn one_face(a: Point, b: Point, c: Point) -> Mesh {
+  Mesh { points: [a, b, c], faces: [samples.face(0, 1, 2)] }
+}
+
+fn flipped(original: Mesh) -> Mesh {
+  Mesh { ..original, faces: original.faces.map(face => face.flipped()) }
+}
+
+// The general code settles each of these by the file's order, which the fast code doesn't keep.
+fn expect_left_to_general_code(one: Mesh, other: Mesh) {
+  (before, after) = (with_shard(one, 1), shuffled(with_shard(other, 1), 1))
+  expect fast_report(before, after, 7) is none and fast_report(after, before, 7) is none
+}
+
+test "equal pieces at one place are left to the general code" {
+  instead = each(terrain(1, 1), Mesh { points: [], faces: [] })
+  expect_left_to_general_code(together([tetrahedron(), tetrahedron()]), instead)
+}
+
+test "a triangle that one scan has more often is left to the general code" {
+  shard = terrain(2, 1)
+  repeated = Mesh { ..shard, faces: shard.faces + [shard.faces[3]] }
+  var turned = copy shard
+  turned.faces[3] = shard.faces[3].flipped()
+  expect_left_to_general_code(repeated, each(shard, turned))
+}
+
+test "two patches with the same bounds are left to the general code" {
+  crossed = together([
+    one_face(point(0, 0, 0), point(9, 9, 0), point(4, 0, 9)),
+    one_face(point(9, 0, 0), point(0, 9, 0), point(5, 9, 9)),
+  ])
+
+  expect_left_to_general_code(crossed, flipped(crossed))
+}
+
+test "a seam among repeated triangles is left to the general code" {
+  var pinched = terrain(4, 1)
+  pinched.points[7] = pinched.points[11]
+  expect samples.repeats_a_triangle(pinched)
+
+  var torn = copy pinched
+  torn.points.push(torn.points[torn.faces[30].a])
+  torn.faces[30].a = 25
+  expect_left_to_general_code(pinched, torn)
+}

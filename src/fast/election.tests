@@ -43,3 +43,11 @@ test "a flat grid has too few landmarks" {
   for edit position in flat.points { position.z = 0 }
   expect not is_certain_of(flat, moved(spiked(flat), point(7, 8, 9)), point(7, 8, 9), 6)
 }
+
+test "a guess is beaten only if it misses more faces" (seed: u64) {
+  (slab, shard) = (terrain(8, seed), moved(terrain(4, seed +% 1), point(200, 0, 0)))
+  (before, shift) = (samples.together([slab, shard]), point(0, 3, 0))
+  after = samples.together([slab, moved(shard, shift)])
+  expect misses_more(loading.overlap_of(before, after, 6, mesh.origin), shift)
+  expect not misses_more(loading.overlap_of(before, after, 6, shift), mesh.origin)
+}

@@ -44,3 +44,11 @@ test "a point that's moved back beyond 32 bits is left to the general code" {
   shift = each(point(-2_147_483_647, 0, 0), point(0, 1 << 32, 0), point(0, 0, -(1 << 32)))
   expect match_points(edit points, cells, points_of(terrain(2, 1)), shift) fails Unusual {}
 }
+
+test "no place that has a point is called vacant, however crowded its cell is" {
+  var crowd = terrain(50, 1)
+  crowd.points[each(100, 2500)..].fill(point(5, 5, 5))
+  (points, _, cells, _) = Cloud.new(points_of(crowd), 8)
+  expect not crowd.points.any(place => cells.is_vacant(points, place))
+  expect cells.is_vacant(points, point(1 << 40, 5, 5))
+}

@@ -62,3 +62,12 @@ test "it declines a piece that broke in half, or has a new low corner" {
   other = each(cut_at(30), sunk)
   expect revised(strip(1), other) is none and revised(other, strip(1)) is none
 }
+
+test "it declines a piece that broke in half, even if both halves keep its low corner" {
+  var folded = strip(1)
+  for edit position in folded.points { position.x = min(position.x, 600 - position.x) }
+  folded.points[121].z = -1
+  broken = Mesh { ..folded, faces: cut_at(30).faces }
+  expect Scan.new(broken).summaries.map(piece => piece.bounds.low) == [point(0, 0, -1); 2]
+  expect revised(folded, broken) is none and revised(broken, folded) is none
+}
