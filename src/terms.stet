@@ -71,3 +71,56 @@ pub proof fn counted_once_is_distinct(ids: [u32]) {
 
   if ids.size > 0 { counted_once_is_distinct(ids[..ids.size - 1]) }
 }
+
+pub spec fn along(point: Point, axis: Int) -> Int {
+  if axis == 0 { point.x } else if axis == 1 { point.y } else { point.z }
+}
+
+pub spec fn is_below(low: Point, point: Point) -> Bool {
+  low.x <= point.x and low.y <= point.y and low.z <= point.z
+}
+
+// Whether each label's low corner is that of those of the first points that have the label.
+pub spec fn are_lows(lows: [Point], points: [Point], labels: [Int], end: Int) -> Bool {
+  0 <= end <= min(points.size, labels.size)
+    and (every i in 0..end {
+      if lows.get(labels[i]) is some(low) { is_below(low, points[i]) }
+    })
+    and every label, low in lows {
+      every axis in 0..3 {
+        any i in 0..end {
+          labels[i] == label and along(points[i], axis) == along(low, axis)
+        }
+      }
+    }
+}
+
+// Whether `low` is the low corner of an earlier one and some points.
+pub spec fn is_lowered(low: Point, earlier: Point, points: [Point], start: Int, end: Int) -> Bool {
+  0 <= start <= end <= points.size
+    and is_below(low, earlier)
+    and (every i in start..end { is_below(low, points[i]) })
+    and every axis in 0..3 {
+      along(low, axis) == along(earlier, axis)
+        or any i in start..end { along(low, axis) == along(points[i], axis) }
+    }
+}
+
+// Takes in some more points that have one label, which may be the next new one.
+pub proof fn lows_grow(
+  before: [Point],
+  after: [Point],
+  points: [Point],
+  labels: [Int],
+  start: Int,
+  end: Int,
+  label: Int,
+) {
+  require are_lows(before, points, labels, start), start < end <= min(points.size, labels.size)
+  require 0 <= label <= before.size, after.size == max(before.size, label + 1)
+  require every i in start..end { labels[i] == label }
+  require label < before.size or every i in 0..start { labels[i] != label }
+  require every other, low in before { other == label or after[other] == low }
+  require is_lowered(after[label], before.get(label) else points[start], points, start, end)
+  claim are_lows(after, points, labels, end)
+}

@@ -74,6 +74,60 @@ pub spec fn Cloud.place(self, id: u32) -> Point? {
   (try (try @tiles.get(@tile_of(id))).get(@index_of(id))).point()
 }
 
+pub spec fn Cloud.count(self) -> Int {
+  if @tiles.last() is some(last) { ((@tiles.size - 1) << @bits) + last.size } else { 0 }
+}
+
+// The points, by their ids.
+pub spec fn Cloud.all_points(self) -> [Point] {
+  range_list(0, @count()).map(id => {
+    if @tiles.get(id >> @bits)?.get(id & ((1 << @bits) - 1)) is some(spot) {
+      spot.point()
+    } else {
+      mesh.origin
+    }
+  })
+}
+
+pub spec fn Cloud.is_regular(self) -> Bool {
+  @tiles.size > 0 and @count() <= 1 << 31 and every index, spots in @tiles {
+    spots.size == 1 << @bits or (index == @tiles.size - 1 and spots.size < 1 << @bits)
+  }
+}
+
+pub fn Cloud.check_regular(self) -> Bool {
+  claim if result { @is_regular() }
+
+  @size() <= 1 << 31
+    and @tiles[..@tiles.size - 1].all(spots => spots.size == 1 << @bits)
+    and @tiles[@tiles.size - 1].size <= 1 << @bits
+}
+
+// Each id is that of one point of one tile.
+pub proof fn id_is_point(points: Cloud, id: Int) {
+  require points.is_regular(), 0 <= id < points.count()
+
+  spec (tile, point) = (id >> points.bits, id & ((1 << points.bits) - 1))
+  claim 0 <= tile < points.tiles.size
+    and 0 <= point < points.tiles[tile].size
+    and id == (tile << points.bits) + point
+    and points.all_points()[id] == points.tiles[tile][point].point()
+
+  cases points.bits
+}
+
+pub proof fn point_has_id(points: Cloud, tile: Int, point: Int) {
+  require points.is_regular(), 0 <= tile < points.tiles.size, 0 <= point < points.tiles[tile].size
+
+  spec id = (tile << points.bits) + point
+  claim 0 <= id < points.count()
+    and id >> points.bits == tile
+    and id & ((1 << points.bits) - 1) == point
+    and points.all_points()[id] == points.tiles[tile][point].point()
+
+  cases points.bits
+}
+
 // Whether it has all of an earlier cloud's points, with the same ids.
 pub spec fn Cloud.extends(self, earlier: Cloud) -> Bool {
   @bits == earlier.bits

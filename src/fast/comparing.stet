@@ -14,6 +14,7 @@ import ./overlap { Overlap }
 import ./parts { Parts, Pieces }
 import ./revision { Revision }
 import ./sums
+import ./tiles { Numbered }
 import ./twins { Divided, Twins, are_aligned }
 
 // Two scans, and how they compare.
@@ -28,13 +29,33 @@ pub fn compare(take both: Overlap) -> Verdict {
   }
 
   split = Parts.new(both.points, both.common)
+  proof overlap.is_in_cloud(both.first, both.points, mesh.origin, both.common, both.lost)
+  proof overlap.is_in_cloud(both.second, both.points, both.shift, both.common, both.gained)
   (first_pieces, second_pieces) = (split.pieces(both.lost), split.pieces(both.gained))
+  proof is_split_right(both.first, both, both.lost, split, first_pieces)
+  proof is_split_right(both.second, both, both.gained, split, second_pieces)
   compare_pieces(both, split, first_pieces, second_pieces)
 }
 
 // Whether two scans have the same triangles, each as often, by ids that pair off their points.
 pub spec fn is_same_mesh(one: Reading, other: Reading, shift: Point) -> Bool {
   are_aligned(one, other, shift) and is_permutation(one.faces_by_id(), other.faces_by_id())
+}
+
+proof fn is_split_right(
+  read: Reading,
+  both: Overlap,
+  own: [Numbered],
+  split: Parts,
+  pieces: Pieces,
+) {
+  require split.is_of(both.points, both.common),
+    split.splits(split.faces + model.faces_of(own), pieces)
+  require model.is_made_of(read.faces_by_id(), both.common, own, both.points.bits)
+  claim split.splits(read.faces_by_id(), pieces)
+
+  parts.has_all_faces(split, both.points, both.common, own, read.faces_by_id())
+  parts.splits_any_order(split, split.faces + model.faces_of(own), read.faces_by_id(), pieces)
 }
 
 fn compare_pieces(
@@ -44,6 +65,8 @@ fn compare_pieces(
   take second: Pieces,
 ) -> Verdict {
   proved require both.is_faithful()
+  proved require split.splits(both.first.faces_by_id(), first)
+  proved require split.splits(both.second.faces_by_id(), second)
   spec one = Divided { read: (old both).first, split, pieces: old first }
   spec other = Divided { read: (old both).second, split, pieces: old second }
   claim if succeeds {

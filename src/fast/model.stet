@@ -38,6 +38,51 @@ pub spec fn have_tiles(faces: [Face], tile_count: Int, bits: TileBits) -> Bool {
   every face in faces { face.a >> bits < tile_count }
 }
 
+pub spec fn id_in(tile: Int, point: Int, bits: TileBits) -> Int { (tile << bits) + point }
+
+// An inner face of a tile, by ids.
+pub spec fn placed(inner: Inner, tile: Int, bits: TileBits) -> Face {
+  Face {
+    a: u32(id_in(tile, inner.a / 2, bits).floor_mod(1 << 32)),
+    b: u32(id_in(tile, inner.b / 2, bits).floor_mod(1 << 32)),
+    c: u32(id_in(tile, inner.c / 2, bits).floor_mod(1 << 32)),
+  }
+}
+
+// The inner faces of the first tiles.
+pub spec fn inner_faces(filed: [Tile], bits: TileBits, end: Int) -> [Face] {
+  require end <= filed.size
+  decreases end
+
+  if end <= 0 { return [] }
+  inner_faces(filed, bits, end - 1)
+    + filed[end - 1].faces.map(inner => placed(inner, end - 1, bits))
+}
+
+pub spec fn faces_of(items: [Numbered]) -> [Face] { items.map(item => item.face) }
+
+pub spec fn crossing_faces(filed: [Tile]) -> [Face] {
+  filed.flat_map(tile => faces_of(tile.crossing))
+}
+
+pub proof fn inner_are_placed(filed: [Tile], bits: TileBits, end: Int) {
+  require 0 <= end <= filed.size
+  decreases end
+  claim every tile in 0..end {
+    every inner in filed[tile].faces {
+      inner_faces(filed, bits, end).has(placed(inner, tile, bits))
+    }
+  }
+
+  claim every face in inner_faces(filed, bits, end) {
+    any tile in 0..end {
+      any inner in filed[tile].faces { placed(inner, tile, bits) == face }
+    }
+  }
+
+  if end > 0 { inner_are_placed(filed, bits, end - 1) }
+}
+
 // A scan's points and faces as its file has them, and an id for each point.
 pub spec data Reading { points: List<Point>, faces: List<Face>, ids: List<u32> }
 

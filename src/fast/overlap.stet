@@ -132,3 +132,23 @@ fn Overlap.resolve(edit self, ambiguous: Set<u32>, first_new_id: Size, taken: [u
   (_, really) = differences.cancel(@lost, @gained)
   (@really_lost, @really_gained) = (really.lost, really.gained)
 }
+
+// A scan's own faces have only ids of the cloud.
+pub proof fn is_in_cloud(
+  read: Reading,
+  points: Cloud,
+  shift: Point,
+  common: [Tile],
+  own: [Numbered],
+) {
+  require is_laid_out(read, points, shift, common, own), points.is_regular()
+  claim every item in own { terms.is_within(item.face, points.count()) }
+
+  prove every id in read.ids { id < points.count() } by {
+    cloud.point_has_id(points, points.tile_of(id), points.index_of(id))
+    cases points.bits
+  }
+
+  prove are_within(read.faces_by_id(), points.count())
+  prove every item in own { read.faces_by_id().count_of(item.face) > 0 }
+}

@@ -8,7 +8,7 @@ import ../terms { by_ids, spelled, with_ids }
 import ./audit { are_faithful, are_taken }
 import ./cloud { Cloud }
 import ./marks { is_marked }
-import ./model { Reading, copies, filed_copies, is_made_of }
+import ./model { Reading, copies, faces_of, filed_copies, is_made_of }
 import ./overlap { is_laid_out }
 import ./tiles { Numbered, Tile }
 
@@ -98,8 +98,6 @@ pub fn apply(renamed: Renaming, gained: [Numbered]) -> List<Numbered> {
 pub spec fn applied(renamed: Renaming, read: Reading) -> Reading {
   Reading { ..read, ids: read.ids.map(id => new_id(renamed, id)) }
 }
-
-spec fn faces_of(items: [Numbered]) -> [Face] { items.map(item => item.face) }
 
 pub spec fn has_new_id(face: Face, first_new_id: Int) -> Bool {
   max(face.a, max(face.b, face.c)) >= first_new_id

@@ -8,7 +8,8 @@ import ../scan { Outline, Summary, Sums }
 import ./batches { Settings, Unusual }
 import ./border { Border, words }
 import ./cloud { Cloud, Spot, TileBits }
-import ./parts { Labels, Parts, Pieces }
+import ./labels { Labels }
+import ./parts { Parts, Pieces }
 import ./rounds { Colors }
 import ./source { Source }
 import ./tiles { Inner, Numbered, Tile }
@@ -97,7 +98,7 @@ simd fn seed_run(spots: [Spot], low: Point, edit colors: [u64]) {
 
 fn part_sums(index: Int, tile: Tile, labels: Labels, colors: Colors) -> List<Sums> {
   own = colors.tiles[index][..]
-  var sums = List.filled(labels.extents.size, scan.no_sums)
+  var sums = List.filled(labels.part_count, scan.no_sums)
   for run in labels.runs { sums[run.part].add(add_up(own[2 * run.start..2 * run.end])) }
   for run in labels.runs {
     sums[run.part].facing +%= add_rings(tile.faces[run.face_start..run.face_end], own)
