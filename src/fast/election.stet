@@ -96,8 +96,8 @@ fn misses_more(both: Overlap, guess: Point) -> Bool {
 fn Census.new(both: Overlap, near: Nearby, wanted: Int) -> Census {
   others = Border.new(both.common, both.lost, both.points.bits)
   var hashed = others.blank_hashes()
-  others.hash_into(edit hashed, (faces, edit hashes) => {
-    for i, face in faces { hashes[i][0] = signature_of(both.points, face) }
+  hashed.parallel_each((k, edit hashes) => {
+    for i, face in others.share(k) { hashes[i][0] = signature_of(both.points, face) }
   })
 
   highest = u64.max_value() / u64(max(both.points.size() / wanted, 1))

@@ -40,6 +40,15 @@ pub spec fn have_tiles(faces: [Face], tile_count: Int, bits: TileBits) -> Bool {
 
 pub spec fn id_in(tile: Int, point: Int, bits: TileBits) -> Int { (tile << bits) + point }
 
+pub proof fn id_splits(tile: Int, point: Int, bits: TileBits) {
+  require 0 <= tile, 0 <= point < 1 << bits
+
+  spec id = id_in(tile, point, bits)
+  claim id >= 0 and id >> bits == tile and id & ((1 << bits) - 1) == point
+
+  cases bits
+}
+
 // An inner face of a tile, by ids.
 pub spec fn placed(inner: Inner, tile: Int, bits: TileBits) -> Face {
   Face {

@@ -40,7 +40,12 @@ pub fn of_pieces(
   pieces: Pieces,
 ) -> List<Summary> {
   var colors = seeds(points, split, pieces)
-  colors.refine(filed, Border.new(filed, more, colors.bits), scan.rounds)
+  colors.refine(
+    filed,
+    Border.new(filed, more, colors.bits),
+    scan.rounds,
+    proof_only(split.points.size),
+  )
 
   var summaries = pieces.summaries()
   by_tile = parallel.filled_by(filed.size, tile => {

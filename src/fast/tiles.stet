@@ -391,6 +391,8 @@ inline fn key_and_slots(face: Face, bits: TileBits, crosses: u32) -> (u32, Inner
 }
 
 pub inline fn slot_of(id: u32, bits: TileBits) -> Slot {
+  claim result == 2 * (id & ((1 << bits) - 1)) by { cases bits }
+
   u16(2 * (id & (u32(cloud.max_tile_size - 1) >> (cloud.max_tile_bits - bits))))
 }
 
