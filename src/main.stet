@@ -88,7 +88,7 @@ fn parse(name: Str, input: Source) -> Mesh {
 
 fn sum_file(file: cli.FileOrDash) -> Outline {
   input = open_file(file)
-  try_fast(input, settings => sums.of_file(input, settings, cloud.max_tile_bits))
+  try_fast(input, settings => sums.of_file(input, settings, cloud.max_tile_bits).0)
     else Scan.new(parse(file.text(), input)).outline()
 }
 

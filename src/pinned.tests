@@ -40,7 +40,7 @@ fn general_lines(text: Str) -> List<Text> { lines_of(Scan.new(obj.parse(text)).o
 fn fast_lines(text: Str) -> List<Text> {
   input = Source.bytes(copy text.bytes)
   lines_of(batches.with_retry(Settings { batch_size: 900 }, settings => {
-    sums.of_file(input, settings, 6)
+    sums.of_file(input, settings, 6).0
   }))
 }
 

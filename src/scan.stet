@@ -130,7 +130,7 @@ pub proof fn resaving_keeps_sums(first: Scan, second: Scan, shift: Point, new_in
   meaning.sums_survive_resaving(first.summed(), second.summed(), shift, new_index)
 }
 
-spec fn Scan.summed(self) -> meaning.Summed {
+pub spec fn Scan.summed(self) -> meaning.Summed {
   Mesh { points, faces } = @split.source
   meaning.Summed { points, faces, labels: @split.labels, pieces: @summaries, whole: @whole }
 }

@@ -53,7 +53,7 @@ fn fast_mesh(text: Str, sizes: Sizes) -> Mesh? {
 fn fast_sums(text: Str, sizes: Sizes) -> List<Text>? {
   input = source_of(text)
   sum_lines(
-    with_retry(sizes.settings, settings => sums.of_file(input, settings, sizes.bits))
+    with_retry(sizes.settings, settings => sums.of_file(input, settings, sizes.bits).0)
   ) catch _ {
     none
   }

@@ -42,6 +42,12 @@ pub spec fn is_same_mesh(one: Reading, other: Reading, shift: Point) -> Bool {
   are_aligned(one, other, shift) and is_permutation(one.faces_by_id(), other.faces_by_id())
 }
 
+spec fn is_split(both: Overlap, split: Parts, first: Pieces, second: Pieces) -> Bool {
+  split.is_of(both.points, both.common)
+    and split.splits(split.faces + model.faces_of(both.lost), first)
+    and split.splits(split.faces + model.faces_of(both.gained), second)
+}
+
 proof fn is_split_right(
   read: Reading,
   both: Overlap,
@@ -65,6 +71,7 @@ fn compare_pieces(
   take second: Pieces,
 ) -> Verdict {
   proved require both.is_faithful()
+  proved require is_split(both, split, first, second)
   proved require split.splits(both.first.faces_by_id(), first)
   proved require split.splits(both.second.faces_by_id(), second)
   spec one = Divided { read: (old both).first, split, pieces: old first }
@@ -94,6 +101,7 @@ fn compare_changed(
   take second_pieces: Pieces,
   evidence: Twins,
 ) -> Verdict {
+  proved require is_split(both, split, first_pieces, second_pieces)
   claim if succeeds { is_backed_by(result.found, evidence) }
 
   before = Side.new(both.points, split, first_pieces, both.lost, both.really_lost)
@@ -156,6 +164,8 @@ fn sum_both(
   first: Pieces,
   second: Pieces,
 ) -> (List<Summary>, List<Summary>) {
+  proved require is_split(both, split, first, second)
+
   // Refining by tiles is several times as fast for each point.
   is_region_small = 8 * near.count_within(revision.depth) < both.points.size()
   revised = if is_region_small { Revision.new(both, near, split, first, second) } else { none }

@@ -22,6 +22,15 @@ pub spec fn Labels.has_runs(self, faces: [Inner]) -> Bool {
     }
 }
 
+// What that says of the points alone.
+pub spec fn Labels.has_point_runs(self) -> Bool {
+  ends_of(@runs, @runs.size).0 == @of_point.size and every k, run in @runs {
+    run.start == ends_of(@runs, k).0
+      and run.start < run.end <= @of_point.size
+      and every point in run.start..run.end { @of_point[point] == run.part }
+  }
+}
+
 pub spec fn are_runs(
   runs: [Run],
   of_point: [u16],

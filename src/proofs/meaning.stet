@@ -148,7 +148,7 @@ proof fn used_alike(faces: [Face], new_faces: [Face], new_index: [u32], new_coun
   }
 }
 
-proof fn used_once(faces: [Face], count: Int, point: Int) {
+pub proof fn used_once(faces: [Face], count: Int, point: Int) {
   decreases count
   claim used_points(faces, count).count_of(point)
     == Int(0 <= point < count and is_used(faces, point))
@@ -231,7 +231,7 @@ proof fn gathered_alike(
   )
 }
 
-proof fn sum_of_map<T: Exact, U: Exact>(
+pub proof fn sum_of_map<T: Exact, U: Exact>(
   items: [T],
   change: fn(T) -> U,
   after: fn(U) -> Int,
