@@ -1,6 +1,6 @@
-// Checks the ids that a scan's points were given, against the points as they were read. Faces are
-// compared by ids alone, so a wrong one could make different triangles match. With this check,
-// nothing has to be proved of the grid, or of how two scans' points are matched.
+// Checks the ids that a second scan's points were given, against the points as they were read.
+// Faces are compared by ids alone, so a wrong one could make different triangles match. With this
+// check, nothing has to be proved of how two scans' points are matched.
 import parallel
 import ../mesh { Point, is_shifted }
 import ../terms { are_distinct }
@@ -71,7 +71,8 @@ pub spec fn are_taken(ids: [u32], taken: [u64]) -> Bool {
   every id in ids { is_marked(taken, id) }
 }
 
-fn taken_once(ids: [u32], id_count: Size) -> List<u64>? {
+// Returns a mark for each id, unless one is there twice or is out of range.
+pub fn taken_once(ids: [u32], id_count: Size) -> List<u64>? {
   claim if result is some(taken) {
     are_distinct(ids) and are_taken(ids, taken) and every id in ids { id < id_count }
   }

@@ -1,10 +1,13 @@
 // A scan's points, renumbered by the grid and cut into tiles that fit in a core's cache. A point's
 // new number is its id, whose high bits are its tile.
 import parallel
-import ../buckets { Order }
+import ../buckets { Order, bucket, having }
 import ../mesh { Face, Point }
+import ./audit
 import ./batches { Triples, points_of }
 import ./grid { Grid }
+
+part proofs/cloud
 
 pub const max_tile_bits = 14
 pub const max_tile_size = 1 << max_tile_bits
@@ -177,12 +180,10 @@ pub fn Cloud.push(edit self, spot: Spot) -> u32 {
   id
 }
 
-// Also returns each point's id, in the file's order, and the points tagged with those.
-pub fn Cloud.new(
-  take parts: List<Triples>,
-  bits: TileBits,
-) -> (Cloud, List<u32>, Cells, List<Sorted>) {
-  claim are_tagged(result.3, old parts, result.1)
+// Also returns each point's id, in the file's order.
+pub fn Cloud.new(take parts: List<Triples>, bits: TileBits) -> (Cloud, List<u32>, Cells) {
+  spec read = points_of(old parts)
+  claim audit.are_faithful(result.1, read, result.0, mesh.origin)
 
   firsts = batches.first_indexes(parts)
   count = firsts[parts.size]
@@ -192,31 +193,64 @@ pub fn Cloud.new(
   tile_count = count.ceil_div(1 << bits)
   var sorted = List.filled(parts.size, Sorted { items: [], starts: [] })
   parallel.each_index(parts.size, k => {
-    invariant sorted.size == parts.size and every i, read in old parts {
+    invariant sorted.size == parts.size and every i, part in old parts {
       if i < k {
-        sorted[i].has_all(read.points(), ids_of(old parts, i, ids))
+        sorted[i].is_by_tile(read, ids, firsts[i], firsts[i + 1], bits, tile_count)
       } else {
-        parts[i] == read
+        parts[i] == part
       }
     }
 
     own = ids[firsts[k]..firsts[k + 1]]
     sorted[k] =
       Sorted.new(replace(edit parts[k], Triples {}), own, own.map(id => id >> bits), tile_count)
+    proof part_is_by_tile(sorted[k], old parts, k, ids, bits, tile_count)
   })
 
-  tiles = parallel.filled_by(tile_count, tile => {
-    var spots = List.filled(min(1 << bits, count - (tile << bits)), blank)
-    for k, part in sorted {
-      if sorted.get(k + 2) is some(later) { later.prefetch(tile) }
-      for item in part.under(tile) { spots[item.tag & u32((1 << bits) - 1)] = item.spot }
+  (taken, tiles) = parallel.both_complete(
+    () => audit.taken_once(ids, count),
+    () => parallel.filled_by(
+      tile_count,
+      tile => fill_tile(sorted, tile, min(1 << bits, count - (tile << bits)), bits),
+    ),
+  )
+
+  if taken is none { panic("two points have one id") }
+  proof tiles_have_all(Cloud { bits, tiles }, sorted, firsts, read, ids)
+  (Cloud { bits, tiles }, ids, Cells { grid, starts })
+}
+
+fn fill_tile(sorted: [Sorted], tile: Int, size: Size, bits: TileBits) -> List<Spot> {
+  spec items = all_under(sorted, tile)
+  claim if have_own_places(items, bits) { are_in_place(items, result, bits) }
+
+  var spots = List.filled(size, blank)
+  for k, part in sorted {
+    invariant if have_own_places(items, bits) {
+      are_in_place(all_under(sorted[..k], tile), spots, bits)
     }
 
-    spots
-  })
+    if sorted.get(k + 2) is some(later) { later.prefetch(tile) }
+    own = part.under(tile)
+    spec earlier = all_under(sorted[..k], tile)
+    prove items == (earlier + own) + all_under(sorted[k + 1..], tile) by {
+      prove sorted == sorted[..k + 1] + sorted[k + 1..]
+    }
 
-  (Cloud { bits, tiles }, ids, Cells { grid, starts }, sorted)
+    for i, item in own {
+      invariant if have_own_places(items, bits) {
+        are_in_place(items[..earlier.size + i], spots, bits)
+      }
+
+      prove items[earlier.size + i] == item
+      spots[place_of(item, bits)] = item.spot
+    }
+  }
+
+  spots
 }
+
+inline fn place_of(item: Placed, bits: TileBits) -> Int { Int(item.tag) & ((1 << bits) - 1) }
 
 // Returns each point's id, and each cell's first id. `firsts` has the index of each part's first
 // point.
@@ -269,11 +303,13 @@ simd fn add_to(edit totals: [u32], counts: [u32]) {
 pub fn Sorted.new(part: Triples, tags: [u32], keys: [u32], key_count: Size) -> Sorted {
   require tags.size == part.size(), keys.size == part.size()
   claim result.has_all(part.points(), tags) and result.items.size == part.size()
+  claim result.is_by_key(part.points(), tags, keys, key_count)
 
   (xs, ys, zs) = (part.first[..keys.size], part.second[..keys.size], part.third[..keys.size])
   Order { indexes, starts } = take buckets.sort(keys, key_count)
   items = indexes.map(i => Placed { spot: Spot { x: xs[i], y: ys[i], z: zs[i] }, tag: tags[i] })
   prove every i in 0..keys.size { indexes.map(index => Int(index)).has(i) }
+  proof is_sorted_by_key(Sorted { items, starts }, indexes, part.points(), tags, keys, key_count)
   Sorted { items, starts }
 }
 

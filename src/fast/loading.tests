@@ -17,7 +17,7 @@ pub fn source_of(original: Mesh) -> Source { Source.bytes(samples.obj_text(origi
 pub fn tiled(original: Mesh, bits: TileBits) -> (Cloud, List<Tile>) {
   input = source_of(original)
   (parts, plan) = batches.read_points(input, small_batches)
-  (points, ids, _, _) = Cloud.new(parts, bits)
+  (points, ids, _) = Cloud.new(parts, bits)
   (points, tiles.read(input, plan, ids, points, true).0)
 }
 

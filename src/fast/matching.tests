@@ -9,7 +9,7 @@ fn points_of(original: Mesh) -> List<Triples> {
 test "points share an id just if they alone are at a place" (seed: u64, bits: FewBits, x: i16) {
   first = shuffled(together([terrain(7, seed), tangle(seed)]), seed)
   second = shuffled(together([terrain(6, seed), tangle(seed +% 1)]), seed +% 1)
-  var (points, first_ids, cells, _) = Cloud.new(points_of(first), bits)
+  var (points, first_ids, cells) = Cloud.new(points_of(first), bits)
   shift = point(x, 3, -4)
   found = match_points(edit points, cells, points_of(moved(second, shift)), shift)
 
@@ -40,7 +40,7 @@ test "unrelated scans are left to the general code" {
 }
 
 test "a point that's moved back beyond 32 bits is left to the general code" {
-  var (points, _, cells, _) = Cloud.new(points_of(terrain(2, 1)), 3)
+  var (points, _, cells) = Cloud.new(points_of(terrain(2, 1)), 3)
   shift = each(point(-2_147_483_647, 0, 0), point(0, 1 << 32, 0), point(0, 0, -(1 << 32)))
   expect match_points(edit points, cells, points_of(terrain(2, 1)), shift) fails Unusual {}
 }
@@ -48,7 +48,7 @@ test "a point that's moved back beyond 32 bits is left to the general code" {
 test "no place that has a point is called vacant, however crowded its cell is" {
   var crowd = terrain(50, 1)
   crowd.points[each(100, 2500)..].fill(point(5, 5, 5))
-  (points, _, cells, _) = Cloud.new(points_of(crowd), 8)
+  (points, _, cells) = Cloud.new(points_of(crowd), 8)
   expect not crowd.points.any(place => cells.is_vacant(points, place))
   expect cells.is_vacant(points, point(1 << 40, 5, 5))
 }

@@ -64,12 +64,9 @@ pub fn Overlap.new(
 
   (first_parts, first_plan) = batches.read_points(first, settings)
   extremes = matching.extremes(first_parts)
-  spec first_read = first_parts
   spec first_points = points_of(first_parts)
-  var (points, first_ids, cells, first_sorted) = Cloud.new(first_parts, bits)
-  _ = audit.check_ids(first_ids, first_sorted, proof_only(first_read), points, mesh.origin)
+  var (points, first_ids, cells) = Cloud.new(first_parts, bits)
   first_new_id = points.size()
-  drop(first_sorted)
 
   (second_parts, second_plan) = batches.read_points(second, settings)
   shift = known_shift

@@ -28,14 +28,11 @@ pub fn of_file(input: Source, settings: Settings, bits: TileBits) -> (Outline, P
   claim if succeeds { agrees_with_general(result.0, result.1) }
 
   (batches_of_points, plan) = batches.read_points(input, settings)
-  spec as_read = batches_of_points
-  (points, ids, _, sorted) = Cloud.new(batches_of_points, bits)
-  _ = audit.check_ids(ids, sorted, proof_only(as_read), points, mesh.origin)
-  drop(sorted)
-
+  spec as_read = batches.points_of(batches_of_points)
+  (points, ids, _) = Cloud.new(batches_of_points, bits)
   spec (ids_were, cloud_was) = (ids, points)
   (filed, faces) = tiles.read(input, plan, ids, points, false)
-  spec read = Reading { points: batches.points_of(as_read), faces, ids: ids_were }
+  spec read = Reading { points: as_read, faces, ids: ids_were }
   split = Parts.new(points, filed)
   pieces = split.pieces([])
   outline = Outline.new(of_pieces(points, filed, [], split, pieces))
