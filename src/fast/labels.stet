@@ -196,14 +196,19 @@ fn are_in_part(faces: [Inner], of_point: [u16], part: u16) -> Bool {
     every face in faces { is_in_part(face, of_point, part) }
   }
 
-  for face in faces {
+  var wrong: u16 = 0
+  for i, face in faces {
+    invariant if wrong == 0 {
+      every done in faces[..i] { is_in_part(done, of_point, part) }
+    }
+
     odd = (face.a | face.b | face.c) & 1
     apart =
       (of_point[face.a / 2] ^ part) | (of_point[face.b / 2] ^ part) | (of_point[face.c / 2] ^ part)
-    if odd | apart != 0 { return false }
+    wrong |= odd | apart
   }
 
-  true
+  wrong == 0
 }
 
 fn measure(runs: [Run], spots: [Spot], of_point: [u16], faces: [Inner]) -> List<Compact> {
