@@ -80,7 +80,6 @@ proof fn listed_once(keys: [u32], indexes: [u32], starts: [u32], end: Int, index
   if end > 0 {
     listed_once(keys, indexes, starts, end - 1, index)
     having_once(keys, end - 1, keys.size, index)
-    prove indexes[..starts[end]] == indexes[..starts[end - 1]] + bucket(indexes, starts, end - 1)
   }
 }
 
@@ -132,12 +131,10 @@ fn starts_of(keys: [u32], key_count: Size) -> List<u32> {
     starts[Int(key) + 1] += 1
   }
 
-  proof counts_grow(keys)
   var total: u32 = 0
   for key in 0..key_count {
     invariant starts.size == key_count + 1 and total == count_below(keys, key)
     invariant every k in 0..key + 1 { starts[k] == count_below(keys, k) }
-    invariant every k in key..key_count { starts[k + 1] == keys.count(other => other == k) }
 
     total += starts[key + 1]
     starts[key + 1] = total

@@ -24,10 +24,8 @@ pub fn sort_points(edit indexes: [u32], points: [Point]) {
     (z_order(at.x >> spare_bits, at.y >> spare_bits, at.z >> spare_bits), index)
   })
 
-  spec unsorted = order
   prove order.map(item => item.1) == indexes
   parallel.sort_by_int(edit order, ((key, _)) => key)
-  proof permutation_map(order, unsorted, item => item.1)
   indexes.copy_from(order.map(item => item.1))
 }
 

@@ -114,8 +114,6 @@ pub fn Pieces.new(whole: Mesh) -> Pieces {
       labeled(whole.faces, labels, piece),
     )
   } by {
-    prove bucket(points, point_starts, piece)
-      == bucket(origins, point_starts, piece).map(origin => whole.points[origin])
     prove bucket(faces, face_starts, piece)
       == bucket(indexes, face_starts, piece).map(index => with_ids(whole.faces[index], new_index))
     is_whole_piece(
@@ -169,7 +167,6 @@ fn by_label(labels: [u32], count: Size) -> Order {
   spec all = order
   order.indexes.truncate(order.starts[count])
   order.starts.truncate(count + 1)
-  proof buckets.counts_grow(labels)
   prove every label in 0..count {
     lists(bucket(order.indexes, order.starts, label), labels, label)
   } by {
@@ -197,11 +194,6 @@ proof fn reordered(before: Order, after: Order, labels: [u32], count: Int, piece
   }
 
   claim is_by_label(after, labels, count)
-
-  prove every label in 0..count {
-    label == piece
-      or bucket(after.indexes, after.starts, label) == bucket(before.indexes, before.starts, label)
-  }
 }
 
 fn order_points(whole: Mesh, labels: [u32], count: Size) -> Order {
@@ -269,12 +261,7 @@ fn positions(
 
   var found = List.filled(point_count, u32(0))
   for piece in 0..starts.size - 1 {
-    invariant found.size == point_count and every point, label in _labels {
-      label >= piece or bucket(origins, starts, label).get(found[point]) == u32.of(point)
-    }
-
     own = buckets.of(origins, starts, piece)
-    prove own == bucket(origins, starts, piece)
     prove every origin in own { own.count_of(origin) > 0 and _labels[origin] == piece }
     for at, origin in own {
       invariant found.size == point_count and every point, label in _labels {
@@ -384,6 +371,7 @@ fn join_points(whole: Mesh) -> (Groups, List<Bool>) {
 
   var joined = Groups.new(whole.points.size), is_used = List.filled(whole.points.size, false)
   for i, face in whole.faces {
+    // The groups join all that the faces so far do, and nothing that the mesh keeps apart.
     invariant is_used.size == whole.points.size
       and is_joined(whole.faces[..i], joined.roots, is_used)
     invariant every other: List<u32> {
@@ -450,20 +438,13 @@ proof fn is_whole_piece(
   terms.counted_once_is_distinct(origins)
   spec own = indexes.map(index => whole.faces[index])
   spec faces = indexes.map(index => with_ids(whole.faces[index], new_index))
-  prove every k, face in faces {
-    is_within(face, origins.size) and with_ids(face, origins) == own[k]
-  }
 
   prove by_ids(faces, origins) == own.map(face => spelled(face))
   picks_the_piece(whole.faces, labels, piece, indexes)
   permutation_map(own, labeled(whole.faces, labels, piece), face => spelled(face))
-  prove origins.size > 0
   prove every point in 0..origins.size { terms.is_used(faces, point) } by {
-    prove new_index[origins[point]] == point
-    prove terms.is_used(whole.faces, origins[point])
     if whole.faces.find_where(face => terms.has_corner(face, origins[point])) is some(index) {
       prove indexes.count_of(u32(index)) == 1
-      if indexes.find(u32(index)) is some(k) { prove terms.has_corner(faces[k], point) }
     }
   }
 }

@@ -40,6 +40,7 @@ pub fn of_faces(faces: [Face], seeds: [u64], rounds: Size) -> List<u64> {
 
   var cells = seeds.map(color => Cell { color, gathered: 0 })
   for round in 0..rounds {
+    // Each pass is one round of the definition.
     invariant have_colors(cells, refined(faces, seeds, round))
 
     run_round(faces, edit cells, proof_only(refined(faces, seeds, round)))

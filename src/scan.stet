@@ -97,9 +97,6 @@ pub fn Scan.new(take original: Mesh) -> Scan {
     describes(summary, split.source.points, pieces.labeled(split.source.faces, split.labels, index))
   } by {
     spec piece = split.piece(index)
-    prove bucket(List.filled(split.points.size, u64(0)), split.point_starts, index)
-      == piece.points.map(_ => u64(0))
-    prove describes(summary, piece.points, piece.faces)
     meaning.piece_survives(
       summary,
       summary,
@@ -217,11 +214,7 @@ fn total_of(colors: [u64]) -> u64 {
   claim result == wrapped(colors.sum())
 
   var total: u64 = 0
-  for i, color in colors {
-    invariant total == wrapped(colors[..i].sum())
-
-    total +%= color
-  }
+  for color in colors { total +%= color }
 
   total
 }

@@ -58,12 +58,9 @@ proof fn parts_add_up(
   claim points_of(parts[..end]).size <= ids.size
     and are_placed(ids[..points_of(parts[..end]).size], points_of(parts[..end]), points, shift)
 
-  prove points_of(parts) == points_of(parts[..end]) + points_of(parts[end..])
-
   if end > 0 {
     parts_add_up(ids, sorted, parts, points, shift, end - 1)
     prove points_of(parts[..end]) == points_of(parts[..end - 1]) + parts[end - 1].points()
-    prove are_placed(ids_of(parts, end - 1, ids), parts[end - 1].points(), points, shift)
   }
 }
 
@@ -78,11 +75,7 @@ pub fn taken_once(ids: [u32], id_count: Size) -> List<u64>? {
   }
 
   var taken = no_marks(id_count)
-  for i, id in ids {
-    invariant are_distinct(ids[..i])
-      and are_taken(ids[..i], taken)
-      and every k in 0..i { ids[k] < id_count }
-
+  for id in ids {
     if id >= id_count or not mark(edit taken, id) { return none }
   }
 
@@ -108,12 +101,10 @@ fn check_places(sorted: [Sorted], points: Cloud, shift: Point) -> Bool {
 
   are_right = parallel.filled_by(key_count, key => check_key(sorted, key, points, shift))
   if are_right.has(false) { return false }
-  prove every key in 0..key_count { are_right[key] }
   prove every part in sorted {
     every item in part.items { is_placed(item, points, shift) }
   } by {
     prove every key in 0..key_count { is_key_placed(part, key, points, shift) }
-    keys_add_up(part, key_count, points, shift)
   }
 
   true
@@ -125,20 +116,6 @@ spec fn is_key_placed(part: Sorted, key: Int, points: Cloud, shift: Point) -> Bo
     and every at in part.starts[key]..part.starts[key + 1] {
       is_placed(part.items[at], points, shift)
     }
-}
-
-proof fn keys_add_up(part: Sorted, end: Int, points: Cloud, shift: Point) {
-  require 0 <= end < part.starts.size, part.starts[0] == 0
-  require every key in 0..end { is_key_placed(part, key, points, shift) }
-  decreases end
-  claim every at in 0..min(part.starts[end], part.items.size) {
-    is_placed(part.items[at], points, shift)
-  }
-
-  if end > 0 {
-    keys_add_up(part, end - 1, points, shift)
-    prove is_key_placed(part, end - 1, points, shift)
-  }
 }
 
 fn check_key(sorted: [Sorted], key: Int, points: Cloud, shift: Point) -> Bool {

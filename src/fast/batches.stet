@@ -77,12 +77,7 @@ pub fn first_indexes(parts: [Triples]) -> List<Int> {
   claim every k in 0..result.size { result[k] == points_of(parts[..k]).size }
 
   var firsts: List<Int> = [0]
-  for k, part in parts {
-    invariant firsts.size == k + 1
-      and every i in 0..k + 1 { firsts[i] == points_of(parts[..i]).size }
-
-    firsts.push(firsts[k] + part.size())
-  }
+  for k, part in parts { firsts.push(firsts[k] + part.size()) }
 
   firsts
 }
@@ -325,8 +320,6 @@ simd fn look_up(edit corners: [i32], ids: [u32]) {
 
   var at: Size = 0
   while at + 16 <= corners.size {
-    invariant is_looked_up(corners, old corners, ids, at)
-
     edit row = corners[at..at + 16]
     var indexes = [u32(0); 16], found = [u32(0); 16]
     for k in 0..16 { indexes[k] = u32.wrap(row[k]) }
@@ -335,11 +328,7 @@ simd fn look_up(edit corners: [i32], ids: [u32]) {
     at += 16
   }
 
-  for i in at..corners.size {
-    invariant is_looked_up(corners, old corners, ids, i)
-
-    corners[i] = i32.wrap(ids[corners[i]])
-  }
+  for i in at..corners.size { corners[i] = i32.wrap(ids[corners[i]]) }
 }
 
 // Whether just the indexes before `end` have been replaced.

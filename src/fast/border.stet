@@ -113,13 +113,7 @@ inline fn add_spokes(spokes: [Spoke], hashes: [Both], edit gathered: [u64]) {
     total == wrapped((old gathered)[word] + spokes_total(spokes, hashes, word))
   }
 
-  for i, spoke in spokes {
-    invariant every word, total in gathered {
-      total == wrapped((old gathered)[word] + spokes_total(spokes[..i], hashes, word))
-    }
-
-    add_at(spoke.slot, hashes[spoke.face], edit gathered)
-  }
+  for spoke in spokes { add_at(spoke.slot, hashes[spoke.face], edit gathered) }
 }
 
 // What `add_at` adds to one word.
@@ -167,8 +161,6 @@ fn Share.new(take faces: List<Face>, bits: TileBits, tile_count: Size) -> Share 
   spokes = indexes.map(i => Spoke { face: i / 3, slot: tiles.slot_of(corners[i], bits) })
   prove every tile in 0..tile_count {
     bucket(spokes, starts, tile) == spokes_in(faces, bits, tile, 3 * faces.size)
-  } by {
-    prove bucket(indexes, starts, tile) == having(keys, tile, keys.size)
   }
 
   Share { faces, spokes, starts }

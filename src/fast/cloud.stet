@@ -115,8 +115,6 @@ pub proof fn id_is_point(points: Cloud, id: Int) {
     and 0 <= point < points.tiles[tile].size
     and id == (tile << points.bits) + point
     and points.all_points()[id] == points.tiles[tile][point].point()
-
-  cases points.bits
 }
 
 pub proof fn point_has_id(points: Cloud, tile: Int, point: Int) {
@@ -127,8 +125,6 @@ pub proof fn point_has_id(points: Cloud, tile: Int, point: Int) {
     and id >> points.bits == tile
     and id & ((1 << points.bits) - 1) == point
     and points.all_points()[id] == points.tiles[tile][point].point()
-
-  cases points.bits
 }
 
 // Whether it has all of an earlier cloud's points, with the same ids.
@@ -233,16 +229,13 @@ fn fill_tile(sorted: [Sorted], tile: Int, size: Size, bits: TileBits) -> List<Sp
     if sorted.get(k + 2) is some(later) { later.prefetch(tile) }
     own = part.under(tile)
     spec earlier = all_under(sorted[..k], tile)
-    prove items == (earlier + own) + all_under(sorted[k + 1..], tile) by {
-      prove sorted == sorted[..k + 1] + sorted[k + 1..]
-    }
+    prove items == (earlier + own) + all_under(sorted[k + 1..], tile)
 
     for i, item in own {
       invariant if have_own_places(items, bits) {
         are_in_place(items[..earlier.size + i], spots, bits)
       }
 
-      prove items[earlier.size + i] == item
       spots[place_of(item, bits)] = item.spot
     }
   }
@@ -308,7 +301,6 @@ pub fn Sorted.new(part: Triples, tags: [u32], keys: [u32], key_count: Size) -> S
   (xs, ys, zs) = (part.first[..keys.size], part.second[..keys.size], part.third[..keys.size])
   Order { indexes, starts } = take buckets.sort(keys, key_count)
   items = indexes.map(i => Placed { spot: Spot { x: xs[i], y: ys[i], z: zs[i] }, tag: tags[i] })
-  prove every i in 0..keys.size { indexes.map(index => Int(index)).has(i) }
   proof is_sorted_by_key(Sorted { items, starts }, indexes, part.points(), tags, keys, key_count)
   Sorted { items, starts }
 }

@@ -32,6 +32,8 @@ pub fn compare(take both: Overlap) -> Verdict {
   proof overlap.is_in_cloud(both.first, both.points, mesh.origin, both.common, both.lost)
   proof overlap.is_in_cloud(both.second, both.points, both.shift, both.common, both.gained)
   (first_pieces, second_pieces) = (split.pieces(both.lost), split.pieces(both.gained))
+
+  // The pieces were found from the tiles, and are also those of each file's own faces.
   proof is_split_right(both.first, both, both.lost, split, first_pieces)
   proof is_split_right(both.second, both, both.gained, split, second_pieces)
   compare_pieces(both, split, first_pieces, second_pieces)

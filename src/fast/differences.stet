@@ -54,8 +54,6 @@ pub fn subtract(
 
   var by_tile = List<Differences?>.filled(filed.size, none)
   parallel.each_index(filed.size, index => {
-    invariant by_tile.size == filed.size
-    invariant every i in index..filed.size { filed[i] == (old filed)[i] }
     invariant every i in 0..index {
       if by_tile[i] is some(own) {
         is_split(_first, filed[i], own.lost, i, points.bits)
@@ -150,17 +148,7 @@ fn check_off_wave(edit lists: [Checklist], filed: [Tile], wave: [Batch], bits: T
   proved require lists.size == filed.size
   claim every i, list in lists { list.has_added(wave, (old lists)[i], filed[i], i, bits) }
 
-  lists.parallel_each((index, edit list) => {
-    invariant every i, each_list in lists {
-      if i < index {
-        each_list.has_added(wave, (old lists)[i], filed[i], i, bits)
-      } else {
-        each_list == (old lists)[i]
-      }
-    }
-
-    list.add(wave, filed[index], index, bits)
-  })
+  lists.parallel_each((index, edit list) => list.add(wave, filed[index], index, bits))
 }
 
 // Returns the faces that both lists have, as the first numbers them, and those that only one has.
@@ -180,7 +168,6 @@ pub fn cancel(first: [Numbered], second: [Numbered]) -> (List<Numbered>, Differe
   var is_paired = List.filled(second.size, false)
   common.reserve_exact(first.size)
   for i, item in first {
-    invariant is_paired.size == second.size and found.gained.is_empty()
     invariant every face: Face {
       copies(first[..i], face) == copies(common, face) + copies(found.lost, face)
         and copies(common, face) == paired_copies(second, is_paired, second.size, face)
@@ -198,9 +185,7 @@ pub fn cancel(first: [Numbered], second: [Numbered]) -> (List<Numbered>, Differe
     is_paired[partner] = true
   }
 
-  spec lost = found.lost
   for j, item in second {
-    invariant found.lost == lost
     invariant every face: Face {
       copies(second[..j], face)
         == paired_copies(second, is_paired, j, face) + copies(found.gained, face)
@@ -404,7 +389,6 @@ fn move_unmatched(
 
     marks = is_matched[at / 64]
     if marks == u64.max_value() and kept == at and at % 64 == 0 and at + 64 <= faces.size {
-      prove every k in 0..64 { (marks >> k) & 1 == 1 } by bits
       proof all_marked(all, is_matched, at, at + 64, index, bits)
       prove faces[..at + 64] == faces[..at] + all[at..at + 64]
       prove all[..at + 64] == all[..at] + all[at..at + 64]
@@ -453,10 +437,7 @@ proof fn all_marked(
         + inner_copies(faces[start..end], index, bits, face)
   }
 
-  if end > start {
-    all_marked(faces, marks, start, end - 1, index, bits)
-    one_more_face(faces, marks, end - 1, index, bits)
-  }
+  if end > start { all_marked(faces, marks, start, end - 1, index, bits) }
 }
 
 fn has_any(tile: Tile, wanted: [Numbered], index: Int, points: Cloud) -> Bool {

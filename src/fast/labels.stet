@@ -171,11 +171,6 @@ fn find_runs(of_point: [u16], faces: [Inner]) -> List<Run> {
       panic("a face is in one part")
     }
 
-    prove every point in start..end { of_point[start..][point - start] == part }
-    prove every at in face_start..face_end {
-      is_in_part(faces[face_start..face_end][at - face_start], of_point, part)
-    }
-
     runs.push(Run {
       part,
       start: u32(start),
@@ -268,17 +263,9 @@ fn join_points(faces: [Inner]) -> List<Slot> {
   edit parents = all[..2 * max_tile_size]
 
   // In the order of a sweep, following each point's lowest neighbor does nearly all the joining.
-  for face in reverse faces {
-    invariant are_kin(parents, faces)
+  for face in reverse faces { (parents[face.b], parents[face.c]) = (face.a, face.a) }
 
-    (parents[face.b], parents[face.c]) = (face.a, face.a)
-  }
-
-  for slot in 0..max_tile_size {
-    invariant are_kin(parents, faces)
-
-    parents[2 * slot] = parents[parents[2 * slot]]
-  }
+  for slot in 0..max_tile_size { parents[2 * slot] = parents[parents[2 * slot]] }
 
   for face in faces {
     invariant are_kin(parents, faces)
@@ -292,17 +279,9 @@ fn join_points(faces: [Inner]) -> List<Slot> {
     ]
     lowest = min(roots[0], min(roots[1], roots[2]))
     prove every each_root in roots { is_kin(each_root, face.a, faces) }
-    for each_root in roots {
-      invariant are_kin(parents, faces)
+    for each_root in roots { parents[each_root] = lowest }
 
-      parents[each_root] = lowest
-    }
-
-    for corner in [face.a, face.b, face.c] {
-      invariant are_kin(parents, faces)
-
-      parents[parents[corner]] = lowest
-    }
+    for corner in [face.a, face.b, face.c] { parents[parents[corner]] = lowest }
   }
 
   all
@@ -314,8 +293,6 @@ inline fn root(edit parents: [Slot], slot: Slot, _faces: [Inner]) -> Slot {
 
   var at = slot
   while parents[at] != at {
-    invariant are_kin(parents, _faces) and is_kin(at, slot, _faces)
-
     parents[at] = parents[parents[at]]
     at = parents[at]
   }
@@ -350,16 +327,7 @@ simd fn Compact.include(edit self, spots: [Spot], start: Size, end: Size) {
   var low_x = @low.x, low_y = @low.y, low_z = @low.z
   var high_x = @high.x, high_y = @high.y, high_z = @high.z
   for at in start..end {
-    invariant terms.is_lowered(
-      Point { x: low_x, y: low_y, z: low_z },
-      @low.point(),
-      points_at(spots),
-      start,
-      at,
-    )
-
     spot = spots[at]
-    prove points_at(spots)[at] == spot.point()
     (low_x, low_y, low_z) = (min(low_x, spot.x), min(low_y, spot.y), min(low_z, spot.z))
     (high_x, high_y, high_z) = (max(high_x, spot.x), max(high_y, spot.y), max(high_z, spot.z))
   }

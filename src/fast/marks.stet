@@ -23,11 +23,7 @@ pub inline fn mark(edit marks: [u64], at: Size) -> Bool {
   edit word = marks[at / 64]
   bit = u64(1) << (at % 64)
   if word & bit != 0 { return false }
-  prove every k in 0..64 {
-    ((word | bit) >> k) & 1 == if k == at % 64 { 1 } else { (word >> k) & 1 }
-  } by bits
 
-  prove (word >> (at % 64)) & 1 == 0 by bits
   word |= bit
   true
 }

@@ -98,14 +98,8 @@ pub fn match_points(
     parallel.filled_by(block_count, block => match_block(points, cells, sorted, shift, block))
   var ambiguous = List<u32>()
   for edit block in blocks {
-    invariant points.extends(old points)
-
     ambiguous.extend(block.ambiguous)
-    for (at, spot) in block.unmatched {
-      invariant points.extends(old points)
-
-      block.ids[at] = points.push(spot)
-    }
+    for (at, spot) in block.unmatched { block.ids[at] = points.push(spot) }
   }
 
   var ids = List.filled(u32(firsts[sorted.size]), u32(0))
@@ -141,10 +135,6 @@ fn sort_by_block(
   var sorted = List.filled(parts.size, Sorted { items: [], starts: [] })
   var fits = List.filled(parts.size, false)
   parallel.each_index(parts.size, k => {
-    invariant sorted.size == parts.size and every i, read in old parts {
-      if i < k { is_indexed(sorted[i], read) } else { parts[i] == read }
-    }
-
     part = replace(edit parts[k], Triples {})
     var moved = copy part, blocks = List.filled(part.size(), u32(0))
     fits[k] = move_back(edit moved.first, shift.x)
@@ -188,20 +178,8 @@ fn tag_with_ids(
     own = ids[firsts[k]..firsts[k + 1]]
     prove own == cloud.ids_of(_parts, k, ids) and own.size == _parts[k].size()
     prove is_indexed(part, _parts[k])
-    spec before = part
     part.look_up(own)
-    proof looked_up(before, part, _parts[k], own)
   })
-}
-
-proof fn looked_up(before: Sorted, after: Sorted, part: Triples, ids: [u32]) {
-  require is_indexed(before, part), ids.size == part.size(), ids.size <= 1 << 32
-  require after.items.size == before.items.size
-  require every at, item in before.items {
-    after.items[at].spot == item.spot and ids.get(item.tag) == after.items[at].tag
-  }
-
-  claim after.has_all(part.points(), ids)
 }
 
 fn match_block(points: Cloud, cells: Cells, second: [Sorted], shift: Point, number: Int) -> Block {

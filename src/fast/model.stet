@@ -45,8 +45,6 @@ pub proof fn id_splits(tile: Int, point: Int, bits: TileBits) {
 
   spec id = id_in(tile, point, bits)
   claim id >= 0 and id >> bits == tile and id & ((1 << bits) - 1) == point
-
-  cases bits
 }
 
 // An inner face of a tile, by ids.

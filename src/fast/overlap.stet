@@ -119,7 +119,6 @@ fn Overlap.resolve(edit self, ambiguous: Set<u32>, first_new_id: Size, taken: [u
 
   pairs = renaming.propose(@lost, @gained, @points, ambiguous, first_new_id)
   renamed = renaming.check(pairs, @points, first_new_id, taken)
-  prove every face in @first.faces_by_id() { not renaming.has_new_id(face, first_new_id) }
   proof renaming.keeps_the_scan(
     renamed, @second, @points, @shift, first_new_id, taken, @common, @gained,
   )
@@ -141,11 +140,5 @@ pub proof fn is_in_cloud(
   require is_laid_out(read, points, shift, common, own), points.is_regular()
   claim every item in own { terms.is_within(item.face, points.count()) }
 
-  prove every id in read.ids { id < points.count() } by {
-    cloud.point_has_id(points, points.tile_of(id), points.index_of(id))
-    cases points.bits
-  }
-
-  prove are_within(read.faces_by_id(), points.count())
-  prove every item in own { read.faces_by_id().count_of(item.face) > 0 }
+  prove every id in read.ids { id < points.count() }
 }

@@ -170,8 +170,6 @@ pub fn Parts.new(points: Cloud, filed: [Tile]) -> Parts {
       proof_only(part_of),
       proof_only(inner + crossing_faces(filed[..index])),
     )
-    prove inner + crossing_faces(filed[..index + 1])
-      == (inner + crossing_faces(filed[..index])) + faces_of(tile.crossing)
   }
 
   Parts {
@@ -210,12 +208,9 @@ fn number_parts(found: [(Labels, List<Compact>)]) -> (List<Labels>, List<Compact
   claim result.0.size == found.size and are_numbered(found, result.0, result.1)
 
   var by_tile = List<Labels>(), extents = List<Compact>()
-  for index, (own, own_extents) in found {
-    invariant by_tile.size == index and are_numbered(found, by_tile, extents)
-
+  for (own, own_extents) in found {
     by_tile.push(Labels { ..own, first_part: u32(extents.size) })
     extents.extend(own_extents)
-    prove by_tile[index].first_part + found[index].1.size == extents.size
   }
 
   (by_tile, extents)
@@ -301,7 +296,6 @@ fn number_groups(extents: [Compact], edit joined: Groups) -> Pieces {
 
   var has_faces = List.filled(extents.size, false)
   for part, own in extents {
-    invariant joined.roots == roots and has_faces.size == extents.size
     invariant every root, has in has_faces { has == has_face(extents, roots, root, part) }
 
     if own.face_count > 0 { has_faces[joined.root(u32(part))] = true }
@@ -311,7 +305,6 @@ fn number_groups(extents: [Compact], edit joined: Groups) -> Pieces {
   var found = Pieces { of_part: List.filled(u32(extents.size), no_piece), extents: [] }
   spec var firsts: List<Int> = []
   for part, own in extents {
-    invariant joined.roots == roots and found.of_part.size == extents.size
     invariant firsts.size == found.extents.size <= part
     invariant are_lows(found.lows(), lows_of(extents), found.of_part, part)
     invariant every i, piece in found.of_part {
@@ -340,7 +333,6 @@ fn number_groups(extents: [Compact], edit joined: Groups) -> Pieces {
       extent.face_count += own.face_count
     }
 
-    prove are_lows(before.lows(), lows_of(extents), found.of_part, part)
     prove lows_of(extents)[part] == low
     proof terms.lows_grow(
       before.lows(),
@@ -390,7 +382,6 @@ fn links_of(items: [Numbered], tiles: [Labels], bits: TileBits) -> List<Face> {
       c: part_in(tiles, bits, item.face.c),
     }
 
-    prove is_link(link, items[..i + 1][i].face, tiles, bits)
     edit seen = recent[(link.a +% 5 *% link.b +% 23 *% link.c) & 255]
     if seen != link { links.push(link) }
     seen = link
@@ -420,19 +411,12 @@ fn add_faces(
   spec all = _earlier + faces_of(items)
   prove every k, item in items { all[_earlier.size + k] == item.face }
   for i, item in items {
-    invariant lows_of(extents) == lows_of(old extents)
     invariant are_counted(extents, _part_of, all[.._earlier.size + i])
 
-    prove all[.._earlier.size + i + 1] == all[.._earlier.size + i] + [item.face]
     extents[part_in(tiles, bits, item.face.a)].face_count += 1
   }
 
-  prove every other: List<u32> {
-    if keeps_together(all, other) { keeps_together(_earlier, other) }
-  }
-
   for k, link in links {
-    invariant joined.roots.size == extents.size
     invariant every face in _earlier { is_in_group(face, joined.roots, _part_of) }
     invariant every done in links[..k] {
       joined.roots.get(done.b) == joined.roots.get(done.a)
@@ -454,6 +438,4 @@ fn add_faces(
       }
     }
   }
-
-  prove every item in items { is_in_group(item.face, joined.roots, _part_of) }
 }

@@ -136,7 +136,6 @@ pub proof fn keeps_the_scan(
   prove every face: Face { faces_of(after).count_of(face) == copies(after, face) }
   prove every face in all { spelled(face) == face }
   prove every face in own { all.count_of(face) > 0 }
-  prove every face in own { spelled(face) == face }
   prove every face: Face {
     all.filter(x => has_new_id(x, first_new_id)).count_of(face)
       == own.filter(x => has_new_id(x, first_new_id)).count_of(face)
@@ -153,11 +152,6 @@ pub proof fn keeps_the_scan(
   } by {
     only_new_ids_change(renamed, all, first_new_id, face)
     only_new_ids_change(renamed, own, first_new_id, face)
-    permutation_count_of(
-      all.filter(x => has_new_id(x, first_new_id)).map(x => new_face(renamed, x)),
-      own.filter(x => has_new_id(x, first_new_id)).map(x => new_face(renamed, x)),
-      face,
-    )
   }
 }
 

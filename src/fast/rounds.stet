@@ -75,7 +75,6 @@ pub fn Colors.refine(
 
   var hashed = others.blank_hashes()
   for round in 0..rounds {
-    invariant @fits(filed, others, count)
     invariant every lane in 0..2 {
       @lane(lane, count) == refined(faces, (old self).lane(lane, count), round)
     }
@@ -177,13 +176,6 @@ fn run_tiles(
   var gathered = List.filled(words, u64(0))
   for offset, edit colors in some_tiles {
     invariant gathered.size == words and every total in gathered { total == 0 }
-    invariant every k, own in some_tiles {
-      if k < offset {
-        is_next(own, (old some_tiles)[k], first + k, filed, others, hashed)
-      } else {
-        own == (old some_tiles)[k]
-      }
-    }
 
     gather(filed[first + offset].faces, colors, edit gathered)
     others.gather(first + offset, hashed, edit gathered)
@@ -196,8 +188,6 @@ simd fn hash_faces(faces: [Face], colors: Colors, edit hashes: [Both]) {
   claim have_hashes(faces, hashes, colors)
 
   for i, face in faces {
-    invariant have_hashes(faces[..i], hashes[..i], colors)
-
     if faces.get(i + face_lead) is some(later) { colors.prefetch(later) }
     (a, b, c) = (colors.at(face.a), colors.at(face.b), colors.at(face.c))
     for lane in 0..2 { hashes[i][lane] = hash.unordered(a[lane], b[lane], c[lane]) }

@@ -79,18 +79,13 @@ pub fn of_pieces(
   spec cloud_was = points
   spec count = split.points.size
   proof are_inside(points, filed, split)
-  prove are_within(faces, count)
   var colors = seeds(points, proof_only(filed), split, pieces)
   spec first = colors
   others = Border.new(filed, more, colors.bits)
   prove inner_faces(filed, split.bits, filed.size) + others.faces() == faces
-  prove every k, face in others.faces() {
-    faces[inner_faces(filed, split.bits, filed.size).size + k] == face
-  }
 
   colors.refine(filed, others, scan.rounds, proof_only(count))
 
-  prove every k, face in split.faces { faces[k] == face }
   prove every k, item in more { faces[split.faces.size + k] == item.face }
   var totals = add_tiles(colors, proof_only(cloud_was), filed, split, pieces)
   spec truth = truth_of(colors, split, pieces)
@@ -295,11 +290,6 @@ fn tile_seeds(take spots: List<Spot>, own: Labels, pieces: Pieces) -> List<u64> 
     if piece == parts.no_piece { continue }
     low = pieces.extents[piece].bounds.low
     seed_run(spots[run.start..run.end], low, edit colors[2 * run.start..2 * run.end])
-    prove every point in run.start..run.end {
-      spots[run.start..run.end][point - run.start] == spots[point]
-        and colors[2 * point] == 0
-        and colors[2 * point + 1] == place(spots[point].point(), low)
-    }
   }
 
   colors
@@ -409,7 +399,7 @@ fn part_sums(
     spec before = sums
     sums[part].add(more)
     proof {
-      prove item.face.a == id_in(index, point, colors.bits) by { cases colors.bits }
+      prove item.face.a == id_in(index, point, colors.bits)
       has_ring(colors, item.face, _truth.labels.size)
       part_grows(
         _truth,

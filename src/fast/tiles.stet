@@ -131,14 +131,6 @@ fn add_wave(edit tiles: [Tile], wave: [Batch], points: Cloud, keeps_numbers: Boo
   claim every index, tile in tiles { tile.has_added(wave, (old tiles)[index], index, points.bits) }
 
   tiles.parallel_each((index, edit tile) => {
-    invariant every i, each_tile in tiles {
-      if i < index {
-        each_tile.has_added(wave, (old tiles)[i], i, points.bits)
-      } else {
-        each_tile == (old tiles)[i]
-      }
-    }
-
     if tile.faces.is_empty() {
       // A surface has twice as many faces as points.
       expected = 2 * points.tiles[index].size
@@ -173,8 +165,6 @@ proof fn wave_is_filed(wave: [Batch], ids: [u32], bits: TileBits, tile_count: In
 
   if wave.last() is some(last) {
     wave_is_filed(wave[..wave.size - 1], ids, bits, tile_count, tile)
-    prove by_ids(written_in(wave), ids)
-      == by_ids(written_in(wave[..wave.size - 1]), ids) + by_ids(last.written, ids)
   }
 }
 
@@ -383,7 +373,7 @@ simd fn classify(
 }
 
 inline fn key_and_slots(face: Face, bits: TileBits, crosses: u32) -> (u32, Inner) {
-  claim is_classified(face, result.0, result.1, bits, crosses) by { cases bits }
+  claim is_classified(face, result.0, result.1, bits, crosses)
 
   is_inner = ((face.a ^ face.b) | (face.a ^ face.c)) >> bits == 0
   slots = Inner { a: slot_of(face.a, bits), b: slot_of(face.b, bits), c: slot_of(face.c, bits) }
@@ -391,7 +381,7 @@ inline fn key_and_slots(face: Face, bits: TileBits, crosses: u32) -> (u32, Inner
 }
 
 pub inline fn slot_of(id: u32, bits: TileBits) -> Slot {
-  claim result == 2 * (id & ((1 << bits) - 1)) by { cases bits }
+  claim result == 2 * (id & ((1 << bits) - 1))
 
   u16(2 * (id & (u32(cloud.max_tile_size - 1) >> (cloud.max_tile_bits - bits))))
 }

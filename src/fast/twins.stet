@@ -124,18 +124,10 @@ fn find_partners(both: Overlap, split: Parts, first: Pieces, second: Pieces) -> 
   prove every piece, partner in partners {
     if partner != no_piece { is_permutation(one.faces_in(piece), other.faces_in(partner)) }
   } by {
-    prove every id: u32 {
-      (split.piece_at(first, id) == piece) == (split.piece_at(second, id) == partner)
-    }
-
     prove every face: Face {
       if split.piece_at(first, face.a) == piece {
         copies(both.really_lost, face) == 0 and copies(both.really_gained, face) == 0
       }
-    }
-
-    prove every face: Face {
-      one.faces_in(piece).count_of(face) == other.faces_in(partner).count_of(face)
     }
   }
 
@@ -193,7 +185,6 @@ fn find_loose(
     }
 
     if group.size < pieces.extents[piece].face_count { continue }
-    prove group == faces.filter(face => split.piece_at(pieces, face.a) == piece)
     loose[piece] = Excerpt.new(group, both.points, shift)
     is_loose[piece] = true
   }

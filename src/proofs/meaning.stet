@@ -22,10 +22,6 @@ pub proof fn piece_survives(
   spec new_used = used_points(new_faces, new_points.size)
   spec places = used.map(point => points[point])
   spec new_places = new_used.map(point => new_points[point])
-  permutation_has_same_items(used.map(point => moved_to(new_index, point)), new_used)
-  prove every point in places {
-    any moved in new_places { is_shifted(point, moved, shift) }
-  }
 
   prove every moved in new_places {
     any point in places { is_shifted(point, moved, shift) }
@@ -33,9 +29,7 @@ pub proof fn piece_survives(
 
   low_corner_moves(low, places, new_low, new_places, shift)
   if is_shifted(low, new_low, shift) {
-    prove every i, at in new_index { place(new_points[at], new_low) == place(points[i], low) } by {
-      place_survives(points[i], low, new_points[at], new_low, shift)
-    }
+    prove every i, at in new_index { place(new_points[at], new_low) == place(points[i], low) }
 
     colors_survive(
       faces,
@@ -73,9 +67,6 @@ pub proof fn piece_survives(
 proof fn place_survives(point: Point, low: Point, moved: Point, new_low: Point, shift: Point) {
   require is_shifted(point, moved, shift), is_shifted(low, new_low, shift)
   claim place(moved, new_low) == place(point, low)
-
-  unfold place(moved, new_low)
-  unfold place(point, low)
 }
 
 proof fn low_corner_moves(
@@ -120,13 +111,6 @@ proof fn faces_pair_off(faces: [Face], new_faces: [Face], new_index: [u32]) {
   claim every other in new_faces {
     any face in faces { with_ids(face, new_index).is_rotation_of(other) }
   }
-
-  permutation_has_same_items(by_ids(faces, new_index), new_faces.map(face => spelled(face)))
-  prove every i, face in faces {
-    by_ids(faces, new_index)[i] == spelled(with_ids(face, new_index))
-  }
-
-  prove every i, other in new_faces { new_faces.map(face => spelled(face))[i] == spelled(other) }
 }
 
 proof fn used_alike(faces: [Face], new_faces: [Face], new_index: [u32], new_count: Int) {
@@ -212,6 +196,7 @@ proof fn gathered_alike(
     given(with_ids(face, new_index), new_colors, at) == given(face, colors, point)
   }
 
+  // What a point gathers is a sum, so the faces' order doesn't matter.
   permutation_sum(
     by_ids(faces, new_index),
     new_faces.map(face => spelled(face)),
@@ -222,12 +207,6 @@ proof fn gathered_alike(
     face => spelled(with_ids(face, new_index)),
     face => given(face, new_colors, at),
     face => given(face, colors, point),
-  )
-  sum_of_map(
-    new_faces,
-    face => spelled(face),
-    face => given(face, new_colors, at),
-    face => given(face, new_colors, at),
   )
 }
 
@@ -266,11 +245,6 @@ proof fn sums_survive(
   claim ring_sum(new_faces, new_colors) == ring_sum(faces, colors)
 
   used_alike(faces, new_faces, new_index, new_colors.size)
-  permutation_sum(
-    used_points(faces, new_index.size).map(point => moved_to(new_index, point)),
-    used_points(new_faces, new_colors.size),
-    point => color(new_colors, point),
-  )
   sum_of_map(
     used_points(faces, new_index.size),
     point => moved_to(new_index, point),
@@ -288,11 +262,6 @@ proof fn sums_survive(
     ring_of(with_ids(face, new_index), new_colors) == ring_of(face, colors)
   }
 
-  permutation_sum(
-    by_ids(faces, new_index),
-    new_faces.map(face => spelled(face)),
-    face => ring_of(face, new_colors),
-  )
   sum_of_map(
     faces,
     face => spelled(with_ids(face, new_index)),
@@ -315,7 +284,6 @@ pub proof fn all_used(faces: [Face], points: [Point], colors: [u64]) {
 
   if colors.size == points.size and every point in 0..points.size { is_used(faces, point) } {
     prove used_points(faces, points.size) == range_list(0, points.size)
-    prove range_list(0, points.size).map(point => color(colors, point)) == colors
   }
 }
 
@@ -351,6 +319,9 @@ proof fn labels_agree(one: Summed, other: Summed, new_index: [u32]) {
   }
 
   faces_pair_off(one.faces, other.faces, new_index)
+
+  // Each mesh's labels, carried over to the other, keep its faces together, and so divide none of
+  // its pieces.
   spec forward = new_index.map(at => other.labels[at])
   prove keeps_together(one.faces, forward)
   prove divides_none(one.faces, one.labels, forward)
@@ -359,12 +330,6 @@ proof fn labels_agree(one: Summed, other: Summed, new_index: [u32]) {
   prove every i, at in new_index { back[at] == one.labels[i] }
   prove keeps_together(other.faces, back)
   prove divides_none(other.faces, other.labels, back)
-  prove every face in one.faces {
-    any copied in other.faces {
-      other.labels[copied.a] == new_label(face, other, new_index)
-        and back[copied.a] == one.labels[face.a]
-    }
-  }
 }
 
 spec fn label_before(labels: [u32], new_index: [u32], at: Int) -> u32 {
@@ -379,8 +344,6 @@ proof fn has_a_face(summed: Summed, index: Int) {
     and label == index
 
   spec own = labeled(summed.faces, summed.labels, index)
-  prove describes(summed.pieces[index], summed.points, own)
-  prove used_points(own, summed.points.size).size > 0
   prove is_used(own, used_points(own, summed.points.size)[0])
 }
 
@@ -422,9 +385,6 @@ proof fn pieces_pair_off(one: Summed, other: Summed, shift: Point, new_index: [u
   } by {
     spec own = labeled(one.faces, one.labels, index)
     spec new_own = labeled(other.faces, other.labels, partner)
-    prove every face in one.faces {
-      (one.labels[face.a] == index) == (new_label(face, other, new_index) == partner)
-    }
 
     piece_is_alike(one.faces, one.labels, index, other.faces, other.labels, partner, new_index)
     piece_survives(
@@ -482,11 +442,6 @@ proof fn piece_is_alike(
     new_index,
   )
 
-  permutation_filter(
-    by_ids(faces, new_index),
-    new_faces.map(face => spelled(face)),
-    face => new_labels.get(face.a) is some(label) and label == new_piece,
-  )
   labeled_by_ids(faces, labels, piece, new_labels, new_piece, new_index)
   labeled_spelled(new_faces, new_labels, new_piece)
 }
@@ -562,10 +517,6 @@ proof fn totals_survive(
   }
 
   spec shares = pieces.map(piece => share_of(piece, low))
-  spec new_shares = new_pieces.map(piece => share_of(piece, new_low))
   prove shares == paired.map(piece => share_of(piece, new_low))
   permutation_map(paired, new_pieces, piece => share_of(piece, new_low))
-  permutation_sum(shares, new_shares, share => share.connections)
-  permutation_sum(shares, new_shares, share => share.shape)
-  permutation_sum(shares, new_shares, share => share.facing)
 }

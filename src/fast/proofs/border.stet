@@ -51,8 +51,6 @@ proof fn first_shares_give(
     spec faces = others.shares[end - 1].faces
     first_shares_give(others, hashes, colors, lane, tile, point, end - 1)
     first_faces_give(faces, hashes[end - 1], colors, lane, others.bits, tile, point, faces.size)
-    prove others.shares[..end].flat_map(share => share.faces)
-      == others.shares[..end - 1].flat_map(share => share.faces) + faces
   }
 }
 

@@ -51,16 +51,6 @@ proof fn is_sorted_by_key(
     any item in bucket(sorted.items, sorted.starts, key) { is_point(item, read[i], tags[i]) }
   } by {
     buckets.having_once(keys, key, keys.size, i)
-    prove any at, index in bucket(indexes, sorted.starts, key) {
-      index == i and is_point(bucket(sorted.items, sorted.starts, key)[at], read[i], tags[i])
-    }
-  }
-
-  prove every key in 0..key_count {
-    every at, item in bucket(sorted.items, sorted.starts, key) {
-      i = bucket(indexes, sorted.starts, key)[at]
-      i < keys.size and keys[i] == key and is_point(item, read[i], tags[i])
-    }
   }
 }
 
@@ -109,17 +99,6 @@ proof fn part_is_by_tile(
   )
 
   claim own.is_by_tile(points_of(parts), ids, start, end, bits, tile_count)
-
-  prove points_of(parts) == points_of(parts[..k + 1]) + points_of(parts[k + 1..])
-  prove points_of(parts[..k + 1]) == points_of(parts[..k]) + parts[k].points()
-  prove every i, point in parts[k].points() {
-    points_of(parts)[start + i] == point and ids[start + i] == ids[start..end][i]
-  }
-
-  prove every i in start..end {
-    ids[start..end].map(id => id >> bits)[i - start] == ids[i] >> bits
-      and parts[k].points()[i - start] == points_of(parts)[i]
-  }
 }
 
 spec fn all_under(sorted: [Sorted], tile: Int) -> [Placed] {
@@ -159,14 +138,6 @@ proof fn tiles_have_all(points: Cloud, sorted: [Sorted], firsts: [Int], read: [P
   } by {
     prove every item in all_under(sorted, tile) {
       item.tag >> points.bits == tile and any i in 0..ids.size { is_point(item, read[i], ids[i]) }
-    }
-
-    prove every one in all_under(sorted, tile) {
-      every other in all_under(sorted, tile) {
-        place_of(one, points.bits) != place_of(other, points.bits) or one.tag == other.tag
-      }
-    } by {
-      cases points.bits
     }
   }
 

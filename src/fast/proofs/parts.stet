@@ -23,10 +23,6 @@ proof fn joins_no_more(
   }
 
   claim divides_no_group(after, part_of, other)
-
-  prove group_of(before, part_of, face.a) == before[link.a]
-  prove group_of(before, part_of, face.b) == before[link.b]
-  prove group_of(before, part_of, face.c) == before[link.c]
 }
 
 // An id that has a part is one of the cloud's.
@@ -35,8 +31,6 @@ proof fn ids_in_range(points: Cloud, by_tile: [Labels]) {
   require every index, own in by_tile { own.of_point.size == points.tiles[index].size }
   claim every id: u32 {
     if part_at(by_tile, points.bits, id) >= 0 { id < points.all_points().size }
-  } by {
-    cases points.bits
   }
 }
 
@@ -100,12 +94,6 @@ proof fn ids_are_points(
   claim every part in parts_of(by_tile, points.bits, points.all_points().size) {
     0 <= part < extents.size
   }
-
-  prove every id in 0..points.all_points().size {
-    0 <= part_at(by_tile, points.bits, id) < extents.size
-  } by {
-    cloud.id_is_point(points, id)
-  }
 }
 
 proof fn lows_add_up(
@@ -124,9 +112,7 @@ proof fn lows_add_up(
   prove every id in 0..all.size {
     lows_of(extents).get(part_of[id]) is some(low) and is_below(low, all[id])
   } by {
-    cloud.id_is_point(points, id)
     spec (tile, point) = (id >> points.bits, id & ((1 << points.bits) - 1))
-    prove labels.points_at(points.tiles[tile])[point] == all[id]
     prove is_below(lows_of(found[tile].1)[found[tile].0.of_point[point]], all[id])
   }
 
@@ -217,14 +203,6 @@ proof fn faces_add_up(
     if extent.face_count > 0 {
       any face in inner { part_of.get(face.a) == part }
     }
-  } by {
-    spec tile = tile_of_part(found, by_tile, part)
-    spec offset = part - by_tile[tile].first_part
-    prove found[tile].1[offset] == extent
-    if filed[tile].faces.first_where(own => labels.is_in_part(own, found[tile].0.of_point, offset))
-        is some(own) {
-      prove inner.has(placed(own, tile, points.bits))
-    }
   }
 }
 
@@ -254,9 +232,6 @@ proof fn same_part(
     spec tile = i >> points.bits
     prove j >> points.bits == tile
     spec local = other[min(id_in(tile, 0, points.bits), other.size)..]
-    prove every point: Size {
-      local.get(point) == other.get(id_in(tile, point, points.bits))
-    }
 
     model.inner_are_placed(filed, points.bits, filed.size)
     prove labels.keeps_inner(filed[tile].faces, local) by {
@@ -264,15 +239,11 @@ proof fn same_part(
         local.get(own.a / 2) == local.get(own.b / 2)
           and local.get(own.a / 2) == local.get(own.c / 2)
       } by {
-        cloud.point_has_id(points, tile, own.a / 2)
-        cloud.point_has_id(points, tile, own.b / 2)
-        cloud.point_has_id(points, tile, own.c / 2)
         prove inner_faces(filed, points.bits, filed.size).has(placed(own, tile, points.bits))
       }
     }
 
     prove labels.divides_no_part(found[tile].0.of_point, local)
-    prove local.get(i & ((1 << points.bits) - 1)) == local.get(j & ((1 << points.bits) - 1))
   }
 }
 
@@ -346,8 +317,6 @@ pub proof fn has_all_faces(
     (split.faces + faces_of(more)).count_of(face) == faces.count_of(face)
   } by {
     first_tiles_have(split, points, filed, filed.size, face)
-    prove filed[..filed.size] == filed
-    prove faces_of(more).count_of(face) == copies(more, face)
   }
 }
 
@@ -365,21 +334,13 @@ proof fn first_tiles_have(split: Parts, points: Cloud, filed: [Tile], end: Int, 
       (placed(own, index, points.bits) == face) == model.is_face(own, index, points.bits, face)
         and placed(own, index, points.bits).a >> points.bits == index
     } by {
-      prove labels.is_in_part(
-        own,
-        split.tiles[index].of_point,
-        split.tiles[index].of_point.get(own.a / 2) else 0,
-      )
       cloud.point_has_id(points, index, own.a / 2)
-      cloud.point_has_id(points, index, own.b / 2)
-      cloud.point_has_id(points, index, own.c / 2)
     }
 
     prove tile.faces.map(own => placed(own, index, points.bits)).count_of(face)
       == inner_copies(tile.faces, index, points.bits, face)
     prove faces_of(tile.crossing).count_of(face) == copies(tile.crossing, face)
     prove face.a >> points.bits == index or tile.copies(index, points.bits, face) == 0
-    prove crossing_faces(filed[..end]) == crossing_faces(filed[..index]) + faces_of(tile.crossing)
   }
 }
 

@@ -27,20 +27,14 @@ proof fn is_one_round(
       == hash.pair(colors[id], wrapped(meaning.gathered(inner + others.faces(), colors, id)))
   } by {
     spec (tile, point) = (id >> before.bits, id & ((1 << before.bits) - 1))
-    prove 0 <= tile < filed.size
-        and 0 <= point < 1 << before.bits
-        and id == id_in(tile, point, before.bits) by {
-      cases before.bits
-    }
 
-    prove 2 * point + lane < words
-    prove is_next(after.tiles[tile], before.tiles[tile], tile, filed, others, hashed)
     border.gives_its_faces(others, hashed, colors, lane, tile, point)
     first_tiles_give(before, filed, count, lane, tile, point, filed.size)
+
+    // Only its own tile's inner faces and the border reach a point.
     prove meaning.gathered(inner + others.faces(), colors, id)
       == inner_total(filed[tile].faces, before.tiles[tile], 2 * point + lane)
         + others.gives(tile, hashed, 2 * point + lane)
-    prove colors[id] == before.tiles[tile][2 * point + lane]
   }
 }
 
@@ -98,11 +92,6 @@ proof fn faces_give(
   if faces.last() is some(face) {
     faces_give(before, faces[..faces.size - 1], index, count, lane, tile, point)
     has_colors(before, face, index, count, lane)
-    prove every own in 0..1 << before.bits {
-      (id_in(index, own, before.bits) == id) == (index == tile and own == point)
-    } by {
-      cases before.bits
-    }
 
     prove meaning.given(placed(face, index, before.bits), colors, id)
       == if tile == index {
@@ -125,6 +114,7 @@ pub proof fn has_colors(all: Colors, face: Inner, tile: Int, count: Int, lane: I
   claim by_id.c == id_in(tile, face.c / 2, all.bits)
     and meaning.color(colors, by_id.c) == meaning.color(own, face.c + lane)
 
+  // Each corner's id leads back to its own tile and slot.
   model.id_splits(tile, face.a / 2, all.bits)
   model.id_splits(tile, face.b / 2, all.bits)
   model.id_splits(tile, face.c / 2, all.bits)

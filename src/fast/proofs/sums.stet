@@ -78,12 +78,6 @@ spec fn Truth.is_sum(self, own: Sums, start: Int, end: Int, faces: [Face], piece
 proof fn nothing_yet(truth: Truth, by_part: [Sums], piece_of: [u32], start: Int) {
   require every own in by_part { own == scan.no_sums }
   claim truth.is_in(by_part, piece_of, start, start, [])
-
-  prove every piece: u32 {
-    every k in 0..3 {
-      every end in 0..by_part.size + 1 { part_total(by_part, piece_of, end, piece, k) == 0 }
-    }
-  }
 }
 
 proof fn worth_splits(
@@ -101,8 +95,6 @@ proof fn worth_splits(
         == truth.worth(start, middle, faces, piece, k) + truth.worth(middle, end, more, piece, k)
     }
   }
-
-  prove range_list(start, end) == range_list(start, middle) + range_list(middle, end)
 }
 
 proof fn one_part_grows(
@@ -178,11 +170,11 @@ proof fn all_or_nothing(
   if piece == its_piece {
     prove point_total(truth, truth.plain, start, end, piece)
       == range_list(start, end).sum(id => color(truth.plain, id))
+
+    // The same goes for the other two sums.
     prove point_total(truth, truth.shape, start, end, piece)
       == range_list(start, end).sum(id => color(truth.shape, id))
     prove face_total(truth, faces, piece) == faces.sum(face => ring_of(face, truth.shape))
-  } else {
-    prove truth.worth(start, end, faces, piece, k) == 0
   }
 }
 
@@ -353,11 +345,8 @@ proof fn is_a_tile(
   claim end_of(split, index + 1) == id_in(index, split.tiles[index].of_point.size, split.bits)
   claim end_of(split, index) == id_in(index, 0, split.bits)
 
-  prove end_of(split, index + 1) == id_in(index, split.tiles[index].of_point.size, split.bits) by {
-    cases split.bits
-  }
+  prove end_of(split, index + 1) == id_in(index, split.tiles[index].of_point.size, split.bits)
 
-  prove end_of(split, index) == id_in(index, 0, split.bits) by { cases split.bits }
   prove every point, part in split.tiles[index].of_point {
     pieces_in(split.tiles[index], pieces).get(part)
       == truth_of(colors, split, pieces).label(id_in(index, point, split.bits))
@@ -377,20 +366,6 @@ proof fn are_inside(points: Cloud, filed: [Tile], split: Parts) {
   require split.is_of(points, filed)
   claim rounds.are_inside(filed, split.bits, split.points.size)
     and end_of(split, filed.size) == split.points.size
-
-  prove split.points.size <= filed.size << split.bits by { cases split.bits }
-  prove every index, tile in filed {
-    every face in tile.faces { rounds.is_inside(face, index, split.bits, split.points.size) }
-  } by {
-    prove labels.is_in_part(
-      face,
-      split.tiles[index].of_point,
-      split.tiles[index].of_point.get(face.a / 2) else 0,
-    )
-    cloud.point_has_id(points, index, face.a / 2)
-    cloud.point_has_id(points, index, face.b / 2)
-    cloud.point_has_id(points, index, face.c / 2)
-  }
 }
 
 // The colors of the whole scan, added up by piece, are the sums of each piece on its own.
@@ -425,7 +400,6 @@ proof fn is_described(
 
   spec (own, low) = (labeled(faces, truth.labels, piece), lows[piece])
   spec (plain, shape) = (meaning.plain_colors(points, own), meaning.shape_colors(points, own, low))
-  prove every id, label in truth.labels { is_used(own, id) == (label == piece) }
   colors_are_local(faces, truth.labels, piece, plain_seeds, points.map(_ => u64(0)), 8)
   colors_are_local(
     faces,
@@ -438,13 +412,6 @@ proof fn is_described(
   points_are_local(truth, truth.plain, plain, own, piece, points.size)
   points_are_local(truth, truth.shape, shape, own, piece, points.size)
   faces_are_local(truth, shape, faces, piece)
-  prove every k in 0..3 {
-    nth(summary.sums, k) == wrapped(truth.worth(0, points.size, faces, piece, k))
-  }
-
-  prove nth(summary.sums, 0) == meaning.color_sum(own, plain)
-  prove nth(summary.sums, 1) == meaning.color_sum(own, shape)
-  prove nth(summary.sums, 2) == meaning.ring_sum(own, shape)
 
   spec places = meaning.used_points(own, points.size).map(id => points[id])
   prove every id, label in truth.labels { label != piece or places.has(points[id]) } by {
@@ -556,17 +523,8 @@ proof fn is_the_file(read: Reading, points: Cloud, filed: [Tile], split: Parts) 
   require tiles.have_just(filed, read.faces_by_id(), points.bits)
   claim terms.is_resaved(read.points, read.faces, split.points, split.faces, mesh.origin, read.ids)
 
-  prove model.is_made_of(read.faces_by_id(), filed, [], points.bits)
-
   parts.has_all_faces(split, points, filed, [], read.faces_by_id())
-  prove is_permutation(read.faces_by_id(), split.faces)
-  permutation_has_same_items(read.faces_by_id(), split.faces)
-  prove every face in read.faces_by_id() { terms.spelled(face) == face }
-  prove every face in split.faces { terms.spelled(face) == face }
   prove split.faces.map(face => terms.spelled(face)) == split.faces
-  prove every i, id in read.ids {
-    id < split.points.size and mesh.is_shifted(read.points[i], split.points[id], mesh.origin)
-  }
 }
 
 proof fn has_the_sums(outline: Outline, read: Reading, tiled: Summed) {
