@@ -24,6 +24,16 @@ pub data Verdict { first: Outline, second: Outline, found: Comparison }
 // Fails with Unusual if the answer takes the general code.
 pub fn compare(take both: Overlap) -> Verdict {
   proved require both.is_faithful()
+  claim if succeeds {
+    any one: Divided {
+      any other: Divided {
+        is_of_pieces(result.found, one, other)
+          and one.read == (old both).first
+          and other.read == (old both).second
+      }
+    }
+  }
+
   claim if succeeds and result.found.is_same() {
     is_same_mesh((old both).first, (old both).second, result.found.shift)
   }
@@ -37,6 +47,18 @@ pub fn compare(take both: Overlap) -> Verdict {
   proof is_split_right(both.first, both, both.lost, split, first_pieces)
   proof is_split_right(both.second, both, both.gained, split, second_pieces)
   compare_pieces(both, split, first_pieces, second_pieces)
+}
+
+// Whether a comparison is of all the pieces of two scans, and is right about the identical ones.
+spec fn is_of_pieces(found: Comparison, one: Divided, other: Divided) -> Bool {
+  one.split.splits(one.read.faces_by_id(), one.pieces)
+    and other.split.splits(other.read.faces_by_id(), other.pieces)
+    and counts_all(found, one.pieces, other.pieces)
+    and every pair in found.identical { pair.holds_of_overlaid(one, other) }
+}
+
+spec fn counts_all(found: Comparison, first: Pieces, second: Pieces) -> Bool {
+  found.first_count == first.extents.size and found.second_count == second.extents.size
 }
 
 // Whether two scans have the same triangles, each as often, by ids that pair off their points.
@@ -78,16 +100,18 @@ fn compare_pieces(
   proved require split.splits(both.second.faces_by_id(), second)
   spec one = Divided { read: (old both).first, split, pieces: old first }
   spec other = Divided { read: (old both).second, split, pieces: old second }
-  claim if succeeds {
-    every pair in result.found.identical { pair.holds_of_overlaid(one, other) }
-  }
+  claim if succeeds { is_of_pieces(result.found, one, other) }
 
   claim if succeeds and result.found.is_same() {
     is_same_mesh(one.read, other.read, result.found.shift)
   }
 
   evidence = Twins.new(both, split, first, second)
-  if evidence.are_all_common and same_mesh(first, evidence) is some(verdict) { return verdict }
+  if evidence.are_all_common
+      and first.extents.size == second.extents.size
+      and same_mesh(first, evidence) is some(verdict) {
+    return verdict
+  }
 
   verdict = compare_changed(both, split, first, second, evidence)
 
@@ -104,7 +128,10 @@ fn compare_changed(
   evidence: Twins,
 ) -> Verdict {
   proved require is_split(both, split, first_pieces, second_pieces)
-  claim if succeeds { is_backed_by(result.found, evidence) }
+  claim if succeeds {
+    is_backed_by(result.found, evidence)
+      and counts_all(result.found, old first_pieces, old second_pieces)
+  }
 
   before = Side.new(both.points, split, first_pieces, both.lost, both.really_lost)
   after = Side.new(both.points, split, second_pieces, both.gained, both.really_gained)
@@ -167,6 +194,7 @@ fn sum_both(
   second: Pieces,
 ) -> (List<Summary>, List<Summary>) {
   proved require is_split(both, split, first, second)
+  claim result.0.size == first.extents.size and result.1.size == second.extents.size
 
   // Refining by tiles is several times as fast for each point.
   is_region_small = 8 * near.count_within(revision.depth) < both.points.size()
@@ -199,7 +227,9 @@ fn shared_faces(split: Parts, before: Side, after: Side) -> Map<(Int, Int), Int>
 // A report only says whether sums are equal, and those of identical pieces are, so they're left as
 // 0. Returns none if it would take the sums to rank the pieces.
 fn same_mesh(pieces: Pieces, evidence: Twins) -> Verdict? {
-  claim if succeeds and result is some(verdict) { is_backed_by(verdict.found, evidence) }
+  claim if succeeds and result is some(verdict) {
+    is_backed_by(verdict.found, evidence) and counts_all(verdict.found, pieces, pieces)
+  }
 
   shift = evidence.shift
   first = Outline.new(pieces.summaries())

@@ -74,6 +74,7 @@ pub fn of_pieces(
 ) -> List<Summary> {
   proved require split.is_of(points, filed) and split.splits(split.faces + faces_of(more), pieces)
   spec faces = split.faces + faces_of(more)
+  claim result.size == pieces.extents.size
   claim describe_all(result, split.points, faces, split.labels(pieces))
 
   spec cloud_was = points
