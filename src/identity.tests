@@ -70,6 +70,12 @@ test "a shuffled copy is identical even if many of its points are tied" {
   expect shift_between(original, shuffled(original, each(1, 2, 3))) == mesh.origin
 }
 
+test "a shuffled copy is identical even if the scanner missed a wide area in the middle" {
+  set_time_limit(120s)
+  original = samples.with_missed(110, 1, (x, y) => 5 <= x < 105 and 5 <= y < 105)
+  expect shift_between(shuffled(original, 1), shuffled(original, 2)) == mesh.origin
+}
+
 test "a search that runs out of steps says so" {
   (wide, square) = (Scan.new(collapsed_torus(12, 3)), Scan.new(collapsed_torus(6, 6)))
   expect ties.untie(

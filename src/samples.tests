@@ -42,6 +42,16 @@ pub fn terrain(side: Size, seed: u64) -> Mesh {
   Mesh { points, faces }
 }
 
+// The same, from a scanner that wrote 0 0 0 for the points that it missed, by column and row.
+pub fn with_missed(side: Size, seed: u64, is_missed: fn(Int, Int) -> Bool) -> Mesh {
+  var slab = terrain(side, seed)
+  for i, edit position in slab.points {
+    if is_missed(i % (side + 1), i / (side + 1)) { position = mesh.origin }
+  }
+
+  slab
+}
+
 // A grid that wraps around both ways, with every point at the origin. Each point looks like all the
 // others, so color refinement can't tell two of these apart if they have as many points.
 pub fn collapsed_torus(width: Size, height: Size) -> Mesh {
