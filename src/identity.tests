@@ -1,3 +1,4 @@
+import random
 import ./mesh { Mesh }
 import ./samples { collapsed_torus, face, moved, point, shuffled, tangle, terrain, tetrahedron }
 
@@ -74,6 +75,47 @@ test "a shuffled copy is identical even if the scanner missed a wide area in the
   set_time_limit(120s)
   original = samples.with_missed(110, 1, (x, y) => 5 <= x < 105 and 5 <= y < 105)
   expect shift_between(shuffled(original, 1), shuffled(original, 2)) == mesh.origin
+}
+
+// A slab with some missed areas, which may reach its rim or have islands in them.
+fn any_missed(seed: u64) -> Mesh {
+  var rng = random.new(seed)
+  side = rng.between(20, 32)
+
+  // Each is a first and a last column, and a first and a last row. The first area is a wide one.
+  areas = List.filled_by(rng.between(1, 5), k => {
+    reach = if k == 0 { 6 } else { side }
+    (rng.below(reach), side - rng.below(reach), rng.below(reach), side - rng.below(reach))
+  })
+
+  samples.with_missed(side, seed, (x, y) => {
+    areas.count(((left, right, low, high)) => left <= x <= right and low <= y <= high) % 2 == 1
+  })
+}
+
+// Whether the search matches two meshes of one piece, in the steps that a large piece has for each
+// face. One round of refinement leaves a small mesh as many ties as eight leave a large one.
+fn is_matched_in_time(first: Mesh, second: Mesh) -> Bool {
+  colors = [first, second].map(own => {
+    refine.of_faces(own.faces, own.points.map(at => hash.of_point(at)), 1)
+  })
+
+  (one, other) = (Piece.of(first), Piece.of(second))
+  labels = ties.untie(one, colors[0], other, colors[1], 200 * one.faces.size) else return false
+  check_copy(one, other, mesh.origin, propose(one, labels.0, other, labels.1))
+}
+
+test "whatever the scanner missed, the search's steps grow only with the faces" (
+  seed: u64,
+  which: u16,
+) {
+  original = shuffled(any_missed(seed), seed)
+  var copied = shuffled(original, seed +% 1)
+  expect is_matched_in_time(original, copied)
+
+  edit turned = copied.faces[which % copied.faces.size]
+  turned = turned.flipped()
+  expect not is_matched_in_time(original, copied)
 }
 
 test "a search that runs out of steps says so" {
