@@ -48,10 +48,14 @@ pub fn untie(
     steps_left: max_steps,
   }
 
-  // Each region starts from the point that has the fewest possible partners.
-  var roots = List.filled_by(one_colors.size, point => u32(point))
-  roots.sort_by_int(point => tie_sizes[one_colors[point]])
-  var is_listed = copy search.one.is_matched, free = Pool.new(other_colors)
+  // Each region starts from the point that has the fewest possible partners. All of a wide region
+  // may have one color, so this goes by the points' neighbors too, which single out its rim.
+  keys = search.one.keys()
+  var key_counts = Map<u64, Int>()
+  for key in keys { key_counts.increment(key) }
+  var roots = List.filled_by(keys.size, point => u32(point))
+  roots.sort_by_int(point => key_counts[keys[point]])
+  var is_listed = copy search.one.is_matched, free = Pool.new(search.other.keys())
   for root in roots {
     if is_listed[root] { continue }
     region = search.one.region(root, edit is_listed)
@@ -59,7 +63,7 @@ pub fn untie(
     // A partner that an earlier region took is drawn too, so that it isn't met again.
     while not search.one.is_matched[root] {
       _ = try free.draw(
-        one_colors[root],
+        keys[root],
         partner => search.other.is_matched[partner] or search.match_region(region, partner),
       )
     }
@@ -155,6 +159,11 @@ fn Side.neighbors(self, point: u32) -> List<u32> {
   var found = List<u32>()
   for far in @around(point) { found.extend([far.next, far.previous]) }
   found
+}
+
+// Hashes each point's color with its surroundings. Only points with equal keys can be partners.
+fn Side.keys(self) -> List<u64> {
+  List.filled_by(@colors.size, point => hash.pair(@colors[point], @surroundings(u32(point))))
 }
 
 // Hashes the faces around a point by their labels. A face may use the point itself again.
