@@ -1,4 +1,6 @@
 // These tests run the real main on a simulated machine.
+import sim
+import tasks
 import server/scenarios { CommandResult, run_command }
 import ./mesh { Mesh }
 import ./samples { moved, obj_text, point, shuffled, terrain, together }
@@ -188,6 +190,48 @@ test "a bad line in a large file is refused, with its number" with scenarios {
     expect run_command(each("sum large.obj", "compare large.obj missing.obj")) == CommandResult {
       exit_code: 2,
       stderr: "meshsum: large.obj: line 7602: a corner isn't the number of a point\n",
+    }
+  })
+}
+
+// The new version differs in a point and in a face, so any mixture of the two is a third mesh.
+test "a scan that's written over gets one version's answer, or a refusal" with scenarios {
+  set_time_limit(120s)
+  var edited = large_slab(0)
+  edited.points[7].x += 1
+  edited.faces[4000] = edited.faces[4000].flipped()
+  (before, after) = (obj_text(large_slab(0)), obj_text(edited) + each("", "f 1 2 9\n"))
+  command = each("sum scan.obj", "compare scan.obj kept.obj", "compare kept.obj scan.obj")
+  refusal = CommandResult {
+    exit_code: 2,
+    stderr: "meshsum: scan.obj: it has changed since it was read\n",
+  }
+
+  with_tool(() => {
+    scenarios.write_file("kept.obj", before)
+    answers = [before, after].map(text => {
+      scenarios.write_file("scan.obj", text)
+      run_command(command)
+    })
+
+    var operation = 1
+    loop {
+      scenarios.write_file("scan.obj", before)
+      _ = tasks.sleep(1s)
+      (printed, write) = sim.pause_at_file_operation(
+        operation,
+        1m,
+        () => run_command(command),
+        _ => scenarios.write_file("scan.obj", after),
+      )
+
+      if write is none {
+        expect printed == answers[0] and operation > 5
+        return
+      }
+
+      expect answers.has(printed) or printed == refusal
+      operation += 1
     }
   })
 }
