@@ -1,8 +1,9 @@
 // The bytes of a scan, which any core can read a part of.
 import io
 
-// A pipe can only be read once and in order, so its bytes are kept in memory.
-pub type Source = file(io.File, Size) | bytes(List<u8>)
+// A file has its size and time from when it was opened, and a read fails once those have changed. A
+// pipe can only be read once and in order, so its bytes are kept in memory.
+pub type Source = file(io.File, io.Stat) | bytes(List<u8>)
 
 // Reads standard input if there's no path.
 pub fn Source.open(path: Path?) -> Source {
@@ -14,13 +15,13 @@ pub fn Source.open(path: Path?) -> Source {
 }
 
 fn Source.of(take file: io.File) -> Source {
-  size = file.size()
-  :file(file, size)
+  opened = file.stat()
+  :file(file, opened)
 }
 
 pub fn Source.size(self) -> Size {
   match self {
-    :file(_, size) => size
+    :file(_, opened) => opened.size
     :bytes(all) => all.size
   }
 }
@@ -28,14 +29,26 @@ pub fn Source.size(self) -> Size {
 // Fills all of `into`.
 pub fn Source.read(self, at: Size, edit into: [u8]) {
   match self {
-    :file(file, _) => if file.read_at(at, edit into) < into.size { fail file.error(:busy) }
+    :file(file, opened) => {
+      if file.read_at(at, edit into) < into.size { fail file.error(:busy) }
+      fail_if_changed(file, opened)
+    }
     :bytes(all) => into.copy_from(all[at..at + into.size])
   }
 }
 
 pub fn Source.with_contents<T: Owned, E>(self, use: fn([u8]) -> T fails E | io.Error) -> T {
   match self {
-    :file(file, _) => use(file.read_all())
+    :file(file, opened) => {
+      all = file.read_all()
+      fail_if_changed(file, opened)
+      use(all)
+    }
     :bytes(all) => use(all)
   }
+}
+
+fn fail_if_changed(file: io.File, opened: io.Stat) {
+  now = file.stat()
+  if now.size != opened.size or now.modified != opened.modified { fail file.error(:changed) }
 }
