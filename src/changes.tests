@@ -82,3 +82,10 @@ test "a copy whose triangles share no points differs only by seams" {
   found = changes_between(terrain(3, 1), samples.unwelded(terrain(3, 1)))
   expect found.similar.size == 18 and patch_sizes(found) == [(:seam, 18, 18)]
 }
+
+test "a face that's lost from a missed area leaves no seam" {
+  slab = samples.with_missed(8, 1, (x, y) => 2 <= x <= 6 and 2 <= y <= 6)
+  var holed = copy slab
+  _ = holed.faces.remove(2 * (8 * 3 + 3))
+  expect patch_sizes(changes_between(slab, holed)) == [(:changed, 1, 0)]
+}
