@@ -1,3 +1,4 @@
+import random
 import ./compare
 import ./mesh { Mesh }
 import ./samples { moved, point, shuffled, terrain, tetrahedron, together }
@@ -88,4 +89,55 @@ test "a face that's lost from a missed area leaves no seam" {
   var holed = copy slab
   _ = holed.faces.remove(2 * (8 * 3 + 3))
   expect patch_sizes(changes_between(slab, holed)) == [(:changed, 1, 0)]
+}
+
+// A slab whose first three rows of points are sound. Most of the others are at one of two places,
+// so it has many equal triangles. Some of their faces are repeated, either way round.
+fn crumpled(seed: u64) -> Mesh {
+  var rng = random.new(seed), slab = terrain(6, seed)
+  for edit position in slab.points[21..] {
+    if rng.below(4) > 0 { position = point(-1, rng.below(2), 0) }
+  }
+
+  for _ in 0..rng.below(9) {
+    repeated = slab.faces[rng.between(24, 71)]
+    slab.faces.push(if rng.below(2) == 0 { repeated } else { repeated.flipped() })
+  }
+
+  slab
+}
+
+test "losing or gaining faces neither makes a seam nor hides one elsewhere" (
+  seed: u64,
+  is_torn: Bool,
+  is_gain: Bool,
+) {
+  var rng = random.new(seed +% 1), first = crumpled(seed)
+  rarity = rng.between(2, 30)
+  var second = Mesh {
+    ..first,
+    faces: first.faces[..24] + first.faces[24..].filter(_ => rng.below(rarity) > 0),
+  }
+
+  // This splits a point of the first row, which has three faces.
+  if is_torn {
+    second.points.push(second.points[second.faces[4].a])
+    second.faces[4].a = u32(second.points.size - 1)
+  }
+
+  if is_gain { swap(edit first, edit second) }
+  found = changes_between(shuffled(first, seed), shuffled(second, seed +% 1))
+  expect patch_sizes(found).filter(patch => patch.0 is :seam)
+    == if is_torn { [(Kind.seam, 3, 3)] } else { [] }
+}
+
+test "a seam is found under a repeat that was lost, if there's no doubt which that was" {
+  slab = terrain(4, 1)
+  var torn = copy slab
+  torn.points.push(slab.points[12])
+  torn.faces[20].a = 25
+
+  doubled = Mesh { ..slab, faces: slab.faces + slab.faces }
+  expect patch_sizes(changes_between(doubled, torn)) == [(:changed, 32, 0), (:seam, 6, 6)]
+  expect patch_sizes(changes_between(together([slab, slab]), torn)) == [(:seam, 6, 6)]
 }
