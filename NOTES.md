@@ -27,5 +27,5 @@
 - A file whose size or time changes between being opened and being read to its end is refused. A change that keeps both goes unseen, and so does a file that was cut short earlier and is still a mesh.
 - Where points coincide, matching them takes a search. If that runs for more than 100 million steps and 200 for each face of the piece, `compare` says that it can't tell, and gives no verdict. It takes thousands of coinciding points that all look alike, such as a closed grid that's all at one place. An area that a scanner missed doesn't do it.
 - Lining up a changed piece is a best guess. One that moved on its own and kept no recognizable point is reported as removed and added.
-- If a scan has the same triangle twice, which of the two a report names depends on the file's order.
+- If a scan has the same triangle twice, which of the two a report names depends on the file's order. Where that triangle is in a changed patch, and its copies have different points, none of them counts toward a seam.
 - A removed or added piece's bounds are in its own scan's coordinates.

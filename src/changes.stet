@@ -17,14 +17,6 @@ pub data Changes {
   patches: List<Patch>,  // Where the similar pieces differ.
 }
 
-// One scan's changed pieces.
-type Side {
-  layer: Layer,
-  fates: List<Fate>,          // For each face.
-  is_seam: List<Bool>,        // For each point.
-  shares_a_face: List<Bool>,  // For each piece.
-}
-
 pub fn find(
   first: Scan,
   first_rest: [Int],
@@ -50,44 +42,48 @@ pub fn unrelated(first_rest: [Int], second_rest: [Int]) -> Changes {
 // The layers may leave out faces that are known to be in both. `left_out` counts those, for each
 // pair of positions in the two lists of pieces.
 pub fn between(
-  take first_layer: Layer,
+  first_layer: Layer,
   first_rest: [Int],
-  take second_layer: Layer,
+  second_layer: Layer,
   second_rest: [Int],
   shifts: [Point],
   take left_out: Map<(u32, u32), Int>,
 ) -> Changes {
   (first_fates, second_fates) = overlay.find_twins(first_layer, second_layer)
-  (first_seams, second_seams) =
-    overlay.find_seams(first_layer, first_fates, second_layer, second_fates)
   common = count_common(first_layer, first_fates, second_layer, left_out)
   var first_shares = List.filled(first_rest.size, false)
   var second_shares = List.filled(second_rest.size, false)
   for ((i, j), _) in common { (first_shares[i], second_shares[j]) = (true, true) }
 
-  before = Side {
-    layer: first_layer,
-    fates: first_fates,
-    is_seam: first_seams,
-    shares_a_face: first_shares,
-  }
+  changed = (
+    changed_faces(first_layer, first_fates, first_shares),
+    changed_faces(second_layer, second_fates, second_shares),
+  )
 
-  after = Side {
-    layer: second_layer,
-    fates: second_fates,
-    is_seam: second_seams,
-    shares_a_face: second_shares,
-  }
+  flipped = (flipped_faces(first_fates), flipped_faces(second_fates))
+  (first_toss_ups, second_toss_ups) = parallel.both_complete(
+    () => first_layer.toss_ups(first_fates, changed.0),
+    () => second_layer.toss_ups(second_fates, changed.1),
+  )
+
+  toss_ups = first_toss_ups.union(second_toss_ups)
+  seams = overlay.find_seams(first_layer, first_fates, second_layer, second_fates, toss_ups)
 
   Changes {
     similar: common.map((((i, j), common_faces)) => {
       Similar { first: first_rest[i], second: second_rest[j], shift: shifts[j], common_faces }
     }),
-    removed: unmarked(first_rest, before.shares_a_face),
-    added: unmarked(second_rest, after.shares_a_face),
+    removed: unmarked(first_rest, first_shares),
+    added: unmarked(second_rest, second_shares),
     patches: parallel
       .map(Kind.all, kind => {
-        patches.gather(kind, before.layer, before.faces_of(kind), after.layer, after.faces_of(kind))
+        (one, other) = match kind {
+          :changed => changed
+          :flipped => flipped
+          :seam => seams
+        }
+
+        patches.gather(kind, first_layer, one, second_layer, other)
       })
       .flatten(),
   }
@@ -103,18 +99,20 @@ pub fn unmarked(items: [Int], is_marked: [Bool]) -> List<Int> {
   kept
 }
 
-// Returns the faces that belong in patches of this kind. A piece that was removed or added is
-// reported whole, so its faces are in none.
-fn Side.faces_of(self, kind: Kind) -> List<u32> {
+// A piece that was removed or added is reported whole, so its faces are in no patch.
+fn changed_faces(layer: Layer, fates: [Fate], shares_a_face: [Bool]) -> List<u32> {
   var faces = List<u32>()
-  for face, fate in @fates {
-    belongs = match kind {
-      :changed => fate is :alone and @shares_a_face[@layer.piece_of_face[face]]
-      :flipped => fate is :flipped(_)
-      :seam => fate is not :alone and @layer.faces[face].corners().any(corner => @is_seam[corner])
-    }
+  for face, fate in fates {
+    if fate is :alone and shares_a_face[layer.piece_of_face[face]] { faces.push(u32(face)) }
+  }
 
-    if belongs { faces.push(u32(face)) }
+  faces
+}
+
+fn flipped_faces(fates: [Fate]) -> List<u32> {
+  var faces = List<u32>()
+  for face, fate in fates {
+    if fate is :flipped(_) { faces.push(u32(face)) }
   }
 
   faces

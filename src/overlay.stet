@@ -85,36 +85,71 @@ pub fn find_twins(first: Layer, second: Layer) -> (List<Fate>, List<Fate>) {
   (first_fates, second_fates)
 }
 
-// Marks each layer's points that were welded or split: no point of the other layer is at the same
-// place, with the same faces around it. Faces without a twin are left out, since they're reported
-// anyway.
+// Returns the hashes of the places at which it was a toss-up which faces got twins: one of the
+// listed faces got none, while an equal triangle with other points did.
+pub fn Layer.toss_ups(self, fates: [Fate], alone: [u32]) -> Set<u64> {
+  // For each triangle, its listed face, or none if several have different points.
+  var listed = Map<u64, Face?>()
+  for index in alone {
+    face = @faces[index]
+    edit known = listed.get_or_insert(hash.of_directed_face(face, @places), face)
+    if known is some(earlier) and not earlier.is_rotation_of(face) { known = none }
+  }
+
+  var found = Set<u64>()
+  for index, face in @faces {
+    if fates[index] is :alone { continue }
+    some(known) = listed.get(hash.of_directed_face(face, @places)) else continue
+    if known is some(other) and other.is_rotation_of(face) { continue }
+    found.add(hash.of_face(face, @places))
+  }
+
+  found
+}
+
+// Returns each layer's faces that are around a point that was welded or split: no point of the
+// other layer is at the same place, with the same faces around it. Faces without a twin are left
+// out, since they're reported anyway. So are those at the toss-ups, which may be the ones that
+// really have none.
 pub fn find_seams(
   first: Layer,
   first_fates: [Fate],
   second: Layer,
   second_fates: [Fate],
-) -> (List<Bool>, List<Bool>) {
-  (first_fans, second_fans) =
-    parallel.both_complete(() => first.fans(first_fates), () => second.fans(second_fates))
+  toss_ups: Set<u64>,
+) -> (List<u32>, List<u32>) {
+  ((first_faces, first_fans), (second_faces, second_fans)) = parallel.both_complete(
+    () => first.fans(first_fates, toss_ups),
+    () => second.fans(second_fates, toss_ups),
+  )
+
   partners = pool.pair_up(first_fans, second_fans, (_, _) => true)
+  first_seams = partners.map(partner => partner == pool.unpaired)
   var second_seams = List.filled(second.points.size, true)
   for partner in partners {
     if partner != pool.unpaired { second_seams[partner] = false }
   }
 
-  (partners.map(partner => partner == pool.unpaired), second_seams)
+  (first.touching(first_faces, first_seams), second.touching(second_faces, second_seams))
 }
 
-// Hashes each point's place with the faces around it that have twins.
-fn Layer.fans(self, fates: [Fate]) -> List<u64> {
-  var fans = copy @places
+// Returns the faces that surely have twins, and hashes each point's place with those around it.
+fn Layer.fans(self, fates: [Fate], toss_ups: Set<u64>) -> (List<u32>, List<u64>) {
+  var faces = List<u32>(), fans = copy @places
   for index, face in @faces {
     if fates[index] is :alone { continue }
     mixed = hash.of_face(face, @places)
+    if toss_ups.has(mixed) { continue }
+    faces.push(u32(index))
     for corner in face.corners() { fans[corner] +%= mixed }
   }
 
-  fans
+  (faces, fans)
+}
+
+// Keeps the faces that have a corner at a marked point.
+fn Layer.touching(self, faces: [u32], is_marked: [Bool]) -> List<u32> {
+  faces.filter(face => @faces[face].corners().any(corner => is_marked[corner]))
 }
 
 fn draw_twin(first: Layer, face: Face, second: Layer, edit free: Pool) -> u32? {
