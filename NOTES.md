@@ -6,6 +6,8 @@
 - **Are two points at the same place one point?** Here they aren't. Welding them changes how the triangles are connected, and so changes the sums.
 - **Does "moving" include turning?** Here it doesn't, since a turn seldom keeps coordinates whole. A turned, mirrored or scaled copy has another shape.
 - **How long does refinement go on?** The spec says "repeatedly". It's eight rounds, since settling can take a thousand on a regular grid. So the connections sum alone can miss a change in how far apart two distant features of a regular grid are. The shape sum sees it.
+- **How hard should `compare` try to line up a changed scan?** It goes by points that kept their surroundings, and by the corners of the bounds. A copy that was unwelded, cropped on both sides and moved has neither, so it's reported as all removed and all added, though it shares most of its triangles. Letting single triangles vote would find it, and take more time.
+- **What should `compare` exit with if its report is lost,** as on a full disk? It says so on standard error, and exits with 101 if the scans are the same, but still with 1 if they differ. `diff` exits with 2 for both.
 
 ## Rules that must always hold
 1. Renumbering points, reordering faces or starting a triangle at another corner never changes a fingerprint.
