@@ -7,7 +7,7 @@ import parallel
 import printf
 import system
 import ./compare
-import ./fast/batches { Settings }
+import ./fast/batches { Input, Settings }
 import ./fast/cloud
 import ./fast/comparing { Verdict }
 import ./fast/overlap { Overlap }
@@ -58,27 +58,32 @@ claim before report.list_comparison(_, _, found, _) {
 // Something that stopped the work, with the message for the user.
 type Trouble { message: Text }
 
-fn open_file(file: cli.FileOrDash) -> Source {
-  Source.open(file.path()) catch e { fail Trouble { message: e.unquoted() } }
+fn open_file(file: cli.FileOrDash) -> Input {
+  Input.obj(Source.open(file.path())) catch e { fail Trouble { message: e.unquoted() } }
 }
 
 // Runs the fast code, and returns none if the general code has to take over. That's also what says
 // why a file is bad.
-fn try_fast<T: Owned, E>(
-  input: Source,
-  attempt: fn(Settings) -> T fails E | batches.TooHasty,
-) -> T? {
-  if input.size() < small_file { return none }
+fn try_fast<T: Owned, E>(size: Size, attempt: fn(Settings) -> T fails E | batches.TooHasty) -> T? {
+  if size < small_file { return none }
   cores.use_huge_pages()
   batches.with_retry(Settings {}, attempt) catch _ { none }
 }
 
-fn read_mesh(name: Str, input: Source) -> Mesh {
-  try_fast(input, settings => batches.read_mesh(input, settings)) else parse(name, input)
+fn read_mesh(name: Str, take input: Input) -> Mesh {
+  if input is :obj(file)
+      and try_fast(file.size(), settings => batches.read_mesh(file, settings)) is some(whole) {
+    return whole
+  }
+
+  parse(name, input)
 }
 
-fn parse(name: Str, input: Source) -> Mesh {
-  input.with_contents(contents => obj.parse(contents)) catch e {
+fn parse(name: Str, take input: Input) -> Mesh {
+  match take input {
+    :obj(file) => file.with_contents(contents => obj.parse(contents))
+    :mesh(whole) => whole
+  } catch e {
     fail match e {
       obj.ObjError(error) => Trouble { message: "{name}: {error}" }
       io.Error(error) => Trouble { message: error.unquoted() }
@@ -88,7 +93,7 @@ fn parse(name: Str, input: Source) -> Mesh {
 
 fn sum_file(file: cli.FileOrDash) -> Outline {
   input = open_file(file)
-  try_fast(input, settings => sums.of_file(input, settings, cloud.max_tile_bits).0)
+  try_fast(input.size(), settings => sums.of_file(input, settings, cloud.max_tile_bits).0)
     else Scan.new(parse(file.text(), input)).outline()
 }
 
@@ -127,7 +132,7 @@ fn compare_files(
     fail e
   }
 
-  fast_verdict = try_fast(first, settings => {
+  fast_verdict = try_fast(first.size(), settings => {
     comparing.compare(Overlap.new(first, second, settings, cloud.max_tile_bits))
   })
 

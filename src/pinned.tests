@@ -38,7 +38,7 @@ fn lines_of(scanned: Outline) -> List<Text> {
 fn general_lines(text: Str) -> List<Text> { lines_of(Scan.new(obj.parse(text)).outline()) }
 
 fn fast_lines(text: Str) -> List<Text> {
-  input = Source.bytes(copy text.bytes)
+  input = batches.Input.obj(Source.bytes(copy text.bytes))
   lines_of(batches.with_retry(Settings { batch_size: 900 }, settings => {
     sums.of_file(input, settings, 6).0
   }))

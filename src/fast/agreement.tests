@@ -8,7 +8,7 @@ import ../report
 import ../samples
 import ../scan { Outline, Scan }
 import ../variety { any_scan, any_text, harm, resaved, spoiled }
-import ./batches { Settings, with_retry }
+import ./batches { Input, Settings, with_retry }
 import ./cloud
 import ./comparing { Verdict }
 import ./overlap { Overlap }
@@ -24,6 +24,10 @@ fn any_sizes(edit rng: Rng) -> Sizes {
 }
 
 fn source_of(text: Str) -> Source { Source.bytes(copy text.bytes) }
+
+fn obj_of(text: Str) -> Input { :obj(source_of(text)) }
+
+fn any_obj(original: Mesh, edit rng: Rng) -> Input { obj_of(any_text(original, edit rng)) }
 
 fn sum_lines(scanned: Outline) -> List<Text> {
   var lines: List<Text> = ["{scanned.whole.sums}"]
@@ -50,8 +54,7 @@ fn fast_mesh(text: Str, sizes: Sizes) -> Mesh? {
   with_retry(sizes.settings, settings => batches.read_mesh(input, settings)) catch _ { none }
 }
 
-fn fast_sums(text: Str, sizes: Sizes) -> List<Text>? {
-  input = source_of(text)
+fn fast_sums(input: Input, sizes: Sizes) -> List<Text>? {
   sum_lines(
     with_retry(sizes.settings, settings => sums.of_file(input, settings, sizes.bits).0)
   ) catch _ {
@@ -59,8 +62,7 @@ fn fast_sums(text: Str, sizes: Sizes) -> List<Text>? {
   }
 }
 
-fn fast_report(one: Str, other: Str, sizes: Sizes) -> List<Text>? {
-  (first, second) = (source_of(one), source_of(other))
+fn fast_report(first: Input, second: Input, sizes: Sizes) -> List<Text>? {
   report_lines(with_retry(sizes.settings, settings => {
     comparing.compare(Overlap.new(first, second, settings, sizes.bits))
   })) catch _ {
@@ -98,8 +100,9 @@ test "neither reader, and no command, accepts a bad line" (seed: u64) {
   for _ in 0..8 {
     (bad, sizes) = (spoiled(good, original.points.size, edit rng), any_sizes(edit rng))
     expect obj.parse(bad) fails :bad_line(_, _)
-    expect fast_mesh(bad, sizes) is none and fast_sums(bad, sizes) is none
-    expect fast_report(bad, good, sizes) is none and fast_report(good, bad, sizes) is none
+    expect fast_mesh(bad, sizes) is none and fast_sums(obj_of(bad), sizes) is none
+    expect fast_report(obj_of(bad), obj_of(good), sizes) is none
+    expect fast_report(obj_of(good), obj_of(bad), sizes) is none
   }
 }
 
@@ -108,13 +111,15 @@ fn try_sums(seed: u64) -> Bool {
   var rng = random.new(seed), original = any_scan(edit rng)
   for _ in 0..rng.below(4) { harm(edit original, edit rng) }
   copied = resaved(original, edit rng)
-  lines = fast_sums(any_text(copied, edit rng), any_sizes(edit rng)) else return false
+  (text, sizes) = (any_obj(copied, edit rng), any_sizes(edit rng))
+  lines = fast_sums(text, sizes) else return false
+  expect fast_sums(:mesh(copied), sizes) == lines
   expect lines == sum_lines(Scan.new(copied).outline())
   expect lines[0] == "{Scan.new(original).whole.sums}"
   true
 }
 
-fn try_report(seed: u64, harms: Int) -> Bool {
+fn try_report(seed: u64, harms: Int, in_memory: (Bool, Bool) = (false, false)) -> Bool {
   var rng = random.new(seed), before = any_scan(edit rng)
   if rng.below(3) == 0 { harm(edit before, edit rng) }
   var after = copy before
@@ -122,8 +127,9 @@ fn try_report(seed: u64, harms: Int) -> Bool {
   after = resaved(after, edit rng)
   if rng.below(2) == 0 { swap(edit before, edit after) }
 
-  texts = (any_text(before, edit rng), any_text(after, edit rng))
-  lines = fast_report(texts.0, texts.1, any_sizes(edit rng)) else return false
+  first: Input = if in_memory.0 { :mesh(before) } else { any_obj(before, edit rng) }
+  second: Input = if in_memory.1 { :mesh(after) } else { any_obj(after, edit rng) }
+  lines = fast_report(first, second, any_sizes(edit rng)) else return false
   expect lines == general_report(before, after)
   if harms == 0 { expect lines[0] == "same mesh" }
   true
@@ -141,6 +147,10 @@ test "any fast report on a harmed scan is the general code's" (seed: u64, harms:
   _ = try_report(seed, 1 + harms % 3)
 }
 
+test "so is any on scans that are in memory" (seed: u64, harms: u8, in_memory: (Bool, Bool)) {
+  _ = try_report(seed, harms % 4, in_memory)
+}
+
 // Code that always gave up would pass the tests above, and meet every claim.
 test "the fast code answers for many of these scans" {
   set_time_limit(120s)
@@ -148,4 +158,5 @@ test "the fast code answers for many of these scans" {
   expect seeds.count(seed => try_sums(seed)) >= 30
   expect seeds.count(seed => try_report(seed, 0)) >= 24
   expect seeds.count(seed => try_report(seed, 1)) >= 16
+  expect seeds.count(seed => try_report(seed, 0, (true, true))) >= 24
 }

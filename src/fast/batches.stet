@@ -1,7 +1,9 @@
 // Reads an OBJ file in batches on all cores, without holding its text: first the points, and then
-// the faces. It gives up on a file that isn't a good mesh, and obj.stet then says what's wrong.
+// the faces. It gives up on a file that isn't a good mesh, and obj.stet then says what's wrong. A
+// mesh that's already in memory is handed out in the same batches.
 import cores
 import io
+import parallel
 import cpu/simd
 import cpu/simd512
 import ../mesh { Face, Mesh, Point }
@@ -9,6 +11,9 @@ import ../obj { Numbering }
 import ../terms { is_within, with_ids }
 import ./lines { Group, Window }
 import ./source { Source }
+
+// A scan, as the fast code takes it.
+pub type Input = obj(Source) | mesh(Mesh)
 
 // The input is one that the fast code doesn't handle, so the general code has to.
 pub data Unusual {}
@@ -30,7 +35,7 @@ pub data Triples { first: List<i32> = [], second: List<i32> = [], third: List<i3
 // Some faces by the ids of their corners, and the same faces as the file has them.
 pub data Faces { corners: Triples, written: ProofOnly<List<Face>> }
 
-// The lines that start in one range of a file.
+// The lines that start in one range of a file, or a range of a mesh's faces.
 pub type Batch { start: Size, end: Size, points_before: Size, point_count: Size, has_faces: Bool }
 
 // What it takes to read a file's faces, once its points have been read.
@@ -38,6 +43,17 @@ pub type Plan { pub readonly batches: List<Batch>, pub readonly point_count: Siz
 
 // Enough to find the start of a line in most files.
 const probe_size = 256
+
+// About how many bytes a point or a face takes in an OBJ file.
+const item_size = 24
+
+// In bytes. For a mesh, it's a guess at those of its OBJ file.
+pub fn Input.size(self) -> Size {
+  match self {
+    :obj(file) => file.size()
+    :mesh(whole) => item_size * (whole.points.size + whole.faces.size)
+  }
+}
 
 pub fn Triples.size(self) -> Size { @first.size }
 
@@ -93,7 +109,32 @@ pub fn with_retry<T: Owned, E>(
 }
 
 // Returns the points of each batch that has any.
-pub fn read_points(input: Source, settings: Settings) -> (List<Triples>, Plan) {
+pub fn read_points(input: Input, settings: Settings) -> (List<Triples>, Plan) {
+  match input {
+    :obj(file) => read_obj_points(file, settings)
+    :mesh(whole) => divide(whole, settings.batch_size.ceil_div(item_size))
+  }
+}
+
+fn divide(whole: Mesh, size: Size) -> (List<Triples>, Plan) {
+  points = parallel.filled_by(whole.points.size.ceil_div(size), k => {
+    own = whole.points[k * size..].first_items(size)
+    Triples {
+      first: own.map(point => narrow(point.x)),
+      second: own.map(point => narrow(point.y)),
+      third: own.map(point => narrow(point.z)),
+    }
+  })
+
+  batches = List.filled_by(whole.faces.size.ceil_div(size), k => {
+    end = min((k + 1) * size, whole.faces.size)
+    Batch { start: k * size, end, points_before: 0, point_count: 0, has_faces: true }
+  })
+
+  (points, Plan { batches, point_count: whole.points.size })
+}
+
+fn read_obj_points(input: Source, settings: Settings) -> (List<Triples>, Plan) {
   size = settings.batch_size
   starts = List.filled_by(input.size().ceil_div(size), k => k * size)
   found = cores.map(starts, start => {
@@ -140,7 +181,34 @@ fn points_in(input: Source, start: Size, end: Size, is_hasty: Bool) -> (Triples,
 fn narrow(coordinate: Int) -> i32 { i32.of(coordinate) else fail Unusual {} }
 
 // Returns the ids of the faces' corners. `ids` has one for each point, in the file's order.
-pub fn Plan.read_faces(self, input: Source, batch: Batch, ids: [u32]) -> Faces {
+pub fn Plan.read_faces(self, input: Input, batch: Batch, ids: [u32]) -> Faces {
+  require ids.size == @point_count
+  claim if succeeds {
+    result.corners.size() == result.written.size and result.corners.starts_with(result.written, ids)
+  }
+
+  match input {
+    :obj(file) => @read_obj_faces(file, batch, ids)
+    :mesh(whole) => Faces.of(whole.faces[batch.start..batch.end], ids)
+  }
+}
+
+fn Faces.of(own: [Face], ids: [u32]) -> Faces {
+  claim result.corners.size() == result.written.size
+    and result.corners.starts_with(result.written, ids)
+
+  corners = Triples {
+    first: own.map(face => i32(face.a)),
+    second: own.map(face => i32(face.b)),
+    third: own.map(face => i32(face.c)),
+  }
+
+  var faces = Faces { corners, written: proof_only([]) }
+  faces.look_up(0, ids)
+  faces
+}
+
+fn Plan.read_obj_faces(self, input: Source, batch: Batch, ids: [u32]) -> Faces {
   require ids.size == @point_count
   claim if succeeds {
     result.corners.size() == result.written.size and result.corners.starts_with(result.written, ids)
@@ -186,7 +254,7 @@ pub fn Plan.read_faces(self, input: Source, batch: Batch, ids: [u32]) -> Faces {
 
 // Gives the mesh that `obj.parse` would.
 pub fn read_mesh(input: Source, settings: Settings) -> Mesh {
-  (points, plan) = read_points(input, settings)
+  (points, plan) = read_obj_points(input, settings)
   var whole = Mesh { points: [], faces: [] }
   whole.points.reserve_exact(plan.point_count)
   for part in take points {
@@ -199,7 +267,7 @@ pub fn read_mesh(input: Source, settings: Settings) -> Mesh {
     plan.batches,
     :in_order,
     whole.faces.take(),
-    batch => plan.read_faces(input, batch, in_order).corners,
+    batch => plan.read_obj_faces(input, batch, in_order).corners,
     (edit faces, take part) => {
       for i in 0..part.size() {
         faces.push(Face { a: u32(part.first[i]), b: u32(part.second[i]), c: u32(part.third[i]) })

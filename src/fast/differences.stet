@@ -5,11 +5,10 @@ import ../hash
 import ../mesh { Face }
 import ../pool
 import ../terms { are_within, by_ids }
-import ./batches { Plan, Unusual }
+import ./batches { Input, Plan, Unusual }
 import ./cloud { Cloud, TileBits }
 import ./marks { is_marked, is_one_more, mark, no_marks }
 import ./model { copies, copies_under, have_tiles, inner_copies, is_face, is_made_of }
-import ./source { Source }
 import ./tiles { Batch, Inner, Numbered, Tile, copies_in, written_in }
 
 // The faces that only the first scan has, and those that only the second has.
@@ -35,7 +34,7 @@ pub fn subtract(
   edit filed: [Tile],
   _first: ProofOnly<List<Face>>,
   points: Cloud,
-  second: Source,
+  second: Input,
   plan: Plan,
   take ids: List<u32>,
 ) -> (Differences, ProofOnly<List<Face>>) {
@@ -107,7 +106,7 @@ spec fn is_gathered(
 fn check_off_all(
   filed: [Tile],
   points: Cloud,
-  second: Source,
+  second: Input,
   plan: Plan,
   ids: [u32],
 ) -> (List<Checklist>, ProofOnly<List<Face>>) {

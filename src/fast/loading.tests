@@ -1,7 +1,7 @@
 // Puts the tests' meshes into the fast code's forms.
 import ../mesh { Mesh, Point }
 import ../samples
-import ./batches { Settings }
+import ./batches { Input, Settings }
 import ./cloud { Cloud, TileBits }
 import ./overlap { Overlap }
 import ./source { Source }
@@ -12,7 +12,9 @@ pub type FewBits = Int where 0 <= it <= 6
 
 pub const small_batches = Settings { batch_size: 400, is_hasty: false }
 
-pub fn source_of(original: Mesh) -> Source { Source.bytes(samples.obj_text(original).into_bytes()) }
+pub fn source_of(original: Mesh) -> Input {
+  :obj(Source.bytes(samples.obj_text(original).into_bytes()))
+}
 
 pub fn tiled(original: Mesh, bits: TileBits) -> (Cloud, List<Tile>) {
   input = source_of(original)

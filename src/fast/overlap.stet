@@ -3,13 +3,12 @@
 import ../mesh { Face, Point }
 import ../terms { are_within, by_ids }
 import ./audit { are_faithful }
-import ./batches { Settings, Unusual, points_of }
+import ./batches { Input, Settings, Unusual, points_of }
 import ./cloud { Cells, Cloud, TileBits }
 import ./differences { Differences }
 import ./matching { Matching }
 import ./model { Reading, copies, is_made_of }
 import ./renaming
-import ./source { Source }
 import ./tiles { Numbered, Tile }
 
 pub data Overlap {
@@ -54,8 +53,8 @@ pub spec fn is_laid_out(
 
 // Guesses the shift unless it's given one.
 pub fn Overlap.new(
-  first: Source,
-  second: Source,
+  first: Input,
+  second: Input,
   settings: Settings,
   bits: TileBits,
   known_shift: Point? = none,

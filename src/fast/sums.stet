@@ -9,14 +9,13 @@ import ../pieces as general { keeps_together, labeled }
 import ../scan { Outline, Scan, Summary, Sums }
 import ../terms { are_lows, are_within, is_used, is_within }
 import ./audit
-import ./batches { Settings, Unusual }
+import ./batches { Input, Settings, Unusual }
 import ./border { Border, words }
 import ./cloud { Cloud, Spot, TileBits }
 import ./labels { Labels }
 import ./model { Reading, crossing_faces, faces_of, id_in, inner_faces, placed }
 import ./parts { Parts, Pieces }
 import ./rounds { Colors }
-import ./source { Source }
 import ./tiles { Inner, Numbered, Tile }
 
 part proofs/sums
@@ -24,7 +23,7 @@ part proofs/sums
 const face_lead = 16
 
 // Sums a file. For proofs, it also returns the mesh that was read.
-pub fn of_file(input: Source, settings: Settings, bits: TileBits) -> (Outline, ProofOnly<Reading>) {
+pub fn of_file(input: Input, settings: Settings, bits: TileBits) -> (Outline, ProofOnly<Reading>) {
   claim if succeeds { agrees_with_general(result.0, result.1) }
 
   (batches_of_points, plan) = batches.read_points(input, settings)

@@ -6,10 +6,9 @@ import ../buckets { Order, bucket, having }
 import ../mesh { Face }
 import ../obj
 import ../terms { are_within, by_ids, spelled }
-import ./batches { Faces, Plan, TooHasty, Unusual }
+import ./batches { Faces, Input, Plan, TooHasty, Unusual }
 import ./cloud { Cloud, TileBits }
 import ./model { copies, copies_under, inner_copies, is_face }
-import ./source { Source }
 
 // Twice a point's index in its tile. Refinement keeps two words for each point, and this is the
 // index of the first.
@@ -94,7 +93,7 @@ pub fn followed_by(earlier: ProofOnly<List<Face>>, wave: [Batch]) -> ProofOnly<L
 // Reads a file's faces. `ids` has each point's id, in the file's order. For proofs, it also returns
 // the faces as the file has them.
 pub fn read(
-  input: Source,
+  input: Input,
   plan: Plan,
   take ids: List<u32>,
   points: Cloud,
@@ -170,7 +169,7 @@ proof fn wave_is_filed(wave: [Batch], ids: [u32], bits: TileBits, tile_count: In
 
 // Reads a file's faces on all cores, and visits them in order, some batches at a time.
 pub fn each_wave<E>(
-  input: Source,
+  input: Input,
   plan: Plan,
   ids: [u32],
   points: Cloud,
@@ -185,7 +184,7 @@ pub fn each_wave<E>(
 }
 
 fn read_wave(
-  input: Source,
+  input: Input,
   plan: Plan,
   ranges: [batches.Batch],
   ids: [u32],
