@@ -1,5 +1,5 @@
-// meshsum sum [--pieces] FILE...
-// meshsum compare [--all-faces] FIRST SECOND
+// meshsum sum [--weld] [--pieces] FILE...
+// meshsum compare [--weld] [--all-faces] FIRST SECOND
 import cli
 import cores
 import io
@@ -18,6 +18,7 @@ import ./obj
 import ./report
 import ./scan { Outline, Scan }
 import ./ties
+import ./weld
 
 // Fingerprints triangle meshes in OBJ files, however their points and faces are numbered.
 data Options { command: Command }
@@ -31,10 +32,12 @@ type Command =
 type Files = List<cli.FileOrDash> where it.size > 0
 
 data SumOptions {
+  weld: Bool,    // first make points that are at the same place into one
   pieces: Bool,  // also print the sums of each connected piece
 }
 
 data CompareOptions {
+  weld: Bool,       // first make points that are at the same place into one
   all_faces: Bool,  // list every face of a patch, and not just the first ten
 }
 
@@ -58,8 +61,9 @@ claim before report.list_comparison(_, _, found, _) {
 // Something that stopped the work, with the message for the user.
 type Trouble { message: Text }
 
-fn open_file(file: cli.FileOrDash) -> Input {
-  Input.obj(Source.open(file.path())) catch e { fail Trouble { message: e.unquoted() } }
+fn open_file(file: cli.FileOrDash, should_weld: Bool) -> Input {
+  input = Input.obj(Source.open(file.path())) catch e { fail Trouble { message: e.unquoted() } }
+  if should_weld { :mesh(weld.welded(read_mesh(file.text(), input))) } else { input }
 }
 
 // Runs the fast code, and returns none if the general code has to take over. That's also what says
@@ -91,8 +95,8 @@ fn parse(name: Str, take input: Input) -> Mesh {
   }
 }
 
-fn sum_file(file: cli.FileOrDash) -> Outline {
-  input = open_file(file)
+fn sum_file(file: cli.FileOrDash, should_weld: Bool) -> Outline {
+  input = open_file(file, should_weld)
   try_fast(input.size(), settings => sums.of_file(input, settings, cloud.max_tile_bits).0)
     else Scan.new(parse(file.text(), input)).outline()
 }
@@ -105,7 +109,7 @@ fn report_trouble(trouble: Trouble) -> u8 {
 fn sum(files: [cli.FileOrDash], options: SumOptions) -> u8 {
   var exit_code: u8 = 0
   for file in files {
-    scanned = sum_file(file) catch e {
+    scanned = sum_file(file, options.weld) catch e {
       exit_code = report_trouble(e)
       continue
     }
@@ -126,8 +130,8 @@ fn compare_files(
     fail Trouble { message: "only one of the scans can come from standard input" }
   }
 
-  first = open_file(first_file)
-  second = open_file(second_file) catch e {
+  first = open_file(first_file, options.weld)
+  second = open_file(second_file, options.weld) catch e {
     _ = read_mesh(first_file.text(), first)  // What's wrong with the first is reported first.
     fail e
   }

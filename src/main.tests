@@ -235,3 +235,33 @@ test "a scan that's written over gets one version's answer, or a refusal" with s
     }
   })
 }
+
+test "sum --weld joins pieces that share a place, and keeps every face" with scenarios {
+  loose = "v 0 0 0\nv 0 12 0\nv 40 0 0\nv 0 0 0\nv 40 0 0\nv 8 8 32\nv 40 0 0\nv 0 12 0\nv 8 8 32\n"
+    + "v 0 12 0\nv 0 0 0\nv 8 8 32\nv 0 0 0\nv 0 12 0\nv 40 0 0\nv 0 0 0\nv 0 0 0\nv 8 8 32\n"
+    + "v 41 0 0\nv 50 0 0\nv 41 9 0\n"
+    + "f 1 2 3\nf 4 5 6\nf 7 8 9\nf 10 11 12\nf 13 14 15\nf 16 17 18\nf 19 20 21\n"
+  with_tool(() => {
+    expect run_command("sum --weld --pieces -", input: loose) == CommandResult {
+      stdout: """
+        86c308ac180cf73f 623d5b5242c88f03 ee5ffafa546a5f43  -
+        e545bc2b55fc64e3 492b9f9b7da4c5a8 90fdf9e843680f61    piece 1, 6 faces in (0, 0, 0) to (40, 12, 32)
+        116d8269ba3ba2ca 7811b48e892a29aa 6dd5e8f0af5a07f0    piece 2, 1 face in (41, 0, 0) to (50, 9, 0)
+
+        """,
+    }
+  })
+}
+
+test "compare --weld welds both scans, and keeps their faces' numbers" with scenarios {
+  slab = large_slab(each(0, 1 << 40))
+  var flipped = samples.unwelded(slab)
+  flipped.faces[4000] = flipped.faces[4000].flipped()
+  with_tool(() => {
+    scenarios.write_file("loose.obj", obj_text(samples.unwelded(slab)))
+    expect run_command("compare --weld loose.obj -", input: obj_text(slab)).exit_code == 0
+    expect run_command("compare loose.obj -", input: obj_text(slab)).exit_code == 1
+    expect run_command("compare --weld loose.obj -", input: obj_text(flipped)).stdout
+      .ends_with("\n  first: 1 face: 4001\n  second: 1 face: 4001\n")
+  })
+}
