@@ -15,6 +15,7 @@ import ./fast/source { Source }
 import ./fast/sums
 import ./mesh { Mesh }
 import ./obj
+import ./refusal { Refusal }
 import ./report
 import ./scan { Outline, Scan }
 import ./ties
@@ -89,7 +90,7 @@ fn parse(name: Str, take input: Input) -> Mesh {
     :mesh(whole) => whole
   } catch e {
     fail match e {
-      obj.ObjError(error) => Trouble { message: "{name}: {error}" }
+      Refusal(error) => Trouble { message: "{name}: {error}" }
       io.Error(error) => Trouble { message: error.unquoted() }
     }
   }

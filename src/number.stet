@@ -1,4 +1,5 @@
 // Reads whole numbers exactly, however a mesh program chose to print them.
+import ./refusal { Problem }
 
 // With 18 digits, several coordinates can be added or subtracted in 64 bits.
 const max_digits = 18
@@ -27,6 +28,16 @@ pub fn parse_whole(word: [u8]) -> Int {
   value = significant.parse_digits(10) else panic("18 digits fit in an Int")
   magnitude = value * Int(10).pow(Int(zeros))
   if is_negative { -magnitude } else { magnitude }
+}
+
+pub fn coordinate(word: [u8]) -> Int {
+  parse_whole(word) catch e {
+    fail match e {
+      :not_a_number => Problem.not_a_number
+      :not_whole => Problem.not_whole
+      :too_large => Problem.too_large
+    }
+  }
 }
 
 // Reads an optional minus sign and 1 to 18 digits, and returns their value and where they end.

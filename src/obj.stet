@@ -2,35 +2,10 @@
 import parallel
 import ./mesh { Face, Mesh, Point }
 import ./number
-
-// Faces hold 32-bit indexes, and so do the lists of a point's faces, which have three for each
-// face.
-pub const max_items = 1 << 30
+import ./refusal { Problem, Refusal, max_items }
 
 pub const byte_order_mark: [u8; 3] = [0xef, 0xbb, 0xbf]
 const corner_extras = ascii_set("/0123456789")
-
-pub table Problem   | message: Str {
-  not_a_number      | "expected a number"
-  not_whole         | "a coordinate isn't a whole number"
-  too_large         | "a coordinate has more than 18 digits"
-  not_a_point       | "a point needs three coordinates"
-  not_a_triangle    | "a face needs exactly three corners"
-  bad_corner        | "a corner isn't the number of a point"
-  unknown_statement | "this isn't a line of an OBJ triangle mesh"
-}
-
-pub type ObjError = bad_line(line: Int, problem: Problem) | no_faces | too_many_items
-
-pub ObjError is Shown {
-  fn text(self) -> Text {
-    match self {
-      :bad_line(line, problem) => "line {line}: {problem.message}"
-      :no_faces => "it has no triangles"
-      :too_many_items => "it has more than {max_items.with_commas()} points or faces"
-    }
-  }
-}
 
 // Some whole lines of a file, and how much comes before them.
 type Chunk { text: [u8], lines_before: Int, points_before: Int }
@@ -50,15 +25,15 @@ pub fn parse(file: [u8], chunk_size: Size = 1 << 20) -> Mesh {
     point_count += points
   }
 
-  if point_count > max_items { fail ObjError.too_many_items }
+  if point_count > max_items { fail Refusal.too_many_items }
   var whole = Mesh { points: [], faces: [] }
   for part in take parallel.map(chunks, chunk => read_chunk(chunk, point_count)) {
     whole.points.extend(part.points)
     whole.faces.extend(part.faces)
   }
 
-  if whole.faces.is_empty() { fail ObjError.no_faces }
-  if whole.faces.size > max_items { fail ObjError.too_many_items }
+  if whole.faces.is_empty() { fail Refusal.no_faces }
+  if whole.faces.size > max_items { fail Refusal.too_many_items }
   whole
 }
 
@@ -94,7 +69,7 @@ fn read_chunk(chunk: Chunk, point_count: Int) -> Mesh {
     line_number += 1
     known = Numbering { points_before: chunk.points_before + part.points.size, point_count }
     if read_usual_line(line, known, edit part) { continue }
-    read_line(line, known, edit part) catch e { fail ObjError.bad_line(line_number, e) }
+    read_line(line, known, edit part) catch e { fail Refusal.bad_line(line_number, e) }
   }
 
   part
@@ -187,17 +162,7 @@ fn read_point(words: [[u8]]) -> Point {
 
   // A weight or a color may follow.
   if words[3..].any(word => word.to_float() is none) { fail Problem.not_a_number }
-  Point { x: read_coordinate(x), y: read_coordinate(y), z: read_coordinate(z) }
-}
-
-fn read_coordinate(word: [u8]) -> Int {
-  number.parse_whole(word) catch e {
-    fail match e {
-      :not_a_number => Problem.not_a_number
-      :not_whole => Problem.not_whole
-      :too_large => Problem.too_large
-    }
-  }
+  Point { x: number.coordinate(x), y: number.coordinate(y), z: number.coordinate(z) }
 }
 
 // Points are numbered from 1, or backward from -1 for the latest one. A texture's or a normal's

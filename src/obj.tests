@@ -47,7 +47,7 @@ test "a bad line is refused, with its number" {
     ("solid skull", Problem.unknown_statement),
   )
 
-  expect parse("{three_points}{line}\nf 1 2 3\n") fails ObjError.bad_line(4, problem)
+  expect parse("{three_points}{line}\nf 1 2 3\n") fails Refusal.bad_line(4, problem)
 }
 
 test "a file with no triangles is refused" { expect parse(each("", three_points)) fails :no_faces }
@@ -59,7 +59,7 @@ test "the size of the chunks makes no difference" (seed: u64, chunk_size: u8) {
   expect whole.points == original.points + [Point { x: 7, y: 7, z: 7 }]
   expect whole.faces[..original.faces.size] == original.faces
   expect parse(text, chunk_size) == whole
-  expect parse(text + "f 1\nf 0 0 0", chunk_size) fails ObjError.bad_line(
+  expect parse(text + "f 1\nf 0 0 0", chunk_size) fails Refusal.bad_line(
     text.count("\n") + 1,
     :not_a_triangle,
   )

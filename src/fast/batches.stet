@@ -8,6 +8,7 @@ import cpu/simd
 import cpu/simd512
 import ../mesh { Face, Mesh, Point }
 import ../obj { Numbering }
+import ../refusal
 import ../terms { is_within, with_ids }
 import ./lines { Group, Window }
 import ./source { Source }
@@ -149,7 +150,7 @@ fn read_obj_points(input: Source, settings: Settings) -> (List<Triples>, Plan) {
   }
 
   if point_count == 0 and settings.is_hasty { fail TooHasty {} }
-  if not 0 < point_count <= obj.max_items or batches.is_empty() { fail Unusual {} }
+  if not 0 < point_count <= refusal.max_items or batches.is_empty() { fail Unusual {} }
   (points, Plan { batches, point_count })
 }
 
@@ -275,7 +276,7 @@ pub fn read_mesh(input: Source, settings: Settings) -> Mesh {
     },
   )
 
-  if not 0 < whole.faces.size <= obj.max_items { fail Unusual {} }
+  if not 0 < whole.faces.size <= refusal.max_items { fail Unusual {} }
   whole
 }
 

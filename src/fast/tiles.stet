@@ -4,7 +4,7 @@ import io
 import cpu/simd512
 import ../buckets { Order, bucket, having }
 import ../mesh { Face }
-import ../obj
+import ../refusal
 import ../terms { are_within, by_ids, spelled }
 import ./batches { Faces, Input, Plan, TooHasty, Unusual }
 import ./cloud { Cloud, TileBits }
@@ -209,7 +209,7 @@ fn read_wave(
 
     batch.first_number = u32(face_count + 1)
     face_count += batch.faces.size + batch.crossing.size
-    if face_count > obj.max_items { fail Unusual {} }
+    if face_count > refusal.max_items { fail Unusual {} }
   }
 
   prove every tile in 0..points.tiles.size {

@@ -1,0 +1,27 @@
+// Why a file isn't taken as a mesh, whatever its format.
+
+// Faces hold 32-bit indexes, and so do the lists of a point's faces, which have three for each
+// face.
+pub const max_items = 1 << 30
+
+pub table Problem   | message: Str {
+  not_a_number      | "expected a number"
+  not_whole         | "a coordinate isn't a whole number"
+  too_large         | "a coordinate has more than 18 digits"
+  not_a_point       | "a point needs three coordinates"
+  not_a_triangle    | "a face needs exactly three corners"
+  bad_corner        | "a corner isn't the number of a point"
+  unknown_statement | "this isn't a line of an OBJ triangle mesh"
+}
+
+pub type Refusal = bad_line(line: Int, problem: Problem) | no_faces | too_many_items
+
+pub Refusal is Shown {
+  fn text(self) -> Text {
+    match self {
+      :bad_line(line, problem) => "line {line}: {problem.message}"
+      :no_faces => "it has no triangles"
+      :too_many_items => "it has more than {max_items.with_commas()} points or faces"
+    }
+  }
+}
