@@ -13,8 +13,8 @@ import ./fast/comparing { Verdict }
 import ./fast/overlap { Overlap }
 import ./fast/source { Source }
 import ./fast/sums
+import ./formats { Format }
 import ./mesh { Mesh }
-import ./obj
 import ./refusal { Refusal }
 import ./report
 import ./scan { Outline, Scan }
@@ -62,9 +62,30 @@ claim before report.list_comparison(_, _, found, _) {
 // Something that stopped the work, with the message for the user.
 type Trouble { message: Text }
 
+// Puts what goes wrong in reading a file into words.
+fn reading<T: Owned>(name: Str, work: fn() -> T fails Refusal | io.Error) -> T {
+  work() catch e {
+    fail match e {
+      Refusal(error) => Trouble { message: "{name}: {error}" }
+      io.Error(error) => Trouble { message: error.unquoted() }
+    }
+  }
+}
+
+// An OBJ file is left for the fast code to read as it goes, unless it's to be welded.
 fn open_file(file: cli.FileOrDash, should_weld: Bool) -> Input {
-  input = Input.obj(Source.open(file.path())) catch e { fail Trouble { message: e.unquoted() } }
-  if should_weld { :mesh(weld.welded(read_mesh(file.text(), input))) } else { input }
+  name = file.text()
+  source = reading(name, () => Source.open(file.path()))
+  format = reading(name, () => Format.of(source))
+  input: Input = if format == :obj {
+    :obj(source)
+  } else {
+    if source.size() >= small_file { cores.use_huge_pages() }
+    :mesh(reading(name, () => format.read(source)))
+  }
+
+  if not should_weld or format.is_welded { return input }
+  :mesh(weld.welded(read_mesh(name, input)))
 }
 
 // Runs the fast code, and returns none if the general code has to take over. That's also what says
@@ -86,13 +107,8 @@ fn read_mesh(name: Str, take input: Input) -> Mesh {
 
 fn parse(name: Str, take input: Input) -> Mesh {
   match take input {
-    :obj(file) => file.with_contents(contents => obj.parse(contents))
+    :obj(file) => reading(name, () => Format.obj.read(file))
     :mesh(whole) => whole
-  } catch e {
-    fail match e {
-      Refusal(error) => Trouble { message: "{name}: {error}" }
-      io.Error(error) => Trouble { message: error.unquoted() }
-    }
   }
 }
 

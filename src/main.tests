@@ -2,7 +2,8 @@
 import sim
 import tasks
 import server/scenarios { CommandResult, run_command }
-import ./mesh { Mesh }
+import ./files { binary_stl }
+import ./mesh { Mesh, Point }
 import ./samples { moved, obj_text, point, shuffled, terrain, together }
 
 const tetrahedron = "v 0 0 0\nv 4 0 0\nv 0 5 0\nv 0 0 6\nf 1 3 2\nf 1 2 4\nf 2 3 4\nf 3 1 4\n"
@@ -11,8 +12,8 @@ const tetrahedron = "v 0 0 0\nv 4 0 0\nv 0 5 0\nv 0 0 6\nf 1 3 2\nf 1 2 4\nf 2 3
 const tetrahedron_sums = "2b58929f57805457 688da8062cd84f23 89a1173320112ac1"
 
 fn with_tool(scene: fn()) {
-  files = [("a.obj", tetrahedron), ("bad.obj", "v 0 0 0\nv 0 0.5 0\n")]
-  scenarios.run(main, autostart: false, files: files.map(x => (x.0, x.1.bytes)), scene)
+  given = [("a.obj", tetrahedron), ("bad.obj", "v 0 0 0\nv 0 0.5 0\n")]
+  scenarios.run(main, autostart: false, files: given.map(x => (x.0, x.1.bytes)), scene)
 }
 
 test "sum reads files and standard input" with scenarios {
@@ -263,5 +264,41 @@ test "compare --weld welds both scans, and keeps their faces' numbers" with scen
     expect run_command("compare loose.obj -", input: obj_text(slab)).exit_code == 1
     expect run_command("compare --weld loose.obj -", input: obj_text(flipped)).stdout
       .ends_with("\n  first: 1 face: 4001\n  second: 1 face: 4001\n")
+  })
+}
+
+// The ticket's mesh, and its sums.
+fn tooth() -> Mesh {
+  points: List<Point> = [point(0, 0, 0), point(40, 0, 0), point(0, 12, 0), point(8, 8, 32)]
+  Mesh { ..samples.tetrahedron(), points }
+}
+
+const tooth_sums = "2b58929f57805457 f4502c61ef9568db a0c5c0cf2d7e4e0d"
+
+test "a binary STL is known by its size, whatever its name and title" with scenarios {
+  with_tool(() => {
+    scenarios.write_file("misnamed.obj", binary_stl(tooth(), "solid tooth"))
+    expect run_command(each("sum misnamed.obj", "sum --weld misnamed.obj"))
+      == CommandResult { stdout: "{tooth_sums}  misnamed.obj\n" }
+  })
+}
+
+test "sum says what's wrong with each bad STL, and goes on" with scenarios {
+  good = binary_stl(tooth())
+  var half = copy good
+  half.store_le32(96, F32(2.5).bits())
+  with_tool(() => {
+    scenarios.write_file("half.stl", half)
+    scenarios.write_file("cut.stl", good[..234])
+    scenarios.write_file("good.stl", good)
+    expect run_command("sum half.stl cut.stl good.stl") == CommandResult {
+      exit_code: 2,
+      stdout: "{tooth_sums}  good.stl\n",
+      stderr: "meshsum: half.stl: face 1: a coordinate isn't a whole number\n"
+        + "meshsum: cut.stl: line 1: this isn't a line of an OBJ triangle mesh. "
+        + "If it's a binary STL, its header declares 284 bytes, but it has 234\n",
+    }
+
+    expect run_command("compare bad.obj half.stl").stderr.starts_with("meshsum: bad.obj: ")
   })
 }

@@ -3,6 +3,7 @@ import ./refusal { Problem }
 
 // With 18 digits, several coordinates can be added or subtracted in 64 bits.
 const max_digits = 18
+const largest = 999_999_999_999_999_999
 const digits = ascii_set("0123456789")
 
 pub type NumberError = not_a_number | not_whole | too_large
@@ -38,6 +39,16 @@ pub fn coordinate(word: [u8]) -> Int {
       :too_large => Problem.too_large
     }
   }
+}
+
+// Every number type of a binary file fits in an F64 without rounding.
+pub inline fn binary_coordinate(value: F64) -> Int {
+  whole = value.to_int(-largest, largest) else {
+    fail if value.is_finite() { Problem.too_large } else { Problem.not_whole }
+  }
+
+  if F64(whole) != value { fail Problem.not_whole }
+  whole
 }
 
 // Reads an optional minus sign and 1 to 18 digits, and returns their value and where they end.

@@ -28,3 +28,16 @@ test "other words are refused" {
   word = each("", "-", ".", "e3", "1e", "1.2.3", "--1", "1,0", "nan", "inf", "0x10")
   expect parse_whole(word) fails :not_a_number
 }
+
+test binary_coordinate {
+  -0.0                       => 0
+  -7.0                       => -7
+  9_007_199_254_740_994.0    => 9_007_199_254_740_994
+  -999_999_999_999_999_872.0 => -999_999_999_999_999_872
+}
+
+test "a binary coordinate has the same limits" {
+  fraction = each(0.5, -1e-300, 4_503_599_627_370_495.5, F64.nan(), -F64.infinity())
+  expect binary_coordinate(fraction) fails :not_whole
+  expect binary_coordinate(each(1e18, -1e18, 1e19, 1e300)) fails :too_large
+}

@@ -14,12 +14,22 @@ pub table Problem   | message: Str {
   unknown_statement | "this isn't a line of an OBJ triangle mesh"
 }
 
-pub type Refusal = bad_line(line: Int, problem: Problem) | no_faces | too_many_items
+pub type Refusal =
+  | bad_line(line: Int, problem: Problem)
+  | bad_record(kind: Text, number: Int, problem: Problem)  // In binary data, counting from 1.
+  | or_wrong_size(as_text: Refusal, declared: Int, actual: Int)
+  | no_faces
+  | too_many_items
 
 pub Refusal is Shown {
   fn text(self) -> Text {
     match self {
       :bad_line(line, problem) => "line {line}: {problem.message}"
+      :bad_record(kind, number, problem) => "{kind} {number}: {problem.message}"
+      :or_wrong_size(as_text, declared, actual) => {
+        "{as_text}. If it's a binary STL, its header declares {declared.with_commas()} bytes, "
+          + "but it has {actual.with_commas()}"
+      }
       :no_faces => "it has no triangles"
       :too_many_items => "it has more than {max_items.with_commas()} points or faces"
     }

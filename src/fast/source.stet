@@ -30,11 +30,18 @@ pub fn Source.size(self) -> Size {
 pub fn Source.read(self, at: Size, edit into: [u8]) {
   match self {
     :file(file, opened) => {
-      if file.read_at(at, edit into) < into.size { fail file.error(:busy) }
+      count = file.read_at(at, edit into)
       fail_if_changed(file, opened)
+      if count < into.size { fail file.error(:busy) }
     }
     :bytes(all) => into.copy_from(all[at..at + into.size])
   }
+}
+
+pub fn Source.part(self, at: Size, size: Size) -> List<u8> {
+  var bytes = List.filled(size, u8(0))
+  @read(at, edit bytes)
+  bytes
 }
 
 pub fn Source.with_contents<T: Owned, E>(self, use: fn([u8]) -> T fails E | io.Error) -> T {

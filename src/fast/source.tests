@@ -11,7 +11,7 @@ test "a file that's cut short while it's read is a failure, and not a shorter sc
   expect text == "v 1 2 3\n".bytes
 
   io.open_to_write("scan.obj").resize(7)
-  expect input.read(0, edit text) fails io.Error { reason: :busy, .. }
+  expect input.read(0, edit text) fails io.Error { reason: :changed, .. }
 }
 
 test "a file that's written over between two reads is a failure, and not a mixture" {

@@ -1,0 +1,37 @@
+// Tells a file's format by its contents, and reads it.
+import ./fast/source { Source }
+import ./mesh { Mesh }
+import ./obj
+import ./refusal { Refusal }
+import ./stl
+
+pub table Format | is_welded: Bool {
+  binary_stl     | true
+  obj            | false
+}
+
+pub fn Format.of(file: Source) -> Format {
+  if stl.declared_size(opening_of(file)) == file.size() { :binary_stl } else { :obj }
+}
+
+pub fn Format.read(self, file: Source) -> Mesh {
+  match self {
+    :binary_stl => stl.read_binary(file)
+    :obj => file.with_contents(contents => obj.parse(contents)) catch Refusal(e) {
+      fail with_stl_size(e, file)
+    }
+  }
+}
+
+// As much as a binary STL's header and first triangle.
+fn opening_of(file: Source) -> List<u8> {
+  file.part(0, min(stl.header_size + stl.triangle_size, file.size()))
+}
+
+// A binary STL of the wrong size is taken for text, and a bad line wouldn't say what's wrong with
+// it. Text has no zero bytes.
+fn with_stl_size(take as_text: Refusal, file: Source) -> Refusal {
+  opening = opening_of(file)
+  declared = stl.declared_size(opening) else return as_text
+  if opening.has(0) { :or_wrong_size(as_text, declared, file.size()) } else { as_text }
+}
