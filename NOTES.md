@@ -28,8 +28,9 @@ In an STL, or with `--weld`, the mesh that these speak of is the welded one. So 
 - In OBJ, textures, normals, groups, materials, comments, and any numbers after a point's third are ignored. Any other statement is refused, and so is a face that doesn't have three corners.
 - An OBJ corner may be negative, or name a later point.
 - A PLY's points are the `vertex` element's `x`, `y` and `z`, and its faces the `face` element's list `vertex_indices` or `vertex_index`. A header that has any of those twice is refused, and so is one with `tristrips`, even if it counts none.
-- A PLY's version is 1.0, and its types are the usual eight, in either spelling. A corner or a list's length may have any of them, if its value is whole. What's skipped in text has to begin like a number, `nan` or `inf`.
-- In a text STL, keywords are in lower case, and any blank space separates words. A solid's name is the rest of its line, and needn't match at `endsolid`. A normal is any three words.
+- A PLY's version is 1.0, and its types are the usual eight, in either spelling. A corner or a list's length may have any of them, if its value is whole.
+- In a text STL, keywords are in lower case, and any blank space separates words. A solid's name is the rest of its line, and needn't match at `endsolid`.
+- A normal or another skipped value in PLY or STL text has to begin like a number, `nan` or `inf`.
 - A PLY or STL file with less or more data than it declares is refused, but for blank space after text. Only OBJ may begin with a byte-order mark.
 - A binary STL of the wrong size counts as text, and is refused as that. The message adds the size that its count would need.
 - A face may repeat a point or another face, and each repeat counts.

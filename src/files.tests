@@ -1,4 +1,5 @@
 // Writes the tests' meshes in other formats than OBJ.
+import random { Rng }
 import ./fast/source { Source }
 import ./mesh { Mesh }
 
@@ -19,4 +20,41 @@ pub fn binary_stl(original: Mesh, title: Str = "") -> List<u8> {
   }
 
   bytes
+}
+
+// One of the ways that programs print a whole number.
+fn any_spelling(value: Int, edit rng: Rng) -> Text {
+  (sign, digits) = (if value < 0 { "-" } else { "" }, "{value.abs()}")
+  match rng.below(6) {
+    0 => "{value}.000"
+    1 => "{sign}{digits[..1]}.{digits[1..].pad_end(6, '0')}e+{(digits.size - 1).zero_pad(2)}"
+    2 => "{value}0E-1"
+    3 if value == 0 => "-0.0"
+    else => "{value}"
+  }
+}
+
+const unused_numbers: List<Text> = ["0", "-0.25", "1e999", "nan", "-nan(ind)", "+Inf", "1.#QNAN"]
+
+// It may have several solids, with names that look like keywords.
+pub fn text_stl(original: Mesh, seed: u64) -> Text {
+  var rng = random.new(seed), lines: List<Text> = ["solid"]
+  for face in original.faces {
+    if rng.below(9) == 0 {
+      lines.extend(["endsolid", "", "solid endfacet", "endsolid solid", "solid facet normal 7"])
+    }
+
+    normal = List.filled_by(3, _ => unused_numbers[rng.below(unused_numbers.size)])
+    lines.extend(["facet normal {normal.join(" ")}", " outer \t loop"])
+    for corner in face.corners() {
+      place = original.points[corner]
+      numbers = [place.x, place.y, place.z].map(along => any_spelling(along, edit rng))
+      lines.push("\t\tvertex {numbers.join(" ")}")
+    }
+
+    lines.push([" endloop\nendfacet", " endloop\n  endfacet ", "endloop endfacet"][rng.below(3)])
+  }
+
+  lines.push("endsolid scan" + ["", "\n", "\n \n"][rng.below(3)])
+  lines.join("\n").replace("\n", ["\n", "\r\n"][rng.below(2)])
 }

@@ -5,18 +5,23 @@ import ./obj
 import ./refusal { Refusal }
 import ./stl
 
+const probe_size = 4096
+
 pub table Format | is_welded: Bool {
   binary_stl     | true
+  text_stl       | true
   obj            | false
 }
 
 pub fn Format.of(file: Source) -> Format {
-  if stl.declared_size(opening_of(file)) == file.size() { :binary_stl } else { :obj }
+  if stl.declared_size(opening_of(file)) == file.size() { return :binary_stl }
+  if starts_with_solid(file) { :text_stl } else { :obj }
 }
 
 pub fn Format.read(self, file: Source) -> Mesh {
   match self {
     :binary_stl => stl.read_binary(file)
+    :text_stl => stl.read_text(file) catch Refusal(e) { fail with_stl_size(e, file) }
     :obj => file.with_contents(contents => obj.parse(contents)) catch Refusal(e) {
       fail with_stl_size(e, file)
     }
@@ -26,6 +31,19 @@ pub fn Format.read(self, file: Source) -> Mesh {
 // As much as a binary STL's header and first triangle.
 fn opening_of(file: Source) -> List<u8> {
   file.part(0, min(stl.header_size + stl.triangle_size, file.size()))
+}
+
+// Any amount of blank space may come first.
+fn starts_with_solid(file: Source) -> Bool {
+  for at in 0..file.size() by probe_size {
+    // This reaches far enough to see the end of a "solid" that starts in the last byte.
+    probe = file.part(at, min(probe_size + "solid".size, file.size() - at))
+    if not probe.first_items(probe_size).trim().is_empty() {
+      return probe.words().first() == "solid".bytes
+    }
+  }
+
+  false
 }
 
 // A binary STL of the wrong size is taken for text, and a bad line wouldn't say what's wrong with

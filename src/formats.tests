@@ -10,6 +10,17 @@ test "the size makes a file a binary STL, however it begins" {
   expect format_of(concat([bytes, "\n"])) != :binary_stl
 }
 
+test "the first word makes a file a text STL, however much blank space comes first" {
+  blank = each("", "\r\n\t", " ".repeat(probe_size - 7 + each(0..9)), "\n".repeat(3 * probe_size))
+  expect format_of(blank + each("solid", "solid tooth\n", "solid\r\n")) == :text_stl
+  expect format_of(blank + each("", "solidify", "soli", "# solid")) == :obj
+}
+
+test "a cut binary STL whose title begins with solid is refused for its size" {
+  cut = source_of(binary_stl(tetrahedron(), "solid tooth")[..200])
+  expect Format.of(cut).read(cut) fails :or_wrong_size(_, 284, 200)
+}
+
 test "anything else is OBJ" {
   expect format_of(each("", "v", obj_text(tetrahedron()).repeat(9))) == :obj
 }

@@ -32,6 +32,7 @@ pub fn parse_whole(word: [u8]) -> Int {
 }
 
 pub fn coordinate(word: [u8]) -> Int {
+  if usual_whole(word) is some(value) { return value }
   parse_whole(word) catch e {
     fail match e {
       :not_a_number => Problem.not_a_number
@@ -39,6 +40,44 @@ pub fn coordinate(word: [u8]) -> Int {
       :too_large => Problem.too_large
     }
   }
+}
+
+// A fast path for words such as -12, 12.000 and 1.200000e+01. For any other word, good or bad, it
+// returns none and leaves the word to `parse_whole`.
+inline fn usual_whole(word: [u8]) -> Int? {
+  var (value, at) = try leading_integer(word, 0)
+  if at == word.size { return value }
+
+  // A fraction's digits join the value, up to the last that isn't 0.
+  var power = 0
+  if word[at] == '.' {
+    end = word.skip(at + 1, digits)
+    if end > max_digits { return none }
+    fraction = word[at + 1..end].trim_end_chars("0")
+    var magnitude = value.abs()
+    for digit in fraction { magnitude = 10 * magnitude + (digit - '0') }
+    (value, power, at) = (if word[0] == '-' { -magnitude } else { magnitude }, -fraction.size, end)
+  }
+
+  if at < word.size {
+    if word[at] is not ('e' | 'E') or word.get(at + 1) != '+' { return none }
+    (exponent, end) = try leading_integer(word, at + 2)
+    if end < word.size or word[at + 2] == '-' { return none }
+    power += exponent
+  }
+
+  if not 0 <= power < max_digits { return none }
+  whole = try value.checked_mul(Int(10).pow(power))
+  if -largest <= whole <= largest { whole } else { none }
+}
+
+// Whether a word will do as a number that nothing uses. Programs have many ways to print one that
+// isn't finite, such as -nan(ind) and 1.#INF, so only its start matters.
+pub inline fn is_numeric(word: [u8]) -> Bool {
+  unsigned = if word.first() is some('-' | '+') { word[1..] } else { word }
+  unsigned.first() is some('0'..='9' | '.')
+    or unsigned.starts_with_no_case_ascii("nan")
+    or unsigned.starts_with_no_case_ascii("inf")
 }
 
 // Every number type of a binary file fits in an F64 without rounding.

@@ -41,3 +41,21 @@ test "a binary coordinate has the same limits" {
   expect binary_coordinate(fraction) fails :not_whole
   expect binary_coordinate(each(1e18, -1e18, 1e19, 1e300)) fails :too_large
 }
+
+test "the fast path reads a word as the plain one does" {
+  for start in ["0", "-0", "7", "-12", "+1", "", "999999999", "1000000000", "-999999999999999999"] {
+    for fraction in ["", ".", ".0", ".5", ".050", ".000000001", ".0000000000000000010", ".-1"] {
+      for exponent in ["", "e+00", "E+2", "e+009", "e+17", "e+99", "e-01", "e1", "e+0x", "e+-0"] {
+        word = start + fraction + exponent
+        if usual_whole(word) is some(value) { expect parse_whole(word) == value }
+      }
+    }
+  }
+}
+
+test usual_whole {
+  "-12"           => -12
+  "12.000"        => 12
+  "-1.250000e+02" => -125
+  "-0.5E+01"      => -5
+}

@@ -12,6 +12,8 @@ pub table Problem   | message: Str {
   not_a_triangle    | "a face needs exactly three corners"
   bad_corner        | "a corner isn't the number of a point"
   unknown_statement | "this isn't a line of an OBJ triangle mesh"
+  not_stl           | "this isn't what comes next in a text STL"
+  no_endsolid       | "endsolid is missing"
 }
 
 pub type Refusal =
