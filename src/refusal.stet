@@ -14,11 +14,19 @@ pub table Problem   | message: Str {
   unknown_statement | "this isn't a line of an OBJ triangle mesh"
   not_stl           | "this isn't what comes next in a text STL"
   no_endsolid       | "endsolid is missing"
+  not_ply_header    | "this isn't a line of a PLY 1.0 header"
+  no_end_header     | "end_header is missing"
+  no_format         | "the header has no format line"
+  no_coordinates    | "the header has no vertex element with x, y and z"
+  no_corners        | "the face element has no list vertex_indices"
+  declared_twice    | "the header declares the points or the faces twice"
+  triangle_strips   | "triangle strips (tristrips) aren't supported"
 }
 
 pub type Refusal =
   | bad_line(line: Int, problem: Problem)
   | bad_record(kind: Text, number: Int, problem: Problem)  // In binary data, counting from 1.
+  | bad_file(Problem)
   | or_wrong_size(as_text: Refusal, declared: Int, actual: Int)
   | no_faces
   | too_many_items
@@ -28,6 +36,7 @@ pub Refusal is Shown {
     match self {
       :bad_line(line, problem) => "line {line}: {problem.message}"
       :bad_record(kind, number, problem) => "{kind} {number}: {problem.message}"
+      :bad_file(problem) => problem.message
       :or_wrong_size(as_text, declared, actual) => {
         "{as_text}. If it's a binary STL, its header declares {declared.with_commas()} bytes, "
           + "but it has {actual.with_commas()}"
