@@ -21,6 +21,9 @@ pub table Problem   | message: Str {
   no_corners        | "the face element has no list vertex_indices"
   declared_twice    | "the header declares the points or the faces twice"
   triangle_strips   | "triangle strips (tristrips) aren't supported"
+  bad_length        | "a list's length isn't a count"
+  less_data         | "there's less data than the header declares"
+  more_data         | "there's more data than the header declares"
 }
 
 pub type Refusal =
