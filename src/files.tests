@@ -23,7 +23,7 @@ pub fn binary_stl(original: Mesh, title: Str = "") -> List<u8> {
 }
 
 // One of the ways that programs print a whole number.
-fn any_spelling(value: Int, edit rng: Rng) -> Text {
+pub fn any_spelling(value: Int, edit rng: Rng) -> Text {
   (sign, digits) = (if value < 0 { "-" } else { "" }, "{value.abs()}")
   match rng.below(6) {
     0 => "{value}.000"
@@ -34,7 +34,9 @@ fn any_spelling(value: Int, edit rng: Rng) -> Text {
   }
 }
 
-const unused_numbers: List<Text> = ["0", "-0.25", "1e999", "nan", "-nan(ind)", "+Inf", "1.#QNAN"]
+pub const unused_numbers: List<Text> = [
+  "0", "-0.25", "1e999", "nan", "-nan(ind)", "+Inf", "1.#QNAN",
+]
 
 // It may have several solids, with names that look like keywords.
 pub fn text_stl(original: Mesh, seed: u64) -> Text {

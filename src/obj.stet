@@ -38,7 +38,7 @@ pub fn parse(file: [u8], chunk_size: Size = 1 << 20) -> Mesh {
 }
 
 // The line break between two chunks is in neither.
-fn split_at_lines(text: [u8], chunk_size: Size) -> List<[u8]> {
+pub fn split_at_lines(text: [u8], chunk_size: Size) -> List<[u8]> {
   var texts = List<[u8]>(), start = 0
   while start < text.size {
     least = min(start + chunk_size, text.size)

@@ -1,5 +1,6 @@
 // Writes the tests' meshes as PLY, with any layout. It shares no code with the reader.
 import random { Rng }
+import ../files { any_spelling, unused_numbers }
 import ../mesh { Mesh }
 
 // A number, and the name of its type.
@@ -91,10 +92,22 @@ pub fn any_ply(original: Mesh, encoding: Str, seed: u64) -> List<u8> {
   lines = tables.flat_map(each_table => each_table.lines).join(ending)
   var bytes = concat(["ply{ending}format {encoding} 1.0{ending}{lines}{ending}end_header{ending}"])
   for row in tables.flat_map(each_table => each_table.rows) {
-    for value in row { bytes.extend(encoded(value.kind, value.number, encoding)) }
+    if encoding == "ascii" {
+      bytes.extend(row.map(value => spelled(value.number, edit rng)).join(" ") + ending)
+    } else {
+      for value in row { bytes.extend(encoded(value.kind, value.number, encoding)) }
+    }
   }
 
   bytes
+}
+
+fn spelled(number: F64, edit rng: Rng) -> Text {
+  if number.to_int() is some(whole) and F64(whole) == number {
+    return any_spelling(whole, edit rng)
+  }
+
+  unused_numbers[rng.below(unused_numbers.size)]
 }
 
 pub fn encoded(kind: Str, number: F64, encoding: Str) -> List<u8> {
