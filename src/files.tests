@@ -2,6 +2,8 @@
 import random { Rng }
 import ./fast/source { Source }
 import ./mesh { Mesh }
+import ./ply/writing { any_ply }
+import ./samples
 
 pub fn source_of(contents: [u8]) -> Source { Source.bytes(copy contents) }
 
@@ -59,4 +61,17 @@ pub fn text_stl(original: Mesh, seed: u64) -> Text {
 
   lines.push("endsolid scan" + ["", "\n", "\n \n"][rng.below(3)])
   lines.join("\n").replace("\n", ["\n", "\r\n"][rng.below(2)])
+}
+
+pub const format_count = 6
+
+pub fn in_format(original: Mesh, format: Int, seed: u64) -> List<u8> {
+  match format {
+    0 => samples.obj_text(original).into_bytes()
+    1 => any_ply(original, "ascii", seed)
+    2 => any_ply(original, "binary_little_endian", seed)
+    3 => any_ply(original, "binary_big_endian", seed)
+    4 => binary_stl(original, "solid")
+    else => text_stl(original, seed).into_bytes()
+  }
 }

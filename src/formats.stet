@@ -2,30 +2,43 @@
 import ./fast/source { Source }
 import ./mesh { Mesh }
 import ./obj
+import ./ply/binary
+import ./ply/header { Header }
+import ./ply/text
 import ./refusal { Refusal }
 import ./stl
 
 const probe_size = 4096
 
 pub table Format | is_welded: Bool {
+  ply            | false
   binary_stl     | true
   text_stl       | true
   obj            | false
 }
 
 pub fn Format.of(file: Source) -> Format {
-  if stl.declared_size(opening_of(file)) == file.size() { return :binary_stl }
+  opening = opening_of(file)
+  if opening.cut('\n').0 is "ply" | "ply\r" { return :ply }
+  if stl.declared_size(opening) == file.size() { return :binary_stl }
   if starts_with_solid(file) { :text_stl } else { :obj }
 }
 
 pub fn Format.read(self, file: Source) -> Mesh {
   match self {
+    :ply => file.with_contents(contents => parse_ply(contents))
     :binary_stl => stl.read_binary(file)
     :text_stl => stl.read_text(file) catch Refusal(e) { fail with_stl_size(e, file) }
     :obj => file.with_contents(contents => obj.parse(contents)) catch Refusal(e) {
       fail with_stl_size(e, file)
     }
   }
+}
+
+fn parse_ply(file: [u8]) -> Mesh {
+  declared = Header.of(file)
+  body = file[declared.size..]
+  if declared.encoding == :ascii { text.read(declared, body) } else { binary.read(declared, body) }
 }
 
 // As much as a binary STL's header and first triangle.

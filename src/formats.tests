@@ -1,7 +1,14 @@
+import random
 import ./files { binary_stl, source_of }
 import ./samples { obj_text, tetrahedron }
 
 fn format_of(contents: [u8]) -> Format { Format.of(source_of(contents)) }
+
+test "the first line makes a file a PLY, even if it has a binary STL's size" {
+  expect format_of(binary_stl(tetrahedron(), each("ply\n", "ply\r\n"))) == :ply
+  expect format_of("ply") == :ply
+  expect format_of(each("\nply\n", "ply 1\n", "PLY\n")) == :obj
+}
 
 test "the size makes a file a binary STL, however it begins" {
   bytes = binary_stl(tetrahedron(), each("", "solid tooth", "v 1 2 3\n", "plywood\n"))
@@ -23,4 +30,24 @@ test "a cut binary STL whose title begins with solid is refused for its size" {
 
 test "anything else is OBJ" {
   expect format_of(each("", "v", obj_text(tetrahedron()).repeat(9))) == :obj
+}
+
+test "a damaged file is read or refused, and never panics" (seed: u64, which: u8) {
+  var rng = random.new(seed)
+  good = files.in_format(samples.tangle(seed), which % files.format_count, seed)
+  for _ in 0..10 {
+    var bytes = copy good
+    at = rng.below(bytes.size)
+    match rng.below(4) {
+      0 => bytes.truncate(at)
+      1 => _ = bytes.remove(at)
+      2 => bytes[at] = u8(rng.below(256))
+      else => bytes[at] = "\n -09.e".bytes[rng.below(7)]
+    }
+
+    file = source_of(bytes)
+    whole = Format.of(file).read(file) catch Refusal(_) { continue }
+    expect whole.faces.size > 0
+    expect whole.faces.all(face => face.corners().all(corner => corner < whole.points.size))
+  }
 }

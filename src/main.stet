@@ -21,7 +21,7 @@ import ./scan { Outline, Scan }
 import ./ties
 import ./weld
 
-// Fingerprints triangle meshes in OBJ files, however their points and faces are numbered.
+// Fingerprints triangle meshes in OBJ, PLY and STL files, however they're numbered.
 data Options { command: Command }
 
 type Command =

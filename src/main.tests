@@ -1,8 +1,9 @@
 // These tests run the real main on a simulated machine.
+import codec
 import sim
 import tasks
 import server/scenarios { CommandResult, run_command }
-import ./files { binary_stl }
+import ./files { binary_stl, text_stl }
 import ./mesh { Mesh, Point }
 import ./samples { moved, obj_text, point, shuffled, terrain, together }
 
@@ -289,16 +290,158 @@ test "sum says what's wrong with each bad STL, and goes on" with scenarios {
   half.store_le32(96, F32(2.5).bits())
   with_tool(() => {
     scenarios.write_file("half.stl", half)
+    scenarios.write_file("open.stl", "solid scan\n")
     scenarios.write_file("cut.stl", good[..234])
     scenarios.write_file("good.stl", good)
-    expect run_command("sum half.stl cut.stl good.stl") == CommandResult {
+    expect run_command("sum half.stl open.stl cut.stl good.stl") == CommandResult {
       exit_code: 2,
       stdout: "{tooth_sums}  good.stl\n",
       stderr: "meshsum: half.stl: face 1: a coordinate isn't a whole number\n"
+        + "meshsum: open.stl: line 2: endsolid is missing\n"
         + "meshsum: cut.stl: line 1: this isn't a line of an OBJ triangle mesh. "
         + "If it's a binary STL, its header declares 284 bytes, but it has 234\n",
     }
 
     expect run_command("compare bad.obj half.stl").stderr.starts_with("meshsum: bad.obj: ")
+  })
+}
+
+test "a scan has the same sums in each text format" with scenarios {
+  ply = "ply\r\nformat ascii 1.0\r\ncomment made by a scanner\r\nobj_info drawer 7\r\n"
+    + "element vertex 4\r\nproperty float nx\r\nproperty float z\r\nproperty float y\r\n"
+    + "property float x\r\nproperty uchar red\r\nelement face 4\r\n"
+    + "property list uint8 float32 texcoord\r\nproperty list uint8 int32 vertex_index\r\n"
+    + "element camera 1\r\nproperty float view_px\r\nend_header\r\n0.25 0.0 0 0 200\r\n"
+    + "0.25 0.0 0 40 200\r\n0.25 0.0 12 0 200\r\n0.25 32.0 8 8 200\r\n2 0.5 0.5 3 0 2 1\r\n"
+    + "2 0.5 0.5 3 0 1 3\r\n2 0.5 0.5 3 1 2 3\r\n2 0.5 0.5 3 2 0 3\r\n1.5\r\n"
+  stl = "solid root\nfacet normal nan nan nan\n outer loop\n"
+    + "  vertex 0.000000e+00 0.000000e+00 0.000000e+00\n"
+    + "  vertex 0.000000e+00 1.200000e+01 0.000000e+00\n"
+    + "  vertex 4.000000e+01 0.000000e+00 0.000000e+00\n endloop\nendfacet\nendsolid root\n"
+    + "solid crown\nfacet normal 0 0 0\n outer loop\n  vertex -0.0 0 0\n  vertex 40 0 0\n"
+    + "  vertex 8 8 32\n endloop\nendfacet\nfacet normal 0 0 0\n outer loop\n"
+    + "  vertex 40 0 0\n  vertex 0 12 0\n  vertex 8 8 32\n endloop\nendfacet\n"
+    + "facet normal 0 0 0\n outer loop\n  vertex 0 12 0\n  vertex -0.0 0 0\n  vertex 8 8 32\n"
+    + " endloop\nendfacet\nendsolid crown\n"
+  with_tool(() => {
+    scenarios.write_file("tooth.obj", obj_text(tooth()))
+    scenarios.write_file("tooth.ply", ply)
+    scenarios.write_file("tooth.stl", stl)
+    expect run_command("sum tooth.obj tooth.ply tooth.stl") == CommandResult {
+      stdout: "{tooth_sums}  tooth.obj\n{tooth_sums}  tooth.ply\n{tooth_sums}  tooth.stl\n",
+    }
+  })
+}
+
+fn binary_ply(header: Str, hex: Str) -> List<u8> {
+  concat([header, codec.from_hex(hex) else panic("it's hex")])
+}
+
+test "and in a binary PLY of either byte order" with scenarios {
+  little = binary_ply(
+    "ply\nformat binary_little_endian 1.0\nelement vertex 4\nproperty float x\n"
+      + "property float y\nproperty float z\nelement face 4\n"
+      + "property list uchar int vertex_indices\nend_header\n",
+    "000000000000000000000000000020420000000000000000000000000000404100000000000000410000"
+      + "004100000042030000000002000000010000000300000000010000000300000003010000000200000003"
+      + "00000003020000000000000003000000",
+  )
+
+  big = binary_ply(
+    "ply\nformat binary_big_endian 1.0\nelement face 4\n"
+      + "property list uchar ushort vertex_indices\nproperty uchar flags\nelement vertex 4\n"
+      + "property short x\nproperty double y\nproperty int z\nproperty float quality\n"
+      + "end_header\n",
+    "030000000200010703000000010003070300010002000307030002000000030700000000000000000000"
+      + "000000004020000000280000000000000000000000004020000000004028000000000000000000004020"
+      + "0000000840200000000000000000002040200000",
+  )
+
+  with_tool(() => {
+    scenarios.write_file("little.ply", little)
+    scenarios.write_file("big.ply", big)
+    expect run_command("sum little.ply big.ply")
+      == CommandResult { stdout: "{tooth_sums}  little.ply\n{tooth_sums}  big.ply\n" }
+  })
+}
+
+fn text_ply(point_count: Int, face_count: Int, body: Str) -> Text {
+  "ply\nformat ascii 1.0\nelement vertex {point_count}\nproperty float x\nproperty float y\n"
+    + "property float z\nelement face {face_count}\nproperty list uchar int vertex_indices\n"
+    + "end_header\n{body}"
+}
+
+const tooth_points = "0 0 0\n40 0 0\n0 12 0\n8 8 32\n"
+const three_faces = "3 0 2 1\n3 0 1 3\n3 1 2 3\n"
+const tooth_body = "{tooth_points}{three_faces}3 2 0 3\n"
+
+test "compare takes a PLY, and an STL from standard input" with scenarios {
+  faces = [(2, 0, 3), (0, 2, 1), (3, 1, 0), (1, 2, 3)].map(((a, b, c)) => samples.face(a, b, c))
+  copied = moved(Mesh { ..tooth(), faces }, point(100, 0, -5))
+  with_tool(() => {
+    scenarios.write_file("tooth.ply", text_ply(4, 4, tooth_body))
+    expect run_command("compare tooth.ply -", input: text_stl(copied, 1)) == CommandResult {
+      exit_code: 1,
+      stdout: """
+        different meshes
+        sums: connections equal, shape equal, facing different
+        moved: the second scan, by (100, 0, -5)
+        similar: first piece 1 and second piece 1, 4 faces in common
+        flipped patch: (0, 0, 0) to (40, 8, 32)
+          first: 1 face: 2
+          second: 1 face: 3
+
+        """,
+    }
+  })
+}
+
+test "a scan with coinciding points differs from its STL, unless it's welded" with scenarios {
+  split = text_ply(5, 4, "{tooth_points}8 8 32\n{three_faces}3 2 0 4\n")
+  with_tool(() => {
+    scenarios.write_file("split.ply", split)
+    scenarios.write_file("split.stl", text_stl(tooth(), 1))
+    expect run_command("compare split.ply split.stl") == CommandResult {
+      exit_code: 1,
+      stdout: """
+        different meshes
+        sums: connections different, shape different, facing different
+        similar: first piece 1 and second piece 1, 4 faces in common
+        seam patch: (0, 0, 0) to (40, 12, 32)
+          first: 3 faces: 2 3 4
+          second: 3 faces: 2 3 4
+
+        """,
+    }
+
+    expect run_command("compare --weld split.ply split.stl") == CommandResult {
+      stdout: """
+        same mesh
+        sums: connections equal, shape equal, facing equal
+        identical: first piece 1 and second piece 1, 4 faces
+
+        """,
+    }
+  })
+}
+
+test "sum says what's wrong with each bad PLY, and goes on" with scenarios {
+  with_tool(() => {
+    scenarios.write_file("cut.ply", text_ply(4, 4, tooth_points + three_faces))
+    scenarios.write_file("long.ply", text_ply(4, 4, tooth_body + "3 0 1 2\n"))
+    scenarios.write_file("quad.ply", text_ply(4, 5, tooth_body + "4 0 1 2 3\n"))
+    scenarios.write_file("stray.ply", text_ply(4, 5, tooth_body + "3 0 1 4\n"))
+    scenarios.write_file("good.ply", text_ply(4, 4, tooth_body))
+    expect run_command("sum cut.ply long.ply quad.ply stray.ply good.ply") == CommandResult {
+      exit_code: 2,
+      stdout: "{tooth_sums}  good.ply\n",
+      stderr: """
+        meshsum: cut.ply: there's less data than the header declares
+        meshsum: long.ply: there's more data than the header declares
+        meshsum: quad.ply: line 18: a face needs exactly three corners
+        meshsum: stray.ply: line 18: a corner isn't the number of a point
+
+        """,
+    }
   })
 }
