@@ -64,6 +64,7 @@ pub fn text_stl(original: Mesh, seed: u64) -> Text {
 }
 
 pub const format_count = 6
+pub const first_stl = 4
 
 pub fn in_format(original: Mesh, format: Int, seed: u64) -> List<u8> {
   match format {

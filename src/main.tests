@@ -3,7 +3,7 @@ import codec
 import sim
 import tasks
 import server/scenarios { CommandResult, run_command }
-import ./files { binary_stl, text_stl }
+import ./files { binary_stl, first_stl, format_count, in_format, text_stl }
 import ./mesh { Mesh, Point }
 import ./samples { moved, obj_text, point, shuffled, terrain, together }
 
@@ -203,6 +203,18 @@ test "a scan that's written over gets one version's answer, or a refusal" with s
   edited.points[7].x += 1
   edited.faces[4000] = edited.faces[4000].flipped()
   (before, after) = (obj_text(large_slab(0)), obj_text(edited) + each("", "f 1 2 9\n"))
+  expect_one_version(before, after)
+}
+
+test "so does one in another format" with scenarios {
+  set_time_limit(120s)
+  (slab, format) = (terrain(4, 1), each(1..format_count))
+  edited = Mesh { points: moved(slab, point(1, 0, 0)).points, faces: slab.faces[1..] }
+  expect_one_version(in_format(slab, format, 1), in_format(edited, format, 1))
+}
+
+// Writes over a scan at each of a command's file operations in turn.
+fn expect_one_version(before: [u8], after: [u8]) {
   command = each("sum scan.obj", "compare scan.obj kept.obj", "compare kept.obj scan.obj")
   refusal = CommandResult {
     exit_code: 2,
@@ -443,5 +455,38 @@ test "sum says what's wrong with each bad PLY, and goes on" with scenarios {
 
         """,
     }
+  })
+}
+
+test "a mesh has the same sums and is the same mesh in any format" (seed: u64) with scenarios {
+  original = together([samples.tangle(seed), terrain(2, seed), samples.tangle(seed / 2)])
+  with_tool(() => {
+    scenarios.write_file("plain", obj_text(original))
+    scenarios.write_file("welded", obj_text(weld.welded(original)))
+    for format in 0..format_count {
+      scenarios.write_file("copy", in_format(shuffled(original, seed), format, seed))
+      like = if format < first_stl { "plain" } else { "welded" }
+      sums = run_command("sum {like} copy").stdout.lines().map(line => "{line[..50]}")
+      expect sums[0] == sums[1]
+      expect run_command("compare {like} copy").exit_code == 0
+    }
+  })
+}
+
+test "with --weld, no format or sharing of points changes a report" (seed: u64, which: u8)
+    with scenarios {
+  original = together([terrain(3, seed), samples.tangle(seed)])
+  (damaged, _) = samples.damaged(original, seed)
+  with_tool(() => {
+    scenarios.write_file("first", obj_text(original))
+    scenarios.write_file("second", obj_text(damaged))
+    commands = ["sum --weld --pieces first second", "compare --weld --all-faces first second"]
+    expected = commands.map(command => run_command(command))
+    expect expected.all(printed => printed.stderr == "")
+
+    formats = (which % format_count, which / format_count % format_count)
+    scenarios.write_file("first", in_format(samples.unwelded(original), formats.0, seed))
+    scenarios.write_file("second", in_format(samples.unwelded(damaged), formats.1, seed))
+    expect commands.map(command => run_command(command)) == expected
   })
 }
