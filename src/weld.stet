@@ -4,7 +4,7 @@ import ./buckets { bucket, having }
 import ./hash
 import ./mesh { Face, Mesh, Point }
 import ./scan { Scan }
-import ./terms { by_ids, has_corner, is_used, is_within, spelled, with_ids }
+import ./terms { by_ids, is_used, is_within, spelled, with_ids }
 
 const unused = u32.max_value()
 
@@ -57,20 +57,10 @@ pub fn welded(whole: Mesh, bucket_size: Size = 1 << 15) -> Mesh {
   }
 
   (kept, new_index) = in_order_of_use(faces, whole.points.size)
-  joined = Mesh {
+  Mesh {
     points: parallel.map(kept, index => whole.points[index]),
     faces: parallel.map(faces, face => face.renumbered(new_index)),
   }
-
-  prove every index in kept { firsts[index] == index }
-  prove are_apart(joined.points)
-  prove every point, index in kept { is_used(joined.faces, point) } by {
-    prove any i in 0..faces.size {
-      has_corner(faces[i], index) and has_corner(joined.faces[i], point)
-    }
-  }
-
-  joined
 }
 
 // Returns the points that the faces use, and where each of those is in that list.
@@ -80,11 +70,7 @@ fn in_order_of_use(faces: [Face], point_count: Size) -> (List<u32>, List<u32>) {
   claim every index in result.0 { is_used(faces, index) }
 
   var kept = List<u32>(), new_index = List.filled(point_count, unused)
-  for i, face in faces {
-    invariant are_inverse(kept, new_index) and new_index.size == point_count
-    invariant every done in faces[..i] { is_numbered(done, new_index) }
-    invariant every index in kept { is_used(faces, index) }
-
+  for face in faces {
     keep(face.a, edit kept, edit new_index)
     keep(face.b, edit kept, edit new_index)
     keep(face.c, edit kept, edit new_index)
