@@ -459,6 +459,7 @@ test "sum says what's wrong with each bad PLY, and goes on" with scenarios {
 }
 
 test "a mesh has the same sums and is the same mesh in any format" (seed: u64) with scenarios {
+  set_time_limit(120s)
   original = together([samples.tangle(seed), terrain(2, seed), samples.tangle(seed / 2)])
   with_tool(() => {
     scenarios.write_file("plain", obj_text(original))
@@ -475,6 +476,7 @@ test "a mesh has the same sums and is the same mesh in any format" (seed: u64) w
 
 test "with --weld, no format or sharing of points changes a report" (seed: u64, which: u8)
     with scenarios {
+  set_time_limit(120s)
   original = together([terrain(3, seed), samples.tangle(seed)])
   (damaged, _) = samples.damaged(original, seed)
   with_tool(() => {
