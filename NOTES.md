@@ -1,15 +1,15 @@
 # Notes
 
 ## Open questions about the spec
-- **Must each record of a text PLY have a line of its own?** The ticket doesn't say. Here it must, since otherwise a number that's missing from one line and spare on another would silently give another mesh. Blank lines are skipped.
-- **What if an OBJ file has just the size of a binary STL?** The ticket says that the size decides, and also that OBJ scans keep their answers. Here the size decides. For text to fit, it needs control characters at bytes 81 to 84, or over 7 GB and an exact coincidence.
+- **Is another name for the same file a copy?** The ticket only speaks of a name that's given twice. Here `./tooth.obj`, a link to it and `- < tooth.obj` get no line after `tooth.obj` either, or the other way around. Deleting such a "copy" could delete the original, and rule 13 forbids listing it. Hard links count as one file too.
+- **What if `--copies` can't tell whether two files are identical?** It says so on standard error, and lists neither as a copy of the other. `compare` exits with 2 then, but here the exit code stays, since the ticket says that `--copies` only adds lines.
 
 ## Rules that must always hold
 In an STL, or with `--weld`, the mesh that these speak of is the welded one. So moving a point onto another there also joins the two.
 
 1. Renumbering points, reordering faces or starting a triangle at another corner never changes a fingerprint.
 2. Moving the whole fossil leaves its sums unchanged.
-3. Two pieces are called identical only after their actual triangles are compared, and found to be the same.
+3. Two pieces or files are called identical only after their actual triangles are compared, and found to be the same.
 4. The sums are separate: flipping a face changes only the facing sum, and moving a point never changes the connections sum.
 5. A copy that was only shuffled or moved is never said to differ.
 6. No difference is hidden: every face is in an identical piece, has a twin in the other scan, or is reported.
@@ -18,6 +18,8 @@ In an STL, or with `--weld`, the mesh that these speak of is the welded one. So 
 9. With `--weld`, the sums and the verdict depend only on the triangles, never on how a file shares its points.
 10. Welding never loses a face, or joins points at different places.
 11. Reading other formats and welding cost a plain OBJ scan nothing: without `--weld`, it keeps its answers and its speed.
+12. `--copies` only adds lines. The sums are the same as without it, and no file is changed or deleted.
+13. An original is never itself listed as a copy, under any name.
 
 ## Other rules
 - A point that no triangle uses changes no sum and no comparison.
@@ -28,16 +30,19 @@ In an STL, or with `--weld`, the mesh that these speak of is the welded one. So 
 - In OBJ, textures, normals, groups, materials, comments, and any numbers after a point's third are ignored. Any other statement is refused, and so is a face that doesn't have three corners.
 - An OBJ corner may be negative, or name a later point.
 - A PLY's points are the `vertex` element's `x`, `y` and `z`, and its faces the `face` element's list `vertex_indices` or `vertex_index`. A header that has any of those twice is refused, and so is one with `tristrips`, even if it counts none.
-- A PLY's version is 1.0, and its types are the usual eight, in either spelling. A corner or a list's length may have any of them, if its value is whole.
+- Each record of a text PLY has a line of its own. Blank lines are skipped.
+- A PLY's version is 1.0, and its types are the usual eight, in either spelling, so 64-bit integers are refused. A corner or a list's length may have any of them, if its value is whole.
 - In a text STL, keywords are in lower case, and any blank space separates words. A solid's name is the rest of its line, and needn't match at `endsolid`.
 - A normal or another skipped value in PLY or STL text has to begin like a number, `nan` or `inf`.
 - A PLY or STL file with less or more data than it declares is refused, but for blank space after text. Only OBJ may begin with a byte-order mark.
-- A binary STL of the wrong size counts as text, and is refused as that. If a refused text has a zero byte near its start, the message adds the size that it would need as a binary STL.
+- A file with just the size of a binary STL is read as one, even if it's also a good OBJ. A binary STL of the wrong size counts as text, and is refused as that. If a refused text has a zero byte near its start, the message adds the size that it would need as a binary STL.
 - A face may repeat a point or another face, and each repeat counts.
 - Faces that share even one point are in the same piece. Pieces of equal size are numbered by their low corners.
 - Moving one piece among the others changes the whole mesh's shape and facing sums, and makes the scans differ, though the piece is still identical.
 - `sum` reports a file that it can't read, goes on with the rest, and exits with 2.
 - A file whose size or time changes between being opened and being read to its end is refused. A change that keeps both goes unseen, and so does a file that was cut short earlier and is still a mesh.
+- A file is a copy if `compare` calls it the same mesh as an earlier one. Its original is the first such file on the command line. A refused file is neither, and a name that was already given gets no line, even if it was refused then.
+- `--copies` reads a file again if another has its sums. If it has changed or gone by then, it's reported like a refused file, with exit code 2, and is neither an original nor a copy. Its sums have already been printed.
 - Where points coincide, matching them takes a search. If that runs for more than 100 million steps and 200 for each face of the piece, `compare` says that it can't tell, and gives no verdict. It takes thousands of coinciding points that all look alike, such as a closed grid that's all at one place. An area that a scanner missed doesn't do it.
 - Lining up a changed piece is a best guess. One that moved on its own and kept no recognizable point is reported as removed and added. So is a copy that was unwelded, cropped on both sides and moved, unless you pass `--weld`.
 - If a scan has the same triangle twice, which of the two a report names depends on the file's order. Where that triangle is in a changed patch, and its copies have different points, none of them counts toward a seam.
