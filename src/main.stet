@@ -49,6 +49,8 @@ CompareOptions is cli.Cli {}
 const exit_different: u8 = 1
 const exit_trouble: u8 = 2
 
+const too_many_ties = "too many of their points coincide"
+
 // With fewer bytes than this, the general code is done before the fast code has started its
 // threads.
 const small_file = 100_000
@@ -59,23 +61,29 @@ claim before report.list_comparison(_, _, found, _) {
     or any compare.compare(_, _) returned general { general == found }
 }
 
-// Something that stopped the work, with the message for the user.
-type Trouble { message: Text }
+// A file that couldn't be read, with the message for the user.
+type Trouble { name: Text, message: Text }
 
 // Puts what goes wrong in reading a file into words.
 fn reading<T: Owned>(name: Str, work: fn() -> T fails Refusal | io.Error) -> T {
   work() catch e {
     fail match e {
-      Refusal(error) => Trouble { message: "{name}: {error}" }
-      io.Error(error) => Trouble { message: error.unquoted() }
+      Refusal(error) => Trouble { name, message: "{name}: {error}" }
+      io.Error(error) => Trouble { name, message: error.unquoted() }
     }
   }
 }
 
-// An OBJ file is left for the fast code to read as it goes, unless it's to be welded.
+fn open_source(file: cli.FileOrDash) -> Source {
+  reading(file.text(), () => Source.open(file.path()))
+}
+
 fn open_file(file: cli.FileOrDash, should_weld: Bool) -> Input {
-  name = file.text()
-  source = reading(name, () => Source.open(file.path()))
+  input_of(file.text(), open_source(file), should_weld)
+}
+
+// An OBJ file is left for the fast code to read as it goes, unless it's to be welded.
+fn input_of(name: Str, take source: Source, should_weld: Bool) -> Input {
   format = reading(name, () => Format.of(source))
   input: Input = if format == :obj {
     :obj(source)
@@ -113,13 +121,16 @@ fn parse(name: Str, take input: Input) -> Mesh {
 }
 
 fn sum_file(file: cli.FileOrDash, should_weld: Bool) -> Outline {
-  input = open_file(file, should_weld)
-  try_fast(input.size(), settings => sums.of_file(input, settings, cloud.max_tile_bits).0)
-    else Scan.new(parse(file.text(), input)).outline()
+  sum_input(file.text(), open_file(file, should_weld))
 }
 
-fn report_trouble(trouble: Trouble) -> u8 {
-  io.report(exit_trouble, "meshsum: {system.unquoted_line(trouble.message)}")
+fn sum_input(name: Str, take input: Input) -> Outline {
+  try_fast(input.size(), settings => sums.of_file(input, settings, cloud.max_tile_bits).0)
+    else Scan.new(parse(name, input)).outline()
+}
+
+fn report_trouble(message: Str) -> u8 {
+  io.report(exit_trouble, "meshsum: {system.unquoted_line(message)}")
 }
 
 // A file that can't be read doesn't stop the others from being summed.
@@ -127,7 +138,7 @@ fn sum(files: [cli.FileOrDash], options: SumOptions) -> u8 {
   var exit_code: u8 = 0
   for file in files {
     scanned = sum_file(file, options.weld) catch e {
-      exit_code = report_trouble(e)
+      exit_code = report_trouble(e.message)
       continue
     }
 
@@ -144,7 +155,7 @@ fn compare_files(
   options: CompareOptions,
 ) -> u8 {
   if first_file.file() is none and second_file.file() is none {
-    fail Trouble { message: "only one of the scans can come from standard input" }
+    return report_trouble("only one of the scans can come from standard input")
   }
 
   first = open_file(first_file, options.weld)
@@ -153,26 +164,37 @@ fn compare_files(
     fail e
   }
 
-  fast_verdict = try_fast(first.size(), settings => {
-    comparing.compare(Overlap.new(first, second, settings, cloud.max_tile_bits))
-  })
+  verdict = compare_inputs(
+    first_file.text(),
+    first,
+    second_file.text(),
+    second,
+  ) catch ties.TooManyTies(_) {
+    return report_trouble("can't tell whether two pieces are identical: {too_many_ties}")
+  }
 
-  verdict = fast_verdict
-    else compare_meshes(read_mesh(first_file.text(), first), read_mesh(second_file.text(), second))
   report.list_comparison(verdict.first, verdict.second, verdict.found, line => Console.print(line))
   report.list_patches(verdict.found.changes, options.all_faces, line => Console.print(line))
   if verdict.found.is_same() { 0 } else { exit_different }
 }
 
+fn compare_inputs(
+  first_name: Str,
+  take first: Input,
+  second_name: Str,
+  take second: Input,
+) -> Verdict {
+  fast_verdict = try_fast(first.size(), settings => {
+    comparing.compare(Overlap.new(first, second, settings, cloud.max_tile_bits))
+  })
+
+  fast_verdict else compare_meshes(read_mesh(first_name, first), read_mesh(second_name, second))
+}
+
 fn compare_meshes(take first_mesh: Mesh, take second_mesh: Mesh) -> Verdict {
   (first, second) =
     parallel.both_complete(() => Scan.new(first_mesh.take()), () => Scan.new(second_mesh.take()))
-  found = compare.compare(first, second) catch ties.TooManyTies(_) {
-    fail Trouble {
-      message: "can't tell whether two pieces are identical: too many of their points coincide",
-    }
-  }
-
+  found = compare.compare(first, second)
   Verdict { first: first.outline(), second: second.outline(), found }
 }
 
@@ -181,7 +203,7 @@ fn main() -> u8 {
   match options.command {
     :sum(files, sum_options) => sum(files, sum_options)
     :compare(first, second, compare_options) => {
-      compare_files(first, second, compare_options) catch e { report_trouble(e) }
+      compare_files(first, second, compare_options) catch e { report_trouble(e.message) }
     }
   }
 }
