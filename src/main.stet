@@ -1,4 +1,4 @@
-// meshsum sum [--weld] [--pieces] FILE...
+// meshsum sum [--weld] [--pieces] [--copies] FILE...
 // meshsum compare [--weld] [--all-faces] FIRST SECOND
 import cli
 import cores
@@ -17,9 +17,11 @@ import ./formats { Format }
 import ./mesh { Mesh }
 import ./refusal { Refusal }
 import ./report
-import ./scan { Outline, Scan }
+import ./scan { Outline, Scan, Sums }
 import ./ties
 import ./weld
+
+part copies
 
 // Fingerprints triangle meshes in OBJ, PLY and STL files, however they're numbered.
 data Options { command: Command }
@@ -35,6 +37,7 @@ type Files = List<cli.FileOrDash> where it.size > 0
 data SumOptions {
   weld: Bool,    // first make points that are at the same place into one
   pieces: Bool,  // also print the sums of each connected piece
+  copies: Bool,  // then list each file that's identical to an earlier one
 }
 
 data CompareOptions {
@@ -135,19 +138,29 @@ fn report_trouble(message: Str) -> u8 {
 
 // A file that can't be read doesn't stop the others from being summed.
 fn sum(files: [cli.FileOrDash], options: SumOptions) -> u8 {
-  var exit_code: u8 = 0
+  var exit_code: u8 = 0, members = List<Member>(), names = Set<Text>()
   for file in files {
-    scanned = sum_file(file, options.weld) catch e {
+    is_member = options.copies and names.add(file.text())
+    scanned = {
+      if is_member {
+        sum_member(file, options.weld, edit members)
+      } else {
+        sum_file(file, options.weld)
+      }
+    } catch e {
       exit_code = report_trouble(e.message)
       continue
     }
 
-    Console.print("{scanned.whole.sums}  {printf.replace_control_chars(file.text())}")
+    Console.print("{scanned.whole.sums}  {shown_name(file)}")
     if options.pieces { report.list_pieces(scanned, line => Console.print(line)) }
   }
 
+  list_spares(members, options.weld) catch e { exit_code = report_trouble(e.message) }
   exit_code
 }
+
+fn shown_name(file: cli.FileOrDash) -> Text { printf.replace_control_chars(file.text()) }
 
 fn compare_files(
   first_file: cli.FileOrDash,

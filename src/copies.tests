@@ -1,0 +1,190 @@
+// These tests run `sum --copies` on a simulated machine.
+import random
+import server/scenarios { CommandResult, run_command, write_file }
+import ./files { format_count, in_format, text_stl }
+import ./mesh { Point }
+import ./samples { face, moved, obj_text, point, shuffled, terrain, together }
+
+// Expects what `sum` prints without --copies, and then these copies, each with its original.
+fn expect_copies(arguments: Str, copies: [(Str, Str)], input: [u8] = []) {
+  var expected = run_command("sum {arguments}", input)
+  for (name, original) in copies {
+    expected.stdout.add("identical: {name} is a copy of {original}\n")
+  }
+
+  expect run_command("sum --copies {arguments}", input) == expected
+}
+
+fn resaved(original: Mesh, shift: Point) -> Mesh { moved(shuffled(original, 1), shift) }
+
+fn claw(x: Int) -> Mesh {
+  Mesh {
+    points: [point(x, 0, 0), point(x + 30, 0, 0), point(x + 30, 9, 0), point(x, 9, 5)],
+    faces: [face(0, 1, 2), face(0, 2, 3)],
+  }
+}
+
+test "--copies points out a resaved scan, and not a worn one" with scenarios {
+  with_tool(() => {
+    write_file("tooth.obj", obj_text(tooth()))
+    write_file("worn.obj", obj_text(tooth()).replace("8 8 32", "8 8 31"))
+    write_file("resaved.stl", text_stl(resaved(tooth(), point(100, 0, -5)), 1))
+    expect run_command("sum --copies tooth.obj worn.obj resaved.stl") == CommandResult {
+      stdout: """
+        2b58929f57805457 f4502c61ef9568db a0c5c0cf2d7e4e0d  tooth.obj
+        2b58929f57805457 2e91db937b7f3698 aec9b70965bc9e0d  worn.obj
+        2b58929f57805457 f4502c61ef9568db a0c5c0cf2d7e4e0d  resaved.stl
+        identical: resaved.stl is a copy of tooth.obj
+
+        """,
+    }
+  })
+}
+
+test "copies come in the order given, each with the first of its kind" with scenarios {
+  with_tool(() => {
+    write_file("tooth.ply", text_ply(4, 4, tooth_body))
+    write_file("claw.obj", obj_text(claw(0)))
+    write_file("old/claw 2.stl", text_stl(claw(-7), 1))
+    write_file(
+      "b.obj",
+      "v 999 999 999\nv 8 8 32\nv 0 0 0\nv 40 0 0\nv 0 12 0\nf 3 4 2\nf 3 2 5\nf 3 5 4\nf 2 4 5\n",
+    )
+    write_file("a.stl", text_stl(resaved(tooth(), point(0, 3, 0)), 1))
+    expect_copies("tooth.ply claw.obj 'old/claw 2.stl' b.obj a.stl", [
+      ("old/claw 2.stl", "claw.obj"),
+      ("b.obj", "tooth.ply"),
+      ("a.stl", "tooth.ply"),
+    ])
+  })
+}
+
+test "a flip, a turn, a repeated face or a moved piece makes a scan no copy" with scenarios {
+  text = obj_text(tooth())
+  with_tool(() => {
+    write_file("tooth.obj", text)
+    write_file("flipped.obj", text.replace("f 1 3 2", "f 1 2 3"))
+    write_file("turned.obj", text.replace("0 12 0", "0 0 12").replace("8 8 32", "8 -32 8"))
+    write_file("twice.obj", text + "f 1 3 2\n")
+    write_file("both.obj", obj_text(together([tooth(), claw(100)])))
+    write_file("apart.obj", obj_text(together([tooth(), claw(101)])))
+    expect_copies("tooth.obj flipped.obj turned.obj twice.obj both.obj apart.obj", [])
+  })
+}
+
+test "with --pieces, only whole files are copies" with scenarios {
+  both = together([tooth(), claw(100)])
+  with_tool(() => {
+    write_file("tooth.obj", obj_text(tooth()))
+    write_file("both.stl", text_stl(resaved(both, point(5, 5, 5)), 1))
+    expect_copies("--pieces - tooth.obj both.stl", [("both.stl", "-")], in_format(both, 1, 1))
+  })
+}
+
+test "a scan with coinciding points has its STL as a copy only with --weld" with scenarios {
+  input = obj_text(shuffled(tooth(), 1))
+  with_tool(() => {
+    write_file("split.ply", text_ply(5, 4, "{tooth_points}8 8 32\n{three_faces}3 2 0 4\n"))
+    write_file("split.stl", text_stl(tooth(), 1))
+    expect_copies("split.ply split.stl -", [("-", "split.stl")], input)
+    expect_copies(
+      "--weld split.ply split.stl -",
+      [("split.stl", "split.ply"), ("-", "split.ply")],
+      input,
+    )
+  })
+}
+
+test "a name that was already given gets no line" with scenarios {
+  with_tool(() => {
+    write_file("tooth.obj", obj_text(tooth()))
+    write_file("spare.obj", obj_text(shuffled(tooth(), 1)))
+    expect_copies("tooth.obj tooth.obj spare.obj spare.obj", [("spare.obj", "tooth.obj")])
+    expect_copies("tooth.obj spare.obj tooth.obj", [("spare.obj", "tooth.obj")])
+    expect_copies("- - spare.obj", [("spare.obj", "-")], obj_text(tooth()))
+  })
+}
+
+test "a refused file is neither an original nor a copy" with scenarios {
+  arguments = "half.obj tooth.obj half2.obj missing.obj spare.ply"
+  with_tool(() => {
+    for name in ["half.obj", "half2.obj"] {
+      write_file(name, "v 0 0 0.5\nv 1 0 0\nv 0 1 0\nf 1 2 3\n")
+    }
+
+    write_file("tooth.obj", obj_text(tooth()))
+    write_file("spare.ply", in_format(resaved(tooth(), point(1, 1, 1)), 1, 1))
+    expect run_command("sum --copies {arguments}").exit_code == 2
+    expect_copies(arguments, [("spare.ply", "tooth.obj")])
+  })
+}
+
+test "a name is printed as it is beside the sums" with scenarios {
+  with_tool(() => {
+    for name in ["one\n.obj", "two\t.obj"] { write_file(name, tetrahedron) }
+    lines = run_command("sum --copies 'one\n.obj' 'two\t.obj'").stdout.lines()
+    expect lines[2..] == ["identical: {lines[1][52..]} is a copy of {lines[0][52..]}"]
+  })
+}
+
+test "equal sums don't make a copy, and don't hide one" with scenarios {
+  (wide, square) = (samples.collapsed_torus(12, 3), samples.collapsed_torus(6, 6))
+  expect Scan.new(wide).whole.sums == Scan.new(square).whole.sums
+  with_tool(() => {
+    write_file("wide", obj_text(wide))
+    write_file("square", obj_text(square))
+    write_file("square2", obj_text(resaved(square, point(1, 0, 0))))
+    write_file("wide2", obj_text(resaved(wide, point(2, 0, 0))))
+    expect_copies("wide square square2 wide2", [("square2", "square"), ("wide2", "wide")])
+  })
+}
+
+test "a large scan's copies are found in a file, in a pipe and far away" with scenarios {
+  set_time_limit(120s)
+  with_tool(() => {
+    write_file("near.obj", obj_text(shuffled(large_slab(7), 1)))
+    write_file("far.obj", obj_text(large_slab(1 << 40)))
+    input = obj_text(large_slab(0))
+    expect_copies("--pieces - near.obj far.obj", [("near.obj", "-"), ("far.obj", "-")], input)
+  })
+}
+
+// The model compares every pair of files, and never looks at a sum.
+test "each copy's original is the first file that compare calls the same" (
+  seed: u64,
+  should_weld: Bool,
+) with scenarios {
+  set_time_limit(120s)
+  var rng = random.new(seed)
+  option = if should_weld { "--weld" } else { "" }
+  tangle = samples.tangle(seed)
+  kinds = [
+    tangle,
+    samples.unwelded(tangle),
+    together([tangle, tangle]),
+    terrain(2, seed),
+    samples.collapsed_torus(12, 3),
+    samples.collapsed_torus(6, 6),
+  ]
+
+  names = List.filled_by(5, i => "scan{i}")
+  contents = names.map(_ => {
+    kind = shuffled(kinds[rng.below(kinds.size)], u64(rng.below(99)))
+    in_format(moved(kind, point(rng.below(3), 0, 0)), rng.below(format_count), seed)
+  })
+
+  with_tool(() => {
+    var copies = List<(Str, Str)>()
+    for i, name in names {
+      write_file(name, contents[i])
+      first = names[..i].find_where(earlier => {
+        run_command("compare {option} {earlier} {name}").exit_code == 0
+      })
+
+      if first is some(at) { copies.push((name, names[at])) }
+    }
+
+    expect_copies("{option} {names.join(" ")}", copies)
+    for i, name in names { expect scenarios.read_file_bytes(name) == contents[i] }
+  })
+}
