@@ -6,6 +6,7 @@ part of main
 type Member {
   file: cli.FileOrDash,
   sums: Sums,
+  opened: io.Stat?,
   held: Mesh?,  // Standard input and pipes can't be opened again, so their meshes are kept too.
 }
 
@@ -14,7 +15,8 @@ type Spare { index: Int, original: Int }
 
 fn sum_member(file: cli.FileOrDash, should_weld: Bool, edit members: List<Member>) -> Outline {
   (name, source) = (file.text(), open_source(file))
-  can_reopen = source is :file(_, _) and file.file() is not none
+  opened = source.opened()
+  can_reopen = opened is not none and file.file() is not none
   var input = input_of(name, source, should_weld), held: Mesh? = none
   if not can_reopen {
     whole = read_mesh(name, input)
@@ -23,7 +25,7 @@ fn sum_member(file: cli.FileOrDash, should_weld: Bool, edit members: List<Member
   }
 
   scanned = sum_input(name, input)
-  members.push(Member { file, sums: scanned.whole.sums, held })
+  members.push(Member { file, sums: scanned.whole.sums, opened, held })
   scanned
 }
 
@@ -41,8 +43,11 @@ fn list_spares(members: [Member], should_weld: Bool) {
 }
 
 fn find_spares(members: [Member], should_weld: Bool) -> List<Spare> {
-  var spares = List<Spare>(), originals = Map<Sums, List<Int>>()
+  var spares = List<Spare>(), originals = Map<Sums, List<Int>>(), seen = Set<(Int, Int)>()
   for index, member in members {
+    // Another path or a link to the same file is no spare: deleting it could delete the only one.
+    if member.opened is some(stat) and not seen.add((stat.device, stat.inode)) { continue }
+
     edit alike = originals.get_or_insert(member.sums, [])
     found = alike.first_where(earlier => is_copy(members, index, earlier, should_weld))
     if found is some(original) { spares.push(Spare { index, original }) } else { alike.push(index) }

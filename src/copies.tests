@@ -1,4 +1,5 @@
 // These tests run `sum --copies` on a simulated machine.
+import file_details
 import random
 import server/scenarios { CommandResult, run_command, write_file }
 import ./files { format_count, in_format, text_stl }
@@ -102,6 +103,18 @@ test "a name that was already given gets no line" with scenarios {
     expect_copies("tooth.obj tooth.obj spare.obj spare.obj", [("spare.obj", "tooth.obj")])
     expect_copies("tooth.obj spare.obj tooth.obj", [("spare.obj", "tooth.obj")])
     expect_copies("- - spare.obj", [("spare.obj", "-")], obj_text(tooth()))
+  })
+}
+
+test "another path or a link to a file isn't a copy of it" with scenarios {
+  other = each("./a.obj", "link.obj", "hard.obj")
+  with_tool(() => {
+    write_file("spare.obj", tetrahedron)
+    file_details.make_symlink("a.obj", "link.obj")
+    file_details.make_hard_link("a.obj", "hard.obj")
+    expect run_command("sum {other}").exit_code == 0
+    expect_copies("a.obj {other} spare.obj ./spare.obj", [("spare.obj", "a.obj")])
+    expect_copies("{other} spare.obj a.obj", [("spare.obj", other)])
   })
 }
 

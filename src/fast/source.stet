@@ -26,6 +26,14 @@ pub fn Source.size(self) -> Size {
   }
 }
 
+// The file as it was when it was opened. A pipe has none.
+pub fn Source.opened(self) -> io.Stat? {
+  match self {
+    :file(_, opened) => opened
+    :bytes(_) => none
+  }
+}
+
 // Fills all of `into`.
 pub fn Source.read(self, at: Size, edit into: [u8]) {
   match self {
