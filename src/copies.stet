@@ -31,15 +31,33 @@ fn sum_member(file: cli.FileOrDash, should_weld: Bool, edit members: List<Member
 
 fn Member.reopen(self, should_weld: Bool) -> Input {
   if @held is some(whole) { return :mesh(whole) }
-  open_file(@file, should_weld)
+
+  (name, source) = (@file.text(), open_source(@file))
+  if source.opened() != @opened {
+    fail Trouble { name, message: "{name}: it has changed since it was read" }
+  }
+
+  input_of(name, source, should_weld)
 }
 
-fn list_spares(members: [Member], should_weld: Bool) {
-  for spare in find_spares(members, should_weld) {
-    (name, original) =
-      (shown_name(members[spare.index].file), shown_name(members[spare.original].file))
-    Console.print("identical: {name} is a copy of {original}")
+// A file that has changed or gone since it was summed is reported. The search then starts over
+// without it, since it may have been the original of some that were already found.
+fn list_spares(take members: List<Member>, should_weld: Bool) -> u8 {
+  var exit_code: u8 = 0
+  loop {
+    spares = find_spares(members, should_weld) catch e {
+      exit_code = report_trouble(e.message)
+      members.retain(member => member.file.text() != e.name)
+      continue
+    }
+
+    for spare in spares { print_spare(members[spare.index], members[spare.original]) }
+    return exit_code
   }
+}
+
+fn print_spare(spare: Member, original: Member) {
+  Console.print("identical: {shown_name(spare.file)} is a copy of {shown_name(original.file)}")
 }
 
 fn find_spares(members: [Member], should_weld: Bool) -> List<Spare> {

@@ -1,6 +1,8 @@
 // These tests run `sum --copies` on a simulated machine.
 import file_details
 import random
+import sim
+import tasks
 import server/scenarios { CommandResult, run_command, write_file }
 import ./files { format_count, in_format, text_stl }
 import ./mesh { Point }
@@ -159,6 +161,53 @@ test "a large scan's copies are found in a file, in a pipe and far away" with sc
     write_file("far.obj", obj_text(large_slab(1 << 40)))
     input = obj_text(large_slab(0))
     expect_copies("--pieces - near.obj far.obj", [("near.obj", "-"), ("far.obj", "-")], input)
+  })
+}
+
+// Changes or removes one of three equal scans at each of the command's file operations in turn.
+test "a file that changes after it was summed is reported, and left out" with scenarios {
+  set_time_limit(120s)
+  names: List<Str> = ["first", "second", "third"]
+  (victim, is_removed) = (names[each(0..3)], each(false, true))
+  rest = names.filter(name => name != victim)
+  (command, without_it) =
+    ("sum --copies first second third", "identical: {rest[1]} is a copy of {rest[0]}")
+  reason = if is_removed { "no such file or folder" } else { "it has changed since it was read" }
+  with_tool(() => {
+    var operation = 1, late_refusals = 0
+    loop {
+      for name in names { write_file(name, tetrahedron) }
+      _ = tasks.sleep(1s)
+      undisturbed = run_command(command)
+      (printed, change) = sim.pause_at_file_operation(
+        operation,
+        1m,
+        () => run_command(command),
+        _ => {
+          if is_removed {
+            io.remove("./{victim}")
+          } else {
+            write_file(victim, tetrahedron.replace("0 0 6", "0 0 7"))
+          }
+        },
+      )
+
+      if change is none { break }
+      operation += 1
+      if printed == undisturbed { continue }  // It came after the file's last read.
+
+      copies = printed.stdout.lines().filter(line => line.starts_with("identical"))
+      expect copies == [without_it]
+      was_summed = printed.stdout.contains("{tetrahedron_sums}  {victim}\n")
+      if printed.stdout.contains("  {victim}\n") and not was_summed {
+        expect printed.exit_code == 0 and printed.stderr == ""  // It came before the first.
+      } else {
+        expect printed.exit_code == 2 and printed.stderr == "meshsum: {victim}: {reason}\n"
+        late_refusals += Int(was_summed)
+      }
+    }
+
+    expect late_refusals > 0
   })
 }
 

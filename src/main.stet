@@ -156,8 +156,7 @@ fn sum(files: [cli.FileOrDash], options: SumOptions) -> u8 {
     if options.pieces { report.list_pieces(scanned, line => Console.print(line)) }
   }
 
-  list_spares(members, options.weld) catch e { exit_code = report_trouble(e.message) }
-  exit_code
+  max(exit_code, list_spares(members, options.weld))
 }
 
 fn shown_name(file: cli.FileOrDash) -> Text { printf.replace_control_chars(file.text()) }
