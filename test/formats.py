@@ -98,6 +98,13 @@ for write, option, if_cut in [
     expect(f'"$PROGRAM" sum {option} copy', 0, f"{sums}  copy\n", "")
     expect('cat copy | "$PROGRAM" sum --weld -', 0, f"{sums}  -\n", "")
     expect(f'"$PROGRAM" compare {option} slab.obj - < copy', 0, same, "")
+    expect(
+        f'cat copy | "$PROGRAM" sum --copies {option} - slab.obj copy',
+        0,
+        f"{sums}  -\n{sums}  slab.obj\n{sums}  copy\n"
+        "identical: slab.obj is a copy of -\nidentical: copy is a copy of -\n",
+        "",
+    )
     if if_cut:
         os.truncate("copy", os.path.getsize("copy") - cut)
         code, printed, complaint = run('"$PROGRAM" compare copy slab.obj')

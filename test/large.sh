@@ -40,6 +40,9 @@ diff - sums <<END
 57eff1851e114e33 fe899573b42902ae e8c599c750ad5c6e  damaged.obj
 END
 
+"$PROGRAM" sum --copies original.obj resaved.obj damaged.obj > report
+echo 'identical: resaved.obj is a copy of original.obj' | cat sums - | diff - report
+
 "$PROGRAM" compare original.obj resaved.obj > report
 diff - report <<END
 same mesh

@@ -47,3 +47,9 @@ expect_exit 2 "$PROGRAM" compare wide.obj square.obj
 expect_text err "can't tell whether two pieces are identical"
 [ ! -s out ]
 expect_exit 0 "$PROGRAM" compare wide.obj wide.obj
+
+# Nor is one called a copy of the other. The search goes on, and the exit code stays.
+cp a.obj spare.obj
+expect_exit 0 "$PROGRAM" sum --copies wide.obj square.obj a.obj spare.obj
+expect_text err "can't tell whether square.obj is a copy of wide.obj"
+[ "$(tail -n +5 out)" = 'identical: spare.obj is a copy of a.obj' ]
