@@ -61,11 +61,57 @@ fn print_spare(spare: Member, original: Member) {
 }
 
 fn find_spares(members: [Member], should_weld: Bool) -> List<Spare> {
+  // Each copy comes after its original, and was compared with it.
+  claim if succeeds {
+    every spare in result {
+      0 <= spare.original < spare.index < members.size
+        and is_copy(index: spare.index, original: spare.original) returned true
+    }
+  }
+
+  // The copies are in the order given, and each is listed once.
+  claim if succeeds {
+    every k in 1..result.size { result[k - 1].index < result[k].index }
+  }
+
+  // Deleting all the copies leaves every original.
+  claim if succeeds {
+    every one in result {
+      every other in result { not is_one_file(members, one.index, other.original) }
+    }
+  }
+
   var spares = List<Spare>(), originals = Map<Sums, List<Int>>(), seen = Set<(Int, Int)>()
+  spec var kept: [Int] = []  // The members that have been taken, as originals or as copies.
   for index, member in members {
+    invariant every _, group in originals {
+      every earlier in group { kept.has(earlier) }
+    }
+
+    invariant every k in kept { 0 <= k < index and is_among(members[k], seen) }
+    invariant every one in kept {
+      every other in kept { one == other or not is_one_file(members, one, other) }
+    }
+
+    invariant every spare in spares {
+      0 <= spare.original < spare.index < index
+        and kept.has(spare.index)
+        and kept.has(spare.original)
+        and is_copy(index: spare.index, original: spare.original) returned true
+    }
+
+    invariant every spare in spares {
+      every _, group in originals { not group.has(spare.index) }
+    }
+
+    invariant every one in spares {
+      every other in spares { one.index != other.original }
+    }
+
     // Another path or a link to the same file is no spare: deleting it could delete the only one.
     if member.opened is some(stat) and not seen.add((stat.device, stat.inode)) { continue }
 
+    spec kept = kept + [index]
     edit alike = originals.get_or_insert(member.sums, [])
     found = alike.first_where(earlier => is_copy(members, index, earlier, should_weld))
     if found is some(original) { spares.push(Spare { index, original }) } else { alike.push(index) }
@@ -74,7 +120,23 @@ fn find_spares(members: [Member], should_weld: Bool) -> List<Spare> {
   spares
 }
 
+spec fn is_among(member: Member, seen: Set<(Int, Int)>) -> Bool {
+  if member.opened is some(stat) { seen.has((stat.device, stat.inode)) } else { true }
+}
+
+spec fn is_one_file(members: [Member], one: Int, other: Int) -> Bool {
+  one == other
+    or (members.get(one)?.opened is some(first)
+      and members.get(other)?.opened is some(second)
+      and first.is_same_file(second))
+}
+
 fn is_copy(members: [Member], index: Int, original: Int, should_weld: Bool) -> Bool {
+  claim if succeeds and result {
+    (any comparing.compare(_) returned fast { fast.found.is_same() })
+      or any compare.compare(_, _) returned general { general.is_same() }
+  }
+
   (first, second) = (members[original], members[index])
   (first_name, second_name) = (first.file.text(), second.file.text())
   verdict = compare_inputs(
