@@ -104,6 +104,11 @@ fn find_spares(members: [Member], should_weld: Bool) -> List<Spare> {
       every _, group in originals { not group.has(spare.index) }
     }
 
+    // A copy never joins the originals, so no later file can be paired with it.
+    invariant every one in spares {
+      every other in spares { one.index != other.original }
+    }
+
     // Another path or a link to the same file is no spare: deleting it could delete the only one.
     if member.opened is some(stat) and not seen.add((stat.device, stat.inode)) { continue }
 
