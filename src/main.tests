@@ -492,3 +492,93 @@ test "with --weld, no format or sharing of points changes a report" (seed: u64, 
     expect commands.map(command => run_command(command)) == expected
   })
 }
+
+const fang = "v 0 0 0\nv 20 0 0\nv 20 20 0\nv 0 20 0\nv 10 10 60\nv 10 10 -15\n"
+  + "f 1 2 5\nf 2 3 5\nf 3 4 5\nf 4 1 5\nf 2 1 6\nf 3 2 6\nf 4 3 6\nf 1 4 6\n"
+
+const fang_sums = "adbd8a19a37c244e 1906e8239bf4b22b 4d4cb9d5ae6271d5"
+
+// With the face 1 2 3 added.
+const fuller_fang_sums = "fa4a9d46c3ed476e b56999c22a44065e d2fff644e7bab95e"
+
+// The triangles of an OBJ text, as one solid of a text STL.
+fn solid_of(name: Str, text: Str) -> Text {
+  whole = Format.obj.read(files.source_of(text))
+  facets = whole.faces.map(face => {
+    corners = face.corners().map(i => whole.points[i]).map(p => "  vertex {p.x} {p.y} {p.z}\n")
+    "facet normal 0 0 0\n outer loop\n{corners.join("")} endloop\nendfacet\n"
+  })
+
+  "solid {name}\n{facets.join("")}endsolid {name}\n"
+}
+
+test "a carriage return hides no face of an OBJ" with scenarios {
+  with_tool(() => {
+    scenarios.write_file("tooth.obj", fang)
+    scenarios.write_file("comment.obj", "{fang}# more\rf 1 2 3\r\n")
+    scenarios.write_file("group.obj", "{fang}g a\rf 1 2 3\n")
+    scenarios.write_file("normal.obj", "{fang}vn 0 0 1\rf 1 2 3\n")
+    expect run_command("compare tooth.obj comment.obj").exit_code == 1
+    expect run_command("sum --copies tooth.obj comment.obj group.obj normal.obj") == CommandResult {
+      stdout: """
+        {fang_sums}  tooth.obj
+        {fuller_fang_sums}  comment.obj
+        {fuller_fang_sums}  group.obj
+        {fuller_fang_sums}  normal.obj
+        identical: group.obj is a copy of comment.obj
+        identical: normal.obj is a copy of comment.obj
+
+        """,
+    }
+  })
+}
+
+test "a carriage return hides no solid of a text STL" with scenarios {
+  whole = solid_of("tooth", fang)
+  chip =
+    solid_of("chip", obj_text(moved(samples.tetrahedron(), point(50, 0, 0)))).replace("\n", "\r")
+  both_sums = "d9161cb8fafc78a5 c9ec0f71605b78bb 746bd7e1db68a2f3"
+  with_tool(() => {
+    scenarios.write_file("tooth.stl", whole)
+    scenarios.write_file("after.stl", "{whole.trim_end()}\r{chip}")
+    scenarios.write_file("before.stl", chip + whole)
+    expect run_command("sum --copies tooth.stl after.stl before.stl") == CommandResult {
+      stdout: """
+        {fang_sums}  tooth.stl
+        {both_sums}  after.stl
+        {both_sums}  before.stl
+        identical: before.stl is a copy of after.stl
+
+        """,
+    }
+  })
+}
+
+test "a scan with other line ends is a copy, in a file or a pipe" with scenarios {
+  text = "# A tooth.\n{fang}"
+  copies: List<Str> = ["-", "twice.obj", "backward.obj", "old.stl"]
+  with_tool(() => {
+    scenarios.write_file("tooth.obj", text)
+    scenarios.write_file("twice.obj", text.replace("\n", "\r\r\n"))
+    scenarios.write_file("backward.obj", text.replace("\n", "\n\r"))
+    scenarios.write_file("old.stl", solid_of("tooth", fang).replace("\n", "\r"))
+    expect run_command("sum --copies tooth.obj {copies.join(" ")}", text.replace("\n", "\r"))
+      == CommandResult {
+        stdout: "{fang_sums}  tooth.obj\n"
+          + copies.map(name => "{fang_sums}  {name}\n").join("")
+          + copies.map(name => "identical: {name} is a copy of tooth.obj\n").join(""),
+      }
+  })
+}
+
+test "a message counts each kind of line end once" with scenarios {
+  with_tool(() => {
+    scenarios.write_file("broken.obj", "# scan\rv 0 0 0\r\nv 4 0 0\nv 0 5 0\rf 1 2\r3\n")
+    scenarios.write_file("tooth.obj", fang)
+    expect run_command("sum broken.obj tooth.obj") == CommandResult {
+      exit_code: 2,
+      stdout: "{fang_sums}  tooth.obj\n",
+      stderr: "meshsum: broken.obj: line 5: a face needs exactly three corners\n",
+    }
+  })
+}
