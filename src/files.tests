@@ -63,6 +63,21 @@ pub fn text_stl(original: Mesh, seed: u64) -> Text {
   lines.join("\n").replace("\n", ["\n", "\r\n"][rng.below(2)])
 }
 
+// The same lines, with one kind of line end or with a mix.
+pub fn with_any_line_ends(text: Str, seed: u64) -> Text {
+  var rng = random.new(seed), mixed = ""
+  (lines, kind) = (text.replace("\r\n", "\n").split('\n').list(), rng.below(6))
+  for line in lines[..lines.size - 1] {
+    mixed.add(line)
+    ending = ["\n", "\r", "\r\n"][if kind < 3 { kind } else { rng.below(3) }]
+
+    // An empty line's line feed would join the carriage return before it.
+    mixed.add(if mixed.ends_with("\r") and ending == "\n" { "\r\n" } else { ending })
+  }
+
+  mixed + lines[lines.size - 1]
+}
+
 pub const format_count = 6
 pub const first_stl = 4
 

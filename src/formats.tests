@@ -51,3 +51,45 @@ test "a damaged file is read or refused, and never panics" (seed: u64, which: u8
     expect whole.faces.all(face => face.corners().all(corner => corner < whole.points.size))
   }
 }
+
+// The mesh, or the message that refuses it.
+fn outcome(contents: [u8]) -> Text {
+  file = source_of(contents)
+  "{Format.of(file).read(file)}" catch Refusal(e) { "{e}" }
+}
+
+const stray_lines: List<Text> = [
+  "",
+  " ",
+  "# more",
+  "g a",
+  "vn 0 0 1",
+  "vt 0 1",
+  "usemtl bone",
+  "v 1 2 3 4",
+  "f 1/1 1/1 1/1",
+  "f 1 1",
+  "1",
+  "endsolid a\nsolid b",
+  "endsolid",
+  "vertex 1 2",
+]
+
+test "line ends change no mesh and no message, in OBJ or text STL" (seed: u64, is_stl: Bool) {
+  var rng = random.new(seed)
+  good = if is_stl { files.text_stl(tetrahedron(), seed) } else { obj_text(samples.tangle(seed)) }
+  var lines = good.lines()
+  for _ in 0..rng.below(4) {
+    lines.insert(rng.below(lines.size + 1), stray_lines[rng.below(stray_lines.size)])
+  }
+
+  text = lines.join("\n")
+  expect outcome(files.with_any_line_ends(text, seed)) == outcome(text)
+}
+
+test "in a PLY, a carriage return is only blank space" {
+  text = "ply\nformat ascii 1.0\ncomment a element b 1\nelement vertex 1\nproperty int x\n"
+    + "property int y\nproperty int z\nelement face 1\nproperty list int int vertex_index\n"
+    + "end_header\n1 2 3\n3 0 0 0\n"
+  expect outcome(text.replace(" ", "\r")) == outcome("v 1 2 3\nf 1 1 1")
+}

@@ -81,15 +81,17 @@ test "a text file that's cut anywhere before its endsolid is refused" {
   expect read_text(source_of("solid\nendsolid\n")) fails :no_faces
 }
 
-test "the size of the batches makes no difference to a damaged file" (seed: u64, batch_size: u8) {
+fn outcome(text: Str, batch_size: Size) -> Text {
+  "{read_text(source_of(text), batch_size)}" catch Refusal(e) { "{e}" }
+}
+
+test "batches and line ends make no difference to a damaged file" (seed: u64, batch_size: u8) {
   var rng = random.new(seed), lines = text_stl(tangle(seed), seed).split('\n').list()
   stray = ["endfacet", "endsolid", "solid", "facet normal 0 0", "vertex 1 2", "", "7"][rng.below(7)]
   lines.insert(rng.between(1, lines.size), stray)
   _ = lines.remove(rng.between(1, lines.size - 1))
-  file = source_of(lines.join("\n"))
-  outcomes = [1 + Int(batch_size), 1 << 20].map(size => {
-    "{read_text(file, size)}" catch Refusal(e) { "{e}" }
-  })
-
-  expect outcomes[0] == outcomes[1]
+  (text, size) = (lines.join("\n"), 1 + Int(batch_size))
+  expected = outcome(text, 1 << 20)
+  expect outcome(text, size) == expected
+  expect outcome(files.with_any_line_ends(text, seed), size) == expected
 }

@@ -55,12 +55,16 @@ def binary_stl(out):
     out.writelines(bytes(12) + corners[a] + corners[b] + corners[c] + bytes(2) for a, b, c in faces)
 
 
-def text_stl(out):
-    lines = [b"vertex %e %e %e\n" % point for point in points]
-    facet = b"facet normal 0 0 1\nouter loop\n%s%s%sendloop\nendfacet\n"
-    out.write(b"solid slab\n")
+def text_stl(out, end=b"\n"):
+    lines = [b"vertex %e %e %e" % point + end for point in points]
+    facet = b"facet normal 0 0 1\nouter loop\n%s%s%sendloop\nendfacet\n".replace(b"\n", end)
+    out.write(b"solid slab" + end)
     out.writelines(facet % (lines[a], lines[b], lines[c]) for a, b, c in faces)
-    out.write(b"endsolid slab\n")
+    out.write(b"endsolid slab" + end)
+
+
+def text_stl_with_returns(out):
+    text_stl(out, b"\r")
 
 
 def save(name, write):
@@ -93,6 +97,7 @@ for write, option, if_cut in [
     (binary_ply, "", f"face {face_count - 1}: there's less data than the header declares"),
     (binary_stl, "", f"declares {stl_size:,} bytes, but it has {stl_size - cut:,}"),
     (text_stl, "", f"line {7 * face_count + 2}: endsolid is missing"),
+    (text_stl_with_returns, "", f"line {7 * face_count + 2}: endsolid is missing"),
 ]:
     save("copy", write)
     expect(f'"$PROGRAM" sum {option} copy', 0, f"{sums}  copy\n", "")

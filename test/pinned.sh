@@ -42,9 +42,15 @@ scan 1000000000 .000 | awk '{ printf "%s\r\n", $0 }' > moved.obj
 for_general_code plain.obj > general.obj
 scan 0 000000 > wide.obj
 
+# Ends the lines in each of the three ways.
+mix_line_ends() { awk '{ printf "%s%s", $0, NR % 3 ? NR % 7 ? "\r" : "\n" : "\r\n" }'; }
+
+mix_line_ends < plain.obj > mixed.obj
+mix_line_ends < general.obj > mixed_general.obj
+
 # People keep their sums, so these must never change.
 sums='2b60f0ca0a2c9c73 da48189c3ea64c25 a070d62d7ac87550'
-for name in plain.obj moved.obj general.obj; do
+for name in plain.obj moved.obj general.obj mixed.obj mixed_general.obj; do
   [ "$("$PROGRAM" sum $name)" = "$sums  $name" ]
   [ "$("$PROGRAM" sum - < $name)" = "$sums  -" ]
   [ "$(cat $name | "$PROGRAM" sum -)" = "$sums  -" ]
@@ -67,4 +73,5 @@ for line in 'f 1 2 100523' 'f 0 1 2' 'v 1 2 3.5' 'l 1 2 3'; do
     [ ! -s out ]
     grep -q '^meshsum: bad.obj: line 200000: ' err
   done
+  mix_line_ends < bad.obj | "$PROGRAM" sum - 2>&1 | grep -q '^meshsum: -: line 200000: '
 done

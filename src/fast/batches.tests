@@ -1,4 +1,5 @@
 import random
+import ../files
 import ../samples
 
 // Returns none if the fast reader leaves the file to the plain one.
@@ -47,6 +48,17 @@ test "it reads a good file as the plain reader does" (seed: u64, batch_size: u8)
   var rng = random.new(seed)
   text = any_file(edit rng)
   expect fast_mesh(text, 8 + 2 * Int(batch_size)) == obj.parse(text)
+}
+
+test "line ends make no difference, wherever the batches start" (seed: u64, batch_size: u8) {
+  var rng = random.new(seed)
+  text = any_file(edit rng)
+  expect fast_mesh(files.with_any_line_ends(text, seed), 8 + Int(batch_size)) == obj.parse(text)
+}
+
+test "a line end may be at the edge of a window" {
+  (comment, end) = ("#".repeat(lines.window_size - 12 + each(0..7)), each("\r", "\r\n", "\n\r"))
+  expect fast_mesh("v 1 2 3\n{comment}{end}f 1 1 1{end}", 1 << 20) == obj.parse("v 1 2 3\nf 1 1 1")
 }
 
 test "it accepts a damaged file only if the plain reader does" (seed: u64) {
