@@ -20,6 +20,7 @@ In an STL, or with `--weld`, the mesh that these speak of is the welded one. So 
 11. Reading other formats and welding cost a plain OBJ scan nothing: without `--weld`, it keeps its answers and its speed.
 12. `--copies` only adds lines. The sums are the same as without it, and no file is changed or deleted.
 13. An original is never itself listed as a copy, under any name.
+14. An OBJ or text STL has the same sums and verdict whichever line ends it uses.
 
 ## Other rules
 - A point that no triangle uses changes no sum and no comparison.
@@ -30,7 +31,7 @@ In an STL, or with `--weld`, the mesh that these speak of is the welded one. So 
 - In OBJ, textures, normals, groups, materials, comments, and any numbers after a point's third are ignored. Any other statement is refused, and so is a face that doesn't have three corners.
 - An OBJ corner may be negative, or name a later point.
 - A PLY's points are the `vertex` element's `x`, `y` and `z`, and its faces the `face` element's list `vertex_indices` or `vertex_index`. A header that has any of those twice is refused, and so is one with `tristrips`, even if it counts none.
-- Each record of a text PLY has a line of its own. Blank lines are skipped.
+- Each record of a text PLY has a line of its own, which only a line feed ends. Blank lines are skipped.
 - A PLY's version is 1.0, and its types are the usual eight, in either spelling, so 64-bit integers are refused. A corner or a list's length may have any of them, if its value is whole.
 - In a text STL, keywords are in lower case, and any blank space separates words. A solid's name is the rest of its line, and needn't match at `endsolid`.
 - A normal or another skipped value in PLY or STL text has to begin like a number, `nan` or `inf`.

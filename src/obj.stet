@@ -1,5 +1,6 @@
 // Reads a mesh from a Wavefront OBJ file.
 import parallel
+import ./line_ends
 import ./mesh { Face, Mesh, Point }
 import ./number
 import ./refusal { Problem, Refusal, max_items }
@@ -15,6 +16,12 @@ pub data Numbering { points_before: Int, point_count: Int }
 
 // Chunks of the file are read on all cores. If several lines are bad, it reports the first.
 pub fn parse(file: [u8], chunk_size: Size = 1 << 20) -> Mesh {
+  if line_ends.has_lone_return(file, none) {
+    var text = copy file
+    line_ends.replace_lone_returns(edit text, none)
+    return parse(text, chunk_size)
+  }
+
   texts = split_at_lines(file.strip_prefix(byte_order_mark) else file, chunk_size)
 
   // A face may name a point that comes after it, so the points are counted first.

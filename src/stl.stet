@@ -91,7 +91,7 @@ pub fn read_text(file: Source, batch_size: Size = 1 << 20) -> Mesh {
 // Looks for a line that's just "endfacet". That can't be a solid's name, so what follows it is
 // inside a solid and between two faces, unless the file has a mistake by then.
 fn face_end_after(file: Source, start: Size) -> Size? {
-  probe = file.part(start, min(probe_size, file.size() - start))
+  probe = file.text_part(start, min(probe_size, file.size() - start))
   var at = try probe.find('\n')
   loop {
     line = probe[at + 1..][..try probe[at + 1..].find('\n')]
@@ -103,14 +103,14 @@ fn face_end_after(file: Source, start: Size) -> Size? {
 fn line_number(file: Source, at: Size, batch_size: Size) -> Int {
   var number = 1
   for start in 0..at by batch_size {
-    number += file.part(start, min(batch_size, at - start)).count(byte => byte == '\n')
+    number += file.text_part(start, min(batch_size, at - start)).count(byte => byte == '\n')
   }
 
   number
 }
 
 fn text_corners(file: Source, start: Size, end: Size) -> List<Point> {
-  text = file.part(start, end - start)
+  text = file.text_part(start, end - start)
   var words = Words.new(text), corners = List<Point>()
   is_in_solid = read_solids(edit words, start > 0, edit corners) catch e {
     fail Mistake { at: start + words.at, problem: e }

@@ -282,7 +282,7 @@ pub fn read_mesh(input: Source, settings: Settings) -> Mesh {
 
 fn starts_with_face(input: Source, start: Size, end: Size) -> Bool {
   var probe = [u8(0); probe_size]
-  input.read(start, edit probe[..min(probe_size, end - start)])
+  input.read_text(start, edit probe[..min(probe_size, end - start)])
   probe.cut('\n').1?.starts_with("f ") else false
 }
 
@@ -301,7 +301,7 @@ fn each_group<E>(
   var at: Size = if start == 0 { mark_size(input) } else { start - 1 }, skipped = Int(start > 0)
   while at < end {
     size = min(lines.window_size, input.size() - at)
-    window.load(size, at + size == input.size(), (edit text) => input.read(at, edit text))
+    window.load(size, at + size == input.size(), (edit text) => input.read_text(at, edit text))
     if window.line_count == 0 { fail Unusual {} }
 
     count = window.lines_before(end - at)

@@ -1,5 +1,6 @@
 // The bytes of a scan, which any core can read a part of.
 import io
+import ../line_ends
 
 // A file has its size and time from when it was opened, and a read fails once those have changed. A
 // pipe can only be read once and in order, so its bytes are kept in memory.
@@ -50,6 +51,20 @@ pub fn Source.part(self, at: Size, size: Size) -> List<u8> {
   var bytes = List.filled(size, u8(0))
   @read(at, edit bytes)
   bytes
+}
+
+// Like `read`, but gives a line feed for each lone carriage return.
+pub fn Source.read_text(self, at: Size, edit into: [u8]) {
+  @read(at, edit into)
+  end = at + into.size
+  next = if into.ends_with("\r") and end < @size() { @part(end, 1)[0] } else { none }
+  line_ends.replace_lone_returns(edit into, next)
+}
+
+pub fn Source.text_part(self, at: Size, size: Size) -> List<u8> {
+  var text = List.filled(size, u8(0))
+  @read_text(at, edit text)
+  text
 }
 
 pub fn Source.with_contents<T: Owned, E>(self, use: fn([u8]) -> T fails E | io.Error) -> T {
