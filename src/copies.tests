@@ -134,6 +134,21 @@ test "a refused file is neither an original nor a copy" with scenarios {
   })
 }
 
+test "a file that's no mesh doesn't end the run" with scenarios {
+  arguments = "tooth.obj resaved.stl ct.raw more.obj"
+  with_tool(() => {
+    write_file("tooth.obj", fang)
+    write_file("resaved.stl", solid_of("tooth", fang))
+    write_file("ct.raw", concat(["NRRD0004\n", List.filled(200, u8(0))]))
+    write_file("more.obj", "{fang}f 1 2 3\n")
+    printed = run_command("sum {arguments}")
+    expect printed.exit_code == 2 and printed.stderr.starts_with("meshsum: ct.raw: line 1: ")
+    expect printed.stdout
+      == "{fang_sums}  tooth.obj\n{fang_sums}  resaved.stl\n{fuller_fang_sums}  more.obj\n"
+    expect_copies(arguments, [("resaved.stl", "tooth.obj")])
+  })
+}
+
 test "a name is printed as it is beside the sums" with scenarios {
   with_tool(() => {
     for name in ["one\n.obj", "two\t.obj"] { write_file(name, tetrahedron) }
