@@ -37,6 +37,7 @@ In an STL, or with `--weld`, the mesh that these speak of is the welded one. So 
 - A normal or another skipped value in PLY or STL text has to begin like a number, `nan` or `inf`.
 - A PLY or STL file with less or more data than it declares is refused, but for blank space after text. Only OBJ may begin with a byte-order mark.
 - A file with just the size of a binary STL is read as one, even if it's also a good OBJ. A binary STL of the wrong size counts as text, and is refused as that. If a refused text has a zero byte near its start, the message adds the size that it would need as a binary STL.
+- A file of 64 MB or more is first checked by its size and its beginning, which is at least the first 1,024th of it. If it has several faults, the message names one that shows there.
 - A face may repeat a point or another face, and each repeat counts.
 - Faces that share even one point are in the same piece. Pieces of equal size are numbered by their low corners.
 - Moving one piece among the others changes the whole mesh's shape and facing sums, and makes the scans differ, though the piece is still identical.

@@ -10,6 +10,11 @@ import ./stl
 
 const probe_size = 4096
 
+// A look at a file's beginning takes in this many bytes or more, and at most this share of the
+// file. So a file of under 64 MB gets none, and a larger scan is hardly slowed.
+const first_look = 1 << 18
+const look_divisor = 256
+
 pub table Format | is_welded: Bool {
   ply            | false
   binary_stl     | true
@@ -32,6 +37,38 @@ pub fn Format.read(self, file: Source) -> Mesh {
     :obj => file.with_contents(contents => obj.parse(contents)) catch Refusal(e) {
       fail with_stl_size(e, file)
     }
+  }
+}
+
+// A huge file may not fit in memory, so this refuses one whose beginning and size show that it's no
+// mesh. Each look goes further than the last, so an early mistake costs little to find.
+pub fn Format.look_over(self, file: Source) {
+  var size = first_look
+  while size <= file.size() / look_divisor {
+    @check_beginning(file, size) catch Refusal(e) {
+      fail if self is :text_stl | :obj { with_stl_size(e, file) } else { e }
+    }
+
+    size *= 4
+  }
+}
+
+fn Format.check_beginning(self, file: Source, size: Size) {
+  match self {
+    :ply => check_ply_beginning(file.part(0, size), file.size())
+    :binary_stl => stl.check_binary_beginning(file, size)
+    :text_stl => stl.check_text_beginning(file.text_part(0, size))
+    :obj => obj.check_beginning(file.text_part(0, size))
+  }
+}
+
+fn check_ply_beginning(beginning: [u8], file_size: Size) {
+  declared = Header.of_beginning(beginning) else return
+  (body, size) = (beginning[declared.size..], file_size - declared.size)
+  if declared.encoding == :ascii {
+    text.check_beginning(declared, body, size)
+  } else {
+    binary.check_beginning(declared, body, size)
   }
 }
 

@@ -93,3 +93,59 @@ test "in a PLY, a carriage return is only blank space" {
     + "end_header\n1 2 3\n3 0 0 0\n"
   expect outcome(text.replace(" ", "\r")) == outcome("v 1 2 3\nf 1 1 1")
 }
+
+fn early_refusal(file: Source, size: Size) -> Refusal? {
+  Format.of(file).check_beginning(file, size) catch Refusal(e) { return e }
+  none
+}
+
+test "no beginning of a good file is refused" (seed: u64, which: u8) {
+  var rng = random.new(seed)
+  file = source_of(files.in_format(samples.tangle(seed), which % files.format_count, seed))
+  for _ in 0..40 { expect early_refusal(file, rng.below(file.size())) is none }
+}
+
+test "nor is one that ends inside a long word" {
+  (name, one) = ("\0é?".repeat(9), "0.{"0".repeat(30)}1e+31")
+  text = each(
+    "\u{feff}f 1/{name} +{"0".repeat(30)}1 1#{name}\r\nusemtl {name}\rv {one} 2 3 -1e0\nf -1 1 1\n",
+    "solid {name}\rfacet normal nan{name} 0 0 outer loop {"vertex {one} 2 3\n".repeat(3)}"
+      + "endloop endfacet endsolid {name}\nsolid\nendsolid\n",
+    "ply\r\ncomment {name}\nformat ascii 1.0\nelement vertex 1\nproperty int x\nproperty int y\n"
+      + "property int z\nelement face 1\nproperty list int int vertex_index\nelement {name} 1\n"
+      + "property list int int {name}\nend_header \r\n{one} 2 3\n3 0 0 0\n{one} 1{name}\n\n",
+  )
+
+  file = source_of(text)
+  expect Format.of(file).read(file).points[0] == samples.point(1, 2, 3)
+  for size in 0..text.size { expect early_refusal(file, size) is none }
+}
+
+test "a damaged file is refused by its beginning only if it would be anyway" (
+  seed: u64,
+  which: u8,
+) {
+  var rng = random.new(seed)
+  good = files.in_format(samples.tangle(seed), which % files.format_count, seed)
+  for _ in 0..10 {
+    at = rng.below(good.size)
+    junk = List.filled([1, 40][rng.below(2)], "\0\n\r #/-1.e".bytes[rng.below(10)])
+    file = source_of(concat([good[..at], junk, good[at + rng.below(2)..]]))
+    if early_refusal(file, at + rng.below(file.size() - at)) is not none {
+      expect Format.of(file).read(file) fails Refusal(_)
+    }
+  }
+}
+
+test "a binary PLY's size shows where it was cut" {
+  header = "ply\nformat binary_big_endian 1.0\nelement vertex 2\nproperty int x\nproperty char y\n"
+    + "property short z\nelement face 2\nproperty list uchar uchar vertex_index\nend_header\n"
+  whole = header + "\0".repeat(14) + "\u{3}\0\0\0".repeat(2)
+  for size in header.size + 1..whole.size {
+    early = early_refusal(source_of(whole[..size]), header.size)
+    expect early.map(refusal => "{refusal}") == outcome(whole[..size])
+  }
+
+  expect early_refusal(source_of(whole), header.size) is none
+  expect early_refusal(source_of(whole + "\n"), header.size) == Refusal.bad_file(:too_long)
+}

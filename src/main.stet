@@ -88,6 +88,7 @@ fn open_file(file: cli.FileOrDash, should_weld: Bool) -> Input {
 // An OBJ file is left for the fast code to read as it goes, unless it's to be welded.
 fn input_of(name: Str, take source: Source, should_weld: Bool) -> Input {
   format = reading(name, () => Format.of(source))
+  reading(name, () => format.look_over(source))
   input: Input = if format == :obj {
     :obj(source)
   } else {

@@ -4,6 +4,7 @@ import ./line_ends
 import ./mesh { Face, Mesh, Point }
 import ./number
 import ./refusal { Problem, Refusal, max_items }
+import ./words { settled }
 
 pub const byte_order_mark: [u8; 3] = [0xef, 0xbb, 0xbf]
 const corner_extras = ascii_set("/0123456789")
@@ -42,6 +43,16 @@ pub fn parse(file: [u8], chunk_size: Size = 1 << 20) -> Mesh {
   if whole.faces.is_empty() { fail Refusal.no_faces }
   if whole.faces.size > max_items { fail Refusal.too_many_items }
   whole
+}
+
+// Fails if no good file begins with this text, which has no lone carriage return.
+pub fn check_beginning(beginning: [u8]) {
+  var text = copy settled(beginning.strip_prefix(byte_order_mark) else beginning)
+
+  // The last line may yet get its three numbers, and a face may name any later point.
+  word_count = text[(text.find_last('\n') else 0)..].words().count()
+  if 0 < word_count < 4 { text.extend(" 1".repeat(4 - word_count)) }
+  _ = read_chunk(Chunk { text, lines_before: 0, points_before: 0 }, max_items)
 }
 
 // The line break between two chunks is in neither.

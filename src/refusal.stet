@@ -24,6 +24,7 @@ pub table Problem   | message: Str {
   bad_length        | "a list's length isn't a count"
   less_data         | "there's less data than the header declares"
   more_data         | "there's more data than the header declares"
+  too_long          | "if its faces are triangles, there's more data than the header declares"
 }
 
 pub type Refusal =

@@ -6,7 +6,7 @@ import ./mesh { Face, Mesh, Point }
 import ./number
 import ./refusal { Problem, Refusal, max_items }
 import ./weld
-import ./words { Words }
+import ./words { Words, settled }
 
 // A binary file has 80 bytes of anything, a count and the triangles. Each of those has a normal,
 // three corners and two spare bytes.
@@ -28,9 +28,7 @@ pub fn declared_size(opening: [u8]) -> Int? {
 
 // Takes a file that has its `declared_size`.
 pub fn read_binary(file: Source, faces_per_batch: Size = 10_000) -> Mesh {
-  count = (file.size() - header_size) / triangle_size
-  if count > max_items { fail Refusal.too_many_items }
-
+  count = face_count(file)
   var room = List<Point>()
   room.reserve_exact(3 * count)
   mesh_of(
@@ -42,6 +40,17 @@ pub fn read_binary(file: Source, faces_per_batch: Size = 10_000) -> Mesh {
       (edit corners, take more) => corners.extend(more),
     )
   )
+}
+
+// Fails if a face in the first `size` bytes is bad.
+pub fn check_binary_beginning(file: Source, size: Size) {
+  _ = binary_corners(file, 0, min(face_count(file), size / triangle_size))
+}
+
+fn face_count(file: Source) -> Size {
+  count = (file.size() - header_size) / triangle_size
+  if count > max_items { fail Refusal.too_many_items }
+  count
 }
 
 fn binary_corners(file: Source, first: Size, count: Size) -> List<Point> {
@@ -86,6 +95,16 @@ pub fn read_text(file: Source, batch_size: Size = 1 << 20) -> Mesh {
   }
 
   mesh_of(corners)
+}
+
+// Fails if no good file begins with this text, which has no lone carriage return.
+pub fn check_text_beginning(beginning: [u8]) {
+  text = settled(beginning)
+  var words = Words.new(text), corners = List<Point>()
+  _ = read_solids(edit words, false, edit corners) catch e {
+    if e == :no_endsolid and words.at == text.size { return }
+    fail Refusal.bad_line(1 + text[..words.at].count(byte => byte == '\n'), e)
+  }
 }
 
 // Looks for a line that's just "endfacet". That can't be a solid's name, so what follows it is

@@ -3,7 +3,7 @@
 import ../mesh { Mesh }
 import ../number
 import ../refusal { Problem, Refusal }
-import ./header { Header, NumberType }
+import ./header { Header, NumberType, Property }
 import ./records { Numbers }
 
 type Reader { bytes: [u8], is_big_endian: Bool, at: Size = 0 }
@@ -22,6 +22,46 @@ pub fn read(declared: Header, body: [u8]) -> Mesh {
 
   if numbers.at < body.size { fail Refusal.bad_file(:more_data) }
   whole
+}
+
+// Fails if no good body of `size` bytes begins like this.
+pub fn check_beginning(declared: Header, beginning: [u8], size: Size) {
+  require beginning.size < size
+
+  _ = read(declared, beginning) catch :bad_record(_, _, :less_data) {
+    return check_size(declared, size)
+  }
+
+  fail Refusal.bad_file(:more_data)
+}
+
+fn check_size(declared: Header, size: Size) {
+  // The bytes that are left for the items of skipped lists, and the most that those can take.
+  var spare = size, list_room: i128 = 0
+  for element in declared.elements {
+    least = element.properties.sum(property => least_size(property))
+    if element.count > spare / least {
+      has_lists = list_room > 0 or element.properties.any(own => own is :other_list(_, _))
+      if has_lists { fail Refusal.bad_file(:less_data) }
+      fail Refusal.bad_record(element.name, spare / least + 1, :less_data)
+    }
+
+    spare -= element.count * least
+    for property in element.properties {
+      :other_list(length, item) = property else continue
+      longest = if length.size < 4 { (1 << (8 * length.size)) - 1 } else { size }
+      list_room += i128(element.count) * longest * item.size
+    }
+  }
+
+  if spare > list_room { fail Refusal.bad_file(:too_long) }
+}
+
+fn least_size(property: Property) -> Size {
+  match property {
+    :coordinate(_, written) | :other(written) | :other_list(written, _) => written.size
+    :corners(length, item) => length.size + 3 * item.size
+  }
 }
 
 Reader is Numbers {

@@ -1,5 +1,6 @@
 // Reads the header of a PLY file, which says what records follow it.
 import ../refusal { Problem, Refusal, max_items }
+import ../words { settled }
 
 pub type Encoding = ascii | binary_little_endian | binary_big_endian
 
@@ -35,20 +36,50 @@ pub data Header {
 }
 
 // What the lines so far have said.
-type Draft { encoding: Encoding? = none, elements: List<Element> = [] }
+type Draft { encoding: Encoding? = none, elements: List<Element> = [], line_count: Int = 1 }
+
+// If a line that was cut short can be finished at all, it can be with the end of one of these.
+const sample_lines: List<List<Text>> = [
+  ["format", "ascii", "1.0"],
+  ["element", "other", "0"],
+  ["property", "int", "other"],
+  ["property", "list", "int", "int", "other"],
+]
 
 // Takes a file whose first line is "ply".
 pub fn Header.of(file: [u8]) -> Header {
-  var draft = Draft {}, rest = file.cut('\n').1, line_count = 1
-  loop {
-    (line, after) = (rest else fail Refusal.bad_file(:no_end_header)).cut('\n')
-    (rest, line_count) = (after, line_count + 1)
-    words = line.utf8_lossy().words().map(word => "{word}")
-    if words is ["end_header"] {
-      return draft.finish(file.size - (rest?.size else 0), line_count)
-    }
+  var draft = Draft {}
+  draft.read(file) else fail Refusal.bad_file(:no_end_header)
+}
 
-    draft.add_line(words) catch e { fail Refusal.bad_line(line_count, e) }
+// The same, for the beginning of a file. It's none if the header is good so far, and goes on.
+pub fn Header.of_beginning(beginning: [u8]) -> Header? {
+  var draft = Draft {}
+  last_line = (try beginning.find_last('\n')) + 1
+  if draft.read(beginning[..last_line]) is some(whole) { return whole }
+
+  begun = words_of(settled(beginning[last_line..]))
+  if begun is ["end_header"] { return none }
+  for sample in sample_lines {
+    finished = begun[..] + sample[min(begun.size, sample.size)..]
+    draft.add_line(finished) catch _ { continue }
+    return none
+  }
+
+  fail Refusal.bad_line(draft.line_count, :not_ply_header)
+}
+
+fn words_of(line: [u8]) -> List<Text> { line.utf8_lossy().words().map(word => "{word}") }
+
+// Returns none if the text ends before the header does.
+fn Draft.read(edit self, text: [u8]) -> Header? {
+  var rest = text.cut('\n').1
+  loop {
+    (line, after) = (try rest).cut('\n')
+    (rest, @line_count) = (after, @line_count + 1)
+    words = words_of(line)
+    if words is ["end_header"] { return @finish(text.size - (rest?.size else 0)) }
+    @add_line(words) catch e { fail Refusal.bad_line(@line_count, e) }
   }
 }
 
@@ -95,7 +126,7 @@ fn Draft.find(self, name: Str) -> read Element? {
   @elements.first_where(element => element.name == name)
 }
 
-fn Draft.finish(self, size: Size, line_count: Int) -> Header {
+fn Draft.finish(self, size: Size) -> Header {
   encoding = @encoding else fail Refusal.bad_file(:no_format)
   faces = @find("face") else fail Refusal.no_faces
   if faces.count == 0 { fail Refusal.no_faces }
@@ -108,7 +139,7 @@ fn Draft.finish(self, size: Size, line_count: Int) -> Header {
 
   if max(points.count, faces.count) > max_items { fail Refusal.too_many_items }
   elements = @elements.filter(element => not element.properties.is_empty())
-  Header { encoding, elements, point_count: points.count, size, line_count }
+  Header { encoding, elements, point_count: points.count, size, line_count: @line_count }
 }
 
 fn Element.require_one(self, if_missing: Problem, is_wanted: fn(Property) -> Bool) {

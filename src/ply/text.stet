@@ -4,7 +4,7 @@ import ../mesh { Mesh }
 import ../number
 import ../obj
 import ../refusal { Problem, Refusal }
-import ../words { Words }
+import ../words { Words, settled }
 import ./header { Header, NumberType }
 import ./records { Numbers }
 
@@ -40,6 +40,27 @@ pub fn read(declared: Header, body: [u8], chunk_size: Size = 1 << 20) -> Mesh {
   }
 
   whole
+}
+
+// Fails if no good body of `size` bytes begins like this.
+pub fn check_beginning(declared: Header, beginning: [u8], size: Size) {
+  // A record takes at least a digit and a blank for each property.
+  var room = (size + 1) / 2
+  for element in declared.elements {
+    if element.count > room / element.properties.size { fail Refusal.bad_file(:less_data) }
+    room -= element.count * element.properties.size
+  }
+
+  chunk = Chunk { text: settled(beginning), lines_before: declared.line_count, records_before: 0 }
+  (lines, record_count) = count_lines_and_records(chunk.text)
+  if record_count > declared.elements.sum(element => element.count) {
+    fail Refusal.bad_file(:more_data)
+  }
+
+  _ = read_chunk(chunk, declared) catch e {
+    // The last line may yet get its numbers.
+    if e != Refusal.bad_line(declared.line_count + lines, :less_data) { fail e }
+  }
 }
 
 fn count_lines_and_records(text: [u8]) -> (Int, Int) {
