@@ -7,6 +7,7 @@ import ./ply/header { Header }
 import ./ply/text
 import ./refusal { Refusal }
 import ./stl
+import ./words
 
 const probe_size = 4096
 
@@ -30,13 +31,15 @@ pub fn Format.of(file: Source) -> Format {
 }
 
 pub fn Format.read(self, file: Source) -> Mesh {
+  @parse(file) catch Refusal(e) { fail @with_stl_size(e, file) }
+}
+
+fn Format.parse(self, file: Source) -> Mesh {
   match self {
     :ply => file.with_contents(contents => parse_ply(contents))
     :binary_stl => stl.read_binary(file)
-    :text_stl => stl.read_text(file) catch Refusal(e) { fail with_stl_size(e, file) }
-    :obj => file.with_contents(contents => obj.parse(contents)) catch Refusal(e) {
-      fail with_stl_size(e, file)
-    }
+    :text_stl => stl.read_text(file)
+    :obj => file.with_contents(contents => obj.parse(contents))
   }
 }
 
@@ -45,31 +48,43 @@ pub fn Format.read(self, file: Source) -> Mesh {
 pub fn Format.look_over(self, file: Source) {
   var size = first_look
   while size <= file.size() / look_divisor {
-    @check_beginning(file, size) catch Refusal(e) {
-      fail if self is :text_stl | :obj { with_stl_size(e, file) } else { e }
-    }
-
+    @check_beginning(file, size) catch Refusal(e) { fail @with_stl_size(e, file) }
     size *= 4
   }
 }
 
 fn Format.check_beginning(self, file: Source, size: Size) {
   match self {
-    :ply => check_ply_beginning(file.part(0, size), file.size())
-    :binary_stl => stl.check_binary_beginning(file, size)
+    :ply => {
+      beginning = file.part(0, size)
+      if Header.of_beginning(beginning) is some(declared) {
+        (body, body_size) = (beginning[declared.size..], file.size() - declared.size)
+        if declared.encoding != :ascii { return binary.check_beginning(declared, body, body_size) }
+        text.check_beginning(declared, body, body_size)
+      }
+    }
+    :binary_stl => return stl.check_binary_beginning(file, size)
     :text_stl => stl.check_text_beginning(file.text_part(0, size))
     :obj => obj.check_beginning(file.text_part(0, size))
   }
+
+  // A comment or a name may run on into gigabytes of zeros. Then the beginning is all that it says.
+  if ends_in_one_word(file, size) { _ = @parse(Source.bytes(file.part(0, size))) }
 }
 
-fn check_ply_beginning(beginning: [u8], file_size: Size) {
-  declared = Header.of_beginning(beginning) else return
-  (body, size) = (beginning[declared.size..], file_size - declared.size)
-  if declared.encoding == :ascii {
-    text.check_beginning(declared, body, size)
-  } else {
-    binary.check_beginning(declared, body, size)
+// Whether all that follows a position is the rest of a word that's already settled.
+fn ends_in_one_word(file: Source, start: Size) -> Bool {
+  before = file.part(max(start - probe_size, 0), min(probe_size, start))
+  if words.settled(before).trim_end().size < before.size or start == 0 { return false }
+
+  var buffer = List.filled(min(first_look, file.size() - start), u8(0))
+  for at in start..file.size() by first_look {
+    edit more = buffer[..min(first_look, file.size() - at)]
+    file.read(at, edit more)
+    if more.find_in(words.blank) is not none { return false }
   }
+
+  true
 }
 
 fn parse_ply(file: [u8]) -> Mesh {
@@ -98,7 +113,8 @@ fn starts_with_solid(file: Source) -> Bool {
 
 // A binary STL of the wrong size is taken for text, and a bad line wouldn't say what's wrong with
 // it. Text has no zero bytes.
-fn with_stl_size(take as_text: Refusal, file: Source) -> Refusal {
+fn Format.with_stl_size(self, take as_text: Refusal, file: Source) -> Refusal {
+  if self is :ply | :binary_stl { return as_text }
   opening = opening_of(file)
   declared = stl.declared_size(opening) else return as_text
   if opening.has(0) { :or_wrong_size(as_text, declared, file.size()) } else { as_text }

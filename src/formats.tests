@@ -137,6 +137,15 @@ test "a damaged file is refused by its beginning only if it would be anyway" (
   }
 }
 
+test "a text that ends in one endless word is judged by its beginning" {
+  start = each("# ", "v 1 2 3\ng ", "solid a", "solid\nfacet normal 0", "ply\ncomment ")
+  text = start + "\0".repeat(50)
+  expect early_refusal(source_of(text + "\0".repeat(999)), 500).map(early => "{early}")
+    == outcome(text)
+  expect early_refusal(source_of(text + "\n"), start.size + 30) is none
+  expect early_refusal(source_of("v 1 2 3\nf 1 1 1 #" + "\0".repeat(50)), 50) is none
+}
+
 test "a binary PLY's size shows where it was cut" {
   header = "ply\nformat binary_big_endian 1.0\nelement vertex 2\nproperty int x\nproperty char y\n"
     + "property short z\nelement face 2\nproperty list uchar uchar vertex_index\nend_header\n"
