@@ -53,3 +53,27 @@ cp a.obj spare.obj
 expect_exit 0 "$PROGRAM" sum --copies wide.obj square.obj a.obj spare.obj
 expect_text err "can't tell whether square.obj is a copy of wide.obj"
 [ "$(tail -n +5 out)" = 'identical: spare.obj is a copy of a.obj' ]
+
+# Prints a two-sided sheet that lacks every other triangle, and in which the scanner missed all but
+# three rows. Multiplying by STRIDE scatters the numbers of its points and faces. Usage: sheet STRIDE
+sheet() {
+  awk -v k="$1" 'function at(p) { return p * k % 14400 } BEGIN {
+    for (p = 0; p < 14400; p++) v[at(p)] = p < 360 ? p % 120 " " int(p / 120) " " p * p % 997 : "0 0 0"
+    for (p = 0; p < 14400; p++) print "v", v[p]
+    for (q = 0; q < 14400; q++) {
+      p = q * k % 14400
+      if (p % 120 == 119 || p >= 14280) continue
+      a = at(p) + 1; b = at(p + 121) + 1; c = at(int(p / 120) % 2 ? p + 120 : p + 1) + 1
+      print "f", a, b, c; print "f", a, c, b
+    }
+  }'
+}
+
+sheet 1 > sheet.obj
+for stride in 7 11 101 13 1009 4999 7919; do
+  sheet $stride > shuffled.obj
+  expect_exit 0 "$PROGRAM" compare sheet.obj shuffled.obj
+  expect_text out 'same mesh'
+  expect_exit 0 "$PROGRAM" sum --copies sheet.obj shuffled.obj
+  expect_text out 'identical: shuffled.obj is a copy of sheet.obj'
+done
