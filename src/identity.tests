@@ -118,6 +118,85 @@ test "whatever the scanner missed, the search's steps grow only with the faces" 
   expect not is_matched_in_time(original, copied)
 }
 
+// Each bit of the pattern keeps one of the eight faces in a block of two by two squares.
+test "no pattern of holes in a missed, two-sided sheet makes the search long" {
+  set_time_limit(120s)
+  (side, pattern) = (24, each(1..256))
+  var sheet = samples.with_missed(side, 1, (_, y) => y > 0)
+  for i, own in sheet.faces.take() {
+    bit = i / (2 * side) % 2 * 4 + i % 4
+    if (pattern >> bit) & 1 == 1 { sheet.faces.extend([own, own.flipped()]) }
+  }
+
+  expect is_matched_in_time(shuffled(sheet, 1), shuffled(sheet, 2))
+}
+
+// A sheet or a tube that repeats a small pattern of holes, flips, two-sided faces and fins. The
+// scanner missed all of it, all but one point or one row, or a round area.
+fn any_lattice(seed: u64) -> Mesh {
+  var rng = random.new(seed)
+  (side, missed, is_tube) = (6 * rng.between(3, 5), rng.below(4), rng.below(2) == 0)
+  slab = samples.with_missed(side, seed, (x, y) => {
+    is_inside = (2 * x - side).pow(2) + (2 * y - side).pow(2) < side * side
+    [true, x + y > 0, y > 0, is_inside][missed]
+  })
+
+  (across, down, is_two_sided) = (rng.between(1, 3), rng.between(1, 3), rng.below(3) > 0)
+  hole_count = across * down - Int(rng.below(3) == 0)
+  var pattern = List.filled_by(2 * across * down, k => Int(k >= hole_count) * rng.between(1, 6))
+  rng.shuffle(edit pattern)
+  joined = List.filled_by(slab.points.size, i => {
+    u32(if is_tube and i % (side + 1) == side { i - side } else { i })
+  })
+
+  var lattice = Mesh { points: slab.points, faces: [] }
+  for i, flat in slab.faces {
+    own = flat.renumbered(joined)
+    kind = pattern[i / (2 * side) % down * 2 * across + i % (2 * across)]
+    if kind == 0 { continue }
+    if is_two_sided or kind != 1 { lattice.faces.push(own) }
+    if is_two_sided or kind == 1 { lattice.faces.push(own.flipped()) }
+    for _ in 0..2 * Int(kind == 2) {
+      lattice.faces.push(face(own.a, own.b, lattice.points.size))
+      lattice.points.push(mesh.origin)
+    }
+  }
+
+  lattice
+}
+
+test "nor does any other lattice" (seed: u64) {
+  set_time_limit(120s)
+  original = any_lattice(seed)
+  expect is_matched_in_time(shuffled(original, seed), shuffled(original, seed +% 1))
+}
+
+// Hubs that share one point, each with closed fans of these sizes. Colors can't tell a fan of six
+// from two of three, so the search has to guess at each hub, and again at each fan.
+fn fans(hubs: [List<Int>]) -> Mesh {
+  var faces = List<Face>(), count = 1
+  for sizes in hubs {
+    hub = count
+    faces.push(face(0, 0, hub))
+    count += 1
+    for size in sizes {
+      for k in 0..size { faces.push(face(hub, count + k, count + (k + 1) % size)) }
+      count += size
+    }
+  }
+
+  Mesh { points: List.filled(count, mesh.origin), faces }
+}
+
+test "a wrong guess is taken back, however late it shows" (seed: u64) {
+  var rng = random.new(seed)
+  kinds: List<List<Int>> = [[3, 3, 3, 3], [3, 3, 6], [6, 6]]
+  picks = List.filled_by(6, _ => copy kinds[rng.below(3)])
+  (first, second) = (shuffled(fans(picks[..3]), seed), shuffled(fans(picks[3..]), seed +% 1))
+  expect shift_between(first, shuffled(first, seed)) == mesh.origin
+  expect (shift_between(first, second) is not none) == (picks[..3].sorted() == picks[3..].sorted())
+}
+
 test "a search that runs out of steps says so" {
   (wide, square) = (Scan.new(collapsed_torus(12, 3)), Scan.new(collapsed_torus(6, 6)))
   expect ties.untie(
