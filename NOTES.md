@@ -45,7 +45,7 @@ In an STL, or with `--weld`, the mesh that these speak of is the welded one. So 
 - A file whose size or time changes between being opened and being read to its end is refused. A change that keeps both goes unseen, and so does a file that was cut short earlier and is still a mesh.
 - A file is a copy if `compare` calls it the same mesh as an earlier one. Its original is the first such file on the command line. A refused file is neither, and a name that was already given gets no line, even if it was refused then.
 - `--copies` reads a file again if another has its sums. If it has changed or gone by then, it's reported like a refused file, with exit code 2, and is neither an original nor a copy. Its sums have already been printed.
-- Where points coincide, matching them takes a search. If that runs for more than 100 million steps and 200 for each face of the piece, `compare` says that it can't tell, and gives no verdict. It takes thousands of coinciding points that all look alike, such as a closed grid that's all at one place. An area that a scanner missed doesn't do it.
+- Where points coincide, matching them takes a search. If that runs for more than 100 million steps and 200 for each face of the piece, `compare` says that it can't tell, and gives no verdict. It takes many coinciding points that look alike however far out their surroundings are followed, and yet can't all stand in for each other. README.md has examples.
 - Lining up a changed piece is a best guess. One that moved on its own and kept no recognizable point is reported as removed and added. So is a copy that was unwelded, cropped on both sides and moved, unless you pass `--weld`.
 - If a scan has the same triangle twice, which of the two a report names depends on the file's order. Where that triangle is in a changed patch, and its copies have different points, none of them counts toward a seam.
 - A removed or added piece's bounds are in its own scan's coordinates.
