@@ -265,3 +265,40 @@ test "each copy's original is the first file that compare calls the same" (
     for i, name in names { expect scenarios.read_file_bytes(name) == contents[i] }
   })
 }
+
+// Runs `sum --copies`, and makes a change while that waits for standard input.
+fn run_across<E>(arguments: Str, change: fn() fails E) -> CommandResult {
+  tool = scenarios.start_command("sum --copies {arguments}")
+  _ = tasks.sleep(1m)
+  change()
+  tool.type_text("v 0 0 0\nf 1 1 1\n")
+  tool.close_input()
+  exit_code = tool.wait_for_exit(1h) else panic("it ends")
+  CommandResult { exit_code, stdout: tool.stdout(), stderr: tool.stderr() }
+}
+
+fn listed_copies(printed: CommandResult) -> List<Str> {
+  printed.stdout.lines().filter_map(line => line.strip_prefix("identical: "))
+}
+
+// Replaces each file with a new one that has its bytes. A disk may give that the inode which was
+// freed last.
+fn resave(names: [Str], reuses_inodes: Bool) {
+  for i, name in names {
+    contents = io.read("./{name}")
+    if reuses_inodes and i > 0 { io.rename("freed", "new") }
+    io.open_to_write("new").resize(0)
+    io.open_to_write("new").write_at(0, contents)
+    io.rename("./{name}", "freed")
+    io.rename("new", "./{name}")
+  }
+}
+
+test "a file that gets an earlier one's inode is still an original" with scenarios {
+  with_tool(() => {
+    for name in ["b.obj", "c.obj", "d.obj"] { write_file(name, fang) }
+    printed = run_across("a.obj - b.obj c.obj d.obj", () => resave(["a.obj", "b.obj"], true))
+    expect listed_copies(printed) == ["c.obj is a copy of b.obj", "d.obj is a copy of b.obj"]
+    expect printed.exit_code == 0 and printed.stderr == ""
+  })
+}

@@ -34,3 +34,11 @@ expect_copies 2
 for i in $(seq 300); do triangle "$i" 1 > "scan$i.obj"; done
 (ulimit -n 64 && "$PROGRAM" sum --copies scan*.obj a.obj > out)
 expect_copies 301 'a.obj is a copy of scan5.obj'
+
+# On a disk that reuses inode numbers, as ext4 does, the resaved second.obj gets first.obj's.
+triangle 7 0 > first.obj
+for name in second third fourth; do triangle 8 0 > $name.obj; done
+timeout 60 "$PROGRAM" sum --copies first.obj late second.obj third.obj fourth.obj > out &
+timeout 60 sh -c "{ sed -i '' first.obj second.obj; cat a.obj; } > late"
+wait $!
+expect_copies 5 'third.obj is a copy of second.obj' 'fourth.obj is a copy of second.obj'
