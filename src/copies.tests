@@ -302,3 +302,41 @@ test "a file that gets an earlier one's inode is still an original" with scenari
     expect printed.exit_code == 0 and printed.stderr == ""
   })
 }
+
+test "it makes no difference which inodes the resaved files get" (seed: u64) with scenarios {
+  set_time_limit(120s)
+  var rng = random.new(seed), names: List<Str> = ["p", "q", "r", "s", "t"]
+  (early_count, keeps_times) = (rng.between(1, 3), rng.below(2) == 0)
+  arguments = "{names[..early_count].join(" ")} - {names[early_count..].join(" ")}"
+  rng.shuffle(edit names)
+  contents = names.map(_ => tetrahedron.replace("0 0 6", "0 0 {rng.between(6, 8)}"))
+  replaced = names[..rng.between(2, 5)]
+  date = system.FileTime.from_seconds(0)
+  with_tool(() => {
+    answers = [false, true].map(reuses_inodes => {
+      for i, name in names {
+        write_file(name, contents[i])
+        file_details.set_times("./{name}", date, date)
+      }
+
+      run_across(arguments, () => {
+        resave(replaced, reuses_inodes)
+        if keeps_times {
+          for name in replaced { file_details.set_times("./{name}", date, date) }
+        }
+      })
+    })
+
+    expect answers[0] == answers[1]
+  })
+}
+
+test "a file that's written over between two of its names is no copy of itself" with scenarios {
+  (text, copies) = each((tetrahedron, 0), (fang, 1))
+  with_tool(() => {
+    write_file("b.obj", fang)
+    printed = run_across("a.obj - ./a.obj b.obj", () => io.open_to_write("a.obj").write_at(0, text))
+    expect listed_copies(printed) == ["b.obj is a copy of ./a.obj"][..copies]
+    expect printed.exit_code == 0 and printed.stderr == ""
+  })
+}
