@@ -8,7 +8,11 @@ type Member {
   sums: Sums,
   opened: io.Stat?,
   held: Mesh?,  // Standard input and pipes can't be opened again, so their meshes are kept too.
+  is_outdated: Bool = false,  // Its inode held something else by the time a later one was summed.
 }
+
+// What the names of one file have in common: its device and inode, and if it's outdated, its sums.
+type FileId = (Int, Int, Sums?)
 
 // Two members of a collection, by their indexes.
 type Spare { index: Int, original: Int }
@@ -29,20 +33,55 @@ fn sum_member(file: cli.FileOrDash, should_weld: Bool, edit members: List<Member
   scanned
 }
 
-fn Member.reopen(self, should_weld: Bool) -> Input {
-  if @held is some(whole) { return :mesh(whole) }
+fn Member.id(self) -> FileId? {
+  stat = try @opened
+  (stat.device, stat.inode, if @is_outdated { @sums } else { none })
+}
 
-  (name, source) = (@file.text(), open_source(@file))
-  if source.opened() != @opened {
-    fail Trouble { name, message: "{name}: it has changed since it was read" }
+// A disk may give a removed file's inode to a new one, so two members with one inode needn't be one
+// file. Only the last can still be as it was summed.
+fn mark_outdated(edit members: [Member]) {
+  var last_owners = Map<(Int, Int), Int>()
+  for index in reverse 0..members.size {
+    stat = members[index].opened else continue
+    last = last_owners.get_or_insert((stat.device, stat.inode), index)
+    members[index].is_outdated = last != index and members[index].gave_way_to(members[last])
+  }
+}
+
+// Takes a later member that had the same inode.
+fn Member.gave_way_to(self, later: Member) -> Bool {
+  if @sums != later.sums { return true }
+  match @is_in_place() {
+    some(is_in_place) => not is_in_place and later.is_in_place() == true
+    none => @opened != later.opened  // It may only have been renamed.
+  }
+}
+
+// Whether its name still leads to the inode that was summed. It's none if that leads nowhere.
+fn Member.is_in_place(self) -> Bool? {
+  path = @file.path() else return true
+  now = try (io.stat(path) catch _ { none })
+  now.is_same_file(try @opened)
+}
+
+fn Member.reopen(self, should_weld: Bool) -> Input {
+  name = @file.text()
+  changed = Trouble { name, message: "{name}: it has changed since it was read" }
+  if @held is some(whole) {
+    if @is_outdated { fail changed }
+    return :mesh(whole)
   }
 
+  source = open_source(@file)
+  if @is_outdated or source.opened() != @opened { fail changed }
   input_of(name, source, should_weld)
 }
 
 // A file that has changed or gone since it was summed is reported. The search then starts over
 // without it, since it may have been the original of some that were already found.
 fn list_spares(take members: List<Member>, should_weld: Bool) -> u8 {
+  mark_outdated(edit members)
   var exit_code: u8 = 0
   loop {
     spares = find_spares(members, should_weld) catch e {
@@ -81,7 +120,7 @@ fn find_spares(members: [Member], should_weld: Bool) -> List<Spare> {
     }
   }
 
-  var spares = List<Spare>(), originals = Map<Sums, List<Int>>(), seen = Set<(Int, Int)>()
+  var spares = List<Spare>(), originals = Map<Sums, List<Int>>(), seen = Set<FileId>()
   spec var kept: [Int] = []  // The members that have been taken, as originals or as copies.
   for index, member in members {
     invariant every _, group in originals {
@@ -110,7 +149,7 @@ fn find_spares(members: [Member], should_weld: Bool) -> List<Spare> {
     }
 
     // Another path or a link to the same file is no spare: deleting it could delete the only one.
-    if member.opened is some(stat) and not seen.add((stat.device, stat.inode)) { continue }
+    if member.id() is some(id) and not seen.add(id) { continue }
 
     spec kept = kept + [index]
     edit alike = originals.get_or_insert(member.sums, [])
@@ -121,8 +160,8 @@ fn find_spares(members: [Member], should_weld: Bool) -> List<Spare> {
   spares
 }
 
-spec fn is_among(member: Member, seen: Set<(Int, Int)>) -> Bool {
-  if member.opened is some(stat) { seen.has((stat.device, stat.inode)) } else { true }
+spec fn is_among(member: Member, seen: Set<FileId>) -> Bool {
+  if member.id() is some(id) { seen.has(id) } else { true }
 }
 
 spec fn is_one_file(members: [Member], one: Int, other: Int) -> Bool {
