@@ -340,3 +340,14 @@ test "a file that's written over between two of its names is no copy of itself" 
     expect printed.exit_code == 0 and printed.stderr == ""
   })
 }
+
+test "a spare is listed by its own name, and not by a link to it" with scenarios {
+  with_tool(() => {
+    for name in ["tooth.obj", "real.obj", "old/spare.obj"] { write_file(name, fang) }
+    file_details.make_symlink("real.obj", "link.obj")
+    expect_copies("tooth.obj link.obj real.obj", [("real.obj", "tooth.obj")])
+    expect_copies("tooth.obj ./tooth.obj old/../old/spare.obj old/spare.obj", [
+      ("old/../old/spare.obj", "tooth.obj"),
+    ])
+  })
+}
