@@ -351,3 +351,32 @@ test "a spare is listed by its own name, and not by a link to it" with scenarios
     ])
   })
 }
+
+// Each name ends in the digit of the file that it leads to. Those that have "link" are symbolic.
+test "a copy has one line, at its first name, with the first that's no link" (seed: u64)
+    with scenarios {
+  set_time_limit(120s)
+  var rng = random.new(seed)
+  kinds = ["real", "./real", "hard", "here/real", "link", "./link", "link_link"]
+  var names = kinds.flat_map(kind => [0, 1, 2].map(digit => "{kind}{digit}"))
+  rng.shuffle(edit names)
+  names.truncate(rng.between(3, 9))
+  by_file = names.group_by(name => name[name.size - 1]).values()
+  var copies = List<(Str, Str)>()
+  for own in by_file[1..] {
+    copies.push((own[own.find_where(name => not name.contains("link")) else 0], names[0]))
+  }
+
+  with_tool(() => {
+    file_details.make_symlink(".", "here")
+    folder = io.Folder.open_to_edit(".")
+    for digit in 0..3 {
+      write_file("real{digit}", tetrahedron)
+      file_details.make_hard_link("./real{digit}", "./hard{digit}")
+      file_details.make_symlink_below(folder, "link{digit}", "real{digit}")
+      file_details.make_symlink_below(folder, "link_link{digit}", "link{digit}")
+    }
+
+    expect_copies(names.join(" "), copies)
+  })
+}
