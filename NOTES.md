@@ -1,8 +1,7 @@
 # Notes
 
 ## Open questions about the spec
-- **Is another name for the same file a copy?** The ticket only speaks of a name that's given twice. Here `./tooth.obj`, a link to it and `- < tooth.obj` get no line after `tooth.obj` either, or the other way around. Deleting such a "copy" could delete the original, and rule 13 forbids listing it. Hard links count as one file too.
-- **What if `--copies` can't tell whether two files are identical?** It says so on standard error, and lists neither as a copy of the other. `compare` exits with 2 then, but here the exit code stays, since the ticket says that `--copies` only adds lines.
+None.
 
 ## Rules that must always hold
 In an STL, or with `--weld`, the mesh that these speak of is the welded one. So moving a point onto another there also joins the two.
@@ -19,7 +18,7 @@ In an STL, or with `--weld`, the mesh that these speak of is the welded one. So 
 10. Welding never loses a face, or joins points at different places.
 11. Reading other formats and welding cost a plain OBJ scan nothing: without `--weld`, it keeps its answers and its speed.
 12. `--copies` only adds lines. The sums are the same as without it, and no file is changed or deleted.
-13. An original is never itself listed as a copy, under any name.
+13. Every listed copy was compared with its original, and an original is never itself listed as a copy, under any path or link.
 14. An OBJ or text STL has the same sums and verdict whichever line ends it uses.
 
 ## Other rules
@@ -44,6 +43,7 @@ In an STL, or with `--weld`, the mesh that these speak of is the welded one. So 
 - `sum` reports a file that it can't read, goes on with the rest, and exits with 2.
 - A file whose size or time changes between being opened and being read to its end is refused. A change that keeps both goes unseen, and so does a file that was cut short earlier and is still a mesh.
 - A file is a copy if `compare` calls it the same mesh as an earlier one. Its original is the first such file on the command line. A refused file is neither, and a name that was already given gets no line, even if it was refused then.
+- Hard links are one file, and so are `-` and tooth.obj after `< tooth.obj`. A path through a linked folder isn't itself a symbolic link, and nor is `-`. A copy's later name is passed over if it has gone by the time that the copies are listed.
 - `--copies` reads a file again if another has its sums. If it has changed or gone by then, it's reported like a refused file, with exit code 2, and is neither an original nor a copy. Its sums have already been printed.
 - Where points coincide, matching them takes a search. If that runs for more than 100 million steps and 200 for each face of the piece, `compare` says that it can't tell, and gives no verdict. It takes many coinciding points that look alike however far out their surroundings are followed, and yet can't all stand in for each other. README.md has examples.
 - Lining up a changed piece is a best guess. One that moved on its own and kept no recognizable point is reported as removed and added. So is a copy that was unwelded, cropped on both sides and moved, unless you pass `--weld`.

@@ -59,10 +59,10 @@ fn Member.gave_way_to(self, later: Member) -> Bool {
 }
 
 // Whether its name still leads to the inode that was summed. It's none if that leads nowhere.
-fn Member.is_in_place(self) -> Bool? {
+fn Member.is_in_place(self, follow: Bool = true) -> Bool? {
   path = @file.path() else return true
-  now = try (io.stat(path) catch _ { none })
-  now.is_same_file(try @opened)
+  (opened, now) = (try @opened, try (file_details.metadata(path, follow) catch _ { none }))
+  now.device == opened.device and now.inode == opened.inode
 }
 
 fn Member.reopen(self, should_weld: Bool) -> Input {
@@ -90,14 +90,40 @@ fn list_spares(take members: List<Member>, should_weld: Bool) -> u8 {
       continue
     }
 
-    for spare in spares { print_spare(members[spare.index], members[spare.original]) }
+    print_spares(members, spares)
     return exit_code
   }
 }
 
-fn print_spare(spare: Member, original: Member) {
-  Console.print("identical: {shown_name(spare.file)} is a copy of {shown_name(original.file)}")
+fn print_spares(members: [Member], spares: [Spare]) {
+  for k, name in best_names(members, spares) {
+    (spare, original) = (members[name].file, members[spares[k].original].file)
+    Console.print("identical: {shown_name(spare)} is a copy of {shown_name(original)}")
+  }
 }
+
+// Deleting a link frees nothing, so each spare goes by the first of its names that isn't one.
+fn best_names(members: [Member], spares: [Spare]) -> List<Int> {
+  claim result.size == spares.size
+    and every k, name in result { is_one_file(members, name, spares[k].index) }
+
+  var names = spares.map(spare => spare.index), unnamed = Map<FileId, Int>()
+  for k, spare in spares {
+    if members[spare.index].id() is some(id) { unnamed[id] = k }
+  }
+
+  for index, member in members {
+    id = member.id() else continue
+    if unnamed.has(id) and member.is_named_directly() and unnamed.swap_remove(id) is some(k) {
+      names[k] = index
+    }
+  }
+
+  names
+}
+
+// It's false for a symbolic link, and for a name that has gone or been given to another file.
+fn Member.is_named_directly(self) -> Bool { @is_in_place(follow: false) == true }
 
 fn find_spares(members: [Member], should_weld: Bool) -> List<Spare> {
   // Each copy comes after its original, and was compared with it.

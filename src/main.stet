@@ -2,6 +2,7 @@
 // meshsum compare [--weld] [--all-faces] FIRST SECOND
 import cli
 import cores
+import file_details
 import io
 import parallel
 import printf
