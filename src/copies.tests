@@ -380,3 +380,36 @@ test "a copy has one line, at its first name, with the first that's no link" (se
     expect_copies(names.join(" "), copies)
   })
 }
+
+// Takes names in keep/ and inbox/. The inbox may be away from when they've all been summed.
+fn run_on_folders(names: [Text], loses_inbox: Bool) -> CommandResult {
+  printed = run_across("{names.join(" ")} -", () => {
+    if loses_inbox { io.rename("inbox", "away") }
+  })
+
+  if loses_inbox { io.rename("away", "inbox") }
+  printed
+}
+
+// It counts file operations, of which each comparison makes some.
+fn expect_no_more_work_without_inbox(names: [Text]) {
+  count = List.filled_by(1024, n => n + 1).partition_point(n => reaches_operation(n, names, false))
+  expect not reaches_operation(count + 1, names, true)
+}
+
+fn reaches_operation(n: Int, names: [Text], loses_inbox: Bool) -> Bool {
+  sim.pause_at_file_operation(n, 1m, () => run_on_folders(names, loses_inbox), _ => {}).1
+    is not none
+}
+
+test "files that go missing add no work" with scenarios {
+  set_time_limit(120s)
+  names = ["keep/a", "keep/b", "inbox/a"].flat_map(start => [6, 7, 8].map(z => "{start}{z}"))
+  with_tool(() => {
+    for name in names {
+      write_file(name, tetrahedron.replace("6", name.last_bytes(1)))
+    }
+
+    expect_no_more_work_without_inbox(names)
+  })
+}
