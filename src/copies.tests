@@ -413,3 +413,41 @@ test "files that go missing add no work" with scenarios {
     expect_no_more_work_without_inbox(names)
   })
 }
+
+// The model starts over without the first missing file that it meets. A name's last character says
+// which mesh it has. It returns the copies and the messages.
+fn model_without_inbox(names: [Text]) -> (List<Text>, Text) {
+  var copies = List<Text>()
+  for i, name in names {
+    if names[..i].any(earlier => earlier.trim_prefix("./") == name.trim_prefix("./")) { continue }
+    first = names[..i].first_where(earlier => earlier.ends_with(name.last_bytes(1))) else continue
+    for lost in [first, name] {
+      if not lost.contains("inbox") { continue }
+      (found, messages) = model_without_inbox(names.filter(other => other != lost))
+      return (found, "meshsum: {lost}: no such file or folder\n{messages}")
+    }
+
+    copies.push("{name} is a copy of {first}")
+  }
+
+  (copies, "")
+}
+
+test "whichever files go missing, they only add their messages" (seed: u64) with scenarios {
+  set_time_limit(120s)
+  var rng = random.new(seed)
+  starts = ["keep/a", "keep/b", "keep/c", "./keep/a", "inbox/a", "inbox/b", "./inbox/a"]
+  var all = starts.flat_map(start => [6, 7].map(z => "{start}{z}"))
+  rng.shuffle(edit all)
+  names = all[..rng.between(5, 10)]
+  with_tool(() => {
+    for name in all {
+      write_file(name.trim_prefix("./"), tetrahedron.replace("6", name.last_bytes(1)))
+    }
+
+    (printed, (copies, messages)) = (run_on_folders(names, true), model_without_inbox(names))
+    expect listed_copies(printed).join("\n") == copies.join("\n")
+    expect printed.stderr == messages and printed.exit_code == 2 * Int(messages != "")
+    expect_no_more_work_without_inbox(names)
+  })
+}
