@@ -17,6 +17,15 @@ type FileId = (Int, Int, Sums?)
 // Two members of a collection, by their indexes.
 type Spare { index: Int, original: Int }
 
+// The search among the members that have the same sums, by their indexes.
+type Group {
+  indexes: List<Int> = [],
+  done: Size = 0,  // How many of those have been sorted out.
+  originals: List<Int> = [],
+  copies: Map<Int, Int> = Map(),  // Each with its original.
+  seen: Set<FileId> = Set(),      // The files of the originals and the copies.
+}
+
 fn sum_member(file: cli.FileOrDash, should_weld: Bool, edit members: List<Member>) -> Outline {
   (name, source) = (file.text(), open_source(file))
   opened = source.opened()
@@ -41,8 +50,18 @@ fn Member.id(self) -> FileId? {
 // A disk may give a removed file's inode to a new one, so two members with one inode needn't be one
 // file. Only the last can still be as it was summed.
 fn mark_outdated(edit members: [Member]) {
+  claim are_marked(members)
+
   var last_owners = Map<(Int, Int), Int>()
   for index in reverse 0..members.size {
+    invariant every _, last in last_owners { index <= last < members.size }
+    invariant every k in index..members.size {
+      if members[k].opened is some(own) and not members[k].is_outdated {
+        last_owners.get((own.device, own.inode)) is some(last)
+          and members[last].sums == members[k].sums
+      }
+    }
+
     stat = members[index].opened else continue
     last = last_owners.get_or_insert((stat.device, stat.inode), index)
     members[index].is_outdated = last != index and members[index].gave_way_to(members[last])
@@ -65,34 +84,28 @@ fn Member.is_in_place(self, follow: Bool = true) -> Bool? {
   now.device == opened.device and now.inode == opened.inode
 }
 
-fn Member.reopen(self, should_weld: Bool) -> Input {
-  name = @file.text()
-  changed = Trouble { name, message: "{name}: it has changed since it was read" }
-  if @held is some(whole) {
-    if @is_outdated { fail changed }
-    return :mesh(whole)
+// Returns none if its mesh is held.
+fn Member.reopen(self) -> Source? {
+  claim if succeeds { not @is_outdated }
+
+  (name, source) = (@file.text(), if @held is none { open_source(@file) } else { none })
+  if @is_outdated or (source is some(again) and again.opened() != @opened) {
+    fail Trouble { name, message: "{name}: it has changed since it was read" }
   }
 
-  source = open_source(@file)
-  if @is_outdated or source.opened() != @opened { fail changed }
-  input_of(name, source, should_weld)
+  source
 }
 
-// A file that has changed or gone since it was summed is reported. The search then starts over
-// without it, since it may have been the original of some that were already found.
-fn list_spares(take members: List<Member>, should_weld: Bool) -> u8 {
-  mark_outdated(edit members)
-  var exit_code: u8 = 0
-  loop {
-    spares = find_spares(members, should_weld) catch e {
-      exit_code = report_trouble(e.message)
-      members.retain(member => member.file.text() != e.name)
-      continue
-    }
+fn Member.input(self, take reopened: Source?, should_weld: Bool) -> Input {
+  source = take reopened else return :mesh(@held else panic("only a held mesh has no source"))
+  input_of(@file.text(), source, should_weld)
+}
 
-    print_spares(members, spares)
-    return exit_code
-  }
+fn list_spares(take members: List<Member>, should_weld: Bool) -> u8 {
+  var exit_code: u8 = 0
+  mark_outdated(edit members)
+  print_spares(members, find_spares(members, should_weld, edit exit_code))
+  exit_code
 }
 
 fn print_spares(members: [Member], spares: [Spare]) {
@@ -109,10 +122,21 @@ fn best_names(members: [Member], spares: [Spare]) -> List<Int> {
 
   var names = spares.map(spare => spare.index), unnamed = Map<FileId, Int>()
   for k, spare in spares {
+    invariant every id, own in unnamed {
+      spares.get(own) is some(listed) and members.get(listed.index)?.id() == id
+    }
+
     if members[spare.index].id() is some(id) { unnamed[id] = k }
   }
 
   for index, member in members {
+    invariant every id, own in unnamed {
+      spares.get(own) is some(listed) and members.get(listed.index)?.id() == id
+    }
+
+    invariant names.size == spares.size
+      and every k, name in names { is_one_file(members, name, spares[k].index) }
+
     id = member.id() else continue
     if unnamed.has(id) and member.is_named_directly() and unnamed.swap_remove(id) is some(k) {
       names[k] = index
@@ -125,65 +149,130 @@ fn best_names(members: [Member], spares: [Spare]) -> List<Int> {
 // It's false for a symbolic link, and for a name that has gone or been given to another file.
 fn Member.is_named_directly(self) -> Bool { @is_in_place(follow: false) == true }
 
-fn find_spares(members: [Member], should_weld: Bool) -> List<Spare> {
+// A file that has changed or gone since it was summed is reported, and left out.
+fn find_spares(members: [Member], should_weld: Bool, edit exit_code: u8) -> List<Spare> {
+  proved require are_marked(members)
+
   // Each copy comes after its original, and was compared with it.
-  claim if succeeds {
-    every spare in result {
-      0 <= spare.original < spare.index < members.size
-        and is_copy(index: spare.index, original: spare.original) returned true
-    }
+  claim every spare in result {
+    0 <= spare.original < spare.index < members.size
+      and is_copy(index: spare.index, original: spare.original) returned true
   }
 
   // The copies are in the order given, and each is listed once.
-  claim if succeeds {
-    every k in 1..result.size { result[k - 1].index < result[k].index }
-  }
+  claim every k in 1..result.size { result[k - 1].index < result[k].index }
 
   // Deleting all the copies leaves every original.
-  claim if succeeds {
-    every one in result {
-      every other in result { not is_one_file(members, one.index, other.original) }
-    }
+  claim every one in result {
+    every other in result { not is_one_file(members, one.index, other.original) }
   }
 
-  var spares = List<Spare>(), originals = Map<Sums, List<Int>>(), seen = Set<FileId>()
-  spec var kept: [Int] = []  // The members that have been taken, as originals or as copies.
+  var groups = Map<Sums, Group>()
   for index, member in members {
-    invariant every _, group in originals {
-      every earlier in group { kept.has(earlier) }
+    invariant every sums, group in groups { group.is_sound(members, sums, index) }
+    invariant every _, group in groups {
+      every spare, original in group.copies {
+        is_copy(index: spare, original: original) returned true
+      }
     }
 
-    invariant every k in kept { 0 <= k < index and is_among(members[k], seen) }
-    invariant every one in kept {
-      every other in kept { one == other or not is_one_file(members, one, other) }
-    }
+    edit alike = groups.get_or_insert(member.sums, Group {})
+    alike.add(members, index, should_weld, edit exit_code)
+  }
 
+  var spares = List<Spare>()
+  for index, member in members {
     invariant every spare in spares {
-      0 <= spare.original < spare.index < index
-        and kept.has(spare.index)
-        and kept.has(spare.original)
-        and is_copy(index: spare.index, original: spare.original) returned true
+      0 <= spare.index < index
+        and groups.get(members[spare.index].sums) is some(group)
+        and group.copies.get(spare.index) == spare.original
     }
 
-    invariant every spare in spares {
-      every _, group in originals { not group.has(spare.index) }
+    if groups[member.sums].copies.get(index) is some(original) {
+      spares.push(Spare { index, original })
     }
-
-    // A copy never joins the originals, so no later file can be paired with it.
-    invariant every one in spares {
-      every other in spares { one.index != other.original }
-    }
-
-    // Another path or a link to the same file is no spare: deleting it could delete the only one.
-    if member.id() is some(id) and not seen.add(id) { continue }
-
-    spec kept = kept + [index]
-    edit alike = originals.get_or_insert(member.sums, [])
-    found = alike.first_where(earlier => is_copy(members, index, earlier, should_weld))
-    if found is some(original) { spares.push(Spare { index, original }) } else { alike.push(index) }
   }
 
   spares
+}
+
+fn Group.add(edit self, members: [Member], index: Int, should_weld: Bool, edit exit_code: u8) {
+  proved require 0 <= index < members.size and @is_sound(members, members[index].sums, index)
+  claim @is_sound(members, members[index].sums, index + 1)
+  claim every spare, original in @copies {
+    (old @copies).get(spare) == original or is_copy(index: spare, original: original) returned true
+  }
+
+  @indexes.push(index)
+  while @done < @indexes.size {
+    invariant @is_sound(members, members[index].sums, index + 1)
+    invariant every spare, original in @copies {
+      (old @copies).get(spare) == original
+        or is_copy(index: spare, original: original) returned true
+    }
+
+    @sort_out_next(members, should_weld) catch e {
+      exit_code = report_trouble(e.message)
+      lost = @indexes.find_where(own => members[own].file.text() == e.name)
+        else panic("only its own members are read")
+      _ = @indexes.remove(lost)
+
+      // It was an original, so its copies and its other names have to be sorted out again.
+      if lost < @done { self = Group { indexes: @indexes.take() } }
+    }
+  }
+}
+
+// Changes nothing if it fails.
+fn Group.sort_out_next(edit self, members: [Member], should_weld: Bool) {
+  (index, id) = (@indexes[@done], members[@indexes[@done]].id())
+
+  // Another path or a link to the same file is no spare: deleting it could delete the only one.
+  if not (id is some(known) and @seen.has(known)) {
+    found = @originals.first_where(earlier => is_copy(members, index, earlier, should_weld))
+    if found is some(original) { @copies[index] = original } else { @originals.push(index) }
+    if id is some(new) { @seen.add(new) }
+  }
+
+  @done += 1
+}
+
+// Whether it's a search of members before `end` that have these sums.
+spec fn Group.is_sound(self, members: [Member], sums: Sums, end: Int) -> Bool {
+  next = @indexes.get(@done) else end
+  @done <= @indexes.size
+    and end <= members.size
+    and (every k, own in @indexes {
+      0 <= own < end and members[own].sums == sums and every j in 0..k { @indexes[j] < own }
+    })
+    and (every own in @originals { @has_taken(members, sums, own) and own < next })
+    and every spare, original in @copies {
+      @has_taken(members, sums, spare)
+        and @originals.has(original)
+        and 0 <= original < spare < next
+        and not members[spare].is_outdated
+        and not members[original].is_outdated
+        // A copy never joins the originals, so no later file can be paired with it.
+        and every own in @originals {
+          members.get(own)?.is_outdated == true or not is_one_file(members, spare, own)
+        }
+    }
+}
+
+spec fn Group.has_taken(self, members: [Member], sums: Sums, index: Int) -> Bool {
+  members.get(index) is some(member) and member.sums == sums and is_among(member, @seen)
+}
+
+// Whether a file's names all have the same sums, apart from outdated ones.
+spec fn are_marked(members: [Member]) -> Bool {
+  every one, first in members {
+    every other, second in members {
+      first.is_outdated
+        or second.is_outdated
+        or first.sums == second.sums
+        or not is_one_file(members, one, other)
+    }
+  }
 }
 
 spec fn is_among(member: Member, seen: Set<FileId>) -> Bool {
@@ -198,6 +287,10 @@ spec fn is_one_file(members: [Member], one: Int, other: Int) -> Bool {
 }
 
 fn is_copy(members: [Member], index: Int, original: Int, should_weld: Bool) -> Bool {
+  claim if succeeds {
+    members.get(index)?.is_outdated == false and members.get(original)?.is_outdated == false
+  }
+
   claim if succeeds and result {
     (any comparing.compare(_) returned fast { fast.found.is_same() })
       or any compare.compare(_, _) returned general { general.is_same() }
@@ -205,11 +298,14 @@ fn is_copy(members: [Member], index: Int, original: Int, should_weld: Bool) -> B
 
   (first, second) = (members[original], members[index])
   (first_name, second_name) = (first.file.text(), second.file.text())
+
+  // Neither is read until both are known to be there.
+  (first_source, second_source) = (first.reopen(), second.reopen())
   verdict = compare_inputs(
     first_name,
-    first.reopen(should_weld),
+    first.input(first_source, should_weld),
     second_name,
-    second.reopen(should_weld),
+    second.input(second_source, should_weld),
   ) catch ties.TooManyTies(_) {
     _ = report_trouble(
       "can't tell whether {second_name} is a copy of {first_name}: {too_many_ties}"
