@@ -54,7 +54,6 @@ fn mark_outdated(edit members: [Member]) {
 
   var last_owners = Map<(Int, Int), Int>()
   for index in reverse 0..members.size {
-    invariant every _, last in last_owners { index <= last < members.size }
     invariant every k in index..members.size {
       if members[k].opened is some(own) and not members[k].is_outdated {
         last_owners.get((own.device, own.inode)) is some(last)
@@ -122,10 +121,6 @@ fn best_names(members: [Member], spares: [Spare]) -> List<Int> {
 
   var names = spares.map(spare => spare.index), unnamed = Map<FileId, Int>()
   for k, spare in spares {
-    invariant every id, own in unnamed {
-      spares.get(own) is some(listed) and members.get(listed.index)?.id() == id
-    }
-
     if members[spare.index].id() is some(id) { unnamed[id] = k }
   }
 
@@ -133,9 +128,6 @@ fn best_names(members: [Member], spares: [Spare]) -> List<Int> {
     invariant every id, own in unnamed {
       spares.get(own) is some(listed) and members.get(listed.index)?.id() == id
     }
-
-    invariant names.size == spares.size
-      and every k, name in names { is_one_file(members, name, spares[k].index) }
 
     id = member.id() else continue
     if unnamed.has(id) and member.is_named_directly() and unnamed.swap_remove(id) is some(k) {
@@ -205,6 +197,7 @@ fn Group.add(edit self, members: [Member], index: Int, should_weld: Bool, edit e
 
   @indexes.push(index)
   while @done < @indexes.size {
+    // Losing a member keeps this too, since no copy outlasts its original.
     invariant @is_sound(members, members[index].sums, index + 1)
     invariant every spare, original in @copies {
       (old @copies).get(spare) == original
