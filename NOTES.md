@@ -1,25 +1,16 @@
 # Notes
 
-## Open questions about the spec
-None.
-
 ## Rules that must always hold
 In an STL, or with `--weld`, the mesh that these speak of is the welded one. So moving a point onto another there also joins the two.
 
-1. Renumbering points, reordering faces or starting a triangle at another corner never changes a fingerprint.
-2. Moving the whole fossil leaves its sums unchanged.
-3. Two pieces or files are called identical only after their actual triangles are compared, and found to be the same.
-4. The sums are separate: flipping a face changes only the facing sum, and moving a point never changes the connections sum.
-5. A copy that was only shuffled or moved is never said to differ.
-6. No difference is hidden: every face is in an identical piece, has a twin in the other scan, or is reported.
-7. A file that isn't a mesh of triangles with whole coordinates is refused. Nothing is rounded or guessed.
-8. A mesh has the same sums, and compares as the same mesh, whichever format holds it. An STL holds the welded mesh.
-9. With `--weld`, the sums and the verdict depend only on the triangles, never on how a file shares its points.
-10. Welding never loses a face, or joins points at different places.
-11. Reading other formats and welding cost a plain OBJ scan nothing: without `--weld`, it keeps its answers and its speed.
-12. `--copies` only adds lines. The sums are the same as without it, and no file is changed or deleted.
-13. Every listed copy was compared with its original, and an original is never itself listed as a copy, under any path or link.
-14. An OBJ or text STL has the same sums and verdict whichever line ends it uses.
+1. Renumbering points, reordering faces, starting a triangle at another corner or moving the whole fossil never changes a sum. A copy that was only changed in those ways is never said to differ.
+2. The sums are separate: flipping a face changes only the facing sum, and moving a point never changes the connections sum.
+3. Two pieces or files are called identical, or one a copy of the other, only after their actual triangles are compared and found to be the same. An original is never itself listed as a copy, under any path or link.
+4. No difference is hidden: every face is in an identical piece, has a twin in the other scan, or is reported.
+5. A file that isn't a mesh of triangles with whole coordinates is refused. Nothing is rounded or guessed.
+6. A mesh has the same sums and gets the same verdict whichever format holds it, and whichever line ends an OBJ or a text STL uses.
+7. Welding never loses a face, or joins points at different places. With `--weld`, the sums and the verdict depend only on the triangles, and never on how a file shares its points.
+8. `--copies` only adds lines. The sums are the same as without it, and no file is changed or deleted.
 
 ## Other rules
 - A point that no triangle uses changes no sum and no comparison.
