@@ -4,9 +4,13 @@ import random
 import sim
 import tasks
 import server/scenarios { CommandResult, run_command, write_file }
-import ./files { format_count, in_format, text_stl }
+import ./files { format_count, in_format, solid_of, text_ply, text_stl }
+import ./fixtures {
+  claw, fang_obj, fang_sums, fuller_fang_sums, large_slab, split_tooth_ply, tetrahedron_obj,
+  tetrahedron_sums, tooth, tooth_body, with_tool,
+}
 import ./mesh { Point }
-import ./samples { face, moved, obj_text, point, shuffled, terrain, together }
+import ./samples { moved, obj_text, point, shuffled, terrain, together }
 
 // Expects what `sum` prints without --copies, and then these copies, each with its original.
 fn expect_copies(arguments: Str, copies: [(Str, Str)], input: [u8] = []) {
@@ -19,13 +23,6 @@ fn expect_copies(arguments: Str, copies: [(Str, Str)], input: [u8] = []) {
 }
 
 fn resaved(original: Mesh, shift: Point) -> Mesh { moved(shuffled(original, 1), shift) }
-
-fn claw(x: Int) -> Mesh {
-  Mesh {
-    points: [point(x, 0, 0), point(x + 30, 0, 0), point(x + 30, 9, 0), point(x, 9, 5)],
-    faces: [face(0, 1, 2), face(0, 2, 3)],
-  }
-}
 
 test "--copies points out a resaved scan, and not a worn one" with scenarios {
   with_tool(() => {
@@ -87,7 +84,7 @@ test "with --pieces, only whole files are copies" with scenarios {
 test "a scan with coinciding points has its STL as a copy only with --weld" with scenarios {
   input = obj_text(shuffled(tooth(), 1))
   with_tool(() => {
-    write_file("split.ply", text_ply(5, 4, "{tooth_points}8 8 32\n{three_faces}3 2 0 4\n"))
+    write_file("split.ply", split_tooth_ply())
     write_file("split.stl", text_stl(tooth(), 1))
     expect_copies("split.ply split.stl -", [("-", "split.stl")], input)
     expect_copies(
@@ -111,7 +108,7 @@ test "a name that was already given gets no line" with scenarios {
 test "another path or a link to a file isn't a copy of it" with scenarios {
   other = each("./a.obj", "link.obj", "hard.obj")
   with_tool(() => {
-    write_file("spare.obj", tetrahedron)
+    write_file("spare.obj", tetrahedron_obj)
     file_details.make_symlink("a.obj", "link.obj")
     file_details.make_hard_link("a.obj", "hard.obj")
     expect run_command("sum {other}").exit_code == 0
@@ -135,23 +132,23 @@ test "a refused file is neither an original nor a copy" with scenarios {
 }
 
 test "a file that's no mesh doesn't end the run" with scenarios {
-  arguments = "tooth.obj resaved.stl ct.raw more.obj"
+  arguments = "fang.obj resaved.stl ct.raw more.obj"
   with_tool(() => {
-    write_file("tooth.obj", fang)
-    write_file("resaved.stl", solid_of("tooth", fang))
+    write_file("fang.obj", fang_obj)
+    write_file("resaved.stl", solid_of("fang", fang_obj))
     write_file("ct.raw", concat(["NRRD0004\n", List.filled(200, u8(0))]))
-    write_file("more.obj", "{fang}f 1 2 3\n")
+    write_file("more.obj", "{fang_obj}f 1 2 3\n")
     printed = run_command("sum {arguments}")
     expect printed.exit_code == 2 and printed.stderr.starts_with("meshsum: ct.raw: line 1: ")
     expect printed.stdout
-      == "{fang_sums}  tooth.obj\n{fang_sums}  resaved.stl\n{fuller_fang_sums}  more.obj\n"
-    expect_copies(arguments, [("resaved.stl", "tooth.obj")])
+      == "{fang_sums}  fang.obj\n{fang_sums}  resaved.stl\n{fuller_fang_sums}  more.obj\n"
+    expect_copies(arguments, [("resaved.stl", "fang.obj")])
   })
 }
 
 test "a name is printed as it is beside the sums" with scenarios {
   with_tool(() => {
-    for name in ["one\n.obj", "two\t.obj"] { write_file(name, tetrahedron) }
+    for name in ["one\n.obj", "two\t.obj"] { write_file(name, tetrahedron_obj) }
     lines = run_command("sum --copies 'one\n.obj' 'two\t.obj'").stdout.lines()
     expect lines[2..] == ["identical: {lines[1][52..]} is a copy of {lines[0][52..]}"]
   })
@@ -191,7 +188,7 @@ test "a file that changes after it was summed is reported, and left out" with sc
   with_tool(() => {
     var operation = 1, late_refusals = 0
     loop {
-      for name in names { write_file(name, tetrahedron) }
+      for name in names { write_file(name, tetrahedron_obj) }
       _ = tasks.sleep(1s)
       undisturbed = run_command(command)
       (printed, change) = sim.pause_at_file_operation(
@@ -202,7 +199,7 @@ test "a file that changes after it was summed is reported, and left out" with sc
           if is_removed {
             io.remove("./{victim}")
           } else {
-            write_file(victim, tetrahedron.replace("0 0 6", "0 0 7"))
+            write_file(victim, tetrahedron_obj.replace("0 0 6", "0 0 7"))
           }
         },
       )
@@ -296,7 +293,7 @@ fn resave(names: [Str], reuses_inodes: Bool) {
 
 test "a file that gets an earlier one's inode is still an original" with scenarios {
   with_tool(() => {
-    for name in ["b.obj", "c.obj", "d.obj"] { write_file(name, fang) }
+    for name in ["b.obj", "c.obj", "d.obj"] { write_file(name, fang_obj) }
     printed = run_across("a.obj - b.obj c.obj d.obj", () => resave(["a.obj", "b.obj"], true))
     expect listed_copies(printed) == ["c.obj is a copy of b.obj", "d.obj is a copy of b.obj"]
     expect printed.exit_code == 0 and printed.stderr == ""
@@ -309,7 +306,7 @@ test "it makes no difference which inodes the resaved files get" (seed: u64) wit
   (early_count, keeps_times) = (rng.between(1, 3), rng.below(2) == 0)
   arguments = "{names[..early_count].join(" ")} - {names[early_count..].join(" ")}"
   rng.shuffle(edit names)
-  contents = names.map(_ => tetrahedron.replace("0 0 6", "0 0 {rng.between(6, 8)}"))
+  contents = names.map(_ => tetrahedron_obj.replace("0 0 6", "0 0 {rng.between(6, 8)}"))
   replaced = names[..rng.between(2, 5)]
   date = system.FileTime.from_seconds(0)
   with_tool(() => {
@@ -332,9 +329,9 @@ test "it makes no difference which inodes the resaved files get" (seed: u64) wit
 }
 
 test "a file that's written over between two of its names is no copy of itself" with scenarios {
-  (text, copies) = each((tetrahedron, 0), (fang, 1))
+  (text, copies) = each((tetrahedron_obj, 0), (fang_obj, 1))
   with_tool(() => {
-    write_file("b.obj", fang)
+    write_file("b.obj", fang_obj)
     printed = run_across("a.obj - ./a.obj b.obj", () => io.open_to_write("a.obj").write_at(0, text))
     expect listed_copies(printed) == ["b.obj is a copy of ./a.obj"][..copies]
     expect printed.exit_code == 0 and printed.stderr == ""
@@ -343,11 +340,11 @@ test "a file that's written over between two of its names is no copy of itself" 
 
 test "a spare is listed by its own name, and not by a link to it" with scenarios {
   with_tool(() => {
-    for name in ["tooth.obj", "real.obj", "old/spare.obj"] { write_file(name, fang) }
+    for name in ["fang.obj", "real.obj", "old/spare.obj"] { write_file(name, fang_obj) }
     file_details.make_symlink("real.obj", "link.obj")
-    expect_copies("tooth.obj link.obj real.obj", [("real.obj", "tooth.obj")])
-    expect_copies("tooth.obj ./tooth.obj old/../old/spare.obj old/spare.obj", [
-      ("old/../old/spare.obj", "tooth.obj"),
+    expect_copies("fang.obj link.obj real.obj", [("real.obj", "fang.obj")])
+    expect_copies("fang.obj ./fang.obj old/../old/spare.obj old/spare.obj", [
+      ("old/../old/spare.obj", "fang.obj"),
     ])
   })
 }
@@ -371,7 +368,7 @@ test "a copy has one line, at its first name, with the first that's no link" (se
     file_details.make_symlink(".", "here")
     folder = io.Folder.open_to_edit(".")
     for digit in 0..3 {
-      write_file("real{digit}", tetrahedron)
+      write_file("real{digit}", tetrahedron_obj)
       file_details.make_hard_link("./real{digit}", "./hard{digit}")
       file_details.make_symlink_below(folder, "link{digit}", "real{digit}")
       file_details.make_symlink_below(folder, "link_link{digit}", "link{digit}")
@@ -407,7 +404,7 @@ test "files that go missing add no work" with scenarios {
   names = ["keep/a", "keep/b", "inbox/a"].flat_map(start => [6, 7, 8].map(z => "{start}{z}"))
   with_tool(() => {
     for name in names {
-      write_file(name, tetrahedron.replace("6", name.last_bytes(1)))
+      write_file(name, tetrahedron_obj.replace("6", name.last_bytes(1)))
     }
 
     expect_no_more_work_without_inbox(names)
@@ -442,7 +439,7 @@ test "whichever files go missing, they only add their messages" (seed: u64) with
   names = all[..rng.between(5, 10)]
   with_tool(() => {
     for name in all {
-      write_file(name.trim_prefix("./"), tetrahedron.replace("6", name.last_bytes(1)))
+      write_file(name.trim_prefix("./"), tetrahedron_obj.replace("6", name.last_bytes(1)))
     }
 
     (printed, (copies, messages)) = (run_on_folders(names, true), model_without_inbox(names))

@@ -1,7 +1,9 @@
 // Writes the tests' meshes in other formats than OBJ.
+import codec
 import random { Rng }
 import ./fast/source { Source }
 import ./mesh { Mesh }
+import ./obj
 import ./ply/writing { any_ply }
 import ./samples
 
@@ -61,6 +63,27 @@ pub fn text_stl(original: Mesh, seed: u64) -> Text {
 
   lines.push("endsolid scan" + ["", "\n", "\n \n"][rng.below(3)])
   lines.join("\n").replace("\n", ["\n", "\r\n"][rng.below(2)])
+}
+
+// The triangles of an OBJ text, as one solid of a text STL.
+pub fn solid_of(name: Str, text: Str) -> Text {
+  whole = obj.parse(text)
+  facets = whole.faces.map(face => {
+    corners = face.corners().map(i => whole.points[i]).map(p => "  vertex {p.x} {p.y} {p.z}\n")
+    "facet normal 0 0 0\n outer loop\n{corners.join("")} endloop\nendfacet\n"
+  })
+
+  "solid {name}\n{facets.join("")}endsolid {name}\n"
+}
+
+pub fn text_ply(point_count: Int, face_count: Int, body: Str) -> Text {
+  "ply\nformat ascii 1.0\nelement vertex {point_count}\nproperty float x\nproperty float y\n"
+    + "property float z\nelement face {face_count}\nproperty list uchar int vertex_indices\n"
+    + "end_header\n{body}"
+}
+
+pub fn binary_ply(header: Str, hex: Str) -> List<u8> {
+  concat([header, codec.from_hex(hex) else panic("it's hex")])
 }
 
 // The same lines, with one kind of line end or with a mix.

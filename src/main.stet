@@ -212,7 +212,7 @@ fn compare_meshes(take first_mesh: Mesh, take second_mesh: Mesh) -> Verdict {
   Verdict { first: first.outline(), second: second.outline(), found }
 }
 
-fn main() -> u8 {
+pub fn main() -> u8 {
   options = cli.read<Options>("meshsum") catch e { return cli.report(e) }
   match options.command {
     :sum(files, sum_options) => sum(files, sum_options)

@@ -1,25 +1,20 @@
 // These tests run the real main on a simulated machine.
-import codec
 import sim
 import tasks
-import server/scenarios { CommandResult, run_command }
-import ./files { binary_stl, first_stl, format_count, in_format, text_stl }
-import ./mesh { Mesh, Point }
-import ./samples { moved, obj_text, point, shuffled, terrain, together }
-
-const tetrahedron = "v 0 0 0\nv 4 0 0\nv 0 5 0\nv 0 0 6\nf 1 3 2\nf 1 2 4\nf 2 3 4\nf 3 1 4\n"
-
-// People keep their sums, so these must never change.
-const tetrahedron_sums = "2b58929f57805457 688da8062cd84f23 89a1173320112ac1"
-
-fn with_tool(scene: fn()) {
-  given = [("a.obj", tetrahedron), ("bad.obj", "v 0 0 0\nv 0 0.5 0\n")]
-  scenarios.run(main, autostart: false, files: given.map(x => (x.0, x.1.bytes)), scene)
+import server/scenarios { CommandResult, run_command, write_file }
+import ./files {
+  binary_ply, binary_stl, first_stl, format_count, in_format, solid_of, text_ply, text_stl,
 }
+import ./fixtures {
+  fang_obj, fang_sums, fuller_fang_sums, large_slab, split_tooth_ply, tetrahedron_obj,
+  tetrahedron_sums, three_faces, tooth, tooth_body, tooth_points, tooth_sums, with_tool,
+}
+import ./mesh { Mesh }
+import ./samples { moved, obj_text, point, shuffled, terrain, together }
 
 test "sum reads files and standard input" with scenarios {
   with_tool(() => {
-    expect run_command("sum a.obj -", input: tetrahedron)
+    expect run_command("sum a.obj -", input: tetrahedron_obj)
       == CommandResult { stdout: "{tetrahedron_sums}  a.obj\n{tetrahedron_sums}  -\n" }
   })
 }
@@ -27,7 +22,7 @@ test "sum reads files and standard input" with scenarios {
 test "sum --pieces lists the largest piece first" with scenarios {
   chip = "v 9 9 9\nv 9 8 9\nv 8 9 9\nf -1 -2 -3\n"
   with_tool(() => {
-    printed = run_command("sum --pieces -", input: tetrahedron + chip).stdout
+    printed = run_command("sum --pieces -", input: tetrahedron_obj + chip).stdout
     expect printed.lines().map(line => line[52..]) == [
       "-",
       "  piece 1, 4 faces in (0, 0, 0) to (4, 5, 6)",
@@ -55,7 +50,7 @@ test "a wrong command line exits with 2" with scenarios {
 // Runs compare on two meshes, and expects its exit code and all that it prints.
 fn expect_report(first: Mesh, second: Mesh, exit_code: u8, lines: [Str]) {
   with_tool(() => {
-    scenarios.write_file("first.obj", obj_text(first))
+    write_file("first.obj", obj_text(first))
     expect run_command("compare first.obj -", input: obj_text(second))
       == CommandResult { exit_code, stdout: lines.join("\n") + "\n" }
   })
@@ -121,7 +116,7 @@ test "a large patch is listed in full only with --all-faces" with scenarios {
   slab = terrain(3, 1)
   inside_out = obj_text(Mesh { ..slab, faces: slab.faces.map(face => face.flipped()) })
   with_tool(() => {
-    scenarios.write_file("slab.obj", obj_text(slab))
+    write_file("slab.obj", obj_text(slab))
     start = "second: 18 faces: 1 2 3 4 5 6 7 8 9 10"
     expect run_command("compare slab.obj -", input: inside_out).stdout.ends_with("{start} ...\n")
     expect run_command("compare --all-faces slab.obj -", input: inside_out).stdout
@@ -156,15 +151,12 @@ test "compare works at the ends of the coordinates' range" with scenarios {
   ])
 }
 
-// Large enough for the fast code. `far` takes it beyond 32 bits, and so to the general code.
-fn large_slab(far: Int) -> Mesh { moved(terrain(50, 1), point(far, 0, 0)) }
-
 test "a large scan has the same sums in a file, in a pipe and far away" with scenarios {
   text = obj_text(large_slab(0))
   expect text.size > small_file
   with_tool(() => {
-    scenarios.write_file("near.obj", text)
-    scenarios.write_file("far.obj", obj_text(large_slab(1 << 40)))
+    write_file("near.obj", text)
+    write_file("far.obj", obj_text(large_slab(1 << 40)))
     printed = run_command("sum near.obj - far.obj", input: text).stdout
     expected = Scan.new(large_slab(0)).whole.sums
     expect printed == "{expected}  near.obj\n{expected}  -\n{expected}  far.obj\n"
@@ -188,7 +180,7 @@ test "compare reports on a large scan" with scenarios {
 
 test "a bad line in a large file is refused, with its number" with scenarios {
   with_tool(() => {
-    scenarios.write_file("large.obj", obj_text(large_slab(0)) + "f 1 2 9999\n")
+    write_file("large.obj", obj_text(large_slab(0)) + "f 1 2 9999\n")
     expect run_command(each("sum large.obj", "compare large.obj missing.obj")) == CommandResult {
       exit_code: 2,
       stderr: "meshsum: large.obj: line 7602: a corner isn't the number of a point\n",
@@ -222,21 +214,21 @@ fn expect_one_version(before: [u8], after: [u8]) {
   }
 
   with_tool(() => {
-    scenarios.write_file("kept.obj", before)
+    write_file("kept.obj", before)
     answers = [before, after].map(text => {
-      scenarios.write_file("scan.obj", text)
+      write_file("scan.obj", text)
       run_command(command)
     })
 
     var operation = 1
     loop {
-      scenarios.write_file("scan.obj", before)
+      write_file("scan.obj", before)
       _ = tasks.sleep(1s)
       (printed, write) = sim.pause_at_file_operation(
         operation,
         1m,
         () => run_command(command),
-        _ => scenarios.write_file("scan.obj", after),
+        _ => write_file("scan.obj", after),
       )
 
       if write is none {
@@ -272,7 +264,7 @@ test "compare --weld welds both scans, and keeps their faces' numbers" with scen
   var flipped = samples.unwelded(slab)
   flipped.faces[4000] = flipped.faces[4000].flipped()
   with_tool(() => {
-    scenarios.write_file("loose.obj", obj_text(samples.unwelded(slab)))
+    write_file("loose.obj", obj_text(samples.unwelded(slab)))
     expect run_command("compare --weld loose.obj -", input: obj_text(slab)).exit_code == 0
     expect run_command("compare loose.obj -", input: obj_text(slab)).exit_code == 1
     expect run_command("compare --weld loose.obj -", input: obj_text(flipped)).stdout
@@ -280,17 +272,9 @@ test "compare --weld welds both scans, and keeps their faces' numbers" with scen
   })
 }
 
-// The ticket's mesh, and its sums.
-fn tooth() -> Mesh {
-  points: List<Point> = [point(0, 0, 0), point(40, 0, 0), point(0, 12, 0), point(8, 8, 32)]
-  Mesh { ..samples.tetrahedron(), points }
-}
-
-const tooth_sums = "2b58929f57805457 f4502c61ef9568db a0c5c0cf2d7e4e0d"
-
 test "a binary STL is known by its size, whatever its name and title" with scenarios {
   with_tool(() => {
-    scenarios.write_file("misnamed.obj", binary_stl(tooth(), "solid tooth"))
+    write_file("misnamed.obj", binary_stl(tooth(), "solid tooth"))
     expect run_command(each("sum misnamed.obj", "sum --weld misnamed.obj"))
       == CommandResult { stdout: "{tooth_sums}  misnamed.obj\n" }
   })
@@ -301,10 +285,10 @@ test "sum says what's wrong with each bad STL, and goes on" with scenarios {
   var half = copy good
   half.store_le32(96, F32(2.5).bits())
   with_tool(() => {
-    scenarios.write_file("half.stl", half)
-    scenarios.write_file("open.stl", "solid scan\n")
-    scenarios.write_file("cut.stl", good[..234])
-    scenarios.write_file("good.stl", good)
+    write_file("half.stl", half)
+    write_file("open.stl", "solid scan\n")
+    write_file("cut.stl", good[..234])
+    write_file("good.stl", good)
     expect run_command("sum half.stl open.stl cut.stl good.stl") == CommandResult {
       exit_code: 2,
       stdout: "{tooth_sums}  good.stl\n",
@@ -336,17 +320,13 @@ test "a scan has the same sums in each text format" with scenarios {
     + "facet normal 0 0 0\n outer loop\n  vertex 0 12 0\n  vertex -0.0 0 0\n  vertex 8 8 32\n"
     + " endloop\nendfacet\nendsolid crown\n"
   with_tool(() => {
-    scenarios.write_file("tooth.obj", obj_text(tooth()))
-    scenarios.write_file("tooth.ply", ply)
-    scenarios.write_file("tooth.stl", stl)
+    write_file("tooth.obj", obj_text(tooth()))
+    write_file("tooth.ply", ply)
+    write_file("tooth.stl", stl)
     expect run_command("sum tooth.obj tooth.ply tooth.stl") == CommandResult {
       stdout: "{tooth_sums}  tooth.obj\n{tooth_sums}  tooth.ply\n{tooth_sums}  tooth.stl\n",
     }
   })
-}
-
-fn binary_ply(header: Str, hex: Str) -> List<u8> {
-  concat([header, codec.from_hex(hex) else panic("it's hex")])
 }
 
 test "and in a binary PLY of either byte order" with scenarios {
@@ -370,28 +350,18 @@ test "and in a binary PLY of either byte order" with scenarios {
   )
 
   with_tool(() => {
-    scenarios.write_file("little.ply", little)
-    scenarios.write_file("big.ply", big)
+    write_file("little.ply", little)
+    write_file("big.ply", big)
     expect run_command("sum little.ply big.ply")
       == CommandResult { stdout: "{tooth_sums}  little.ply\n{tooth_sums}  big.ply\n" }
   })
 }
 
-fn text_ply(point_count: Int, face_count: Int, body: Str) -> Text {
-  "ply\nformat ascii 1.0\nelement vertex {point_count}\nproperty float x\nproperty float y\n"
-    + "property float z\nelement face {face_count}\nproperty list uchar int vertex_indices\n"
-    + "end_header\n{body}"
-}
-
-const tooth_points = "0 0 0\n40 0 0\n0 12 0\n8 8 32\n"
-const three_faces = "3 0 2 1\n3 0 1 3\n3 1 2 3\n"
-const tooth_body = "{tooth_points}{three_faces}3 2 0 3\n"
-
 test "compare takes a PLY, and an STL from standard input" with scenarios {
   faces = [(2, 0, 3), (0, 2, 1), (3, 1, 0), (1, 2, 3)].map(((a, b, c)) => samples.face(a, b, c))
   copied = moved(Mesh { ..tooth(), faces }, point(100, 0, -5))
   with_tool(() => {
-    scenarios.write_file("tooth.ply", text_ply(4, 4, tooth_body))
+    write_file("tooth.ply", text_ply(4, 4, tooth_body))
     expect run_command("compare tooth.ply -", input: text_stl(copied, 1)) == CommandResult {
       exit_code: 1,
       stdout: """
@@ -409,10 +379,9 @@ test "compare takes a PLY, and an STL from standard input" with scenarios {
 }
 
 test "a scan with coinciding points differs from its STL, unless it's welded" with scenarios {
-  split = text_ply(5, 4, "{tooth_points}8 8 32\n{three_faces}3 2 0 4\n")
   with_tool(() => {
-    scenarios.write_file("split.ply", split)
-    scenarios.write_file("split.stl", text_stl(tooth(), 1))
+    write_file("split.ply", split_tooth_ply())
+    write_file("split.stl", text_stl(tooth(), 1))
     expect run_command("compare split.ply split.stl") == CommandResult {
       exit_code: 1,
       stdout: """
@@ -439,11 +408,11 @@ test "a scan with coinciding points differs from its STL, unless it's welded" wi
 
 test "sum says what's wrong with each bad PLY, and goes on" with scenarios {
   with_tool(() => {
-    scenarios.write_file("cut.ply", text_ply(4, 4, tooth_points + three_faces))
-    scenarios.write_file("long.ply", text_ply(4, 4, tooth_body + "3 0 1 2\n"))
-    scenarios.write_file("quad.ply", text_ply(4, 5, tooth_body + "4 0 1 2 3\n"))
-    scenarios.write_file("stray.ply", text_ply(4, 5, tooth_body + "3 0 1 4\n"))
-    scenarios.write_file("good.ply", text_ply(4, 4, tooth_body))
+    write_file("cut.ply", text_ply(4, 4, tooth_points + three_faces))
+    write_file("long.ply", text_ply(4, 4, tooth_body + "3 0 1 2\n"))
+    write_file("quad.ply", text_ply(4, 5, tooth_body + "4 0 1 2 3\n"))
+    write_file("stray.ply", text_ply(4, 5, tooth_body + "3 0 1 4\n"))
+    write_file("good.ply", text_ply(4, 4, tooth_body))
     expect run_command("sum cut.ply long.ply quad.ply stray.ply good.ply") == CommandResult {
       exit_code: 2,
       stdout: "{tooth_sums}  good.ply\n",
@@ -462,10 +431,10 @@ test "a mesh has the same sums and is the same mesh in any format" (seed: u64) w
   set_time_limit(120s)
   original = together([samples.tangle(seed), terrain(2, seed), samples.tangle(seed / 2)])
   with_tool(() => {
-    scenarios.write_file("plain", obj_text(original))
-    scenarios.write_file("welded", obj_text(weld.welded(original)))
+    write_file("plain", obj_text(original))
+    write_file("welded", obj_text(weld.welded(original)))
     for format in 0..format_count {
-      scenarios.write_file("copy", in_format(shuffled(original, seed), format, seed))
+      write_file("copy", in_format(shuffled(original, seed), format, seed))
       like = if format < first_stl { "plain" } else { "welded" }
       sums = run_command("sum {like} copy").stdout.lines().map(line => "{line[..50]}")
       expect sums[0] == sums[1]
@@ -480,48 +449,29 @@ test "with --weld, no format or sharing of points changes a report" (seed: u64, 
   original = together([terrain(3, seed), samples.tangle(seed)])
   (damaged, _) = samples.damaged(original, seed)
   with_tool(() => {
-    scenarios.write_file("first", obj_text(original))
-    scenarios.write_file("second", obj_text(damaged))
+    write_file("first", obj_text(original))
+    write_file("second", obj_text(damaged))
     commands = ["sum --weld --pieces first second", "compare --weld --all-faces first second"]
     expected = commands.map(command => run_command(command))
     expect expected.all(printed => printed.stderr == "")
 
     formats = (which % format_count, which / format_count % format_count)
-    scenarios.write_file("first", in_format(samples.unwelded(original), formats.0, seed))
-    scenarios.write_file("second", in_format(samples.unwelded(damaged), formats.1, seed))
+    write_file("first", in_format(samples.unwelded(original), formats.0, seed))
+    write_file("second", in_format(samples.unwelded(damaged), formats.1, seed))
     expect commands.map(command => run_command(command)) == expected
   })
 }
 
-const fang = "v 0 0 0\nv 20 0 0\nv 20 20 0\nv 0 20 0\nv 10 10 60\nv 10 10 -15\n"
-  + "f 1 2 5\nf 2 3 5\nf 3 4 5\nf 4 1 5\nf 2 1 6\nf 3 2 6\nf 4 3 6\nf 1 4 6\n"
-
-const fang_sums = "adbd8a19a37c244e 1906e8239bf4b22b 4d4cb9d5ae6271d5"
-
-// With the face 1 2 3 added.
-const fuller_fang_sums = "fa4a9d46c3ed476e b56999c22a44065e d2fff644e7bab95e"
-
-// The triangles of an OBJ text, as one solid of a text STL.
-fn solid_of(name: Str, text: Str) -> Text {
-  whole = Format.obj.read(files.source_of(text))
-  facets = whole.faces.map(face => {
-    corners = face.corners().map(i => whole.points[i]).map(p => "  vertex {p.x} {p.y} {p.z}\n")
-    "facet normal 0 0 0\n outer loop\n{corners.join("")} endloop\nendfacet\n"
-  })
-
-  "solid {name}\n{facets.join("")}endsolid {name}\n"
-}
-
 test "a carriage return hides no face of an OBJ" with scenarios {
   with_tool(() => {
-    scenarios.write_file("tooth.obj", fang)
-    scenarios.write_file("comment.obj", "{fang}# more\rf 1 2 3\r\n")
-    scenarios.write_file("group.obj", "{fang}g a\rf 1 2 3\n")
-    scenarios.write_file("normal.obj", "{fang}vn 0 0 1\rf 1 2 3\n")
-    expect run_command("compare tooth.obj comment.obj").exit_code == 1
-    expect run_command("sum --copies tooth.obj comment.obj group.obj normal.obj") == CommandResult {
+    write_file("fang.obj", fang_obj)
+    write_file("comment.obj", "{fang_obj}# more\rf 1 2 3\r\n")
+    write_file("group.obj", "{fang_obj}g a\rf 1 2 3\n")
+    write_file("normal.obj", "{fang_obj}vn 0 0 1\rf 1 2 3\n")
+    expect run_command("compare fang.obj comment.obj").exit_code == 1
+    expect run_command("sum --copies fang.obj comment.obj group.obj normal.obj") == CommandResult {
       stdout: """
-        {fang_sums}  tooth.obj
+        {fang_sums}  fang.obj
         {fuller_fang_sums}  comment.obj
         {fuller_fang_sums}  group.obj
         {fuller_fang_sums}  normal.obj
@@ -534,17 +484,17 @@ test "a carriage return hides no face of an OBJ" with scenarios {
 }
 
 test "a carriage return hides no solid of a text STL" with scenarios {
-  whole = solid_of("tooth", fang)
+  whole = solid_of("fang", fang_obj)
   chip =
     solid_of("chip", obj_text(moved(samples.tetrahedron(), point(50, 0, 0)))).replace("\n", "\r")
   both_sums = "d9161cb8fafc78a5 c9ec0f71605b78bb 746bd7e1db68a2f3"
   with_tool(() => {
-    scenarios.write_file("tooth.stl", whole)
-    scenarios.write_file("after.stl", "{whole.trim_end()}\r{chip}")
-    scenarios.write_file("before.stl", chip + whole)
-    expect run_command("sum --copies tooth.stl after.stl before.stl") == CommandResult {
+    write_file("fang.stl", whole)
+    write_file("after.stl", "{whole.trim_end()}\r{chip}")
+    write_file("before.stl", chip + whole)
+    expect run_command("sum --copies fang.stl after.stl before.stl") == CommandResult {
       stdout: """
-        {fang_sums}  tooth.stl
+        {fang_sums}  fang.stl
         {both_sums}  after.stl
         {both_sums}  before.stl
         identical: before.stl is a copy of after.stl
@@ -555,29 +505,29 @@ test "a carriage return hides no solid of a text STL" with scenarios {
 }
 
 test "a scan with other line ends is a copy, in a file or a pipe" with scenarios {
-  text = "# A tooth.\n{fang}"
+  text = "# A fang.\n{fang_obj}"
   copies: List<Str> = ["-", "twice.obj", "backward.obj", "old.stl"]
   with_tool(() => {
-    scenarios.write_file("tooth.obj", text)
-    scenarios.write_file("twice.obj", text.replace("\n", "\r\r\n"))
-    scenarios.write_file("backward.obj", text.replace("\n", "\n\r"))
-    scenarios.write_file("old.stl", solid_of("tooth", fang).replace("\n", "\r"))
-    expect run_command("sum --copies tooth.obj {copies.join(" ")}", text.replace("\n", "\r"))
+    write_file("fang.obj", text)
+    write_file("twice.obj", text.replace("\n", "\r\r\n"))
+    write_file("backward.obj", text.replace("\n", "\n\r"))
+    write_file("old.stl", solid_of("fang", fang_obj).replace("\n", "\r"))
+    expect run_command("sum --copies fang.obj {copies.join(" ")}", text.replace("\n", "\r"))
       == CommandResult {
-        stdout: "{fang_sums}  tooth.obj\n"
+        stdout: "{fang_sums}  fang.obj\n"
           + copies.map(name => "{fang_sums}  {name}\n").join("")
-          + copies.map(name => "identical: {name} is a copy of tooth.obj\n").join(""),
+          + copies.map(name => "identical: {name} is a copy of fang.obj\n").join(""),
       }
   })
 }
 
 test "a message counts each kind of line end once" with scenarios {
   with_tool(() => {
-    scenarios.write_file("broken.obj", "# scan\rv 0 0 0\r\nv 4 0 0\nv 0 5 0\rf 1 2\r3\n")
-    scenarios.write_file("tooth.obj", fang)
-    expect run_command("sum broken.obj tooth.obj") == CommandResult {
+    write_file("broken.obj", "# scan\rv 0 0 0\r\nv 4 0 0\nv 0 5 0\rf 1 2\r3\n")
+    write_file("fang.obj", fang_obj)
+    expect run_command("sum broken.obj fang.obj") == CommandResult {
       exit_code: 2,
-      stdout: "{fang_sums}  tooth.obj\n",
+      stdout: "{fang_sums}  fang.obj\n",
       stderr: "meshsum: broken.obj: line 5: a face needs exactly three corners\n",
     }
   })
