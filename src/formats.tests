@@ -105,7 +105,7 @@ test "no beginning of a good file is refused" (seed: u64, which: u8) {
   for _ in 0..40 { expect early_refusal(file, rng.below(file.size())) is none }
 }
 
-test "nor is one that ends inside a long word" {
+test "no beginning of a good file is refused for ending inside a long word" {
   (name, one) = ("\0é?".repeat(9), "0.{"0".repeat(30)}1e+31")
   text = each(
     "\u{feff}f 1/{name} +{"0".repeat(30)}1 1#{name}\r\nusemtl {name}\rv {one} 2 3 -1e0\nf -1 1 1\n",

@@ -1,4 +1,5 @@
-// These tests run the real main on a simulated machine.
+// These tests run the real main on a simulated machine. Those of `sum --copies` are in
+// copies.tests.
 import sim
 import tasks
 import server/scenarios { CommandResult, run_command, write_file }
@@ -11,6 +12,8 @@ import ./fixtures {
 }
 import ./mesh { Mesh }
 import ./samples { moved, obj_text, point, shuffled, terrain, together }
+
+// Summing.
 
 test "sum reads files and standard input" with scenarios {
   with_tool(() => {
@@ -31,21 +34,19 @@ test "sum --pieces lists the largest piece first" with scenarios {
   })
 }
 
-test "sum reports each file that it can't read, and goes on" with scenarios {
+test "a large scan has the same sums in a file, in a pipe and far away" with scenarios {
+  text = obj_text(large_slab(0))
+  expect text.size > small_file
   with_tool(() => {
-    expect run_command("sum bad.obj missing.obj a.obj") == CommandResult {
-      exit_code: 2,
-      stdout: run_command("sum a.obj").stdout,
-      stderr: "meshsum: bad.obj: line 2: a coordinate isn't a whole number\n"
-        + "meshsum: missing.obj: no such file or folder\n",
-    }
+    write_file("near.obj", text)
+    write_file("far.obj", obj_text(large_slab(1 << 40)))
+    printed = run_command("sum near.obj - far.obj", input: text).stdout
+    expected = Scan.new(large_slab(0)).whole.sums
+    expect printed == "{expected}  near.obj\n{expected}  -\n{expected}  far.obj\n"
   })
 }
 
-test "a wrong command line exits with 2" with scenarios {
-  arguments = each("", "sum", "add a.obj", "compare a.obj", "compare - -")
-  with_tool(() => { expect run_command(arguments).exit_code == 2 })
-}
+// Comparing.
 
 // Runs compare on two meshes, and expects its exit code and all that it prints.
 fn expect_report(first: Mesh, second: Mesh, exit_code: u8, lines: [Str]) {
@@ -84,15 +85,6 @@ test "compare lists pieces that were moved, removed and added" with scenarios {
     "removed: first piece 3, 1 face in (8, 8, 9) to (9, 9, 9)",
     "added: second piece 3, 1 face in (1, 1, 1) to (1, 4, 3)",
   ])
-}
-
-test "compare gives no verdict if a file is bad" with scenarios {
-  with_tool(() => {
-    expect run_command("compare a.obj bad.obj") == CommandResult {
-      exit_code: 2,
-      stderr: "meshsum: bad.obj: line 2: a coordinate isn't a whole number\n",
-    }
-  })
 }
 
 test "compare lists changed and flipped patches" with scenarios {
@@ -151,18 +143,6 @@ test "compare works at the ends of the coordinates' range" with scenarios {
   ])
 }
 
-test "a large scan has the same sums in a file, in a pipe and far away" with scenarios {
-  text = obj_text(large_slab(0))
-  expect text.size > small_file
-  with_tool(() => {
-    write_file("near.obj", text)
-    write_file("far.obj", obj_text(large_slab(1 << 40)))
-    printed = run_command("sum near.obj - far.obj", input: text).stdout
-    expected = Scan.new(large_slab(0)).whole.sums
-    expect printed == "{expected}  near.obj\n{expected}  -\n{expected}  far.obj\n"
-  })
-}
-
 test "compare reports on a large scan" with scenarios {
   var holed = large_slab(7)
   _ = holed.faces.remove(0)
@@ -178,129 +158,7 @@ test "compare reports on a large scan" with scenarios {
   ])
 }
 
-test "a bad line in a large file is refused, with its number" with scenarios {
-  with_tool(() => {
-    write_file("large.obj", obj_text(large_slab(0)) + "f 1 2 9999\n")
-    expect run_command(each("sum large.obj", "compare large.obj missing.obj")) == CommandResult {
-      exit_code: 2,
-      stderr: "meshsum: large.obj: line 7602: a corner isn't the number of a point\n",
-    }
-  })
-}
-
-// The new version differs in a point and in a face, so any mixture of the two is a third mesh.
-test "a scan that's written over gets one version's answer, or a refusal" with scenarios {
-  set_time_limit(120s)
-  var edited = large_slab(0)
-  edited.points[7].x += 1
-  edited.faces[4000] = edited.faces[4000].flipped()
-  (before, after) = (obj_text(large_slab(0)), obj_text(edited) + each("", "f 1 2 9\n"))
-  expect_one_version(before, after)
-}
-
-test "so does one in another format" with scenarios {
-  set_time_limit(120s)
-  (slab, format) = (terrain(4, 1), each(1..format_count))
-  edited = Mesh { points: moved(slab, point(1, 0, 0)).points, faces: slab.faces[1..] }
-  expect_one_version(in_format(slab, format, 1), in_format(edited, format, 1))
-}
-
-// Writes over a scan at each of a command's file operations in turn.
-fn expect_one_version(before: [u8], after: [u8]) {
-  command = each("sum scan.obj", "compare scan.obj kept.obj", "compare kept.obj scan.obj")
-  refusal = CommandResult {
-    exit_code: 2,
-    stderr: "meshsum: scan.obj: it has changed since it was read\n",
-  }
-
-  with_tool(() => {
-    write_file("kept.obj", before)
-    answers = [before, after].map(text => {
-      write_file("scan.obj", text)
-      run_command(command)
-    })
-
-    var operation = 1
-    loop {
-      write_file("scan.obj", before)
-      _ = tasks.sleep(1s)
-      (printed, write) = sim.pause_at_file_operation(
-        operation,
-        1m,
-        () => run_command(command),
-        _ => write_file("scan.obj", after),
-      )
-
-      if write is none {
-        expect printed == answers[0] and operation > 5
-        return
-      }
-
-      expect answers.has(printed) or printed == refusal
-      operation += 1
-    }
-  })
-}
-
-test "sum --weld joins pieces that share a place, and keeps every face" with scenarios {
-  loose = "v 0 0 0\nv 0 12 0\nv 40 0 0\nv 0 0 0\nv 40 0 0\nv 8 8 32\nv 40 0 0\nv 0 12 0\nv 8 8 32\n"
-    + "v 0 12 0\nv 0 0 0\nv 8 8 32\nv 0 0 0\nv 0 12 0\nv 40 0 0\nv 0 0 0\nv 0 0 0\nv 8 8 32\n"
-    + "v 41 0 0\nv 50 0 0\nv 41 9 0\n"
-    + "f 1 2 3\nf 4 5 6\nf 7 8 9\nf 10 11 12\nf 13 14 15\nf 16 17 18\nf 19 20 21\n"
-  with_tool(() => {
-    expect run_command("sum --weld --pieces -", input: loose) == CommandResult {
-      stdout: """
-        86c308ac180cf73f 623d5b5242c88f03 ee5ffafa546a5f43  -
-        e545bc2b55fc64e3 492b9f9b7da4c5a8 90fdf9e843680f61    piece 1, 6 faces in (0, 0, 0) to (40, 12, 32)
-        116d8269ba3ba2ca 7811b48e892a29aa 6dd5e8f0af5a07f0    piece 2, 1 face in (41, 0, 0) to (50, 9, 0)
-
-        """,
-    }
-  })
-}
-
-test "compare --weld welds both scans, and keeps their faces' numbers" with scenarios {
-  slab = large_slab(each(0, 1 << 40))
-  var flipped = samples.unwelded(slab)
-  flipped.faces[4000] = flipped.faces[4000].flipped()
-  with_tool(() => {
-    write_file("loose.obj", obj_text(samples.unwelded(slab)))
-    expect run_command("compare --weld loose.obj -", input: obj_text(slab)).exit_code == 0
-    expect run_command("compare loose.obj -", input: obj_text(slab)).exit_code == 1
-    expect run_command("compare --weld loose.obj -", input: obj_text(flipped)).stdout
-      .ends_with("\n  first: 1 face: 4001\n  second: 1 face: 4001\n")
-  })
-}
-
-test "a binary STL is known by its size, whatever its name and title" with scenarios {
-  with_tool(() => {
-    write_file("misnamed.obj", binary_stl(tooth(), "solid tooth"))
-    expect run_command(each("sum misnamed.obj", "sum --weld misnamed.obj"))
-      == CommandResult { stdout: "{tooth_sums}  misnamed.obj\n" }
-  })
-}
-
-test "sum says what's wrong with each bad STL, and goes on" with scenarios {
-  good = binary_stl(tooth())
-  var half = copy good
-  half.store_le32(96, F32(2.5).bits())
-  with_tool(() => {
-    write_file("half.stl", half)
-    write_file("open.stl", "solid scan\n")
-    write_file("cut.stl", good[..234])
-    write_file("good.stl", good)
-    expect run_command("sum half.stl open.stl cut.stl good.stl") == CommandResult {
-      exit_code: 2,
-      stdout: "{tooth_sums}  good.stl\n",
-      stderr: "meshsum: half.stl: face 1: a coordinate isn't a whole number\n"
-        + "meshsum: open.stl: line 2: endsolid is missing\n"
-        + "meshsum: cut.stl: line 1: this isn't a line of an OBJ triangle mesh. "
-        + "If it's a binary STL, its header declares 284 bytes, but it has 234\n",
-    }
-
-    expect run_command("compare bad.obj half.stl").stderr.starts_with("meshsum: bad.obj: ")
-  })
-}
+// Formats.
 
 test "a scan has the same sums in each text format" with scenarios {
   ply = "ply\r\nformat ascii 1.0\r\ncomment made by a scanner\r\nobj_info drawer 7\r\n"
@@ -329,7 +187,7 @@ test "a scan has the same sums in each text format" with scenarios {
   })
 }
 
-test "and in a binary PLY of either byte order" with scenarios {
+test "a scan has the same sums in a binary PLY of either byte order" with scenarios {
   little = binary_ply(
     "ply\nformat binary_little_endian 1.0\nelement vertex 4\nproperty float x\n"
       + "property float y\nproperty float z\nelement face 4\n"
@@ -357,6 +215,14 @@ test "and in a binary PLY of either byte order" with scenarios {
   })
 }
 
+test "a binary STL is known by its size, whatever its name and title" with scenarios {
+  with_tool(() => {
+    write_file("misnamed.obj", binary_stl(tooth(), "solid tooth"))
+    expect run_command(each("sum misnamed.obj", "sum --weld misnamed.obj"))
+      == CommandResult { stdout: "{tooth_sums}  misnamed.obj\n" }
+  })
+}
+
 test "compare takes a PLY, and an STL from standard input" with scenarios {
   faces = [(2, 0, 3), (0, 2, 1), (3, 1, 0), (1, 2, 3)].map(((a, b, c)) => samples.face(a, b, c))
   copied = moved(Mesh { ..tooth(), faces }, point(100, 0, -5))
@@ -372,55 +238,6 @@ test "compare takes a PLY, and an STL from standard input" with scenarios {
         flipped patch: (0, 0, 0) to (40, 8, 32)
           first: 1 face: 2
           second: 1 face: 3
-
-        """,
-    }
-  })
-}
-
-test "a scan with coinciding points differs from its STL, unless it's welded" with scenarios {
-  with_tool(() => {
-    write_file("split.ply", split_tooth_ply())
-    write_file("split.stl", text_stl(tooth(), 1))
-    expect run_command("compare split.ply split.stl") == CommandResult {
-      exit_code: 1,
-      stdout: """
-        different meshes
-        sums: connections different, shape different, facing different
-        similar: first piece 1 and second piece 1, 4 faces in common
-        seam patch: (0, 0, 0) to (40, 12, 32)
-          first: 3 faces: 2 3 4
-          second: 3 faces: 2 3 4
-
-        """,
-    }
-
-    expect run_command("compare --weld split.ply split.stl") == CommandResult {
-      stdout: """
-        same mesh
-        sums: connections equal, shape equal, facing equal
-        identical: first piece 1 and second piece 1, 4 faces
-
-        """,
-    }
-  })
-}
-
-test "sum says what's wrong with each bad PLY, and goes on" with scenarios {
-  with_tool(() => {
-    write_file("cut.ply", text_ply(4, 4, tooth_points + three_faces))
-    write_file("long.ply", text_ply(4, 4, tooth_body + "3 0 1 2\n"))
-    write_file("quad.ply", text_ply(4, 5, tooth_body + "4 0 1 2 3\n"))
-    write_file("stray.ply", text_ply(4, 5, tooth_body + "3 0 1 4\n"))
-    write_file("good.ply", text_ply(4, 4, tooth_body))
-    expect run_command("sum cut.ply long.ply quad.ply stray.ply good.ply") == CommandResult {
-      exit_code: 2,
-      stdout: "{tooth_sums}  good.ply\n",
-      stderr: """
-        meshsum: cut.ply: there's less data than the header declares
-        meshsum: long.ply: there's more data than the header declares
-        meshsum: quad.ply: line 18: a face needs exactly three corners
-        meshsum: stray.ply: line 18: a corner isn't the number of a point
 
         """,
     }
@@ -443,24 +260,7 @@ test "a mesh has the same sums and is the same mesh in any format" (seed: u64) w
   })
 }
 
-test "with --weld, no format or sharing of points changes a report" (seed: u64, which: u8)
-    with scenarios {
-  set_time_limit(120s)
-  original = together([terrain(3, seed), samples.tangle(seed)])
-  (damaged, _) = samples.damaged(original, seed)
-  with_tool(() => {
-    write_file("first", obj_text(original))
-    write_file("second", obj_text(damaged))
-    commands = ["sum --weld --pieces first second", "compare --weld --all-faces first second"]
-    expected = commands.map(command => run_command(command))
-    expect expected.all(printed => printed.stderr == "")
-
-    formats = (which % format_count, which / format_count % format_count)
-    write_file("first", in_format(samples.unwelded(original), formats.0, seed))
-    write_file("second", in_format(samples.unwelded(damaged), formats.1, seed))
-    expect commands.map(command => run_command(command)) == expected
-  })
-}
+// Line ends.
 
 test "a carriage return hides no face of an OBJ" with scenarios {
   with_tool(() => {
@@ -531,4 +331,219 @@ test "a message counts each kind of line end once" with scenarios {
       stderr: "meshsum: broken.obj: line 5: a face needs exactly three corners\n",
     }
   })
+}
+
+// Welding.
+
+test "sum --weld joins pieces that share a place, and keeps every face" with scenarios {
+  loose = "v 0 0 0\nv 0 12 0\nv 40 0 0\nv 0 0 0\nv 40 0 0\nv 8 8 32\nv 40 0 0\nv 0 12 0\nv 8 8 32\n"
+    + "v 0 12 0\nv 0 0 0\nv 8 8 32\nv 0 0 0\nv 0 12 0\nv 40 0 0\nv 0 0 0\nv 0 0 0\nv 8 8 32\n"
+    + "v 41 0 0\nv 50 0 0\nv 41 9 0\n"
+    + "f 1 2 3\nf 4 5 6\nf 7 8 9\nf 10 11 12\nf 13 14 15\nf 16 17 18\nf 19 20 21\n"
+  with_tool(() => {
+    expect run_command("sum --weld --pieces -", input: loose) == CommandResult {
+      stdout: """
+        86c308ac180cf73f 623d5b5242c88f03 ee5ffafa546a5f43  -
+        e545bc2b55fc64e3 492b9f9b7da4c5a8 90fdf9e843680f61    piece 1, 6 faces in (0, 0, 0) to (40, 12, 32)
+        116d8269ba3ba2ca 7811b48e892a29aa 6dd5e8f0af5a07f0    piece 2, 1 face in (41, 0, 0) to (50, 9, 0)
+
+        """,
+    }
+  })
+}
+
+test "compare --weld welds both scans, and keeps their faces' numbers" with scenarios {
+  slab = large_slab(each(0, 1 << 40))
+  var flipped = samples.unwelded(slab)
+  flipped.faces[4000] = flipped.faces[4000].flipped()
+  with_tool(() => {
+    write_file("loose.obj", obj_text(samples.unwelded(slab)))
+    expect run_command("compare --weld loose.obj -", input: obj_text(slab)).exit_code == 0
+    expect run_command("compare loose.obj -", input: obj_text(slab)).exit_code == 1
+    expect run_command("compare --weld loose.obj -", input: obj_text(flipped)).stdout
+      .ends_with("\n  first: 1 face: 4001\n  second: 1 face: 4001\n")
+  })
+}
+
+test "a scan with coinciding points differs from its STL, unless it's welded" with scenarios {
+  with_tool(() => {
+    write_file("split.ply", split_tooth_ply())
+    write_file("split.stl", text_stl(tooth(), 1))
+    expect run_command("compare split.ply split.stl") == CommandResult {
+      exit_code: 1,
+      stdout: """
+        different meshes
+        sums: connections different, shape different, facing different
+        similar: first piece 1 and second piece 1, 4 faces in common
+        seam patch: (0, 0, 0) to (40, 12, 32)
+          first: 3 faces: 2 3 4
+          second: 3 faces: 2 3 4
+
+        """,
+    }
+
+    expect run_command("compare --weld split.ply split.stl") == CommandResult {
+      stdout: """
+        same mesh
+        sums: connections equal, shape equal, facing equal
+        identical: first piece 1 and second piece 1, 4 faces
+
+        """,
+    }
+  })
+}
+
+test "with --weld, no format or sharing of points changes a report" (seed: u64, which: u8)
+    with scenarios {
+  set_time_limit(120s)
+  original = together([terrain(3, seed), samples.tangle(seed)])
+  (damaged, _) = samples.damaged(original, seed)
+  with_tool(() => {
+    write_file("first", obj_text(original))
+    write_file("second", obj_text(damaged))
+    commands = ["sum --weld --pieces first second", "compare --weld --all-faces first second"]
+    expected = commands.map(command => run_command(command))
+    expect expected.all(printed => printed.stderr == "")
+
+    formats = (which % format_count, which / format_count % format_count)
+    write_file("first", in_format(samples.unwelded(original), formats.0, seed))
+    write_file("second", in_format(samples.unwelded(damaged), formats.1, seed))
+    expect commands.map(command => run_command(command)) == expected
+  })
+}
+
+// Refusing a command line or a file.
+
+test "a wrong command line exits with 2" with scenarios {
+  arguments = each("", "sum", "add a.obj", "compare a.obj", "compare - -")
+  with_tool(() => { expect run_command(arguments).exit_code == 2 })
+}
+
+test "sum reports each file that it can't read, and goes on" with scenarios {
+  with_tool(() => {
+    expect run_command("sum bad.obj missing.obj a.obj") == CommandResult {
+      exit_code: 2,
+      stdout: run_command("sum a.obj").stdout,
+      stderr: "meshsum: bad.obj: line 2: a coordinate isn't a whole number\n"
+        + "meshsum: missing.obj: no such file or folder\n",
+    }
+  })
+}
+
+test "compare gives no verdict if a file is bad" with scenarios {
+  with_tool(() => {
+    expect run_command("compare a.obj bad.obj") == CommandResult {
+      exit_code: 2,
+      stderr: "meshsum: bad.obj: line 2: a coordinate isn't a whole number\n",
+    }
+  })
+}
+
+test "a bad line in a large file is refused, with its number" with scenarios {
+  with_tool(() => {
+    write_file("large.obj", obj_text(large_slab(0)) + "f 1 2 9999\n")
+    expect run_command(each("sum large.obj", "compare large.obj missing.obj")) == CommandResult {
+      exit_code: 2,
+      stderr: "meshsum: large.obj: line 7602: a corner isn't the number of a point\n",
+    }
+  })
+}
+
+test "sum says what's wrong with each bad STL, and goes on" with scenarios {
+  good = binary_stl(tooth())
+  var half = copy good
+  half.store_le32(96, F32(2.5).bits())
+  with_tool(() => {
+    write_file("half.stl", half)
+    write_file("open.stl", "solid scan\n")
+    write_file("cut.stl", good[..234])
+    write_file("good.stl", good)
+    expect run_command("sum half.stl open.stl cut.stl good.stl") == CommandResult {
+      exit_code: 2,
+      stdout: "{tooth_sums}  good.stl\n",
+      stderr: "meshsum: half.stl: face 1: a coordinate isn't a whole number\n"
+        + "meshsum: open.stl: line 2: endsolid is missing\n"
+        + "meshsum: cut.stl: line 1: this isn't a line of an OBJ triangle mesh. "
+        + "If it's a binary STL, its header declares 284 bytes, but it has 234\n",
+    }
+
+    expect run_command("compare bad.obj half.stl").stderr.starts_with("meshsum: bad.obj: ")
+  })
+}
+
+test "sum says what's wrong with each bad PLY, and goes on" with scenarios {
+  with_tool(() => {
+    write_file("cut.ply", text_ply(4, 4, tooth_points + three_faces))
+    write_file("long.ply", text_ply(4, 4, tooth_body + "3 0 1 2\n"))
+    write_file("quad.ply", text_ply(4, 5, tooth_body + "4 0 1 2 3\n"))
+    write_file("stray.ply", text_ply(4, 5, tooth_body + "3 0 1 4\n"))
+    write_file("good.ply", text_ply(4, 4, tooth_body))
+    expect run_command("sum cut.ply long.ply quad.ply stray.ply good.ply") == CommandResult {
+      exit_code: 2,
+      stdout: "{tooth_sums}  good.ply\n",
+      stderr: """
+        meshsum: cut.ply: there's less data than the header declares
+        meshsum: long.ply: there's more data than the header declares
+        meshsum: quad.ply: line 18: a face needs exactly three corners
+        meshsum: stray.ply: line 18: a corner isn't the number of a point
+
+        """,
+    }
+  })
+}
+
+// Files that change while they're read.
+
+// Writes over a scan at each of a command's file operations in turn.
+fn expect_one_version(before: [u8], after: [u8]) {
+  command = each("sum scan.obj", "compare scan.obj kept.obj", "compare kept.obj scan.obj")
+  refusal = CommandResult {
+    exit_code: 2,
+    stderr: "meshsum: scan.obj: it has changed since it was read\n",
+  }
+
+  with_tool(() => {
+    write_file("kept.obj", before)
+    answers = [before, after].map(text => {
+      write_file("scan.obj", text)
+      run_command(command)
+    })
+
+    var operation = 1
+    loop {
+      write_file("scan.obj", before)
+      _ = tasks.sleep(1s)
+      (printed, write) = sim.pause_at_file_operation(
+        operation,
+        1m,
+        () => run_command(command),
+        _ => write_file("scan.obj", after),
+      )
+
+      if write is none {
+        expect printed == answers[0] and operation > 5
+        return
+      }
+
+      expect answers.has(printed) or printed == refusal
+      operation += 1
+    }
+  })
+}
+
+// The new version differs in a point and in a face, so any mixture of the two is a third mesh.
+test "an OBJ that's written over gets one version's answer, or a refusal" with scenarios {
+  set_time_limit(120s)
+  var edited = large_slab(0)
+  edited.points[7].x += 1
+  edited.faces[4000] = edited.faces[4000].flipped()
+  (before, after) = (obj_text(large_slab(0)), obj_text(edited) + each("", "f 1 2 9\n"))
+  expect_one_version(before, after)
+}
+
+test "a PLY or an STL that's written over gets one version's answer, or a refusal" with scenarios {
+  set_time_limit(120s)
+  (slab, format) = (terrain(4, 1), each(1..format_count))
+  edited = Mesh { points: moved(slab, point(1, 0, 0)).points, faces: slab.faces[1..] }
+  expect_one_version(in_format(slab, format, 1), in_format(edited, format, 1))
 }

@@ -147,7 +147,11 @@ test "any fast report on a harmed scan is the general code's" (seed: u64, harms:
   _ = try_report(seed, 1 + harms % 3)
 }
 
-test "so is any on scans that are in memory" (seed: u64, harms: u8, in_memory: (Bool, Bool)) {
+test "any fast report on scans in memory is the general code's" (
+  seed: u64,
+  harms: u8,
+  in_memory: (Bool, Bool),
+) {
   _ = try_report(seed, harms % 4, in_memory)
 }
 
