@@ -52,5 +52,19 @@ pub fn claw(x: Int) -> Mesh {
   }
 }
 
+// Some of the squares of a long, curved strip.
+pub fn rib(start: Size, end: Size) -> Mesh {
+  var strip = Mesh { points: [], faces: [] }
+  for i in start..=end {
+    strip.points.extend([point(10 * i, 0, i * i), point(10 * i, 10, 3 * i)])
+  }
+
+  for at in 0..2 * (end - start) by 2 {
+    strip.faces.extend([face(at, at + 2, at + 3), face(at, at + 3, at + 1)])
+  }
+
+  strip
+}
+
 // Large enough for the fast code. `far` takes it beyond 32 bits, and so to the general code.
 pub fn large_slab(far: Int) -> Mesh { moved(terrain(50, 1), point(far, 0, 0)) }

@@ -7,7 +7,7 @@ import ./files {
   binary_ply, binary_stl, first_stl, format_count, in_format, solid_of, text_ply, text_stl,
 }
 import ./fixtures {
-  fang_obj, fang_sums, fuller_fang_sums, large_slab, split_tooth_ply, tetrahedron_obj,
+  fang_obj, fang_sums, fuller_fang_sums, large_slab, rib, split_tooth_ply, tetrahedron_obj,
   tetrahedron_sums, three_faces, tooth, tooth_body, tooth_points, tooth_sums, with_tool,
 }
 import ./mesh { Mesh }
@@ -87,6 +87,32 @@ test "compare lists pieces that were moved, removed and added" with scenarios {
   ])
 }
 
+test "compare gives a removed or an added piece's bounds in its own scan" with scenarios {
+  drawer = "v 0 30 0\nv 3 30 0\nv 0 34 1\nv 0 0 0\nv 40 0 0\nv 0 12 0\nv 8 8 32\nv 60 0 0\n"
+    + "v 90 0 0\nv 90 9 0\nv 60 9 5\n"
+    + "f 1 2 3\nf 4 6 5\nf 4 5 7\nf 5 6 7\nf 6 4 7\nf 8 9 10\nf 8 10 11\n"
+  later = "v 160 7 0\nv 190 7 0\nv 190 16 0\nv 160 16 5\nv 120 50 2\nv 127 50 2\nv 120 52 9\n"
+    + "v 100 0 0\nv 140 0 0\nv 100 12 0\nv 108 8 32\n"
+    + "f 1 2 3\nf 1 3 4\nf 5 6 7\nf 8 10 9\nf 8 9 11\nf 9 10 11\nf 10 8 11\n"
+  with_tool(() => {
+    write_file("drawer.obj", drawer)
+    write_file("later.obj", later)
+    expect run_command("compare drawer.obj later.obj") == CommandResult {
+      exit_code: 1,
+      stdout: """
+        different meshes
+        sums: connections equal, shape different, facing different
+        moved: the second scan, by (100, 0, 0)
+        identical: first piece 1 and second piece 1, 4 faces
+        identical: first piece 2 and second piece 2, 2 faces, moved apart by (0, 7, 0)
+        removed: first piece 3, 1 face in (0, 30, 0) to (3, 34, 1)
+        added: second piece 3, 1 face in (120, 50, 2) to (127, 52, 9)
+
+        """,
+    }
+  })
+}
+
 test "compare lists changed and flipped patches" with scenarios {
   solid = samples.tetrahedron()
   damaged = Mesh { ..solid, faces: [solid.faces[3].flipped(), solid.faces[1], solid.faces[2]] }
@@ -102,6 +128,56 @@ test "compare lists changed and flipped patches" with scenarios {
     "  first: 1 face: 4",
     "  second: 1 face: 1",
   ])
+}
+
+test "a changed patch comes before a flipped one, and only ten faces are listed" with scenarios {
+  whole = rib(0, 7)
+  worn = Mesh {
+    ..whole,
+    faces: whole.faces[..12].map(face => samples.face(face.c, face.b, face.a)) + [whole.faces[13]],
+  }
+
+  (option, rest) = each(("", "..."), ("--all-faces", "11 12"))
+  with_tool(() => {
+    write_file("rib.obj", obj_text(whole))
+    write_file("worn.obj", obj_text(worn))
+    expect run_command("compare {option} rib.obj worn.obj") == CommandResult {
+      exit_code: 1,
+      stdout: """
+        different meshes
+        sums: connections different, shape different, facing different
+        similar: first piece 1 and second piece 1, 13 faces in common
+        changed patch: (60, 0, 21) to (70, 10, 49)
+          first: 1 face: 13
+          second: no faces
+        flipped patch: (0, 0, 0) to (60, 10, 36)
+          first: 12 faces: 1 2 3 4 5 6 7 8 9 10 {rest}
+          second: 12 faces: 1 2 3 4 5 6 7 8 9 10 {rest}
+
+        """,
+    }
+  })
+}
+
+test "a piece that broke in two is similar to both halves, with a seam" with scenarios {
+  broken = together([moved(rib(4, 7), point(0, 100, 0)), rib(0, 4)])
+  with_tool(() => {
+    write_file("rib.obj", obj_text(rib(0, 7)))
+    write_file("broken.obj", obj_text(broken))
+    expect run_command("compare rib.obj broken.obj") == CommandResult {
+      exit_code: 1,
+      stdout: """
+        different meshes
+        sums: connections different, shape different, facing different
+        similar: first piece 1 and second piece 1, 8 faces in common
+        similar: first piece 1 and second piece 2, 6 faces in common, moved apart by (0, 100, 0)
+        seam patch: (30, 0, 9) to (50, 10, 25)
+          first: 4 faces: 7 8 9 10
+          second: 4 faces: 1 2 13 14
+
+        """,
+    }
+  })
 }
 
 test "a large patch is listed in full only with --all-faces" with scenarios {
@@ -419,6 +495,15 @@ test "a wrong command line exits with 2" with scenarios {
   with_tool(() => { expect run_command(arguments).exit_code == 2 })
 }
 
+test "compare doesn't take both scans from standard input" with scenarios {
+  with_tool(() => {
+    expect run_command("compare - -", input: obj_text(tooth())) == CommandResult {
+      exit_code: 2,
+      stderr: "meshsum: only one of the scans can come from standard input\n",
+    }
+  })
+}
+
 test "sum reports each file that it can't read, and goes on" with scenarios {
   with_tool(() => {
     expect run_command("sum bad.obj missing.obj a.obj") == CommandResult {
@@ -430,11 +515,40 @@ test "sum reports each file that it can't read, and goes on" with scenarios {
   })
 }
 
+test "sum takes any spelling and 18 digits, but not 19 digits or a line" with scenarios {
+  odd = "\u{feff}mtllib a.mtl\nf 1/1 3/2 2/3\nv -0.0 0 0 0.5 0.5 1\nv 4e1 0 0\nvt 0.5 1\n"
+    + "v 0 1.2e+01 0\nv 8.000 +8 32\nf -4 -3 -1 # crown\nv 999 999 999\nf 2//1 3//1 4//1\n"
+    + "\tf 3  1 -2"
+  largest = 999_999_999_999_999_999
+  with_tool(() => {
+    write_file("odd.obj", odd)
+    write_file("far.obj", obj_text(moved(tooth(), point(largest - 40, -largest, 0))))
+    write_file("too_far.obj", obj_text(moved(tooth(), point(largest - 39, 0, 0))))
+    write_file("line.obj", obj_text(tooth()) + "l 1 2\n")
+    expect run_command("sum odd.obj far.obj too_far.obj line.obj") == CommandResult {
+      exit_code: 2,
+      stdout: "{tooth_sums}  odd.obj\n{tooth_sums}  far.obj\n",
+      stderr: "meshsum: too_far.obj: line 2: a coordinate has more than 18 digits\n"
+        + "meshsum: line.obj: line 9: this isn't a line of an OBJ triangle mesh\n",
+    }
+  })
+}
+
 test "compare gives no verdict if a file is bad" with scenarios {
   with_tool(() => {
     expect run_command("compare a.obj bad.obj") == CommandResult {
       exit_code: 2,
       stderr: "meshsum: bad.obj: line 2: a coordinate isn't a whole number\n",
+    }
+  })
+}
+
+test "compare reports a bad first file, and not a missing second one" with scenarios {
+  with_tool(() => {
+    write_file("half.obj", "v 0 0 0\nv 0 0.5 0\nv 1 0 0\nf 1 2 3\n")
+    expect run_command("compare half.obj missing.obj") == CommandResult {
+      exit_code: 2,
+      stderr: "meshsum: half.obj: line 2: a coordinate isn't a whole number\n",
     }
   })
 }
