@@ -1,7 +1,7 @@
 // Writes the tests' meshes in other formats than OBJ.
 import codec
 import random { Rng }
-import ./fast/source { Source }
+import ./source { Source }
 import ./mesh { Mesh }
 import ./obj
 import ./ply/writing { any_ply }

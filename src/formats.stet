@@ -1,5 +1,5 @@
 // Tells a file's format by its contents, and reads it.
-import ./fast/source { Source }
+import ./source { Source }
 import ./mesh { Mesh }
 import ./obj
 import ./ply/binary

@@ -12,7 +12,7 @@ import ./fast/batches { Input, Settings }
 import ./fast/cloud
 import ./fast/comparing { Verdict }
 import ./fast/overlap { Overlap }
-import ./fast/source { Source }
+import ./source { Source }
 import ./fast/sums
 import ./formats { Format }
 import ./mesh { Mesh }

@@ -2,7 +2,7 @@
 // of both ways of summing, so that a change made to both is caught too. The meshes are built here,
 // and not by samples.tests, which is free to change.
 import ./fast/batches { Settings, Unusual }
-import ./fast/source { Source }
+import ./source { Source }
 import ./fast/sums
 import ./obj
 import ./report

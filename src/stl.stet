@@ -1,7 +1,7 @@
 // Reads a mesh from an STL file. It has every corner's place written out, which makes it large, so
 // it's read in batches on all cores and never held whole.
 import cores
-import ./fast/source { Source }
+import ./source { Source }
 import ./mesh { Face, Mesh, Point }
 import ./number
 import ./refusal { Problem, Refusal, max_items }

@@ -12,7 +12,7 @@ import ./batches { Input, Settings, with_retry }
 import ./cloud
 import ./comparing { Verdict }
 import ./overlap { Overlap }
-import ./source { Source }
+import ../source { Source }
 import ./sums
 
 // The sizes are small, so that a small file has many batches, waves and tiles.

@@ -11,7 +11,7 @@ import ../obj { Numbering }
 import ../refusal
 import ../terms { is_within, with_ids }
 import ./lines { Group, Window }
-import ./source { Source }
+import ../source { Source }
 
 // A scan, as the fast code takes it.
 pub type Input = obj(Source) | mesh(Mesh)

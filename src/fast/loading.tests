@@ -4,7 +4,7 @@ import ../samples
 import ./batches { Input, Settings }
 import ./cloud { Cloud, TileBits }
 import ./overlap { Overlap }
-import ./source { Source }
+import ../source { Source }
 import ./tiles { Tile }
 
 // From one point to a tile, up to more than most tests' meshes have.

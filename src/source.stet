@@ -1,6 +1,6 @@
 // The bytes of a scan, which any core can read a part of.
 import io
-import ../line_ends
+import ./line_ends
 
 // A file has its size and time from when it was opened, and a read fails once those have changed. A
 // pipe can only be read once and in order, so its bytes are kept in memory.
