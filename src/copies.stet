@@ -17,6 +17,12 @@ type FileId = (Int, Int, Sums?)
 // Two members of a collection, by their indexes.
 type Spare { index: Int, original: Int }
 
+// A member that couldn't be read again.
+type Lost { index: Int, trouble: Trouble }
+
+// A member that's as it was when it was summed, and hasn't been read again yet.
+type Reopened = on_disk(OpenFile) | held(name: Str, whole: read Mesh)
+
 // The search among the members that have the same sums, by their indexes.
 type Group {
   indexes: List<Int> = [],
@@ -27,17 +33,17 @@ type Group {
 }
 
 fn sum_member(file: cli.FileOrDash, should_weld: Bool, edit members: List<Member>) -> Outline {
-  (name, source) = (file.text(), open_source(file))
-  opened = source.opened()
+  open = scan_file.open(file)
+  opened = open.source.opened()
   can_reopen = opened is not none and file.file() is not none
-  var input = input_of(name, source, should_weld), held: Mesh? = none
+  var loaded = open.load(should_weld), held: Mesh? = none
   if not can_reopen {
-    whole = read_mesh(name, input)
+    whole = loaded.into_mesh()
     held = whole
-    input = :mesh(whole)
+    loaded = ScanFile.of_mesh(file.text(), whole)
   }
 
-  scanned = sum_input(name, input)
+  scanned = loaded.sum()
   members.push(Member { file, sums: scanned.whole.sums, opened, held })
   scanned
 }
@@ -83,21 +89,28 @@ fn Member.is_in_place(self, follow: Bool = true) -> Bool? {
   now.device == opened.device and now.inode == opened.inode
 }
 
-// Returns none if its mesh is held.
-fn Member.reopen(self) -> Source? {
+fn Member.reopen(self) -> Reopened {
   claim if succeeds { not @is_outdated }
 
-  (name, source) = (@file.text(), if @held is none { open_source(@file) } else { none })
-  if @is_outdated or (source is some(again) and again.opened() != @opened) {
-    fail Trouble { name, message: "{name}: it has changed since it was read" }
+  name = @file.text()
+  again: Reopened = if @held is some(whole) {
+    :held(name, whole)
+  } else {
+    :on_disk(scan_file.open(@file))
   }
 
-  source
+  if @is_outdated or (again is :on_disk(open) and open.source.opened() != @opened) {
+    fail Trouble { message: "{name}: it has changed since it was read" }
+  }
+
+  again
 }
 
-fn Member.input(self, take reopened: Source?, should_weld: Bool) -> Input {
-  source = take reopened else return :mesh(@held else panic("only a held mesh has no source"))
-  input_of(@file.text(), source, should_weld)
+fn Reopened.load(take self, should_weld: Bool) -> ScanFile {
+  match take self {
+    :on_disk(open) => open.load(should_weld)
+    :held(name, whole) => ScanFile.of_mesh(name, whole)
+  }
 }
 
 fn list_spares(take members: List<Member>, should_weld: Bool) -> u8 {
@@ -205,9 +218,8 @@ fn Group.add(edit self, members: [Member], index: Int, should_weld: Bool, edit e
     }
 
     @sort_out_next(members, should_weld) catch e {
-      exit_code = report_trouble(e.message)
-      lost = @indexes.find_where(own => members[own].file.text() == e.name)
-        else panic("only its own members are read")
+      exit_code = report_trouble(e.trouble.message)
+      lost = @indexes.find(e.index) else panic("only its own members are read")
       _ = @indexes.remove(lost)
 
       // It was an original, so its copies and its other names have to be sorted out again.
@@ -289,21 +301,22 @@ fn is_copy(members: [Member], index: Int, original: Int, should_weld: Bool) -> B
       or any compare.compare(_, _) returned general { general.is_same() }
   }
 
-  (first, second) = (members[original], members[index])
-  (first_name, second_name) = (first.file.text(), second.file.text())
-
   // Neither is read until both are known to be there.
-  (first_source, second_source) = (first.reopen(), second.reopen())
-  verdict = compare_inputs(
-    first_name,
-    first.input(first_source, should_weld),
-    second_name,
-    second.input(second_source, should_weld),
-  ) catch ties.TooManyTies(_) {
-    _ = report_trouble(
-      "can't tell whether {second_name} is a copy of {first_name}: {too_many_ties}"
-    )
-    return false
+  first = members[original].reopen() catch e { fail Lost { index: original, trouble: e } }
+  second = members[index].reopen() catch e { fail Lost { index, trouble: e } }
+  verdict = scan_file.compare(
+    first.load(should_weld) catch e { fail Lost { index: original, trouble: e } },
+    second.load(should_weld) catch e { fail Lost { index, trouble: e } },
+  ) catch e {
+    match e {
+      :bad_first(trouble) => fail Lost { index: original, trouble }
+      :bad_second(trouble) => fail Lost { index, trouble }
+      :too_many_ties => {
+        (name, earlier) = (members[index].file.text(), members[original].file.text())
+        _ = report_trouble("can't tell whether {name} is a copy of {earlier}: {too_many_ties}")
+        return false
+      }
+    }
   }
 
   verdict.found.is_same()

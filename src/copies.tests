@@ -2,6 +2,7 @@
 import file_details
 import random
 import sim
+import system
 import tasks
 import server/scenarios { CommandResult, run_command, write_file }
 import ./files { format_count, in_format, solid_of, text_ply, text_stl }
@@ -156,7 +157,7 @@ test "a name is printed as it is beside the sums" with scenarios {
 
 test "equal sums don't make a copy, and don't hide one" with scenarios {
   (wide, square) = (samples.collapsed_torus(12, 3), samples.collapsed_torus(6, 6))
-  expect Scan.new(wide).whole.sums == Scan.new(square).whole.sums
+  expect scan.Scan.new(wide).whole.sums == scan.Scan.new(square).whole.sums
   with_tool(() => {
     write_file("wide", obj_text(wide))
     write_file("square", obj_text(square))

@@ -12,6 +12,7 @@ import ./fixtures {
 }
 import ./mesh { Mesh }
 import ./samples { moved, obj_text, point, shuffled, terrain, together }
+import ./weld
 
 // Summing.
 
@@ -36,12 +37,12 @@ test "sum --pieces lists the largest piece first" with scenarios {
 
 test "a large scan has the same sums in a file, in a pipe and far away" with scenarios {
   text = obj_text(large_slab(0))
-  expect text.size > small_file
+  expect text.size > scan_file.small_file
   with_tool(() => {
     write_file("near.obj", text)
     write_file("far.obj", obj_text(large_slab(1 << 40)))
     printed = run_command("sum near.obj - far.obj", input: text).stdout
-    expected = Scan.new(large_slab(0)).whole.sums
+    expected = scan.Scan.new(large_slab(0)).whole.sums
     expect printed == "{expected}  near.obj\n{expected}  -\n{expected}  far.obj\n"
   })
 }
