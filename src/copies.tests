@@ -1,5 +1,6 @@
 // These tests run `sum --copies` on a simulated machine.
 import file_details
+import io
 import random
 import sim
 import system
@@ -10,8 +11,9 @@ import ./fixtures {
   claw, fang_obj, fang_sums, fuller_fang_sums, large_slab, split_tooth_ply, tetrahedron_obj,
   tetrahedron_sums, tooth, tooth_body, with_tool,
 }
-import ./mesh { Point }
+import ./mesh { Mesh, Point }
 import ./samples { moved, obj_text, point, shuffled, terrain, together }
+import ./scan { Scan }
 
 // Expects what `sum` prints without --copies, and then these copies, each with its original.
 fn expect_copies(arguments: Str, copies: [(Str, Str)], input: [u8] = []) {
@@ -157,7 +159,7 @@ test "a name is printed as it is beside the sums" with scenarios {
 
 test "equal sums don't make a copy, and don't hide one" with scenarios {
   (wide, square) = (samples.collapsed_torus(12, 3), samples.collapsed_torus(6, 6))
-  expect scan.Scan.new(wide).whole.sums == scan.Scan.new(square).whole.sums
+  expect Scan.new(wide).whole.sums == Scan.new(square).whole.sums
   with_tool(() => {
     write_file("wide", obj_text(wide))
     write_file("square", obj_text(square))

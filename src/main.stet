@@ -1,17 +1,12 @@
 // meshsum sum [--weld] [--pieces] [--copies] FILE...
 // meshsum compare [--weld] [--all-faces] FIRST SECOND
 import cli
-import file_details
-import io
 import ./compare
+import ./copies
 import ./fast/comparing
-import ./mesh { Mesh }
-import ./messages { Trouble, report_trouble, shown_name, too_many_ties }
+import ./messages { report_trouble, shown_name, too_many_ties }
 import ./report
-import ./scan { Outline, Sums }
-import ./scan_file { OpenFile, ScanFile }
-
-part copies
+import ./scan_file
 
 // Fingerprints triangle meshes in OBJ, PLY and STL files, however they're numbered.
 data Options { command: Command }
@@ -49,15 +44,10 @@ claim before report.list_comparison(_, _, found, _) {
 
 // A file that can't be read doesn't stop the others from being summed.
 fn sum(files: [cli.FileOrDash], options: SumOptions) -> u8 {
-  var exit_code: u8 = 0, members = List<Member>(), names = Set<Text>()
+  var exit_code: u8 = 0, finder = copies.Finder.new(options.weld)
   for file in files {
-    is_member = options.copies and names.add(file.text())
     scanned = {
-      if is_member {
-        sum_member(file, options.weld, edit members)
-      } else {
-        scan_file.open(file).load(options.weld).sum()
-      }
+      if options.copies { finder.sum(file) } else { scan_file.open(file).load(options.weld).sum() }
     } catch e {
       exit_code = report_trouble(e.message)
       continue
@@ -67,7 +57,7 @@ fn sum(files: [cli.FileOrDash], options: SumOptions) -> u8 {
     if options.pieces { report.list_pieces(scanned, line => Console.print(line)) }
   }
 
-  max(exit_code, list_spares(members, options.weld))
+  max(exit_code, finder.list_spares())
 }
 
 fn compare_files(

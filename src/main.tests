@@ -12,6 +12,7 @@ import ./fixtures {
 }
 import ./mesh { Mesh }
 import ./samples { moved, obj_text, point, shuffled, terrain, together }
+import ./scan { Scan }
 import ./weld
 
 // Summing.
@@ -42,7 +43,7 @@ test "a large scan has the same sums in a file, in a pipe and far away" with sce
     write_file("near.obj", text)
     write_file("far.obj", obj_text(large_slab(1 << 40)))
     printed = run_command("sum near.obj - far.obj", input: text).stdout
-    expected = scan.Scan.new(large_slab(0)).whole.sums
+    expected = Scan.new(large_slab(0)).whole.sums
     expect printed == "{expected}  near.obj\n{expected}  -\n{expected}  far.obj\n"
   })
 }
