@@ -1,5 +1,5 @@
 // Reads a mesh from a Wavefront OBJ file.
-import parallel
+import ./chunks { Chunk }
 import ./line_ends
 import ./mesh { Face, Mesh, Point }
 import ./number
@@ -8,9 +8,6 @@ import ./words { settled }
 
 pub const byte_order_mark: [u8; 3] = [0xef, 0xbb, 0xbf]
 const corner_extras = ascii_set("/0123456789")
-
-// Some whole lines of a file, and how much comes before them.
-type Chunk { text: [u8], lines_before: Int, points_before: Int }
 
 // How many points come before a line, and how many the whole file has.
 pub data Numbering { points_before: Int, point_count: Int }
@@ -23,23 +20,11 @@ pub fn parse(file: [u8], chunk_size: Size = 1 << 20) -> Mesh {
     return parse(text, chunk_size)
   }
 
-  texts = split_at_lines(file.strip_prefix(byte_order_mark) else file, chunk_size)
-
-  // A face may name a point that comes after it, so the points are counted first.
-  var chunks = List<Chunk>(), line_count = 0, point_count = 0
-  for i, (lines, points) in parallel.map(texts, text => count_lines_and_points(text)) {
-    chunks.push(Chunk { text: texts[i], lines_before: line_count, points_before: point_count })
-    line_count += lines
-    point_count += points
-  }
-
+  // A face may name a point that comes after it, so every chunk needs the whole file's count.
+  (all, point_count) =
+    chunks.split(file.strip_prefix(byte_order_mark) else file, chunk_size, 0, is_point_line)
   if point_count > max_items { fail Refusal.too_many_items }
-  var whole = Mesh { points: [], faces: [] }
-  for part in take parallel.map(chunks, chunk => read_chunk(chunk, point_count)) {
-    whole.points.extend(part.points)
-    whole.faces.extend(part.faces)
-  }
-
+  whole = chunks.read_all(all, chunk => read_chunk(chunk, point_count))
   if whole.faces.is_empty() { fail Refusal.no_faces }
   if whole.faces.size > max_items { fail Refusal.too_many_items }
   whole
@@ -52,40 +37,21 @@ pub fn check_beginning(beginning: [u8]) {
   // The last line may yet get its three numbers, and a face may name any later point.
   word_count = text[(text.find_last('\n') else 0)..].words().count()
   if 0 < word_count < 4 { text.extend(" 1".repeat(4 - word_count)) }
-  _ = read_chunk(Chunk { text, lines_before: 0, points_before: 0 }, max_items)
+  _ = read_chunk(Chunk { text, lines_before: 0, items_before: 0 }, max_items)
 }
 
-// The line break between two chunks is in neither.
-pub fn split_at_lines(text: [u8], chunk_size: Size) -> List<[u8]> {
-  var texts = List<[u8]>(), start = 0
-  while start < text.size {
-    least = min(start + chunk_size, text.size)
-    end = least + text[least..].find_or_end('\n')
-    texts.push(text[start..end])
-    start = end + 1
-  }
-
-  texts
+// Whether a line is meant as a point. It may still be a bad one.
+inline fn is_point_line(line: [u8]) -> Bool {
+  if line.starts_with("f") { return false }
+  line.starts_with("v ") or (line.words().first() is some(word) and word == "v".bytes)
 }
 
-fn count_lines_and_points(text: [u8]) -> (Int, Int) {
-  var lines = 0, points = 0
-  for line in text.split('\n') {
-    lines += 1
-    if line.starts_with("f") { continue }
-    points += Int(
-      line.starts_with("v ") or (line.words().first() is some(word) and word == "v".bytes)
-    )
-  }
-
-  (lines, points)
-}
-
+// The chunk's items are points.
 fn read_chunk(chunk: Chunk, point_count: Int) -> Mesh {
   var part = Mesh { points: [], faces: [] }, line_number = chunk.lines_before
   for line in chunk.text.split('\n') {
     line_number += 1
-    known = Numbering { points_before: chunk.points_before + part.points.size, point_count }
+    known = Numbering { points_before: chunk.items_before + part.points.size, point_count }
     if read_usual_line(line, known, edit part) { continue }
     read_line(line, known, edit part) catch e { fail Refusal.bad_line(line_number, e) }
   }

@@ -1,31 +1,19 @@
 // Reads the records of a text PLY file, which has a line for each.
-import parallel
+import ../chunks { Chunk }
 import ../mesh { Mesh }
 import ../number
-import ../obj
 import ../refusal { Problem, Refusal }
 import ../words { Words, settled }
 import ./header { Header, NumberType }
 import ./records { Numbers }
-
-// Some whole lines of a file, and how much comes before them.
-type Chunk { text: [u8], lines_before: Int, records_before: Int }
 
 type Line { words: Words }
 
 // Takes what follows the header. Chunks of it are read on all cores. If several lines are bad, it
 // reports the first.
 pub fn read(declared: Header, body: [u8], chunk_size: Size = 1 << 20) -> Mesh {
-  texts = obj.split_at_lines(body, chunk_size)
-
-  // Only a line's position says which element it belongs to, so the records are counted first.
-  var chunks = List<Chunk>(), line_count = declared.line_count, record_count = 0
-  for i, (lines, own) in parallel.map(texts, text => count_lines_and_records(text)) {
-    chunks.push(Chunk { text: texts[i], lines_before: line_count, records_before: record_count })
-    line_count += lines
-    record_count += own
-  }
-
+  // Only a line's position among the records says which element it belongs to.
+  (all, record_count) = chunks.split(body, chunk_size, declared.line_count, is_record)
   var spare = record_count
   for element in declared.elements {
     if element.count > spare { fail Refusal.bad_file(:less_data) }
@@ -33,13 +21,7 @@ pub fn read(declared: Header, body: [u8], chunk_size: Size = 1 << 20) -> Mesh {
   }
 
   if spare > 0 { fail Refusal.bad_file(:more_data) }
-  var whole = Mesh { points: [], faces: [] }
-  for part in take parallel.map(chunks, chunk => read_chunk(chunk, declared)) {
-    whole.points.extend(part.points)
-    whole.faces.extend(part.faces)
-  }
-
-  whole
+  chunks.read_all(all, chunk => read_chunk(chunk, declared))
 }
 
 // Fails if no good body of `size` bytes begins like this.
@@ -51,8 +33,8 @@ pub fn check_beginning(declared: Header, beginning: [u8], size: Size) {
     room -= element.count * element.properties.size
   }
 
-  chunk = Chunk { text: settled(beginning), lines_before: declared.line_count, records_before: 0 }
-  (lines, record_count) = count_lines_and_records(chunk.text)
+  chunk = Chunk { text: settled(beginning), lines_before: declared.line_count, items_before: 0 }
+  (lines, record_count) = chunks.count_lines_and_items(chunk.text, is_record)
   if record_count > declared.elements.sum(element => element.count) {
     fail Refusal.bad_file(:more_data)
   }
@@ -63,23 +45,14 @@ pub fn check_beginning(declared: Header, beginning: [u8], size: Size) {
   }
 }
 
-fn count_lines_and_records(text: [u8]) -> (Int, Int) {
-  var lines = 0, own = 0
-  for line in text.split('\n') {
-    lines += 1
-    own += Int(is_record(line))
-  }
-
-  (lines, own)
-}
-
 inline fn is_record(line: [u8]) -> Bool { line.any(byte => not byte.is_space()) }
 
+// The chunk's items are records.
 fn read_chunk(chunk: Chunk, declared: Header) -> Mesh {
   var part = Mesh { points: [], faces: [] }, line_number = chunk.lines_before
 
   // How many records have been read since the start of this element.
-  var element = 0, done = chunk.records_before
+  var element = 0, done = chunk.items_before
   for text in chunk.text.split('\n') {
     line_number += 1
     if not is_record(text) { continue }
