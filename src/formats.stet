@@ -55,27 +55,44 @@ pub fn Format.look_over(self, file: Source) {
 
 fn Format.check_beginning(self, file: Source, size: Size) {
   match self {
-    :ply => {
-      beginning = file.part(0, size)
-      if Header.of_beginning(beginning) is some(declared) {
-        (body, body_size) = (beginning[declared.size..], file.size() - declared.size)
-        if declared.encoding != :ascii { return binary.check_beginning(declared, body, body_size) }
-        text.check_beginning(declared, body, body_size)
-      }
+    :ply => check_ply_beginning(file, size)
+    :binary_stl => stl.check_binary_beginning(file, size)
+    :text_stl => {
+      stl.check_text_beginning(file.text_part(0, size))
+      @check_endless_word(file, size)
     }
-    :binary_stl => return stl.check_binary_beginning(file, size)
-    :text_stl => stl.check_text_beginning(file.text_part(0, size))
-    :obj => obj.check_beginning(file.text_part(0, size))
+    :obj => {
+      obj.check_beginning(file.text_part(0, size))
+      @check_endless_word(file, size)
+    }
   }
+}
 
-  // A comment or a name may run on into gigabytes of zeros. Then the beginning is all that it says.
+fn check_ply_beginning(file: Source, size: Size) {
+  beginning = file.part(0, size)
+
+  // A header is text, whatever follows it.
+  declared = Header.of_beginning(beginning) else return Format.ply.check_endless_word(file, size)
+  (body, body_size) = (beginning[declared.size..], file.size() - declared.size)
+  if declared.encoding == :ascii {
+    text.check_beginning(declared, body, body_size)
+    Format.ply.check_endless_word(file, size)
+  } else {
+    binary.check_beginning(declared, body, body_size)
+  }
+}
+
+// A comment or a name may run on into gigabytes of zeros. Then the beginning is all that the file
+// says, so it has to be a mesh by itself. That's only so of text. In binary data, a long run with
+// no blank is just more numbers, and a good file's beginning would be refused as cut short.
+fn Format.check_endless_word(self, file: Source, size: Size) {
   if ends_in_one_word(file, size) { _ = @parse(Source.bytes(file.part(0, size))) }
 }
 
 // Whether all that follows a position is the rest of a word that's already settled.
 fn ends_in_one_word(file: Source, start: Size) -> Bool {
   before = file.part(max(start - probe_size, 0), min(probe_size, start))
-  if words.settled(before).trim_end().size < before.size or start == 0 { return false }
+  if words.settled(before).trim_end().size < before.size { return false }
 
   var buffer = List.filled(min(first_look, file.size() - start), u8(0))
   for at in start..file.size() by first_look {
