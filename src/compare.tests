@@ -1,13 +1,11 @@
 import ./mesh { Mesh }
 import ./patches { Kind }
 import ./samples {
-  Triangle, collapsed_torus, moved, point, shuffled, tangle, terrain, tetrahedron, together,
-  triangle,
+  Triangle, chip_at, collapsed_torus, moved, point, shuffled, tangle, terrain, tetrahedron,
+  together, triangle,
 }
 
 fn compared(one: Mesh, other: Mesh) -> Comparison { compare(Scan.new(one), Scan.new(other)) }
-
-fn chip_at(x: Int) -> Mesh { moved(tetrahedron(), point(x, 0, 0)) }
 
 test "a shuffled and moved copy is the same" (seed: u64, x: i32, y: i32, z: i32) {
   original = together([tangle(seed), tangle(seed), tangle(seed +% 1), chip_at(9), chip_at(50)])

@@ -27,6 +27,8 @@ pub fn tetrahedron() -> Mesh {
   }
 }
 
+pub fn chip_at(x: Int, y: Int = 0) -> Mesh { moved(tetrahedron(), point(x, y, 0)) }
+
 // A rough sheet of `side` by `side` squares, with two faces for each, like a scan of a slab.
 pub fn terrain(side: Size, seed: u64) -> Mesh {
   var rng = random.new(seed), faces = List<Face>()
@@ -105,6 +107,15 @@ pub fn shuffled(original: Mesh, seed: u64) -> Mesh {
 
 pub fn moved(original: Mesh, shift: Point) -> Mesh {
   Mesh { points: original.points.map(position => position.plus(shift)), faces: original.faces }
+}
+
+// Pulls the first point far down and another far up, so that neither corner of the bounds gives a
+// shift away.
+pub fn spiked(original: Mesh, raised: Int) -> Mesh {
+  var changed = copy original
+  changed.points[0].z = -5000
+  changed.points[raised].z = 5000
+  changed
 }
 
 // The same triangles, each with three points of its own, as a copy that went through STL has.

@@ -1,7 +1,6 @@
 // A scan has to get the same sums, report or refusal from the fast code as from the general code.
 // These tests go from the text of a file to the lines that are printed, as main does.
 import random { Rng }
-import ../compare as general
 import ../mesh { Mesh }
 import ../obj
 import ../report
@@ -10,9 +9,10 @@ import ../scan { Outline, Scan }
 import ../variety { any_scan, any_text, harm, resaved, spoiled }
 import ./batches { Input, Settings, with_retry }
 import ./cloud
-import ./comparing { Verdict }
+import ./comparing
+import ./loading { fast_mesh, obj_input }
 import ./overlap { Overlap }
-import ../source { Source }
+import ./reports { general_report, report_lines }
 import ./sums
 
 // The sizes are small, so that a small file has many batches, waves and tiles.
@@ -23,11 +23,7 @@ fn any_sizes(edit rng: Rng) -> Sizes {
   Sizes { settings: Settings { batch_size }, bits: [5, 6, 7, cloud.max_tile_bits][rng.below(4)] }
 }
 
-fn source_of(text: Str) -> Source { Source.bytes(copy text.bytes) }
-
-fn obj_of(text: Str) -> Input { :obj(source_of(text)) }
-
-fn any_obj(original: Mesh, edit rng: Rng) -> Input { obj_of(any_text(original, edit rng)) }
+fn any_obj(original: Mesh, edit rng: Rng) -> Input { obj_input(any_text(original, edit rng)) }
 
 fn sum_lines(scanned: Outline) -> List<Text> {
   var lines: List<Text> = ["{scanned.whole.sums}"]
@@ -35,25 +31,7 @@ fn sum_lines(scanned: Outline) -> List<Text> {
   lines
 }
 
-fn report_lines(verdict: Verdict) -> List<Text> {
-  var lines = List<Text>()
-  report.list_comparison(verdict.first, verdict.second, verdict.found, line => lines.push(line))
-  report.list_patches(verdict.found.changes, true, line => lines.push(line))
-  lines
-}
-
-fn general_report(one: Mesh, other: Mesh) -> List<Text> {
-  (first, second) = (Scan.new(one), Scan.new(other))
-  found = general.compare(first, second)
-  report_lines(Verdict { first: first.outline(), second: second.outline(), found })
-}
-
-// Each of these three returns none if the fast code leaves the work to the general code.
-fn fast_mesh(text: Str, sizes: Sizes) -> Mesh? {
-  input = source_of(text)
-  with_retry(sizes.settings, settings => batches.read_mesh(input, settings)) catch _ { none }
-}
-
+// Each of these two returns none if the fast code leaves the work to the general code.
 fn fast_sums(input: Input, sizes: Sizes) -> List<Text>? {
   sum_lines(
     with_retry(sizes.settings, settings => sums.of_file(input, settings, sizes.bits).0)
@@ -83,13 +61,13 @@ test "both readers give the mesh that was written" (seed: u64) {
   text = any_text(original, edit rng)
   expect obj.parse(text) == original
 
-  sizes = any_sizes(edit rng)
+  settings = any_sizes(edit rng).settings
   expected = if fits_32_bits(original) { original } else { none }
-  careful = Sizes { ..sizes, settings: Settings { ..sizes.settings, is_hasty: false } }
+  careful = Settings { ..settings, is_hasty: false }
   expect fast_mesh(text, careful) == expected
 
   // In haste it may skip some points, and then take a face that names a later one for a bad line.
-  hasty = fast_mesh(text, sizes)
+  hasty = fast_mesh(text, settings)
   expect hasty == expected or (hasty is none and has_point_after_face(text))
 }
 
@@ -100,9 +78,9 @@ test "neither reader, and no command, accepts a bad line" (seed: u64) {
   for _ in 0..8 {
     (bad, sizes) = (spoiled(good, original.points.size, edit rng), any_sizes(edit rng))
     expect obj.parse(bad) fails :bad_line(_, _)
-    expect fast_mesh(bad, sizes) is none and fast_sums(obj_of(bad), sizes) is none
-    expect fast_report(obj_of(bad), obj_of(good), sizes) is none
-    expect fast_report(obj_of(good), obj_of(bad), sizes) is none
+    expect fast_mesh(bad, sizes.settings) is none and fast_sums(obj_input(bad), sizes) is none
+    expect fast_report(obj_input(bad), obj_input(good), sizes) is none
+    expect fast_report(obj_input(good), obj_input(bad), sizes) is none
   }
 }
 

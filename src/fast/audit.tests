@@ -3,7 +3,7 @@ import ./loading { FewBits }
 
 test "it accepts the right ids, and no others" (seed: u64, bits: FewBits, one: u8, other: u8) {
   slab = shuffled(terrain(7, seed), seed)
-  (parts, _) = batches.read_points(loading.source_of(slab), loading.small_batches)
+  (parts, _) = batches.read_points(loading.as_obj(slab), loading.small_batches)
   var (points, ids, _) = Cloud.new(parts, bits)
   firsts = batches.first_indexes(parts)
   var sorted = List.filled_by(parts.size, k => {

@@ -1,12 +1,9 @@
 import random
 import ../files
 import ../samples
+import ./loading { fast_mesh }
 
-// Returns none if the fast reader leaves the file to the plain one.
-fn fast_mesh(text: Str, batch_size: Size) -> Mesh? {
-  input = Source.bytes(copy text.bytes)
-  with_retry(Settings { batch_size }, settings => read_mesh(input, settings)) catch _ { none }
-}
+fn batches_of(batch_size: Size) -> Settings { Settings { batch_size } }
 
 fn plain_mesh(text: Str) -> Mesh? {
   obj.parse(text) catch _ { none }
@@ -47,18 +44,20 @@ fn any_file(edit rng: random.Rng) -> Text {
 test "it reads a good file as the plain reader does" (seed: u64, batch_size: u8) {
   var rng = random.new(seed)
   text = any_file(edit rng)
-  expect fast_mesh(text, 8 + 2 * Int(batch_size)) == obj.parse(text)
+  expect fast_mesh(text, batches_of(8 + 2 * Int(batch_size))) == obj.parse(text)
 }
 
 test "line ends make no difference, wherever the batches start" (seed: u64, batch_size: u8) {
   var rng = random.new(seed)
   text = any_file(edit rng)
-  expect fast_mesh(files.with_any_line_ends(text, seed), 8 + Int(batch_size)) == obj.parse(text)
+  expect fast_mesh(files.with_any_line_ends(text, seed), batches_of(8 + Int(batch_size)))
+    == obj.parse(text)
 }
 
 test "a line end may be at the edge of a window" {
   (comment, end) = ("#".repeat(lines.window_size - 12 + each(0..7)), each("\r", "\r\n", "\n\r"))
-  expect fast_mesh("v 1 2 3\n{comment}{end}f 1 1 1{end}", 1 << 20) == obj.parse("v 1 2 3\nf 1 1 1")
+  expect fast_mesh("v 1 2 3\n{comment}{end}f 1 1 1{end}", batches_of(1 << 20))
+    == obj.parse("v 1 2 3\nf 1 1 1")
 }
 
 test "it accepts a damaged file only if the plain reader does" (seed: u64) {
@@ -68,7 +67,7 @@ test "it accepts a damaged file only if the plain reader does" (seed: u64) {
     at = rng.below(text.size)
     stray = ["", " ", "-", "0", "9", "\n", "\r", "v", "f", "/", ":", "#", ".", "é"][rng.below(14)]
     text = "{text[..at]}{stray}{text[at + rng.below(2)..]}"
-    expect fast_mesh(text, 10 + rng.below(60)) == plain_mesh(text)
+    expect fast_mesh(text, batches_of(10 + rng.below(60))) == plain_mesh(text)
   }
 }
 
@@ -76,15 +75,15 @@ test "it reads a file of several windows" {
   original = samples.shuffled(samples.terrain(50, 1), 1)
   text = samples.obj_text(original)
   expect text.size > lines.window_size
-  expect fast_mesh(text + "\n".repeat(5000), each(30_000, 1 << 20)) == original
+  expect fast_mesh(text + "\n".repeat(5000), batches_of(each(30_000, 1 << 20))) == original
 }
 
 test "a face may come before all the points" {
   text = "\nf 1 2 3\nv 0 0 0\nv 1 0 0\nv 0 1 0\n"
-  expect fast_mesh(text, each(12, 1000)) == obj.parse(text)
+  expect fast_mesh(text, batches_of(each(12, 1000))) == obj.parse(text)
 }
 
 test "wide coordinates and long lines are left to the plain reader" {
   line = each("v 2147483648 0 0", "v 0 -2147483649 0", "v 0 0 4294967297", "#".repeat(70_000))
-  expect fast_mesh("v 0 0 0\n{line}\nf 1 1 1\n", 1 << 20) is none
+  expect fast_mesh("v 0 0 0\n{line}\nf 1 1 1\n", batches_of(1 << 20)) is none
 }

@@ -1,48 +1,32 @@
 import random
 import ../mesh { Mesh }
-import ../report
-import ../samples { point, shuffled, tangle, terrain, tetrahedron, together }
-import ../scan { Scan }
+import ../samples { chip_at, point, shuffled, tangle, terrain, tetrahedron, together }
 import ./loading { FewBits }
-
-fn lines_of(verdict: Verdict) -> List<Text> {
-  var lines = List<Text>()
-  report.list_comparison(verdict.first, verdict.second, verdict.found, line => lines.push(line))
-  report.list_patches(verdict.found.changes, true, line => lines.push(line))
-  lines
-}
-
-fn plain_report(one: Mesh, other: Mesh) -> List<Text> {
-  (first, second) = (Scan.new(one), Scan.new(other))
-  found = general.compare(first, second)
-  lines_of(Verdict { first: first.outline(), second: second.outline(), found })
-}
+import ./reports { general_report, report_lines }
 
 // Returns none if the fast code leaves the scans to the general code.
 fn fast_report(one: Mesh, other: Mesh, bits: Int) -> List<Text>? {
-  lines_of(compare(loading.overlap_of(one, other, bits, none))) catch Unusual(_) { none }
+  report_lines(compare(loading.overlap_of(one, other, bits, none))) catch Unusual(_) { none }
 }
-
-fn chip_at(x: Int) -> Mesh { samples.moved(tetrahedron(), point(x, -20, 0)) }
 
 test "a resaved scan gets the general code's report" (seed: u64, bits: FewBits, x: i16) {
   var slab = terrain(6, seed)
   slab.points[8] = slab.points[30]
-  original = together([chip_at(100), slab, chip_at(9)])
+  original = together([chip_at(100, -20), slab, chip_at(9, -20)])
   resaved = samples.moved(shuffled(original, seed), point(x, 0, 5))
-  expect fast_report(original, resaved, bits) == plain_report(original, resaved)
+  expect fast_report(original, resaved, bits) == general_report(original, resaved)
 }
 
 test "any report on a resaved tangle is the general code's" (seed: u64, bits: FewBits) {
   original = together([tangle(seed), terrain(2, seed)])
   if fast_report(original, shuffled(original, seed), bits) is some(lines) {
-    expect lines == plain_report(original, shuffled(original, seed))
+    expect lines == general_report(original, shuffled(original, seed))
   }
 }
 
 // A slab that's large enough for one dent to be less than a hundredth of it, with some chips.
 fn fossil(seed: u64) -> Mesh {
-  together([terrain(20, seed), chip_at(9), chip_at(50), chip_at(90)])
+  together([terrain(20, seed), chip_at(9, -20), chip_at(50, -20), chip_at(90, -20)])
 }
 
 test "a worn scan gets the general code's report" (seed: u64, x: i16) {
@@ -54,7 +38,7 @@ test "a worn scan gets the general code's report" (seed: u64, x: i16) {
   _ = worn.faces.remove(rng.below(800))
 
   resaved = samples.moved(shuffled(worn, seed), point(x, 0, 5))
-  expect fast_report(fossil(seed), resaved, 7) == plain_report(fossil(seed), resaved)
+  expect fast_report(fossil(seed), resaved, 7) == general_report(fossil(seed), resaved)
 }
 
 // Harms a slab whose first points and faces are those of a terrain of 20 by 20 squares.
@@ -84,7 +68,7 @@ test "any report on two harmed scans is the general code's" (seed: u64, harms: u
 
   resaved = samples.moved(shuffled(after, seed), point(3, 0, 5))
   if fast_report(before, resaved, 7) is some(lines) {
-    expect lines == plain_report(before, resaved)
+    expect lines == general_report(before, resaved)
   }
 }
 
@@ -93,7 +77,7 @@ test "a split point gets the general code's report" (seed: u64) {
   torn.points.push(torn.points[torn.faces[300].a])
   torn.faces[300].a = u32(torn.points.size - 1)
   resaved = shuffled(torn, seed)
-  expect fast_report(fossil(seed), resaved, 7) == plain_report(fossil(seed), resaved)
+  expect fast_report(fossil(seed), resaved, 7) == general_report(fossil(seed), resaved)
 }
 
 test "triangles that repeat in both scans don't stop the fast code" (seed: u64) {
@@ -105,7 +89,7 @@ test "triangles that repeat in both scans don't stop the fast code" (seed: u64) 
   var holed = copy pinched
   _ = holed.faces.remove(700)
   resaved = shuffled(holed, seed)
-  expect fast_report(pinched, resaved, 7) == plain_report(pinched, resaved)
+  expect fast_report(pinched, resaved, 7) == general_report(pinched, resaved)
 }
 
 fn with_shard(shard: Mesh, seed: u64) -> Mesh {
@@ -117,7 +101,7 @@ test "a dented or a new shard gets the general code's report" (seed: u64) {
   dented.points[5].z += 1
   before = with_shard(terrain(3, seed +% 1), seed)
   after = shuffled(with_shard(each(dented, terrain(2, seed +% 2)), seed), seed)
-  expect fast_report(before, after, 7) == plain_report(before, after)
+  expect fast_report(before, after, 7) == general_report(before, after)
 }
 
 test "a chipped shard that moved on its own is left to the general code" (seed: u64) {
@@ -136,7 +120,7 @@ test "any report is the general code's, whichever shift the scans are overlaid b
       together([samples.moved(slab, shifts[slab_shift]), samples.moved(shard, shifts[shard_shift])])
     for overlay in shifts {
       verdict = compare(loading.overlap_of(before, after, 5, overlay)) catch Unusual(_) { continue }
-      expect lines_of(verdict) == plain_report(before, after)
+      expect report_lines(verdict) == general_report(before, after)
     }
   }
 }
@@ -146,7 +130,7 @@ test "a shard that mostly moved, but is still held by one end, is left to the ge
   var bent = copy shard
   for edit position in bent.points[21..] { position.z += 500 }
   (before, after) = (with_shard(shard, 1), with_shard(bent, 1))
-  expect plain_report(before, after).any(line => line.ends_with("moved apart by (0, 0, 500)"))
+  expect general_report(before, after).any(line => line.ends_with("moved apart by (0, 0, 500)"))
   expect fast_report(before, after, 7) is none
 }
 

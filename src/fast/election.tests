@@ -1,5 +1,5 @@
 import ../mesh { Mesh }
-import ../samples { moved, point, shuffled, terrain }
+import ../samples { moved, point, shuffled, spiked, terrain }
 import ../scan { Scan }
 import ./loading { FewBits }
 
@@ -15,16 +15,9 @@ fn is_certain_of(one: Mesh, other: Mesh, shift: Point, bits: Int) -> Bool {
   certain
 }
 
-fn spiked(original: Mesh) -> Mesh {
-  var changed = copy original
-  changed.points[0].z = -5000
-  changed.points[1].z = 5000
-  changed
-}
-
 test "a little damage to a rough scan leaves its shift certain" (seed: u64, bits: FewBits) {
   (slab, shift) = (terrain(12, seed), point(7, 8, 9))
-  expect is_certain_of(slab, moved(shuffled(spiked(slab), seed), shift), shift, max(bits, 4))
+  expect is_certain_of(slab, moved(shuffled(spiked(slab, 1), seed), shift), shift, max(bits, 4))
 }
 
 test "the shift of the smaller part of a scan isn't certain" (seed: u64) {
@@ -41,7 +34,7 @@ test "the shift of the smaller part of a scan isn't certain" (seed: u64) {
 test "a flat grid has too few landmarks" {
   var flat = terrain(12, 1)
   for edit position in flat.points { position.z = 0 }
-  expect not is_certain_of(flat, moved(spiked(flat), point(7, 8, 9)), point(7, 8, 9), 6)
+  expect not is_certain_of(flat, moved(spiked(flat, 1), point(7, 8, 9)), point(7, 8, 9), 6)
 }
 
 test "a guess is beaten only if it misses more faces" (seed: u64) {

@@ -3,7 +3,7 @@ import ../samples { moved, point, shuffled, tangle, terrain, together }
 import ./loading { FewBits }
 
 fn points_of(original: Mesh) -> List<Triples> {
-  batches.read_points(loading.source_of(original), loading.small_batches).0
+  batches.read_points(loading.as_obj(original), loading.small_batches).0
 }
 
 test "points share an id just if they alone are at a place" (seed: u64, bits: FewBits, x: i16) {

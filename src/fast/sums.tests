@@ -9,7 +9,7 @@ fn listed(outline: Outline) -> List<Summary> {
 }
 
 fn expect_plain_sums(original: Mesh, bits: TileBits) {
-  expect listed(of_file(loading.source_of(original), loading.small_batches, bits).0)
+  expect listed(of_file(loading.as_obj(original), loading.small_batches, bits).0)
     == listed(Scan.new(original).outline())
 }
 
