@@ -11,7 +11,7 @@ import ./leftovers { Side }
 import ./model { Reading }
 import ./nearby { Nearby }
 import ./overlap { Overlap }
-import ./parts { Parts, Pieces }
+import ./parts { Parts, PieceTable }
 import ./revision { Revision }
 import ./sums
 import ./tiles { Numbered }
@@ -57,7 +57,7 @@ spec fn is_of_pieces(found: Comparison, one: Divided, other: Divided) -> Bool {
     and every pair in found.identical { pair.holds_of_overlaid(one, other) }
 }
 
-spec fn counts_all(found: Comparison, first: Pieces, second: Pieces) -> Bool {
+spec fn counts_all(found: Comparison, first: PieceTable, second: PieceTable) -> Bool {
   found.first_count == first.extents.size and found.second_count == second.extents.size
 }
 
@@ -66,7 +66,7 @@ pub spec fn is_same_mesh(one: Reading, other: Reading, shift: Point) -> Bool {
   are_aligned(one, other, shift) and is_permutation(one.faces_by_id(), other.faces_by_id())
 }
 
-spec fn is_split(both: Overlap, split: Parts, first: Pieces, second: Pieces) -> Bool {
+spec fn is_split(both: Overlap, split: Parts, first: PieceTable, second: PieceTable) -> Bool {
   split.is_of(both.points, both.common)
     and split.splits(split.faces + model.faces_of(both.lost), first)
     and split.splits(split.faces + model.faces_of(both.gained), second)
@@ -77,7 +77,7 @@ proof fn is_split_right(
   both: Overlap,
   own: [Numbered],
   split: Parts,
-  pieces: Pieces,
+  pieces: PieceTable,
 ) {
   require split.is_of(both.points, both.common),
     split.splits(split.faces + model.faces_of(own), pieces)
@@ -91,8 +91,8 @@ proof fn is_split_right(
 fn compare_pieces(
   take both: Overlap,
   split: Parts,
-  take first: Pieces,
-  take second: Pieces,
+  take first: PieceTable,
+  take second: PieceTable,
 ) -> Verdict {
   proved require both.is_faithful()
   proved require is_split(both, split, first, second)
@@ -123,8 +123,8 @@ fn compare_pieces(
 fn compare_changed(
   take both: Overlap,
   split: Parts,
-  take first_pieces: Pieces,
-  take second_pieces: Pieces,
+  take first_pieces: PieceTable,
+  take second_pieces: PieceTable,
   evidence: Twins,
 ) -> Verdict {
   proved require is_split(both, split, first_pieces, second_pieces)
@@ -190,8 +190,8 @@ fn sum_both(
   take both: Overlap,
   take near: Nearby,
   split: Parts,
-  first: Pieces,
-  second: Pieces,
+  first: PieceTable,
+  second: PieceTable,
 ) -> (List<Summary>, List<Summary>) {
   proved require is_split(both, split, first, second)
   claim result.0.size == first.extents.size and result.1.size == second.extents.size
@@ -226,7 +226,7 @@ fn shared_faces(split: Parts, before: Side, after: Side) -> Map<(Int, Int), Int>
 
 // A report only says whether sums are equal, and those of identical pieces are, so they're left as
 // 0. Returns none if it would take the sums to rank the pieces.
-fn same_mesh(pieces: Pieces, evidence: Twins) -> Verdict? {
+fn same_mesh(pieces: PieceTable, evidence: Twins) -> Verdict? {
   claim if succeeds and result is some(verdict) {
     is_backed_by(verdict.found, evidence) and counts_all(verdict.found, pieces, pieces)
   }

@@ -9,7 +9,7 @@ import ./batches { Input, Plan, Unusual }
 import ./cloud { Cloud, TileBits }
 import ./marks { is_marked, is_one_more, mark, no_marks }
 import ./model { copies, copies_under, have_tiles, inner_copies, is_face, is_made_of }
-import ./tiles { Batch, Inner, Numbered, Tile, copies_in, written_in }
+import ./tiles { FiledBatch, Inner, Numbered, Tile, copies_in, written_in }
 
 // The faces that only the first scan has, and those that only the second has.
 pub data Differences { lost: List<Numbered>, gained: List<Numbered> }
@@ -143,7 +143,7 @@ spec fn have_seen(lists: [Checklist], filed: [Tile], faces: [Face], bits: TileBi
   }
 }
 
-fn check_off_wave(edit lists: [Checklist], filed: [Tile], wave: [Batch], bits: TileBits) {
+fn check_off_wave(edit lists: [Checklist], filed: [Tile], wave: [FiledBatch], bits: TileBits) {
   proved require lists.size == filed.size
   claim every i, list in lists { list.has_added(wave, (old lists)[i], filed[i], i, bits) }
 
@@ -235,7 +235,7 @@ spec fn Checklist.fits(self, tile: Tile) -> Bool {
 
 spec fn Checklist.has_added(
   self,
-  wave: [Batch],
+  wave: [FiledBatch],
   before: Checklist,
   tile: Tile,
   index: Int,
@@ -254,7 +254,7 @@ fn Checklist.new(tile: Tile) -> Checklist {
   Checklist { is_matched: no_marks(tile.faces.size), rest: [] }
 }
 
-fn Checklist.add(edit self, wave: [Batch], tile: Tile, index: Int, bits: TileBits) {
+fn Checklist.add(edit self, wave: [FiledBatch], tile: Tile, index: Int, bits: TileBits) {
   claim @has_added(wave, old self, tile, index, bits)
 
   tile.prefetch()
@@ -271,7 +271,7 @@ simd fn Checklist.check_off(
   edit self,
   tile: Tile,
   wanted: [Inner],
-  batch: Batch,
+  batch: FiledBatch,
   index: Int,
   bits: TileBits,
 ) {

@@ -11,7 +11,7 @@ import ./border { Border, words }
 import ./cloud { Cloud }
 import ./nearby { Nearby }
 import ./overlap { Overlap }
-import ./parts { Parts, Pieces, no_piece }
+import ./parts { Parts, PieceTable, no_piece }
 import ./tiles { Inner }
 
 pub data Forecast {
@@ -35,7 +35,7 @@ pub fn forecast(
   first: Bounds,
   second: Bounds,
   split: Parts,
-  pieces: Pieces,
+  pieces: PieceTable,
 ) -> Forecast {
   // A point that's unique in the first scan is a landmark, unless it's touched by a difference, or
   // one of the second scan's touched points looks like it.

@@ -11,7 +11,7 @@ import ../overlay { Layer }
 import ../scan { Outline }
 import ./batches { Unusual }
 import ./cloud { Cloud }
-import ./parts { Parts, Pieces }
+import ./parts { Parts, PieceTable }
 import ./tiles { Numbered }
 import ./twins { Twins }
 
@@ -19,12 +19,12 @@ import ./twins { Twins }
 type Leftover { item: Numbered, corners: [Point; 3], is_in_both: Bool }
 
 // One scan's pieces, with the leftovers of each that has any.
-pub type Side { pub readonly pieces: Pieces, leftovers: Map<Int, List<Leftover>> }
+pub type Side { pub readonly pieces: PieceTable, leftovers: Map<Int, List<Leftover>> }
 
 pub fn Side.new(
   points: Cloud,
   split: Parts,
-  take pieces: Pieces,
+  take pieces: PieceTable,
   own: [Numbered],
   really_own: [Numbered],
 ) -> Side {

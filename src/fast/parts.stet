@@ -31,19 +31,19 @@ pub type Parts {
   claim is_joining(@extents, @joined.roots, parts_of(@tiles, @bits, @points.size), @faces)
   claim are_lows(lows_of(@extents), @points, parts_of(@tiles, @bits, @points.size), @points.size)
 
-// A part that no face uses is in `no_piece`.
-pub data Pieces { of_part: List<u32>, extents: List<Extent> }
+// Which piece each part is in, and each piece's extent. A part that no face uses is in `no_piece`.
+pub data PieceTable { of_part: List<u32>, extents: List<Extent> }
 
 pub const no_piece = u32.max_value()
 
 // The sums are left as 0.
-pub fn Pieces.summaries(self) -> List<Summary> {
+pub fn PieceTable.summaries(self) -> List<Summary> {
   @extents.map(extent => {
     Summary { sums: scan.no_sums, bounds: extent.bounds, face_count: extent.face_count }
   })
 }
 
-pub spec fn Pieces.lows(self) -> [Point] { @extents.map(extent => extent.bounds.low) }
+pub spec fn PieceTable.lows(self) -> [Point] { @extents.map(extent => extent.bounds.low) }
 
 // The part that a point is in, or -1.
 pub spec fn part_at(tiles: [Labels], bits: TileBits, id: Int) -> Int {
@@ -60,16 +60,16 @@ spec fn parts_of(tiles: [Labels], bits: TileBits, count: Int) -> [Int] {
 }
 
 // The piece that a point is in.
-pub spec fn Parts.piece_at(self, pieces: Pieces, id: Int) -> u32 {
+pub spec fn Parts.piece_at(self, pieces: PieceTable, id: Int) -> u32 {
   pieces.of_part.get(part_at(@tiles, @bits, id)) else no_piece
 }
 
-pub spec fn Parts.labels(self, pieces: Pieces) -> [u32] {
+pub spec fn Parts.labels(self, pieces: PieceTable) -> [u32] {
   range_list(0, @points.size).map(id => @piece_at(pieces, id))
 }
 
 // Whether these are the pieces that some faces make, with their low corners.
-pub spec fn Parts.splits(self, faces: [Face], pieces: Pieces) -> Bool {
+pub spec fn Parts.splits(self, faces: [Face], pieces: PieceTable) -> Bool {
   are_pieces(faces, @labels(pieces), pieces.extents.size)
     and pieces.extents.size <= no_piece
     and are_lows(pieces.lows(), @points, @labels(pieces), @points.size)
@@ -227,7 +227,7 @@ inline fn part_in(tiles: [Labels], bits: TileBits, id: u32) -> u32 {
 pub inline fn Parts.of(self, id: u32) -> u32 { part_in(@tiles, @bits, id) }
 
 // Returns the piece that a face is in.
-pub inline fn Parts.piece_of(self, pieces: Pieces, face: Face) -> u32 {
+pub inline fn Parts.piece_of(self, pieces: PieceTable, face: Face) -> u32 {
   claim result == @piece_at(pieces, face.a)
 
   pieces.of_part[@of(face.a)]
@@ -237,7 +237,7 @@ pub inline fn Parts.piece_of(self, pieces: Pieces, face: Face) -> u32 {
 pub fn Parts.face_counts(self) -> List<u32> { @extents.map(extent => extent.face_count) }
 
 // Returns the pieces that the tiles' faces make together with some more faces.
-pub fn Parts.pieces(self, more: [Numbered]) -> Pieces {
+pub fn Parts.pieces(self, more: [Numbered]) -> PieceTable {
   proved require every item in more { is_within(item.face, @points.size) }
   claim @splits(@faces + faces_of(more), result)
 
@@ -268,7 +268,7 @@ pub fn Parts.pieces(self, more: [Numbered]) -> Pieces {
 }
 
 // Whether each group that has a face is a piece of its own, with the low corner of its parts.
-spec fn are_groups(pieces: Pieces, extents: [Compact], roots: [u32]) -> Bool {
+spec fn are_groups(pieces: PieceTable, extents: [Compact], roots: [u32]) -> Bool {
   pieces.of_part.size == extents.size
     and roots.size == extents.size
     and pieces.extents.size <= no_piece
@@ -289,7 +289,7 @@ spec fn has_face(extents: [Compact], roots: [u32], root: Int, end: Int) -> Bool 
   }
 }
 
-fn number_groups(extents: [Compact], edit joined: Groups) -> Pieces {
+fn number_groups(extents: [Compact], edit joined: Groups) -> PieceTable {
   proved require joined.roots.size == extents.size
   spec roots = old joined.roots
   claim joined.roots == roots and are_groups(result, extents, roots)
@@ -302,7 +302,7 @@ fn number_groups(extents: [Compact], edit joined: Groups) -> Pieces {
   }
 
   // A group's root is its first part, so the piece exists by the time that the others are met.
-  var found = Pieces { of_part: List.filled(u32(extents.size), no_piece), extents: [] }
+  var found = PieceTable { of_part: List.filled(u32(extents.size), no_piece), extents: [] }
   spec var firsts: List<Int> = []
   for part, own in extents {
     invariant firsts.size == found.extents.size <= part

@@ -11,7 +11,7 @@ import ../refine
 import ../scan { Summary, Sums }
 import ./nearby { Nearby }
 import ./overlap { Overlap }
-import ./parts { Parts, Pieces, no_piece }
+import ./parts { Parts, PieceTable, no_piece }
 import ./tiles { Numbered }
 
 pub const depth = 2 * scan.rounds
@@ -29,8 +29,8 @@ pub fn Revision.new(
   both: Overlap,
   near: Nearby,
   split: Parts,
-  first: Pieces,
-  second: Pieces,
+  first: PieceTable,
+  second: PieceTable,
 ) -> Revision? {
   require near.depth == depth
 
@@ -62,7 +62,7 @@ pub fn Revision.new(
 }
 
 // Takes the first scan's summaries, and returns the second's.
-pub fn Revision.apply(self, first: [Summary], second: Pieces) -> List<Summary> {
+pub fn Revision.apply(self, first: [Summary], second: PieceTable) -> List<Summary> {
   var summaries = second.summaries()
   for index, edit piece in summaries {
     piece.sums = @after[index]
@@ -133,7 +133,13 @@ fn Region.index(self, id: u32, both: Overlap) -> u32 {
 }
 
 // Refines the region as it is in one scan, and adds it up by that scan's pieces.
-fn Region.sums(self, both: Overlap, own: [Numbered], pieces: Pieces, part_of: [u32]) -> List<Sums> {
+fn Region.sums(
+  self,
+  both: Overlap,
+  own: [Numbered],
+  pieces: PieceTable,
+  part_of: [u32],
+) -> List<Sums> {
   faces = @faces + own.map(item => @renumbered(item.face, both))
   piece_of = part_of.map(part => pieces.of_part[part])
   seeds = List.filled_by(@ids.size, i => {

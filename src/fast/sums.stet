@@ -14,7 +14,7 @@ import ./border { Border, words }
 import ./cloud { Cloud, Spot, TileBits }
 import ./labels { Labels }
 import ./model { Reading, crossing_faces, faces_of, id_in, inner_faces, placed }
-import ./parts { Parts, Pieces }
+import ./parts { Parts, PieceTable }
 import ./rounds { Colors }
 import ./tiles { Inner, Numbered, Tile }
 
@@ -69,7 +69,7 @@ pub fn of_pieces(
   filed: [Tile],
   more: [Numbered],
   split: Parts,
-  pieces: Pieces,
+  pieces: PieceTable,
 ) -> List<Summary> {
   proved require split.is_of(points, filed) and split.splits(split.faces + faces_of(more), pieces)
   spec faces = split.faces + faces_of(more)
@@ -131,7 +131,7 @@ fn add_tiles(
   points: ProofOnly<Cloud>,
   filed: [Tile],
   split: Parts,
-  pieces: Pieces,
+  pieces: PieceTable,
 ) -> List<Sums> {
   proved require split.is_of(points, filed) and are_within(split.faces, split.points.size)
   proved require colors.bits == split.bits
@@ -178,7 +178,13 @@ fn add_tiles(
   totals
 }
 
-fn add_more(edit totals: [Sums], more: [Numbered], colors: Colors, split: Parts, pieces: Pieces) {
+fn add_more(
+  edit totals: [Sums],
+  more: [Numbered],
+  colors: Colors,
+  split: Parts,
+  pieces: PieceTable,
+) {
   spec truth = truth_of(colors, split, pieces)
   spec count = split.points.size
   proved require are_totals(totals, truth, count, split.faces)
@@ -199,7 +205,7 @@ fn add_more(edit totals: [Sums], more: [Numbered], colors: Colors, split: Parts,
   }
 }
 
-fn add_parts(edit totals: [Sums], by_part: [Sums], own: Labels, pieces: Pieces) {
+fn add_parts(edit totals: [Sums], by_part: [Sums], own: Labels, pieces: PieceTable) {
   require by_part.size == own.part_count, totals.size <= parts.no_piece
   spec piece_of = pieces_in(own, pieces)
   claim every piece, sums in totals {
@@ -228,7 +234,7 @@ fn seeds(
   take points: Cloud,
   _filed: ProofOnly<List<Tile>>,
   split: Parts,
-  pieces: Pieces,
+  pieces: PieceTable,
 ) -> Colors {
   proved require split.is_of(points, _filed)
   claim result.bits == split.bits and result.tiles.size == _filed.size
@@ -266,7 +272,7 @@ fn seeds(
 }
 
 // Whether the first points that are in a piece have their starting colors.
-spec fn are_seeds(colors: [u64], spots: [Spot], own: Labels, pieces: Pieces, end: Int) -> Bool {
+spec fn are_seeds(colors: [u64], spots: [Spot], own: Labels, pieces: PieceTable, end: Int) -> Bool {
   colors.size == words
     and 0 <= end <= min(min(spots.size, own.of_point.size), words / 2)
     and every point in 0..end {
@@ -278,7 +284,7 @@ spec fn are_seeds(colors: [u64], spots: [Spot], own: Labels, pieces: Pieces, end
     }
 }
 
-fn tile_seeds(take spots: List<Spot>, own: Labels, pieces: Pieces) -> List<u64> {
+fn tile_seeds(take spots: List<Spot>, own: Labels, pieces: PieceTable) -> List<u64> {
   proved require spots.size == own.of_point.size <= words / 2 and own.has_point_runs()
   claim are_seeds(result, old spots, own, pieces, (old spots).size)
 
@@ -316,7 +322,7 @@ fn tile_sums(
   _points: ProofOnly<Cloud>,
   filed: [Tile],
   split: Parts,
-  pieces: Pieces,
+  pieces: PieceTable,
   index: Size,
 ) -> List<Sums> {
   require index < filed.size

@@ -6,7 +6,7 @@ import ../buckets { Order, bucket, having }
 import ../mesh { Face }
 import ../refusal
 import ../terms { are_within, by_ids, spelled }
-import ./batches { Faces, Input, Plan, TooHasty, Unusual }
+import ./batches { Batch, Faces, Input, Plan, TooHasty, Unusual }
 import ./cloud { Cloud, TileBits }
 import ./model { copies, copies_under, inner_copies, is_face }
 
@@ -30,8 +30,8 @@ pub data Tile {
   starts: List<u16> = [],
 }
 
-// One batch of faces, sorted by tile.
-pub type Batch {
+// One batch's faces, filed under their tiles.
+pub type FiledBatch {
   faces: List<Inner>,
   indexes: List<u32>,  // Where each of those was in the batch.
   starts: List<u32>,
@@ -59,13 +59,13 @@ pub spec fn Tile.copies(self, index: Int, bits: TileBits, face: Face) -> Int {
 }
 
 // How often a batch has a face under one tile.
-pub spec fn Batch.copies(self, tile: Int, bits: TileBits, face: Face) -> Int {
+pub spec fn FiledBatch.copies(self, tile: Int, bits: TileBits, face: Face) -> Int {
   inner_copies(bucket(@faces, @starts, tile), tile, bits, face)
     + copies(bucket(@crossing, @crossing_starts, tile), face)
 }
 
 // Whether a batch has each of its faces under the right tile, and has no others.
-pub spec fn Batch.is_filed(self, ids: [u32], bits: TileBits, tile_count: Int) -> Bool {
+pub spec fn FiledBatch.is_filed(self, ids: [u32], bits: TileBits, tile_count: Int) -> Bool {
   are_within(@written, ids.size) and every tile in 0..tile_count {
     every face: Face {
       @copies(tile, bits, face) == copies_under(by_ids(@written, ids), tile, bits, face)
@@ -84,9 +84,9 @@ pub spec fn Tile.has_just(self, faces: [Face], index: Int, bits: TileBits) -> Bo
   }
 }
 
-pub spec fn written_in(wave: [Batch]) -> [Face] { wave.flat_map(batch => batch.written) }
+pub spec fn written_in(wave: [FiledBatch]) -> [Face] { wave.flat_map(batch => batch.written) }
 
-pub fn followed_by(earlier: ProofOnly<List<Face>>, wave: [Batch]) -> ProofOnly<List<Face>> {
+pub fn followed_by(earlier: ProofOnly<List<Face>>, wave: [FiledBatch]) -> ProofOnly<List<Face>> {
   proof_only(earlier + written_in(wave))
 }
 
@@ -126,7 +126,7 @@ pub fn read(
   (tiles, written)
 }
 
-fn add_wave(edit tiles: [Tile], wave: [Batch], points: Cloud, keeps_numbers: Bool) {
+fn add_wave(edit tiles: [Tile], wave: [FiledBatch], points: Cloud, keeps_numbers: Bool) {
   claim every index, tile in tiles { tile.has_added(wave, (old tiles)[index], index, points.bits) }
 
   tiles.parallel_each((index, edit tile) => {
@@ -141,7 +141,7 @@ fn add_wave(edit tiles: [Tile], wave: [Batch], points: Cloud, keeps_numbers: Boo
   })
 }
 
-spec fn Tile.has_added(self, wave: [Batch], before: Tile, index: Int, bits: TileBits) -> Bool {
+spec fn Tile.has_added(self, wave: [FiledBatch], before: Tile, index: Int, bits: TileBits) -> Bool {
   every face: Face {
     @copies(index, bits, face)
       == before.copies(index, bits, face) + copies_in(wave, index, bits, face)
@@ -149,12 +149,12 @@ spec fn Tile.has_added(self, wave: [Batch], before: Tile, index: Int, bits: Tile
 }
 
 // How often a wave of batches has a face under one tile.
-pub spec fn copies_in(wave: [Batch], tile: Int, bits: TileBits, face: Face) -> Int {
+pub spec fn copies_in(wave: [FiledBatch], tile: Int, bits: TileBits, face: Face) -> Int {
   wave.sum(batch => batch.copies(tile, bits, face))
 }
 
 // A wave's batches together have each of its faces under the right tile.
-proof fn wave_is_filed(wave: [Batch], ids: [u32], bits: TileBits, tile_count: Int, tile: Int) {
+proof fn wave_is_filed(wave: [FiledBatch], ids: [u32], bits: TileBits, tile_count: Int, tile: Int) {
   require 0 <= tile < tile_count, every batch in wave { batch.is_filed(ids, bits, tile_count) }
   decreases wave.size
   claim every face: Face {
@@ -173,7 +173,7 @@ pub fn each_wave<E>(
   plan: Plan,
   ids: [u32],
   points: Cloud,
-  visit: fn([Batch]) fails E | Unusual | TooHasty | io.Error,
+  visit: fn([FiledBatch]) fails E | Unusual | TooHasty | io.Error,
 ) {
   var face_count = 0
   for ranges in plan.batches.chunks(wave_size) {
@@ -186,11 +186,11 @@ pub fn each_wave<E>(
 fn read_wave(
   input: Input,
   plan: Plan,
-  ranges: [batches.Batch],
+  ranges: [Batch],
   ids: [u32],
   points: Cloud,
   edit face_count: Int,
-) -> List<Batch> {
+) -> List<FiledBatch> {
   claim if succeeds {
     are_within(written_in(result), ids.size) and every tile in 0..points.tiles.size {
       every face: Face {
@@ -201,7 +201,7 @@ fn read_wave(
   }
 
   var wave = cores.map(ranges, range => {
-    Batch.new(plan.read_faces(input, range, ids), ids, points.bits, points.tiles.size)
+    FiledBatch.new(plan.read_faces(input, range, ids), ids, points.bits, points.tiles.size)
   })
 
   for edit batch in wave {
@@ -224,13 +224,13 @@ fn read_wave(
   wave
 }
 
-pub fn Batch.inner_count(self) -> Size { @faces.size }
+pub fn FiledBatch.inner_count(self) -> Size { @faces.size }
 
-pub fn Batch.faces_in(self, tile: Int) -> [Inner] { buckets.of(@faces, @starts, tile) }
+pub fn FiledBatch.faces_in(self, tile: Int) -> [Inner] { buckets.of(@faces, @starts, tile) }
 
-pub fn Batch.indexes_in(self, tile: Int) -> [u32] { buckets.of(@indexes, @starts, tile) }
+pub fn FiledBatch.indexes_in(self, tile: Int) -> [u32] { buckets.of(@indexes, @starts, tile) }
 
-pub fn Batch.add_crossing(self, tile: Int, edit to: List<Numbered>) {
+pub fn FiledBatch.add_crossing(self, tile: Int, edit to: List<Numbered>) {
   claim every face: Face {
     copies(to, face)
       == copies(old to, face) + copies(bucket(@crossing, @crossing_starts, tile), face)
@@ -241,7 +241,7 @@ pub fn Batch.add_crossing(self, tile: Int, edit to: List<Numbered>) {
   }
 }
 
-fn Batch.new(read: Faces, _ids: [u32], bits: TileBits, tile_count: Size) -> Batch {
+fn FiledBatch.new(read: Faces, _ids: [u32], bits: TileBits, tile_count: Size) -> FiledBatch {
   proved require read.corners.size() == read.written.size
   proved require read.corners.starts_with(read.written, _ids)
   claim result.is_filed(_ids, bits, tile_count)
@@ -282,7 +282,14 @@ fn Batch.new(read: Faces, _ids: [u32], bits: TileBits, tile_count: Size) -> Batc
     in_bucket(others, other_keys, bits, tile, face, others.size)
   }
 
-  Batch { faces, indexes, starts, crossing, crossing_starts: order.starts, written: read.written }
+  FiledBatch {
+    faces,
+    indexes,
+    starts,
+    crossing,
+    crossing_starts: order.starts,
+    written: read.written,
+  }
 }
 
 // Whether a face's key says that it crosses, or else its key and its slots give it back.
@@ -391,7 +398,7 @@ pub fn Tile.prefetch(self) {
   for at in 0..@starts.size by 32 { @starts.prefetch(at) }
 }
 
-fn Tile.add(edit self, wave: [Batch], index: Int, _bits: TileBits, keeps_numbers: Bool) {
+fn Tile.add(edit self, wave: [FiledBatch], index: Int, _bits: TileBits, keeps_numbers: Bool) {
   claim @has_added(wave, old self, index, _bits)
 
   for k, batch in wave {

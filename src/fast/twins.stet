@@ -7,11 +7,11 @@ import ./audit { are_faithful }
 import ./cloud { Cloud }
 import ./model { Reading, copies, filed_copies, is_made_of }
 import ./overlap { Overlap, is_laid_out }
-import ./parts { Parts, Pieces, no_piece }
+import ./parts { Parts, PieceTable, no_piece }
 import ./tiles { Numbered, Tile }
 
 // A scan as it was read, and the pieces that it was split into.
-pub spec data Divided { read: Reading, split: Parts, pieces: Pieces }
+pub spec data Divided { read: Reading, split: Parts, pieces: PieceTable }
 
 // Some faces as a mesh of their own, with the id that each of its points had.
 pub data Excerpt { mesh: Mesh, ids: List<u32> }
@@ -76,7 +76,7 @@ pub spec fn Excerpt.is_piece(self, scan: Divided, piece: Int) -> Bool {
 
 spec fn Excerpt.faces_by_id(self) -> [Face] { @mesh.faces.map(face => with_ids(face, @ids)) }
 
-pub fn Twins.new(both: Overlap, split: Parts, first: Pieces, second: Pieces) -> Twins {
+pub fn Twins.new(both: Overlap, split: Parts, first: PieceTable, second: PieceTable) -> Twins {
   proved require both.is_faithful()
   claim result.first == Divided { read: both.first, split, pieces: first }
   claim result.second == Divided { read: both.second, split, pieces: second }
@@ -106,7 +106,7 @@ pub fn Twins.new(both: Overlap, split: Parts, first: Pieces, second: Pieces) -> 
 
 // Two pieces have the same faces if they're made of the same parts, and neither has a face that the
 // other scan lacks.
-fn find_partners(both: Overlap, split: Parts, first: Pieces, second: Pieces) -> List<u32> {
+fn find_partners(both: Overlap, split: Parts, first: PieceTable, second: PieceTable) -> List<u32> {
   proved require both.is_faithful()
   spec one = Divided { read: both.first, split, pieces: first }
   spec other = Divided { read: both.second, split, pieces: second }
@@ -136,7 +136,7 @@ fn find_partners(both: Overlap, split: Parts, first: Pieces, second: Pieces) -> 
 
 // Returns, for each piece that has none of these faces, the other scan's piece that all of its
 // parts are in, if there is one.
-fn unchanged_in(own: Pieces, other: Pieces, faces: [Numbered], split: Parts) -> List<u32> {
+fn unchanged_in(own: PieceTable, other: PieceTable, faces: [Numbered], split: Parts) -> List<u32> {
   require other.of_part.size == own.of_part.size
   claim every part, piece in own.of_part {
     if piece != no_piece and result.get(piece) is some(found) {
@@ -165,7 +165,7 @@ fn find_loose(
   own: [Numbered],
   shift: Point,
   split: Parts,
-  pieces: Pieces,
+  pieces: PieceTable,
   _read: ProofOnly<Reading>,
 ) -> Map<u32, Excerpt> {
   proved require is_laid_out(_read, both.points, shift, both.common, own)
@@ -212,7 +212,7 @@ fn find_loose(
   loose
 }
 
-fn by_piece(faces: [Face], split: Parts, pieces: Pieces) -> Map<u32, List<Face>> {
+fn by_piece(faces: [Face], split: Parts, pieces: PieceTable) -> Map<u32, List<Face>> {
   claim every piece, group in result {
     group == faces.filter(face => split.piece_at(pieces, face.a) == piece)
   }
@@ -236,7 +236,7 @@ fn has_none_in(
   index: Int,
   bits: cloud.TileBits,
   split: Parts,
-  pieces: Pieces,
+  pieces: PieceTable,
   is_chosen: [Bool],
 ) -> Bool {
   claim every face: Face {

@@ -254,7 +254,7 @@ proof fn groups_are_pieces(
   part_of: [Int],
   points: [Point],
   faces: [Face],
-  found: Pieces,
+  found: PieceTable,
   piece_of: [u32],
 ) {
   require is_joining(extents, roots, part_of, faces), are_groups(found, extents, roots)
@@ -345,7 +345,7 @@ proof fn first_tiles_have(split: Parts, points: Cloud, filed: [Tile], end: Int, 
 }
 
 // The order of the faces makes no difference to the pieces.
-pub proof fn splits_any_order(split: Parts, faces: [Face], reordered: [Face], pieces: Pieces) {
+pub proof fn splits_any_order(split: Parts, faces: [Face], reordered: [Face], pieces: PieceTable) {
   require split.splits(faces, pieces), is_permutation(reordered, faces)
   claim split.splits(reordered, pieces)
 

@@ -3,7 +3,7 @@ part of sums
 // A scan's finished colors and the piece that each point is in, by ids.
 spec data Truth { plain: List<u64>, shape: List<u64>, labels: List<u32> }
 
-spec fn truth_of(colors: Colors, split: Parts, pieces: Pieces) -> Truth {
+spec fn truth_of(colors: Colors, split: Parts, pieces: PieceTable) -> Truth {
   count = split.points.size
   Truth { plain: colors.lane(0, count), shape: colors.lane(1, count), labels: split.labels(pieces) }
 }
@@ -316,7 +316,7 @@ proof fn lane_adds_up(colors: Colors, index: Int, count: Int, start: Int, end: I
   }
 }
 
-spec fn pieces_in(own: Labels, pieces: Pieces) -> [u32] {
+spec fn pieces_in(own: Labels, pieces: PieceTable) -> [u32] {
   range_list(0, own.part_count)
     .map(part => pieces.of_part.get(own.first_part + part) else parts.no_piece)
 }
@@ -326,7 +326,7 @@ proof fn is_a_tile(
   points: Cloud,
   filed: [Tile],
   split: Parts,
-  pieces: Pieces,
+  pieces: PieceTable,
   index: Int,
 ) {
   require split.is_of(points, filed),
