@@ -19,16 +19,16 @@ spec fn are_placed(ids: [u32], read: [Point], points: Cloud, shift: Point) -> Bo
   }
 }
 
-// `sorted` has the points of a file's parts, tagged with their ids. Returns a mark for each id.
+// `sorted` has the points of a file's portions, tagged with their ids. Returns a mark for each id.
 pub fn check_ids(
   ids: [u32],
   sorted: [Sorted],
-  _parts: ProofOnly<List<Triples>>,
+  _portions: ProofOnly<List<Triples>>,
   points: Cloud,
   shift: Point,
 ) -> List<u64> {
-  proved require are_tagged(sorted, _parts, ids)
-  claim are_faithful(ids, points_of(_parts), points, shift) and are_taken(ids, result)
+  proved require are_tagged(sorted, _portions, ids)
+  claim are_faithful(ids, points_of(_portions), points, shift) and are_taken(ids, result)
   claim every id in ids { id < points.size() }
 
   (taken, are_right) = parallel.both_complete(
@@ -37,30 +37,35 @@ pub fn check_ids(
   )
 
   if not are_right { panic("a point's id is that of another place") }
-  proof parts_add_up(ids, sorted, _parts, points, shift, sorted.size)
+  proof portions_add_up(ids, sorted, _portions, points, shift, sorted.size)
   taken else panic("two points have one id")
 }
 
-proof fn parts_add_up(
+proof fn portions_add_up(
   ids: [u32],
   sorted: [Sorted],
-  parts: [Triples],
+  portions: [Triples],
   points: Cloud,
   shift: Point,
   end: Int,
 ) {
-  require are_tagged(sorted, parts, ids), 0 <= end <= parts.size
-  require every part in sorted {
-    every item in part.items { is_placed(item, points, shift) }
+  require are_tagged(sorted, portions, ids), 0 <= end <= portions.size
+  require every portion in sorted {
+    every item in portion.items { is_placed(item, points, shift) }
   }
 
   decreases end
-  claim points_of(parts[..end]).size <= ids.size
-    and are_placed(ids[..points_of(parts[..end]).size], points_of(parts[..end]), points, shift)
+  claim points_of(portions[..end]).size <= ids.size
+    and are_placed(
+      ids[..points_of(portions[..end]).size],
+      points_of(portions[..end]),
+      points,
+      shift,
+    )
 
   if end > 0 {
-    parts_add_up(ids, sorted, parts, points, shift, end - 1)
-    prove points_of(parts[..end]) == points_of(parts[..end - 1]) + parts[end - 1].points()
+    portions_add_up(ids, sorted, portions, points, shift, end - 1)
+    prove points_of(portions[..end]) == points_of(portions[..end - 1]) + portions[end - 1].points()
   }
 }
 
@@ -89,47 +94,49 @@ spec fn is_placed(item: Placed, points: Cloud, shift: Point) -> Bool {
 // The items under one key have ids that are close, so going key by key keeps those in the cache.
 fn check_places(sorted: [Sorted], points: Cloud, shift: Point) -> Bool {
   claim if result {
-    every part in sorted {
-      every item in part.items { is_placed(item, points, shift) }
+    every portion in sorted {
+      every item in portion.items { is_placed(item, points, shift) }
     }
   }
 
   key_count = sorted[0].starts.size - 1
-  if not sorted.all(part => part.starts[0] == 0 and part.starts[key_count] == part.items.size) {
+  if not sorted.all(
+    portion => portion.starts[0] == 0 and portion.starts[key_count] == portion.items.size
+  ) {
     return false
   }
 
   are_right = parallel.filled_by(key_count, key => check_key(sorted, key, points, shift))
   if are_right.has(false) { return false }
-  prove every part in sorted {
-    every item in part.items { is_placed(item, points, shift) }
+  prove every portion in sorted {
+    every item in portion.items { is_placed(item, points, shift) }
   } by {
-    prove every key in 0..key_count { is_key_placed(part, key, points, shift) }
+    prove every key in 0..key_count { is_key_placed(portion, key, points, shift) }
   }
 
   true
 }
 
-spec fn is_key_placed(part: Sorted, key: Int, points: Cloud, shift: Point) -> Bool {
-  0 <= key < part.starts.size - 1
-    and part.starts[key] <= part.starts[key + 1] <= part.items.size
-    and every at in part.starts[key]..part.starts[key + 1] {
-      is_placed(part.items[at], points, shift)
+spec fn is_key_placed(portion: Sorted, key: Int, points: Cloud, shift: Point) -> Bool {
+  0 <= key < portion.starts.size - 1
+    and portion.starts[key] <= portion.starts[key + 1] <= portion.items.size
+    and every at in portion.starts[key]..portion.starts[key + 1] {
+      is_placed(portion.items[at], points, shift)
     }
 }
 
 fn check_key(sorted: [Sorted], key: Int, points: Cloud, shift: Point) -> Bool {
   claim if result {
-    every part in sorted { is_key_placed(part, key, points, shift) }
+    every portion in sorted { is_key_placed(portion, key, points, shift) }
   }
 
   if points.tiles.get(key) is some(spots) {
     for at in 0..spots.size by 5 { spots.prefetch(at) }
   }
 
-  for k, part in sorted {
+  for k, portion in sorted {
     if sorted.get(k + 2) is some(later) { later.prefetch(key) }
-    for item in part.under(key) {
+    for item in portion.under(key) {
       if points.spot(item.tag).point().plus(shift) != item.spot.point() { return false }
     }
   }

@@ -3,12 +3,12 @@ import ./loading { FewBits }
 
 test "it accepts the right ids, and no others" (seed: u64, bits: FewBits, one: u8, other: u8) {
   slab = shuffled(terrain(7, seed), seed)
-  (parts, _) = batches.read_points(loading.as_obj(slab), loading.small_batches)
-  var (points, ids, _) = Cloud.new(parts, bits)
-  firsts = batches.first_indexes(parts)
-  var sorted = List.filled_by(parts.size, k => {
+  (portions, _) = batches.read_points(loading.as_obj(slab), loading.small_batches)
+  var (points, ids, _) = Cloud.new(portions, bits)
+  firsts = batches.first_indexes(portions)
+  var sorted = List.filled_by(portions.size, k => {
     own = ids[firsts[k]..firsts[k + 1]]
-    cloud.Sorted.new(parts[k], own, own.map(id => id >> bits), points.tiles.size)
+    cloud.Sorted.new(portions[k], own, own.map(id => id >> bits), points.tiles.size)
   })
 
   expect check_places(sorted, points, mesh.origin) and taken_once(ids, 64) is not none

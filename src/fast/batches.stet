@@ -30,7 +30,8 @@ pub data Settings {
   is_hasty: Bool = true,
 }
 
-// Some points' coordinates, or the ids of some faces' corners.
+// The coordinates of one batch's points, which are called a portion, or the ids of some faces'
+// corners.
 pub data Triples { first: List<i32> = [], second: List<i32> = [], third: List<i32> = [] }
 
 // Some faces by the ids of their corners, and the same faces as the file has them.
@@ -69,7 +70,9 @@ pub spec fn Triples.points(self) -> [Point] {
 }
 
 // A file's points, in order.
-pub spec fn points_of(parts: [Triples]) -> [Point] { parts.flat_map(part => part.points()) }
+pub spec fn points_of(portions: [Triples]) -> [Point] {
+  portions.flat_map(portion => portion.points())
+}
 
 pub spec fn Triples.face(self, index: Int) -> Face {
   Face {
@@ -88,13 +91,13 @@ pub spec fn Triples.starts_with(self, written: [Face], ids: [u32]) -> Bool {
     }
 }
 
-// Returns how many items come before each part, and then their total.
-pub fn first_indexes(parts: [Triples]) -> List<Int> {
-  claim result.size == parts.size + 1
-  claim every k in 0..result.size { result[k] == points_of(parts[..k]).size }
+// Returns how many items come before each portion, and then their total.
+pub fn first_indexes(portions: [Triples]) -> List<Int> {
+  claim result.size == portions.size + 1
+  claim every k in 0..result.size { result[k] == points_of(portions[..k]).size }
 
   var firsts: List<Int> = [0]
-  for k, part in parts { firsts.push(firsts[k] + part.size()) }
+  for k, portion in portions { firsts.push(firsts[k] + portion.size()) }
 
   firsts
 }
@@ -109,7 +112,7 @@ pub fn with_retry<T: Owned, E>(
   }
 }
 
-// Returns the points of each batch that has any.
+// Returns a portion for each batch that has any points.
 pub fn read_points(input: Input, settings: Settings) -> (List<Triples>, Plan) {
   match input {
     :obj(file) => read_obj_points(file, settings)
@@ -258,8 +261,8 @@ pub fn read_mesh(input: Source, settings: Settings) -> Mesh {
   (points, plan) = read_obj_points(input, settings)
   var whole = Mesh { points: [], faces: [] }
   whole.points.reserve_exact(plan.point_count)
-  for part in take points {
-    for i in 0..part.size() { whole.points.push(part.point(i)) }
+  for portion in take points {
+    for i in 0..portion.size() { whole.points.push(portion.point(i)) }
   }
 
   in_order = List.filled_by(plan.point_count, i => u32(i))
@@ -269,9 +272,9 @@ pub fn read_mesh(input: Source, settings: Settings) -> Mesh {
     :in_order,
     whole.faces.take(),
     batch => plan.read_obj_faces(input, batch, in_order).corners,
-    (edit faces, take part) => {
-      for i in 0..part.size() {
-        faces.push(Face { a: u32(part.first[i]), b: u32(part.second[i]), c: u32(part.third[i]) })
+    (edit faces, take more) => {
+      for i in 0..more.size() {
+        faces.push(Face { a: u32(more.first[i]), b: u32(more.second[i]), c: u32(more.third[i]) })
       }
     },
   )

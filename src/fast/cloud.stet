@@ -30,7 +30,7 @@ const shares = 4
 // A point, and a number that goes with it.
 pub data Placed { spot: Spot, tag: u32 }
 
-// One part of a file's points, sorted by a key.
+// One portion of a file's points, sorted by a key.
 pub data Sorted { items: List<Placed>, starts: List<u32> }
 
 // Whether it has each of these points, with its tag.
@@ -40,18 +40,20 @@ pub spec fn Sorted.has_all(self, read: [Point], tags: [u32]) -> Bool {
   }
 }
 
-// Whether each part has its points, tagged with their ids.
-pub spec fn are_tagged(sorted: [Sorted], parts: [Triples], ids: [u32]) -> Bool {
-  sorted.size == parts.size
-    and ids.size == points_of(parts).size
-    and every k, part in parts { sorted[k].has_all(part.points(), ids_of(parts, k, ids)) }
+// Whether each portion has its points, tagged with their ids.
+pub spec fn are_tagged(sorted: [Sorted], portions: [Triples], ids: [u32]) -> Bool {
+  sorted.size == portions.size
+    and ids.size == points_of(portions).size
+    and every k, portion in portions {
+      sorted[k].has_all(portion.points(), ids_of(portions, k, ids))
+    }
 }
 
-// One part's share of a file's ids.
-pub spec fn ids_of(parts: [Triples], k: Int, ids: [u32]) -> [u32] {
-  require 0 <= k < parts.size
+// One portion's share of a file's ids.
+pub spec fn ids_of(portions: [Triples], k: Int, ids: [u32]) -> [u32] {
+  require 0 <= k < portions.size
 
-  (start, end) = (points_of(parts[..k]).size, points_of(parts[..k + 1]).size)
+  (start, end) = (points_of(portions[..k]).size, points_of(portions[..k + 1]).size)
   if start <= end <= ids.size { ids[start..end] } else { [] }
 }
 
@@ -177,30 +179,30 @@ pub fn Cloud.push(edit self, spot: Spot) -> u32 {
 }
 
 // Also returns each point's id, in the file's order.
-pub fn Cloud.new(take parts: List<Triples>, bits: TileBits) -> (Cloud, List<u32>, Cells) {
-  spec read = points_of(old parts)
+pub fn Cloud.new(take portions: List<Triples>, bits: TileBits) -> (Cloud, List<u32>, Cells) {
+  spec read = points_of(old portions)
   claim audit.are_faithful(result.1, read, result.0, mesh.origin)
 
-  firsts = batches.first_indexes(parts)
-  count = firsts[parts.size]
-  grid = Grid.new(parts, count, 1 << bits)
-  (ids, starts) = number_points(parts, firsts, grid)
+  firsts = batches.first_indexes(portions)
+  count = firsts[portions.size]
+  grid = Grid.new(portions, count, 1 << bits)
+  (ids, starts) = number_points(portions, firsts, grid)
 
   tile_count = count.ceil_div(1 << bits)
-  var sorted = List.filled(parts.size, Sorted { items: [], starts: [] })
-  parallel.each_index(parts.size, k => {
-    invariant sorted.size == parts.size and every i, part in old parts {
+  var sorted = List.filled(portions.size, Sorted { items: [], starts: [] })
+  parallel.each_index(portions.size, k => {
+    invariant sorted.size == portions.size and every i, portion in old portions {
       if i < k {
         sorted[i].is_by_tile(read, ids, firsts[i], firsts[i + 1], bits, tile_count)
       } else {
-        parts[i] == part
+        portions[i] == portion
       }
     }
 
     own = ids[firsts[k]..firsts[k + 1]]
     sorted[k] =
-      Sorted.new(replace(edit parts[k], Triples {}), own, own.map(id => id >> bits), tile_count)
-    proof part_is_by_tile(sorted[k], old parts, k, ids, bits, tile_count)
+      Sorted.new(replace(edit portions[k], Triples {}), own, own.map(id => id >> bits), tile_count)
+    proof portion_is_by_tile(sorted[k], old portions, k, ids, bits, tile_count)
   })
 
   (taken, tiles) = parallel.both_complete(
@@ -221,13 +223,13 @@ fn fill_tile(sorted: [Sorted], tile: Int, size: Size, bits: TileBits) -> List<Sp
   claim if have_own_places(items, bits) { are_in_place(items, result, bits) }
 
   var spots = List.filled(size, blank)
-  for k, part in sorted {
+  for k, portion in sorted {
     invariant if have_own_places(items, bits) {
       are_in_place(all_under(sorted[..k], tile), spots, bits)
     }
 
     if sorted.get(k + 2) is some(later) { later.prefetch(tile) }
-    own = part.under(tile)
+    own = portion.under(tile)
     spec earlier = all_under(sorted[..k], tile)
     prove items == (earlier + own) + all_under(sorted[k + 1..], tile)
 
@@ -245,21 +247,21 @@ fn fill_tile(sorted: [Sorted], tile: Int, size: Size, bits: TileBits) -> List<Sp
 
 inline fn place_of(item: Placed, bits: TileBits) -> Int { Int(item.tag) & ((1 << bits) - 1) }
 
-// Returns each point's id, and each cell's first id. `firsts` has the index of each part's first
+// Returns each point's id, and each cell's first id. `firsts` has the index of each portion's first
 // point.
-fn number_points(parts: [Triples], firsts: [Int], grid: Grid) -> (List<u32>, List<u32>) {
-  claim result.0.size == firsts[parts.size]
+fn number_points(portions: [Triples], firsts: [Int], grid: Grid) -> (List<u32>, List<u32>) {
+  claim result.0.size == firsts[portions.size]
 
-  first_parts = List.filled_by(shares + 1, share => parts.size * share / shares)
-  bounds = first_parts.map(part => firsts[part])
+  first_portions = List.filled_by(shares + 1, share => portions.size * share / shares)
+  bounds = first_portions.map(portion => firsts[portion])
 
   // Until the second pass, this has each point's cell.
-  var ids = List.filled(firsts[parts.size], u32(0))
+  var ids = List.filled(firsts[portions.size], u32(0))
   var counts = parallel.map_parts(edit ids, bounds, (share, edit own) => {
     var in_cell = List.filled(grid.cell_count(), u32(0))
-    for part in first_parts[share]..first_parts[share + 1] {
-      edit cells = own[firsts[part] - bounds[share]..firsts[part + 1] - bounds[share]]
-      grid.find_cells(parts[part], edit cells)
+    for portion in first_portions[share]..first_portions[share + 1] {
+      edit cells = own[firsts[portion] - bounds[share]..firsts[portion + 1] - bounds[share]]
+      grid.find_cells(portions[portion], edit cells)
       for cell in cells { in_cell[cell] += 1 }
     }
 
@@ -293,15 +295,16 @@ simd fn add_to(edit totals: [u32], counts: [u32]) {
   for i, count in counts { totals[i] += count }
 }
 
-pub fn Sorted.new(part: Triples, tags: [u32], keys: [u32], key_count: Size) -> Sorted {
-  require tags.size == part.size(), keys.size == part.size()
-  claim result.has_all(part.points(), tags) and result.items.size == part.size()
-  claim result.is_by_key(part.points(), tags, keys, key_count)
+pub fn Sorted.new(portion: Triples, tags: [u32], keys: [u32], key_count: Size) -> Sorted {
+  require tags.size == portion.size(), keys.size == portion.size()
+  claim result.has_all(portion.points(), tags) and result.items.size == portion.size()
+  claim result.is_by_key(portion.points(), tags, keys, key_count)
 
-  (xs, ys, zs) = (part.first[..keys.size], part.second[..keys.size], part.third[..keys.size])
+  (xs, ys, zs) =
+    (portion.first[..keys.size], portion.second[..keys.size], portion.third[..keys.size])
   Order { indexes, starts } = take buckets.sort(keys, key_count)
   items = indexes.map(i => Placed { spot: Spot { x: xs[i], y: ys[i], z: zs[i] }, tag: tags[i] })
-  proof is_sorted_by_key(Sorted { items, starts }, indexes, part.points(), tags, keys, key_count)
+  proof is_sorted_by_key(Sorted { items, starts }, indexes, portion.points(), tags, keys, key_count)
   Sorted { items, starts }
 }
 

@@ -20,7 +20,7 @@ test "a little damage to a rough scan leaves its shift certain" (seed: u64, bits
   expect is_certain_of(slab, moved(shuffled(spiked(slab, 1), seed), shift), shift, max(bits, 4))
 }
 
-test "the shift of the smaller part of a scan isn't certain" (seed: u64) {
+test "the shift of the smaller piece of a scan isn't certain" (seed: u64) {
   (slab, shard) = (terrain(8, seed), moved(terrain(7, seed +% 1), point(200, 0, 0)))
   shift = point(0, 3, 0)
   expect not is_certain_of(

@@ -6,7 +6,7 @@ import ./batches { Triples }
 
 const sample_size = 1024
 
-// The part of an axis that the grid covers. A point outside it counts as being at its end.
+// The stretch of an axis that the grid covers. A point outside it counts as being at its end.
 type Span { low: i32, high: i32 }
 
 type Bits = Int where 0 <= it < 40
@@ -16,15 +16,15 @@ pub type Grid { x: Span, y: Span, z: Span, column_bits: Bits, slab_bits: Bits }
 
 // A column is about as wide as a square patch of `patch_size` points, and a slab as thick as an
 // edge.
-pub fn Grid.new(parts: [Triples], point_count: Size, patch_size: Size) -> Grid {
+pub fn Grid.new(portions: [Triples], point_count: Size, patch_size: Size) -> Grid {
   require point_count > 0
 
   var xs = List<i32>(), ys = List<i32>(), zs = List<i32>()
-  for part in parts {
-    for i in 0..part.size() by point_count.ceil_div(sample_size) {
-      xs.push(part.first[i])
-      ys.push(part.second[i])
-      zs.push(part.third[i])
+  for portion in portions {
+    for i in 0..portion.size() by point_count.ceil_div(sample_size) {
+      xs.push(portion.first[i])
+      ys.push(portion.second[i])
+      zs.push(portion.third[i])
     }
   }
 

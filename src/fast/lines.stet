@@ -28,7 +28,7 @@ pub type Group {
   // eight digits, each after one space.
   pub readonly keywords: [u32; group_size] = [0; group_size],
 
-  // Where each line's unread part ends, and the bytes before that.
+  // Where the unread rest of each line ends, and the bytes before that.
   cursors: [u16; group_size] = [0; group_size],
   tails: [u8; margin * group_size] = [0; margin * group_size],
 }

@@ -24,8 +24,8 @@ pub fn fast_mesh(text: Str, settings: Settings) -> Mesh? {
 
 pub fn tiled(original: Mesh, bits: TileBits) -> (Cloud, List<Tile>) {
   input = as_obj(original)
-  (parts, plan) = batches.read_points(input, small_batches)
-  (points, ids, _) = Cloud.new(parts, bits)
+  (portions, plan) = batches.read_points(input, small_batches)
+  (points, ids, _) = Cloud.new(portions, bits)
   (points, tiles.read(input, plan, ids, points, true).0)
 }
 

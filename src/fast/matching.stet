@@ -24,33 +24,33 @@ pub data Matching {
   sorted: List<Sorted>,  // The second scan's points as they were read, tagged with their ids.
 }
 
-// The second scan's points that are in one block, in the order of the parts of its file.
+// The second scan's points that are in one block, in the order of the portions of its file.
 type Block {
   ids: List<u32>,
-  starts: List<u32>,             // Where each part's ids start.
+  starts: List<u32>,             // Where each portion's ids start.
   unmatched: List<(u32, Spot)>,  // The positions in `ids` that still need a new id.
   ambiguous: List<u32>,
 }
 
 // The furthest point in each direction along each axis. Of several, it's the lowest.
-pub fn extremes(parts: [Triples]) -> List<Point> {
-  by_part = parallel.map(parts, part => {
+pub fn extremes(portions: [Triples]) -> List<Point> {
+  by_portion = parallel.map(portions, portion => {
     var found = List<Point>()
-    for along in [part.first[..], part.second[..], part.third[..]] {
+    for along in [portion.first[..], portion.second[..], portion.third[..]] {
       (low, high) = range_of(along)
-      found.extend([lowest_at(part, along, low), lowest_at(part, along, high)])
+      found.extend([lowest_at(portion, along, low), lowest_at(portion, along, high)])
     }
 
     found
   })
 
   List.filled_by(6, k => {
-    furthest = by_part.min_by(found => {
+    furthest = by_portion.min_by(found => {
       along = [found[k].x, found[k].y, found[k].z][k / 2]
       (if k % 2 == 0 { along } else { -along }, found[k])
     })
 
-    (furthest else panic("there's a part"))[k]
+    (furthest else panic("there's a portion"))[k]
   })
 }
 
@@ -62,9 +62,9 @@ pub fn guess_shift(
   is_in_first: fn(Point) -> Bool,
 ) -> Point {
   var sample = List<Point>(), guesses: List<Point> = [mesh.origin]
-  step = second.sum(part => part.size()).ceil_div(sample_size)
-  for part in second {
-    for i in 0..part.size() by step { sample.push(part.point(i)) }
+  step = second.sum(portion => portion.size()).ceil_div(sample_size)
+  for portion in second {
+    for i in 0..portion.size() by step { sample.push(portion.point(i)) }
   }
 
   for k, extreme in extremes(second) { guesses.push_unique(extreme.minus(first_extremes[k])) }
@@ -114,71 +114,71 @@ pub fn match_points(
   Matching { ids, first_new_id, ambiguous, sorted }
 }
 
-// Whether each part has its points, tagged with where they were in it.
-spec fn are_indexed(sorted: [Sorted], parts: [Triples]) -> Bool {
-  sorted.size == parts.size and every k, part in parts { is_indexed(sorted[k], part) }
+// Whether each portion has its points, tagged with where they were in it.
+spec fn are_indexed(sorted: [Sorted], portions: [Triples]) -> Bool {
+  sorted.size == portions.size and every k, portion in portions { is_indexed(sorted[k], portion) }
 }
 
-spec fn is_indexed(sorted: Sorted, part: Triples) -> Bool {
-  sorted.has_all(part.points(), range_list(0, part.size()).map(i => u32.wrap(i)))
+spec fn is_indexed(sorted: Sorted, portion: Triples) -> Bool {
+  sorted.has_all(portion.points(), range_list(0, portion.size()).map(i => u32.wrap(i)))
 }
 
 fn sort_by_block(
-  take parts: List<Triples>,
+  take portions: List<Triples>,
   shift: Point,
   cells: Cells,
   bits: TileBits,
   block_count: Size,
 ) -> List<Sorted> {
-  claim if succeeds { are_indexed(result, old parts) }
+  claim if succeeds { are_indexed(result, old portions) }
 
-  var sorted = List.filled(parts.size, Sorted { items: [], starts: [] })
-  var fits = List.filled(parts.size, false)
-  parallel.each_index(parts.size, k => {
-    part = replace(edit parts[k], Triples {})
-    var moved = copy part, blocks = List.filled(part.size(), u32(0))
+  var sorted = List.filled(portions.size, Sorted { items: [], starts: [] })
+  var fits = List.filled(portions.size, false)
+  parallel.each_index(portions.size, k => {
+    portion = replace(edit portions[k], Triples {})
+    var moved = copy portion, blocks = List.filled(portion.size(), u32(0))
     fits[k] = move_back(edit moved.first, shift.x)
       & move_back(edit moved.second, shift.y)
       & move_back(edit moved.third, shift.z)
     cells.grid.find_cells(moved, edit blocks)
     for edit block in blocks { block = cells.starts[block] >> bits }
-    sorted[k] = index_and_sort(part, blocks, block_count)
+    sorted[k] = index_and_sort(portion, blocks, block_count)
   })
 
   if fits.has(false) { fail Unusual {} }
   sorted
 }
 
-fn index_and_sort(part: Triples, blocks: [u32], block_count: Size) -> Sorted {
-  claim is_indexed(result, part)
+fn index_and_sort(portion: Triples, blocks: [u32], block_count: Size) -> Sorted {
+  claim is_indexed(result, portion)
 
-  Sorted.new(part, List.filled_by(part.size(), i => u32.wrap(i)), blocks, block_count)
+  Sorted.new(portion, List.filled_by(portion.size(), i => u32.wrap(i)), blocks, block_count)
 }
 
 fn tag_with_ids(
   edit sorted: [Sorted],
-  _parts: ProofOnly<List<Triples>>,
+  _portions: ProofOnly<List<Triples>>,
   firsts: [Int],
   ids: [u32],
 ) {
-  proved require are_indexed(sorted, _parts) and ids.size == batches.points_of(_parts).size
-  proved require ids.size <= 1 << 32 and firsts.size == _parts.size + 1
-  proved require every k, first in firsts { first == batches.points_of(_parts[..k]).size }
-  claim cloud.are_tagged(sorted, _parts, ids)
+  proved require are_indexed(sorted, _portions) and ids.size == batches.points_of(_portions).size
+  proved require ids.size <= 1 << 32 and firsts.size == _portions.size + 1
+  proved require every k, first in firsts { first == batches.points_of(_portions[..k]).size }
+  claim cloud.are_tagged(sorted, _portions, ids)
 
-  sorted.parallel_each((k, edit part) => {
-    invariant every i, read in _parts {
+  sorted.parallel_each((k, edit portion) => {
+    invariant every i, read in _portions {
       if i < k {
-        sorted[i].has_all(read.points(), cloud.ids_of(_parts, i, ids))
+        sorted[i].has_all(read.points(), cloud.ids_of(_portions, i, ids))
       } else {
         is_indexed(sorted[i], read)
       }
     }
 
     own = ids[firsts[k]..firsts[k + 1]]
-    prove own == cloud.ids_of(_parts, k, ids) and own.size == _parts[k].size()
-    prove is_indexed(part, _parts[k])
-    part.look_up(own)
+    prove own == cloud.ids_of(_portions, k, ids) and own.size == _portions[k].size()
+    prove is_indexed(portion, _portions[k])
+    portion.look_up(own)
   })
 }
 
@@ -196,11 +196,11 @@ fn match_block(points: Cloud, cells: Cells, second: [Sorted], shift: Point, numb
   }
 
   var block = Block { ids: [], starts: [], unmatched: [], ambiguous: [] }
-  block.ids.reserve_exact(second.sum(part => part.under(number).size))
-  for k, part in second {
+  block.ids.reserve_exact(second.sum(portion => portion.under(number).size))
+  for k, portion in second {
     if second.get(k + 2) is some(later) { later.prefetch(number) }
     block.starts.push(u32(block.ids.size))
-    for item in part.under(number) {
+    for item in portion.under(number) {
       spot = moved_back(item.spot, shift)
       index = table[probe(table, spots, spot)]
       if index == missing {
@@ -243,11 +243,11 @@ simd fn range_of(values: [i32]) -> (i32, i32) {
 }
 
 // Returns the lowest of the points whose item in `along` has this value.
-fn lowest_at(part: Triples, along: [i32], value: i32) -> Point {
-  var at = first_at(along, value) else panic("a point has it"), lowest = part.point(at)
+fn lowest_at(portion: Triples, along: [i32], value: i32) -> Point {
+  var at = first_at(along, value) else panic("a point has it"), lowest = portion.point(at)
   while first_at(along[at + 1..], value) is some(offset) {
     at += offset + 1
-    lowest = min(lowest, part.point(at))
+    lowest = min(lowest, portion.point(at))
   }
 
   lowest

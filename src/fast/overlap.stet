@@ -61,20 +61,23 @@ pub fn Overlap.new(
 ) -> Overlap {
   claim if succeeds { result.is_faithful() }
 
-  (first_parts, first_plan) = batches.read_points(first, settings)
-  extremes = matching.extremes(first_parts)
-  spec first_points = points_of(first_parts)
-  var (points, first_ids, cells) = Cloud.new(first_parts, bits)
+  (first_portions, first_plan) = batches.read_points(first, settings)
+  extremes = matching.extremes(first_portions)
+  spec first_points = points_of(first_portions)
+  var (points, first_ids, cells) = Cloud.new(first_portions, bits)
   first_new_id = points.size()
 
-  (second_parts, second_plan) = batches.read_points(second, settings)
-  shift = known_shift
-    else matching.guess_shift(extremes, second_parts, place => not cells.is_vacant(points, place))
+  (second_portions, second_plan) = batches.read_points(second, settings)
+  shift = known_shift else matching.guess_shift(
+    extremes,
+    second_portions,
+    place => not cells.is_vacant(points, place),
+  )
 
-  spec second_read = second_parts
-  spec second_points = points_of(second_parts)
+  spec second_read = second_portions
+  spec second_points = points_of(second_portions)
   Matching { ids, ambiguous, sorted, .. } =
-    take matching.match_points(edit points, cells, second_parts, shift)
+    take matching.match_points(edit points, cells, second_portions, shift)
   if differences.is_too_many(points.size() - first_new_id, first_new_id) { fail Unusual {} }
   taken = audit.check_ids(ids, sorted, proof_only(second_read), points, shift)
   drop(sorted)

@@ -26,9 +26,9 @@ const face_lead = 16
 pub fn of_file(input: Input, settings: Settings, bits: TileBits) -> (Outline, ProofOnly<Reading>) {
   claim if succeeds { agrees_with_general(result.0, result.1) }
 
-  (batches_of_points, plan) = batches.read_points(input, settings)
-  spec as_read = batches.points_of(batches_of_points)
-  (points, ids, _) = Cloud.new(batches_of_points, bits)
+  (portions, plan) = batches.read_points(input, settings)
+  spec as_read = batches.points_of(portions)
+  (points, ids, _) = Cloud.new(portions, bits)
   spec (ids_were, cloud_was) = (ids, points)
   (filed, faces) = tiles.read(input, plan, ids, points, false)
   spec read = Reading { points: as_read, faces, ids: ids_were }

@@ -77,32 +77,32 @@ spec fn Sorted.is_by_tile(
     }
 }
 
-proof fn part_is_by_tile(
+proof fn portion_is_by_tile(
   own: Sorted,
-  parts: [Triples],
+  portions: [Triples],
   k: Int,
   ids: [u32],
   bits: TileBits,
   tile_count: Int,
 ) {
-  require 0 <= k < parts.size, ids.size == points_of(parts).size
+  require 0 <= k < portions.size, ids.size == points_of(portions).size
 
-  spec start = points_of(parts[..k]).size
-  spec end = points_of(parts[..k + 1]).size
+  spec start = points_of(portions[..k]).size
+  spec end = points_of(portions[..k + 1]).size
 
   require start <= end <= ids.size
   require own.is_by_key(
-    parts[k].points(),
+    portions[k].points(),
     ids[start..end],
     ids[start..end].map(id => id >> bits),
     tile_count,
   )
 
-  claim own.is_by_tile(points_of(parts), ids, start, end, bits, tile_count)
+  claim own.is_by_tile(points_of(portions), ids, start, end, bits, tile_count)
 }
 
 spec fn all_under(sorted: [Sorted], tile: Int) -> [Placed] {
-  sorted.flat_map(part => bucket(part.items, part.starts, tile))
+  sorted.flat_map(portion => bucket(portion.items, portion.starts, tile))
 }
 
 // Whether no two items would put different points at one place in a tile.
@@ -121,8 +121,8 @@ spec fn are_in_place(items: [Placed], spots: [Spot], bits: TileBits) -> Bool {
 proof fn tiles_have_all(points: Cloud, sorted: [Sorted], firsts: [Int], read: [Point], ids: [u32]) {
   require terms.are_distinct(ids), ids.size == read.size
   require firsts.size == sorted.size + 1, firsts[0] == 0, firsts[sorted.size] == ids.size
-  require every k, part in sorted {
-    part.is_by_tile(read, ids, firsts[k], firsts[k + 1], points.bits, points.tiles.size)
+  require every k, portion in sorted {
+    portion.is_by_tile(read, ids, firsts[k], firsts[k + 1], points.bits, points.tiles.size)
   }
 
   require every tile, spots in points.tiles {
@@ -142,16 +142,16 @@ proof fn tiles_have_all(points: Cloud, sorted: [Sorted], firsts: [Int], read: [P
   }
 
   prove every i, id in ids { points.place(id) == read[i] } by {
-    is_in_a_part(firsts, sorted.size, i)
+    is_in_a_portion(firsts, sorted.size, i)
     prove id >> points.bits < points.tiles.size
       and any item in all_under(sorted, id >> points.bits) { is_point(item, read[i], id) }
   }
 }
 
-proof fn is_in_a_part(firsts: [Int], end: Int, index: Int) {
+proof fn is_in_a_portion(firsts: [Int], end: Int, index: Int) {
   require 0 <= end < firsts.size, firsts[0] <= index < firsts[end]
   decreases end
   claim any k in 0..end { firsts[k] <= index < firsts[k + 1] }
 
-  if end > 0 and index < firsts[end - 1] { is_in_a_part(firsts, end - 1, index) }
+  if end > 0 and index < firsts[end - 1] { is_in_a_portion(firsts, end - 1, index) }
 }
