@@ -165,7 +165,7 @@ fn any_lattice(seed: u64) -> Mesh {
   lattice
 }
 
-test "nor does any other lattice" (seed: u64) {
+test "no lattice of any other pattern makes the search long" (seed: u64) {
   set_time_limit(120s)
   original = any_lattice(seed)
   expect is_matched_in_time(shuffled(original, seed), shuffled(original, seed +% 1))
@@ -208,7 +208,7 @@ test "a search that runs out of steps says so" {
   ) fails ties.TooManyTies {}
 }
 
-// The plain version tries every numbering that extends `chosen`.
+// The slow model tries every numbering that extends `chosen`.
 fn has_numbering(one: Piece, other: Piece, chosen: List<u32>) -> Bool {
   if chosen.size == one.points.size {
     return spellings(one.faces.map(each_face => each_face.renumbered(chosen)))

@@ -326,11 +326,11 @@ test "a mesh has the same sums and is the same mesh in any format" (seed: u64) w
   set_time_limit(120s)
   original = together([samples.tangle(seed), terrain(2, seed), samples.tangle(seed / 2)])
   with_tool(() => {
-    write_file("plain", obj_text(original))
+    write_file("original", obj_text(original))
     write_file("welded", obj_text(weld.welded(original)))
     for format in 0..format_count {
       write_file("copy", in_format(shuffled(original, seed), format, seed))
-      like = if format < first_stl { "plain" } else { "welded" }
+      like = if format < first_stl { "original" } else { "welded" }
       sums = run_command("sum {like} copy").stdout.lines().map(line => "{line[..50]}")
       expect sums[0] == sums[1]
       expect run_command("compare {like} copy").exit_code == 0

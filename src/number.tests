@@ -42,7 +42,7 @@ test "a binary coordinate has the same limits" {
   expect binary_coordinate(each(1e18, -1e18, 1e19, 1e300)) fails :too_large
 }
 
-test "the fast path reads a word as the plain one does" {
+test "the fast path reads a word as parse_whole does" {
   for start in ["0", "-0", "7", "-12", "+1", "", "999999999", "1000000000", "-999999999999999999"] {
     for fraction in ["", ".", ".0", ".5", ".050", ".000000001", ".0000000000000000010", ".-1"] {
       for exponent in ["", "e+00", "E+2", "e+009", "e+17", "e+99", "e-01", "e1", "e+0x", "e+-0"] {

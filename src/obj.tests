@@ -76,7 +76,7 @@ const endings: List<Text> = [
   "", "", "", "", "", "", ".", ".00", ".01", "e1", "/2", "//2", "/x", "\r", " ", "#",
 ]
 
-test "the fast path reads a line as the plain one does" (seed: u64) {
+test "the fast path reads a line as read_line does" (seed: u64) {
   var rng = random.new(seed)
   known = Numbering { points_before: 2, point_count: 3 }
   for _ in 0..200 {
@@ -85,9 +85,9 @@ test "the fast path reads a line as the plain one does" (seed: u64) {
       _ => numbers[rng.below(numbers.size)] + endings[rng.below(endings.size)],
     )
     line = starts[rng.below(starts.size)] + words.join(" ")
-    var fast = Mesh { points: [], faces: [] }, plain = Mesh { points: [], faces: [] }
-    if read_usual_line(line, known, edit fast) { read_line(line, known, edit plain) }
-    expect fast == plain
+    var fast = Mesh { points: [], faces: [] }, full = Mesh { points: [], faces: [] }
+    if read_usual_line(line, known, edit fast) { read_line(line, known, edit full) }
+    expect fast == full
   }
 }
 

@@ -1,7 +1,7 @@
 import ./samples { face, point, tangle, tetrahedron, together }
 
 // Returns the numbers of the faces that can be reached from one, by growing a set until it stops.
-fn plain_piece(whole: Mesh, first: Face) -> List<u32> {
+fn model_piece(whole: Mesh, first: Face) -> List<u32> {
   var reached = Set.of(first.corners())
   for _ in whole.faces {
     for other in whole.faces {
@@ -21,7 +21,7 @@ test "each piece has just the faces that are joined, with their own points" (see
     piece = split.piece(index)
     numbers = split.numbers_of(index)
     originals = numbers.map(number => whole.faces[number - 1])
-    expect numbers == plain_piece(whole, originals[0])
+    expect numbers == model_piece(whole, originals[0])
     expect piece.points.size
       == Set.of(originals.flat_map(original => copy original.corners()[..])).size
     for i, original in originals {

@@ -37,20 +37,20 @@ for_general_code() {
   cat "$1"
 }
 
-scan 0 '' > plain.obj
+scan 0 '' > usual.obj
 scan 1000000000 .000 | awk '{ printf "%s\r\n", $0 }' > moved.obj
-for_general_code plain.obj > general.obj
+for_general_code usual.obj > general.obj
 scan 0 000000 > wide.obj
 
 # Ends the lines in each of the three ways.
 mix_line_ends() { awk '{ printf "%s%s", $0, NR % 3 ? NR % 7 ? "\r" : "\n" : "\r\n" }'; }
 
-mix_line_ends < plain.obj > mixed.obj
+mix_line_ends < usual.obj > mixed.obj
 mix_line_ends < general.obj > mixed_general.obj
 
 # People keep their sums, so these must never change.
 sums='2b60f0ca0a2c9c73 da48189c3ea64c25 a070d62d7ac87550'
-for name in plain.obj moved.obj general.obj mixed.obj mixed_general.obj; do
+for name in usual.obj moved.obj general.obj mixed.obj mixed_general.obj; do
   [ "$("$PROGRAM" sum $name)" = "$sums  $name" ]
   [ "$("$PROGRAM" sum - < $name)" = "$sums  -" ]
   [ "$(cat $name | "$PROGRAM" sum -)" = "$sums  -" ]
@@ -58,15 +58,15 @@ for name in plain.obj moved.obj general.obj mixed.obj mixed_general.obj; do
 done
 [ "$("$PROGRAM" sum wide.obj)" = '2b60f0ca0a2c9c73 2ab5346096c8d224 cd1ce7dc05707ac5  wide.obj' ]
 
-"$PROGRAM" compare plain.obj moved.obj > fast.out
+"$PROGRAM" compare usual.obj moved.obj > fast.out
 "$PROGRAM" compare general.obj moved.obj | diff - fast.out
 [ "$(sed 1q fast.out)" = 'same mesh' ]
 [ "$(grep -c '^identical: ' fast.out)" = 20002 ]
 
 # The scan has 100,522 points.
 for line in 'f 1 2 100523' 'f 0 1 2' 'v 1 2 3.5' 'l 1 2 3'; do
-  sed "200000s/.*/$line/" plain.obj > bad.obj
-  for command in 'sum bad.obj' 'compare plain.obj bad.obj' 'compare bad.obj plain.obj'; do
+  sed "200000s/.*/$line/" usual.obj > bad.obj
+  for command in 'sum bad.obj' 'compare usual.obj bad.obj' 'compare bad.obj usual.obj'; do
     code=0
     "$PROGRAM" $command > out 2> err || code=$?
     [ "$code" = 2 ]

@@ -5,7 +5,7 @@ import ./loading { fast_mesh }
 
 fn batches_of(batch_size: Size) -> Settings { Settings { batch_size } }
 
-fn plain_mesh(text: Str) -> Mesh? {
+fn general_mesh(text: Str) -> Mesh? {
   obj.parse(text) catch _ { none }
 }
 
@@ -41,7 +41,7 @@ fn any_file(edit rng: random.Rng) -> Text {
   "{mark}{all.join(ending)}{["", ending][rng.below(2)]}"
 }
 
-test "it reads a good file as the plain reader does" (seed: u64, batch_size: u8) {
+test "it reads a good file as the general reader does" (seed: u64, batch_size: u8) {
   var rng = random.new(seed)
   text = any_file(edit rng)
   expect fast_mesh(text, batches_of(8 + 2 * Int(batch_size))) == obj.parse(text)
@@ -60,14 +60,14 @@ test "a line end may be at the edge of a window" {
     == obj.parse("v 1 2 3\nf 1 1 1")
 }
 
-test "it accepts a damaged file only if the plain reader does" (seed: u64) {
+test "it accepts a damaged file only if the general reader does" (seed: u64) {
   var rng = random.new(seed)
   for _ in 0..20 {
     var text = "v 12 -345 6789\nv -1234567 0 5\nv 1 2 3\nf 1 2 3\nf 3 02 1\n"
     at = rng.below(text.size)
     stray = ["", " ", "-", "0", "9", "\n", "\r", "v", "f", "/", ":", "#", ".", "é"][rng.below(14)]
     text = "{text[..at]}{stray}{text[at + rng.below(2)..]}"
-    expect fast_mesh(text, batches_of(10 + rng.below(60))) == plain_mesh(text)
+    expect fast_mesh(text, batches_of(10 + rng.below(60))) == general_mesh(text)
   }
 }
 
@@ -83,7 +83,7 @@ test "a face may come before all the points" {
   expect fast_mesh(text, batches_of(each(12, 1000))) == obj.parse(text)
 }
 
-test "wide coordinates and long lines are left to the plain reader" {
+test "wide coordinates and long lines are left to the general reader" {
   line = each("v 2147483648 0 0", "v 0 -2147483649 0", "v 0 0 4294967297", "#".repeat(70_000))
   expect fast_mesh("v 0 0 0\n{line}\nf 1 1 1\n", batches_of(1 << 20)) is none
 }

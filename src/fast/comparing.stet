@@ -1,7 +1,7 @@
 // Compares two scans that are mostly the same, and gives the answer that compare.stet would.
 import ../align
 import ../changes
-import ../compare as general { Comparison }
+import ../compare as general_compare { Comparison }
 import ../identity
 import ../mesh { Bounds, Point }
 import ../scan { Outline, Summary }

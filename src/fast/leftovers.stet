@@ -3,7 +3,7 @@
 import parallel
 import ../align
 import ../changes { Changes }
-import ../compare as general { Comparison, Pairing }
+import ../compare as general_compare { Comparison, Pairing }
 import ../hash
 import ../identity
 import ../mesh { Face, Mesh, Point }

@@ -8,7 +8,7 @@ fn key(bounds: Bounds, face_count: Int) -> (Point, Point, Int) {
   (bounds.low, bounds.high, face_count)
 }
 
-test "it finds the plain code's pieces" (seed: u64, bits: FewBits, holds_back: Bool) {
+test "it finds the general code's pieces" (seed: u64, bits: FewBits, holds_back: Bool) {
   var holed = terrain(7, seed), rng = random.new(seed)
   holed.faces.retain(_ => rng.below(3) == 0)
   original = shuffled(together([tangle(seed), holed, terrain(4, seed), tangle(seed +% 1)]), seed)

@@ -15,7 +15,7 @@ fn revised(one: Mesh, other: Mesh) -> List<Sums>? {
   summaries.map(piece => piece.sums).sorted()
 }
 
-fn plain_sums(original: Mesh) -> List<Sums> {
+fn general_sums(original: Mesh) -> List<Sums> {
   Scan.new(original).summaries.map(piece => piece.sums).sorted()
 }
 
@@ -28,7 +28,7 @@ fn strip(seed: u64) -> Mesh {
   slab
 }
 
-test "it gives the plain code's sums" (seed: u64) {
+test "it gives the general code's sums" (seed: u64) {
   var rng = random.new(seed), worn = strip(seed)
   worn.points[1 + rng.below(243)].z += 1
   at = rng.below(360)
@@ -38,7 +38,7 @@ test "it gives the plain code's sums" (seed: u64) {
   far = point(0, 500, 0)
   before = together([strip(seed), moved(samples.tetrahedron(), far), moved(terrain(2, seed), far)])
   after = together([worn, moved(terrain(2, seed), far), moved(terrain(1, seed), point(0, 900, 0))])
-  expect revised(before, shuffled(after, seed)) == plain_sums(after)
+  expect revised(before, shuffled(after, seed)) == general_sums(after)
 }
 
 // Leaves out one column of a strip's squares.
@@ -52,8 +52,8 @@ fn cut_at(column: Int) -> Mesh {
 }
 
 test "a small end may break off or be glued on" {
-  expect revised(strip(1), cut_at(55)) == plain_sums(cut_at(55))
-  expect revised(cut_at(55), strip(1)) == plain_sums(strip(1))
+  expect revised(strip(1), cut_at(55)) == general_sums(cut_at(55))
+  expect revised(cut_at(55), strip(1)) == general_sums(strip(1))
 }
 
 test "it declines a piece that broke in half, or has a new low corner" {

@@ -5,7 +5,7 @@ import cpu/simd512
 import ../hash
 import ../meaning { Summed, color, describe_all, describes, place, refined, ring_of, wrapped }
 import ../mesh { Face, Point }
-import ../pieces as general { keeps_together, labeled }
+import ../pieces as general_pieces { keeps_together, labeled }
 import ../scan { Outline, Scan, Summary, Sums }
 import ../terms { are_lows, are_within, is_used, is_within }
 import ./audit
