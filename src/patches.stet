@@ -69,11 +69,17 @@ pub fn gather(
     patch.second_faces.sort()
   }
 
-  patches.sort_by(patch => {
-    (patch.bounds.low, patch.bounds.high, patch.first_faces.size, patch.second_faces.size)
-  })
-
+  patches.sort_by(patch => sort_key(patch))
   patches
+}
+
+// Whether any two sort the same. The order of such patches depends on the order of their faces.
+pub fn has_tie(patches: [Patch]) -> Bool {
+  Set.of(patches.map(patch => (patch.kind, sort_key(patch)))).size < patches.size
+}
+
+inline fn sort_key(patch: Patch) -> (Point, Point, Int, Int) {
+  (patch.bounds.low, patch.bounds.high, patch.first_faces.size, patch.second_faces.size)
 }
 
 // A site is a place where a listed face has a corner. This returns the site of each such point.

@@ -2,12 +2,13 @@
 // they go through the general code.
 import parallel
 import ../align
-import ../changes { Changes }
+import ../changes
 import ../compare as general_compare { Comparison, Pairing }
 import ../hash
 import ../identity
 import ../mesh { Face, Mesh, Point }
 import ../overlay { Layer }
+import ../patches
 import ../scan { Outline }
 import ./batches { Unusual }
 import ./cloud { Cloud }
@@ -85,7 +86,10 @@ pub fn compare(
 
   // Where triangles repeat, two points can look the same, and either may be the one at a seam.
   has_seam = found.patches.any(patch => patch.kind is :seam)
-  if has_tied_patches(found) or (has_seam and (first_repeats or second_repeats)) { fail Unusual {} }
+  if patches.has_tie(found.patches) or (has_seam and (first_repeats or second_repeats)) {
+    fail Unusual {}
+  }
+
   Comparison.new(first.summaries, second.summaries, shift, pairing.identical, found)
 }
 
@@ -151,19 +155,4 @@ fn by_position(
 
 fn positions(indexes: [Int]) -> Map<Int, u32> {
   Map.of_pairs(List.filled_by(indexes.size, i => (indexes[i], u32(i))))
-}
-
-// The order of such patches depends on the order of their faces.
-fn has_tied_patches(found: Changes) -> Bool {
-  keys = found.patches.map(patch => {
-    (
-      patch.kind,
-      patch.bounds.low,
-      patch.bounds.high,
-      patch.first_faces.size,
-      patch.second_faces.size,
-    )
-  })
-
-  Set.of(keys).size < keys.size
 }
