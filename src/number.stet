@@ -6,41 +6,30 @@ const max_digits = 18
 const largest = 999_999_999_999_999_999
 const digits = ascii_set("0123456789")
 
-pub type NumberError = not_a_number | not_whole | too_large
-
 // Accepts 12, -12.000 and 1.2e+01. It never goes through a float, which would round.
 pub fn parse_whole(word: [u8]) -> Int {
   is_negative = word.starts_with("-")
   unsigned = if is_negative or word.starts_with("+") { word[1..] } else { word }
   (mantissa, exponent) = unsigned.cut_in(ascii_set("eE"))
-  power = if exponent is some(text) { text.to_int() else fail NumberError.not_a_number } else { 0 }
+  power = if exponent is some(text) { text.to_int() else fail Problem.not_a_number } else { 0 }
   (whole, after_point) = mantissa.cut('.')
   fraction = after_point else "".bytes
   written = concat([whole, fraction])
-  if written.is_empty() or written.skip(0, digits) < written.size { fail NumberError.not_a_number }
+  if written.is_empty() or written.skip(0, digits) < written.size { fail Problem.not_a_number }
 
   without_trailing_zeros = written.trim_end_chars("0")
   significant = without_trailing_zeros.trim_start_chars("0")
   if significant.is_empty() { return 0 }
 
   zeros = i128(power) + whole.size - without_trailing_zeros.size
-  if zeros < 0 { fail NumberError.not_whole }
-  if significant.size + zeros > max_digits { fail NumberError.too_large }
+  if zeros < 0 { fail Problem.not_whole }
+  if significant.size + zeros > max_digits { fail Problem.too_large }
   value = significant.parse_digits(10) else panic("18 digits fit in an Int")
   magnitude = value * Int(10).pow(Int(zeros))
   if is_negative { -magnitude } else { magnitude }
 }
 
-pub fn coordinate(word: [u8]) -> Int {
-  if usual_whole(word) is some(value) { return value }
-  parse_whole(word) catch e {
-    fail match e {
-      :not_a_number => Problem.not_a_number
-      :not_whole => Problem.not_whole
-      :too_large => Problem.too_large
-    }
-  }
-}
+pub fn coordinate(word: [u8]) -> Int { usual_whole(word) else parse_whole(word) }
 
 // A fast path for words such as -12, 12.000 and 1.200000e+01. For any other word, good or bad, it
 // returns none and leaves the word to `parse_whole`.
