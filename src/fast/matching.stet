@@ -15,7 +15,7 @@ pub data Matching {
   ids: List<u32>,  // One for each of the second scan's points, in its file's order.
 
   // A point that has no partner gets a new id, from this one up.
-  first_new_id: u32,
+  first_new_id: Size,
 
   // The first scan's points that were given no partner because, in one scan or the other, several
   // points are at their place.
@@ -85,11 +85,12 @@ pub fn match_points(
   shift: Point,
 ) -> Matching {
   claim points.extends(old points)
+  claim if succeeds { result.first_new_id == (old points).count() }
   claim if succeeds { cloud.are_tagged(result.sorted, old second, result.ids) }
 
   spec old_second = second
   firsts = batches.first_indexes(second)
-  first_new_id = u32(points.size())
+  first_new_id = points.size()
 
   // A block has the cells that start in one tile.
   block_count = (points.size() >> points.bits) + 1

@@ -65,7 +65,6 @@ pub fn Overlap.new(
   extremes = matching.extremes(first_portions)
   spec first_points = points_of(first_portions)
   var (points, first_ids, cells) = Cloud.new(first_portions, bits)
-  first_new_id = points.size()
 
   (second_portions, second_plan) = batches.read_points(second, settings)
   shift = known_shift else matching.guess_shift(
@@ -76,7 +75,7 @@ pub fn Overlap.new(
 
   spec second_read = second_portions
   spec second_points = points_of(second_portions)
-  Matching { ids, ambiguous, sorted, .. } =
+  Matching { ids, first_new_id, ambiguous, sorted } =
     take matching.match_points(edit points, cells, second_portions, shift)
   if differences.is_too_many(points.size() - first_new_id, first_new_id) { fail Unusual {} }
   taken = audit.check_ids(ids, sorted, proof_only(second_read), points, shift)
