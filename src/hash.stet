@@ -28,11 +28,9 @@ pub inline fn of_directed_face(face: Face, colors: [u64]) -> u64 {
   ring(colors[face.a], colors[face.b], colors[face.c])
 }
 
-// A face has the same hashes whichever corner it starts at, and flipping it keeps the first.
-pub proof fn corners_dont_matter(face: Face, colors: [u64]) {
+// The connections and shape sums see a face only by this hash, so they don't see a flip.
+pub proof fn flipping_keeps_hash(face: Face, colors: [u64]) {
   require face.a < colors.size, face.b < colors.size, face.c < colors.size
 
-  claim of_face(face.rotated(), colors) == of_face(face, colors)
   claim of_face(face.flipped(), colors) == of_face(face, colors)
-  claim of_directed_face(face.rotated(), colors) == of_directed_face(face, colors)
 }

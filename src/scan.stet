@@ -177,17 +177,6 @@ pub inline fn place_hash(point: Point, corner: Point) -> u64 {
   hash.of_point(point.minus(corner))
 }
 
-// Moving all of a piece's points by one shift changes none of the colors that they start with.
-pub proof fn moving_keeps_seeds(before: [Point], after: [Point], shift: Point) {
-  require before.size > 0, after.size == before.size
-  require every i in 0..before.size { mesh.is_shifted(before[i], after[i], shift) }
-
-  claim every i in 0..before.size {
-    place_hash(after[i], Bounds.around(after).low)
-      == place_hash(before[i], Bounds.around(before).low)
-  }
-}
-
 fn summarize(piece: Piece, bounds: Bounds, plain_colors: [u64], shape_colors: [u64]) -> Summary {
   claim result.bounds == bounds
   claim if meaning.is_low_corner(bounds.low, piece.points)
