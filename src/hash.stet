@@ -28,7 +28,7 @@ pub inline fn of_directed_face(face: Face, colors: [u64]) -> u64 {
   ring(colors[face.a], colors[face.b], colors[face.c])
 }
 
-// The connections and shape sums see a face only by this hash, so they don't see a flip.
+// Flipping a face keeps its hash. Refinement mixes a face's colors in the same way.
 pub proof fn flipping_keeps_hash(face: Face, colors: [u64]) {
   require face.a < colors.size, face.b < colors.size, face.c < colors.size
 

@@ -10,7 +10,7 @@ pub type Depth = Int where 0 <= it < 255
 // and 0 beyond `depth` edges.
 pub type Nearby { pub readonly depth: Depth, pub readonly levels: List<u8> }
 
-// A tile's share of the search.
+// How far the search has got in one tile.
 type Progress {
   is_active: Bool = false,  // Whether the last step reached any of its points.
   widest: Int? = none,      // The most slots that an inner face spans, once that's been needed.
